@@ -1,0 +1,32 @@
+// Cells and directions. Every floor is the same size, which fits a terminal of 80 by 24.
+
+pub const columns = 40
+pub const rows = 19
+
+pub data Cell { x: Int, y: Int }
+
+pub table Direction | dx: Int | dy: Int {
+  north             | 0       | -1
+  east              | 1       | 0
+  south             | 0       | 1
+  west              | -1      | 0
+}
+
+pub fn Cell.is_inside(self) -> Bool { 0 <= @x < columns and 0 <= @y < rows }
+
+// Returns the cell's position in a list that has an item for each cell, row by row.
+pub fn Cell.index(self) -> Size {
+  require @is_inside()
+
+  @y * columns + @x
+}
+
+pub fn Cell.step(self, direction: Direction, count: Int = 1) -> Cell {
+  Cell { x: @x + direction.dx * count, y: @y + direction.dy * count }
+}
+
+pub const all_cells: List<Cell> =
+  List.filled_by(columns * rows, i => Cell { x: i % columns, y: i / columns })
+
+expect all_cells[Cell { x: 3, y: 2 }.index()] == Cell { x: 3, y: 2 }
+expect not Cell { x: 0, y: 0 }.step(:west).is_inside()
