@@ -1,0 +1,82 @@
+// The laws of the dungeon. Each one decides an outcome from properties alone. This module can't see
+// what kind of thing has them, so no law can make an exception for a monster, a wall or the player.
+import ./traits { Brittleness, Heat, Traits, Weight }
+
+// How hard something is hit. A blow by hand has the force of its dealer's weight, from 0 to 5.
+pub type Force = Int where 0 <= it <= 7
+
+// What a blow does to whatever deals it.
+pub const recoil: Force = 1
+
+pub fn can_lift(lifter: Traits, load: Traits) -> Bool { load.weight.rank <= lifter.weight.rank - 2 }
+
+pub fn can_push(pusher: Traits, load: Traits) -> Bool { load.weight.rank < pusher.weight.rank }
+
+// A slow thing acts only on every second turn.
+pub fn is_slow(thing: Traits) -> Bool { thing.weight == :massive }
+
+pub fn force_by_hand(dealer: Traits) -> Force { dealer.weight.rank }
+
+pub fn force_when_thrown(missile: Traits) -> Force {
+  if missile.weight == :weightless { 0 } else { missile.weight.rank + 2 }
+}
+
+pub fn is_knocked_back(target: Traits, force: Force) -> Bool { force >= target.weight.rank + 2 }
+
+// Being freezing makes a thing one step more brittle.
+pub table effective_brittleness(brittleness: Brittleness, heat: Heat) -> Brittleness {
+  :tough   | :freezing => :sturdy
+  :sturdy  | :freezing => :soft
+  :soft    | :freezing => :brittle
+  :brittle | :freezing => :fragile
+  _        | _         => brittleness
+}
+
+// Returns how much health a blow takes from a thing that has `health` left.
+pub fn damage(target: Traits, force: Force, health: Size) -> Size {
+  claim result <= health
+  claim if force == 0 { result == 0 }
+  claim if force > 0 and target.brittleness == :fragile { result == health }
+
+  full = match effective_brittleness(target.brittleness, target.heat) {
+    :tough => 0
+    :sturdy => if force > 3 { force } else { 0 }
+    :soft => if force > recoil { force } else { 0 }
+    :brittle => force * 3
+    :fragile => if force > 0 { health } else { 0 }
+  }
+
+  min(full, health)
+}
+
+// Making a thing more brittle, or hitting it harder, never protects it.
+pub proof fn harder_never_hurts_less(
+  target: Traits,
+  other: Brittleness,
+  a: Force,
+  b: Force,
+  health: Size,
+) {
+  claim if a <= b { damage(target, a, health) <= damage(target, b, health) }
+  claim if Int(target.brittleness) <= Int(other) {
+    damage(target, a, health) <= damage(Traits { ..target, brittleness: other }, a, health)
+  }
+}
+
+pub table heaviest_load(ground: Brittleness) -> Weight {
+  :tough            => :massive
+  :sturdy           => :heavy
+  :soft or :brittle => :stout
+  :fragile          => :weightless
+}
+
+// Cold doesn't weaken ground, or no ice could be walked on.
+pub fn bears(ground: Traits, load: Traits) -> Bool {
+  claim if floats_in_air(load) { result }
+
+  load.weight.rank <= heaviest_load(ground.brittleness).rank
+}
+
+pub fn floats_in_air(thing: Traits) -> Bool { thing.weight == :weightless }
+
+pub fn floats_in_water(thing: Traits) -> Bool { thing.weight.rank <= Weight.light.rank }
