@@ -25,6 +25,22 @@ pub fn Cell.step(self, direction: Direction, count: Int = 1) -> Cell {
   Cell { x: @x + direction.dx * count, y: @y + direction.dy * count }
 }
 
+// Returns the `count` cells that come after this one in a direction, as far as the floor goes.
+pub fn Cell.ray(self, direction: Direction, count: Int) -> List<Cell> {
+  List.filled_by(max(count, 0), i => @step(direction, i + 1)).filter(cell => cell.is_inside())
+}
+
+// Returns the direction that leads most nearly to another cell, or none if it's this one.
+pub fn Cell.toward(self, other: Cell) -> Direction? {
+  (dx, dy) = (other.x - @x, other.y - @y)
+  if dx == 0 and dy == 0 { return none }
+  if dx.abs() >= dy.abs() {
+    return if dx > 0 { :east } else { :west }
+  }
+
+  if dy > 0 { :south } else { :north }
+}
+
 pub const all_cells: List<Cell> =
   List.filled_by(columns * rows, i => Cell { x: i % columns, y: i / columns })
 

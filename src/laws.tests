@@ -1,4 +1,4 @@
-import ./things { Kind }
+import ./kinds { Kind }
 
 fn as_made(kind: Kind) -> Traits { kind.traits() }
 

@@ -1,40 +1,91 @@
 // What is where on one floor. Things move only through `put` and `remove`, which keep the tiles and
 // each thing's own place in step.
 import ./grid { Cell }
-import ./things { Kind, Thing }
+import ./journal { EntryId, Journal, Tone }
+import ./kinds { Kind, Shape }
+import ./traits { Property, Traits }
+import ./words
 
 pub type Id = index of World.things
 
 pub type Place =
   | ground(Cell)  // laid as a floor or a bridge
   | standing(Cell)
+  | held(Id)
   | gone
 
-pub data Tile { ground: Id? = none, body: Id? = none }
+pub data Thing {
+  kind: Kind,
+  traits: Traits,
+  shape: Shape,
+  health: Size,
+  place: Place = :gone,
+  holding: Id? = none,
+  history: History = History {},
+}
+
+// The log entries that made a thing what it is now. They become the causes of what happens next.
+pub data History {
+  changed_by: [EntryId?; 6] = [none; 6],  // for each property
+  moved_by: EntryId? = none,
+  wounds: List<EntryId> = [],
+  ended_by: EntryId? = none,
+}
+
+// What lies under a cell's ground, and is open where there is none.
+pub type Depths = chasm | pool
+
+pub data Tile {
+  depths: Depths = :chasm,
+  ground: Id? = none,
+  body: Id? = none,
+  opened_by: EntryId? = none,  // what destroyed the ground
+}
 
 // A thing stays in `things` after it's gone, so that its id never comes to mean something else.
-pub data World { things: List<Thing>, places: List<Place>, tiles: List<Tile> }
+pub data World { things: List<Thing>, tiles: List<Tile>, journal: Journal, turn: Size = 0 }
 
 // Returns a floor with nothing on it, not even ground.
 pub fn World.new() -> World {
-  World { things: [], places: [], tiles: List.filled(grid.all_cells.size, Tile {}) }
+  World { things: [], tiles: List.filled(grid.all_cells.size, Tile {}), journal: Journal.new() }
 }
 
 pub fn World.add(edit self, kind: Kind, place: Place) -> Id {
-  @things.push(Thing.new(kind))
-  @places.push(:gone)
+  @things.push(Thing { kind, traits: kind.traits(), shape: kind.shape, health: kind.health })
   id = Id.at(@things, @things.size - 1)
   @put(id, place)
   id
 }
 
-pub fn World.place(self, id: Id) -> Place { @places[Int(id)] }
+pub fn World.log(edit self, clause: Str, tone: Tone, causes: [EntryId?]) -> EntryId {
+  @journal.add(@turn, words.sentence(clause), tone, causes)
+}
+
+// Returns the entry that gave a thing its value of a property, or none if it has always had it.
+pub fn World.origin(self, id: Id, property: Property) -> EntryId? {
+  @things[id].history.changed_by[Int(property)]
+}
+
+pub fn World.set_origin(edit self, id: Id, property: Property, entry: EntryId) {
+  @things[id].history.changed_by[Int(property)] = entry
+}
+
+pub fn World.moved_by(self, id: Id) -> EntryId? { @things[id].history.moved_by }
+
+pub fn World.traits(self, id: Id) -> Traits { @things[id].traits }
+
+pub fn World.is_gone(self, id: Id) -> Bool { @things[id].place is :gone }
 
 pub fn World.cell(self, id: Id) -> Cell? {
-  match @place(id) {
+  match @things[id].place {
     :ground(cell) | :standing(cell) => cell
+    :held(holder) => @standing_cell(holder)
     :gone => none
   }
+}
+
+pub fn World.standing_cell(self, id: Id) -> Cell? {
+  if @things[id].place is :standing(cell) { cell } else { none }
 }
 
 pub fn World.body_at(self, cell: Cell) -> Id? {
@@ -53,19 +104,21 @@ pub fn World.put(edit self, id: Id, place: Place) {
   displaced = match place {
     :ground(cell) => replace(edit @tiles[cell.index()].ground, id)
     :standing(cell) => replace(edit @tiles[cell.index()].body, id)
+    :held(holder) => replace(edit @things[holder].holding, id)
     :gone => none
   }
 
   if displaced is not none { panic("two things were put in one place") }
-  @places[Int(id)] = place
+  @things[id].place = place
 }
 
 pub fn World.remove(edit self, id: Id) {
-  match @place(id) {
+  match @things[id].place {
     :ground(cell) => @tiles[cell.index()].ground = none
     :standing(cell) => @tiles[cell.index()].body = none
+    :held(holder) => @things[holder].holding = none
     :gone => {}
   }
 
-  @places[Int(id)] = :gone
+  @things[id].place = :gone
 }

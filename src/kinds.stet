@@ -1,4 +1,4 @@
-// The things that a dungeon is made of. A kind only says what a thing is called and how it starts
+// The kinds of thing in a dungeon. A kind only says what a thing is called and how it starts
 // out. From then on, the thing's own fields decide what happens to it.
 import ./traits { Brittleness, Clarity, Heat, Mind, Traits, Volatility, Weight }
 
@@ -79,10 +79,4 @@ table made_of(kind: Kind) -> (Weight, Heat, Brittleness, Volatility, Clarity, Mi
 pub fn Kind.traits(self) -> Traits {
   (weight, heat, brittleness, volatility, clarity, mind) = made_of(self)
   Traits { weight, heat, brittleness, volatility, clarity, mind }
-}
-
-pub data Thing { kind: Kind, traits: Traits, shape: Shape, health: Size }
-
-pub fn Thing.new(kind: Kind) -> Thing {
-  Thing { kind, traits: kind.traits(), shape: kind.shape, health: kind.health }
 }

@@ -1,0 +1,162 @@
+// Blows, flight, falls and destruction. Any of these can set off the others, so a thing may be gone
+// after any call.
+import ./grid { Cell, Direction }
+import ./journal { EntryId }
+import ./laws { Force }
+import ./words
+import ./world { Id, World }
+
+// Takes health from a thing, and returns the log entry. `ending` is what the thing does if that
+// destroys it, such as "shatter".
+pub fn wound(
+  edit world: World,
+  id: Id,
+  amount: Size,
+  clause: Str,
+  ending: Str,
+  causes: [EntryId?],
+) -> EntryId {
+  entry = world.log("{clause} for {amount}", :harm, causes)
+  edit thing = world.things[id]
+  thing.health -= min(amount, thing.health)
+  thing.history.wounds.push(entry)
+  if thing.health == 0 {
+    var wounds = List<EntryId?>()
+    for _, earlier in reverse thing.history.wounds { wounds.push(earlier) }
+    _ = destroy(edit world, id, words.does(world.things[id], ending), wounds)
+  }
+
+  entry
+}
+
+// Takes a thing out of the world. What it held drops, and what stood on it falls.
+pub fn destroy(edit world: World, id: Id, clause: Str, causes: [EntryId?]) -> EntryId {
+  entry = world.log(clause, :ruin, causes)
+  place = world.things[id].place
+  world.remove(id)
+  world.things[id].history.ended_by = entry
+  match place {
+    :ground(cell) => {
+      world.tiles[cell.index()].opened_by = entry
+      if world.body_at(cell) is some(above) { settle(edit world, above) }
+    }
+    :standing(cell) => if world.things[id].holding is some(load) {
+      carry_to(edit world, load, cell, entry)
+      settle(edit world, load)
+    }
+    :held(_) | :gone => {}
+  }
+
+  entry
+}
+
+// Moves a thing that isn't moving by its own will. The caller settles it once it has come to rest.
+pub fn carry_to(edit world: World, id: Id, cell: Cell, cause: EntryId) {
+  world.put(id, :standing(cell))
+  world.things[id].history.moved_by = cause
+}
+
+// Returns whether a thing would stay in a cell, supposing that any ground there held.
+pub fn has_footing(world: World, id: Id, cell: Cell) -> Bool {
+  tile = world.tiles[cell.index()]
+  tile.ground is not none
+    or laws.floats_in_air(world.traits(id))
+    or (tile.depths == :pool and laws.floats_in_water(world.traits(id)))
+}
+
+// Lets a thing's weight act on what's under it.
+pub fn settle(edit world: World, id: Id) {
+  cell = world.standing_cell(id) else return
+  tile = world.tiles[cell.index()]
+  causes = [world.origin(id, :weight), world.moved_by(id)]
+  if tile.ground is some(ground) {
+    if laws.bears(world.traits(ground), world.traits(id)) { return }
+    gives_way = words.does_with(world.things[ground], :brittleness, "give way")
+    clause = "{gives_way} under {words.name_with(world.things[id], :weight)}"
+    _ = destroy(edit world, ground, clause, causes + [world.origin(ground, :brittleness)])
+  } else if not has_footing(world, id, cell) {
+    fate = if tile.depths == :pool { "sink in the pool" } else { "fall into the chasm" }
+    _ = destroy(
+      edit world,
+      id,
+      words.does_with(world.things[id], :weight, fate),
+      [tile.opened_by] + causes,
+    )
+  }
+}
+
+// Returns what a thing does when blows destroy it.
+fn breaking(world: World, id: Id) -> Str {
+  from constants
+
+  traits = world.traits(id)
+  if traits.brittleness is :brittle | :fragile { return "shatter" }
+  if traits.mind == :mindless { "break apart" } else { "die" }
+}
+
+// Applies a force to a thing, and returns the log entry. `attack` starts that entry, as in "the
+// rock (light) hits".
+pub fn hit(
+  edit world: World,
+  target: Id,
+  force: Force,
+  direction: Direction?,
+  attack: Str,
+  causes: [EntryId?],
+) -> EntryId {
+  traits = world.traits(target)
+  amount = laws.damage(traits, force, world.things[target].health)
+  is_chilled = traits.heat == :freezing
+  state = if is_chilled { "{traits.brittleness.name}, freezing" } else { traits.brittleness.name }
+  clause = "{attack} {words.name(world.things[target])} ({state})"
+  chill = if is_chilled { world.origin(target, :heat) } else { none }
+  reasons = causes + [world.origin(target, :brittleness), chill]
+  entry = if amount == 0 {
+    world.log("{clause} harmlessly", :plain, reasons)
+  } else {
+    wound(edit world, target, amount, clause, breaking(world, target), reasons)
+  }
+
+  if direction is some(away) { knock_back(edit world, target, force, away, entry) }
+  entry
+}
+
+fn knock_back(edit world: World, id: Id, force: Force, direction: Direction, cause: EntryId) {
+  from = world.standing_cell(id) else return
+  traits = world.traits(id)
+  if not laws.is_knocked_back(traits, force) { return }
+
+  clause = words.does_with(world.things[id], :weight, "are knocked back")
+  entry = world.log(clause, :plain, [cause, world.origin(id, :weight)])
+  path = from.ray(direction, force - traits.weight.rank - 1)
+  fly(edit world, id, path, laws.force_by_hand(traits), entry)
+}
+
+// One thing strikes another, and feels the recoil.
+pub fn strike(edit world: World, dealer: Id, target: Id, force: Force, cause: EntryId?) {
+  from = world.cell(dealer) else return
+  to = world.cell(target) else return
+  attack = words.does_with(world.things[dealer], :weight, "hit")
+  entry =
+    hit(edit world, target, force, from.toward(to), attack, [cause, world.origin(dealer, :weight)])
+
+  if world.is_gone(dealer) { return }
+  recoil = min(force, laws.recoil)
+  if laws.damage(world.traits(dealer), recoil, world.things[dealer].health) > 0 {
+    _ = hit(edit world, dealer, recoil, none, "the impact jars", [entry])
+  }
+}
+
+// Sends a thing along a path until it strikes something. It only falls once it has stopped.
+pub fn fly(edit world: World, id: Id, path: [Cell], force: Force, cause: EntryId) {
+  for cell in path {
+    if world.body_at(cell) is some(obstacle) {
+      strike(edit world, id, obstacle, force, cause)
+      break
+    }
+
+    carry_to(edit world, id, cell, cause)
+  }
+
+  settle(edit world, id)
+}

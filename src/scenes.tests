@@ -1,0 +1,39 @@
+// Helpers for tests that set a scene from a drawing.
+import ./grid { Cell }
+import ./journal { EntryId }
+import ./kinds { Kind }
+import ./world { Id, World }
+
+// Returns the first thing of a kind, in reading order.
+pub fn the(world: World, kind: Kind) -> Id {
+  Id.at(
+    world.things,
+    world.things.find_where(thing => thing.kind == kind) else panic("there's none"),
+  )
+}
+
+pub fn at(x: Int, y: Int = 0) -> Cell { Cell { x, y } }
+
+// Draws the start of a row in the way that `sketch` reads it.
+pub fn row(world: World, width: Int, y: Int = 0) -> Text {
+  var line = ""
+  for x in 0..width {
+    tile = world.tiles[at(x, y).index()]
+    empty = if tile.depths == :pool { '~' } else { ':' }
+    line.push_char((tile.body else tile.ground).map(id => world.things[id].kind.glyph) else empty)
+  }
+
+  line
+}
+
+pub fn log_of(world: World) -> List<Text> { world.journal.entries.map(entry => entry.text) }
+
+// Returns the explanation of an entry, with a > for each step back.
+pub fn why(world: World, entry: EntryId) -> List<Text> {
+  world.journal.explain(entry)
+    .map(link => ">".repeat(link.depth) + world.journal.entries[link.entry].text)
+}
+
+pub fn why_gone(world: World, kind: Kind) -> List<Text> {
+  why(world, world.things[the(world, kind)].history.ended_by else panic("it's still there"))
+}
