@@ -41,6 +41,20 @@ pub fn Cell.toward(self, other: Cell) -> Direction? {
   if dy > 0 { :south } else { :north }
 }
 
+// Returns the distance with a diagonal counted as one step.
+pub fn Cell.distance(self, other: Cell) -> Int { max((other.x - @x).abs(), (other.y - @y).abs()) }
+
+// Returns the cells on the straight line to another, without this one. `rounds_up` says which way
+// to go where the line passes midway between two.
+pub fn Cell.line_to(self, other: Cell, rounds_up: Bool) -> List<Cell> {
+  steps = @distance(other)
+  half = if rounds_up { steps } else { steps - 1 }
+  List.filled_by(steps, i => Cell {
+    x: @x + (2 * (other.x - @x) * (i + 1) + half).floor_div(2 * steps),
+    y: @y + (2 * (other.y - @y) * (i + 1) + half).floor_div(2 * steps),
+  })
+}
+
 pub const all_cells: List<Cell> =
   List.filled_by(columns * rows, i => Cell { x: i % columns, y: i / columns })
 
