@@ -1,15 +1,15 @@
 // The state of the interface, and what each key does to it.
 import extra/tui { Key }
 import ./grid { Direction }
+import ./play { Play }
 import ./sketch
-import ./world { Id, World }
 
-pub data App { world: World, explorer: Id, has_quit: Bool = false }
+pub data App { play: Play, has_quit: Bool = false }
 
 pub fn App.new() -> App {
   room = sketch.world_from("#######\n#@....#\n#.....#\n#######")
   explorer = room.body_at(grid.Cell { x: 1, y: 1 }) else panic("the room has an explorer")
-  App { world: room, explorer }
+  App { play: Play.new(room, explorer, 0) }
 }
 
 table direction_of(key: Key) -> Direction? {
@@ -23,8 +23,5 @@ table direction_of(key: Key) -> Direction? {
 pub fn App.press(edit self, key: Key) {
   if key == :char('q') { @has_quit = true }
   direction = direction_of(key) else return
-  from = @world.cell(@explorer) else return
-  if @world.is_vacant(from.step(direction)) {
-    @world.put(@explorer, :standing(from.step(direction)))
-  }
+  @play.act(:step(direction)) catch _ {}
 }

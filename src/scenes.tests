@@ -2,6 +2,9 @@
 import ./grid { Cell }
 import ./journal { EntryId }
 import ./kinds { Kind }
+import ./play { Play }
+import ./sketch
+import ./traits { Property }
 import ./world { Id, World }
 
 // Returns the first thing of a kind, in reading order.
@@ -36,4 +39,26 @@ pub fn why(world: World, entry: EntryId) -> List<Text> {
 
 pub fn why_gone(world: World, kind: Kind) -> List<Text> {
   why(world, world.things[the(world, kind)].history.ended_by else panic("it's still there"))
+}
+
+pub fn scene(drawing: Str, castings: Size = 3) -> Play {
+  drawn = sketch.world_from(drawing)
+  Play.new(drawn, the(drawn, :explorer), castings)
+}
+
+pub fn cast(edit game: Play, property: Property, a: Kind, b: Kind) {
+  game.act(:swap(property, Int(the(game.world, a)), Int(the(game.world, b))))
+}
+
+// Takes a turn for each of n, e, s and w, which step, and for each dot, which waits.
+pub fn go(edit game: Play, steps: Str) {
+  for step in steps.chars {
+    game.act(match step {
+      'n' => :step(:north)
+      'e' => :step(:east)
+      's' => :step(:south)
+      'w' => :step(:west)
+      else => :wait
+    })
+  }
 }

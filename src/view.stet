@@ -18,7 +18,7 @@ pub fn show(edit state: App) {
 
 fn draw(edit frame: Frame, state: App) {
   for cell in grid.all_cells {
-    id = state.world.body_at(cell) else state.world.ground_at(cell) else continue
-    frame.put(cell.x * 2, cell.y, "{state.world.things[id].kind.glyph}", Style {})
+    id = state.play.world.body_at(cell) else state.play.world.ground_at(cell) else continue
+    frame.put(cell.x * 2, cell.y, "{state.play.world.things[id].kind.glyph}", Style {})
   }
 }

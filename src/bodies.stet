@@ -1,0 +1,100 @@
+// What a body can do. The player and the monsters both act through these.
+import ./blows
+import ./grid { Cell, Direction }
+import ./journal { EntryId }
+import ./laws
+import ./sight
+import ./words
+import ./world { Id, World }
+
+pub type Move = walk | lift(Id) | push(Id) | strike(Id)
+
+// Returns what comes of stepping into a cell, or none at the edge of the floor.
+pub fn move_into(world: World, id: Id, to: Cell, direction: Direction) -> Move? {
+  if not to.is_inside() { return none }
+  other = world.body_at(to) else return :walk
+  (mover, obstacle) = (world.traits(id), world.traits(other))
+  if obstacle.mind != :mindless { return :strike(other) }
+  if laws.can_lift(mover, obstacle) and world.things[other].holding is none { return :lift(other) }
+  if laws.can_push(mover, obstacle) and world.is_vacant(to.step(direction)) { return :push(other) }
+  :strike(other)
+}
+
+// Returns whether striking a mindless thing would do nothing to it.
+pub fn is_futile(world: World, id: Id, move: Move) -> Bool {
+  :strike(other) = move else return false
+  (dealer, target) = (world.traits(id), world.traits(other))
+  target.mind == :mindless
+    and dealer.heat is :cold | :mild
+    and laws.damage(target, laws.force_by_hand(dealer), world.things[other].health) == 0
+}
+
+// `motive` is the entry that made a monster do this.
+pub fn step(edit world: World, id: Id, direction: Direction, motive: EntryId?) {
+  from = world.standing_cell(id) else return
+  to = from.step(direction)
+  move = move_into(world, id, to, direction) else return
+  match move {
+    :walk => walk(edit world, id, to, motive)
+    :strike(other) =>
+      blows.strike(edit world, id, other, laws.force_by_hand(world.traits(id)), motive)
+    :lift(load) => {
+      entry = log_handling(edit world, id, "pick up", load, motive)
+      dropped = world.things[id].holding
+      if dropped is some(old_load) { world.remove(old_load) }
+      world.put(load, :held(id))
+      world.things[load].history.moved_by = entry
+      world.put(id, :standing(to))
+      if dropped is some(old_load) {
+        blows.carry_to(edit world, old_load, from, entry)
+        blows.settle(edit world, old_load)
+      }
+
+      if world.standing_cell(id) == to { walk(edit world, id, to, motive) }
+    }
+    :push(load) => {
+      entry = log_handling(edit world, id, "push", load, motive)
+      blows.carry_to(edit world, load, to.step(direction), entry)
+      walk(edit world, id, to, motive)
+      blows.settle(edit world, load)
+    }
+  }
+}
+
+fn walk(edit world: World, id: Id, to: Cell, motive: EntryId?) {
+  world.put(id, :standing(to))
+  world.things[id].history.moved_by = motive
+  blows.settle(edit world, id)
+}
+
+fn log_handling(edit world: World, id: Id, verb: Str, load: Id, motive: EntryId?) -> EntryId {
+  clause = "{words.does(world.things[id], verb)} {words.name_with(world.things[load], :weight)}"
+  world.log(clause, :plain, [motive, world.origin(load, :weight), world.origin(id, :weight)])
+}
+
+// Something that's thrown at a neighbor strikes it without leaving the hand.
+pub fn throw(edit world: World, id: Id, target: Cell) {
+  from = world.standing_cell(id) else return
+  load = world.things[id].holding else return
+  entry = log_handling(edit world, id, "throw", load, none)
+  path = sight.throw_path(world, from, target)
+  blows.fly(edit world, load, path, laws.force_when_thrown(world.traits(load)), entry)
+}
+
+// Drops a load that has become too heavy. If there's nowhere for it to go, it crushes its holder.
+pub fn check_grip(edit world: World, id: Id) {
+  cell = world.standing_cell(id) else return
+  load = world.things[id].holding else return
+  if laws.can_lift(world.traits(id), world.traits(load)) { return }
+
+  entry = log_handling(edit world, id, "lose hold of", load, none)
+  beside =
+    Direction.all.map(direction => cell.step(direction)).filter(next => world.is_vacant(next))
+  if (beside.first_where(next => blows.has_footing(world, load, next)) else beside.first())
+      is some(next) {
+    blows.carry_to(edit world, load, next, entry)
+    blows.settle(edit world, load)
+  } else {
+    _ = blows.destroy(edit world, id, words.does(world.things[id], "are crushed"), [entry])
+  }
+}

@@ -1,0 +1,112 @@
+// One floor being played: the player's actions, and the turns that they take.
+import ./bodies
+import ./grid { Cell, Direction }
+import ./journal { EntryId }
+import ./laws
+import ./sight
+import ./spell
+import ./traits { Property }
+import ./world { Id, World }
+
+// A swap names its things by their positions in `World.things`.
+pub type Action = step(Direction) | wait | throw(Cell) | swap(Property, Int, Int)
+
+pub table Refusal | message: Str {
+  over            | "This floor is over."
+  held_fast       | "This body is held fast. It can only wait or cast."
+  edge            | "The world ends there."
+  futile          | "It's too heavy for you to move, and too strong for you to break."
+  empty_handed    | "You have nothing to throw. Walk into something light to pick it up."
+  out_of_sight    | "That isn't in sight."
+  at_yourself     | "Choose somewhere else to throw it."
+  no_castings     | "You have no castings left. R starts the floor over."
+  same_thing      | "The spell needs two different things."
+  no_difference   | "They're already alike in that."
+}
+
+pub type Outcome = playing | dead(EntryId) | through
+
+pub type Play {
+  pub readonly world: World,
+  pub readonly explorer: Id,
+  pub readonly you: Id,  // the thing that has the player's mind
+  pub readonly castings: Size,
+}
+
+pub fn Play.new(take world: World, explorer: Id, castings: Size) -> Play {
+  Play { world, explorer, you: explorer, castings }
+}
+
+// A mind can't outlive its own body, and the stairs only take the two together.
+pub fn Play.outcome(self) -> Outcome {
+  ended_by = @world.things[@you].history.ended_by else @world.things[@explorer].history.ended_by
+  if ended_by is some(entry) { return :dead(entry) }
+
+  cell = @world.standing_cell(@explorer) else return :playing
+  is_on_stairs = @world.ground_at(cell) is some(ground) and @world.things[ground].kind == :stairs
+  if is_on_stairs and @you == @explorer { :through } else { :playing }
+}
+
+pub fn Play.is_in_sight(self, thing: Int) -> Bool {
+  0 <= thing < @world.things.size and sight.can_see_thing(@world, @you, Id.at(@world.things, thing))
+}
+
+pub fn Play.refusal(self, action: Action) -> Refusal? {
+  if @outcome() != :playing { return :over }
+  match action {
+    :wait => none
+    :step(direction) => {
+      from = @world.standing_cell(@you) else return :held_fast
+      move = bodies.move_into(@world, @you, from.step(direction), direction) else return :edge
+      if bodies.is_futile(@world, @you, move) { :futile } else { none }
+    }
+    :throw(target) => {
+      from = @world.standing_cell(@you) else return :held_fast
+      if @world.things[@you].holding is none { return :empty_handed }
+      if target == from { return :at_yourself }
+      if target.is_inside() and sight.can_see(@world, from, target) { none } else { :out_of_sight }
+    }
+    :swap(property, a, b) => {
+      if @castings == 0 { return :no_castings }
+      if not @is_in_sight(a) or not @is_in_sight(b) { return :out_of_sight }
+      if a == b { return :same_thing }
+      is_alike = @world.things[a].traits.word(property) == @world.things[b].traits.word(property)
+      if is_alike { :no_difference } else { none }
+    }
+  }
+}
+
+// Takes the player's turn, and then everything else's.
+pub fn Play.act(edit self, action: Action) {
+  claim fails == ((old self).refusal(action) is not none)
+  claim if fails { identical(self, old self) }
+
+  // A swap costs one casting, and nothing else costs or gives any.
+  claim if succeeds {
+    @castings == old @castings - if action is :swap(_, _, _) { 1 } else { 0 }
+  }
+
+  claim if succeeds and action is :swap(_, a, b) {
+    old @castings > 0 and (old self).is_in_sight(a) and (old self).is_in_sight(b)
+  }
+
+  if @refusal(action) is some(reason) { fail reason }
+  match action {
+    :wait => {}
+    :step(direction) => bodies.step(edit @world, @you, direction, none)
+    :throw(target) => bodies.throw(edit @world, @you, target)
+    :swap(property, first, second) => {
+      (a, b) = (Id.at(@world.things, first), Id.at(@world.things, second))
+      @castings -= 1
+      spell.cast(edit @world, property, a, b)
+      if property == :mind and (@you == a or @you == b) {
+        @you = if @you == a { b } else { a }
+      }
+    }
+  }
+
+  if @outcome() == :playing { pass_turn(edit @world) }
+  if @outcome() == :playing and laws.is_slow(@world.traits(@you)) { pass_turn(edit @world) }
+}
+
+fn pass_turn(edit world: World) { world.turn += 1 }

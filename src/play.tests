@@ -1,0 +1,99 @@
+import ./scenes { at, cast, go, row, scene, the, why_gone }
+
+test "trade brittleness between a bottle and an iron golem, then throw a rock" {
+  var game = scene("!@*...G")
+  cast(edit game, :brittleness, :bottle, :golem)
+  go(edit game, "e")
+  game.act(:throw(at(6)))
+  expect row(game.world, 7) == "!.@..*." and game.castings == 2
+  expect why_gone(game.world, :golem) == [
+    "The iron golem shatters.",
+    ">The rock (light) hits the iron golem (fragile) for 30.",
+    ">>You throw the rock (light).",
+    ">>You swap brittleness between the bottle (fragile) and the iron golem (tough).",
+  ]
+}
+
+test "the explorer floats over a chasm, and falls if the weight comes back too soon" {
+  var game = scene("o@::.")
+  cast(edit game, :weight, :explorer, :balloon)
+  go(edit game, "ee")
+  expect row(game.world, 5) == "o.:@."
+  cast(edit game, :weight, :explorer, :balloon)
+  expect game.outcome() is :dead(_) and game.act(:wait) fails :over
+}
+
+test "a wall with a feather's weight can be carried off" {
+  var game = scene("`@#.")
+  expect game.act(:step(:east)) fails :futile
+  cast(edit game, :weight, :feather, :wall)
+  go(edit game, "ee")
+  expect game.world.things[game.you].holding == the(game.world, :wall)
+}
+
+test "a fragile floor drops what stands on it" {
+  var game = scene("0.@!")
+  cast(edit game, :brittleness, :bottle, :flagstone)
+  expect row(game.world, 4) == ":.@!"
+}
+
+test "picking up a second thing leaves the first behind, and a keg is pushed" {
+  var game = scene("@*!k.:")
+  go(edit game, "eee")
+  expect row(game.world, 6) == ".*.@k:"
+  go(edit game, "e")
+  expect row(game.world, 6) == ".*..@:"
+}
+
+test "a load that turns heavy is dropped, or crushes a holder who is walled in" {
+  var game = scene("@*0")
+  go(edit game, "e")
+  cast(edit game, :weight, :rock, :boulder)
+  expect row(game.world, 3) == "*@0"
+
+  game = scene("@*0\n.#.")
+  go(edit game, "e")
+  game = Play.new(walled_in(game.world), game.you, 1)
+  cast(edit game, :weight, :rock, :boulder)
+  expect why_gone(game.world, :explorer)[..2]
+    == ["You are crushed.", ">You lose hold of the rock (massive)."]
+}
+
+fn walled_in(take world: World) -> World {
+  _ = world.add(:wall, :standing(at(0)))
+  world
+}
+
+test "a borrowed body is slow if it's massive, and can't take the stairs" {
+  var game = scene("@S>")
+  cast(edit game, :mind, :explorer, :statue)
+  go(edit game, "e")
+  expect row(game.world, 3) == "@.S" and game.world.turn == 4 and game.outcome() == :playing
+  go(edit game, "w")
+  go(edit game, "w")
+  expect game.world.things[game.you].holding == game.explorer
+}
+
+test "the stairs end the floor" {
+  var game = scene("@>")
+  go(edit game, "e")
+  expect game.outcome() == :through
+}
+
+test "the spell needs a casting, and two different things in sight that differ" {
+  var game = scene("*!@#0", castings: 1)
+  expect cast(edit game, :weight, :rock, :boulder) fails :out_of_sight
+  expect cast(edit game, :weight, :rock, :rock) fails :same_thing
+  expect cast(edit game, :weight, :rock, :bottle) fails :no_difference
+  expect game.act(:swap(:weight, -1, 9999)) fails :out_of_sight
+  cast(edit game, :brittleness, :rock, :bottle)
+  expect cast(edit game, :brittleness, :rock, :bottle) fails :no_castings
+}
+
+test "a throw needs something in hand and a place in sight" {
+  var game = scene("@*#.")
+  expect game.act(:throw(at(2))) fails :empty_handed
+  go(edit game, "e")
+  expect game.act(:throw(at(1))) fails :at_yourself
+  expect game.act(:throw(each(at(3), at(-1), at(Int.max_value())))) fails :out_of_sight
+}
