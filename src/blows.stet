@@ -1,6 +1,7 @@
 // Blows, flight, falls and destruction. Any of these can set off the others, so a thing may be gone
 // after any call.
 import ./grid { Cell, Direction }
+import ./heat
 import ./journal { EntryId }
 import ./laws { Force }
 import ./words
@@ -23,7 +24,11 @@ pub fn wound(
   if thing.health == 0 {
     var wounds = List<EntryId?>()
     for _, earlier in reverse thing.history.wounds { wounds.push(earlier) }
-    _ = destroy(edit world, id, words.does(world.things[id], ending), wounds)
+    if laws.explodes_when_broken(thing.traits) {
+      heat.explode(edit world, id, wounds)
+    } else {
+      _ = destroy(edit world, id, words.does(world.things[id], ending), wounds)
+    }
   }
 
   entry
@@ -38,6 +43,7 @@ pub fn destroy(edit world: World, id: Id, clause: Str, causes: [EntryId?]) -> En
   match place {
     :ground(cell) => {
       world.tiles[cell.index()].opened_by = entry
+      world.tiles[cell.index()].wet_by = none
       if world.body_at(cell) is some(above) { settle(edit world, above) }
     }
     :standing(cell) => if world.things[id].holding is some(load) {
@@ -94,6 +100,12 @@ fn breaking(world: World, id: Id) -> Str {
   if traits.mind == :mindless { "break apart" } else { "die" }
 }
 
+// Returns whether a force would damage or move a thing.
+pub fn is_affected(world: World, id: Id, force: Force) -> Bool {
+  laws.damage(world.traits(id), force, world.things[id].health) > 0
+    or (world.standing_cell(id) is not none and laws.is_knocked_back(world.traits(id), force))
+}
+
 // Applies a force to a thing, and returns the log entry. `attack` starts that entry, as in "the
 // rock (light) hits".
 pub fn hit(
@@ -132,13 +144,17 @@ fn knock_back(edit world: World, id: Id, force: Force, direction: Direction, cau
   fly(edit world, id, path, laws.force_by_hand(traits), entry)
 }
 
-// One thing strikes another, and feels the recoil.
+// One thing strikes another. Each feels the other's heat, and the dealer feels the recoil.
 pub fn strike(edit world: World, dealer: Id, target: Id, force: Force, cause: EntryId?) {
   from = world.cell(dealer) else return
   to = world.cell(target) else return
   attack = words.does_with(world.things[dealer], :weight, "hit")
   entry =
     hit(edit world, target, force, from.toward(to), attack, [cause, world.origin(dealer, :weight)])
+
+  (dealer_heat, target_heat) = (world.traits(dealer).heat, world.traits(target).heat)
+  heat.expose(edit world, target, dealer_heat, :thing(dealer), entry)
+  heat.expose(edit world, dealer, target_heat, :thing(target), entry)
 
   if world.is_gone(dealer) { return }
   recoil = min(force, laws.recoil)

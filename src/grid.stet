@@ -25,6 +25,11 @@ pub fn Cell.step(self, direction: Direction, count: Int = 1) -> Cell {
   Cell { x: @x + direction.dx * count, y: @y + direction.dy * count }
 }
 
+// Returns this cell and those that share a side with it, as far as the floor goes.
+pub fn Cell.with_neighbors(self) -> List<Cell> {
+  ([self] + Direction.all.map(direction => @step(direction))).filter(cell => cell.is_inside())
+}
+
 // Returns the `count` cells that come after this one in a direction, as far as the floor goes.
 pub fn Cell.ray(self, direction: Direction, count: Int) -> List<Cell> {
   List.filled_by(max(count, 0), i => @step(direction, i + 1)).filter(cell => cell.is_inside())

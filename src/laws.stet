@@ -1,6 +1,6 @@
 // The laws of the dungeon. Each one decides an outcome from properties alone. This module can't see
 // what kind of thing has them, so no law can make an exception for a monster, a wall or the player.
-import ./traits { Brittleness, Heat, Traits, Weight }
+import ./traits { Brittleness, Heat, Traits, Volatility, Weight }
 
 // How hard something is hit. A blow by hand has the force of its dealer's weight, from 0 to 5.
 pub type Force = Int where 0 <= it <= 7
@@ -80,3 +80,34 @@ pub fn bears(ground: Traits, load: Traits) -> Bool {
 pub fn floats_in_air(thing: Traits) -> Bool { thing.weight == :weightless }
 
 pub fn floats_in_water(thing: Traits) -> Bool { thing.weight.rank <= Weight.light.rank }
+
+// Returns what's felt in a thing's own cell and the four beside it.
+pub table heat_nearby(heat: Heat) -> Heat? {
+  :blazing => :hot
+  else     => none
+}
+
+pub type Reaction = scorch(Size) | frostbite(Size) | melt | burn | explode
+
+pub table reaction(volatility: Volatility, felt: Heat) -> Reaction? {
+  :tender    | :freezing        => :frostbite(1)
+  :tender    | :hot             => :scorch(2)
+  :tender    | :blazing         => :scorch(4)
+  :meltable  | :hot or :blazing => :melt
+  :flammable | :hot or :blazing => :burn
+  :explosive | :hot or :blazing => :explode
+  _          | _                => none
+}
+
+// Returns how many cells a thing floods if it melts.
+pub fn meltwater(thing: Traits) -> Size { thing.weight.rank * thing.weight.rank }
+
+pub const burn_per_turn = 3
+
+pub fn explodes_when_broken(thing: Traits) -> Bool { thing.volatility == :explosive }
+
+pub const blast_radius = 2
+
+pub fn blast_force(distance: Int) -> Force {
+  if distance < blast_radius { 6 } else { 4 }
+}

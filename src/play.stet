@@ -1,11 +1,13 @@
 // One floor being played: the player's actions, and the turns that they take.
 import ./bodies
 import ./grid { Cell, Direction }
+import ./heat
 import ./journal { EntryId }
 import ./laws
 import ./sight
 import ./spell
 import ./traits { Property }
+import ./water
 import ./world { Id, World }
 
 // A swap names its things by their positions in `World.things`.
@@ -109,4 +111,8 @@ pub fn Play.act(edit self, action: Action) {
   if @outcome() == :playing and laws.is_slow(@world.traits(@you)) { pass_turn(edit @world) }
 }
 
-fn pass_turn(edit world: World) { world.turn += 1 }
+fn pass_turn(edit world: World) {
+  heat.spread(edit world)
+  water.flow(edit world)
+  world.turn += 1
+}

@@ -16,15 +16,13 @@ pub fn name_with(thing: Thing, property: Property) -> Text {
 // Makes a verb agree with a thing. The verb may have more words after it, as in "catch fire".
 pub fn verb(thing: Thing, plain: Str) -> Text {
   if thing.traits.mind == :yours { return plain }
-  (first, rest) = plain.cut(' ')
-  agreed = if first == "are" {
-    "is"
-  } else if first.ends_with("ch") or first.ends_with("sh") {
-    "{first}es"
-  } else {
-    "{first}s"
-  }
+  third_person(plain)
+}
 
+pub fn third_person(plain: Str) -> Text {
+  (first, rest) = plain.cut(' ')
+  ending = if first.ends_with("ch") or first.ends_with("sh") { "es" } else { "s" }
+  agreed = if first == "are" { "is" } else { "{first}{ending}" }
   if rest is some(more) { "{agreed} {more}" } else { agreed }
 }
 

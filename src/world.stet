@@ -40,10 +40,24 @@ pub data Tile {
   ground: Id? = none,
   body: Id? = none,
   opened_by: EntryId? = none,  // what destroyed the ground
+  wet_by: EntryId? = none,     // what left a puddle on the ground
 }
 
+pub fn Tile.is_open_pool(self) -> Bool { @depths == :pool and @ground is none }
+
+pub fn Tile.has_water(self) -> Bool { @wet_by is not none or @is_open_pool() }
+
+// Water that has yet to spread. `volume` is how many more cells it can cover.
+pub data Flood { source: Cell, volume: Size, cause: EntryId }
+
 // A thing stays in `things` after it's gone, so that its id never comes to mean something else.
-pub data World { things: List<Thing>, tiles: List<Tile>, journal: Journal, turn: Size = 0 }
+pub data World {
+  things: List<Thing>,
+  tiles: List<Tile>,
+  floods: List<Flood> = [],
+  journal: Journal,
+  turn: Size = 0,
+}
 
 // Returns a floor with nothing on it, not even ground.
 pub fn World.new() -> World {
@@ -94,6 +108,23 @@ pub fn World.body_at(self, cell: Cell) -> Id? {
 
 pub fn World.ground_at(self, cell: Cell) -> Id? {
   if cell.is_inside() { @tiles[cell.index()].ground } else { none }
+}
+
+// Returns what's in a cell: the body, what that holds, and the ground.
+pub fn World.things_at(self, cell: Cell) -> List<Id> {
+  body = @body_at(cell)
+  held = if body is some(id) { @things[id].holding } else { none }
+  [body, held, @ground_at(cell)].filter_map(id => id)
+}
+
+// Leaves out things that are gone.
+pub fn World.ids_where(self, matches: fn(Thing) -> Bool) -> List<Id> {
+  var found = List<Id>()
+  for id: Id, thing in @things {
+    if thing.place is not :gone and matches(thing) { found.push(id) }
+  }
+
+  found
 }
 
 pub fn World.is_vacant(self, cell: Cell) -> Bool { cell.is_inside() and @body_at(cell) is none }

@@ -1,0 +1,123 @@
+// Fire, frost and explosions.
+import ./blows
+import ./grid { Cell }
+import ./journal { EntryId }
+import ./laws
+import ./sight
+import ./traits { Heat }
+import ./water
+import ./words
+import ./world { Id, World }
+
+pub type Source = itself | thing(Id) | blast
+
+// Lets each hot or freezing thing act on its surroundings and then on itself. What catches fire now
+// only spreads it next turn, so a fire moves a cell at a time.
+pub fn spread(edit world: World) {
+  for id in world.ids_where(thing => thing.traits.heat is :freezing | :hot | :blazing) {
+    if laws.heat_nearby(world.traits(id).heat) is some(felt) and world.cell(id) is some(center) {
+      for cell in center.with_neighbors() {
+        for other in world.things_at(cell) {
+          if other != id and not world.is_gone(id) {
+            expose(edit world, other, felt, :thing(id), none)
+          }
+        }
+      }
+    }
+
+    expose(edit world, id, world.traits(id).heat, :itself, none)
+  }
+}
+
+// Applies heat or cold to a thing. `contact` is the blow or the blast that brought it, if any.
+pub fn expose(edit world: World, id: Id, felt: Heat, source: Source, contact: EntryId?) {
+  if world.is_gone(id) { return }
+  traits = world.traits(id)
+  reaction = laws.reaction(traits.volatility, felt) else return
+
+  source_causes: List<EntryId?> = match source {
+    :itself => [world.origin(id, :heat)]
+    :thing(other) => [
+      contact,
+      world.origin(other, :heat),
+      world.moved_by(other),
+      world.moved_by(id),
+    ]
+    :blast => [contact]
+  }
+
+  causes = source_causes + [world.origin(id, :volatility)]
+
+  match reaction {
+    :scorch(amount) => {
+      _ = blows.wound(
+        edit world,
+        id,
+        amount,
+        acts_on(world, source, "scorch", id),
+        "burn up",
+        causes,
+      )
+    }
+    :frostbite(amount) => {
+      _ = blows.wound(edit world, id, amount, acts_on(world, source, "chill", id), "freeze", causes)
+    }
+    :melt => water.melt(edit world, id, acts_on(world, source, "melt", id), causes)
+    :explode => {
+      entry = world.log(acts_on(world, source, "set off", id), :harm, causes)
+      explode(edit world, id, [entry])
+    }
+    :burn => if traits.heat != :blazing {
+      entry = world.log(acts_on(world, source, "ignite", id), :harm, causes)
+      world.things[id].traits.heat = :blazing
+      world.set_origin(id, :heat, entry)
+    } else if source == :itself {
+      clause = words.does_with(world.things[id], :volatility, "burn")
+      _ = blows.wound(edit world, id, laws.burn_per_turn, clause, "burn up", causes)
+    }
+  }
+}
+
+// Returns a clause such as "the brazier (blazing) melts the ice wall (meltable)".
+fn acts_on(world: World, source: Source, verb: Str, id: Id) -> Text {
+  target = words.name_with(world.things[id], :volatility)
+  match source {
+    :itself => "being {world.traits(id).heat.name} {words.third_person(verb)} {target}"
+    :thing(other) => "{words.does_with(world.things[other], :heat, verb)} {target}"
+    :blast => "the blast {words.third_person(verb)} {target}"
+  }
+}
+
+pub fn explode(edit world: World, id: Id, causes: [EntryId?]) {
+  center = world.cell(id) else return
+  clause = words.does_with(world.things[id], :volatility, "explode")
+  entry = blows.destroy(
+    edit world,
+    id,
+    clause,
+    causes + [world.origin(id, :volatility), world.moved_by(id)],
+  )
+
+  // The outermost go first, so that those further in have somewhere to be thrown.
+  var victims = List<(Id, Cell)>()
+  for cell in blast_area(world, center).sorted_by(cell => -center.distance(cell)) {
+    for victim in world.things_at(cell) { victims.push((victim, cell)) }
+  }
+
+  for (victim, cell) in victims {
+    if world.is_gone(victim) { continue }
+    force = laws.blast_force(center.distance(cell))
+    if blows.is_affected(world, victim, force) {
+      _ = blows.hit(edit world, victim, force, center.toward(cell), "the blast hits", [entry])
+    }
+
+    expose(edit world, victim, :hot, :blast, entry)
+  }
+}
+
+fn blast_area(world: World, center: Cell) -> List<Cell> {
+  grid.all_cells.filter(
+    cell => center.distance(cell) <= laws.blast_radius
+      and sight.open_line(center, cell, between => sight.is_block(world, between)) is not none
+  )
+}

@@ -1,0 +1,71 @@
+import ./scenes { at, cast, go, log_of, row, scene, the, why_gone }
+
+test "a brazier's heat melts an ice wall and the ice beside it" {
+  var game = scene("&.@.%%%")
+  cast(edit game, :heat, :brazier, :ice_wall)
+  expect row(game.world, 7) == "&.@...%"
+  expect why_gone(game.world, :ice_wall) == [
+    "Being blazing melts the ice wall (meltable).",
+    ">You swap heat between the brazier (blazing) and the ice wall (cold).",
+  ]
+}
+
+test "fire crosses a cell a turn, and the log follows it back to the torch" {
+  var game = scene("@/.\"\"k\n......\n:::::=")
+  go(edit game, "e")
+  game.act(:throw(at(3)))
+  expect game.world.traits(the(game.world, :hay)).heat == :blazing
+  expect not game.world.is_gone(the(game.world, :keg))
+  go(edit game, ".")
+  expect why_gone(game.world, :keg)[..6] == [
+    "The powder keg (explosive) explodes.",
+    ">The hay bale (blazing) sets off the powder keg (explosive).",
+    ">>The hay bale (blazing) ignites the hay bale (flammable).",
+    ">>>The torch (hot) ignites the hay bale (flammable).",
+    ">>>>The torch (light) hits the hay bale (soft) for 3.",
+    ">>>>>You throw the torch (light).",
+  ]
+
+  // The blast has set the bridge alight.
+  go(edit game, "..")
+  expect row(game.world, 6, y: 2) == "::::::"
+}
+
+test "one keg sets off the next, whose blast throws the explorer into the chasm" {
+  var game = scene("&..k.k@::")
+  cast(edit game, :heat, :brazier, :keg)
+  story = why_gone(game.world, :explorer)
+  expect story[0] == "You (stout) fall into the chasm."
+  expect story.count(line => line.ends_with("explodes.")) == 2
+  expect story.any(line => line.contains("You swap heat"))
+}
+
+test "a gate shelters what's behind it from a blast" {
+  var game = scene("&.kH@")
+  cast(edit game, :heat, :brazier, :keg)
+  expect game.world.things[game.you].health == 20
+}
+
+test "a thrown flask explodes, and takes an oak door with it" {
+  var game = scene("@f....+")
+  go(edit game, "e")
+  game.act(:throw(at(6)))
+  expect row(game.world, 7) == ".@....."
+}
+
+test "heat hurts the explorer as it would anything tender, until that's traded away" {
+  var game = scene("@&*")
+  go(edit game, ".")
+  expect log_of(game.world) == ["The brazier (blazing) scorches you (tender) for 2."]
+  cast(edit game, :volatility, :explorer, :rock)
+  expect log_of(game.world).last() == "The brazier (blazing) scorches the rock (tender) for 2."
+  expect game.world.things[game.you].health == 18
+}
+
+test "a held torch is harmless, and a held blazing rock isn't" {
+  var game = scene("@/..&")
+  go(edit game, "e.")
+  expect game.world.things[game.you].health == 20
+  cast(edit game, :heat, :torch, :brazier)
+  expect game.world.things[game.you].health == 18
+}

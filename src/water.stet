@@ -1,0 +1,117 @@
+// Floods, and what water does to heat and heat to water.
+import ./blows
+import ./grid { Cell, Direction }
+import ./journal { EntryId }
+import ./laws
+import ./sight
+import ./words
+import ./world { Flood, Id, World }
+
+const cells_per_turn = 4
+
+// Turns a thing into water.
+pub fn melt(edit world: World, id: Id, clause: Str, causes: [EntryId?]) {
+  source = world.cell(id) else return
+  volume = laws.meltwater(world.traits(id))
+  melted = blows.destroy(edit world, id, clause, causes)
+  if volume > 0 and world.ground_at(source) is not none {
+    cause = world.log("the meltwater spreads", :plain, [melted])
+    world.floods.push(Flood { source, volume, cause })
+  }
+}
+
+pub fn flow(edit world: World) {
+  for flood in replace(edit world.floods, []) {
+    front = dry_edge(world, flood.source, min(flood.volume, cells_per_turn))
+    for (cell, direction) in front { soak(edit world, cell, direction, flood.cause) }
+    if 0 < front.size < flood.volume {
+      world.floods.push(Flood { ..flood, volume: flood.volume - front.size })
+    }
+  }
+
+  for id in world.ids_where(thing => thing.traits.heat is :freezing | :hot | :blazing) {
+    if world.traits(id).heat == :freezing {
+      freeze_around(edit world, id)
+    } else {
+      quench(edit world, id)
+    }
+  }
+}
+
+// Returns the dry cells that water from `source` reaches first, and which way it flows into each.
+fn dry_edge(world: World, source: Cell, count: Size) -> List<(Cell, Direction?)> {
+  var edge = List<(Cell, Direction?)>()
+  var reached = Set.of([source])
+  var queue = Deque<(Cell, Direction?)>()
+  queue.push_back((source, none))
+  while edge.size < count and queue.pop_front() is some((cell, inflow)) {
+    if world.tiles[cell.index()].wet_by is none {
+      edge.push((cell, inflow))
+      continue
+    }
+
+    for direction in Direction.all {
+      next = cell.step(direction)
+      if next.is_inside() and not sight.is_block(world, next) and not reached.has(next) {
+        reached.add(next)
+        queue.push_back((next, direction))
+      }
+    }
+  }
+
+  edge
+}
+
+// Water that reaches a cell with no ground drains away.
+fn soak(edit world: World, cell: Cell, inflow: Direction?, cause: EntryId) {
+  if world.ground_at(cell) is none { return }
+  world.tiles[cell.index()].wet_by = cause
+  id = world.body_at(cell) else return
+  quench(edit world, id)
+
+  to = cell.step(inflow else return)
+  traits = world.traits(id)
+  if laws.floats_in_water(traits) and not laws.floats_in_air(traits) and world.is_vacant(to) {
+    clause = "the flood sweeps {words.name_with(world.things[id], :weight)} along"
+    entry = world.log(clause, :plain, [cause, world.origin(id, :weight)])
+    blows.carry_to(edit world, id, to, entry)
+    blows.settle(edit world, id)
+  }
+}
+
+// Water puts out whatever lies in it, and a puddle boils away in doing so.
+fn quench(edit world: World, id: Id) {
+  cell = world.cell(id) else return
+  traits = world.traits(id)
+  tile = world.tiles[cell.index()]
+  is_above_it = world.things[id].place is :held(_) or laws.floats_in_air(traits)
+  if traits.heat is not :hot | :blazing or is_above_it or not tile.has_water() { return }
+
+  clause = "the water quenches {words.name_with(world.things[id], :heat)}"
+  entry = world.log(clause, :plain, [tile.wet_by, world.moved_by(id), world.origin(id, :heat)])
+  world.things[id].traits.heat = :mild
+  world.set_origin(id, :heat, entry)
+  world.tiles[cell.index()].wet_by = none
+}
+
+fn freeze_around(edit world: World, id: Id) {
+  center = world.cell(id) else return
+  for cell in center.with_neighbors() {
+    tile = world.tiles[cell.index()]
+    is_pool = tile.is_open_pool()
+    if not is_pool and not (tile.wet_by is not none and tile.body is none) { continue }
+
+    freezes = words.does_with(world.things[id], :heat, "freeze")
+    clause = if is_pool { "{freezes} the pool" } else { "{freezes} a puddle into a lump" }
+    entry = world.log(clause, :plain, [world.origin(id, :heat), world.moved_by(id), tile.wet_by])
+    ice = if is_pool {
+      world.add(:ice_sheet, :ground(cell))
+    } else {
+      world.add(:ice_lump, :standing(cell))
+    }
+
+    world.things[ice].history.moved_by = entry
+    world.tiles[cell.index()].wet_by = none
+    if world.body_at(cell) is some(above) { blows.settle(edit world, above) }
+  }
+}
