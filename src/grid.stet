@@ -60,6 +60,26 @@ pub fn Cell.line_to(self, other: Cell, rounds_up: Bool) -> List<Cell> {
   })
 }
 
+// Returns the first step of a shortest walk to another cell that's a goal. Every cell on the way
+// has to be open, and so does the goal.
+pub fn Cell.first_step(self, is_goal: fn(Cell) -> Bool, is_open: fn(Cell) -> Bool) -> Direction? {
+  var is_reached = [false; columns * rows], queue = Deque<(Cell, Direction?)>()
+  is_reached[@index()] = true
+  queue.push_back((self, none))
+  while queue.pop_front() is some((cell, first)) {
+    for direction in Direction.all {
+      next = cell.step(direction)
+      if not next.is_inside() or is_reached[next.index()] { continue }
+      is_reached[next.index()] = true
+      if not is_open(next) { continue }
+      if is_goal(next) { return first else direction }
+      queue.push_back((next, first else direction))
+    }
+  }
+
+  none
+}
+
 pub const all_cells: List<Cell> =
   List.filled_by(columns * rows, i => Cell { x: i % columns, y: i / columns })
 

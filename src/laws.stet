@@ -111,3 +111,8 @@ pub const blast_radius = 2
 pub fn blast_force(distance: Int) -> Force {
   if distance < blast_radius { 6 } else { 4 }
 }
+
+// Returns how near the player has to be for a mind to notice. Something clear is hard to spot.
+pub fn notice_range(watcher: Traits, prey: Traits) -> Int {
+  if watcher.mind == :guarding or prey.clarity == :clear { 1 } else { 7 }
+}

@@ -4,6 +4,7 @@ import ./grid { Cell, Direction }
 import ./heat
 import ./journal { EntryId }
 import ./laws
+import ./minds
 import ./sight
 import ./spell
 import ./traits { Property }
@@ -107,11 +108,12 @@ pub fn Play.act(edit self, action: Action) {
     }
   }
 
-  if @outcome() == :playing { pass_turn(edit @world) }
-  if @outcome() == :playing and laws.is_slow(@world.traits(@you)) { pass_turn(edit @world) }
+  if @outcome() == :playing { pass_turn(edit @world, @you) }
+  if @outcome() == :playing and laws.is_slow(@world.traits(@you)) { pass_turn(edit @world, @you) }
 }
 
-fn pass_turn(edit world: World) {
+fn pass_turn(edit world: World, you: Id) {
+  minds.take_turns(edit world, you)
   heat.spread(edit world)
   water.flow(edit world)
   world.turn += 1

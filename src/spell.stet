@@ -11,7 +11,10 @@ pub fn cast(edit world: World, property: Property, a: Id, b: Id) {
   second = words.name_with(world.things[b], property)
   entry = world.log("you swap {property.name} between {first} and {second}", :spell, [])
   exchange(edit world.things, property, Int(a), Int(b))
-  for id in [a, b] { world.set_origin(id, property, entry) }
+  for id in [a, b] {
+    world.set_origin(id, property, entry)
+    if property == :mind { world.things[id].chase = none }
+  }
 
   for id in [a, b] {
     cell = world.cell(id) else continue

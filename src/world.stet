@@ -21,8 +21,12 @@ pub data Thing {
   health: Size,
   place: Place = :gone,
   holding: Id? = none,
+  chase: Chase? = none,
   history: History = History {},
 }
+
+// Where and when a monster last saw the player, and the entry in which it first did.
+pub data Chase { goal: Cell, seen_at: Size, motive: EntryId }
 
 // The log entries that made a thing what it is now. They become the causes of what happens next.
 pub data History {

@@ -1,0 +1,68 @@
+// What monsters choose to do. A monster is anything with a guarding or a hunting mind.
+import ./blows
+import ./bodies
+import ./grid { Cell, Direction }
+import ./laws
+import ./sight
+import ./words
+import ./world { Chase, Id, World }
+
+// How many turns a hunter keeps looking after it has lost sight of the player.
+const patience = 10
+
+pub fn take_turns(edit world: World, you: Id) {
+  for id in world.ids_where(thing => thing.traits.mind is :guarding | :hunting) {
+    is_resting = laws.is_slow(world.traits(id)) and world.turn % 2 == 1
+    if not is_resting and not world.is_gone(you) { take_turn(edit world, id, you) }
+  }
+}
+
+// Noticing takes a whole turn, so the player is always warned before the first blow.
+fn take_turn(edit world: World, id: Id, you: Id) {
+  from = world.standing_cell(id) else return
+  prey = world.cell(you) else return
+  range = laws.notice_range(world.traits(id), world.traits(you))
+  sees_you = from.distance(prey) <= range and sight.can_see(world, from, prey)
+  var chase = world.things[id].chase else {
+    if sees_you { notice(edit world, id, prey) }
+    return
+  }
+
+  if sees_you { chase = Chase { ..chase, goal: prey, seen_at: world.turn } }
+  has_lost_you = chase.goal == from or world.turn - chase.seen_at > patience
+  world.things[id].chase = if has_lost_you { none } else { chase }
+  direction = choose_step(world, id, from, chase.goal) else return
+  is_attack = from.step(direction) == prey
+  if is_attack or world.traits(id).mind == :hunting {
+    bodies.step(edit world, id, direction, chase.motive)
+  }
+}
+
+fn notice(edit world: World, id: Id, prey: Cell) {
+  clause = words.does_with(world.things[id], :mind, "notice you")
+  motive = world.log(clause, :plain, [world.origin(id, :mind)])
+  world.things[id].chase = Chase { goal: prey, seen_at: world.turn, motive }
+}
+
+// A monster won't step off an edge, but it trusts any ground to bear it. If there's no way around,
+// it heads straight for the goal, and shoves or breaks what it can.
+fn choose_step(world: World, id: Id, from: Cell, goal: Cell) -> Direction? {
+  around = from.first_step(cell => cell == goal, cell => cell == goal or can_walk(world, id, cell))
+  direction = try (around else from.toward(goal))
+  to = from.step(direction)
+  move = try bodies.move_into(world, id, to, direction)
+  is_sensible = match move {
+    :strike(other) =>
+      world.traits(other).mind is :yours | :mindless and not bodies.is_futile(world, id, move)
+    :walk | :lift(_) | :push(_) => blows.has_footing(world, id, to)
+  }
+
+  if is_sensible { direction } else { none }
+}
+
+// Other monsters don't count as obstacles, since they're likely to have moved on.
+fn can_walk(world: World, id: Id, cell: Cell) -> Bool {
+  if not blows.has_footing(world, id, cell) { return false }
+  other = world.body_at(cell) else return true
+  world.traits(other).mind == :hunting
+}
