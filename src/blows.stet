@@ -70,6 +70,11 @@ pub fn has_footing(world: World, id: Id, cell: Cell) -> Bool {
     or (tile.depths == :pool and laws.floats_in_water(world.traits(id)))
 }
 
+pub fn is_supported(world: World, id: Id, cell: Cell) -> Bool {
+  ground = world.ground_at(cell) else return has_footing(world, id, cell)
+  laws.bears(world.traits(ground), world.traits(id))
+}
+
 // Lets a thing's weight act on what's under it.
 pub fn settle(edit world: World, id: Id) {
   cell = world.standing_cell(id) else return

@@ -61,9 +61,20 @@ pub fn step(edit world: World, id: Id, direction: Direction, motive: EntryId?) {
   }
 }
 
+// A step only goes in the log if it's about to cause a fall.
 fn walk(edit world: World, id: Id, to: Cell, motive: EntryId?) {
   world.put(id, :standing(to))
   world.things[id].history.moved_by = motive
+  if blows.is_supported(world, id, to) { return }
+
+  where_to = if world.ground_at(to) is some(ground) {
+    "onto {words.name(world.things[ground])}"
+  } else {
+    "off the edge"
+  }
+
+  entry = world.log(words.does(world.things[id], "step {where_to}"), :plain, [motive])
+  world.things[id].history.moved_by = entry
   blows.settle(edit world, id)
 }
 

@@ -74,6 +74,13 @@ test "a borrowed body is slow if it's massive, and can't take the stairs" {
   expect game.world.things[game.you].holding == game.explorer
 }
 
+test "a step into the chasm is logged as the cause of the fall" {
+  var game = scene("@:")
+  go(edit game, "e")
+  expect why_gone(game.world, :explorer)
+    == ["You (stout) fall into the chasm.", ">You step off the edge."]
+}
+
 test "the stairs end the floor" {
   var game = scene("@>")
   go(edit game, "e")
