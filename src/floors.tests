@@ -1,0 +1,22 @@
+// Returns whether the stairs can be reached by just walking, past anything that isn't massive.
+fn can_stroll(game: Play) -> Bool {
+  start = game.world.cell(game.you) else panic("the explorer is on the floor")
+  start.first_step(
+    cell => game.world.ground_at(cell) is some(id) and game.world.things[id].kind == :stairs,
+    cell => game.world.ground_at(cell) is not none
+      and not (game.world.body_at(cell) is some(id) and game.world.traits(id).weight == :massive),
+  ) is not none
+}
+
+test "every floor has a way through, and it isn't a stroll" (seed: Int, depth: Depth) {
+  floor = generate(seed, depth)
+  var game = copy floor.start
+  for action in floor.way { game.act(action) }
+  expect game.outcome() == :through and game.castings >= design(depth).spare_castings
+  expect not can_stroll(floor.start)
+}
+
+test "a seed repeats its floors, and another seed doesn't" {
+  expect generate(7, 2) == generate(7, 2)
+  expect generate(7, 2) != generate(8, 2) and generate(7, 2) != generate(7, 3)
+}
