@@ -6,6 +6,7 @@ import ./play { Action, Play }
 import ./puzzles { Puzzle }
 import ./scout { Task }
 import ./site { Crowded, Site }
+import ./world { Id }
 
 pub const last_depth = 8
 
@@ -70,7 +71,7 @@ fn attempt(edit rng: Rng, depth: Depth, chosen: [Puzzle]) -> Floor? {
   rooms = layout.plan_rooms(edit rng)
   var site = Site { world: layout.carve(rooms), rng: random.new(rng.next()) }
   explorer = site.stand(:explorer, rooms[0].entrance)
-  var plan = build_puzzles(edit site, rooms, chosen)
+  var plan = build_puzzles(edit site, rooms, chosen, explorer)
 
   last = rooms[rooms.size - 1]
   stairs = last.at(1, last.exit_lane)
@@ -84,12 +85,15 @@ fn attempt(edit rng: Rng, depth: Depth, chosen: [Puzzle]) -> Floor? {
   Floor { start, way: try scout.follow(start, plan) }
 }
 
-fn build_puzzles(edit site: Site, rooms: [Room], chosen: [Puzzle]) -> List<Task> {
+fn build_puzzles(edit site: Site, rooms: [Room], chosen: [Puzzle], explorer: Id) -> List<Task> {
   var by_room = List<Puzzle?>(), plan = List<Task>()
   for i in 0..rooms.size - 1 { by_room.push(chosen.get(i)) }
   site.rng.shuffle(edit by_room)
   for i, puzzle in by_room {
-    if puzzle is some(obstacle) { plan.append(puzzles.build(edit site, obstacle, rooms[i])) }
+    if puzzle is some(obstacle) {
+      plan.append(puzzles.build(edit site, obstacle, rooms[i], explorer))
+    }
+
     plan.push(:go(rooms[i + 1].entrance))
   }
 

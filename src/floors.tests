@@ -20,3 +20,17 @@ test "a seed repeats its floors, and another seed doesn't" {
   expect generate(7, 2) == generate(7, 2)
   expect generate(7, 2) != generate(8, 2) and generate(7, 2) != generate(7, 3)
 }
+
+// A puzzle that seldom worked would only make floors slow to generate, and no other test would
+// fail.
+test "each puzzle can usually be solved by its plan, which casts the spell" {
+  puzzle = each(Puzzle.all)
+  var rng = random.new(1), solved = 0
+  for _ in 0..40 {
+    floor = (attempt(edit rng, 1, [puzzle]) catch Crowded { .. } { none }) else continue
+    solved += 1
+    expect floor.way.any(action => action is :swap(_, _, _))
+  }
+
+  expect solved >= 20
+}

@@ -13,7 +13,7 @@ pub table Kind | title: Str      | glyph: Char | shape: Shape | health: Size {
   skeleton     | "skeleton"      | 's'         | :loose       | 14
   troll        | "troll"         | 'T'         | :loose       | 24
   golem        | "iron golem"    | 'G'         | :loose       | 30
-  imp          | "fire imp"      | 'i'         | :loose       | 6
+  imp          | "fire imp"      | 'i'         | :loose       | 3
   wraith       | "frost wraith"  | 'W'         | :loose       | 9
   rock         | "rock"          | '*'         | :loose       | 6
   bottle       | "bottle"        | '!'         | :loose       | 1

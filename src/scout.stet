@@ -23,6 +23,10 @@ pub type Task =
 type Next = done | last(Action) | then(Action)
 
 const max_actions_per_task = 60
+
+// A way that's only just survivable would be too much to ask of a player.
+const min_health = 8
+
 const safe_distance = laws.blast_radius + 2
 
 // Returns the actions that carry out the plan, or none if it doesn't lead through the floor.
@@ -31,7 +35,8 @@ pub fn follow(take game: Play, plan: [Task]) -> List<Action>? {
   for task in plan {
     deadline = actions.size + max_actions_per_task
     while game.outcome() == :playing {
-      if actions.size == deadline { return none }
+      is_badly_hurt = game.world.things[game.you].health < min_health
+      if is_badly_hurt or actions.size == deadline { return none }
       next = next_for(game, task)
       action = match next {
         :done => break
