@@ -26,7 +26,7 @@ table designs(depth: Depth) -> (Str, Size, Size, List<Kind>) {
   5 => ("The Kilns", 5, 1, [:imp, :imp, :goblin, :rat])
   6 => ("The Cold Vaults", 5, 1, [:wraith, :wraith, :skeleton, :goblin])
   7 => ("The Warrens", 5, 1, [:goblin, :goblin, :goblin, :imp, :skeleton])
-  8 => ("The Sunken Forge", 4, 0, [:imp, :wraith, :skeleton, :goblin])
+  8 => ("The Sunken Forge", 4, 1, [:imp, :wraith, :skeleton, :goblin])
 }
 
 pub fn design(depth: Depth) -> Design {
@@ -76,11 +76,18 @@ fn attempt(edit rng: Rng, depth: Depth, chosen: [Puzzle]) -> Floor? {
   last = rooms[rooms.size - 1]
   stairs = last.at(1, last.exit_lane)
   site.lay(:stairs, stairs)
+  var prize: Id? = none
+  if depth == last_depth {
+    (sunstone, tasks) = puzzles.build_vault(edit site, last)
+    prize = sunstone
+    plan.append(tasks)
+  }
+
   plan.push(:go(stairs))
   furnish(edit site, rooms, design(depth).monsters)
 
   swaps = plan.count(task => task is :swap(_, _, _) | :swap_from_afar(_, _, _))
-  start = Play.new(site.world, explorer, swaps + design(depth).spare_castings)
+  start = Play.new(site.world, explorer, swaps + design(depth).spare_castings, prize)
   if not is_calm(start) { return none }
   Floor { start, way: try scout.follow(start, plan) }
 }

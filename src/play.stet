@@ -34,10 +34,11 @@ pub type Play {
   pub readonly explorer: Id,
   pub readonly you: Id,  // the thing that has the player's mind
   pub readonly castings: Size,
+  pub readonly prize: Id?,  // what has to be carried to the stairs, if anything
 }
 
-pub fn Play.new(take world: World, explorer: Id, castings: Size) -> Play {
-  Play { world, explorer, you: explorer, castings }
+pub fn Play.new(take world: World, explorer: Id, castings: Size, prize: Id? = none) -> Play {
+  Play { world, explorer, you: explorer, castings, prize }
 }
 
 // A mind can't outlive its own body, and the stairs only take the two together.
@@ -47,7 +48,8 @@ pub fn Play.outcome(self) -> Outcome {
 
   cell = @world.standing_cell(@explorer) else return :playing
   is_on_stairs = @world.ground_at(cell) is some(ground) and @world.things[ground].kind == :stairs
-  if is_on_stairs and @you == @explorer { :through } else { :playing }
+  has_prize = @prize is none or @world.things[@explorer].holding == @prize
+  if is_on_stairs and has_prize and @you == @explorer { :through } else { :playing }
 }
 
 pub fn Play.is_in_sight(self, thing: Int) -> Bool {

@@ -87,6 +87,15 @@ test "the stairs end the floor" {
   expect game.outcome() == :through
 }
 
+test "where there's a prize, the stairs only take an explorer who carries it" {
+  drawn = scene("@>*")
+  var game = Play.new(drawn.world, drawn.explorer, 0, the(drawn.world, :rock))
+  go(edit game, "e")
+  expect game.outcome() == :playing
+  go(edit game, "ew")
+  expect game.outcome() == :through
+}
+
 test "the spell needs a casting, and two different things in sight that differ" {
   var game = scene("*!@#0", castings: 1)
   expect cast(edit game, :weight, :rock, :boulder) fails :out_of_sight

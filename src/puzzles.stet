@@ -133,3 +133,19 @@ fn statue_in_doorway(edit site: Site, room: Room) -> List<Task> {
   goblin = site.scatter(:goblin, room)
   [:swap(:mind, goblin, statue), :lure(statue), :await_vacancy(room.doorway())]
 }
+
+// The Sunstone is too heavy to lift and too hot to hold. Returns it with the plan for taking it.
+pub fn build_vault(edit site: Site, room: Room) -> (Id, List<Task>) {
+  sunstone = site.scatter(:sunstone, room)
+  rock = site.scatter(:rock, room)
+  keeper = site.scatter(:goblin, room)
+  (
+    sunstone,
+    [
+      :swap(:heat, sunstone, keeper),
+      :swap(:weight, sunstone, rock),
+      :await_end(keeper),
+      :fetch(sunstone),
+    ],
+  )
+}

@@ -1,0 +1,31 @@
+import ./grid { Direction }
+import ./scenes { march_to_death }
+
+test "following each floor's way wins the game, whatever was tried before a restart" (
+  seed: Int,
+  fumbles: [Direction; 6],
+) {
+  var game = Descent.new(seed)
+  for depth in 1..=floors.last_depth {
+    expect game.depth == depth and not game.is_won()
+    for direction in fumbles {
+      game.act(:step(direction)) catch _ {}
+    }
+
+    game.restart_floor()
+    for action in copy game.floor.way { game.act(action) }
+  }
+
+  expect game.is_won() and game.tally.restarts + game.tally.deaths == floors.last_depth
+  expect game.play.world.things[game.play.you].holding is some(held)
+    and game.play.world.things[held].kind == :sunstone
+}
+
+test "a death is counted once, and the floor can be tried again" {
+  var game = Descent.new(1)
+  for action in march_to_death(game.floor) { game.act(action) }
+  expect game.play.outcome() is :dead(_) and game.act(:wait) fails :over
+  game.restart_floor()
+  expect game.play == game.floor.start
+  expect game.tally.deaths == 1 and game.tally.restarts == 0
+}
