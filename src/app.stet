@@ -1,16 +1,17 @@
 // The state of the interface, and what each key does to it.
 import extra/tui { Key }
+import ./descent { Descent }
 import ./grid { Direction }
-import ./play { Play }
-import ./sketch
+import ./play { Action }
 
-pub data App { play: Play, has_quit: Bool = false }
-
-pub fn App.new() -> App {
-  room = sketch.world_from("#######\n#@....#\n#.....#\n#######")
-  explorer = room.body_at(grid.Cell { x: 1, y: 1 }) else panic("the room has an explorer")
-  App { play: Play.new(room, explorer, 0) }
+pub data App {
+  descent: Descent,
+  notice: Text = "",      // shown until the next key
+  first_fresh: Size = 0,  // the first log entry of the latest action
+  has_quit: Bool = false,
 }
+
+pub fn App.new(take descent: Descent) -> App { App { descent } }
 
 table direction_of(key: Key) -> Direction? {
   :up or :char('k')    => :north
@@ -21,7 +22,24 @@ table direction_of(key: Key) -> Direction? {
 }
 
 pub fn App.press(edit self, key: Key) {
-  if key == :char('q') { @has_quit = true }
-  direction = direction_of(key) else return
-  @play.act(:step(direction)) catch _ {}
+  @notice.clear()
+  if direction_of(key) is some(direction) { return @act(:step(direction)) }
+  match key {
+    :char('.') | :char(' ') => @act(:wait)
+    :char('q') => @has_quit = true
+    else => {}
+  }
+}
+
+fn App.act(edit self, action: Action) {
+  (depth, logged) = (@descent.depth, @descent.play.world.journal.entries.size)
+  @descent.act(action) catch refusal {
+    @notice = refusal.message
+    return
+  }
+
+  @first_fresh = if @descent.depth == depth { logged } else { 0 }
+  if @descent.depth != depth {
+    @notice = "You come down the stairs whole, empty-handed and wholly yourself."
+  }
 }

@@ -38,6 +38,7 @@ pub fn wound(
 pub fn destroy(edit world: World, id: Id, clause: Str, causes: [EntryId?]) -> EntryId {
   entry = world.log(clause, :ruin, causes)
   place = world.things[id].place
+  world.things[id].history.ended_at = world.cell(id)
   world.remove(id)
   world.things[id].history.ended_by = entry
   match place {

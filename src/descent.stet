@@ -2,6 +2,9 @@
 import ./floors { Depth, Floor }
 import ./play { Action, Play }
 
+// A new game picks one of this many seeds, so that it's short enough to pass on.
+pub const fresh_seeds = 1_000_000
+
 // These count every attempt at a floor, and not just the one that got through.
 pub data Tally {
   actions: Size = 0,

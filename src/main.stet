@@ -7,10 +7,15 @@ import screen_io { ScreenIo }
 import terminal
 import extra/term_ui as ui
 import ./app { App }
+import ./descent { Descent }
 import ./view
 
 // A turn-based dungeon where your only spell trades properties between things.
-data Options is cli.Cli {}
+data Options {
+  seed: Int?,  // play the dungeon with this number
+}
+
+Options is cli.Cli
 
 // How long the program has to finish after a signal such as SIGTERM.
 const time_to_stop = 5s
@@ -29,8 +34,8 @@ fn run_on_screen(edit app: App) -> ui.Ending {
 }
 
 fn main() -> u8 {
-  _ = cli.read<Options>("swapper") catch e { return cli.report(e) }
-  var app = App.new()
+  options = cli.read<Options>("swapper") catch e { return cli.report(e) }
+  var app = App.new(Descent.new(options.seed else Random.below(descent.fresh_seeds)))
   ending = run_on_screen(edit app) catch e {
     return io.report(1, "swapper: can't use the terminal: {e}")
   }

@@ -34,6 +34,7 @@ pub data History {
   moved_by: EntryId? = none,
   wounds: List<EntryId> = [],
   ended_by: EntryId? = none,
+  ended_at: Cell? = none,
 }
 
 // What lies under a cell's ground, and is open where there is none.
@@ -100,6 +101,11 @@ pub fn World.cell(self, id: Id) -> Cell? {
     :held(holder) => @standing_cell(holder)
     :gone => none
   }
+}
+
+// Returns where a thing is, or where it was destroyed.
+pub fn World.last_cell(self, id: Id) -> Cell {
+  @cell(id) else @things[id].history.ended_at else panic("it was never on the floor")
 }
 
 pub fn World.standing_cell(self, id: Id) -> Cell? {

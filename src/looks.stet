@@ -1,0 +1,125 @@
+// How each cell of the map looks. Colors are numbers in the terminal's palette of 256.
+import extra/tui { Style }
+import ./grid { Cell }
+import ./kinds { Kind }
+import ./play { Play }
+import ./traits { Property }
+import ./world { Id, World }
+
+// `glyph` goes in the middle of the cell, with `mark` after it, and `filler` covers the rest.
+pub data Look { glyph: Char, mark: Char? = none, filler: Char = ' ', style: Style }
+
+pub table color_of(kind: Kind) -> u8 {
+  :explorer                                   => 231
+  :rat or :driftwood or :door or :bridge      => 179
+  :goblin or :troll                           => 113
+  :skeleton or :feather or :candle or :statue => 230
+  :golem or :gate                             => 153
+  :imp or :torch or :brazier                  => 214
+  :wraith or :crystal or :ice_lump or :ice_wall or :ice_sheet => 159
+  :rock or :boulder                           => 252
+  :bottle                                     => 86
+  :flask or :keg                              => 209
+  :balloon                                    => 218
+  :hay or :sunstone or :stairs                => 227
+  :urn                                        => 173
+  :wall                                       => 243
+  :flagstone                                  => 242
+}
+
+// Returns the background of a block or a piece of ground, in sight and out of it.
+table backdrop(kind: Kind) -> (u8, u8) {
+  :wall                   => (240, 236)
+  :ice_wall or :ice_sheet => (31, 23)
+  :door or :bridge        => (94, 58)
+  :gate                   => (60, 237)
+  :stairs                 => (22, 22)
+  else                    => (235, 233)
+}
+
+fn paint(color: u8, background: u8, bold: Bool = false) -> Style {
+  Style { color: :numbered(color), background: :numbered(background), bold }
+}
+
+pub fn look(game: Play, cell: Cell, is_lit: Bool) -> Look {
+  var seen = terrain(game.world, cell, is_lit)
+  if game.world.body_at(cell) is some(id) { seen = body(game.world, id, seen.style, is_lit) }
+
+  top = game.world.things_at(cell).first() else return seen
+  if has_changed(game.world, top) and seen.mark is none { seen.mark = '\'' }
+  match game.world.traits(top).heat {
+    :blazing => seen.style = paint(227, 160, bold: true)
+    :freezing => seen.style = paint(231, 33, bold: true)
+    :cold | :mild | :hot => {}
+  }
+
+  if game.world.things_at(cell).has(game.you) {
+    seen.style = Style { ..seen.style, bold: true, reverse: true }
+  }
+
+  seen
+}
+
+pub fn has_changed(world: World, id: Id) -> Bool {
+  Property.all.any(property => world.origin(id, property) is not none)
+}
+
+fn terrain(world: World, cell: Cell, is_lit: Bool) -> Look {
+  tile = world.tiles[cell.index()]
+  ground = tile.ground else {
+    if tile.depths == :chasm {
+      return Look { glyph: ':', filler: ':', style: paint(if is_lit { 54 } else { 235 }, 16) }
+    }
+
+    return Look {
+      glyph: '≈',
+      filler: '≈',
+      style: if is_lit { paint(33, 18) } else { paint(25, 17) },
+    }
+  }
+
+  kind = world.things[ground].kind
+  if kind != :flagstone { return solid(kind, is_lit) }
+  if tile.wet_by is not none {
+    return Look { glyph: '~', style: paint(if is_lit { 117 } else { 67 }, 24) }
+  }
+
+  // The glow shows where it's hot enough to be hurt.
+  is_glowing = cell.with_neighbors()
+    .any(near => world.things_at(near).any(id => world.traits(id).heat == :blazing))
+  if is_glowing {
+    Look { glyph: '.', style: paint(166, 52) }
+  } else {
+    Look { ..solid(kind, is_lit), filler: ' ' }
+  }
+}
+
+fn solid(kind: Kind, is_lit: Bool) -> Look {
+  (lit, unlit) = backdrop(kind)
+  dim_color: u8 = if kind is :wall | :flagstone { 237 } else { color_of(kind) }
+  style = if is_lit { paint(color_of(kind), lit) } else { paint(dim_color, unlit) }
+  Look { glyph: kind.glyph, filler: kind.glyph, style }
+}
+
+fn body(world: World, id: Id, under: Style, is_lit: Bool) -> Look {
+  thing = world.things[id]
+  is_hostile = thing.traits.mind is :guarding | :hunting
+  var seen = if thing.shape == :block {
+    solid(thing.kind, is_lit)
+  } else {
+    Look {
+      glyph: thing.kind.glyph,
+      style: Style {
+        ..under,
+        color: :numbered(color_of(thing.kind)),
+        bold: is_lit,
+        dim: not is_lit,
+      },
+    }
+  }
+
+  if is_hostile { seen.style.underline = true }
+  if is_hostile and thing.chase is not none { seen.style.background = :numbered(125) }
+  if thing.holding is some(load) { seen.mark = world.things[load].kind.glyph }
+  seen
+}
