@@ -1,11 +1,17 @@
 // The state of the interface, and what each key does to it.
 import extra/tui { Key }
+import ./aim { Aim, Purpose }
 import ./descent { Descent }
 import ./grid { Direction }
-import ./play { Action }
+import ./play { Action, Refusal }
+import ./traits { Property }
+import ./world { Id }
+
+pub type Mode = exploring | aiming(Aim) | choosing_property(Id, Id)
 
 pub data App {
   descent: Descent,
+  mode: Mode = :exploring,
   notice: Text = "",      // shown until the next key
   first_fresh: Size = 0,  // the first log entry of the latest action
   has_quit: Bool = false,
@@ -21,14 +27,94 @@ table direction_of(key: Key) -> Direction? {
   else                 => none
 }
 
-pub fn App.press(edit self, key: Key) {
+pub fn App.press(edit self, key: Key, has_shift: Bool) {
   @notice.clear()
+  match @mode {
+    :exploring => @explore(key)
+    :aiming(cursor) => @aim(cursor, key, has_shift)
+    :choosing_property(a, b) => @choose_property(a, b, key)
+  }
+}
+
+fn App.explore(edit self, key: Key) {
   if direction_of(key) is some(direction) { return @act(:step(direction)) }
   match key {
     :char('.') | :char(' ') => @act(:wait)
+    :char('i') => @start_aiming(:inspect)
+    :char('t') => @start_aiming(:throw)
+    :char('c') => @start_aiming(:first_thing)
     :char('q') => @has_quit = true
     else => {}
   }
+}
+
+// Says straight away if there's nothing to throw or cast with, and not after a target is chosen.
+fn App.start_aiming(edit self, purpose: Purpose) {
+  game = @descent.play
+  refusal = match purpose {
+    :throw => game.refusal_to_throw()
+    :first_thing | :second_thing(_) => game.refusal_to_cast()
+    :inspect => none
+  }
+
+  if refusal is some(reason) {
+    @notice = reason.message
+  } else {
+    @mode = :aiming(Aim.new(game, purpose))
+  }
+}
+
+fn App.aim(edit self, take cursor: Aim, key: Key, has_shift: Bool) {
+  game = @descent.play
+  if direction_of(key) is some(direction) { cursor.move(direction) }
+  match key {
+    :tab => cursor.cycle(game, if has_shift { -1 } else { 1 })
+    :char('/') => cursor.next_layer(game)
+    :char('@') => cursor.point_at(game, game.you)
+    :enter | :char(' ') | :char('c') | :char('t') | :char('i') => return @choose_target(cursor)
+    :escape | :char('q') => {
+      @mode = :exploring
+      return
+    }
+    else => {}
+  }
+
+  @mode = :aiming(cursor)
+}
+
+fn App.choose_target(edit self, cursor: Aim) {
+  match cursor.purpose {
+    :inspect => @mode = :exploring
+    :throw => @act(:throw(cursor.cell))
+    :first_thing => if @thing_for_spell(cursor) is some(first) {
+      @start_aiming(:second_thing(first))
+    }
+    :second_thing(first) => if @thing_for_spell(cursor) is some(second) {
+      if first == second {
+        @notice = Refusal.same_thing.message
+      } else {
+        @mode = :choosing_property(first, second)
+      }
+    }
+  }
+}
+
+fn App.thing_for_spell(edit self, cursor: Aim) -> Id? {
+  id = cursor.thing(@descent.play) else {
+    @notice = "There's nothing there to swap with."
+    return none
+  }
+
+  if @descent.play.is_in_sight(Int(id)) { return id }
+  @notice = Refusal.out_of_sight.message
+  none
+}
+
+fn App.choose_property(edit self, a: Id, b: Id, key: Key) {
+  if key is :escape | :char('q') { @mode = :exploring }
+  :char(letter) = key else return
+  property = Property.all.first_where(property => property.name.starts_with("{letter}")) else return
+  @act(:swap(property, Int(a), Int(b)))
 }
 
 fn App.act(edit self, action: Action) {
@@ -38,6 +124,7 @@ fn App.act(edit self, action: Action) {
     return
   }
 
+  @mode = :exploring
   @first_fresh = if @descent.depth == depth { logged } else { 0 }
   if @descent.depth != depth {
     @notice = "You come down the stairs whole, empty-handed and wholly yourself."

@@ -34,3 +34,45 @@ pub fn key_help(keys: Str) -> Line {
 
   line
 }
+
+pub data Card { title: Text, lines: List<Line> }
+
+pub type Side = top | middle | bottom
+
+// Draws a card in a box, over whatever is there. Long lines are wrapped, and if they still don't
+// fit, the last row is an ellipsis.
+pub fn put_card(edit frame: Frame, card: Card, side: Side) {
+  widest = card.lines.map(line => line.sum(part => part.text.char_count())).max() else 0
+  width = min(max(widest, card.title.char_count() + 2), frame.columns - 4)
+  space = frame.rows - 2
+  if width < 1 or space < 1 { return }
+
+  var rows = card.lines.flat_map(line => wrap(line, width))
+  if rows.size > space {
+    rows.truncate(space - 1)
+    rows.push([run("…", faint)])
+  }
+
+  left = (frame.columns - width - 4) / 2
+  top = match side {
+    :top => 0
+    :middle => (space - rows.size) / 2
+    :bottom => space - rows.size
+  }
+
+  frame.put(left, top, "╭{"─".repeat(width + 2)}╮", faint)
+  frame.put(left + 2, top, " {card.title} ", strong)
+  for i, edit row in rows {
+    tui.trim_row_end(edit row)
+    frame.put(left, top + 1 + i, "│{" ".repeat(width + 2)}│", faint)
+    frame.put_row(left + 2, top + 1 + i, row)
+  }
+
+  frame.put(left, top + 1 + rows.size, "╰{"─".repeat(width + 2)}╯", faint)
+}
+
+// An empty line still takes a row.
+pub fn wrap(line: Line, width: Size) -> List<Line> {
+  rows = tui.wrap(line, width)
+  if rows.is_empty() { [[]] } else { rows }
+}

@@ -56,6 +56,15 @@ pub fn Play.is_in_sight(self, thing: Int) -> Bool {
   0 <= thing < @world.things.size and sight.can_see_thing(@world, @you, Id.at(@world.things, thing))
 }
 
+pub fn Play.refusal_to_throw(self) -> Refusal? {
+  if @world.standing_cell(@you) is none { return :held_fast }
+  if @world.things[@you].holding is none { :empty_handed } else { none }
+}
+
+pub fn Play.refusal_to_cast(self) -> Refusal? {
+  if @castings == 0 { :no_castings } else { none }
+}
+
 pub fn Play.refusal(self, action: Action) -> Refusal? {
   if @outcome() != :playing { return :over }
   match action {
@@ -66,13 +75,13 @@ pub fn Play.refusal(self, action: Action) -> Refusal? {
       if bodies.is_futile(@world, @you, move) { :futile } else { none }
     }
     :throw(target) => {
-      from = @world.standing_cell(@you) else return :held_fast
-      if @world.things[@you].holding is none { return :empty_handed }
+      if @refusal_to_throw() is some(reason) { return reason }
+      from = @world.last_cell(@you)
       if target == from { return :at_yourself }
       if target.is_inside() and sight.can_see(@world, from, target) { none } else { :out_of_sight }
     }
     :swap(property, a, b) => {
-      if @castings == 0 { return :no_castings }
+      if @refusal_to_cast() is some(reason) { return reason }
       if not @is_in_sight(a) or not @is_in_sight(b) { return :out_of_sight }
       if a == b { return :same_thing }
       is_alike = @world.things[a].traits.word(property) == @world.things[b].traits.word(property)

@@ -2,7 +2,10 @@
 import extra/term_ui as ui
 import ./app { App }
 import ./descent { Descent }
+import ./grid { Cell }
+import ./play { Action }
 import ./view
+import ./world { Id }
 
 pub data Player { app: App, session: ui.Session }
 
@@ -18,4 +21,34 @@ pub fn Player.screen(edit self) -> Text {
 pub fn Player.press(edit self, keys: Str) -> Text {
   @session.send_keys(keys, uses_alt: false)
   @screen()
+}
+
+// Presses the keys for an action, one at a time, as a person would.
+pub fn Player.perform(edit self, action: Action) -> Text {
+  match action {
+    :wait => @press(".")
+    :step(direction) => @press(["k", "l", "j", "h"][Int(direction)])
+    :throw(target) => {
+      _ = @press("t")
+      @move_cursor(target)
+      @press("\r")
+    }
+    :swap(property, a, b) => {
+      _ = @press("c")
+      for thing in [a, b] { @choose(Id.at(@app.descent.play.world.things, thing)) }
+      @press(property.name.first_bytes(1))
+    }
+  }
+}
+
+fn Player.move_cursor(edit self, target: Cell) {
+  while @app.mode is :aiming(cursor) and cursor.cell.toward(target) is some(direction) {
+    _ = @perform(:step(direction))
+  }
+}
+
+fn Player.choose(edit self, id: Id) {
+  @move_cursor(@app.descent.play.world.last_cell(id))
+  while @app.mode is :aiming(cursor) and cursor.thing(@app.descent.play) != id { _ = @press("/") }
+  _ = @press("\r")
 }

@@ -1,22 +1,26 @@
 // What the screen shows: a status line, the map, the end of the log and a line of keys.
 import extra/term_ui as ui
 import extra/tui { Frame }
-import ./app { App }
+import ./aim { Aim }
+import ./app { App, Mode }
+import ./cards
 import ./descent { Descent }
 import ./floors
-import ./grid
-import ./ink { Line, run }
+import ./grid { Cell }
+import ./ink { Card, Line, Side, run }
 import ./journal { Journal }
 import ./kinds
 import ./map { Pointer }
 import ./play { Play }
+import ./sight
 import ./traits
 
 // This runs again after every key or timer, so the state only changes inside a handler.
 pub fn show(edit state: App) {
   ui.intercept_keys(event => {
-    :key(key, :plain) = event else return false
-    state.press(key)
+    :key(key, mods) = event else return false
+    if mods is not :plain | :shift { return false }
+    state.press(key, mods.has_shift)
     if state.has_quit { ui.quit() }
     true
   })
@@ -25,10 +29,22 @@ pub fn show(edit state: App) {
 }
 
 fn draw(edit frame: Frame, state: App) {
-  draw_floor(edit frame, state, state.descent.play, Pointer {})
-  keys = "arrows move, . wait, q quit"
+  game = state.descent.play
+  match state.mode {
+    :exploring => draw_floor(edit frame, state, game, Pointer {}, none)
+    :aiming(cursor) => {
+      card = (cards.under_cursor(game, cursor), away_from(cursor.cell))
+      draw_floor(edit frame, state, game, pointer_for(game, cursor), card)
+    }
+    :choosing_property(a, b) => {
+      cell = game.world.last_cell(b)
+      pointer = Pointer { cursor: cell, path: [game.world.last_cell(a)] }
+      draw_floor(edit frame, state, game, pointer, (cards.comparison(game, a, b), away_from(cell)))
+    }
+  }
+
   footer = if state.notice.is_empty() {
-    ink.key_help(keys)
+    key_help(state.mode)
   } else {
     [run(state.notice, ink.warning)]
   }
@@ -36,13 +52,49 @@ fn draw(edit frame: Frame, state: App) {
   frame.put_row(0, frame.rows - 1, footer)
 }
 
-fn draw_floor(edit frame: Frame, state: App, game: Play, pointer: Pointer) {
+fn key_help(mode: Mode) -> Line {
+  pointing = "Tab next, arrows move, / under, @ you"
+  (prompt, keys) = match mode {
+    :exploring => ("", "arrows move, . wait, c cast, t throw, i inspect, q quit")
+    :aiming(cursor) => match cursor.purpose {
+      :inspect => ("Inspect  ", "{pointing}, Esc done")
+      :throw => ("Throw where?  ", "Tab next, arrows move, Enter throw, Esc cancel")
+      :first_thing => ("Swap from?  ", "{pointing}, Enter choose, Esc cancel")
+      :second_thing(_) => ("With what?  ", "{pointing}, Enter choose, Esc cancel")
+    }
+    :choosing_property(_, _) => ("Press a property's letter  ", "Esc cancel")
+  }
+
+  [run(prompt, ink.magic)] + ink.key_help(keys)
+}
+
+fn away_from(cell: Cell) -> Side {
+  if cell.y * 2 < grid.rows { :bottom } else { :top }
+}
+
+fn pointer_for(game: Play, cursor: Aim) -> Pointer {
+  path: List<Cell> = match cursor.purpose {
+    :throw => {
+      line = sight.throw_path(game.world, game.world.last_cell(game.you), cursor.cell)
+      blocked_at = line.find_where(cell => not game.world.is_vacant(cell)) else line.size
+      line.first_items(blocked_at + 1).list()
+    }
+    :second_thing(first) => [game.world.last_cell(first)]
+    :inspect | :first_thing => []
+  }
+
+  Pointer { cursor: cursor.cell, path }
+}
+
+fn draw_floor(edit frame: Frame, state: App, game: Play, pointer: Pointer, card: (Card, Side)?) {
   // The log gives way to the map in a short terminal, and gets a share of a tall one.
   spare = frame.rows - 2 - grid.rows
   log_rows = max(min(spare, 3 + spare / 5), 2)
   map_rows = max(frame.rows - 2 - log_rows, 0)
   frame.put_row(0, 0, status(state.descent, game))
-  frame.put_frame(0, 1, map.draw(game, pointer, (frame.columns, map_rows)))
+  var picture = map.draw(game, pointer, (frame.columns, map_rows))
+  if card is some((contents, side)) { ink.put_card(edit picture, contents, side) }
+  frame.put_frame(0, 1, picture)
   ink.put_lines(
     edit frame,
     0,

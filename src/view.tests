@@ -25,3 +25,37 @@ test "a step takes a turn, and a step into a wall is refused with a reason" {
   expect player.app.descent.play.world.turn == 1
   expect player.press("kkkkkkkkkk").contains("too heavy for you to move")
 }
+
+test "inspecting shows a thing's properties, and what's under it, and takes no turn" {
+  var player = Player.new(Descent.new(1))
+  expect player.press("i@").contains("you, health 20")
+  expect player.screen().contains("weight      stout      hits with force 3")
+  expect player.press("/").contains("the flagstone, health 12")
+  expect not player.press("\x1b").contains("weight") and player.app.descent.actions.is_empty()
+}
+
+test "Tab goes through what's in sight, and Shift-Tab goes back" {
+  var player = Player.new(Descent.new(1))
+  first = player.press("i")
+  expect player.press("\t") != first and player.press("\x1b[Z") == first
+}
+
+test "the explorer swaps weight with the floor" {
+  var player = Player.new(Descent.new(1))
+  expect player.press("c@\r@\r").contains("two different things")
+  expect player.press("/\r").contains("w  weight       stout         <->         massive")
+  expect player.press("h").contains("already alike")
+  expect player.press("w").contains("Castings 5  massive")
+  expect player.screen()
+    .contains("You swap weight between you (stout) and the flagstone (massive).")
+}
+
+test "there's no aiming a throw with empty hands" {
+  expect Player.new(Descent.new(1)).press("t").contains("nothing to throw")
+}
+
+test "a floor can be played through at the keyboard" {
+  var player = Player.new(Descent.new(each(1..3)))
+  for action in copy player.app.descent.floor.way { _ = player.perform(action) }
+  expect player.screen().starts_with("2/8 The Stores  Health 20")
+}
