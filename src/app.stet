@@ -4,10 +4,14 @@ import ./aim { Aim, Purpose }
 import ./descent { Descent }
 import ./grid { Direction }
 import ./play { Action, Refusal }
+import ./reader { Reader }
 import ./traits { Property }
 import ./world { Id }
 
-pub type Mode = exploring | aiming(Aim) | choosing_property(Id, Id)
+pub type Mode = exploring | aiming(Aim) | choosing_property(Id, Id) | reading(Reader)
+
+// How far Page Up and Page Down go.
+const page_size = 10
 
 pub data App {
   descent: Descent,
@@ -33,6 +37,7 @@ pub fn App.press(edit self, key: Key, has_shift: Bool) {
     :exploring => @explore(key)
     :aiming(cursor) => @aim(cursor, key, has_shift)
     :choosing_property(a, b) => @choose_property(a, b, key)
+    :reading(place) => @read_log(place, key)
   }
 }
 
@@ -43,6 +48,10 @@ fn App.explore(edit self, key: Key) {
     :char('i') => @start_aiming(:inspect)
     :char('t') => @start_aiming(:throw)
     :char('c') => @start_aiming(:first_thing)
+    :char('m') => @open_log()
+    :enter => if @descent.play.outcome() is :dead(entry) {
+      @mode = :reading(Reader.explaining(entry))
+    }
     :char('q') => @has_quit = true
     else => {}
   }
@@ -115,6 +124,34 @@ fn App.choose_property(edit self, a: Id, b: Id, key: Key) {
   :char(letter) = key else return
   property = Property.all.first_where(property => property.name.starts_with("{letter}")) else return
   @act(:swap(property, Int(a), Int(b)))
+}
+
+fn App.open_log(edit self) {
+  log = @descent.play.world.journal
+  if log.entries.is_empty() {
+    @notice = "Nothing has happened on this floor yet."
+  } else {
+    @mode = :reading(Reader.at_end(log))
+  }
+}
+
+fn App.read_log(edit self, take place: Reader, key: Key) {
+  log = @descent.play.world.journal
+  match key {
+    :up | :char('k') => place.scroll(log, -1)
+    :down | :char('j') => place.scroll(log, 1)
+    :page_up => place.scroll(log, -page_size)
+    :page_down => place.scroll(log, page_size)
+    :enter | :right | :char('l') => place = Reader.explaining(place.entry(log))
+    :left | :char('h') => place.widen(log)
+    :escape | :char('q') | :char('m') => {
+      @mode = :exploring
+      return
+    }
+    else => {}
+  }
+
+  @mode = :reading(place)
 }
 
 fn App.act(edit self, action: Action) {

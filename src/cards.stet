@@ -2,7 +2,9 @@
 import extra/tui { Run }
 import ./aim { Aim }
 import ./ink { Card, Line, run }
+import ./journal { EntryId }
 import ./play { Play }
+import ./reader
 import ./traits { Brittleness, Clarity, Heat, Mind, Property, Traits, Volatility, Weight }
 import ./words
 import ./world { Id }
@@ -110,6 +112,15 @@ pub fn comparison(game: Play, a: Id, b: Id) -> Card {
   }
 
   Card { title: "Swap which property?", lines }
+}
+
+// Shows the start of the chain of causes behind the player's death.
+pub fn death(game: Play, entry: EntryId, width: Size) -> Card {
+  log = game.world.journal
+  Card {
+    title: "You are dead. This is why",
+    lines: log.explain(entry).flat_map(link => reader.rows_of(log, link, width)),
+  }
 }
 
 // A value that the thing didn't start with stands out.

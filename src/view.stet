@@ -2,7 +2,7 @@
 import extra/term_ui as ui
 import extra/tui { Frame }
 import ./aim { Aim }
-import ./app { App, Mode }
+import ./app { App }
 import ./cards
 import ./descent { Descent }
 import ./floors
@@ -14,6 +14,8 @@ import ./map { Pointer }
 import ./play { Play }
 import ./sight
 import ./traits
+
+const death_card_rows = 7
 
 // This runs again after every key or timer, so the state only changes inside a handler.
 pub fn show(edit state: App) {
@@ -31,7 +33,9 @@ pub fn show(edit state: App) {
 fn draw(edit frame: Frame, state: App) {
   game = state.descent.play
   match state.mode {
-    :exploring => draw_floor(edit frame, state, game, Pointer {}, none)
+    :exploring =>
+      draw_floor(edit frame, state, game, Pointer {}, verdict(state.descent, frame.columns))
+    :reading(place) => place.draw(game.world.journal, edit frame)
     :aiming(cursor) => {
       card = (cards.under_cursor(game, cursor), away_from(cursor.cell))
       draw_floor(edit frame, state, game, pointer_for(game, cursor), card)
@@ -43,19 +47,30 @@ fn draw(edit frame: Frame, state: App) {
     }
   }
 
-  footer = if state.notice.is_empty() {
-    key_help(state.mode)
-  } else {
-    [run(state.notice, ink.warning)]
-  }
+  footer = if state.notice.is_empty() { key_help(state) } else { [run(state.notice, ink.warning)] }
 
   frame.put_row(0, frame.rows - 1, footer)
 }
 
-fn key_help(mode: Mode) -> Line {
+// Returns the card for a floor that's over. It leaves the place of a death in view.
+fn verdict(descent: Descent, columns: Size) -> (Card, Side)? {
+  :dead(entry) = descent.play.outcome() else return none
+  var card = cards.death(descent.play, entry, max(columns - 4, 0))
+  if card.lines.size > death_card_rows {
+    card.lines.truncate(death_card_rows - 1)
+    card.lines.push([run("     Press Enter for the rest.", ink.faint)])
+  }
+
+  (card, away_from(descent.play.world.last_cell(descent.play.you)))
+}
+
+fn key_help(state: App) -> Line {
   pointing = "Tab next, arrows move, / under, @ you"
-  (prompt, keys) = match mode {
-    :exploring => ("", "arrows move, . wait, c cast, t throw, i inspect, q quit")
+  (prompt, keys) = match state.mode {
+    :exploring if state.descent.play.outcome() is :dead(_) =>
+      ("", "Enter follow the causes, m log, i inspect, q quit")
+    :reading(_) => ("", "↑↓ select, Enter why?, ← whole log, Esc close")
+    :exploring => ("", "arrows move, . wait, c cast, t throw, i inspect, m log, q quit")
     :aiming(cursor) => match cursor.purpose {
       :inspect => ("Inspect  ", "{pointing}, Esc done")
       :throw => ("Throw where?  ", "Tab next, arrows move, Enter throw, Esc cancel")
@@ -137,5 +152,10 @@ fn recent(log: Journal, first_fresh: Size, columns: Size, count: Size) -> List<L
     rows = tui.wrap([run(entry.text, style)], columns) + rows
   }
 
-  rows.last_items(count).list()
+  if rows.size <= count and first_shown <= first_fresh { return rows }
+  if first_shown < first_fresh { return rows.last_items(count).list() }
+
+  // The latest action did more than there's room for.
+  [[run("… and more before this. Press m for the log.", ink.faint)]]
+    + rows.last_items(count - 1).list()
 }

@@ -1,5 +1,6 @@
 // A Session runs the view with no terminal.
 import ./player { Player }
+import ./scenes { march_to_death }
 
 test "the map fills a terminal of any size" {
   (columns, rows) = each((80, 24), (133, 41), (250, 70))
@@ -58,4 +59,37 @@ test "a floor can be played through at the keyboard" {
   var player = Player.new(Descent.new(each(1..3)))
   for action in copy player.app.descent.floor.way { _ = player.perform(action) }
   expect player.screen().starts_with("2/8 The Stores  Health 20")
+}
+
+fn dead_player() -> Player {
+  var player = Player.new(Descent.new(1))
+  for action in march_to_death(player.app.descent.floor) {
+    player.app.descent.act(action) catch _ { panic("it was refused") }
+  }
+
+  player
+}
+
+test "a death is shown with its causes" {
+  var player = dead_player()
+  expect player.screen().contains("You are dead. This is why")
+  expect player.screen().contains("You (stout) fall into the chasm.")
+  expect player.press("\r").contains("Why it happened") and player.screen().contains("└ ")
+}
+
+test "the log can be followed from any line back to the spell" {
+  var player = Player.new(Descent.new(1))
+  expect player.press("m").contains("Nothing has happened")
+  for action in copy player.app.descent.floor.way {
+    if player.perform(action).contains("The troll (massive) falls") { break }
+  }
+
+  expect player.press("m")
+    .contains("Because The wooden bridge (sturdy) gives way under the troll (massive).")
+  why = player.press("\r")
+  expect why.contains("   └ You swap weight between the boulder (massive) and the troll (heavy).")
+  expect player.press("j").contains("Led to  The troll (massive) falls into the chasm.")
+  expect player.press("h").contains("The log of this floor")
+  expect player.screen().contains("Led to  The troll (massive) falls into the chasm.")
+  expect player.press("\x1b").contains("Castings")
 }
