@@ -3,12 +3,24 @@ import extra/tui { Key }
 import ./aim { Aim, Purpose }
 import ./descent { Descent }
 import ./grid { Direction }
-import ./play { Action, Refusal }
+import ./play { Action, Play, Refusal }
 import ./reader { Reader }
 import ./traits { Property }
 import ./world { Id }
 
-pub type Mode = exploring | aiming(Aim) | choosing_property(Id, Id) | reading(Reader)
+pub type Mode =
+  | exploring
+  | aiming(Aim)
+  | choosing_property(Id, Id)
+  | reading(Reader)
+  | confirming(Request)
+  | watching(Showing)
+
+// What's only done once the player has said yes.
+pub type Request = risky_step(Direction) | restart | new_game | show_way
+
+// The floor's way through being played on a copy of it. `done` counts its actions so far.
+pub data Showing { play: Play, done: Size = 0, first_fresh: Size = 0 }
 
 // How far Page Up and Page Down go.
 const page_size = 10
@@ -38,22 +50,63 @@ pub fn App.press(edit self, key: Key, has_shift: Bool) {
     :aiming(cursor) => @aim(cursor, key, has_shift)
     :choosing_property(a, b) => @choose_property(a, b, key)
     :reading(place) => @read_log(place, key)
+    :confirming(request) => {
+      @mode = :exploring
+      if key == :char('y') { @grant(request) }
+    }
+    :watching(_) => @mode = :exploring
   }
 }
 
 fn App.explore(edit self, key: Key) {
-  if direction_of(key) is some(direction) { return @act(:step(direction)) }
+  outcome = @descent.play.outcome()
+  if direction_of(key) is some(direction) { return @step(direction) }
   match key {
     :char('.') | :char(' ') => @act(:wait)
     :char('i') => @start_aiming(:inspect)
-    :char('t') => @start_aiming(:throw)
-    :char('c') => @start_aiming(:first_thing)
+    :char('t') if outcome == :playing => @start_aiming(:throw)
+    :char('c') if outcome == :playing => @start_aiming(:first_thing)
     :char('m') => @open_log()
-    :enter => if @descent.play.outcome() is :dead(entry) {
-      @mode = :reading(Reader.explaining(entry))
-    }
+    :enter => if outcome is :dead(entry) { @mode = :reading(Reader.explaining(entry)) }
+    :char('R') if outcome is :dead(_) => @grant(:restart)
+    :char('R') if outcome == :playing => @mode = :confirming(:restart)
+    :char('W') if outcome != :through => @mode = :confirming(:show_way)
+    :char('N') => @mode = :confirming(:new_game)
     :char('q') => @has_quit = true
     else => {}
+  }
+}
+
+// The laws let the player walk off an edge, but a held-down key shouldn't be enough.
+fn App.step(edit self, direction: Direction) {
+  if @descent.play.would_fall(direction) {
+    @mode = :confirming(:risky_step(direction))
+  } else {
+    @act(:step(direction))
+  }
+}
+
+fn App.grant(edit self, request: Request) {
+  match request {
+    :risky_step(direction) => @act(:step(direction))
+    :restart => {
+      @descent.restart_floor()
+      @first_fresh = 0
+    }
+    :new_game => self = App.new(Descent.new(Random.below(descent.fresh_seeds)))
+    :show_way => {
+      @descent.count_peek()
+      @mode = :watching(Showing { play: @descent.floor.start })
+    }
+  }
+}
+
+// Plays the next action of the way that's being shown. The player's own game isn't touched.
+pub fn App.show_next(edit self) {
+  if edit @mode is :watching(showing) and @descent.floor.way.get(showing.done) is some(action) {
+    showing.first_fresh = showing.play.world.journal.entries.size
+    showing.play.act(action) catch _ { panic("the way was checked when the floor was made") }
+    showing.done += 1
   }
 }
 

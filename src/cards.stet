@@ -1,6 +1,8 @@
 // The cards that show a thing's properties, and what they mean.
 import extra/tui { Run }
 import ./aim { Aim }
+import ./app { Request }
+import ./descent { Descent }
 import ./ink { Card, Line, run }
 import ./journal { EntryId }
 import ./play { Play }
@@ -120,6 +122,37 @@ pub fn death(game: Play, entry: EntryId, width: Size) -> Card {
   Card {
     title: "You are dead. This is why",
     lines: log.explain(entry).flat_map(link => reader.rows_of(log, link, width)),
+  }
+}
+
+pub table question(request: Request) -> Str {
+  :risky_step(_) => "That won't hold you up, and you'd fall. Step there anyway?"
+  :restart       => "Start this floor over, with everything back as you found it?"
+  :new_game      => "Give up this game, and start a new one from the top?"
+  :show_way      => "Watch one way through this floor? You'll come back to where you are."
+}
+
+pub fn ending(game: Descent) -> Card {
+  tally = game.tally
+  Card {
+    title: "Daylight",
+    lines: [
+      [run("The last stair climbs and climbs, and lets you out on a hillside at dawn.")],
+      [run("The Sunstone that no army could lift is sitting in the palm of your hand.")],
+      [run("Far below, the dungeon is still settling from what you did to it.")],
+      [],
+      [run("You have won, in dungeon {game.seed}.", ink.warning)],
+      [
+        run(
+          "{tally.actions.with_noun("move", "moves")} and {tally.castings.with_noun("casting", "castings")}"
+        ),
+      ],
+      [
+        run(
+          "{tally.deaths.with_noun("death", "deaths")}, {tally.restarts.with_noun("restart", "restarts")} and {tally.peeks.with_noun("peek", "peeks")} at the way"
+        ),
+      ],
+    ],
   }
 }
 

@@ -1,4 +1,5 @@
 // One floor being played: the player's actions, and the turns that they take.
+import ./blows
 import ./bodies
 import ./grid { Cell, Direction }
 import ./heat
@@ -54,6 +55,14 @@ pub fn Play.outcome(self) -> Outcome {
 
 pub fn Play.is_in_sight(self, thing: Int) -> Bool {
   0 <= thing < @world.things.size and sight.can_see_thing(@world, @you, Id.at(@world.things, thing))
+}
+
+// Returns whether a step would take the player to a cell that can't hold them up.
+pub fn Play.would_fall(self, direction: Direction) -> Bool {
+  if @refusal(:step(direction)) is not none { return false }
+  to = @world.last_cell(@you).step(direction)
+  move = bodies.move_into(@world, @you, to, direction)
+  move is not some(:strike(_)) and not blows.is_supported(@world, @you, to)
 }
 
 pub fn Play.refusal_to_throw(self) -> Refusal? {

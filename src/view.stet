@@ -27,33 +27,57 @@ pub fn show(edit state: App) {
     true
   })
 
+  // The showing lingers on anything that goes in the log, so that there's time to read it.
+  if state.mode is :watching(showing) and showing.done < state.descent.floor.way.size {
+    has_news = showing.play.world.journal.entries.size > showing.first_fresh
+    if ui.after("show {showing.done}", if has_news { 1s } else { 120ms }) { state.show_next() }
+  }
+
   ui.canvas((edit frame) => draw(edit frame, state))
 }
 
+// What to draw on the main screen.
+data Scene {
+  game: read Play,
+  first_fresh: Size,
+  pointer: Pointer = Pointer {},
+  card: (Card, Side)? = none,
+}
+
 fn draw(edit frame: Frame, state: App) {
-  game = state.descent.play
-  match state.mode {
-    :exploring =>
-      draw_floor(edit frame, state, game, Pointer {}, verdict(state.descent, frame.columns))
-    :reading(place) => place.draw(game.world.journal, edit frame)
-    :aiming(cursor) => {
-      card = (cards.under_cursor(game, cursor), away_from(cursor.cell))
-      draw_floor(edit frame, state, game, pointer_for(game, cursor), card)
-    }
-    :choosing_property(a, b) => {
-      cell = game.world.last_cell(b)
-      pointer = Pointer { cursor: cell, path: [game.world.last_cell(a)] }
-      draw_floor(edit frame, state, game, pointer, (cards.comparison(game, a, b), away_from(cell)))
-    }
+  if state.mode is :reading(place) {
+    place.draw(state.descent.play.world.journal, edit frame)
+  } else {
+    draw_scene(edit frame, state.descent, scene_for(state, frame.columns))
   }
 
   footer = if state.notice.is_empty() { key_help(state) } else { [run(state.notice, ink.warning)] }
-
   frame.put_row(0, frame.rows - 1, footer)
+}
+
+fn scene_for(state: App, columns: Size) -> Scene {
+  game = state.descent.play
+  bare = Scene { game, first_fresh: state.first_fresh }
+  match state.mode {
+    :exploring => Scene { ..bare, card: verdict(state.descent, columns) }
+    :aiming(cursor) => Scene {
+      ..bare,
+      pointer: pointer_for(game, cursor),
+      card: (cards.under_cursor(game, cursor), away_from(cursor.cell)),
+    }
+    :choosing_property(a, b) => Scene {
+      ..bare,
+      pointer: Pointer { cursor: game.world.last_cell(b), path: [game.world.last_cell(a)] },
+      card: (cards.comparison(game, a, b), away_from(game.world.last_cell(b))),
+    }
+    :watching(showing) => Scene { game: showing.play, first_fresh: showing.first_fresh }
+    :confirming(_) | :reading(_) => bare
+  }
 }
 
 // Returns the card for a floor that's over. It leaves the place of a death in view.
 fn verdict(descent: Descent, columns: Size) -> (Card, Side)? {
+  if descent.is_won() { return (cards.ending(descent), :middle) }
   :dead(entry) = descent.play.outcome() else return none
   var card = cards.death(descent.play, entry, max(columns - 4, 0))
   if card.lines.size > death_card_rows {
@@ -67,10 +91,11 @@ fn verdict(descent: Descent, columns: Size) -> (Card, Side)? {
 fn key_help(state: App) -> Line {
   pointing = "Tab next, arrows move, / under, @ you"
   (prompt, keys) = match state.mode {
-    :exploring if state.descent.play.outcome() is :dead(_) =>
-      ("", "Enter follow the causes, m log, i inspect, q quit")
-    :reading(_) => ("", "↑↓ select, Enter why?, ← whole log, Esc close")
-    :exploring => ("", "arrows move, . wait, c cast, t throw, i inspect, m log, q quit")
+    :exploring => match state.descent.play.outcome() {
+      :playing => ("", "arrows move, . wait, c cast, t throw, i inspect, m log, q quit")
+      :dead(_) => ("", "Enter causes, i inspect, R try again, W watch a way, N new game, q quit")
+      :through => ("", "N new game, m log, q quit")
+    }
     :aiming(cursor) => match cursor.purpose {
       :inspect => ("Inspect  ", "{pointing}, Esc done")
       :throw => ("Throw where?  ", "Tab next, arrows move, Enter throw, Esc cancel")
@@ -78,6 +103,9 @@ fn key_help(state: App) -> Line {
       :second_thing(_) => ("With what?  ", "{pointing}, Enter choose, Esc cancel")
     }
     :choosing_property(_, _) => ("Press a property's letter  ", "Esc cancel")
+    :reading(_) => ("", "↑↓ select, Enter why?, ← whole log, Esc close")
+    :confirming(request) => ("{cards.question(request)}  ", "y/n")
+    :watching(_) => ("Watching one way through  ", "Esc back to your game")
   }
 
   [run(prompt, ink.magic)] + ink.key_help(keys)
@@ -101,21 +129,19 @@ fn pointer_for(game: Play, cursor: Aim) -> Pointer {
   Pointer { cursor: cursor.cell, path }
 }
 
-fn draw_floor(edit frame: Frame, state: App, game: Play, pointer: Pointer, card: (Card, Side)?) {
+fn draw_scene(edit frame: Frame, descent: Descent, scene: Scene) {
   // The log gives way to the map in a short terminal, and gets a share of a tall one.
   spare = frame.rows - 2 - grid.rows
   log_rows = max(min(spare, 3 + spare / 5), 2)
   map_rows = max(frame.rows - 2 - log_rows, 0)
-  frame.put_row(0, 0, status(state.descent, game))
-  var picture = map.draw(game, pointer, (frame.columns, map_rows))
-  if card is some((contents, side)) { ink.put_card(edit picture, contents, side) }
+  frame.put_row(0, 0, status(descent, scene.game))
+
+  var picture = map.draw(scene.game, scene.pointer, (frame.columns, map_rows))
+  if scene.card is some((contents, side)) { ink.put_card(edit picture, contents, side) }
   frame.put_frame(0, 1, picture)
-  ink.put_lines(
-    edit frame,
-    0,
-    1 + map_rows,
-    recent(game.world.journal, state.first_fresh, frame.columns, log_rows),
-  )
+
+  log = recent(scene.game.world.journal, scene.first_fresh, frame.columns, log_rows)
+  ink.put_lines(edit frame, 0, 1 + map_rows, log)
 }
 
 fn status(descent: Descent, game: Play) -> Line {

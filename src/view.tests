@@ -63,10 +63,9 @@ test "a floor can be played through at the keyboard" {
 
 fn dead_player() -> Player {
   var player = Player.new(Descent.new(1))
-  for action in march_to_death(player.app.descent.floor) {
-    player.app.descent.act(action) catch _ { panic("it was refused") }
-  }
-
+  for action in march_to_death(player.app.descent.floor) { _ = player.perform(action) }
+  expect player.screen().contains("you'd fall. Step there anyway?")
+  _ = player.press("y")
   player
 }
 
@@ -92,4 +91,47 @@ test "the log can be followed from any line back to the spell" {
   expect player.press("h").contains("The log of this floor")
   expect player.screen().contains("Led to  The troll (massive) falls into the chasm.")
   expect player.press("\x1b").contains("Castings")
+}
+
+test "a held-down key never walks the explorer off an edge" {
+  var player = Player.new(Descent.new(1))
+  march = march_to_death(player.app.descent.floor)
+  for action in march { _ = player.perform(action) }
+  for _ in 0..5 { _ = player.perform(march[march.size - 1]) }
+  expect player.app.descent.actions.size == march.size - 1
+}
+
+test "after a death, R tries the floor again" {
+  var player = dead_player()
+  expect player.press("R").contains("Health 20") and player.app.descent.tally.deaths == 1
+}
+
+test "restarting and giving up each need a yes" {
+  var player = Player.new(Descent.new(-1))
+  _ = player.press(".RnNn")
+  expect player.app.descent.actions.size == 1
+  _ = player.press("Ry")
+  expect player.app.descent.actions.is_empty() and player.app.descent.seed == -1
+  _ = player.press("Ny")
+  expect player.app.descent.seed != -1
+}
+
+test "watching the way plays it to the stairs, and leaves the player's game alone" {
+  var player = Player.new(Descent.new(1))
+  before = player.press(".")
+  _ = player.press("Wy")
+  for _ in copy player.app.descent.floor.way {
+    player.session.advance(1s)
+    _ = player.screen()
+  }
+
+  expect player.app.mode is :watching(showing) and showing.play.outcome() == :through
+  expect player.press("\x1b") == before and player.app.descent.tally.peeks == 1
+}
+
+test "the last floor ends the game" {
+  var player = Player.new(Descent.arrive(1, floors.last_depth, descent.Tally { deaths: 1 }))
+  for action in copy player.app.descent.floor.way { _ = player.perform(action) }
+  expect player.screen().contains("You have won, in dungeon 1.")
+  expect player.press("lR.ct").contains("1 death, 0 restarts and 0 peeks")
 }
