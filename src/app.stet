@@ -3,6 +3,7 @@ import extra/tui { Key }
 import ./aim { Aim, Purpose }
 import ./descent { Descent }
 import ./grid { Direction }
+import ./help { Page }
 import ./play { Action, Play, Refusal }
 import ./reader { Reader }
 import ./traits { Property }
@@ -15,6 +16,7 @@ pub type Mode =
   | reading(Reader)
   | confirming(Request)
   | watching(Showing)
+  | helping(Page)
 
 // What's only done once the player has said yes.
 pub type Request = risky_step(Direction) | restart | new_game | show_way
@@ -55,6 +57,7 @@ pub fn App.press(edit self, key: Key, has_shift: Bool) {
       if key == :char('y') { @grant(request) }
     }
     :watching(_) => @mode = :exploring
+    :helping(page) => @turn_page(page, key)
   }
 }
 
@@ -67,6 +70,7 @@ fn App.explore(edit self, key: Key) {
     :char('t') if outcome == :playing => @start_aiming(:throw)
     :char('c') if outcome == :playing => @start_aiming(:first_thing)
     :char('m') => @open_log()
+    :char('?') => @mode = :helping(:welcome)
     :enter => if outcome is :dead(entry) { @mode = :reading(Reader.explaining(entry)) }
     :char('R') if outcome is :dead(_) => @grant(:restart)
     :char('R') if outcome == :playing => @mode = :confirming(:restart)
@@ -177,6 +181,19 @@ fn App.choose_property(edit self, a: Id, b: Id, key: Key) {
   :char(letter) = key else return
   property = Property.all.first_where(property => property.name.starts_with("{letter}")) else return
   @act(:swap(property, Int(a), Int(b)))
+}
+
+fn App.turn_page(edit self, page: Page, key: Key) {
+  step = match key {
+    :char('?') | :char(' ') | :right | :char('l') => 1
+    :left | :char('h') => -1
+    else => {
+      @mode = :exploring
+      return
+    }
+  }
+
+  @mode = :helping(Page.all[(Int(page) + step).floor_mod(Page.all.size)])
 }
 
 fn App.open_log(edit self) {

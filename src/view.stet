@@ -7,6 +7,7 @@ import ./cards
 import ./descent { Descent }
 import ./floors
 import ./grid { Cell }
+import ./help
 import ./ink { Card, Line, Side, run }
 import ./journal { Journal }
 import ./kinds
@@ -51,6 +52,7 @@ fn draw(edit frame: Frame, state: App) {
     draw_scene(edit frame, state.descent, scene_for(state, frame.columns))
   }
 
+  if state.mode is :helping(page) { ink.put_card(edit frame, help.card(page), :middle) }
   footer = if state.notice.is_empty() { key_help(state) } else { [run(state.notice, ink.warning)] }
   frame.put_row(0, frame.rows - 1, footer)
 }
@@ -71,7 +73,7 @@ fn scene_for(state: App, columns: Size) -> Scene {
       card: (cards.comparison(game, a, b), away_from(game.world.last_cell(b))),
     }
     :watching(showing) => Scene { game: showing.play, first_fresh: showing.first_fresh }
-    :confirming(_) | :reading(_) => bare
+    :confirming(_) | :reading(_) | :helping(_) => bare
   }
 }
 
@@ -92,7 +94,7 @@ fn key_help(state: App) -> Line {
   pointing = "Tab next, arrows move, / under, @ you"
   (prompt, keys) = match state.mode {
     :exploring => match state.descent.play.outcome() {
-      :playing => ("", "arrows move, . wait, c cast, t throw, i inspect, m log, q quit")
+      :playing => ("", "arrows move, . wait, c cast, t throw, i inspect, m log, ? help, q quit")
       :dead(_) => ("", "Enter causes, i inspect, R try again, W watch a way, N new game, q quit")
       :through => ("", "N new game, m log, q quit")
     }
@@ -105,6 +107,7 @@ fn key_help(state: App) -> Line {
     :choosing_property(_, _) => ("Press a property's letter  ", "Esc cancel")
     :reading(_) => ("", "↑↓ select, Enter why?, ← whole log, Esc close")
     :confirming(request) => ("{cards.question(request)}  ", "y/n")
+    :helping(_) => ("", "Enter play, Space next page")
     :watching(_) => ("Watching one way through  ", "Esc back to your game")
   }
 

@@ -135,3 +135,29 @@ test "the last floor ends the game" {
   expect player.screen().contains("You have won, in dungeon 1.")
   expect player.press("lR.ct").contains("1 death, 0 restarts and 0 peeks")
 }
+
+test "every page of help fits the screen without wrapping" {
+  page = each(help.Page.all)
+  var player = Player.new(Descent.new(1))
+  screen = player.press("?" + " ".repeat(Int(page)))
+  for line in help.card(page).lines {
+    expect screen.contains(line.map(part => part.text).join("").trim_end())
+  }
+
+  expect not player.press("\r").contains(page.title)
+}
+
+test "random keys never break the game, and Esc always gets back to it" (
+  seed: u8,
+  choices: List<u8>,
+) {
+  keys = [
+    "h", "j", "k", "l", "c", "c", "t", "i", "m", "\r", "\r", "\t", "/", "@", "w", "b", "v", "y",
+    "?", "R", "W", ".",
+  ]
+  var player =
+    Player.new(Descent.arrive(seed, 5, descent.Tally {}), (20 + seed % 80, 4 + seed % 30))
+  for choice in choices.first_items(100) { _ = player.press(keys[choice % keys.size]) }
+  _ = player.press("\x1b")
+  expect player.app.mode is :exploring
+}
