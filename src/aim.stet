@@ -40,7 +40,7 @@ pub fn Aim.cycle(edit self, game: Play, step: Int) {
 }
 
 // Plain walls and floors are left out, since there are so many. The cursor can still be moved onto
-// them. The nearest come first, then the player, and then things like the planks of a bridge.
+// them.
 fn Aim.candidates(self, game: Play) -> List<Id> {
   here = game.world.last_cell(game.you)
   game.world
@@ -51,11 +51,15 @@ fn Aim.candidates(self, game: Play) -> List<Id> {
     )
     .filter(id => game.is_in_sight(Int(id)) and @purpose != :second_thing(id))
     .filter(id => @purpose != :throw or game.world.cell(id) != here)
-    .sorted_by(
-      id => (
-        game.world.things[id].shape == :flat,
-        game.world.cell(id) == here,
-        here.distance(game.world.last_cell(id)),
-      )
-    )
+    .sorted_by(id => (Int(interest_of(game, id)), here.distance(game.world.last_cell(id))))
+}
+
+// The order in which the cursor visits things.
+type Interest = obstacle | loose | carried | underfoot
+
+fn interest_of(game: Play, id: Id) -> Interest {
+  thing = game.world.things[id]
+  if thing.shape == :flat { return :underfoot }
+  if game.world.cell(id) == game.world.cell(game.you) { return :carried }
+  if thing.shape == :block or thing.traits.mind != :mindless { :obstacle } else { :loose }
 }

@@ -178,6 +178,7 @@ pub fn fly(edit world: World, id: Id, path: [Cell], force: Force, cause: EntryId
     }
 
     carry_to(edit world, id, cell, cause)
+    if not world.flashes.has(cell) { world.flashes[cell] = :flight }
   }
 
   settle(edit world, id)

@@ -101,6 +101,7 @@ pub fn explode(edit world: World, id: Id, causes: [EntryId?]) {
   // The outermost go first, so that those further in have somewhere to be thrown.
   var victims = List<(Id, Cell)>()
   for cell in blast_area(world, center).sorted_by(cell => -center.distance(cell)) {
+    world.flashes[cell] = :blast
     for victim in world.things_at(cell) { victims.push((victim, cell)) }
   }
 

@@ -69,3 +69,11 @@ test "a held torch is harmless, and a held blazing rock isn't" {
   cast(edit game, :heat, :torch, :brazier)
   expect game.world.things[game.you].health == 18
 }
+
+test "a blast shows on the map until the next action" {
+  var game = scene("&@...k..")
+  cast(edit game, :heat, :brazier, :keg)
+  expect game.world.flashes.get(at(3)) == :blast and game.world.flashes.get(at(2)) is none
+  go(edit game, ".")
+  expect game.world.flashes.is_empty()
+}

@@ -4,7 +4,7 @@ import ./grid { Cell }
 import ./kinds { Kind }
 import ./play { Play }
 import ./traits { Property }
-import ./world { Id, World }
+import ./world { Flash, Id, World }
 
 // `glyph` goes in the middle of the cell, with `mark` after it, and `filler` covers the rest.
 pub data Look { glyph: Char, mark: Char? = none, filler: Char = ' ', style: Style }
@@ -37,6 +37,12 @@ table backdrop(kind: Kind) -> (u8, u8) {
   else                    => (235, 233)
 }
 
+table flash_color(flash: Flash) -> u8 {
+  :flight => 239
+  :blast  => 166
+  :spell  => 91
+}
+
 fn paint(color: u8, background: u8, bold: Bool = false) -> Style {
   Style { color: :numbered(color), background: :numbered(background), bold }
 }
@@ -44,6 +50,10 @@ fn paint(color: u8, background: u8, bold: Bool = false) -> Style {
 pub fn look(game: Play, cell: Cell, is_lit: Bool) -> Look {
   var seen = terrain(game.world, cell, is_lit)
   if game.world.body_at(cell) is some(id) { seen = body(game.world, id, seen.style, is_lit) }
+
+  if game.world.flashes.get(cell) is some(flash) {
+    seen.style.background = :numbered(flash_color(flash))
+  }
 
   top = game.world.things_at(cell).first() else return seen
   if has_changed(game.world, top) and seen.mark is none { seen.mark = '\'' }

@@ -114,6 +114,7 @@ pub fn Play.act(edit self, action: Action) {
   }
 
   if @refusal(action) is some(reason) { fail reason }
+  @world.flashes.clear()
   match action {
     :wait => {}
     :step(direction) => bodies.step(edit @world, @you, direction, none)

@@ -12,6 +12,7 @@ pub fn cast(edit world: World, property: Property, a: Id, b: Id) {
   entry = world.log("you swap {property.name} between {first} and {second}", :spell, [])
   exchange(edit world.things, property, Int(a), Int(b))
   for id in [a, b] {
+    world.flashes[world.last_cell(id)] = :spell
     world.set_origin(id, property, entry)
     if property == :mind { world.things[id].chase = none }
   }

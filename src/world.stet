@@ -55,11 +55,15 @@ pub fn Tile.has_water(self) -> Bool { @wet_by is not none or @is_open_pool() }
 // Water that has yet to spread. `volume` is how many more cells it can cover.
 pub data Flood { source: Cell, volume: Size, cause: EntryId }
 
+// A trace that the latest action left on a cell. It's only for show.
+pub type Flash = flight | blast | spell
+
 // A thing stays in `things` after it's gone, so that its id never comes to mean something else.
 pub data World {
   things: List<Thing>,
   tiles: List<Tile>,
   floods: List<Flood> = [],
+  flashes: Map<Cell, Flash> = Map(),
   journal: Journal,
   turn: Size = 0,
 }
