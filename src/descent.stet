@@ -1,5 +1,7 @@
 // A whole game, from the first floor to the ending.
+import json { Json }
 import ./floors { Depth, Floor }
+import ./grid { Cell }
 import ./play { Action, Play }
 
 // A new game picks one of this many seeds, so that it's short enough to pass on.
@@ -56,3 +58,39 @@ pub fn Descent.restart_floor(edit self) {
 }
 
 pub fn Descent.count_peek(edit self) { @tally.peeks += 1 }
+
+// A game is saved as the actions taken on its current floor, and restored by taking them again. So
+// a save can't describe anything that the laws don't allow. `position` and `logged` say where
+// they should lead, which catches a save from a version whose floors or laws were different.
+pub data Saved {
+  seed: Int,
+  depth: Depth,
+  actions: List<Action>,
+  tally: Tally,
+  position: Cell,
+  logged: Size,
+}
+
+pub Saved is Json { is_saved = true }
+
+pub fn Descent.saved(self) -> Saved {
+  Saved {
+    seed: @seed,
+    depth: @depth,
+    actions: @actions,
+    tally: @tally,
+    position: @play.world.last_cell(@play.you),
+    logged: @play.world.journal.entries.size,
+  }
+}
+
+// Returns none if the actions don't lead where the save says.
+pub fn Descent.restore(saved: Saved) -> Descent? {
+  var game = Descent.arrive(saved.seed, saved.depth, Tally {})
+  for action in saved.actions {
+    game.act(action) catch _ { return none }
+  }
+
+  game.tally = saved.tally
+  if game.saved() == saved { game } else { none }
+}

@@ -29,3 +29,25 @@ test "a death is counted once, and the floor can be tried again" {
   expect game.play == game.floor.start
   expect game.tally.deaths == 1 and game.tally.restarts == 0
 }
+
+test "a saved game comes back exactly, however it was played" (
+  seed: Int,
+  depth: Depth,
+  progress: u8,
+  fumbles: [Direction; 8],
+) {
+  var game = Descent.arrive(seed, depth, Tally { deaths: 2 })
+  for action in game.floor.way.first_items(progress).list() { game.act(action) }
+  for direction in fumbles {
+    game.act(:step(direction)) catch _ {}
+  }
+
+  expect Descent.restore(json.decode<Saved>(json.encode(game.saved()))) == game
+}
+
+test "a save whose actions are refused, or lead somewhere else, isn't accepted" {
+  saved = Descent.new(1).saved()
+  expect Descent.restore(Saved { ..saved, actions: [:swap(:mind, 0, 99_999)] }) is none
+  expect Descent.restore(Saved { ..saved, actions: [:step(:north)] }) is none
+  expect Descent.restore(Saved { ..saved, logged: 1 }) is none
+}

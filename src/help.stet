@@ -41,7 +41,7 @@ const keys = """
   R                 Start this floor over.
   W                 Watch one way through this floor.
   N                 Start a new game.
-  q                 Quit.
+  q                 Quit. The game is saved as you play.
   """
 
 const laws = """

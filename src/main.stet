@@ -1,17 +1,19 @@
-// swapper
+// swapper [--new] [--seed N]
 //
-// Plays The Property Swapper's Dungeon on the terminal.
+// Plays The Property Swapper's Dungeon on the terminal, and saves it as it goes.
 import cli
 import io
 import screen_io { ScreenIo }
 import terminal
 import extra/term_ui as ui
 import ./app { App }
-import ./descent { Descent }
+import ./descent { Descent, Saved }
+import ./saving { SaveFile, Unusable }
 import ./view
 
 // A turn-based dungeon where your only spell trades properties between things.
 data Options {
+  new: Bool,   // start a new game, in place of any that's saved
   seed: Int?,  // play the dungeon with this number
 }
 
@@ -20,27 +22,70 @@ Options is cli.Cli
 // How long the program has to finish after a signal such as SIGTERM.
 const time_to_stop = 5s
 
-// Takes over the terminal, runs the view until it ends, and then puts the terminal back.
-fn run_on_screen(edit app: App) -> ui.Ending {
+const save_interval = 250ms
+
+// `saved` is what the file holds.
+data State { app: App, saved: Saved?, is_save_failing: Bool = false }
+
+fn begin(options: Options, path: Path) -> State {
+  if not options.new and saving.load(path) is some(game) {
+    if options.seed is some(seed) and seed != game.seed {
+      fail Unusable { message: "a game in dungeon {game.seed} is saved. --new replaces it" }
+    }
+
+    return State { app: App.new(game), saved: game.saved() }
+  }
+
+  game = Descent.new(options.seed else Random.below(descent.fresh_seeds))
+  State { app: App { ..App.new(game), mode: :helping(:welcome) }, saved: none }
+}
+
+fn State.has_changes(self) -> Bool { @saved != @app.descent.saved() }
+
+fn State.save(edit self, path: Path) {
+  current = @app.descent.saved()
+  saving.store(path, current)
+  (@saved, @is_save_failing) = (current, false)
+}
+
+// After a failure the player is told once, play goes on, and the save is tried again.
+fn autosave(edit state: State, path: Path) {
+  if state.has_changes() and ui.every("save", save_interval) {
+    state.save(path) catch e {
+      if not state.is_save_failing { state.app.notice = "Not saved: {e}" }
+      state.is_save_failing = true
+    }
+  }
+}
+
+fn run(options: Options) -> ui.Ending {
+  file = SaveFile.open()
+  var state = begin(options, file.path)
+  screen_options = ui.Options { uses_mouse: false, uses_alt: false }
   (ending, received) = terminal.full_screen(time_to_stop, screen => with ScreenIo = screen.io() {
-    ui.run(edit app, (edit draft, edit provider) => with ui.View = edit provider {
-      view.show(edit draft)
+    ui.run(edit state, screen_options, (edit draft, edit provider) => with ui.View = edit provider {
+      view.show(edit draft.app)
+      autosave(edit draft, file.path)
     })
-  })
+  }) catch e {
+    fail Unusable { message: "can't use the terminal: {e}" }
+  }
 
   // If a signal stopped the program, it exits by that signal once main has returned.
   if received is some(signal) { Signals.exit_with_signal(signal) }
+  if state.has_changes() { state.save(file.path) }
   ending
 }
 
 fn main() -> u8 {
   options = cli.read<Options>("swapper") catch e { return cli.report(e) }
-  var app = App.new(Descent.new(options.seed else Random.below(descent.fresh_seeds)))
-  ending = run_on_screen(edit app) catch e {
-    return io.report(1, "swapper: can't use the terminal: {e}")
+  ending = run(options) catch e {
+    return match e {
+      Unusable(problem) => io.report(1, "swapper: {problem.message}")
+      else => io.report(1, "swapper: can't use the save file: {e}")
+    }
   }
 
-  // Save the user's work however it ended, but act on what they chose only after a quit.
   match ending {
     :quit => 0
     :interrupted => 130  // as a shell reports Ctrl-C

@@ -1,38 +1,124 @@
-// These tests run the real main on a fake terminal. Time is simulated, so waiting takes no time.
-import sockets { FakeSignals }
-import system { FakeEnv, FakeLog, FakeStdin, FakeStdout }
-import unix { FakeTerminal }
-
-with Env = FakeEnv.new(),
-  Log = FakeLog.new(),
-  Signals = FakeSignals.new(),
-  Stdin = FakeStdin { input: [], stays_open: true },
-  Stdout, Console = FakeStdout.new(),
-  Terminal = FakeTerminal.new()
-
-test "q quits, and the terminal is put back" {
-  // If the q were lost, the program would rightly keep running.
-  run_as_written()
-  Stdin.after(1s, "l")
-  Stdin.after(2s, "q")
-  expect main() == 0 and Terminal.mode is :normal
-  expect Stdout.out.contains("@")
+// These tests run the real main on a simulated machine. Time is simulated, so waiting takes no
+// time.
+import extra/tui
+import server/scenarios {
+  HostProcess, becomes_true, power_loss, read_file, run_command, set_disk_fault, start_command,
+  wait, write_file,
 }
 
-test "Ctrl-C isn't a success" {
-  run_as_written()
-  Stdin.after(1s, "\x03")
-  expect main() == 130
+const home: List<Str> = ["XDG_STATE_HOME=state"]
+const save_path = "state/swapper/save.json"
+
+// On the first floor of dungeon 1, this swaps weight with the floor and takes a step.
+const opening = "c@\r@/\rwl"
+
+fn screen(game: HostProcess) -> Text {
+  var pane = tui.Pane.new(80, 24, 0)
+  _ = pane.push(game.terminal_output().bytes)
+  pane.frame(0).text()
 }
 
-test "the terminal is put back after SIGTERM" {
-  run_as_written()  // If the signal were lost, the program would rightly keep running.
-  Signals.after(1s, :term)
-  _ = main()
-  expect Terminal.mode is :normal and Signals.exit_signal == :term
+// Types the keys, and waits for the screen to show the text.
+fn press(game: HostProcess, keys: Str, expected: Str) {
+  game.type_text(keys)
+  expect becomes_true(2s, () => screen(game).contains(expected))
 }
 
-test "it says so if there's no terminal" {
-  Terminal.attached = false
-  expect main() == 1 and Log.lines.any(line => line.contains("can't use the terminal"))
+fn start(arguments: Str, expected: Str) -> HostProcess {
+  game = start_command(arguments, has_terminal: true)
+  expect becomes_true(2s, () => screen(game).contains(expected))
+  game
+}
+
+fn start_and_cast() -> HostProcess {
+  game = start("--seed 1", "You know one spell")
+  press(game, "\r{opening}", "Castings 5")
+  game
+}
+
+fn map_of(game: HostProcess) -> List<Text> {
+  screen(game).lines().first_items(20).map(line => Text(line))
+}
+
+test "the game carries on where it was left, however it ended" with scenarios {
+  scenarios.run(main, autostart: false, settings: home, () => {
+    first = start_and_cast()
+    press(first, "..", "Castings 5")
+    wait(10ms)
+    before = map_of(first)
+    match each(0..4) {
+      0 => {
+        first.type_text("q")
+        expect first.wait_for_exit(2s) == 0
+      }
+      1 => {
+        first.type_text("\x03")
+        expect first.wait_for_exit(2s) == 130
+      }
+      2 => {
+        first.signal(:term)
+        expect first.wait_for_exit(2s) is not none
+      }
+      else => {
+        wait(1s)
+        power_loss()
+      }
+    }
+
+    expect map_of(start("", "Castings 5")) == before
+  })
+}
+
+test "a second copy is kept out, and the first goes on" with scenarios {
+  scenarios.run(main, autostart: false, settings: home, () => {
+    first = start_and_cast()
+    second = start_command("--new", has_terminal: true)
+    expect second.wait_for_exit(2s) == 1 and screen(second).contains("already running")
+    press(first, "i@", "you, health 20")
+  })
+}
+
+test "a save is only replaced by --new" with scenarios {
+  scenarios.run(main, autostart: false, settings: home, () => {
+    first = start_and_cast()
+    first.type_text("q")
+    expect first.wait_for_exit(2s) == 0
+    if each(false, true) { write_file(save_path, "shopping list") }
+
+    kept = read_file(save_path)
+    refused = run_command("--seed 2")
+    expect refused.exit_code == 1 and refused.stderr.contains("--new replaces it")
+    expect read_file(save_path) == kept
+
+    _ = start("--seed 2 --new", "You know one spell")
+    expect becomes_true(2s, () => read_file(save_path) is some(text) and text.contains(`"seed":2`))
+  })
+}
+
+test "a full disk is reported, and the game is saved once there's room" with scenarios {
+  scenarios.run(main, autostart: false, settings: home, () => {
+    game = start("--seed 1", "You know one spell")
+    wait(1s)
+    set_disk_fault(:full)
+    press(game, "\r{opening}", "Not saved")
+    set_disk_fault(:ok)
+    expect becomes_true(2s, () => read_file(save_path) is some(text) and text.contains("swap"))
+  })
+}
+
+test "quitting with a full disk isn't a success" with scenarios {
+  scenarios.run(main, autostart: false, settings: home, () => {
+    game = start_and_cast()
+    set_disk_fault(:full)
+    game.type_text(".q")
+    expect game.wait_for_exit(2s) == 1 and screen(game).contains("can't use the save file")
+  })
+}
+
+test "it says so if there's no terminal, and saves nothing" with scenarios {
+  scenarios.run(main, autostart: false, settings: home, () => {
+    result = run_command("")
+    expect result.exit_code == 1 and result.stderr.contains("can't use the terminal")
+    expect read_file(save_path) is none
+  })
 }

@@ -1,6 +1,6 @@
 // Types into the built program, PROGRAM, on a terminal of its own, and checks what it draws.
 //
-// Keep this to starting, a key or two and quitting. Test whole screens with a ui.Session.
+// It only starts, casts, quits and resumes. Whole screens are tested with a ui.Session.
 import exec
 import net
 import settings
@@ -15,24 +15,34 @@ fn wait_for(terminal: net.Conn, edit screen: tui.Pane, text: Str) {
   }
 }
 
-fn main() {
+// Starts the program, waits for each text and types the keys that go with it, and waits for the
+// end.
+fn play(steps: [(Str, Str)]) {
   program = settings.program("PROGRAM") else panic("PROGRAM isn't set")
   options = exec.Start {
     input: :terminal,
     output: :terminal,
     rows: 24,
     columns: 80,
+    settings: [exec.EnvVar { name: "XDG_STATE_HOME", value: "state" }],
     input_permit: exec.any_input(),
   }
 
-  // To pass arguments, write "{program} ARG" in place of `program`.
   :started(child) = exec.start(program, options) else panic("it didn't start")
   terminal = Exec.stream(child, :input) else panic("it has no terminal")
   var screen = tui.Pane.new(80, 24, 0)
-  wait_for(terminal, edit screen, "The Cellars")
-  terminal.add("q".bytes)
+  for (text, keys) in steps {
+    wait_for(terminal, edit screen, text)
+    terminal.add(keys.bytes)
+  }
 
   // Read to the end, since it can't end while the terminal's buffer is full.
   while tasks.limit_waits(10s, () => terminal.next()) is not none {}
   if not exec.wait_for_end(child) is :exited(0) { panic("it didn't end cleanly") }
+}
+
+fn main() {
+  // The explorer takes the floor's weight, and still has it in a second run.
+  play([("You know one spell", "\r"), ("Castings 6", "c@\r@/\rw"), ("Castings 5  massive", "q")])
+  play([("Castings 5  massive", "q")])
 }
