@@ -158,9 +158,10 @@ pub fn strike(edit world: World, dealer: Id, target: Id, force: Force, cause: En
   entry =
     hit(edit world, target, force, from.toward(to), attack, [cause, world.origin(dealer, :weight)])
 
-  (dealer_heat, target_heat) = (world.traits(dealer).heat, world.traits(target).heat)
-  heat.expose(edit world, target, dealer_heat, :thing(dealer), entry)
-  heat.expose(edit world, dealer, target_heat, :thing(target), entry)
+  for (giver, taker) in [(dealer, target), (target, dealer)] {
+    if world.is_gone(giver) { continue }
+    heat.expose(edit world, taker, world.traits(giver).heat, :thing(giver), entry)
+  }
 
   if world.is_gone(dealer) { return }
   recoil = min(force, laws.recoil)

@@ -25,7 +25,7 @@ pub fn is_futile(world: World, id: Id, move: Move) -> Bool {
   :strike(other) = move else return false
   (dealer, target) = (world.traits(id), world.traits(other))
   target.mind == :mindless
-    and dealer.heat is :cold | :mild
+    and laws.reaction(target.volatility, dealer.heat) is none
     and laws.damage(target, laws.force_by_hand(dealer), world.things[other].health) == 0
 }
 

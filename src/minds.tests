@@ -64,3 +64,15 @@ test "a troll picks up what's in its way" {
   go(edit game, "...")
   expect game.world.things[the(game.world, :troll)].holding == the(game.world, :keg)
 }
+
+test "an imp doesn't keep beating at a gate that it can't burn" {
+  var game = scene("@.Hi")
+  go(edit game, "...")
+  expect log_of(game.world) == ["The fire imp (hunting) notices you."]
+}
+
+test "a wraith that's struck dead doesn't chill its killer afterward" {
+  var game = scene("@W")
+  go(edit game, "e")
+  expect log_of(game.world).last() == "The frost wraith dies."
+}
