@@ -51,3 +51,25 @@ test "a save whose actions are refused, or lead somewhere else, isn't accepted" 
   expect Descent.restore(Saved { ..saved, actions: [:step(:north)] }) is none
   expect Descent.restore(Saved { ..saved, logged: 1 }) is none
 }
+
+// If this fails, a change to the floors or the laws has made players' saves unusable.
+test "the floors that saves depend on haven't changed" {
+  var endings = List<(Int, Int, Int)>()
+  for depth in 1..=floors.last_depth {
+    var game = Descent.arrive(1, depth, Tally {})
+    for action in game.floor.way[..game.floor.way.size - 1].list() { game.act(action) }
+    saved = game.saved()
+    endings.push((saved.actions.size, saved.position.index(), saved.logged))
+  }
+
+  expect endings == [
+    (93, 646, 22),
+    (102, 557, 31),
+    (109, 605, 77),
+    (94, 114, 38),
+    (104, 541, 64),
+    (101, 144, 58),
+    (125, 84, 81),
+    (139, 126, 86),
+  ]
+}
