@@ -36,7 +36,9 @@ pub fn wound(
 
 // Takes a thing out of the world. What it held drops, and what stood on it falls.
 pub fn destroy(edit world: World, id: Id, clause: Str, causes: [EntryId?]) -> EntryId {
-  entry = world.log(clause, :ruin, causes)
+  // A player who dies in a borrowed body also died of borrowing it.
+  borrowed_by = if world.traits(id).mind == :yours { world.origin(id, :mind) } else { none }
+  entry = world.log(clause, :ruin, causes + [borrowed_by])
   place = world.things[id].place
   world.things[id].history.ended_at = world.cell(id)
   world.remove(id)

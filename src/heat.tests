@@ -77,3 +77,13 @@ test "a blast shows on the map until the next action" {
   go(edit game, ".")
   expect game.world.flashes.is_empty()
 }
+
+test "a death in a borrowed body is traced to the swap of minds" {
+  var game = scene("@.;.&")
+  cast(edit game, :mind, :explorer, :candle)
+  go(edit game, "e")
+  expect why_gone(game.world, :candle) == [
+    "The brazier (blazing) melts you (meltable).",
+    ">You swap mind between you (yours) and the wax candle (mindless).",
+  ]
+}
