@@ -227,7 +227,8 @@ fn App.read_log(edit self, take place: Reader, key: Key) {
 fn App.act(edit self, action: Action) {
   (depth, logged) = (@descent.depth, @descent.play.world.journal.entries.size)
   @descent.act(action) catch refusal {
-    @notice = refusal.message
+    // Once the floor is over, the keys for what to do next are more use than a notice.
+    if refusal != :over { @notice = refusal.message }
     return
   }
 

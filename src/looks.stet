@@ -48,6 +48,10 @@ fn paint(color: u8, background: u8, bold: Bool = false) -> Style {
 }
 
 pub fn look(game: Play, cell: Cell, is_lit: Bool) -> Look {
+  if game.world.things[game.you].history.ended_at == cell and game.world.is_vacant(cell) {
+    return Look { glyph: '†', style: paint(160, 231, bold: true) }
+  }
+
   var seen = terrain(game.world, cell, is_lit)
   if game.world.body_at(cell) is some(id) { seen = body(game.world, id, seen.style, is_lit) }
 

@@ -73,6 +73,7 @@ test "a death is shown with its causes" {
   var player = dead_player()
   expect player.screen().contains("You are dead. This is why")
   expect player.screen().contains("You (stout) fall into the chasm.")
+  expect player.press(".").contains("†") and player.screen().contains("R try again")
   expect player.press("\r").contains("Why it happened") and player.screen().contains("└ ")
 }
 
