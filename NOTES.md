@@ -16,3 +16,26 @@
 5. A move that the game refuses costs me nothing.
 6. When I come back to a saved game, it's exactly as I left it, and a save is never thrown away
    unless I ask.
+
+## Other rules
+The help pages and the inspect cards give the laws themselves. Besides those:
+- Nothing but the score is carried down the stairs. I arrive with full health, my own properties,
+  empty hands and that floor's castings. Rule 1 depends on this.
+- A floor's castings are what the scout's plan uses, plus three on the first floor, two down to the
+  fourth and one below that. The scout gives up on a way that takes it below 8 of its 20 health.
+- The whole floor is shown and can be inspected, but the spell and throws only reach what's in sight.
+  Sight has no range, and only an opaque wall, door or gate blocks it.
+- I hold one thing at a time. Picking up another leaves the first where I stood. A load that becomes
+  too heavy is dropped beside me, or crushes me if there's no room.
+- A throw at a neighbor strikes it without leaving my hand.
+- A step that would make me fall asks first. Nothing else that's fatal does.
+- A monster spends a turn noticing me, from up to seven cells away, and gives up ten turns after it
+  last saw me. It never walks off an edge, but it trusts any bridge.
+- A mind in something that's held, or laid as ground, can't move it. Mine can still wait and cast.
+- The last floor's stairs only take me while I hold the Sunstone. If it or any stairway is lost, the
+  floor has to be started over.
+- Deaths, restarts and peeks at the way are unlimited, and the ending counts them.
+- The log covers the current attempt at the current floor.
+- A save holds the seed and the actions on the current floor. One that no longer replays, because
+  it's damaged or the floors or laws have changed, is refused and left alone. So is one for another
+  dungeon than `--seed` names. Only one copy of the game can use the save at a time.
