@@ -5,6 +5,7 @@ test "following each floor's way wins the game, whatever was tried before a rest
   seed: Int,
   fumbles: [Direction; 6],
 ) {
+  set_time_limit(120s)
   var game = Descent.new(seed)
   for depth in 1..=floors.last_depth {
     expect game.depth == depth and not game.is_won()

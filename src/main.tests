@@ -46,7 +46,8 @@ test "the game carries on where it was left, however it ended" with scenarios {
     press(first, "..", "Castings 5")
     wait(10ms)
     before = map_of(first)
-    match each(0..4) {
+    ending = each(0..4)
+    match ending {
       0 => {
         first.type_text("q")
         expect first.wait_for_exit(2s) == 0
@@ -65,6 +66,8 @@ test "the game carries on where it was left, however it ended" with scenarios {
       }
     }
 
+    // Unless the power went, the terminal is back on its ordinary screen.
+    expect ending == 3 or first.terminal_output().contains("\x1b[?1049l")
     expect map_of(start("", "Castings 5")) == before
   })
 }
