@@ -27,8 +27,6 @@ pub fn Journal.add(edit self, turn: Size, text: Str, tone: Tone, causes: [EntryI
 
   var known = List<EntryId>()
   for candidate in causes {
-    invariant every cause in known { cause < @entries.size }
-
     cause = candidate else continue
     if cause >= @entries.size { panic("a cause hasn't happened yet") }
     if not known.has(cause) { known.push(cause) }
