@@ -36,6 +36,8 @@ The help pages and the inspect cards give the laws themselves. Besides those:
   floor has to be started over.
 - Deaths, restarts and peeks at the way are unlimited, and the ending counts them.
 - The log covers the current attempt at the current floor.
+- A resumed game opens on the map, with the log as I left it. A cursor, a question or a page that
+  was open isn't saved.
 - A save holds the seed and the actions on the current floor. One that no longer replays, because
   it's damaged or the floors or laws have changed, is refused and left alone. So is one for another
   dungeon than `--seed` names. Only one copy of the game can use the save at a time.

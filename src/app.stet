@@ -27,11 +27,12 @@ pub data Showing { play: Play, done: Size = 0, first_fresh: Size = 0 }
 // How far Page Up and Page Down go.
 const page_size = 10
 
+// Only `descent` is saved, so whatever has to be on the screen when the player comes back goes
+// there.
 pub data App {
   descent: Descent,
   mode: Mode = :exploring,
-  notice: Text = "",      // shown until the next key
-  first_fresh: Size = 0,  // the first log entry of the latest action
+  notice: Text = "",  // shown until the next key
   has_quit: Bool = false,
 }
 
@@ -93,10 +94,7 @@ fn App.step(edit self, direction: Direction) {
 fn App.grant(edit self, request: Request) {
   match request {
     :risky_step(direction) => @act(:step(direction))
-    :restart => {
-      @descent.restart_floor()
-      @first_fresh = 0
-    }
+    :restart => @descent.restart_floor()
     :new_game => self = App.new(Descent.new(Random.below(descent.fresh_seeds)))
     :show_way => {
       @descent.count_peek()
@@ -225,7 +223,7 @@ fn App.read_log(edit self, take place: Reader, key: Key) {
 }
 
 fn App.act(edit self, action: Action) {
-  (depth, logged) = (@descent.depth, @descent.play.world.journal.entries.size)
+  depth = @descent.depth
   @descent.act(action) catch refusal {
     // Once the floor is over, the keys for what to do next are more use than a notice.
     if refusal != :over { @notice = refusal.message }
@@ -233,7 +231,6 @@ fn App.act(edit self, action: Action) {
   }
 
   @mode = :exploring
-  @first_fresh = if @descent.depth == depth { logged } else { 0 }
   if @descent.depth != depth {
     @notice = "You come down the stairs whole, empty-handed and wholly yourself."
   }

@@ -22,6 +22,7 @@ pub type Descent {
   pub readonly floor: Floor,
   pub readonly play: Play,
   pub readonly actions: List<Action> = [],  // those that led from the floor's start to `play`
+  pub readonly first_fresh: Size = 0,       // the first log entry of the latest of those
   pub readonly tally: Tally,
 }
 
@@ -39,7 +40,9 @@ pub fn Descent.is_won(self) -> Bool { @depth == floors.last_depth and @play.outc
 pub fn Descent.act(edit self, action: Action) {
   claim if fails { identical(self, old self) }
 
+  logged = @play.world.journal.entries.size
   @play.act(action)
+  @first_fresh = logged
   @actions.push(action)
   @tally.actions += 1
   if action is :swap(_, _, _) { @tally.castings += 1 }
@@ -55,6 +58,7 @@ pub fn Descent.restart_floor(edit self) {
   if @play.outcome() == :playing { @tally.restarts += 1 }
   @play = @floor.start
   @actions.clear()
+  @first_fresh = 0
 }
 
 pub fn Descent.count_peek(edit self) { @tally.peeks += 1 }

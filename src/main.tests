@@ -12,11 +12,13 @@ const save_path = "state/swapper/save.json"
 // On the first floor of dungeon 1, this swaps weight with the floor and takes a step.
 const opening = "c@\r@/\rwl"
 
-fn screen(game: HostProcess) -> Text {
+fn frame(game: HostProcess) -> tui.Frame {
   var pane = tui.Pane.new(80, 24, 0)
   _ = pane.push(game.terminal_output().bytes)
-  pane.frame(0).text()
+  pane.frame(0)
 }
+
+fn screen(game: HostProcess) -> Text { frame(game).text() }
 
 // Types the keys, and waits for the screen to show the text.
 fn press(game: HostProcess, keys: Str, expected: Str) {
@@ -36,17 +38,13 @@ fn start_and_cast() -> HostProcess {
   game
 }
 
-fn map_of(game: HostProcess) -> List<Text> {
-  screen(game).lines().first_items(20).map(line => Text(line))
-}
-
 test "the game carries on where it was left, however it ended" with scenarios {
   scenarios.run(main, autostart: false, settings: home, () => {
     first = start_and_cast()
     press(first, "..", "Castings 5")
     wait(10ms)
-    before = map_of(first)
-    ending = each(0..4)
+    before = frame(first).runs()
+    ending = each(0..5)
     match ending {
       0 => {
         first.type_text("q")
@@ -56,8 +54,8 @@ test "the game carries on where it was left, however it ended" with scenarios {
         first.type_text("\x03")
         expect first.wait_for_exit(2s) == 130
       }
-      2 => {
-        first.signal(:term)
+      2 | 3 => {
+        first.signal(if ending == 2 { :term } else { :hup })
         expect first.wait_for_exit(2s) is not none
       }
       else => {
@@ -67,8 +65,8 @@ test "the game carries on where it was left, however it ended" with scenarios {
     }
 
     // Unless the power went, the terminal is back on its ordinary screen.
-    expect ending == 3 or first.terminal_output().contains("\x1b[?1049l")
-    expect map_of(start("", "Castings 5")) == before
+    expect ending == 4 or first.terminal_output().contains("\x1b[?1049l")
+    expect frame(start("", "Castings 5")).runs() == before
   })
 }
 

@@ -1,5 +1,6 @@
 // Someone at the keyboard, for tests of the screens.
 import extra/term_ui as ui
+import extra/tui { Frame }
 import ./app { App }
 import ./descent { Descent }
 import ./grid { Cell }
@@ -13,9 +14,11 @@ pub fn Player.new(take descent: Descent, size: (Int, Int) = (80, 24)) -> Player 
   Player { app: App.new(descent), session: ui.Session.new(size) }
 }
 
-pub fn Player.screen(edit self) -> Text {
-  @session.render((edit provider) => with ui.View = edit provider { view.show(edit @app) }).text()
+pub fn Player.frame(edit self) -> Frame {
+  @session.render((edit provider) => with ui.View = edit provider { view.show(edit @app) })
 }
+
+pub fn Player.screen(edit self) -> Text { @frame().text() }
 
 // Returns the screen after these keys.
 pub fn Player.press(edit self, keys: Str) -> Text {
@@ -39,6 +42,11 @@ pub fn Player.perform(edit self, action: Action) -> Text {
       @press(property.name.first_bytes(1))
     }
   }
+}
+
+// Takes an action without its keys, which is much quicker.
+pub fn Player.skip(edit self, action: Action) {
+  @app.descent.act(action) catch e { panic("it was refused: {e.name}") }
 }
 
 fn Player.move_cursor(edit self, target: Cell) {

@@ -1,4 +1,6 @@
 // A Session runs the view with no terminal.
+import random
+import ./grid { Direction }
 import ./player { Player }
 import ./scenes { march_to_death }
 
@@ -161,4 +163,50 @@ test "random keys never break the game, and Esc always gets back to it" (
   for choice in choices.first_items(100) { _ = player.press(keys[choice % keys.size]) }
   _ = player.press("\x1b")
   expect player.app.mode is :exploring
+}
+
+// Returns what someone sees who quits now and comes back, with its colors.
+fn on_return(player: Player) -> List<Line> {
+  game = Descent.restore(player.app.descent.saved()) else panic("the save was refused")
+  Player.new(game).frame().runs()
+}
+
+test "old lines of the log don't come back as news" {
+  var player = Player.new(Descent.new(1))
+  for action in copy player.app.descent.floor.way {
+    if player.perform(action).contains("The iron golem shatters") { break }
+  }
+
+  expect player.screen().contains("The iron golem shatters")
+  expect on_return(player) == player.frame().runs()
+  expect not player.press("..").contains("and more before this")
+  expect on_return(player) == player.frame().runs()
+}
+
+type Stray = step(Direction) | wait | restart | peek
+
+test "the whole screen comes back as it was left" (
+  seed: Int,
+  depth: floors.Depth,
+  strays: [Stray; 3],
+) {
+  set_time_limit(120s)
+  var player = Player.new(Descent.arrive(seed, depth, descent.Tally {}))
+  way = player.app.descent.floor.way
+  var rng = random.new(seed)
+  for action in way[..rng.below(way.size)].list() { player.skip(action) }
+  for stray in strays {
+    _ = match stray {
+      :step(direction) => player.perform(:step(direction))
+      :wait => player.perform(:wait)
+      :restart => player.press("R")
+      :peek => player.press("W")
+    }
+
+    if player.app.mode is :confirming(_) { _ = player.press("y") }
+
+    // Like the q that quits, Esc takes away any notice.
+    _ = player.press("\x1b")
+    expect on_return(player) == player.frame().runs()
+  }
 }
