@@ -25,6 +25,9 @@ The help pages and the inspect cards give the laws themselves. Besides those:
   fourth and one below that. The scout gives up on a way that takes it below 8 of its 20 health.
 - The whole floor is shown and can be inspected, but the spell and throws only reach what's in sight.
   Sight has no range, and only an opaque wall, door or gate blocks it.
+- A wall, door or gate is hurt, moved, swept along and quenched like anything else. While it stands,
+  it keeps water out of its cell, and shelters what's behind it from floods and blasts.
+- Ground is hurt and heated like anything else, but it's fixed, so nothing moves it.
 - I hold one thing at a time. Picking up another leaves the first where I stood. A load that becomes
   too heavy is dropped beside me, or crushes me if there's no room.
 - A throw at a neighbor strikes it without leaving my hand.

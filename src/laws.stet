@@ -1,6 +1,6 @@
 // The laws of the dungeon. Each one decides an outcome from properties alone. This module can't see
 // what kind of thing has them, so no law can make an exception for a monster, a wall or the player.
-import ./traits { Brittleness, Heat, Traits, Volatility, Weight }
+import ./traits { Brittleness, Heat, Mind, Traits, Volatility, Weight }
 
 // How hard something is hit. A blow by hand has the force of its dealer's weight, from 0 to 5.
 pub type Force = Int where 0 <= it <= 7
@@ -81,6 +81,13 @@ pub fn floats_in_air(thing: Traits) -> Bool { thing.weight == :weightless }
 
 pub fn floats_in_water(thing: Traits) -> Bool { thing.weight.rank <= Weight.light.rank }
 
+pub fn is_swept(thing: Traits) -> Bool { floats_in_water(thing) and not floats_in_air(thing) }
+
+// Something weightless hovers above the water.
+pub fn is_quenched(thing: Traits) -> Bool {
+  thing.heat is :hot | :blazing and not floats_in_air(thing)
+}
+
 // Returns what's felt in a thing's own cell and the four beside it.
 pub table heat_nearby(heat: Heat) -> Heat? {
   :blazing => :hot
@@ -115,4 +122,30 @@ pub fn blast_force(distance: Int) -> Force {
 // Returns how near the player has to be for a mind to notice. Something clear is hard to spot.
 pub fn notice_range(watcher: Traits, prey: Traits) -> Int {
   if watcher.mind == :guarding or prey.clarity == :clear { 1 } else { 7 }
+}
+
+// No law of blows, heat, water or weight can tell me from a monster, or either from an object.
+pub proof fn minds_make_no_difference(
+  thing: Traits,
+  mind: Mind,
+  other: Traits,
+  force: Force,
+  health: Size,
+) {
+  spec twin = Traits { ..thing, mind }
+  claim damage(thing, force, health) == damage(twin, force, health)
+  claim is_knocked_back(thing, force) == is_knocked_back(twin, force)
+  claim force_by_hand(thing) == force_by_hand(twin)
+  claim force_when_thrown(thing) == force_when_thrown(twin)
+  claim can_lift(thing, other) == can_lift(twin, other)
+    and can_lift(other, thing) == can_lift(other, twin)
+  claim can_push(thing, other) == can_push(twin, other)
+    and can_push(other, thing) == can_push(other, twin)
+  claim bears(thing, other) == bears(twin, other) and bears(other, thing) == bears(other, twin)
+  claim floats_in_air(thing) == floats_in_air(twin)
+    and floats_in_water(thing) == floats_in_water(twin)
+  claim is_swept(thing) == is_swept(twin) and is_quenched(thing) == is_quenched(twin)
+  claim meltwater(thing) == meltwater(twin)
+  claim explodes_when_broken(thing) == explodes_when_broken(twin)
+  claim is_slow(thing) == is_slow(twin)
 }

@@ -52,7 +52,7 @@ fn dry_edge(world: World, source: Cell, count: Size) -> List<(Cell, Direction?)>
 
     for direction in Direction.all {
       next = cell.step(direction)
-      if next.is_inside() and not sight.is_block(world, next) and not reached.has(next) {
+      if next.is_inside() and not holds_back(world, next, direction) and not reached.has(next) {
         reached.add(next)
         queue.push_back((next, direction))
       }
@@ -60,6 +60,16 @@ fn dry_edge(world: World, source: Cell, count: Size) -> List<(Cell, Direction?)>
   }
 
   edge
+}
+
+// A block holds water back, but the water still quenches it or sweeps it along, like anything else.
+fn holds_back(world: World, cell: Cell, inflow: Direction) -> Bool {
+  if not sight.is_block(world, cell) { return false }
+  block = world.body_at(cell) else panic("a block is a body")
+  tile = world.tiles[cell.index()]
+  is_affected = laws.is_quenched(world.traits(block))
+    or (laws.is_swept(world.traits(block)) and world.is_vacant(cell.step(inflow)))
+  tile.ground is none or tile.wet_by is not none or not is_affected
 }
 
 // Water that reaches a cell with no ground drains away.
@@ -70,8 +80,7 @@ fn soak(edit world: World, cell: Cell, inflow: Direction?, cause: EntryId) {
   quench(edit world, id)
 
   to = cell.step(inflow else return)
-  traits = world.traits(id)
-  if laws.floats_in_water(traits) and not laws.floats_in_air(traits) and world.is_vacant(to) {
+  if laws.is_swept(world.traits(id)) and world.is_vacant(to) {
     clause = "the flood sweeps {words.name_with(world.things[id], :weight)} along"
     entry = world.log(clause, :plain, [cause, world.origin(id, :weight)])
     blows.carry_to(edit world, id, to, entry)
@@ -82,10 +91,9 @@ fn soak(edit world: World, cell: Cell, inflow: Direction?, cause: EntryId) {
 // Water puts out whatever lies in it, and a puddle boils away in doing so.
 fn quench(edit world: World, id: Id) {
   cell = world.cell(id) else return
-  traits = world.traits(id)
   tile = world.tiles[cell.index()]
-  is_above_it = world.things[id].place is :held(_) or laws.floats_in_air(traits)
-  if traits.heat is not :hot | :blazing or is_above_it or not tile.has_water() { return }
+  is_in_water = tile.has_water() and world.things[id].place is not :held(_)
+  if not is_in_water or not laws.is_quenched(world.traits(id)) { return }
 
   clause = "the water quenches {words.name_with(world.things[id], :heat)}"
   entry = world.log(clause, :plain, [tile.wet_by, world.moved_by(id), world.origin(id, :heat)])

@@ -1,5 +1,5 @@
 import ./play
-import ./scenes { at, cast, go, row, scene, the, why, why_gone }
+import ./scenes { at, cast, go, log_of, row, scene, the, why, why_gone }
 
 fn puddles(world: World) -> Int { world.tiles.count(tile => tile.wet_by is not none) }
 
@@ -38,6 +38,29 @@ test "a flood sweeps a light thing over the edge, and leaves a heavy one" {
   go(edit game, "........")
   expect row(game.world, 8, y: 1) == "/@.u..:#"
   expect why_gone(game.world, :rock)[1] == ">The flood sweeps the rock (light) along."
+}
+
+test "a flood sweeps a light wall along, and a heavy one holds it back" {
+  var game = scene("########\n/@%#..:#\n########")
+  cast(edit game, :heat, :torch, :ice_wall)
+  go(edit game, "......")
+  expect row(game.world, 8, y: 1) == "/@.#..:#"
+    and not game.world.tiles[at(4, 1).index()].has_water()
+
+  game = scene("########\n/@%+..:#\n`#######")
+  cast(edit game, :weight, :feather, :door)
+  cast(edit game, :heat, :torch, :ice_wall)
+  go(edit game, "........")
+  expect why_gone(game.world, :door).has(">The flood sweeps the oak door (light) along.")
+}
+
+test "a flood puts out a burning gate, which still holds it back" {
+  var game = scene("######\n/@%.H.\n&#####")
+  cast(edit game, :heat, :brazier, :gate)
+  cast(edit game, :heat, :torch, :ice_wall)
+  go(edit game, "......")
+  expect log_of(game.world).last() == "The water quenches the iron gate (blazing)."
+  expect not game.world.tiles[at(5, 1).index()].has_water()
 }
 
 test "a freezing log makes a bridge of ice, which a flame takes away" {
