@@ -1,9 +1,10 @@
 // Blows, flight, falls and destruction. Any of these can set off the others, so a thing may be gone
 // after any call.
+import ./blame
 import ./grid { Cell, Direction }
 import ./heat
 import ./journal { EntryId }
-import ./laws { Force }
+import ./laws { Force, Manner }
 import ./words
 import ./world { Id, World }
 
@@ -25,7 +26,8 @@ pub fn wound(
     var wounds = List<EntryId?>()
     for _, earlier in reverse thing.history.wounds { wounds.push(earlier) }
     if laws.explodes_when_broken(thing.traits) {
-      heat.explode(edit world, id, wounds)
+      primed_by = blame.changes_to(world, id, laws.explodes_when_broken)
+      heat.explode(edit world, id, wounds + primed_by)
     } else {
       _ = destroy(edit world, id, words.does(world.things[id], ending), wounds)
     }
@@ -37,8 +39,7 @@ pub fn wound(
 // Takes a thing out of the world. What it held drops, and what stood on it falls.
 pub fn destroy(edit world: World, id: Id, clause: Str, causes: [EntryId?]) -> EntryId {
   // A player who dies in a borrowed body also died of borrowing it.
-  borrowed_by = if world.traits(id).mind == :yours { world.origin(id, :mind) } else { none }
-  entry = world.log(clause, :ruin, causes + [borrowed_by])
+  entry = world.log(clause, :ruin, causes + [blame.borrowing(world, id)])
   place = world.things[id].place
   world.things[id].history.ended_at = world.cell(id)
   world.remove(id)
@@ -67,10 +68,7 @@ pub fn carry_to(edit world: World, id: Id, cell: Cell, cause: EntryId) {
 
 // Returns whether a thing would stay in a cell, supposing that any ground there held.
 pub fn has_footing(world: World, id: Id, cell: Cell) -> Bool {
-  tile = world.tiles[cell.index()]
-  tile.ground is not none
-    or laws.floats_in_air(world.traits(id))
-    or (tile.depths == :pool and laws.floats_in_water(world.traits(id)))
+  world.tiles[cell.index()].is_footing_for(world.traits(id))
 }
 
 pub fn is_supported(world: World, id: Id, cell: Cell) -> Bool {
@@ -78,24 +76,28 @@ pub fn is_supported(world: World, id: Id, cell: Cell) -> Bool {
   laws.bears(world.traits(ground), world.traits(id))
 }
 
+// Returns the changes that decide whether a cell holds a thing up.
+pub fn support_causes(world: World, id: Id, cell: Cell) -> List<EntryId?> {
+  tile = world.tiles[cell.index()]
+  ground = tile.ground
+    else return [tile.opened_by] + blame.changes_to(world, id, thing => tile.is_footing_for(thing))
+  blame.changes_between(world, ground, id, laws.bears)
+}
+
 // Lets a thing's weight act on what's under it.
 pub fn settle(edit world: World, id: Id) {
   cell = world.standing_cell(id) else return
+  if is_supported(world, id, cell) { return }
+
   tile = world.tiles[cell.index()]
-  causes = [world.origin(id, :weight), world.moved_by(id)]
+  causes = support_causes(world, id, cell) + [world.moved_by(id)]
   if tile.ground is some(ground) {
-    if laws.bears(world.traits(ground), world.traits(id)) { return }
     gives_way = words.does_with(world.things[ground], :brittleness, "give way")
     clause = "{gives_way} under {words.name_with(world.things[id], :weight)}"
-    _ = destroy(edit world, ground, clause, causes + [world.origin(ground, :brittleness)])
-  } else if not has_footing(world, id, cell) {
+    _ = destroy(edit world, ground, clause, causes)
+  } else {
     fate = if tile.depths == :pool { "sink in the pool" } else { "fall into the chasm" }
-    _ = destroy(
-      edit world,
-      id,
-      words.does_with(world.things[id], :weight, fate),
-      [tile.opened_by] + causes,
-    )
+    _ = destroy(edit world, id, words.does_with(world.things[id], :weight, fate), causes)
   }
 }
 
@@ -114,69 +116,85 @@ pub fn is_affected(world: World, id: Id, force: Force) -> Bool {
     or (world.standing_cell(id) is not none and laws.is_knocked_back(world.traits(id), force))
 }
 
-// Applies a force to a thing, and returns the log entry. `attack` starts that entry, as in "the
+// The dealer of a blast is what exploded.
+pub data Blow { dealer: Id, manner: Manner }
+
+fn Blow.force(self, world: World) -> Force { laws.force_of(@manner, world.traits(@dealer)) }
+
+// Applies a blow to a thing, and returns the log entry. `attack` starts that entry, as in "the
 // rock (light) hits".
 pub fn hit(
   edit world: World,
   target: Id,
-  force: Force,
+  blow: Blow,
   direction: Direction?,
   attack: Str,
   causes: [EntryId?],
 ) -> EntryId {
-  traits = world.traits(target)
-  amount = laws.damage(traits, force, world.things[target].health)
+  (traits, health) = (world.traits(target), world.things[target].health)
+  amount = laws.damage(traits, blow.force(world), health)
   is_chilled = traits.heat == :freezing
   state = if is_chilled { "{traits.brittleness.name}, freezing" } else { traits.brittleness.name }
   clause = "{attack} {words.name(world.things[target])} ({state})"
-  chill = if is_chilled { world.origin(target, :heat) } else { none }
-  reasons = causes + [world.origin(target, :brittleness), chill]
+  reasons = causes + blame.changes_between(
+    world,
+    blow.dealer,
+    target,
+    (dealer, struck) => laws.damage(struck, laws.force_of(blow.manner, dealer), health),
+  )
   entry = if amount == 0 {
     world.log("{clause} harmlessly", :plain, reasons)
   } else {
     wound(edit world, target, amount, clause, breaking(world, target), reasons)
   }
 
-  if direction is some(away) { knock_back(edit world, target, force, away, entry) }
+  if direction is some(away) { knock_back(edit world, target, blow, away, entry) }
   entry
 }
 
-fn knock_back(edit world: World, id: Id, force: Force, direction: Direction, cause: EntryId) {
+fn knock_back(edit world: World, id: Id, blow: Blow, direction: Direction, cause: EntryId) {
   from = world.standing_cell(id) else return
-  traits = world.traits(id)
-  if not laws.is_knocked_back(traits, force) { return }
+  distance = laws.knock_distance(world.traits(id), blow.force(world))
+  if distance == 0 { return }
 
+  // A change that only adds distance makes no difference once something is in the way.
+  line = from.ray(direction, grid.columns)
+  room = line.find_where(cell => not world.is_vacant(cell)).map(at => at + 1) else max(line.size, 1)
+  changes = blame.changes_between(
+    world,
+    blow.dealer,
+    id,
+    (dealer, struck) => min(laws.knock_distance(struck, laws.force_of(blow.manner, dealer)), room),
+  )
   clause = words.does_with(world.things[id], :weight, "are knocked back")
-  entry = world.log(clause, :plain, [cause, world.origin(id, :weight)])
-  path = from.ray(direction, force - traits.weight.rank - 1)
-  fly(edit world, id, path, laws.force_by_hand(traits), entry)
+  entry = world.log(clause, :plain, [cause] + changes)
+  fly(edit world, id, line.first_items(distance), :by_hand, entry)
 }
 
 // One thing strikes another. Each feels the other's heat, and the dealer feels the recoil.
-pub fn strike(edit world: World, dealer: Id, target: Id, force: Force, cause: EntryId?) {
+pub fn strike(edit world: World, dealer: Id, target: Id, manner: Manner, causes: [EntryId?]) {
   from = world.cell(dealer) else return
   to = world.cell(target) else return
   attack = words.does_with(world.things[dealer], :weight, "hit")
-  entry =
-    hit(edit world, target, force, from.toward(to), attack, [cause, world.origin(dealer, :weight)])
+  entry = hit(edit world, target, Blow { dealer, manner }, from.toward(to), attack, causes)
 
   for (giver, taker) in [(dealer, target), (target, dealer)] {
     if world.is_gone(giver) { continue }
-    heat.expose(edit world, taker, world.traits(giver).heat, :thing(giver), entry)
+    heat.expose(edit world, taker, :touch(giver), entry)
   }
 
   if world.is_gone(dealer) { return }
-  recoil = min(force, laws.recoil)
-  if laws.damage(world.traits(dealer), recoil, world.things[dealer].health) > 0 {
+  recoil = Blow { dealer, manner: :rebound }
+  if laws.damage(world.traits(dealer), recoil.force(world), world.things[dealer].health) > 0 {
     _ = hit(edit world, dealer, recoil, none, "the impact jars", [entry])
   }
 }
 
 // Sends a thing along a path until it strikes something. It only falls once it has stopped.
-pub fn fly(edit world: World, id: Id, path: [Cell], force: Force, cause: EntryId) {
+pub fn fly(edit world: World, id: Id, path: [Cell], manner: Manner, cause: EntryId) {
   for cell in path {
     if world.body_at(cell) is some(obstacle) {
-      strike(edit world, id, obstacle, force, cause)
+      strike(edit world, id, obstacle, manner, [cause])
       break
     }
 

@@ -3,8 +3,7 @@ import ./scenes { at, log_of, row, the, why_gone }
 import ./sketch
 
 fn punch(edit world: World, dealer: Kind, target: Kind) {
-  force = laws.force_by_hand(world.traits(the(world, dealer)))
-  strike(edit world, the(world, dealer), the(world, target), force, none)
+  strike(edit world, the(world, dealer), the(world, target), :by_hand, [])
 }
 
 test "a death is traced to every wound, the latest first" {

@@ -1,9 +1,11 @@
 // What a body can do. The player and the monsters both act through these.
+import ./blame
 import ./blows
 import ./grid { Cell, Direction }
 import ./journal { EntryId }
 import ./laws
 import ./sight
+import ./traits { Traits }
 import ./words
 import ./world { Id, World }
 
@@ -13,20 +15,36 @@ pub type Move = walk | lift(Id) | push(Id) | strike(Id)
 pub fn move_into(world: World, id: Id, to: Cell, direction: Direction) -> Move? {
   if not to.is_inside() { return none }
   other = world.body_at(to) else return :walk
-  (mover, obstacle) = (world.traits(id), world.traits(other))
+  move_against(world, world.traits(id), world.traits(other), other, to.step(direction))
+}
+
+// `beyond` is where a push would put the other thing.
+fn move_against(world: World, mover: Traits, obstacle: Traits, other: Id, beyond: Cell) -> Move {
   if obstacle.mind != :mindless { return :strike(other) }
   if laws.can_lift(mover, obstacle) and world.things[other].holding is none { return :lift(other) }
-  if laws.can_push(mover, obstacle) and world.is_vacant(to.step(direction)) { return :push(other) }
+  if laws.can_push(mover, obstacle) and world.is_vacant(beyond) { return :push(other) }
   :strike(other)
 }
 
 // Returns whether striking a mindless thing would do nothing to it.
 pub fn is_futile(world: World, id: Id, move: Move) -> Bool {
-  :strike(other) = move else return false
-  (dealer, target) = (world.traits(id), world.traits(other))
+  move is :strike(other)
+    and is_futile_against(world.traits(id), world.traits(other), world.things[other].health)
+}
+
+fn is_futile_against(dealer: Traits, target: Traits, health: Size) -> Bool {
   target.mind == :mindless
     and laws.reaction(target.volatility, dealer.heat) is none
-    and laws.damage(target, laws.force_by_hand(dealer), world.things[other].health) == 0
+    and laws.damage(target, laws.force_by_hand(dealer), health) == 0
+}
+
+// Returns the changes that decide what a body does about whatever is in its way.
+fn move_causes(world: World, id: Id, to: Cell, direction: Direction) -> List<EntryId?> {
+  other = world.body_at(to) else return []
+  blame.changes_between(world, id, other, (mover, obstacle) => {
+    move = move_against(world, mover, obstacle, other, to.step(direction))
+    (move, move is :strike(_) and is_futile_against(mover, obstacle, world.things[other].health))
+  })
 }
 
 // `motive` is the entry that made a monster do this.
@@ -34,12 +52,12 @@ pub fn step(edit world: World, id: Id, direction: Direction, motive: EntryId?) {
   from = world.standing_cell(id) else return
   to = from.step(direction)
   move = move_into(world, id, to, direction) else return
+  causes = [motive] + move_causes(world, id, to, direction)
   match move {
     :walk => walk(edit world, id, to, motive)
-    :strike(other) =>
-      blows.strike(edit world, id, other, laws.force_by_hand(world.traits(id)), motive)
+    :strike(other) => blows.strike(edit world, id, other, :by_hand, causes)
     :lift(load) => {
-      entry = log_handling(edit world, id, "pick up", load, motive)
+      entry = log_handling(edit world, id, "pick up", load, causes)
       dropped = world.things[id].holding
       if dropped is some(old_load) { world.remove(old_load) }
       world.put(load, :held(id))
@@ -53,7 +71,7 @@ pub fn step(edit world: World, id: Id, direction: Direction, motive: EntryId?) {
       if world.standing_cell(id) == to { walk(edit world, id, to, motive) }
     }
     :push(load) => {
-      entry = log_handling(edit world, id, "push", load, motive)
+      entry = log_handling(edit world, id, "push", load, causes)
       blows.carry_to(edit world, load, to.step(direction), entry)
       walk(edit world, id, to, motive)
       blows.settle(edit world, load)
@@ -73,23 +91,25 @@ fn walk(edit world: World, id: Id, to: Cell, motive: EntryId?) {
     "off the edge"
   }
 
-  entry = world.log(words.does(world.things[id], "step {where_to}"), :plain, [motive])
+  causes = [motive] + blows.support_causes(world, id, to)
+  entry = world.log(words.does(world.things[id], "step {where_to}"), :plain, causes)
   world.things[id].history.moved_by = entry
   blows.settle(edit world, id)
 }
 
-fn log_handling(edit world: World, id: Id, verb: Str, load: Id, motive: EntryId?) -> EntryId {
+fn log_handling(edit world: World, id: Id, verb: Str, load: Id, causes: [EntryId?]) -> EntryId {
   clause = "{words.does(world.things[id], verb)} {words.name_with(world.things[load], :weight)}"
-  world.log(clause, :plain, [motive, world.origin(load, :weight), world.origin(id, :weight)])
+  world.log(clause, :plain, causes)
 }
 
 // Something that's thrown at a neighbor strikes it without leaving the hand.
 pub fn throw(edit world: World, id: Id, target: Cell) {
   from = world.standing_cell(id) else return
   load = world.things[id].holding else return
-  entry = log_handling(edit world, id, "throw", load, none)
+  causes = blame.changes_between(world, id, load, laws.can_lift)
+  entry = log_handling(edit world, id, "throw", load, causes)
   path = sight.throw_path(world, from, target)
-  blows.fly(edit world, load, path, laws.force_when_thrown(world.traits(load)), entry)
+  blows.fly(edit world, load, path, :thrown, entry)
 }
 
 // Drops a load that has become too heavy. If there's nowhere for it to go, it crushes its holder.
@@ -98,7 +118,8 @@ pub fn check_grip(edit world: World, id: Id) {
   load = world.things[id].holding else return
   if laws.can_lift(world.traits(id), world.traits(load)) { return }
 
-  entry = log_handling(edit world, id, "lose hold of", load, none)
+  causes = blame.changes_between(world, id, load, laws.can_lift)
+  entry = log_handling(edit world, id, "lose hold of", load, causes)
   beside =
     Direction.all.map(direction => cell.step(direction)).filter(next => world.is_vacant(next))
   if (beside.first_where(next => blows.has_footing(world, load, next)) else beside.first())

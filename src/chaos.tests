@@ -1,65 +1,13 @@
 // Crowds a small room with random things, plays at random, and checks what must always hold.
-import random { Rng }
+import random
 import ./blows
-import ./grid { Direction }
+import ./crowds { crowded_room, play_at_random, turns }
+import ./grid
 import ./kinds { Kind }
 import ./laws
-import ./play { Action, Play }
-import ./scenes { at, scene }
+import ./play { Play }
 import ./traits { Property }
 import ./world { Id, World }
-
-const side = 7
-const turns = 40
-
-fn crowded_room(edit rng: Rng) -> Play {
-  glyphs = Kind.all.filter(kind => kind is not :explorer | :stairs).map(kind => kind.glyph)
-  var drawing = ""
-  for y in 0..side {
-    for x in 0..side {
-      choices: List<Char> = if rng.chance(0.4) { glyphs } else { "......=_:~".char_list() }
-      drawing.push_char(if x == 3 and y == 3 { '@' } else { choices[rng.below(choices.size)] })
-    }
-
-    drawing.add("\n")
-  }
-
-  scene(drawing, castings: turns)
-}
-
-fn any_action(game: Play, edit rng: Rng) -> Action {
-  // Most things are flagstones, so the others get more than their share of the swaps.
-  bodies = game.world.ids_where(thing => thing.shape != :flat).map(id => Int(id))
-  var pair = List<Int>()
-  for _ in 0..2 {
-    pair.push(
-      if rng.chance(0.8) {
-        bodies[rng.below(bodies.size)]
-      } else {
-        rng.below(game.world.things.size)
-      }
-    )
-  }
-
-  match rng.below(4) {
-    0 => :throw(at(rng.below(side), rng.below(side)))
-    1 => :step(Direction.all[rng.below(4)])
-    else => :swap(Property.all[rng.below(6)], pair[0], pair[1])
-  }
-}
-
-// Calls `check` with the game before and after each action that's allowed.
-fn play_at_random(seed: Int, check: fn(Play, Action, Play)) {
-  var rng = random.new(seed)
-  var game = crowded_room(edit rng)
-  for _ in 0..turns {
-    if game.outcome() != :playing { return }
-    action = any_action(game, edit rng)
-    before = game
-    game.act(action) catch _ { continue }
-    check(before, action, game)
-  }
-}
 
 fn all_called(kind: Kind, take world: World) -> World {
   for edit thing in world.things { thing.kind = kind }

@@ -3,20 +3,20 @@
 import ./blows
 import ./grid { Cell }
 import ./kinds { Kind }
-import ./laws { Force }
+import ./laws { Manner }
 import ./play { Play }
 import ./scenes { at, log_of, the }
 import ./sketch
 import ./traits { Brittleness, Clarity, Heat, Traits, Volatility, Weight }
 import ./world { Id }
 
-// The thing on trial goes in the fourth cell of a lane. If there's a `force`, its neighbor to the
-// west strikes it first.
-table Danger     | lane: Str   | force: Force? {
-  tap            | "#.*...:.#" | 1
-  hot_blow       | "#./..!..#" | 2
-  freezing_blow  | "#.A.#...#" | 4
-  hardest_blow   | "#.*...:.#" | 7
+// The thing on trial goes in the fourth cell of a lane. If there's a `blow`, its neighbor to the
+// west deals that first.
+table Danger     | lane: Str   | blow: Manner? {
+  tap            | "#.*...:.#" | :by_hand
+  hot_blow       | "#./..!..#" | :thrown
+  freezing_blow  | "#.A.#...#" | :by_hand
+  hardest_blow   | "#.0...:.#" | :thrown
   fire           | "#.&.....#" | none
   near_blast     | "#&k...~.#" | none
   far_blast      | "&k...:..#" | none
@@ -46,8 +46,8 @@ fn trial(danger: Danger, kind: Kind, given: Traits) -> (Play, Id) {
   me = if kind == :explorer { id } else { world.add(:explorer, :standing(at(3, 3))) }
 
   blows.settle(edit world, id)
-  if danger.force is some(force) and world.body_at(spot.step(:west)) is some(dealer) {
-    blows.strike(edit world, dealer, id, force, none)
+  if danger.blow is some(manner) and world.body_at(spot.step(:west)) is some(dealer) {
+    blows.strike(edit world, dealer, id, manner, [])
   }
 
   var game = Play.new(world, me, 0)

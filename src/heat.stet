@@ -1,52 +1,52 @@
 // Fire, frost and explosions.
-import ./blows
+import ./blame
+import ./blows { Blow }
 import ./grid { Cell }
 import ./journal { EntryId }
-import ./laws
+import ./laws { Reaction }
 import ./sight
-import ./traits { Heat }
+import ./traits { Heat, Traits }
 import ./water
 import ./words
 import ./world { Id, World }
 
-pub type Source = itself | thing(Id) | blast
+pub type Source = itself | nearby(Id) | touch(Id) | blast
 
 // Lets each hot or freezing thing act on its surroundings and then on itself. What catches fire now
 // only spreads it next turn, so a fire moves a cell at a time.
 pub fn spread(edit world: World) {
   for id in world.ids_where(thing => thing.traits.heat is :freezing | :hot | :blazing) {
-    if laws.heat_nearby(world.traits(id).heat) is some(felt) and world.cell(id) is some(center) {
+    if laws.heat_nearby(world.traits(id).heat) is not none and world.cell(id) is some(center) {
       for cell in center.with_neighbors() {
         for other in world.things_at(cell) {
-          if other != id and not world.is_gone(id) {
-            expose(edit world, other, felt, :thing(id), none)
-          }
+          if other != id and not world.is_gone(id) { expose(edit world, other, :nearby(id), none) }
         }
       }
     }
 
-    expose(edit world, id, world.traits(id).heat, :itself, none)
+    expose(edit world, id, :itself, none)
   }
 }
 
-// Applies heat or cold to a thing. `contact` is the blow or the blast that brought it, if any.
-pub fn expose(edit world: World, id: Id, felt: Heat, source: Source, contact: EntryId?) {
-  if world.is_gone(id) { return }
-  traits = world.traits(id)
-  reaction = laws.reaction(traits.volatility, felt) else return
-
-  source_causes: List<EntryId?> = match source {
-    :itself => [world.origin(id, :heat)]
-    :thing(other) => [
-      contact,
-      world.origin(other, :heat),
-      world.moved_by(other),
-      world.moved_by(id),
-    ]
-    :blast => [contact]
+fn reaction_to(source: Source, giver: Traits, taker: Traits) -> Reaction? {
+  felt: Heat = match source {
+    :itself | :touch(_) => giver.heat
+    :nearby(_) => try laws.heat_nearby(giver.heat)
+    :blast => :hot
   }
 
-  causes = source_causes + [world.origin(id, :volatility)]
+  laws.reaction_of(taker, felt, source == :itself)
+}
+
+// Applies heat or cold to a thing. `contact` is the blow or the blast that brought it, if any.
+pub fn expose(edit world: World, id: Id, source: Source, contact: EntryId?) {
+  if world.is_gone(id) { return }
+  giver = if source is :nearby(other) | :touch(other) { other } else { id }
+  reaction = reaction_to(source, world.traits(giver), world.traits(id)) else return
+
+  var causes =
+    [contact] + blame.changes_between(world, giver, id, (a, b) => reaction_to(source, a, b))
+  if giver != id { causes.extend([world.moved_by(giver), world.moved_by(id)]) }
 
   match reaction {
     :scorch(amount) => {
@@ -67,11 +67,11 @@ pub fn expose(edit world: World, id: Id, felt: Heat, source: Source, contact: En
       entry = world.log(acts_on(world, source, "set off", id), :harm, causes)
       explode(edit world, id, [entry])
     }
-    :burn => if traits.heat != :blazing {
+    :ignite => {
       entry = world.log(acts_on(world, source, "ignite", id), :harm, causes)
-      world.things[id].traits.heat = :blazing
-      world.set_origin(id, :heat, entry)
-    } else if source == :itself {
+      world.set_heat(id, :blazing, entry)
+    }
+    :burn => {
       clause = words.does_with(world.things[id], :volatility, "burn")
       _ = blows.wound(edit world, id, laws.burn_per_turn, clause, "burn up", causes)
     }
@@ -83,7 +83,7 @@ fn acts_on(world: World, source: Source, verb: Str, id: Id) -> Text {
   target = words.name_with(world.things[id], :volatility)
   match source {
     :itself => "being {world.traits(id).heat.name} {words.third_person(verb)} {target}"
-    :thing(other) => "{words.does_with(world.things[other], :heat, verb)} {target}"
+    :nearby(other) | :touch(other) => "{words.does_with(world.things[other], :heat, verb)} {target}"
     :blast => "the blast {words.third_person(verb)} {target}"
   }
 }
@@ -91,12 +91,7 @@ fn acts_on(world: World, source: Source, verb: Str, id: Id) -> Text {
 pub fn explode(edit world: World, id: Id, causes: [EntryId?]) {
   center = world.cell(id) else return
   clause = words.does_with(world.things[id], :volatility, "explode")
-  entry = blows.destroy(
-    edit world,
-    id,
-    clause,
-    causes + [world.origin(id, :volatility), world.moved_by(id)],
-  )
+  entry = blows.destroy(edit world, id, clause, causes + [world.moved_by(id)])
 
   // The outermost go first, so that those further in have somewhere to be thrown.
   var victims = List<(Id, Cell)>()
@@ -109,10 +104,11 @@ pub fn explode(edit world: World, id: Id, causes: [EntryId?]) {
     if world.is_gone(victim) { continue }
     force = laws.blast_force(center.distance(cell))
     if blows.is_affected(world, victim, force) {
-      _ = blows.hit(edit world, victim, force, center.toward(cell), "the blast hits", [entry])
+      blow = Blow { dealer: id, manner: :blast(force) }
+      _ = blows.hit(edit world, victim, blow, center.toward(cell), "the blast hits", [entry])
     }
 
-    expose(edit world, victim, :hot, :blast, entry)
+    expose(edit world, victim, :blast, entry)
   }
 }
 

@@ -21,6 +21,23 @@ pub fn force_when_thrown(missile: Traits) -> Force {
   if missile.weight == :weightless { 0 } else { missile.weight.rank + 2 }
 }
 
+// How a blow is dealt. A thing that's been knocked back hits what's in its way as if by hand.
+pub type Manner = by_hand | thrown | rebound | blast(Force)
+
+pub fn force_of(manner: Manner, dealer: Traits) -> Force {
+  match manner {
+    :by_hand => force_by_hand(dealer)
+    :thrown => force_when_thrown(dealer)
+    :rebound => min(force_by_hand(dealer), recoil)
+    :blast(force) => force
+  }
+}
+
+// Returns how many cells a force sends a thing.
+pub fn knock_distance(target: Traits, force: Force) -> Int {
+  if is_knocked_back(target, force) { force - target.weight.rank - 1 } else { 0 }
+}
+
 pub fn is_knocked_back(target: Traits, force: Force) -> Bool { force >= target.weight.rank + 2 }
 
 // Being freezing makes a thing one step more brittle.
@@ -94,16 +111,23 @@ pub table heat_nearby(heat: Heat) -> Heat? {
   else     => none
 }
 
-pub type Reaction = scorch(Size) | frostbite(Size) | melt | burn | explode
+pub type Reaction = scorch(Size) | frostbite(Size) | melt | ignite | burn | explode
 
 pub table reaction(volatility: Volatility, felt: Heat) -> Reaction? {
   :tender    | :freezing        => :frostbite(1)
   :tender    | :hot             => :scorch(2)
   :tender    | :blazing         => :scorch(4)
   :meltable  | :hot or :blazing => :melt
-  :flammable | :hot or :blazing => :burn
+  :flammable | :hot or :blazing => :ignite
   :explosive | :hot or :blazing => :explode
   _          | _                => none
+}
+
+// Something that's already alight only burns by its own heat.
+pub fn reaction_of(thing: Traits, felt: Heat, is_its_own: Bool) -> Reaction? {
+  usual = reaction(thing.volatility, felt)
+  if usual != :ignite or thing.heat != :blazing { return usual }
+  if is_its_own { :burn } else { none }
 }
 
 // Returns how many cells a thing floods if it melts.
@@ -135,8 +159,12 @@ pub proof fn minds_make_no_difference(
   spec twin = Traits { ..thing, mind }
   claim damage(thing, force, health) == damage(twin, force, health)
   claim is_knocked_back(thing, force) == is_knocked_back(twin, force)
-  claim force_by_hand(thing) == force_by_hand(twin)
-  claim force_when_thrown(thing) == force_when_thrown(twin)
+  claim knock_distance(thing, force) == knock_distance(twin, force)
+  claim every manner: Manner { force_of(manner, thing) == force_of(manner, twin) }
+  claim every is_its_own: Bool {
+    reaction_of(thing, other.heat, is_its_own) == reaction_of(twin, other.heat, is_its_own)
+  }
+
   claim can_lift(thing, other) == can_lift(twin, other)
     and can_lift(other, thing) == can_lift(other, twin)
   claim can_push(thing, other) == can_push(twin, other)

@@ -3,7 +3,6 @@ import extra/tui { Style }
 import ./grid { Cell }
 import ./kinds { Kind }
 import ./play { Play }
-import ./traits { Property }
 import ./world { Flash, Id, World }
 
 // `glyph` goes in the middle of the cell, with `mark` after it, and `filler` covers the rest.
@@ -74,9 +73,7 @@ pub fn look(game: Play, cell: Cell, is_lit: Bool) -> Look {
   seen
 }
 
-pub fn has_changed(world: World, id: Id) -> Bool {
-  Property.all.any(property => world.origin(id, property) is not none)
-}
+pub fn has_changed(world: World, id: Id) -> Bool { not world.things[id].history.changes.is_empty() }
 
 fn terrain(world: World, cell: Cell, is_lit: Bool) -> Look {
   tile = world.tiles[cell.index()]

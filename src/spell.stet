@@ -3,19 +3,20 @@ import ./blows
 import ./bodies
 import ./traits { Property, agree_on }
 import ./words
-import ./world { Id, Thing, World }
+import ./world { Change, Id, Thing, World }
 
 // Trades a property, and then lets the two things' new weights and strengths take effect.
 pub fn cast(edit world: World, property: Property, a: Id, b: Id) {
   first = words.name_with(world.things[a], property)
   second = words.name_with(world.things[b], property)
   entry = world.log("you swap {property.name} between {first} and {second}", :spell, [])
-  exchange(edit world.things, property, Int(a), Int(b))
   for id in [a, b] {
     world.flashes[world.last_cell(id)] = :spell
-    world.set_origin(id, property, entry)
+    world.record(id, Change { entry, property, before: world.traits(id) })
     if property == :mind { world.things[id].chase = none }
   }
+
+  exchange(edit world.things, property, Int(a), Int(b))
 
   for id in [a, b] {
     cell = world.cell(id) else continue

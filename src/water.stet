@@ -1,4 +1,5 @@
 // Floods, and what water does to heat and heat to water.
+import ./blame
 import ./blows
 import ./grid { Cell, Direction }
 import ./journal { EntryId }
@@ -15,7 +16,8 @@ pub fn melt(edit world: World, id: Id, clause: Str, causes: [EntryId?]) {
   volume = laws.meltwater(world.traits(id))
   melted = blows.destroy(edit world, id, clause, causes)
   if volume > 0 and world.ground_at(source) is not none {
-    cause = world.log("the meltwater spreads", :plain, [melted])
+    spreads = "the meltwater spreads, enough for {volume.with_noun("cell", "cells")}"
+    cause = world.log(spreads, :plain, [melted] + blame.changes_to(world, id, laws.meltwater))
     world.floods.push(Flood { source, volume, cause })
   }
 }
@@ -82,7 +84,7 @@ fn soak(edit world: World, cell: Cell, inflow: Direction?, cause: EntryId) {
   to = cell.step(inflow else return)
   if laws.is_swept(world.traits(id)) and world.is_vacant(to) {
     clause = "the flood sweeps {words.name_with(world.things[id], :weight)} along"
-    entry = world.log(clause, :plain, [cause, world.origin(id, :weight)])
+    entry = world.log(clause, :plain, [cause] + blame.changes_to(world, id, laws.is_swept))
     blows.carry_to(edit world, id, to, entry)
     blows.settle(edit world, id)
   }
@@ -96,9 +98,9 @@ fn quench(edit world: World, id: Id) {
   if not is_in_water or not laws.is_quenched(world.traits(id)) { return }
 
   clause = "the water quenches {words.name_with(world.things[id], :heat)}"
-  entry = world.log(clause, :plain, [tile.wet_by, world.moved_by(id), world.origin(id, :heat)])
-  world.things[id].traits.heat = :mild
-  world.set_origin(id, :heat, entry)
+  causes = [tile.wet_by, world.moved_by(id)] + blame.changes_to(world, id, laws.is_quenched)
+  entry = world.log(clause, :plain, causes)
+  world.set_heat(id, :mild, entry)
   world.tiles[cell.index()].wet_by = none
 }
 

@@ -26,7 +26,7 @@ test "a flood puts out a fire, and the log traces that to the spell" {
   quenched = game.world.origin(the(game.world, :brazier), :heat) else panic("it's still alight")
   expect why(game.world, quenched) == [
     "The water quenches the brazier (blazing).",
-    ">The meltwater spreads.",
+    ">The meltwater spreads, enough for 25 cells.",
     ">>Being hot melts the ice wall (meltable).",
     ">>>You swap heat between the torch (hot) and the ice wall (cold).",
   ]

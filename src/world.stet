@@ -3,7 +3,8 @@
 import ./grid { Cell }
 import ./journal { EntryId, Journal, Tone }
 import ./kinds { Kind, Shape }
-import ./traits { Property, Traits }
+import ./laws
+import ./traits { Heat, Mind, Property, Traits }
 import ./words
 
 pub type Id = index of World.things
@@ -22,7 +23,7 @@ pub data Thing {
   place: Place = :gone,
   holding: Id? = none,
   chase: Chase? = none,
-  history: History = History {},
+  history: History,
 }
 
 // Where and when a monster last saw the player, and the entry in which it first did.
@@ -30,12 +31,16 @@ pub data Chase { goal: Cell, seen_at: Size, motive: EntryId }
 
 // The log entries that made a thing what it is now. They become the causes of what happens next.
 pub data History {
-  changed_by: [EntryId?; 6] = [none; 6],  // for each property
+  first_mind: Mind,
+  changes: List<Change> = [],  // the oldest first
   moved_by: EntryId? = none,
   wounds: List<EntryId> = [],
   ended_by: EntryId? = none,
   ended_at: Cell? = none,
 }
+
+// An entry that changed one property of a thing, and what the thing was like before it.
+pub data Change { entry: EntryId, property: Property, before: Traits }
 
 // What lies under a cell's ground, and is open where there is none.
 pub type Depths = chasm | pool
@@ -51,6 +56,12 @@ pub data Tile {
 pub fn Tile.is_open_pool(self) -> Bool { @depths == :pool and @ground is none }
 
 pub fn Tile.has_water(self) -> Bool { @wet_by is not none or @is_open_pool() }
+
+pub fn Tile.is_footing_for(self, thing: Traits) -> Bool {
+  @ground is not none
+    or laws.floats_in_air(thing)
+    or (@depths == :pool and laws.floats_in_water(thing))
+}
 
 // Water that has yet to spread. `volume` is how many more cells it can cover.
 pub data Flood { source: Cell, volume: Size, cause: EntryId }
@@ -74,7 +85,15 @@ pub fn World.new() -> World {
 }
 
 pub fn World.add(edit self, kind: Kind, place: Place) -> Id {
-  @things.push(Thing { kind, traits: kind.traits(), shape: kind.shape, health: kind.health })
+  history = History { first_mind: kind.traits().mind }
+  @things.push(Thing {
+    kind,
+    traits: kind.traits(),
+    shape: kind.shape,
+    health: kind.health,
+    history,
+  })
+
   id = Id.at(@things, @things.size - 1)
   @put(id, place)
   id
@@ -86,11 +105,24 @@ pub fn World.log(edit self, clause: Str, tone: Tone, causes: [EntryId?]) -> Entr
 
 // Returns the entry that gave a thing its value of a property, or none if it has always had it.
 pub fn World.origin(self, id: Id, property: Property) -> EntryId? {
-  @things[id].history.changed_by[Int(property)]
+  @things[id].history.changes.last_where(change => change.property == property)?.entry
 }
 
-pub fn World.set_origin(edit self, id: Id, property: Property, entry: EntryId) {
-  @things[id].history.changed_by[Int(property)] = entry
+// Only the latest change from each value is kept, so the list stays short even for a thing that's
+// lit and quenched on every turn.
+pub fn World.record(edit self, id: Id, change: Change) {
+  property = change.property
+  edit changes = @things[id].history.changes
+  changes.retain(
+    earlier => earlier.property != property
+      or earlier.before.word(property) != change.before.word(property)
+  )
+  changes.push(change)
+}
+
+pub fn World.set_heat(edit self, id: Id, heat: Heat, entry: EntryId) {
+  @record(id, Change { entry, property: :heat, before: @traits(id) })
+  @things[id].traits.heat = heat
 }
 
 pub fn World.moved_by(self, id: Id) -> EntryId? { @things[id].history.moved_by }

@@ -1,0 +1,111 @@
+// Checks the log's causes against what would have happened without them.
+import random { Rng }
+import ./crowds { any_action, crowded_room }
+import ./grid { Cell }
+import ./play { Action, Play }
+import ./scenes { cast, go, log_of, scene, why, why_gone }
+import ./world { Place }
+
+const rooms_per_seed = 8
+
+// Returns a line without the properties in its brackets, which leaves what happened.
+fn bare(line: Str) -> Text {
+  line.split('(').map(part => part.cut(')').1 else part).join("")
+}
+
+fn events(game: Play, first: EntryId) -> List<(Size, Text)> {
+  game.world.journal.entries[first..].map(entry => (entry.turn, bare(entry.text)))
+}
+
+fn positions(game: Play) -> List<(Place, Cell?, Size)> {
+  game.world.things.map(thing => (thing.place, thing.history.ended_at, thing.health))
+}
+
+// One game in which a swap was cast, and another in which the player waited instead.
+data Fork { swap: EntryId, real: Play, without: Play }
+
+// Plays at random. After each swap, the next actions are tried both with it and without it. `check`
+// is given the two games after each, until they first differ in what happened.
+fn compare_swaps(edit rng: Rng, check: fn(Fork)) {
+  var game = crowded_room(edit rng)
+  for _ in 0..crowds.turns {
+    if game.outcome() != :playing { return }
+    action = any_action(game, edit rng)
+    var fork = Fork { swap: game.world.journal.entries.size, real: game, without: game }
+    game.act(action) catch _ { continue }
+    if action is not :swap(_, _, _) or game.you != fork.without.you { continue }
+
+    fork.real = game
+    fork.without.act(:wait) catch _ { panic("waiting was refused") }
+    for _ in 0..8 {
+      check(fork)
+      if not fork.is_alike() or fork.real.outcome() != :playing { break }
+      next: Action = if rng.chance(0.2) { :wait } else { crowds.any_move(edit rng) }
+      if fork.real.refusal(next) is not none or fork.without.refusal(next) is not none { continue }
+      fork.real.act(next) catch _ { panic("it was refused") }
+      fork.without.act(next) catch _ { panic("it was refused") }
+    }
+  }
+}
+
+fn Fork.is_alike(self) -> Bool {
+  events(@real, @swap + 1) == events(@without, @swap)
+    and positions(@real) == positions(@without)
+    and @real.world.turn == @without.world.turn
+}
+
+test "a swap is never blamed while everything would have happened without it" (seed: Int) {
+  set_time_limit(120s)
+  var rng = random.new(seed)
+  for _ in 0..rooms_per_seed {
+    compare_swaps(edit rng, fork => {
+      if not fork.is_alike() { return }
+
+      // A line doesn't say how far a thing was knocked, and a second move in the same turn can hide
+      // the difference. So that has a test of its own.
+      log = fork.real.world.journal
+      blamed =
+        log.effects(fork.swap).filter(entry => not log.entries[entry].text.contains("knocked back"))
+      expect blamed.map(entry => why(fork.real.world, entry)) == []
+    })
+  }
+}
+
+test "a fall isn't blamed on a weight that would have fallen anyway" {
+  var game = scene("u@:")
+  cast(edit game, :weight, :explorer, :urn)
+  go(edit game, "e")
+  expect why_gone(game.world, :explorer)
+    == ["You (hefty) fall into the chasm.", ">You step off the edge."]
+}
+
+test "a swap is blamed for a knock only if it changed how far that went" {
+  (lane, is_blamed) = each(("*.uG@...", true), ("*.uG@#..", false))
+  var game = scene(lane)
+  cast(edit game, :weight, :explorer, :urn)
+  go(edit game, "..")
+  knock = log_of(game.world).find("You (hefty) are knocked back.") else panic("there was none")
+  expect game.world.journal.entries[knock].causes.has(0) == is_blamed
+}
+
+test "of two swaps, the one that made the difference is named" {
+  var game = scene("u*@o:")
+  cast(edit game, :weight, :balloon, :rock)
+  cast(edit game, :weight, :balloon, :urn)
+  go(edit game, "e")
+  expect why_gone(game.world, :balloon) == [
+    "The balloon (hefty) falls into the chasm.",
+    ">You swap weight between the balloon (weightless) and the rock (light).",
+    ">You push the balloon (hefty).",
+    ">>You swap weight between the balloon (light) and the clay urn (hefty).",
+  ]
+}
+
+test "a death in my own body isn't blamed on having borrowed another" {
+  var game = scene("S@:")
+  cast(edit game, :mind, :explorer, :statue)
+  cast(edit game, :mind, :explorer, :statue)
+  go(edit game, "e")
+  expect why_gone(game.world, :explorer)
+    == ["You (stout) fall into the chasm.", ">You step off the edge."]
+}
