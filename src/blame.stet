@@ -53,3 +53,13 @@ pub fn borrowing(world: World, id: Id) -> EntryId? {
   is_borrowed = thing.traits.mind == :yours and thing.history.first_mind != :yours
   if is_borrowed { world.origin(id, :mind) } else { none }
 }
+
+// Returns what brought a thing to where it is. For a load, that includes what moved its holder.
+pub fn presence(world: World, id: Id) -> List<EntryId?> {
+  own = world.things[id].history.moved_by
+  if world.things[id].place is :held(holder) {
+    own + world.things[holder].history.moved_by
+  } else {
+    own
+  }
+}

@@ -1,9 +1,9 @@
 // Checks the log's causes against what would have happened without them.
 import random { Rng }
-import ./crowds { any_action, crowded_room }
+import ./crowds { any_action, crowded_room, divided_room }
 import ./grid { Cell }
 import ./play { Action, Play }
-import ./scenes { cast, go, log_of, scene, why, why_gone }
+import ./scenes { at, cast, go, log_of, scene, why, why_gone }
 import ./world { Place }
 
 const rooms_per_seed = 8
@@ -108,4 +108,95 @@ test "a death in my own body isn't blamed on having borrowed another" {
   go(edit game, "e")
   expect why_gone(game.world, :explorer)
     == ["You (stout) fall into the chasm.", ">You step off the edge."]
+}
+
+// This outlasts any monster's patience.
+const quiet_turns = 14
+
+// Waits until nothing has happened or moved for a long time. Returns false if that never comes.
+fn come_to_rest(edit game: Play) -> Bool {
+  var quiet = 0
+  for _ in 0..4 * quiet_turns {
+    (logged, places) = (game.world.journal.entries.size, positions(game))
+    game.act(:wait) catch _ { return false }
+    is_quiet = game.world.journal.entries.size == logged
+      and positions(game) == places
+      and game.world.floods.is_empty()
+    quiet = if is_quiet { quiet + 1 } else { 0 }
+    if quiet == quiet_turns { return true }
+  }
+
+  false
+}
+
+// Returns the explanation of the first later line that doesn't lead back to `start`, if there is
+// one.
+fn stray_chain(game: Play, start: EntryId) -> List<Text>? {
+  log = game.world.journal
+  for entry in start..log.entries.size {
+    if not log.explain(entry).any(link => link.entry == start) {
+      return ["After: {log.entries[start].text}"] + why(game.world, entry)
+    }
+  }
+
+  none
+}
+
+// Left alone, nothing would happen in a room that's at rest. So whatever does is the player's
+// doing, and this needs no opinion of its own about causes.
+test "in a room at rest, all that follows a swap or a throw leads back to it" (seed: Int) {
+  set_time_limit(120s)
+  var rng = random.new(seed)
+  for _ in 0..rooms_per_seed {
+    var game = divided_room(edit rng)
+    if not come_to_rest(edit game) { continue }
+    for _ in 0..crowds.turns {
+      action = any_action(game, edit rng)
+      start = game.world.journal.entries.size
+      var after = game
+      after.act(action) catch _ { continue }
+      is_at_rest = come_to_rest(edit after)
+      if action is not :step(_) { expect stray_chain(after, start) == none }
+      if is_at_rest { game = after }
+    }
+  }
+}
+
+test "a property that's moved twice is followed through both swaps" {
+  var game = scene("&.*.@...%")
+  cast(edit game, :heat, :brazier, :rock)
+  cast(edit game, :heat, :rock, :ice_wall)
+  expect why_gone(game.world, :ice_wall) == [
+    "Being blazing melts the ice wall (meltable).",
+    ">You swap heat between the rock (blazing) and the ice wall (cold).",
+    ">>You swap heat between the brazier (blazing) and the rock (mild).",
+  ]
+}
+
+test "what I do in a borrowed body leads back to borrowing it" {
+  var game = scene("@.Su")
+  cast(edit game, :mind, :explorer, :statue)
+  go(edit game, "e")
+  expect why(game.world, 1) == [
+    "You pick up the clay urn (hefty).",
+    ">You swap mind between you (yours) and the statue (mindless).",
+  ]
+}
+
+test "a troll that sinks through new ice leads back to the swap that froze it" {
+  var game = scene("A.@.~.T\n::::~::")
+  var drawn = game.world
+  _ = drawn.add(:driftwood, :standing(at(4, 1)))
+  game = Play.new(drawn, game.you, 1)
+  go(edit game, "...")
+  cast(edit game, :heat, :crystal, :driftwood)
+  go(edit game, ".")
+  expect why_gone(game.world, :troll) == [
+    "The troll (heavy) sinks in the pool.",
+    ">The sheet of ice (brittle) gives way under the troll (heavy).",
+    ">>The driftwood (freezing) freezes the pool.",
+    ">>>You swap heat between the frost crystal (freezing) and the driftwood (mild).",
+    ">>The troll steps onto the sheet of ice.",
+    ">>>The troll (hunting) notices you.",
+  ]
 }

@@ -42,7 +42,7 @@ pub fn destroy(edit world: World, id: Id, clause: Str, causes: [EntryId?]) -> En
   entry = world.log(clause, :ruin, causes + [blame.borrowing(world, id)])
   place = world.things[id].place
   world.things[id].history.ended_at = world.cell(id)
-  world.remove(id)
+  world.move(id, :gone, [entry])
   world.things[id].history.ended_by = entry
   match place {
     :ground(cell) => {
@@ -62,8 +62,7 @@ pub fn destroy(edit world: World, id: Id, clause: Str, causes: [EntryId?]) -> En
 
 // Moves a thing that isn't moving by its own will. The caller settles it once it has come to rest.
 pub fn carry_to(edit world: World, id: Id, cell: Cell, cause: EntryId) {
-  world.put(id, :standing(cell))
-  world.things[id].history.moved_by = cause
+  world.move(id, :standing(cell), [cause])
 }
 
 // Returns whether a thing would stay in a cell, supposing that any ground there held.
@@ -76,12 +75,12 @@ pub fn is_supported(world: World, id: Id, cell: Cell) -> Bool {
   laws.bears(world.traits(ground), world.traits(id))
 }
 
-// Returns the changes that decide whether a cell holds a thing up.
+// Returns what made a cell unable to hold a thing up.
 pub fn support_causes(world: World, id: Id, cell: Cell) -> List<EntryId?> {
   tile = world.tiles[cell.index()]
   ground = tile.ground
     else return [tile.opened_by] + blame.changes_to(world, id, thing => tile.is_footing_for(thing))
-  blame.changes_between(world, ground, id, laws.bears)
+  blame.changes_between(world, ground, id, laws.bears) + blame.presence(world, ground)
 }
 
 // Lets a thing's weight act on what's under it.
@@ -90,7 +89,7 @@ pub fn settle(edit world: World, id: Id) {
   if is_supported(world, id, cell) { return }
 
   tile = world.tiles[cell.index()]
-  causes = support_causes(world, id, cell) + [world.moved_by(id)]
+  causes = support_causes(world, id, cell) + blame.presence(world, id)
   if tile.ground is some(ground) {
     gives_way = words.does_with(world.things[ground], :brittleness, "give way")
     clause = "{gives_way} under {words.name_with(world.things[id], :weight)}"
@@ -136,12 +135,13 @@ pub fn hit(
   is_chilled = traits.heat == :freezing
   state = if is_chilled { "{traits.brittleness.name}, freezing" } else { traits.brittleness.name }
   clause = "{attack} {words.name(world.things[target])} ({state})"
-  reasons = causes + blame.changes_between(
+  changes = blame.changes_between(
     world,
     blow.dealer,
     target,
     (dealer, struck) => laws.damage(struck, laws.force_of(blow.manner, dealer), health),
   )
+  reasons = causes + changes + blame.presence(world, target)
   entry = if amount == 0 {
     world.log("{clause} harmlessly", :plain, reasons)
   } else {

@@ -38,16 +38,18 @@ fn is_futile_against(dealer: Traits, target: Traits, health: Size) -> Bool {
     and laws.damage(target, laws.force_by_hand(dealer), health) == 0
 }
 
-// Returns the changes that decide what a body does about whatever is in its way.
+// Returns what put something in a body's way, and the changes that decide what it does about that.
 fn move_causes(world: World, id: Id, to: Cell, direction: Direction) -> List<EntryId?> {
   other = world.body_at(to) else return []
-  blame.changes_between(world, id, other, (mover, obstacle) => {
+  changes = blame.changes_between(world, id, other, (mover, obstacle) => {
     move = move_against(world, mover, obstacle, other, to.step(direction))
     (move, move is :strike(_) and is_futile_against(mover, obstacle, world.things[other].health))
   })
+
+  changes + blame.presence(world, other)
 }
 
-// `motive` is the entry that made a monster do this.
+// `motive` is the entry that made a monster do this, or that put the player in this body.
 pub fn step(edit world: World, id: Id, direction: Direction, motive: EntryId?) {
   from = world.standing_cell(id) else return
   to = from.step(direction)
@@ -60,9 +62,8 @@ pub fn step(edit world: World, id: Id, direction: Direction, motive: EntryId?) {
       entry = log_handling(edit world, id, "pick up", load, causes)
       dropped = world.things[id].holding
       if dropped is some(old_load) { world.remove(old_load) }
-      world.put(load, :held(id))
-      world.things[load].history.moved_by = entry
-      world.put(id, :standing(to))
+      world.move(load, :held(id), [entry])
+      world.move(id, :standing(to), [motive])
       if dropped is some(old_load) {
         blows.carry_to(edit world, old_load, from, entry)
         blows.settle(edit world, old_load)
@@ -81,8 +82,7 @@ pub fn step(edit world: World, id: Id, direction: Direction, motive: EntryId?) {
 
 // A step only goes in the log if it's about to cause a fall.
 fn walk(edit world: World, id: Id, to: Cell, motive: EntryId?) {
-  world.put(id, :standing(to))
-  world.things[id].history.moved_by = motive
+  world.move(id, :standing(to), [motive])
   if blows.is_supported(world, id, to) { return }
 
   where_to = if world.ground_at(to) is some(ground) {
@@ -93,7 +93,7 @@ fn walk(edit world: World, id: Id, to: Cell, motive: EntryId?) {
 
   causes = [motive] + blows.support_causes(world, id, to)
   entry = world.log(words.does(world.things[id], "step {where_to}"), :plain, causes)
-  world.things[id].history.moved_by = entry
+  world.things[id].history.moved_by = [entry]
   blows.settle(edit world, id)
 }
 
@@ -106,7 +106,7 @@ fn log_handling(edit world: World, id: Id, verb: Str, load: Id, causes: [EntryId
 pub fn throw(edit world: World, id: Id, target: Cell) {
   from = world.standing_cell(id) else return
   load = world.things[id].holding else return
-  causes = blame.changes_between(world, id, load, laws.can_lift)
+  causes = [blame.borrowing(world, id)] + blame.changes_between(world, id, load, laws.can_lift)
   entry = log_handling(edit world, id, "throw", load, causes)
   path = sight.throw_path(world, from, target)
   blows.fly(edit world, load, path, :thrown, entry)

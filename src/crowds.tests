@@ -3,7 +3,8 @@ import random { Rng }
 import ./grid { Direction }
 import ./kinds { Kind }
 import ./play { Action, Play }
-import ./scenes { at, scene }
+import ./scenes { at, scene, the }
+import ./sketch
 import ./traits { Property }
 
 pub const side = 7
@@ -64,4 +65,37 @@ pub fn play_at_random(seed: Int, check: fn(Play, Action, Play)) {
     game.act(action) catch _ { continue }
     check(before, action, game)
   }
+}
+
+// Returns a room that's cut in two by a barrier, with the player to the west of it. The player
+// holds something, and can take a lot of harm.
+pub fn divided_room(edit rng: Rng) -> Play {
+  things = Kind.all
+    .filter(kind => kind.shape != :flat and kind.traits().mind == :mindless)
+    .map(kind => kind.glyph)
+  barriers: List<Text> = ["~", ":", "#", "H", "%", "+", "~~~:#H%+0A", "#H%+0Sk"]
+  barrier = barriers[rng.below(barriers.size)].char_list()
+  density = 0.1 + 0.3 * rng.float()
+  var drawing = ""
+  for y in 0..side {
+    for x in 0..side {
+      choices: List<Char> = if x == 3 {
+        barrier
+      } else if rng.chance(density) {
+        things
+      } else {
+        "..........=_:~".char_list()
+      }
+
+      drawing.push_char(if x == 1 and y == 3 { '@' } else { choices[rng.below(choices.size)] })
+    }
+
+    drawing.add("\n")
+  }
+
+  var world = sketch.world_from(drawing)
+  me = the(world, :explorer)
+  world.things[me].health = 100
+  _ = world.add([Kind.rock, :torch, :flask, :bottle][rng.below(4)], :held(me))
+  Play.new(world, me, turns)
 }

@@ -46,7 +46,9 @@ pub fn expose(edit world: World, id: Id, source: Source, contact: EntryId?) {
 
   var causes =
     [contact] + blame.changes_between(world, giver, id, (a, b) => reaction_to(source, a, b))
-  if giver != id { causes.extend([world.moved_by(giver), world.moved_by(id)]) }
+  if giver != id {
+    causes.append(blame.presence(world, giver) + blame.presence(world, id))
+  }
 
   match reaction {
     :scorch(amount) => {
@@ -91,7 +93,7 @@ fn acts_on(world: World, source: Source, verb: Str, id: Id) -> Text {
 pub fn explode(edit world: World, id: Id, causes: [EntryId?]) {
   center = world.cell(id) else return
   clause = words.does_with(world.things[id], :volatility, "explode")
-  entry = blows.destroy(edit world, id, clause, causes + [world.moved_by(id)])
+  entry = blows.destroy(edit world, id, clause, causes + blame.presence(world, id))
 
   // The outermost go first, so that those further in have somewhere to be thrown.
   var victims = List<(Id, Cell)>()

@@ -1,7 +1,9 @@
 // What monsters choose to do. A monster is anything with a guarding or a hunting mind.
+import ./blame
 import ./blows
 import ./bodies
 import ./grid { Cell, Direction }
+import ./journal { EntryId }
 import ./laws
 import ./sight
 import ./words
@@ -24,7 +26,7 @@ fn take_turn(edit world: World, id: Id, you: Id) {
   range = laws.notice_range(world.traits(id), world.traits(you))
   sees_you = from.distance(prey) <= range and sight.can_see(world, from, prey)
   var chase = world.things[id].chase else {
-    if sees_you { notice(edit world, id, prey) }
+    if sees_you { notice(edit world, id, you) }
     return
   }
 
@@ -38,10 +40,25 @@ fn take_turn(edit world: World, id: Id, you: Id) {
   }
 }
 
-fn notice(edit world: World, id: Id, prey: Cell) {
+// Returns what brought the player to a monster's eye.
+fn sighting_causes(world: World, id: Id, you: Id) -> List<EntryId?> {
+  (from, to) = (world.last_cell(id), world.last_cell(you))
+  changes = blame.changes_between(
+    world,
+    id,
+    you,
+    (watcher, prey) => watcher.mind is :guarding | :hunting
+      and prey.mind == :yours
+      and from.distance(to) <= laws.notice_range(watcher, prey),
+  )
+  changes + blame.presence(world, id) + blame.presence(world, you)
+}
+
+fn notice(edit world: World, id: Id, you: Id) {
   clause = words.does_with(world.things[id], :mind, "notice you")
-  motive = world.log(clause, :plain, [world.origin(id, :mind)])
-  world.things[id].chase = Chase { goal: prey, seen_at: world.turn, motive }
+  distracted_by = world.things[id].history.distracted_by.take()
+  motive = world.log(clause, :plain, [distracted_by] + sighting_causes(world, id, you))
+  world.things[id].chase = Chase { goal: world.last_cell(you), seen_at: world.turn, motive }
 }
 
 // A monster won't step off an edge, but it trusts any ground to bear it. If there's no way around,

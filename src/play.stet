@@ -1,4 +1,5 @@
 // One floor being played: the player's actions, and the turns that they take.
+import ./blame
 import ./blows
 import ./bodies
 import ./grid { Cell, Direction }
@@ -117,7 +118,7 @@ pub fn Play.act(edit self, action: Action) {
   @world.flashes.clear()
   match action {
     :wait => {}
-    :step(direction) => bodies.step(edit @world, @you, direction, none)
+    :step(direction) => bodies.step(edit @world, @you, direction, blame.borrowing(@world, @you))
     :throw(target) => bodies.throw(edit @world, @you, target)
     :swap(property, first, second) => {
       (a, b) = (Id.at(@world.things, first), Id.at(@world.things, second))

@@ -9,11 +9,14 @@ import ./world { Change, Id, Thing, World }
 pub fn cast(edit world: World, property: Property, a: Id, b: Id) {
   first = words.name_with(world.things[a], property)
   second = words.name_with(world.things[b], property)
-  entry = world.log("you swap {property.name} between {first} and {second}", :spell, [])
+  sources = [world.origin(a, property), world.origin(b, property)]
+  entry = world.log("you swap {property.name} between {first} and {second}", :spell, sources)
   for id in [a, b] {
     world.flashes[world.last_cell(id)] = :spell
     world.record(id, Change { entry, property, before: world.traits(id) })
-    if property == :mind { world.things[id].chase = none }
+    if property == :mind {
+      world.things[id].history.distracted_by = world.things[id].chase.take().map(_ => entry)
+    }
   }
 
   exchange(edit world.things, property, Int(a), Int(b))

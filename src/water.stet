@@ -78,13 +78,15 @@ fn holds_back(world: World, cell: Cell, inflow: Direction) -> Bool {
 fn soak(edit world: World, cell: Cell, inflow: Direction?, cause: EntryId) {
   if world.ground_at(cell) is none { return }
   world.tiles[cell.index()].wet_by = cause
+  world.tiles[cell.index()].vacated_by = none  // Whatever left before the water came is no cause.
   id = world.body_at(cell) else return
   quench(edit world, id)
 
   to = cell.step(inflow else return)
   if laws.is_swept(world.traits(id)) and world.is_vacant(to) {
     clause = "the flood sweeps {words.name_with(world.things[id], :weight)} along"
-    entry = world.log(clause, :plain, [cause] + blame.changes_to(world, id, laws.is_swept))
+    causes = [cause] + blame.changes_to(world, id, laws.is_swept) + blame.presence(world, id)
+    entry = world.log(clause, :plain, causes)
     blows.carry_to(edit world, id, to, entry)
     blows.settle(edit world, id)
   }
@@ -98,7 +100,8 @@ fn quench(edit world: World, id: Id) {
   if not is_in_water or not laws.is_quenched(world.traits(id)) { return }
 
   clause = "the water quenches {words.name_with(world.things[id], :heat)}"
-  causes = [tile.wet_by, world.moved_by(id)] + blame.changes_to(world, id, laws.is_quenched)
+  causes =
+    [tile.watered_by()] + blame.presence(world, id) + blame.changes_to(world, id, laws.is_quenched)
   entry = world.log(clause, :plain, causes)
   world.set_heat(id, :mild, entry)
   world.tiles[cell.index()].wet_by = none
@@ -113,14 +116,17 @@ fn freeze_around(edit world: World, id: Id) {
 
     freezes = words.does_with(world.things[id], :heat, "freeze")
     clause = if is_pool { "{freezes} the pool" } else { "{freezes} a puddle into a lump" }
-    entry = world.log(clause, :plain, [world.origin(id, :heat), world.moved_by(id), tile.wet_by])
+    causes = blame.changes_to(world, id, thing => thing.heat == :freezing)
+      + blame.presence(world, id)
+      + [tile.watered_by(), if is_pool { none } else { tile.vacated_by }]
+    entry = world.log(clause, :plain, causes)
     ice = if is_pool {
       world.add(:ice_sheet, :ground(cell))
     } else {
       world.add(:ice_lump, :standing(cell))
     }
 
-    world.things[ice].history.moved_by = entry
+    world.things[ice].history.moved_by = [entry]
     world.tiles[cell.index()].wet_by = none
     if world.body_at(cell) is some(above) { blows.settle(edit world, above) }
   }

@@ -32,8 +32,9 @@ pub data Chase { goal: Cell, seen_at: Size, motive: EntryId }
 // The log entries that made a thing what it is now. They become the causes of what happens next.
 pub data History {
   first_mind: Mind,
-  changes: List<Change> = [],  // the oldest first
-  moved_by: EntryId? = none,
+  changes: List<Change> = [],      // the oldest first
+  moved_by: List<EntryId?> = [],   // what brought it to where it is, or made it there
+  distracted_by: EntryId? = none,  // a swap of minds that ended its chase
   wounds: List<EntryId> = [],
   ended_by: EntryId? = none,
   ended_at: Cell? = none,
@@ -49,13 +50,18 @@ pub data Tile {
   depths: Depths = :chasm,
   ground: Id? = none,
   body: Id? = none,
-  opened_by: EntryId? = none,  // what destroyed the ground
-  wet_by: EntryId? = none,     // what left a puddle on the ground
+  opened_by: EntryId? = none,   // what destroyed the ground
+  vacated_by: EntryId? = none,  // what took away the last body
+  wet_by: EntryId? = none,      // what left a puddle on the ground
 }
 
 pub fn Tile.is_open_pool(self) -> Bool { @depths == :pool and @ground is none }
 
 pub fn Tile.has_water(self) -> Bool { @wet_by is not none or @is_open_pool() }
+
+pub fn Tile.watered_by(self) -> EntryId? {
+  if @is_open_pool() { @opened_by } else { @wet_by }
+}
 
 pub fn Tile.is_footing_for(self, thing: Traits) -> Bool {
   @ground is not none
@@ -125,8 +131,6 @@ pub fn World.set_heat(edit self, id: Id, heat: Heat, entry: EntryId) {
   @things[id].traits.heat = heat
 }
 
-pub fn World.moved_by(self, id: Id) -> EntryId? { @things[id].history.moved_by }
-
 pub fn World.traits(self, id: Id) -> Traits { @things[id].traits }
 
 pub fn World.is_gone(self, id: Id) -> Bool { @things[id].place is :gone }
@@ -187,6 +191,16 @@ pub fn World.put(edit self, id: Id, place: Place) {
 
   if displaced is not none { panic("two things were put in one place") }
   @things[id].place = place
+}
+
+// Moves a thing that's in play, and records why.
+pub fn World.move(edit self, id: Id, place: Place, causes: [EntryId?]) {
+  if @standing_cell(id) is some(cell) {
+    @tiles[cell.index()].vacated_by = causes.filter_map(cause => cause).max()
+  }
+
+  @put(id, place)
+  @things[id].history.moved_by = causes.list()
 }
 
 pub fn World.remove(edit self, id: Id) {
