@@ -200,3 +200,39 @@ test "a troll that sinks through new ice leads back to the swap that froze it" {
     ">>>The troll (hunting) notices you.",
   ]
 }
+
+fn why_noticed(game: Play) -> List<Text> {
+  why(
+    game.world,
+    log_of(game.world).find_where(line => line.ends_with("notices you.")) else panic("nothing did"),
+  )
+}
+
+test "being seen through a wall leads back to the swap that made it clear" {
+  var game = scene(".!@.#.g")
+  cast(edit game, :clarity, :bottle, :wall)
+  expect why_noticed(game) == [
+    "The goblin (hunting) notices you.",
+    ">You swap clarity between the bottle (clear) and the stone wall (opaque).",
+  ]
+}
+
+test "being seen through a doorway leads back to the fire that took the door" {
+  var game = scene("&.@.+.g")
+  cast(edit game, :heat, :brazier, :door)
+  go(edit game, "..")
+  expect why_noticed(game)[1] == ">The oak door burns up."
+  expect why_noticed(game).any(line => line.contains("You swap heat"))
+}
+
+test "a window isn't blamed if the monster would have seen me anyway" {
+  var game = scene("!@#.\n...g")
+  cast(edit game, :clarity, :bottle, :wall)
+  expect why_noticed(game) == ["The goblin (hunting) notices you."]
+
+  // Ice never hid me, so its melting is no cause when I come within range.
+  game = scene("&.@.%.....g")
+  cast(edit game, :heat, :brazier, :ice_wall)
+  go(edit game, "e")
+  expect why_noticed(game) == ["The goblin (hunting) notices you."]
+}

@@ -51,7 +51,10 @@ fn sighting_causes(world: World, id: Id, you: Id) -> List<EntryId?> {
       and prey.mind == :yours
       and from.distance(to) <= laws.notice_range(watcher, prey),
   )
-  changes + blame.presence(world, id) + blame.presence(world, you)
+  changes
+    + sight.view_causes(world, from, to)
+    + blame.presence(world, id)
+    + blame.presence(world, you)
 }
 
 fn notice(edit world: World, id: Id, you: Id) {

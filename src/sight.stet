@@ -1,5 +1,6 @@
 // What can be seen from where. Sight has no range, and only an opaque block stops it.
 import ./grid { Cell }
+import ./journal { EntryId }
 import ./world { Id, World }
 
 pub fn is_block(world: World, cell: Cell) -> Bool {
@@ -23,21 +24,46 @@ pub fn open_line(from: Cell, to: Cell, is_in_the_way: fn(Cell) -> Bool) -> List<
   none
 }
 
-fn has_view(world: World, from: Cell, to: Cell) -> Bool {
-  open_line(from, to, cell => stops_sight(world, cell)) is not none
-}
-
 // A wall is in sight if the cell in front of it is. Otherwise it would hide the rest of itself from
 // anyone who stood next to it.
-pub fn can_see(world: World, from: Cell, to: Cell) -> Bool {
-  if has_view(world, from, to) { return true }
-  if not stops_sight(world, to) { return false }
+fn has_view(from: Cell, to: Cell, is_opaque: readonly fn(Cell) -> Bool) -> Bool {
+  if open_line(from, to, is_opaque) is not none { return true }
+  if not is_opaque(to) { return false }
 
   fronts = [
     Cell { ..to, x: to.x + (from.x - to.x).sign() },
     Cell { ..to, y: to.y + (from.y - to.y).sign() },
   ]
-  fronts.any(front => not stops_sight(world, front) and has_view(world, from, front))
+  fronts.any(front => not is_opaque(front) and open_line(from, front, is_opaque) is not none)
+}
+
+pub fn can_see(world: World, from: Cell, to: Cell) -> Bool {
+  has_view(from, to, cell => stops_sight(world, cell))
+}
+
+// Returns the entries that opened a view, which has to be open now. Like `blame.changes_between`,
+// it supposes the windows shut one by one, the latest first.
+pub fn view_causes(world: World, from: Cell, to: Cell) -> List<EntryId?> {
+  var windows = List<(EntryId, Cell)>()
+  for y in min(from.y, to.y)..=max(from.y, to.y) {
+    for x in min(from.x, to.x)..=max(from.x, to.x) {
+      cell = Cell { x, y }
+      if cell != from and cell != to and world.window_cause(cell) is some(entry) {
+        windows.push((entry, cell))
+      }
+    }
+  }
+
+  var shut = List<Cell>(), found = List<EntryId?>()
+  for (entry, window) in windows.sorted_by(((entry, _)) => -entry) {
+    if has_view(from, to, cell => cell == window or shut.has(cell) or stops_sight(world, cell)) {
+      shut.push(window)
+    } else {
+      found.push(entry)
+    }
+  }
+
+  found
 }
 
 pub fn can_see_thing(world: World, viewer: Id, id: Id) -> Bool {

@@ -50,9 +50,10 @@ pub data Tile {
   depths: Depths = :chasm,
   ground: Id? = none,
   body: Id? = none,
-  opened_by: EntryId? = none,   // what destroyed the ground
-  vacated_by: EntryId? = none,  // what took away the last body
-  wet_by: EntryId? = none,      // what left a puddle on the ground
+  opened_by: EntryId? = none,    // what destroyed the ground
+  vacated_by: EntryId? = none,   // what took away the last body
+  unveiled_by: EntryId? = none,  // what let sight through, where a block has since left
+  wet_by: EntryId? = none,       // what left a puddle on the ground
 }
 
 pub fn Tile.is_open_pool(self) -> Bool { @depths == :pool and @ground is none }
@@ -193,10 +194,26 @@ pub fn World.put(edit self, id: Id, place: Place) {
   @things[id].place = place
 }
 
+// Returns the entry that let sight through a cell, if a block there used to stop it.
+pub fn World.window_cause(self, cell: Cell) -> EntryId? {
+  unveiled_by = @tiles[cell.index()].unveiled_by
+  body = @body_at(cell) else return unveiled_by
+  if @things[body].shape != :block { return unveiled_by }
+  if @traits(body).clarity == :opaque { none } else { @origin(body, :clarity) else unveiled_by }
+}
+
 // Moves a thing that's in play, and records why.
 pub fn World.move(edit self, id: Id, place: Place, causes: [EntryId?]) {
   if @standing_cell(id) is some(cell) {
-    @tiles[cell.index()].vacated_by = causes.filter_map(cause => cause).max()
+    latest = causes.filter_map(cause => cause).max()
+    @tiles[cell.index()].vacated_by = latest
+    if @things[id].shape == :block {
+      @tiles[cell.index()].unveiled_by = if @traits(id).clarity == :opaque {
+        latest
+      } else {
+        @window_cause(cell)
+      }
+    }
   }
 
   @put(id, place)
