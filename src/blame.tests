@@ -146,6 +146,17 @@ fn stray_chain(game: Play, start: EntryId) -> List<Text>? {
 // doing, and this needs no opinion of its own about causes.
 test "in a room at rest, all that follows a swap or a throw leads back to it" (seed: Int) {
   set_time_limit(120s)
+  expect first_stray_chain(seed) == none
+}
+
+// A search of thousands of seeds found these.
+test "a monster that's freed or roused in a roundabout way leads back to what did it" {
+  set_time_limit(120s)
+  expect first_stray_chain(each(34, 50, 269, 464, 678, 1673, 3594, 14303, 31755, 84530, 88306))
+    == none
+}
+
+fn first_stray_chain(seed: Int) -> List<Text>? {
   var rng = random.new(seed)
   for _ in 0..rooms_per_seed {
     var game = divided_room(edit rng)
@@ -156,10 +167,12 @@ test "in a room at rest, all that follows a swap or a throw leads back to it" (s
       var after = game
       after.act(action) catch _ { continue }
       is_at_rest = come_to_rest(edit after)
-      if action is not :step(_) { expect stray_chain(after, start) == none }
+      if action is not :step(_) and stray_chain(after, start) is some(chain) { return chain }
       if is_at_rest { game = after }
     }
   }
+
+  none
 }
 
 test "a property that's moved twice is followed through both swaps" {
@@ -235,4 +248,20 @@ test "a window isn't blamed if the monster would have seen me anyway" {
   cast(edit game, :heat, :brazier, :ice_wall)
   go(edit game, "e")
   expect why_noticed(game) == ["The goblin (hunting) notices you."]
+}
+
+test "a goblin that crosses my ice to hit me leads back to the swap" {
+  var game = scene("A*.@~.g\n::::~::")
+  var drawn = game.world
+  _ = drawn.add(:driftwood, :standing(at(4, 1)))
+  game = Play.new(drawn, game.you, 1)
+  go(edit game, "...")
+  cast(edit game, :heat, :crystal, :driftwood)
+  go(edit game, "..")
+  expect why(game.world, game.world.journal.entries.size - 1) == [
+    "The goblin (hefty) hits you (soft) for 2.",
+    ">The goblin (hunting) notices you.",
+    ">The driftwood (freezing) freezes the pool.",
+    ">>You swap heat between the frost crystal (freezing) and the driftwood (mild).",
+  ]
 }

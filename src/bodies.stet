@@ -39,50 +39,52 @@ fn is_futile_against(dealer: Traits, target: Traits, health: Size) -> Bool {
 }
 
 // Returns what put something in a body's way, and the changes that decide what it does about that.
-fn move_causes(world: World, id: Id, to: Cell, direction: Direction) -> List<EntryId?> {
+pub fn move_causes(world: World, id: Id, to: Cell, direction: Direction) -> List<EntryId?> {
   other = world.body_at(to) else return []
   changes = blame.changes_between(world, id, other, (mover, obstacle) => {
     move = move_against(world, mover, obstacle, other, to.step(direction))
-    (move, move is :strike(_) and is_futile_against(mover, obstacle, world.things[other].health))
+    is_wasted =
+      move is :strike(_) and is_futile_against(mover, obstacle, world.things[other].health)
+    (move, is_wasted, obstacle.mind is :guarding | :hunting)
   })
 
   changes + blame.presence(world, other)
 }
 
-// `motive` is the entry that made a monster do this, or that put the player in this body.
-pub fn step(edit world: World, id: Id, direction: Direction, motive: EntryId?) {
+// `motives` are the entries that made a monster do this, or that put the player in this body.
+pub fn step(edit world: World, id: Id, direction: Direction, motives: [EntryId?]) {
   from = world.standing_cell(id) else return
   to = from.step(direction)
   move = move_into(world, id, to, direction) else return
-  causes = [motive] + move_causes(world, id, to, direction)
+  causes = motives + move_causes(world, id, to, direction)
   match move {
-    :walk => walk(edit world, id, to, motive)
+    :walk => walk(edit world, id, to, motives)
     :strike(other) => blows.strike(edit world, id, other, :by_hand, causes)
     :lift(load) => {
       entry = log_handling(edit world, id, "pick up", load, causes)
       dropped = world.things[id].holding
       if dropped is some(old_load) { world.remove(old_load) }
       world.move(load, :held(id), [entry])
-      world.move(id, :standing(to), [motive])
+      world.move(id, :standing(to), motives)
       if dropped is some(old_load) {
         blows.carry_to(edit world, old_load, from, entry)
         blows.settle(edit world, old_load)
       }
 
-      if world.standing_cell(id) == to { walk(edit world, id, to, motive) }
+      if world.standing_cell(id) == to { walk(edit world, id, to, motives) }
     }
     :push(load) => {
       entry = log_handling(edit world, id, "push", load, causes)
       blows.carry_to(edit world, load, to.step(direction), entry)
-      walk(edit world, id, to, motive)
+      walk(edit world, id, to, motives)
       blows.settle(edit world, load)
     }
   }
 }
 
 // A step only goes in the log if it's about to cause a fall.
-fn walk(edit world: World, id: Id, to: Cell, motive: EntryId?) {
-  world.move(id, :standing(to), [motive])
+fn walk(edit world: World, id: Id, to: Cell, motives: [EntryId?]) {
+  world.move(id, :standing(to), motives)
   if blows.is_supported(world, id, to) { return }
 
   where_to = if world.ground_at(to) is some(ground) {
@@ -91,7 +93,7 @@ fn walk(edit world: World, id: Id, to: Cell, motive: EntryId?) {
     "off the edge"
   }
 
-  causes = [motive] + blows.support_causes(world, id, to)
+  causes = motives + blows.support_causes(world, id, to)
   entry = world.log(words.does(world.things[id], "step {where_to}"), :plain, causes)
   world.things[id].history.moved_by = [entry]
   blows.settle(edit world, id)

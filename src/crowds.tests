@@ -67,12 +67,14 @@ pub fn play_at_random(seed: Int, check: fn(Play, Action, Play)) {
   }
 }
 
-// Returns a room that's cut in two by a barrier, with the player to the west of it. The player
-// holds something, and can take a lot of harm.
+// Returns a room that's cut in two by a barrier, with the player to the west of it and any monsters
+// to the east. The player holds something, and can take a lot of harm.
 pub fn divided_room(edit rng: Rng) -> Play {
   things = Kind.all
     .filter(kind => kind.shape != :flat and kind.traits().mind == :mindless)
     .map(kind => kind.glyph)
+  monsters =
+    Kind.all.filter(kind => kind.traits().mind is :guarding | :hunting).map(kind => kind.glyph)
   barriers: List<Text> = ["~", ":", "#", "H", "%", "+", "~~~:#H%+0A", "#H%+0Sk"]
   barrier = barriers[rng.below(barriers.size)].char_list()
   density = 0.1 + 0.3 * rng.float()
@@ -81,6 +83,8 @@ pub fn divided_room(edit rng: Rng) -> Play {
     for x in 0..side {
       choices: List<Char> = if x == 3 {
         barrier
+      } else if x > 3 and rng.chance(density / 2) {
+        monsters
       } else if rng.chance(density) {
         things
       } else {

@@ -60,24 +60,38 @@ pub fn Cell.line_to(self, other: Cell, rounds_up: Bool) -> List<Cell> {
   })
 }
 
-// Returns the first step of a shortest walk to another cell that's a goal. Every cell on the way
-// has to be open, and so does the goal.
-pub fn Cell.first_step(self, is_goal: fn(Cell) -> Bool, is_open: fn(Cell) -> Bool) -> Direction? {
-  var is_reached = [false; columns * rows], queue = Deque<(Cell, Direction?)>()
-  is_reached[@index()] = true
-  queue.push_back((self, none))
-  while queue.pop_front() is some((cell, first)) {
+// Returns the cells of a shortest walk to another cell that's a goal, without this one. Every cell
+// on the way has to be open, and so does the goal.
+pub fn Cell.route(self, is_goal: fn(Cell) -> Bool, is_open: fn(Cell) -> Bool) -> List<Cell>? {
+  var entered_by: [Direction?; columns * rows] = [none; columns * rows], queue = Deque<Cell>()
+  queue.push_back(self)
+  while queue.pop_front() is some(cell) {
     for direction in Direction.all {
       next = cell.step(direction)
-      if not next.is_inside() or is_reached[next.index()] { continue }
-      is_reached[next.index()] = true
+      if not next.is_inside() or entered_by[next.index()] is not none or next == self { continue }
+      entered_by[next.index()] = direction
       if not is_open(next) { continue }
-      if is_goal(next) { return first else direction }
-      queue.push_back((next, first else direction))
+      if is_goal(next) { return trail_to(next, entered_by) }
+      queue.push_back(next)
     }
   }
 
   none
+}
+
+fn trail_to(end: Cell, entered_by: [Direction?]) -> List<Cell> {
+  var trail = List<Cell>(), cell = end
+  while entered_by[cell.index()] is some(direction) {
+    trail.push(cell)
+    cell = cell.step(direction, -1)
+  }
+
+  trail.reversed()
+}
+
+// Returns the first step of that walk.
+pub fn Cell.first_step(self, is_goal: fn(Cell) -> Bool, is_open: fn(Cell) -> Bool) -> Direction? {
+  @toward((try @route(is_goal, is_open))[0])
 }
 
 pub const all_cells: List<Cell> =

@@ -16,6 +16,8 @@ pub type Journal { pub readonly entries: List<Entry> = [] }
 // One line of an explanation. `depth` counts the steps back from the entry that's being explained.
 pub data Link { entry: EntryId, depth: Size }
 
+pub fn latest(entries: [EntryId?]) -> EntryId? { entries.filter_map(entry => entry).max() }
+
 pub fn Journal.new() -> Journal { Journal {} }
 
 // The most direct cause goes first. Callers pass whatever may have been a cause, so the nones and

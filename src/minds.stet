@@ -1,10 +1,9 @@
 // What monsters choose to do. A monster is anything with a guarding or a hunting mind.
-import ./blame
 import ./blows
 import ./bodies
 import ./grid { Cell, Direction }
-import ./journal { EntryId }
 import ./laws
+import ./pursuit
 import ./sight
 import ./words
 import ./world { Chase, Id, World }
@@ -25,51 +24,45 @@ fn take_turn(edit world: World, id: Id, you: Id) {
   prey = world.cell(you) else return
   range = laws.notice_range(world.traits(id), world.traits(you))
   sees_you = from.distance(prey) <= range and sight.can_see(world, from, prey)
-  var chase = world.things[id].chase else {
+  var chase = world.things[id].chase?.value else {
     if sees_you { notice(edit world, id, you) }
     return
   }
 
   if sees_you { chase = Chase { ..chase, goal: prey, seen_at: world.turn } }
   has_lost_you = chase.goal == from or world.turn - chase.seen_at > patience
-  world.things[id].chase = if has_lost_you { none } else { chase }
-  direction = choose_step(world, id, from, chase.goal) else return
-  is_attack = from.step(direction) == prey
-  if is_attack or world.traits(id).mind == :hunting {
-    bodies.step(edit world, id, direction, chase.motive)
+  route = plan_route(world, id, from, chase.goal)
+  direction = choose_step(world, id, from, route, prey)
+  for cause in pursuit.causes(world, id, you, route, direction, chase) {
+    chase.motives.push_unique(cause)
   }
-}
 
-// Returns what brought the player to a monster's eye.
-fn sighting_causes(world: World, id: Id, you: Id) -> List<EntryId?> {
-  (from, to) = (world.last_cell(id), world.last_cell(you))
-  changes = blame.changes_between(
-    world,
-    id,
-    you,
-    (watcher, prey) => watcher.mind is :guarding | :hunting
-      and prey.mind == :yours
-      and from.distance(to) <= laws.notice_range(watcher, prey),
-  )
-  changes
-    + sight.view_causes(world, from, to)
-    + blame.presence(world, id)
-    + blame.presence(world, you)
+  chase.stall = if direction is none { pursuit.stall(world, id, route) } else { none }
+  motives = chase.motives
+  world.things[id].chase = if has_lost_you { none } else { Box.of(chase) }
+  if direction is some(way) { bodies.step(edit world, id, way, motives) }
 }
 
 fn notice(edit world: World, id: Id, you: Id) {
   clause = words.does_with(world.things[id], :mind, "notice you")
   distracted_by = world.things[id].history.distracted_by.take()
-  motive = world.log(clause, :plain, [distracted_by] + sighting_causes(world, id, you))
-  world.things[id].chase = Chase { goal: world.last_cell(you), seen_at: world.turn, motive }
+  motive = world.log(clause, :plain, [distracted_by] + pursuit.sighting_causes(world, id, you))
+  chase = Chase { goal: world.last_cell(you), seen_at: world.turn, motives: [motive] }
+  world.things[id].chase = Box.of(chase)
 }
 
-// A monster won't step off an edge, but it trusts any ground to bear it. If there's no way around,
-// it heads straight for the goal, and shoves or breaks what it can.
-fn choose_step(world: World, id: Id, from: Cell, goal: Cell) -> Direction? {
-  around = from.first_step(cell => cell == goal, cell => cell == goal or can_walk(world, id, cell))
-  direction = try (around else from.toward(goal))
-  to = from.step(direction)
+// If there's no way around, a monster heads straight for the goal.
+fn plan_route(world: World, id: Id, from: Cell, goal: Cell) -> List<Cell> {
+  around = from.route(cell => cell == goal, cell => cell == goal or can_walk(world, id, cell))
+  around else from.toward(goal).map(direction => from.ray(direction, 1)) else []
+}
+
+// A monster won't step off an edge, but it trusts any ground to bear it. A hunter shoves or breaks
+// what it can, and a guard only strikes the player.
+fn choose_step(world: World, id: Id, from: Cell, route: [Cell], prey: Cell) -> Direction? {
+  to = try route.first()
+  if to != prey and world.traits(id).mind != :hunting { return none }
+  direction = try from.toward(to)
   move = try bodies.move_into(world, id, to, direction)
   is_sensible = match move {
     :strike(other) =>

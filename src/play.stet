@@ -118,7 +118,7 @@ pub fn Play.act(edit self, action: Action) {
   @world.flashes.clear()
   match action {
     :wait => {}
-    :step(direction) => bodies.step(edit @world, @you, direction, blame.borrowing(@world, @you))
+    :step(direction) => bodies.step(edit @world, @you, direction, [blame.borrowing(@world, @you)])
     :throw(target) => bodies.throw(edit @world, @you, target)
     :swap(property, first, second) => {
       (a, b) = (Id.at(@world.things, first), Id.at(@world.things, second))

@@ -1,4 +1,5 @@
 // What can be seen from where. Sight has no range, and only an opaque block stops it.
+import ./blame
 import ./grid { Cell }
 import ./journal { EntryId }
 import ./world { Id, World }
@@ -61,6 +62,12 @@ pub fn view_causes(world: World, from: Cell, to: Cell) -> List<EntryId?> {
     } else {
       found.push(entry)
     }
+  }
+
+  // A wall's face is seen from further along it than its cell would be without it.
+  if world.body_at(to) is some(wall)
+      and open_line(from, to, cell => stops_sight(world, cell)) is none {
+    found.append([world.origin(wall, :clarity)] + blame.presence(world, wall))
   }
 
   found

@@ -78,7 +78,6 @@ fn holds_back(world: World, cell: Cell, inflow: Direction) -> Bool {
 fn soak(edit world: World, cell: Cell, inflow: Direction?, cause: EntryId) {
   if world.ground_at(cell) is none { return }
   world.tiles[cell.index()].wet_by = cause
-  world.tiles[cell.index()].vacated_by = none  // Whatever left before the water came is no cause.
   id = world.body_at(cell) else return
   quench(edit world, id)
 
@@ -116,9 +115,10 @@ fn freeze_around(edit world: World, id: Id) {
 
     freezes = words.does_with(world.things[id], :heat, "freeze")
     clause = if is_pool { "{freezes} the pool" } else { "{freezes} a puddle into a lump" }
+    is_uncovered = not is_pool and (tile.vacated_by else 0) > (tile.wet_by else 0)
     causes = blame.changes_to(world, id, thing => thing.heat == :freezing)
       + blame.presence(world, id)
-      + [tile.watered_by(), if is_pool { none } else { tile.vacated_by }]
+      + [tile.watered_by(), if is_uncovered { tile.vacated_by } else { none }]
     entry = world.log(clause, :plain, causes)
     ice = if is_pool {
       world.add(:ice_sheet, :ground(cell))

@@ -22,12 +22,17 @@ pub data Thing {
   health: Size,
   place: Place = :gone,
   holding: Id? = none,
-  chase: Chase? = none,
+  chase: Box<Chase>? = none,  // boxed, since every turn scans all things and few are monsters
   history: History,
 }
 
-// Where and when a monster last saw the player, and the entry in which it first did.
-pub data Chase { goal: Cell, seen_at: Size, motive: EntryId }
+// Where and when a monster last saw the player. `motives` has the entry in which it first did, and
+// those that have opened its way since.
+pub data Chase { goal: Cell, seen_at: Size, motives: List<EntryId?>, stall: Stall? = none }
+
+// A turn in which a monster could do nothing: how long the log was, the way that it wanted to go,
+// and what stood in the next cell and beyond it, if anything was in its way.
+pub data Stall { logged: Size, route: List<Cell>, ahead: List<(Cell, Id?)> }
 
 // The log entries that made a thing what it is now. They become the causes of what happens next.
 pub data History {
@@ -52,6 +57,7 @@ pub data Tile {
   body: Id? = none,
   opened_by: EntryId? = none,    // what destroyed the ground
   vacated_by: EntryId? = none,   // what took away the last body
+  breached_by: EntryId? = none,  // what took away the last block
   unveiled_by: EntryId? = none,  // what let sight through, where a block has since left
   wet_by: EntryId? = none,       // what left a puddle on the ground
 }
@@ -172,7 +178,7 @@ pub fn World.things_at(self, cell: Cell) -> List<Id> {
 pub fn World.ids_where(self, matches: fn(Thing) -> Bool) -> List<Id> {
   var found = List<Id>()
   for id: Id, thing in @things {
-    if thing.place is not :gone and matches(thing) { found.push(id) }
+    if matches(thing) and thing.place is not :gone { found.push(id) }
   }
 
   found
@@ -199,15 +205,19 @@ pub fn World.window_cause(self, cell: Cell) -> EntryId? {
   unveiled_by = @tiles[cell.index()].unveiled_by
   body = @body_at(cell) else return unveiled_by
   if @things[body].shape != :block { return unveiled_by }
-  if @traits(body).clarity == :opaque { none } else { @origin(body, :clarity) else unveiled_by }
+  if @traits(body).clarity == :opaque { return none }
+  journal.latest([@origin(body, :clarity), unveiled_by])
 }
 
 // Moves a thing that's in play, and records why.
 pub fn World.move(edit self, id: Id, place: Place, causes: [EntryId?]) {
-  if @standing_cell(id) is some(cell) {
-    latest = causes.filter_map(cause => cause).max()
-    @tiles[cell.index()].vacated_by = latest
+  if @standing_cell(id) is some(cell) and place != :standing(cell) {
+    latest = journal.latest(causes)
+
+    // A monster that only passes through doesn't take the credit for clearing the cell.
+    @tiles[cell.index()].vacated_by = journal.latest([latest, @tiles[cell.index()].vacated_by])
     if @things[id].shape == :block {
+      @tiles[cell.index()].breached_by = latest
       @tiles[cell.index()].unveiled_by = if @traits(id).clarity == :opaque {
         latest
       } else {

@@ -1,0 +1,116 @@
+// Finds the causes of what a monster does. Walking isn't logged, so whatever opens a monster's way
+// becomes a cause of all that it does from then on. Nothing here decides what happens.
+import ./blame
+import ./bodies
+import ./grid { Cell, Direction }
+import ./journal { EntryId }
+import ./laws
+import ./sight
+import ./world { Chase, Id, Stall, Tile, World }
+
+// Returns what brought the player to a monster's eye.
+pub fn sighting_causes(world: World, id: Id, you: Id) -> List<EntryId?> {
+  (from, to) = (world.last_cell(id), world.last_cell(you))
+  changes = blame.changes_between(
+    world,
+    id,
+    you,
+    (watcher, prey) => watcher.mind is :guarding | :hunting
+      and prey.mind == :yours
+      and from.distance(to) <= laws.notice_range(watcher, prey),
+  )
+  changes
+    + sight.view_causes(world, from, to)
+    + blame.presence(world, id)
+    + blame.presence(world, you)
+}
+
+// Notes what a monster that can do nothing is waiting on. A guard has no use for a way.
+pub fn stall(world: World, id: Id, route: [Cell]) -> Stall {
+  var waiting = Stall { logged: world.journal.entries.size, route: [], ahead: [] }
+  if world.traits(id).mind != :hunting { return waiting }
+
+  from = world.last_cell(id)
+  waiting.route = route.list()
+  if route.first() is some(to) and not world.is_vacant(to) and from.toward(to) is some(direction) {
+    waiting.ahead = from.ray(direction, 2).map(cell => (cell, world.body_at(cell)))
+  }
+
+  waiting
+}
+
+// Returns what lets a monster follow `route` this turn. `direction` is its step, if it takes one.
+pub fn causes(
+  world: World,
+  id: Id,
+  you: Id,
+  route: [Cell],
+  direction: Direction?,
+  chase: Chase,
+) -> List<EntryId?> {
+  var found = List<EntryId?>()
+  if direction is some(way) and world.body_at(route[0]) != you {
+    found = [world.tiles[route[0].index()].breached_by] + footing_causes(world, id, route[0])
+    if chase.stall is some(last_turn) {
+      found.append(since(last_turn, bodies.move_causes(world, id, route[0], way)))
+    }
+  }
+
+  last_turn = chase.stall else return found
+  has_new_plan = world.traits(id).mind == :hunting and route != last_turn.route
+  if direction is none and not has_new_plan { return found }
+  if chase.seen_at == world.turn {
+    found.append(since(last_turn, sighting_causes(world, id, you)))
+  }
+
+  found + freed_by(world, id, you, route, last_turn)
+}
+
+// Returns what has moved a monster, or changed its way, since it was stuck.
+fn freed_by(world: World, id: Id, you: Id, route: [Cell], last_turn: Stall) -> List<EntryId?> {
+  var changes = blame.presence(world, id)
+  for cell in route + last_turn.route {
+    if world.body_at(cell) == you { continue }
+    tile = world.tiles[cell.index()]
+    changes.append(
+      [tile.vacated_by, tile.breached_by, tile.opened_by] + footing_causes(world, id, cell)
+    )
+    if tile.body is some(other) {
+      changes.append(
+        blame.presence(world, other)
+          + blame.changes_to(world, other, thing => thing.mind == :hunting)
+      )
+    }
+  }
+
+  // Another monster may have come or gone just now, for reasons that are older.
+  var found = since(last_turn, changes)
+  for (cell, was) in last_turn.ahead {
+    now = world.body_at(cell)
+    if now == was { continue }
+    if was is not none { found.push(world.tiles[cell.index()].vacated_by) }
+    if now is some(other) { found.append(blame.presence(world, other)) }
+  }
+
+  // Even a guard leaves its post, to stand on a player who is in the ground.
+  if world.body_at(world.last_cell(you)) is some(above) and above != you {
+    found.append(blame.presence(world, above))
+  }
+
+  found
+}
+
+fn since(last_turn: Stall, entries: [EntryId?]) -> List<EntryId?> {
+  entries.filter(candidate => candidate is some(entry) and entry >= last_turn.logged)
+}
+
+// Returns what made the ground in a cell, or what decides whether a thing can do without.
+fn footing_causes(world: World, id: Id, cell: Cell) -> List<EntryId?> {
+  tile = world.tiles[cell.index()]
+  ground = tile.ground else return blame.changes_to(world, id, thing => tile.is_footing_for(thing))
+  if Tile { ..tile, ground: none }.is_footing_for(world.traits(id)) {
+    []
+  } else {
+    blame.presence(world, ground)
+  }
+}
