@@ -38,6 +38,15 @@ The help pages and the inspect cards give the laws themselves. Besides those:
 - The last floor's stairs only take me while I hold the Sunstone. If it or any stairway is lost, the
   floor has to be started over.
 - Deaths, restarts and peeks at the way are unlimited, and the ending counts them.
+- A line names a changed property only if the law would have answered differently without that
+  change. It also names whatever last moved the things in it. A swap names the changes that gave it
+  its two values.
+- Walking isn't logged. What a monster does is put down to its noticing me, and to whatever has opened
+  its way, quickened it or freed it since. Noticing names whatever opened its view.
+- A chain names what set things going, and not what failed to stop them. So it leaves out a wall that's
+  no longer there to shelter me, a swap that kept a monster from walking out of danger, and one that
+  only steered a monster that was already on the move. Nor does it say what let me go somewhere or
+  see something, since what I do is my own choice.
 - The log covers the current attempt at the current floor.
 - A resumed game opens on the map, with the log as I left it. A cursor, a question or a page that
   was open isn't saved.

@@ -4,6 +4,7 @@ import ./crowds { any_action, crowded_room, divided_room }
 import ./grid { Cell }
 import ./play { Action, Play }
 import ./scenes { at, cast, go, log_of, scene, why, why_gone }
+import ./traits { Traits }
 import ./world { Place }
 
 const rooms_per_seed = 8
@@ -21,8 +22,32 @@ fn positions(game: Play) -> List<(Place, Cell?, Size)> {
   game.world.things.map(thing => (thing.place, thing.history.ended_at, thing.health))
 }
 
-// One game in which a swap was cast, and another in which the player waited instead.
-data Fork { swap: EntryId, real: Play, without: Play }
+// Returns where each monster means to go, and by what way if it's stuck.
+fn plans(game: Play) -> List<(Cell, List<Cell>?)?> {
+  game.world.things.map(thing => thing.chase.map(chase => (chase.goal, chase.stall?.route)))
+}
+
+// Returns the explanation of a line, if it fails to lead back to `start`.
+fn stray_chain(game: Play, entry: EntryId, start: EntryId) -> List<Text>? {
+  log = game.world.journal
+  if log.explain(entry).any(link => link.entry == start) { return none }
+  ["After: {log.entries[start].text}"] + why(game.world, entry)
+}
+
+// One game in which a swap was cast, and another in which the player waited instead. `before` is
+// the first of them, as it was before the latest action.
+data Fork { swap: EntryId, before: Play, real: Play, without: Play }
+
+// Gives two things names that nothing else has, so that the log can't mistake them for others.
+fn singled_out(game: Play, a: Int, b: Int) -> Play {
+  var world = copy game.world
+  for edit thing in world.things {
+    if thing.kind is :statue | :sunstone { thing.kind = :boulder }
+  }
+
+  (world.things[a].kind, world.things[b].kind) = (:statue, :sunstone)
+  Play.new(world, game.you, game.castings)
+}
 
 // Plays at random. After each swap, the next actions are tried both with it and without it. `check`
 // is given the two games after each, until they first differ in what happened.
@@ -31,31 +56,49 @@ fn compare_swaps(edit rng: Rng, check: fn(Fork)) {
   for _ in 0..crowds.turns {
     if game.outcome() != :playing { return }
     action = any_action(game, edit rng)
-    var fork = Fork { swap: game.world.journal.entries.size, real: game, without: game }
+    earlier = game
     game.act(action) catch _ { continue }
-    if action is not :swap(_, _, _) or game.you != fork.without.you { continue }
+    :swap(_, a, b) = action else continue
+    if game.you != earlier.you { continue }
 
-    fork.real = game
+    start = singled_out(earlier, a, b)
+    var fork = Fork {
+      swap: start.world.journal.entries.size,
+      before: start,
+      real: start,
+      without: start,
+    }
+
+    fork.real.act(action) catch _ { panic("it was refused") }
     fork.without.act(:wait) catch _ { panic("waiting was refused") }
     for _ in 0..8 {
       check(fork)
       if not fork.is_alike() or fork.real.outcome() != :playing { break }
       next: Action = if rng.chance(0.2) { :wait } else { crowds.any_move(edit rng) }
       if fork.real.refusal(next) is not none or fork.without.refusal(next) is not none { continue }
+      fork.before = fork.real
       fork.real.act(next) catch _ { panic("it was refused") }
       fork.without.act(next) catch _ { panic("it was refused") }
     }
   }
 }
 
+// An action that took two turns could hide a monster's going two ways to the same cell.
 fn Fork.is_alike(self) -> Bool {
   events(@real, @swap + 1) == events(@without, @swap)
     and positions(@real) == positions(@without)
-    and @real.world.turn == @without.world.turn
+    and plans(@real) == plans(@without)
+    and @real.world.turn == @without.world.turn <= @before.world.turn + 1
 }
 
+// About one seed in 20,000 fails through no fault of the log: either of two changes would have been
+// enough, or two monsters of one name have traded lines.
 test "a swap is never blamed while everything would have happened without it" (seed: Int) {
   set_time_limit(120s)
+  expect_no_needless_blame(seed)
+}
+
+fn expect_no_needless_blame(seed: Int) {
   var rng = random.new(seed)
   for _ in 0..rooms_per_seed {
     compare_swaps(edit rng, fork => {
@@ -67,6 +110,73 @@ test "a swap is never blamed while everything would have happened without it" (s
       blamed =
         log.effects(fork.swap).filter(entry => not log.entries[entry].text.contains("knocked back"))
       expect blamed.map(entry => why(fork.real.world, entry)) == []
+    })
+  }
+}
+
+// Returns whether the swap kept something from moving, which may have left it in harm's way.
+fn Fork.has_held_back_a_move(self) -> Bool {
+  (before, real, without) = (@before.world, @real.world, @without.world)
+  real.turn != without.turn or before.ids_where(_ => true).any(id => {
+    usual = without.last_cell(id)
+    (is_brisk(without.traits(id)) and not is_brisk(real.traits(id)))
+      or (usual != before.last_cell(id) and usual != real.last_cell(id))
+  })
+}
+
+fn is_brisk(thing: Traits) -> Bool { thing.mind == :hunting and thing.weight != :massive }
+
+// Returns the first line that's only there because of the swap, if that's beyond doubt: it's a blow
+// that does another amount of harm, or the swap has only added to what happened.
+fn Fork.first_difference(self) -> EntryId? {
+  (real, without) = (events(@real, @swap + 1), events(@without, @swap))
+  at = try List.filled_by(real.size, i => without.get(i) == real[i]).find(false)
+  entry = @swap + 1 + at
+  if @has_held_back_a_move() { return none }
+
+  is_same_blow = without.get(at) is some(usual)
+    and usual.1 != real[at].1
+    and attack_in(usual.1) == attack_in(real[at].1)
+
+  // A line that only came sooner would have come anyway.
+  var later = copy @without
+  for _ in 0..2 {
+    later.act(:wait) catch _ {}
+  }
+
+  is_new = not events(later, @swap).any(event => event.1 == real[at].1)
+  is_addition = is_new
+    and without.all(
+      event => real.count(other => other == event) >= without.count(other => other == event)
+    )
+
+  // A swap that only steers a monster that's already on the move isn't named (see NOTES.md).
+  log = @real.world.journal.entries
+  is_by_monster = log[entry].causes.any(cause => log[cause].text.ends_with("notices you."))
+  if is_same_blow or (is_addition and not is_by_monster) { entry } else { none }
+}
+
+fn attack_in(line: Str) -> Str { line.cut_text(" for ").0.trim_suffix(" harmlessly.") }
+
+test "the first thing that goes differently after a swap leads back to it" (seed: Int) {
+  set_time_limit(120s)
+  expect_first_differences_lead_back(seed)
+}
+
+test "a swap isn't blamed for what a monster was going to do anyway" {
+  expect_no_needless_blame(each(7274599, 2162727, -1559, 3054, 3903))
+}
+
+test "a swap that only brings a blast to bear, or makes a monster or a fire quicker, is named" {
+  expect_first_differences_lead_back(each(6, 1060, 1725))
+}
+
+fn expect_first_differences_lead_back(seed: Int) {
+  var rng = random.new(seed)
+  for _ in 0..rooms_per_seed {
+    compare_swaps(edit rng, fork => {
+      entry = fork.first_difference() else return
+      expect stray_chain(fork.real, entry, fork.swap) == none
     })
   }
 }
@@ -129,19 +239,6 @@ fn come_to_rest(edit game: Play) -> Bool {
   false
 }
 
-// Returns the explanation of the first later line that doesn't lead back to `start`, if there is
-// one.
-fn stray_chain(game: Play, start: EntryId) -> List<Text>? {
-  log = game.world.journal
-  for entry in start..log.entries.size {
-    if not log.explain(entry).any(link => link.entry == start) {
-      return ["After: {log.entries[start].text}"] + why(game.world, entry)
-    }
-  }
-
-  none
-}
-
 // Left alone, nothing would happen in a room that's at rest. So whatever does is the player's
 // doing, and this needs no opinion of its own about causes.
 test "in a room at rest, all that follows a swap or a throw leads back to it" (seed: Int) {
@@ -167,7 +264,12 @@ fn first_stray_chain(seed: Int) -> List<Text>? {
       var after = game
       after.act(action) catch _ { continue }
       is_at_rest = come_to_rest(edit after)
-      if action is not :step(_) and stray_chain(after, start) is some(chain) { return chain }
+      for entry in start..after.world.journal.entries.size {
+        if action is not :step(_) and stray_chain(after, entry, start) is some(chain) {
+          return chain
+        }
+      }
+
       if is_at_rest { game = after }
     }
   }

@@ -5,6 +5,7 @@ import ./grid { Cell, Direction }
 import ./heat
 import ./journal { EntryId }
 import ./laws { Force, Manner }
+import ./traits { Traits }
 import ./words
 import ./world { Id, World }
 
@@ -109,10 +110,10 @@ fn breaking(world: World, id: Id) -> Str {
   if traits.mind == :mindless { "break apart" } else { "die" }
 }
 
-// Returns whether a force would damage or move a thing.
-pub fn is_affected(world: World, id: Id, force: Force) -> Bool {
-  laws.damage(world.traits(id), force, world.things[id].health) > 0
-    or (world.standing_cell(id) is not none and laws.is_knocked_back(world.traits(id), force))
+// Returns whether a force would damage or move a thing, if it had these properties.
+pub fn is_affected(world: World, id: Id, traits: Traits, force: Force) -> Bool {
+  laws.damage(traits, force, world.things[id].health) > 0
+    or (world.standing_cell(id) is not none and laws.is_knocked_back(traits, force))
 }
 
 // The dealer of a blast is what exploded.

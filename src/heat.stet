@@ -12,19 +12,27 @@ import ./world { Id, World }
 
 pub type Source = itself | nearby(Id) | touch(Id) | blast
 
-// Lets each hot or freezing thing act on its surroundings and then on itself. What catches fire now
-// only spreads it next turn, so a fire moves a cell at a time.
+fn is_active(thing: Traits) -> Bool { thing.heat is :freezing | :hot | :blazing }
+
+// Lets each hot or freezing thing act on its surroundings and then on itself. Anything else that
+// catches fire now only spreads it next turn, so a fire moves a cell at a time.
 pub fn spread(edit world: World) {
-  for id in world.ids_where(thing => thing.traits.heat is :freezing | :hot | :blazing) {
+  active = world
+    .ids_where(thing => is_active(thing.traits))
+    .map(id => (id, world.traits(id).heat, journal.latest(blame.changes_to(world, id, is_active))))
+  for (id, heat, activated_by) in active {
+    hastened_by = if world.traits(id).heat == heat { none } else { activated_by }
     if laws.heat_nearby(world.traits(id).heat) is not none and world.cell(id) is some(center) {
       for cell in center.with_neighbors() {
         for other in world.things_at(cell) {
-          if other != id and not world.is_gone(id) { expose(edit world, other, :nearby(id), none) }
+          if other != id and not world.is_gone(id) {
+            expose(edit world, other, :nearby(id), hastened_by)
+          }
         }
       }
     }
 
-    expose(edit world, id, :itself, none)
+    expose(edit world, id, :itself, hastened_by)
   }
 }
 
@@ -38,7 +46,7 @@ fn reaction_to(source: Source, giver: Traits, taker: Traits) -> Reaction? {
   laws.reaction_of(taker, felt, source == :itself)
 }
 
-// Applies heat or cold to a thing. `contact` is the blow or the blast that brought it, if any.
+// Applies heat or cold to a thing. `contact` is what brought it about just now, such as a blow.
 pub fn expose(edit world: World, id: Id, source: Source, contact: EntryId?) {
   if world.is_gone(id) { return }
   giver = if source is :nearby(other) | :touch(other) { other } else { id }
@@ -105,9 +113,18 @@ pub fn explode(edit world: World, id: Id, causes: [EntryId?]) {
   for (victim, cell) in victims {
     if world.is_gone(victim) { continue }
     force = laws.blast_force(center.distance(cell))
-    if blows.is_affected(world, victim, force) {
+    if blows.is_affected(world, victim, world.traits(victim), force) {
+      changes =
+        blame.changes_to(world, victim, thing => blows.is_affected(world, victim, thing, force))
       blow = Blow { dealer: id, manner: :blast(force) }
-      _ = blows.hit(edit world, victim, blow, center.toward(cell), "the blast hits", [entry])
+      _ = blows.hit(
+        edit world,
+        victim,
+        blow,
+        center.toward(cell),
+        "the blast hits",
+        [entry] + changes,
+      )
     }
 
     expose(edit world, victim, :blast, entry)

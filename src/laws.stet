@@ -15,6 +15,8 @@ pub fn can_push(pusher: Traits, load: Traits) -> Bool { load.weight.rank < pushe
 // A slow thing acts only on every second turn.
 pub fn is_slow(thing: Traits) -> Bool { thing.weight == :massive }
 
+pub fn is_resting(thing: Traits, turn: Size) -> Bool { is_slow(thing) and turn % 2 == 1 }
+
 pub fn force_by_hand(dealer: Traits) -> Force { dealer.weight.rank }
 
 pub fn force_when_thrown(missile: Traits) -> Force {

@@ -5,6 +5,7 @@ import ./grid { Cell, Direction }
 import ./laws
 import ./pursuit
 import ./sight
+import ./traits { Traits }
 import ./words
 import ./world { Chase, Id, World }
 
@@ -13,7 +14,7 @@ const patience = 10
 
 pub fn take_turns(edit world: World, you: Id) {
   for id in world.ids_where(thing => thing.traits.mind is :guarding | :hunting) {
-    is_resting = laws.is_slow(world.traits(id)) and world.turn % 2 == 1
+    is_resting = laws.is_resting(world.traits(id), world.turn)
     if not is_resting and not world.is_gone(you) { take_turn(edit world, id, you) }
   }
 }
@@ -31,13 +32,13 @@ fn take_turn(edit world: World, id: Id, you: Id) {
 
   if sees_you { chase = Chase { ..chase, goal: prey, seen_at: world.turn } }
   has_lost_you = chase.goal == from or world.turn - chase.seen_at > patience
-  route = plan_route(world, id, from, chase.goal)
+  route = plan_route(world, world.traits(id), from, chase.goal)
   direction = choose_step(world, id, from, route, prey)
   for cause in pursuit.causes(world, id, you, route, direction, chase) {
     chase.motives.push_unique(cause)
   }
 
-  chase.stall = if direction is none { pursuit.stall(world, id, route) } else { none }
+  chase.stall = if direction is none { pursuit.stall(world, id, chase.goal, route) } else { none }
   motives = chase.motives
   world.things[id].chase = if has_lost_you { none } else { Box.of(chase) }
   if direction is some(way) { bodies.step(edit world, id, way, motives) }
@@ -46,14 +47,16 @@ fn take_turn(edit world: World, id: Id, you: Id) {
 fn notice(edit world: World, id: Id, you: Id) {
   clause = words.does_with(world.things[id], :mind, "notice you")
   distracted_by = world.things[id].history.distracted_by.take()
-  motive = world.log(clause, :plain, [distracted_by] + pursuit.sighting_causes(world, id, you))
+  causes =
+    [distracted_by] + pursuit.sighting_causes(world, id, you) + pursuit.pace_causes(world, id)
+  motive = world.log(clause, :plain, causes)
   chase = Chase { goal: world.last_cell(you), seen_at: world.turn, motives: [motive] }
   world.things[id].chase = Box.of(chase)
 }
 
 // If there's no way around, a monster heads straight for the goal.
-fn plan_route(world: World, id: Id, from: Cell, goal: Cell) -> List<Cell> {
-  around = from.route(cell => cell == goal, cell => cell == goal or can_walk(world, id, cell))
+pub fn plan_route(world: World, walker: Traits, from: Cell, goal: Cell) -> List<Cell> {
+  around = from.route(cell => cell == goal, cell => cell == goal or can_walk(world, walker, cell))
   around else from.toward(goal).map(direction => from.ray(direction, 1)) else []
 }
 
@@ -74,8 +77,8 @@ fn choose_step(world: World, id: Id, from: Cell, route: [Cell], prey: Cell) -> D
 }
 
 // Other monsters don't count as obstacles, since they're likely to have moved on.
-fn can_walk(world: World, id: Id, cell: Cell) -> Bool {
-  if not blows.has_footing(world, id, cell) { return false }
+fn can_walk(world: World, walker: Traits, cell: Cell) -> Bool {
+  if not world.tiles[cell.index()].is_footing_for(walker) { return false }
   other = world.body_at(cell) else return true
   world.traits(other).mind == :hunting
 }

@@ -5,6 +5,7 @@ import ./bodies
 import ./grid { Cell, Direction }
 import ./journal { EntryId }
 import ./laws
+import ./minds
 import ./sight
 import ./world { Chase, Id, Stall, Tile, World }
 
@@ -25,9 +26,14 @@ pub fn sighting_causes(world: World, id: Id, you: Id) -> List<EntryId?> {
     + blame.presence(world, you)
 }
 
+// Returns the changes without which a monster would be resting this turn.
+pub fn pace_causes(world: World, id: Id) -> List<EntryId?> {
+  blame.changes_to(world, id, thing => laws.is_resting(thing, world.turn))
+}
+
 // Notes what a monster that can do nothing is waiting on. A guard has no use for a way.
-pub fn stall(world: World, id: Id, route: [Cell]) -> Stall {
-  var waiting = Stall { logged: world.journal.entries.size, route: [], ahead: [] }
+pub fn stall(world: World, id: Id, goal: Cell, route: [Cell]) -> Stall {
+  var waiting = Stall { logged: world.journal.entries.size, goal, route: [], ahead: [] }
   if world.traits(id).mind != :hunting { return waiting }
 
   from = world.last_cell(id)
@@ -49,31 +55,44 @@ pub fn causes(
   chase: Chase,
 ) -> List<EntryId?> {
   var found = List<EntryId?>()
-  if direction is some(way) and world.body_at(route[0]) != you {
-    found = [world.tiles[route[0].index()].breached_by] + footing_causes(world, id, route[0])
-    if chase.stall is some(last_turn) {
-      found.append(since(last_turn, bodies.move_causes(world, id, route[0], way)))
-    }
+  if direction is not none { found = pace_causes(world, id) }
+  if direction is not none and world.body_at(route[0]) != you {
+    tile = world.tiles[route[0].index()]
+    found.append([tile.breached_by] + paving_causes(world, id, route[0]))
+    found.append(blame.changes_to(world, id, thing => tile.is_footing_for(thing)))
   }
 
   last_turn = chase.stall else return found
-  has_new_plan = world.traits(id).mind == :hunting and route != last_turn.route
-  if direction is none and not has_new_plan { return found }
-  if chase.seen_at == world.turn {
+  has_turned = world.traits(id).mind == :hunting and route.first() != last_turn.route.first()
+  if direction is none and not has_turned { return found }
+  if direction is some(way) {
+    found.append(since(last_turn, bodies.move_causes(world, id, route[0], way)))
+  }
+
+  if chase.goal != last_turn.goal and (has_turned or route.size == 1) {
     found.append(since(last_turn, sighting_causes(world, id, you)))
   }
 
-  found + freed_by(world, id, you, route, last_turn)
+  if has_turned {
+    from = world.last_cell(id)
+    changes =
+      blame.changes_to(world, id, thing => minds.plan_route(world, thing, from, chase.goal).first())
+    found.append(since(last_turn, changes))
+  }
+
+  // If it's going the way that it already wanted to, only the next cell can have held it up.
+  cells = if has_turned { route + last_turn.route } else { route.first_items(1).list() }
+  found + freed_by(world, id, you, cells, last_turn)
 }
 
-// Returns what has moved a monster, or changed its way, since it was stuck.
-fn freed_by(world: World, id: Id, you: Id, route: [Cell], last_turn: Stall) -> List<EntryId?> {
+// Returns what has moved a monster, or changed these cells, since it was stuck.
+fn freed_by(world: World, id: Id, you: Id, cells: [Cell], last_turn: Stall) -> List<EntryId?> {
   var changes = blame.presence(world, id)
-  for cell in route + last_turn.route {
+  for cell in cells {
     if world.body_at(cell) == you { continue }
     tile = world.tiles[cell.index()]
     changes.append(
-      [tile.vacated_by, tile.breached_by, tile.opened_by] + footing_causes(world, id, cell)
+      [tile.vacated_by, tile.breached_by, tile.opened_by] + paving_causes(world, id, cell)
     )
     if tile.body is some(other) {
       changes.append(
@@ -104,10 +123,10 @@ fn since(last_turn: Stall, entries: [EntryId?]) -> List<EntryId?> {
   entries.filter(candidate => candidate is some(entry) and entry >= last_turn.logged)
 }
 
-// Returns what made the ground in a cell, or what decides whether a thing can do without.
-fn footing_causes(world: World, id: Id, cell: Cell) -> List<EntryId?> {
+// Returns what made the ground in a cell, unless a thing could do without it.
+fn paving_causes(world: World, id: Id, cell: Cell) -> List<EntryId?> {
   tile = world.tiles[cell.index()]
-  ground = tile.ground else return blame.changes_to(world, id, thing => tile.is_footing_for(thing))
+  ground = tile.ground else return []
   if Tile { ..tile, ground: none }.is_footing_for(world.traits(id)) {
     []
   } else {

@@ -32,7 +32,7 @@ pub data Chase { goal: Cell, seen_at: Size, motives: List<EntryId?>, stall: Stal
 
 // A turn in which a monster could do nothing: how long the log was, the way that it wanted to go,
 // and what stood in the next cell and beyond it, if anything was in its way.
-pub data Stall { logged: Size, route: List<Cell>, ahead: List<(Cell, Id?)> }
+pub data Stall { logged: Size, goal: Cell, route: List<Cell>, ahead: List<(Cell, Id?)> }
 
 // The log entries that made a thing what it is now. They become the causes of what happens next.
 pub data History {
