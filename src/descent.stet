@@ -3,6 +3,7 @@ import json { Json }
 import ./floors { Depth, Floor }
 import ./grid { Cell }
 import ./play { Action, Play }
+import ./scout
 
 // A new game picks one of this many seeds, so that it's short enough to pass on.
 pub const fresh_seeds = 1_000_000
@@ -25,10 +26,19 @@ pub type Descent {
   pub readonly first_fresh: Size = 0,       // the first log entry of the latest of those
   pub readonly tally: Tally,
 }
+  // The floor is the one for this seed and depth, and it has a way through.
+  claim identical(@floor, floors.generate(@seed, @depth))
+  claim scout.is_way_through(@floor.start, @floor.way)
+
+  // Until the player has acted, the game is that floor's start, with all of its castings.
+  claim if @actions.is_empty() { identical(@play, @floor.start) }
 
 // Nothing but the tally is carried from one floor to the next. So whatever the player did above,
 // they arrive just as the scout did, and its way through is open to them.
 pub fn Descent.arrive(seed: Int, depth: Depth, tally: Tally) -> Descent {
+  claim result.seed == seed and result.depth == depth and result.actions.is_empty()
+  claim scout.is_way_through(result.play, result.floor.way)
+
   floor = floors.generate(seed, depth)
   Descent { seed, depth, floor, play: floor.start, tally }
 }
@@ -38,7 +48,20 @@ pub fn Descent.new(seed: Int) -> Descent { Descent.arrive(seed, 1, Tally {}) }
 pub fn Descent.is_won(self) -> Bool { @depth == floors.last_depth and @play.outcome() == :through }
 
 pub fn Descent.act(edit self, action: Action) {
+  claim fails == ((old @play).refusal(action) is not none)
   claim if fails { identical(self, old self) }
+
+  // Either the player is on the same floor, or has just arrived on the next.
+  claim @seed == old @seed
+  claim if succeeds {
+    if @depth == old @depth {
+      identical(@floor, old @floor) and @actions == old @actions + [action]
+    } else {
+      @depth == old @depth + 1
+        and identical(@play, @floor.start)
+        and scout.is_way_through(@play, @floor.way)
+    }
+  }
 
   logged = @play.world.journal.entries.size
   @play.act(action)
@@ -55,6 +78,10 @@ pub fn Descent.act(edit self, action: Action) {
 
 // Puts the floor back as it was on arrival. After a death, that has been counted already.
 pub fn Descent.restart_floor(edit self) {
+  claim @seed == old @seed and @depth == old @depth and identical(@floor, old @floor)
+  claim identical(@play, @floor.start) and @actions.is_empty()
+  claim scout.is_way_through(@play, @floor.way)
+
   if @play.outcome() == :playing { @tally.restarts += 1 }
   @play = @floor.start
   @actions.clear()
