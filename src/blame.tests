@@ -3,7 +3,7 @@ import random { Rng }
 import ./crowds { any_action, crowded_room, divided_room }
 import ./grid { Cell }
 import ./play { Action, Play }
-import ./scenes { at, cast, go, log_of, scene, why, why_gone }
+import ./scenes { at, cast, go, log_of, scene, the, why, why_gone }
 import ./traits { Traits }
 import ./world { Place }
 
@@ -91,7 +91,7 @@ fn Fork.is_alike(self) -> Bool {
     and @real.world.turn == @without.world.turn <= @before.world.turn + 1
 }
 
-// About one seed in 20,000 fails through no fault of the log: either of two changes would have been
+// A few seeds in 100,000 fail through no fault of the log: either of two changes would have been
 // enough, or two monsters of one name have traded lines.
 test "a swap is never blamed while everything would have happened without it" (seed: Int) {
   set_time_limit(120s)
@@ -158,6 +158,8 @@ fn Fork.first_difference(self) -> EntryId? {
 
 fn attack_in(line: Str) -> Str { line.cut_text(" for ").0.trim_suffix(" harmlessly.") }
 
+// About one seed in 100,000 fails, when a monster that was only steered uncovers a puddle or the
+// like.
 test "the first thing that goes differently after a swap leads back to it" (seed: Int) {
   set_time_limit(120s)
   expect_first_differences_lead_back(seed)
@@ -196,6 +198,18 @@ test "a swap is blamed for a knock only if it changed how far that went" {
   go(edit game, "..")
   knock = log_of(game.world).find("You (hefty) are knocked back.") else panic("there was none")
   expect game.world.journal.entries[knock].causes.has(0) == is_blamed
+}
+
+test "my blow isn't blamed on the mind of a thing that I'd have struck anyway" {
+  var game = scene("G..@S")
+  var drawn = game.world
+  drawn.things[the(drawn, :statue)].traits.brittleness = :soft
+  game = Play.new(drawn, game.you, 1)
+  cast(edit game, :mind, :golem, :statue)
+  go(edit game, "e")
+  blow = log_of(game.world).find_where(line => line.starts_with("You (stout) hit"))
+    else panic("there was none")
+  expect why(game.world, blow) == ["You (stout) hit the statue (soft) for 3."]
 }
 
 test "of two swaps, the one that made the difference is named" {
@@ -249,8 +263,9 @@ test "in a room at rest, all that follows a swap or a throw leads back to it" (s
 // A search of thousands of seeds found these.
 test "a monster that's freed or roused in a roundabout way leads back to what did it" {
   set_time_limit(120s)
-  expect first_stray_chain(each(34, 50, 269, 464, 678, 1673, 3594, 14303, 31755, 84530, 88306))
-    == none
+  expect first_stray_chain(
+    each(34, 50, 269, 464, 678, 1673, 3594, 14303, 31755, 84530, 88306, 316556)
+  ) == none
 }
 
 fn first_stray_chain(seed: Int) -> List<Text>? {

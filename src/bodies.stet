@@ -43,9 +43,7 @@ pub fn move_causes(world: World, id: Id, to: Cell, direction: Direction) -> List
   other = world.body_at(to) else return []
   changes = blame.changes_between(world, id, other, (mover, obstacle) => {
     move = move_against(world, mover, obstacle, other, to.step(direction))
-    is_wasted =
-      move is :strike(_) and is_futile_against(mover, obstacle, world.things[other].health)
-    (move, is_wasted, obstacle.mind is :guarding | :hunting)
+    (move, move is :strike(_) and is_futile_against(mover, obstacle, world.things[other].health))
   })
 
   changes + blame.presence(world, other)

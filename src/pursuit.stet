@@ -63,26 +63,42 @@ pub fn causes(
   }
 
   last_turn = chase.stall else return found
+  found + release_causes(world, id, you, route, direction, chase.goal, last_turn)
+}
+
+// Returns what has given a monster something new to do since it was stuck.
+fn release_causes(
+  world: World,
+  id: Id,
+  you: Id,
+  route: [Cell],
+  direction: Direction?,
+  goal: Cell,
+  last_turn: Stall,
+) -> List<EntryId?> {
   has_turned = world.traits(id).mind == :hunting and route.first() != last_turn.route.first()
-  if direction is none and not has_turned { return found }
-  if direction is some(way) {
-    found.append(since(last_turn, bodies.move_causes(world, id, route[0], way)))
+  if direction is none and not has_turned { return [] }
+
+  var changes = List<EntryId?>()
+  if direction is some(way) and world.body_at(route[0]) is some(other) {
+    changes = bodies.move_causes(world, id, route[0], way)
+      + blame.changes_to(world, other, thing => thing.mind is :guarding | :hunting)
   }
 
-  if chase.goal != last_turn.goal and (has_turned or route.size == 1) {
-    found.append(since(last_turn, sighting_causes(world, id, you)))
+  if goal != last_turn.goal and (has_turned or route.size == 1) {
+    changes.append(sighting_causes(world, id, you))
   }
 
   if has_turned {
     from = world.last_cell(id)
-    changes =
-      blame.changes_to(world, id, thing => minds.plan_route(world, thing, from, chase.goal).first())
-    found.append(since(last_turn, changes))
+    changes.append(
+      blame.changes_to(world, id, thing => minds.plan_route(world, thing, from, goal).first())
+    )
   }
 
   // If it's going the way that it already wanted to, only the next cell can have held it up.
   cells = if has_turned { route + last_turn.route } else { route.first_items(1).list() }
-  found + freed_by(world, id, you, cells, last_turn)
+  since(last_turn, changes) + freed_by(world, id, you, cells, last_turn)
 }
 
 // Returns what has moved a monster, or changed these cells, since it was stuck.

@@ -66,7 +66,7 @@ pub fn view_causes(world: World, from: Cell, to: Cell) -> List<EntryId?> {
 
   // A wall's face is seen from further along it than its cell would be without it.
   if world.body_at(to) is some(wall)
-      and open_line(from, to, cell => stops_sight(world, cell)) is none {
+      and open_line(from, to, cell => shut.has(cell) or stops_sight(world, cell)) is none {
     found.append([world.origin(wall, :clarity)] + blame.presence(world, wall))
   }
 
