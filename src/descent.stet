@@ -33,6 +33,26 @@ pub type Descent {
   // Until the player has acted, the game is that floor's start, with all of its castings.
   claim if @actions.is_empty() { identical(@play, @floor.start) }
 
+  // All else follows from the actions, which is why a save needs no more than those.
+  claim identical(replayed(@floor.start, @actions), @play)
+  claim @first_fresh == logged_before_last(@floor.start, @actions)
+
+fn after(take game: Play, action: Action) -> Play? {
+  game.act(action) catch _ { return none }
+  game
+}
+
+spec fn replayed(start: Play, actions: [Action]) -> Play? {
+  last = actions.last() else return start
+  after(try replayed(start, actions[..actions.size - 1]), last)
+}
+
+spec fn logged_before_last(start: Play, actions: [Action]) -> Int {
+  if actions.size == 0 { return 0 }
+  game = replayed(start, actions[..actions.size - 1]) else return 0
+  game.world.journal.entries.size
+}
+
 // Nothing but the tally is carried from one floor to the next. So whatever the player did above,
 // they arrive just as the scout did, and its way through is open to them.
 pub fn Descent.arrive(seed: Int, depth: Depth, tally: Tally) -> Descent {
@@ -117,6 +137,13 @@ pub fn Descent.saved(self) -> Saved {
 
 // Returns none if the actions don't lead where the save says.
 pub fn Descent.restore(saved: Saved) -> Descent? {
+  claim if result is some(game) {
+    game.seed == saved.seed
+      and game.depth == saved.depth
+      and game.actions == saved.actions
+      and game.tally == saved.tally
+  }
+
   var game = Descent.arrive(saved.seed, saved.depth, Tally {})
   for action in saved.actions {
     game.act(action) catch _ { return none }
@@ -124,4 +151,18 @@ pub fn Descent.restore(saved: Saved) -> Descent? {
 
   game.tally = saved.tally
   if game.saved() == saved { game } else { none }
+}
+
+// A game is never restored as anything but exactly what it was.
+pub proof fn comes_back_exactly(game: Descent) {
+  claim if Descent.restore(game.saved()) is some(restored) { identical(restored, game) }
+
+  if Descent.restore(game.saved()) is some(restored) {
+    prove restored.seed == game.seed and restored.depth == game.depth
+    prove identical(restored.tally, game.tally)
+    prove identical(restored.actions, game.actions)
+    prove identical(restored.floor, game.floor)
+    prove identical(restored.play, game.play)
+    prove restored.first_fresh == game.first_fresh
+  }
 }
