@@ -7,7 +7,7 @@ import ./journal { EntryId }
 import ./laws { Force, Manner }
 import ./traits { Traits }
 import ./words
-import ./world { Id, World }
+import ./world { Id, World, follows_from }
 
 // Takes health from a thing, and returns the log entry. `ending` is what the thing does if that
 // destroys it, such as "shatter".
@@ -19,6 +19,8 @@ pub fn wound(
   ending: Str,
   causes: [EntryId?],
 ) -> EntryId {
+  claim follows_from(world, old world)
+
   entry = world.log("{clause} for {amount}", :harm, causes)
   edit thing = world.things[id]
   thing.health -= min(amount, thing.health)
@@ -39,6 +41,8 @@ pub fn wound(
 
 // Takes a thing out of the world. What it held drops, and what stood on it falls.
 pub fn destroy(edit world: World, id: Id, clause: Str, causes: [EntryId?]) -> EntryId {
+  claim follows_from(world, old world)
+
   // A player who dies in a borrowed body also died of borrowing it.
   entry = world.log(clause, :ruin, causes + [blame.borrowing(world, id)])
   place = world.things[id].place
@@ -86,6 +90,8 @@ pub fn support_causes(world: World, id: Id, cell: Cell) -> List<EntryId?> {
 
 // Lets a thing's weight act on what's under it.
 pub fn settle(edit world: World, id: Id) {
+  claim follows_from(world, old world)
+
   cell = world.standing_cell(id) else return
   if is_supported(world, id, cell) { return }
 
@@ -131,6 +137,8 @@ pub fn hit(
   attack: Str,
   causes: [EntryId?],
 ) -> EntryId {
+  claim follows_from(world, old world)
+
   (traits, health) = (world.traits(target), world.things[target].health)
   amount = laws.damage(traits, blow.force(world), health)
   is_chilled = traits.heat == :freezing
@@ -154,6 +162,8 @@ pub fn hit(
 }
 
 fn knock_back(edit world: World, id: Id, blow: Blow, direction: Direction, cause: EntryId) {
+  claim follows_from(world, old world)
+
   from = world.standing_cell(id) else return
   distance = laws.knock_distance(world.traits(id), blow.force(world))
   if distance == 0 { return }
@@ -174,6 +184,8 @@ fn knock_back(edit world: World, id: Id, blow: Blow, direction: Direction, cause
 
 // One thing strikes another. Each feels the other's heat, and the dealer feels the recoil.
 pub fn strike(edit world: World, dealer: Id, target: Id, manner: Manner, causes: [EntryId?]) {
+  claim follows_from(world, old world)
+
   from = world.cell(dealer) else return
   to = world.cell(target) else return
   attack = words.does_with(world.things[dealer], :weight, "hit")
@@ -193,6 +205,8 @@ pub fn strike(edit world: World, dealer: Id, target: Id, manner: Manner, causes:
 
 // Sends a thing along a path until it strikes something. It only falls once it has stopped.
 pub fn fly(edit world: World, id: Id, path: [Cell], manner: Manner, cause: EntryId) {
+  claim follows_from(world, old world)
+
   for cell in path {
     if world.body_at(cell) is some(obstacle) {
       strike(edit world, id, obstacle, manner, [cause])

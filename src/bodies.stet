@@ -7,7 +7,7 @@ import ./laws
 import ./sight
 import ./traits { Traits }
 import ./words
-import ./world { Id, World }
+import ./world { Id, World, follows_from }
 
 pub type Move = walk | lift(Id) | push(Id) | strike(Id)
 
@@ -51,6 +51,8 @@ pub fn move_causes(world: World, id: Id, to: Cell, direction: Direction) -> List
 
 // `motives` are the entries that made a monster do this, or that put the player in this body.
 pub fn step(edit world: World, id: Id, direction: Direction, motives: [EntryId?]) {
+  claim follows_from(world, old world)
+
   from = world.standing_cell(id) else return
   to = from.step(direction)
   move = move_into(world, id, to, direction) else return
@@ -82,6 +84,8 @@ pub fn step(edit world: World, id: Id, direction: Direction, motives: [EntryId?]
 
 // A step only goes in the log if it's about to cause a fall.
 fn walk(edit world: World, id: Id, to: Cell, motives: [EntryId?]) {
+  claim follows_from(world, old world)
+
   world.move(id, :standing(to), motives)
   if blows.is_supported(world, id, to) { return }
 
@@ -104,6 +108,8 @@ fn log_handling(edit world: World, id: Id, verb: Str, load: Id, causes: [EntryId
 
 // Something that's thrown at a neighbor strikes it without leaving the hand.
 pub fn throw(edit world: World, id: Id, target: Cell) {
+  claim follows_from(world, old world)
+
   from = world.standing_cell(id) else return
   load = world.things[id].holding else return
   causes = [blame.borrowing(world, id)] + blame.changes_between(world, id, load, laws.can_lift)
@@ -114,6 +120,8 @@ pub fn throw(edit world: World, id: Id, target: Cell) {
 
 // Drops a load that has become too heavy. If there's nowhere for it to go, it crushes its holder.
 pub fn check_grip(edit world: World, id: Id) {
+  claim follows_from(world, old world)
+
   cell = world.standing_cell(id) else return
   load = world.things[id].holding else return
   if laws.can_lift(world.traits(id), world.traits(load)) { return }

@@ -8,7 +8,7 @@ import ./sight
 import ./traits { Heat, Traits }
 import ./water
 import ./words
-import ./world { Id, World }
+import ./world { Id, World, follows_from }
 
 pub type Source = itself | nearby(Id) | touch(Id) | blast
 
@@ -17,6 +17,8 @@ fn is_active(thing: Traits) -> Bool { thing.heat is :freezing | :hot | :blazing 
 // Lets each hot or freezing thing act on its surroundings and then on itself. Anything else that
 // catches fire now only spreads it next turn, so a fire moves a cell at a time.
 pub fn spread(edit world: World) {
+  claim follows_from(world, old world)
+
   active = world
     .ids_where(thing => is_active(thing.traits))
     .map(id => (id, world.traits(id).heat, journal.latest(blame.changes_to(world, id, is_active))))
@@ -48,6 +50,8 @@ fn reaction_to(source: Source, giver: Traits, taker: Traits) -> Reaction? {
 
 // Applies heat or cold to a thing. `contact` is what brought it about just now, such as a blow.
 pub fn expose(edit world: World, id: Id, source: Source, contact: EntryId?) {
+  claim follows_from(world, old world)
+
   if world.is_gone(id) { return }
   giver = if source is :nearby(other) | :touch(other) { other } else { id }
   reaction = reaction_to(source, world.traits(giver), world.traits(id)) else return
@@ -99,6 +103,8 @@ fn acts_on(world: World, source: Source, verb: Str, id: Id) -> Text {
 }
 
 pub fn explode(edit world: World, id: Id, causes: [EntryId?]) {
+  claim follows_from(world, old world)
+
   center = world.cell(id) else return
   clause = words.does_with(world.things[id], :volatility, "explode")
   entry = blows.destroy(edit world, id, clause, causes + blame.presence(world, id))

@@ -7,12 +7,14 @@ import ./pursuit
 import ./sight
 import ./traits { Traits }
 import ./words
-import ./world { Chase, Id, World }
+import ./world { Chase, Id, World, follows_from }
 
 // How many turns a hunter keeps looking after it has lost sight of the player.
 const patience = 10
 
 pub fn take_turns(edit world: World, you: Id) {
+  claim follows_from(world, old world)
+
   for id in world.ids_where(thing => thing.traits.mind is :guarding | :hunting) {
     is_resting = laws.is_resting(world.traits(id), world.turn)
     if not is_resting and not world.is_gone(you) { take_turn(edit world, id, you) }
@@ -21,6 +23,8 @@ pub fn take_turns(edit world: World, you: Id) {
 
 // Noticing takes a whole turn, so the player is always warned before the first blow.
 fn take_turn(edit world: World, id: Id, you: Id) {
+  claim follows_from(world, old world)
+
   from = world.standing_cell(id) else return
   prey = world.cell(you) else return
   range = laws.notice_range(world.traits(id), world.traits(you))

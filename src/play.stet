@@ -11,7 +11,7 @@ import ./sight
 import ./spell
 import ./traits { Property }
 import ./water
-import ./world { Id, World }
+import ./world { Id, World, follows_from, is_accounted_for, keeps_properties }
 
 // A swap names its things by their positions in `World.things`.
 pub type Action = step(Direction) | wait | throw(Cell) | swap(Property, Int, Int)
@@ -114,6 +114,37 @@ pub fn Play.act(edit self, action: Action) {
     old @castings > 0 and (old self).is_in_sight(a) and (old self).is_in_sight(b)
   }
 
+  // A swap trades the chosen property between the chosen things, and does nothing else by itself.
+  claim spell.take_effect.calls.size == if succeeds and action is :swap(_, _, _) { 1 } else { 0 }
+  claim before spell.take_effect(now, _, _) {
+    action is :swap(property, a, b) and spell.is_just_traded(now, old @world, property, a, b)
+  }
+
+  // When the turn is over the trade still stands, unless fire or water has changed a heat since.
+  claim if succeeds and action is :swap(property, a, b) {
+    every at in 0..(old @world).things.size {
+      keeps_properties(
+        @world.things[at].traits,
+        spell.traded((old @world).things, property, a, b, at),
+        @world.journal.entries.size > (old @world).journal.entries.size + 1,
+      )
+    }
+  }
+
+  // No other action trades anything.
+  claim if action is not :swap(_, _, _) { follows_from(@world, old @world) }
+
+  // Nothing is hurt or lost without a line in the log.
+  claim @world.things.size >= (old @world).things.size
+  claim every at, was in (old @world).things {
+    is_accounted_for(
+      @world.things[at],
+      was,
+      (old @world).journal.entries.size,
+      @world.journal.entries.size,
+    )
+  }
+
   if @refusal(action) is some(reason) { fail reason }
   @world.flashes.clear()
   match action {
@@ -124,6 +155,7 @@ pub fn Play.act(edit self, action: Action) {
       (a, b) = (Id.at(@world.things, first), Id.at(@world.things, second))
       @castings -= 1
       spell.cast(edit @world, property, a, b)
+      spell.take_effect(edit @world, a, b)
       if property == :mind and (@you == a or @you == b) {
         @you = if @you == a { b } else { a }
       }
@@ -135,6 +167,8 @@ pub fn Play.act(edit self, action: Action) {
 }
 
 fn pass_turn(edit world: World, you: Id) {
+  claim follows_from(world, old world)
+
   minds.take_turns(edit world, you)
   heat.spread(edit world)
   water.flow(edit world)

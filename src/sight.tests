@@ -1,3 +1,4 @@
+import ./kinds { Kind }
 import ./scenes { at, the }
 import ./sketch
 
@@ -29,6 +30,23 @@ test "whatever I can see can see me" (walls: List<u8>, a: u8, b: u8) {
   }
 
   expect can_see(world, from, to) == can_see(world, to, from)
+}
+
+test "nothing is seen through a closed ring of stone, and everything is through one of bars" {
+  (kind, is_seen) = each((Kind.wall, false), (Kind.gate, true))
+  middle = at(8, 8)
+  radius = each(1..4)
+  var world = World.new()
+  for cell in grid.all_cells.filter(cell => middle.distance(cell) == radius) {
+    _ = world.add(kind, :standing(cell))
+  }
+
+  for inside in grid.all_cells.filter(cell => middle.distance(cell) < radius) {
+    for outside in grid.all_cells.filter(cell => radius < middle.distance(cell) <= 8) {
+      expect can_see(world, outside, inside) == is_seen
+        and can_see(world, inside, outside) == is_seen
+    }
+  }
 }
 
 test "a throw takes the line that's open" {

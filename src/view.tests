@@ -1,6 +1,7 @@
 // A Session runs the view with no terminal.
 import random
 import ./grid { Direction }
+import ./play { Action }
 import ./player { Player }
 import ./scenes { march_to_death }
 
@@ -51,6 +52,30 @@ test "the explorer swaps weight with the floor" {
   expect player.press("w").contains("Castings 5  massive")
   expect player.screen()
     .contains("You swap weight between you (stout) and the flagstone (massive).")
+}
+
+test "the keys swap the property and the two things that were chosen" {
+  property = each(traits.Property.all)
+  var player = Player.new(Descent.arrive(3, 8, descent.Tally {}))
+  var rng = random.new(Int(property)), tried = 0
+  for action in copy player.app.descent.floor.way {
+    game = player.app.descent.play
+    seen = game.world
+      .ids_where(thing => thing.shape == :loose)
+      .map(id => Int(id))
+      .filter(id => game.is_in_sight(id))
+    chosen: Action = :swap(property, seen[rng.below(seen.size)], seen[rng.below(seen.size)])
+    if tried < 3 and game.refusal(chosen) is none {
+      var other = Player.new(player.app.descent)
+      _ = other.perform(chosen)
+      expect other.app.descent.actions == player.app.descent.actions + [chosen]
+      tried += 1
+    }
+
+    player.skip(action)
+  }
+
+  expect tried > 0
 }
 
 test "there's no aiming a throw with empty hands" {

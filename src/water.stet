@@ -6,12 +6,14 @@ import ./journal { EntryId }
 import ./laws
 import ./sight
 import ./words
-import ./world { Flood, Id, World }
+import ./world { Flood, Id, World, follows_from }
 
 const cells_per_turn = 4
 
 // Turns a thing into water.
 pub fn melt(edit world: World, id: Id, clause: Str, causes: [EntryId?]) {
+  claim follows_from(world, old world)
+
   source = world.cell(id) else return
   volume = laws.meltwater(world.traits(id))
   melted = blows.destroy(edit world, id, clause, causes)
@@ -23,6 +25,8 @@ pub fn melt(edit world: World, id: Id, clause: Str, causes: [EntryId?]) {
 }
 
 pub fn flow(edit world: World) {
+  claim follows_from(world, old world)
+
   for flood in replace(edit world.floods, []) {
     front = dry_edge(world, flood.source, min(flood.volume, cells_per_turn))
     for (cell, direction) in front { soak(edit world, cell, direction, flood.cause) }
@@ -76,6 +80,8 @@ fn holds_back(world: World, cell: Cell, inflow: Direction) -> Bool {
 
 // Water that reaches a cell with no ground drains away.
 fn soak(edit world: World, cell: Cell, inflow: Direction?, cause: EntryId) {
+  claim follows_from(world, old world)
+
   if world.ground_at(cell) is none { return }
   world.tiles[cell.index()].wet_by = cause
   id = world.body_at(cell) else return
@@ -93,6 +99,8 @@ fn soak(edit world: World, cell: Cell, inflow: Direction?, cause: EntryId) {
 
 // Water puts out whatever lies in it, and a puddle boils away in doing so.
 fn quench(edit world: World, id: Id) {
+  claim follows_from(world, old world)
+
   cell = world.cell(id) else return
   tile = world.tiles[cell.index()]
   is_in_water = tile.has_water() and world.things[id].place is not :held(_)
@@ -107,6 +115,8 @@ fn quench(edit world: World, id: Id) {
 }
 
 fn freeze_around(edit world: World, id: Id) {
+  claim follows_from(world, old world)
+
   center = world.cell(id) else return
   for cell in center.with_neighbors() {
     tile = world.tiles[cell.index()]

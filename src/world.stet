@@ -92,6 +92,31 @@ pub data World {
   turn: Size = 0,
 }
 
+// All that the laws may do to a world, short of the spell.
+pub spec fn follows_from(now: World, before: World) -> Bool {
+  (first_new, logged) = (before.journal.entries.size, now.journal.entries.size)
+  logged >= first_new
+    and now.things.size >= before.things.size
+    and every at in 0..before.things.size {
+      keeps_properties(now.things[at].traits, before.things[at].traits, logged > first_new)
+        and is_accounted_for(now.things[at], before.things[at], first_new, logged)
+    }
+}
+
+// Fire and water change heat, though not in silence. Nothing but the spell changes the rest.
+pub spec fn keeps_properties(now: Traits, was: Traits, has_news: Bool) -> Bool {
+  now == Traits { ..was, heat: if has_news { now.heat } else { was.heat } }
+}
+
+// Whatever is hurt or lost has an entry for that, among those from `first_new` up to `logged`.
+pub spec fn is_accounted_for(now: Thing, was: Thing, first_new: Int, logged: Int) -> Bool {
+  is_unhurt = now.health == was.health and now.history.wounds == was.history.wounds
+  is_kept =
+    now.history.ended_by == was.history.ended_by and (now.place is not :gone or was.place is :gone)
+  (is_unhurt or (now.history.wounds.last() is some(wound) and first_new <= wound < logged))
+    and (is_kept or (now.history.ended_by is some(end) and first_new <= end < logged))
+}
+
 // Returns a floor with nothing on it, not even ground.
 pub fn World.new() -> World {
   World { things: [], tiles: List.filled(grid.all_cells.size, Tile {}), journal: Journal.new() }
