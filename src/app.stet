@@ -223,6 +223,8 @@ fn App.read_log(edit self, take place: Reader, key: Key) {
 }
 
 fn App.act(edit self, action: Action) {
+  claim if (old @descent).play.refusal(action) is not none { identical(@descent, old @descent) }
+
   depth = @descent.depth
   @descent.act(action) catch refusal {
     // Once the floor is over, the keys for what to do next are more use than a notice.

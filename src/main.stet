@@ -24,6 +24,10 @@ const time_to_stop = 5s
 
 const save_interval = 250ms
 
+// Nothing else can write to the save, or remove it.
+claim never uses files except [files.read, SaveFile.open, saving.store]
+claim never uses saving.store except [run]
+
 // `saved` is what the file holds.
 data State { app: App, saved: Saved?, is_save_failing: Bool = false }
 
@@ -59,6 +63,13 @@ fn autosave(edit state: State, path: Path) {
 }
 
 fn run(options: Options) -> ui.Ending {
+  // A save that can't be read or replayed, or is for another dungeon, is only replaced by --new.
+  claim before saving.store(_, _) {
+    options.new
+      or (last saving.load returned found
+        and (found is not some(_) or options.seed is none or found?.seed == options.seed))
+  }
+
   file = SaveFile.open()
   var state = begin(options, file.path)
   screen_options = ui.Options { uses_mouse: false, uses_alt: false }
