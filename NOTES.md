@@ -4,6 +4,10 @@
 - The spec doesn't say what a death costs. Here it's counted, and the player may try the floor again.
 - "Every floor must have a way through" is read as: from the moment of arrival. A player can still
   waste castings and get stuck, so any floor can be started over.
+- "The same physical rules" is read as: the same things happen to a wall as to anything with its
+  properties. Being a wall still decides what it shelters, and that can't be swapped.
+- The spec doesn't say how far back a cause goes. Here a chain names what set things going, and not
+  what failed to stop them (see below).
 
 ## Rules that must always hold
 1. Every floor has a way through, using only what's lying there and the castings that it gives me.
@@ -39,14 +43,14 @@ The help pages and the inspect cards give the laws themselves. Besides those:
   floor has to be started over.
 - Deaths, restarts and peeks at the way are unlimited, and the ending counts them.
 - A line names a changed property only if the law would have answered differently without that
-  change. It also names whatever last moved the things in it. A swap names the changes that gave it
-  its two values.
+  change. Where either of two would have been enough, it names the earlier. A blow, a fall, a burn
+  or a flood also names whatever last moved the thing. A swap names the changes that gave it its two
+  values.
 - Walking isn't logged. What a monster does is put down to its noticing me, and to whatever has opened
   its way, quickened it or freed it since. Noticing names whatever opened its view.
-- A chain names what set things going, and not what failed to stop them. So it leaves out a wall that's
-  no longer there to shelter me, a swap that kept a monster from walking out of danger, and one that
-  only steered a monster that was already on the move. Nor does it say what let me go somewhere or
-  see something, since what I do is my own choice.
+- A chain leaves out a wall that's no longer there to shelter me, a swap that kept a monster from
+  walking out of danger, and one that only steered a monster that was already on the move. Nor does
+  it say what let me go somewhere or see something, since what I do is my own choice.
 - The log covers the current attempt at the current floor.
 - A resumed game opens on the map, with the log as I left it. A cursor, a question or a page that
   was open isn't saved.
