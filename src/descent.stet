@@ -156,13 +156,4 @@ pub fn Descent.restore(saved: Saved) -> Descent? {
 // A game is never restored as anything but exactly what it was.
 pub proof fn comes_back_exactly(game: Descent) {
   claim if Descent.restore(game.saved()) is some(restored) { identical(restored, game) }
-
-  if Descent.restore(game.saved()) is some(restored) {
-    prove restored.seed == game.seed and restored.depth == game.depth
-    prove identical(restored.tally, game.tally)
-    prove identical(restored.actions, game.actions)
-    prove identical(restored.floor, game.floor)
-    prove identical(restored.play, game.play)
-    prove restored.first_fresh == game.first_fresh
-  }
 }
