@@ -22,6 +22,9 @@ pub fn SaveFile.open() -> SaveFile {
 
 // Returns none if nothing has been saved.
 pub fn load(path: Path) -> Descent? {
+  // A file that's there but can't be used is never taken for no save at all.
+  claim if succeeds and result is none { io.read failed io.Error { reason: :missing, .. } }
+
   bytes = io.read(path) catch io.Error { reason: :missing, .. } { return none }
   damaged = Unusable {
     message: "{path.display()} is damaged, or from another version. --new replaces it",
