@@ -74,3 +74,9 @@ test "the floors that saves depend on haven't changed" {
     (139, 126, 86),
   ]
 }
+
+test "a save in which a swap has come to name another thing isn't accepted" {
+  var game = Descent.new(1)
+  game.act(:swap(:weight, 1057, 1077))  // me and a hay bale
+  expect Descent.restore(Saved { ..game.saved(), actions: [:swap(:weight, 1057, 1076)] }) is none
+}
