@@ -1,3 +1,5 @@
+import random { Rng }
+import ./crowds { any_action }
 import ./grid { Direction }
 import ./scenes { march_to_death }
 
@@ -79,4 +81,50 @@ test "a save in which a swap has come to name another thing isn't accepted" {
   var game = Descent.new(1)
   game.act(:swap(:weight, 1057, 1077))  // me and a hay bale
   expect Descent.restore(Saved { ..game.saved(), actions: [:swap(:weight, 1057, 1076)] }) is none
+}
+
+// Returns the save with one of its digits changed, or none if that can't be read at all.
+fn with_a_wrong_digit(saved: Saved, edit rng: Rng) -> Saved? {
+  var text = concat([json.encode(saved)])
+  digits = List.filled_by(text.size, at => at).filter(at => text[at].is_digit())
+  text[digits[rng.below(digits.size)]] = '0' + u8(rng.below(10))
+  json.decode<Saved>(text) catch _ { none }
+}
+
+// Returns the save with its last action replaced. That's what a change to the laws looks like: the
+// actions no longer lead where they did.
+fn with_another_outcome(saved: Saved, action: Action) -> Saved {
+  Saved { ..saved, actions: saved.actions[..saved.actions.size - 1].list() + [action] }
+}
+
+fn expect_the_same_game(restored: Descent, game: Descent) {
+  expect (restored.seed, restored.depth, restored.tally) == (game.seed, game.depth, game.tally)
+  (found, left) = (restored.play, game.play)
+  expect (found.castings, found.world.turn) == (left.castings, left.world.turn)
+  expect found.world.things.size == left.world.things.size
+  for at, was in left.world.things {
+    now = found.world.things[at]
+    expect (now.traits, now.health, now.place) == (was.traits, was.health, was.place)
+  }
+}
+
+test "a save that's been altered is refused, or else still gives the game that was left" (
+  seed: Int,
+  depth: Depth,
+) {
+  set_time_limit(120s)
+  var game = Descent.arrive(seed, depth, Tally { deaths: 2 }), rng = random.new(seed)
+  way = game.floor.way
+  for action in way[..1 + rng.below(way.size - 1)].list() { game.act(action) }
+
+  saved = game.saved()
+  altered = [
+    with_a_wrong_digit(saved, edit rng),
+    with_another_outcome(saved, any_action(game.play, edit rng)),
+  ]
+  for candidate in altered {
+    if candidate is some(other) and Descent.restore(other) is some(restored) {
+      expect_the_same_game(restored, game)
+    }
+  }
 }
