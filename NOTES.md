@@ -54,6 +54,7 @@ The help pages and the inspect cards give the laws themselves. Besides those:
 - The log covers the current attempt at the current floor.
 - A resumed game opens on the map, with the log as I left it. A cursor, a question or a page that
   was open isn't saved.
-- A save holds the seed and the actions on the current floor. One that no longer replays, because
-  it's damaged or the floors or laws have changed, is refused and left alone. So is one for another
-  dungeon than `--seed` names. Only one copy of the game can use the save at a time.
+- A save holds the seed and the actions on the current floor. One that no longer leads to the game
+  that I left, because it's damaged or the floors or laws have changed, is refused and left alone. So
+  is one for another dungeon than `--seed` names. Only one copy of the game can use the save at a time.
+- A save from before there were fingerprints is only checked by where I stand and the log's length.

@@ -1,5 +1,6 @@
 // A whole game, from the first floor to the ending.
 import json { Json }
+import ./fingerprint
 import ./floors { Depth, Floor }
 import ./grid { Cell }
 import ./play { Action, Play }
@@ -111,8 +112,8 @@ pub fn Descent.restart_floor(edit self) {
 pub fn Descent.count_peek(edit self) { @tally.peeks += 1 }
 
 // A game is saved as the actions taken on its current floor, and restored by taking them again. So
-// a save can't describe anything that the laws don't allow. `position` and `logged` say where
-// they should lead, which catches a save from a version whose floors or laws were different.
+// a save can't describe anything that the laws don't allow. The last three fields say where they
+// should lead, which catches damage, and a save from a version whose floors or laws were different.
 pub data Saved {
   seed: Int,
   depth: Depth,
@@ -120,11 +121,13 @@ pub data Saved {
   tally: Tally,
   position: Cell,
   logged: Size,
+  fingerprint: u32? = none,  // the earliest saves have none
 }
 
 pub Saved is Json { is_saved = true }
 
 pub fn Descent.saved(self) -> Saved {
+  Tally { actions, castings, deaths, restarts, peeks } = @tally
   Saved {
     seed: @seed,
     depth: @depth,
@@ -132,6 +135,7 @@ pub fn Descent.saved(self) -> Saved {
     tally: @tally,
     position: @play.world.last_cell(@play.you),
     logged: @play.world.journal.entries.size,
+    fingerprint: fingerprint.of(@play, [@seed, @depth, actions, castings, deaths, restarts, peeks]),
   }
 }
 
@@ -150,7 +154,9 @@ pub fn Descent.restore(saved: Saved) -> Descent? {
   }
 
   game.tally = saved.tally
-  if game.saved() == saved { game } else { none }
+  var reached = game.saved()
+  if saved.fingerprint is none { reached.fingerprint = none }
+  if reached == saved { game } else { none }
 }
 
 // A game is never restored as anything but exactly what it was.

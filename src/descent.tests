@@ -128,3 +128,14 @@ test "a save that's been altered is refused, or else still gives the game that w
     }
   }
 }
+
+// If the second fails, a change to the fingerprint has made players' saves unusable.
+test "real saves are accepted, from before there were fingerprints and since" {
+  ending = each("}", `,"fingerprint":2235703916}`)
+  text = `{"seed":1,"depth":1,"actions":[{"swap":["weight",1057,1077]}],`
+    + `"tally":{"actions":1,"castings":1,"deaths":0,"restarts":0,"peeks":0},`
+    + `"position":{"x":14,"y":14},"logged":1`
+    + ending
+  expect Descent.restore(json.decode<Saved>(text)) is some(game)
+    and game.play.world.traits(game.play.you).weight == :hefty
+}
