@@ -123,3 +123,15 @@ test "it says so if there's no terminal, and saves nothing" with scenarios {
     expect read_file(save_path) is none
   })
 }
+
+test "the warning that nothing is being saved outlasts the next key" with scenarios {
+  scenarios.run(main, autostart: false, settings: home, () => {
+    game = start("--seed 1", "You know one spell")
+    wait(1s)
+    set_disk_fault(:full)
+    press(game, "\r.", "Not saved")
+    game.type_text(".")
+    wait(1s)
+    expect screen(game).contains("Not saved")
+  })
+}
