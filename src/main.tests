@@ -135,3 +135,36 @@ test "the warning that nothing is being saved outlasts the next key" with scenar
     expect screen(game).contains("Not saved")
   })
 }
+
+type Happening = move | inspect | help | escape | disk_fills | disk_clears
+type Happenings = List<Happening> where it.size <= 8
+
+test "the screen says so whenever the save is behind the game, and only then" (
+  happenings: Happenings,
+) with scenarios {
+  set_time_limit(120s)
+  scenarios.run(main, autostart: false, settings: home, () => {
+    game = start("--seed 1", "You know one spell")
+    wait(1s)
+    var moves = 0
+    for happening in happenings {
+      match happening {
+        :move => {
+          game.type_text("\x1b")
+          wait(1s)
+          game.type_text(".")
+          moves += 1
+        }
+        :inspect => game.type_text("i")
+        :help => game.type_text("?")
+        :escape => game.type_text("\x1b")
+        :disk_fills => set_disk_fault(:full)
+        :disk_clears => set_disk_fault(:ok)
+      }
+
+      wait(1s)
+      is_behind = not (read_file(save_path) else "").contains(`"actions":` + "{moves},")
+      expect screen(game).contains("Not saved") == is_behind
+    }
+  })
+}
