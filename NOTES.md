@@ -57,4 +57,5 @@ The help pages and the inspect cards give the laws themselves. Besides those:
 - A save holds the seed and the actions on the current floor. One that no longer leads to the game
   that I left, because it's damaged or the floors or laws have changed, is refused and left alone. So
   is one for another dungeon than `--seed` names. Only one copy of the game can use the save at a time.
+- While the game can't be saved, play goes on, and the top of the screen says so.
 - A save from before there were fingerprints is only checked by where I stand and the log's length.

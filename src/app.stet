@@ -33,6 +33,7 @@ pub data App {
   descent: Descent,
   mode: Mode = :exploring,
   notice: Text = "",  // shown until the next key
+  is_save_failing: Bool = false,
   has_quit: Bool = false,
 }
 

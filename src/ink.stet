@@ -10,6 +10,7 @@ pub const strong = Style { bold: true }
 pub const magic = Style { color: :numbered(213), bold: true }
 pub const warning = Style { color: :numbered(221), bold: true }
 pub const danger = Style { color: :numbered(203), bold: true }
+pub const alarm = Style { ..danger, reverse: true }
 
 pub table style_of(tone: Tone) -> Style {
   :plain => plain

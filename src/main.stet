@@ -29,7 +29,7 @@ claim never uses files except [files.read, SaveFile.open, saving.store]
 claim never uses saving.store except [run]
 
 // `saved` is what the file holds.
-data State { app: App, saved: Saved?, is_save_failing: Bool = false }
+data State { app: App, saved: Saved? }
 
 fn begin(options: Options, path: Path) -> State {
   if not options.new and saving.load(path) is some(game) {
@@ -49,15 +49,16 @@ fn State.has_changes(self) -> Bool { @saved != @app.descent.saved() }
 fn State.save(edit self, path: Path) {
   current = @app.descent.saved()
   saving.store(path, current)
-  (@saved, @is_save_failing) = (current, false)
+  (@saved, @app.is_save_failing) = (current, false)
 }
 
-// After a failure the player is told once, play goes on, and the save is tried again.
+// After a failure the player is told why, play goes on under a warning, and the save is tried
+// again.
 fn autosave(edit state: State, path: Path) {
   if state.has_changes() and ui.every("save", save_interval) {
     state.save(path) catch e {
-      if not state.is_save_failing { state.app.notice = "Not saved: {e}" }
-      state.is_save_failing = true
+      if not state.app.is_save_failing { state.app.notice = "Saving failed: {e}" }
+      state.app.is_save_failing = true
     }
   }
 }

@@ -146,6 +146,7 @@ test "the screen says so whenever the save is behind the game, and only then" (
   scenarios.run(main, autostart: false, settings: home, () => {
     game = start("--seed 1", "You know one spell")
     wait(1s)
+    set_disk_fault(:full)
     var moves = 0
     for happening in happenings {
       match happening {

@@ -17,6 +17,7 @@ import ./sight
 import ./traits
 
 const death_card_rows = 7
+const not_saved = " Not saved "
 
 // This runs again after every key or timer, so the state only changes inside a handler.
 pub fn show(edit state: App) {
@@ -55,6 +56,11 @@ fn draw(edit frame: Frame, state: App) {
   if state.mode is :helping(page) { ink.put_card(edit frame, help.card(page), :middle) }
   footer = if state.notice.is_empty() { key_help(state) } else { [run(state.notice, ink.warning)] }
   frame.put_row(0, frame.rows - 1, footer)
+
+  // This goes over everything else, since all that's done from now on could be lost.
+  if state.is_save_failing {
+    frame.put(max(frame.columns - not_saved.size, 0), 0, not_saved, ink.alarm)
+  }
 }
 
 fn scene_for(state: App, columns: Size) -> Scene {
