@@ -65,3 +65,14 @@ test "only the weightless stay over a chasm, and only the light on a pool" {
 
   expect row(world, 4) == "o:-~"
 }
+
+test "an explosive bridge blows up when a load breaks it" {
+  var world = sketch.world_from("=.u")
+  world.things[the(world, :bridge)].traits.volatility = :explosive
+  settle(edit world, world.add(:boulder, :standing(at(0))))
+  expect why_gone(world, :bridge) == [
+    "The wooden bridge (explosive) explodes.",
+    ">The wooden bridge (sturdy) gives way under the boulder (massive).",
+  ]
+  expect world.is_gone(the(world, :boulder)) and world.is_gone(the(world, :urn))
+}
