@@ -78,3 +78,29 @@ test "after every turn, things are where they say they are, and none hangs in th
     }
   })
 }
+
+// Makes about a third of the things explosive, since few start out that way and no ground does.
+fn mined(take game: Play, edit rng: random.Rng) -> Play {
+  var world = game.world
+  for edit thing in world.things {
+    if thing.traits.mind != :yours and rng.chance(0.3) { thing.traits.volatility = :explosive }
+  }
+
+  Play.new(world, game.you, game.castings)
+}
+
+test "what's explosive never ends quietly, unless it falls or sinks" (seed: Int) {
+  var rng = random.new(seed)
+  var game = mined(crowded_room(edit rng), edit rng)
+  for _ in 0..turns {
+    if game.outcome() != :playing { break }
+    game.act(crowds.any_action(game, edit rng)) catch _ {}
+  }
+
+  for thing in game.world.things {
+    if thing.traits.volatility == :explosive and thing.history.ended_by is some(entry) {
+      line = game.world.journal.entries[entry].text
+      expect line.contains("explode") or line.ends_with("chasm.") or line.ends_with("pool.")
+    }
+  }
+}
