@@ -39,6 +39,19 @@ pub fn wound(
   entry
 }
 
+// Breaks a thing outright under a load, however much health it has.
+pub fn crush(edit world: World, id: Id, clause: Str, causes: [EntryId?]) {
+  claim follows_from(world, old world)
+
+  if laws.explodes_when_broken(world.traits(id)) {
+    primed_by = blame.changes_to(world, id, laws.explodes_when_broken)
+    broken_by: EntryId? = world.log(clause, :harm, causes)
+    heat.explode(edit world, id, [broken_by] + primed_by)
+  } else {
+    _ = destroy(edit world, id, clause, causes)
+  }
+}
+
 // Takes a thing out of the world. What it held drops, and what stood on it falls.
 pub fn destroy(edit world: World, id: Id, clause: Str, causes: [EntryId?]) -> EntryId {
   claim follows_from(world, old world)
@@ -100,7 +113,7 @@ pub fn settle(edit world: World, id: Id) {
   if tile.ground is some(ground) {
     gives_way = words.does_with(world.things[ground], :brittleness, "give way")
     clause = "{gives_way} under {words.name_with(world.things[id], :weight)}"
-    _ = destroy(edit world, ground, clause, causes)
+    crush(edit world, ground, clause, causes)
   } else {
     fate = if tile.depths == :pool { "sink in the pool" } else { "fall into the chasm" }
     _ = destroy(edit world, id, words.does_with(world.things[id], :weight, fate), causes)

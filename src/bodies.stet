@@ -135,6 +135,6 @@ pub fn check_grip(edit world: World, id: Id) {
     blows.carry_to(edit world, load, next, entry)
     blows.settle(edit world, load)
   } else {
-    _ = blows.destroy(edit world, id, words.does(world.things[id], "are crushed"), [entry])
+    blows.crush(edit world, id, words.does(world.things[id], "are crushed"), [entry])
   }
 }

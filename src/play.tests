@@ -59,6 +59,15 @@ test "a load that turns heavy is dropped, or crushes a holder who is walled in" 
     == ["You are crushed.", ">You lose hold of the rock (massive)."]
 }
 
+test "a holder who is explosive blows up on being crushed" {
+  var game = scene("@*0\nk#.")
+  go(edit game, "e")
+  game = Play.new(walled_in(game.world), game.you, 2)
+  cast(edit game, :volatility, :explorer, :keg)
+  cast(edit game, :weight, :rock, :boulder)
+  expect why_gone(game.world, :explorer)[..2] == ["You (explosive) explode.", ">You are crushed."]
+}
+
 fn walled_in(take world: World) -> World {
   _ = world.add(:wall, :standing(at(0)))
   world

@@ -119,6 +119,8 @@ fn freeze_around(edit world: World, id: Id) {
 
   center = world.cell(id) else return
   for cell in center.with_neighbors() {
+    // New ice can break the ground, and so set off a blast.
+    if world.is_gone(id) { return }
     tile = world.tiles[cell.index()]
     is_pool = tile.is_open_pool()
     if not is_pool and not (tile.wet_by is not none and tile.body is none) { continue }
