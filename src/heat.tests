@@ -1,3 +1,4 @@
+import ./play { Play }
 import ./scenes { at, cast, go, log_of, row, scene, the, why_gone }
 
 test "a brazier's heat melts an ice wall and the ice beside it" {
@@ -86,4 +87,16 @@ test "a death in a borrowed body is traced to the swap of minds" {
     "The brazier (blazing) melts you (meltable).",
     ">You swap mind between you (yours) and the wax candle (mindless).",
   ]
+}
+
+test "fire crosses freezing hay a cell a turn, eastward as well as westward" {
+  var drawn = scene(each("&\"\"\"..@", "@..\"\"\"&"))
+  var world = drawn.world
+  for edit thing in world.things {
+    if thing.kind == :hay { thing.traits.heat = :freezing }
+  }
+
+  var game = Play.new(world, drawn.you, 0)
+  go(edit game, ".")
+  expect log_of(game.world) == ["The brazier (blazing) ignites the hay bale (flammable)."]
 }
