@@ -1,5 +1,7 @@
+import ./kinds { Kind }
 import ./play { Play }
 import ./scenes { at, cast, go, log_of, row, scene, the, why_gone }
+import ./sketch
 
 test "a brazier's heat melts an ice wall and the ice beside it" {
   var game = scene("&.@.%%%")
@@ -99,4 +101,28 @@ test "fire crosses freezing hay a cell a turn, eastward as well as westward" {
   var game = Play.new(world, drawn.you, 0)
   go(edit game, ".")
   expect log_of(game.world) == ["The brazier (blazing) ignites the hay bale (flammable)."]
+}
+
+data Bale { heat: Heat, is_flammable: Bool }
+
+test "a thing catches fire just if it's hot or was beside a blaze, and burns from the next turn" (
+  bales: [Bale; 9],
+) {
+  var world = sketch.world_from("...\n...\n...")
+  cells = List.filled_by(bales.size, i => at(i % 3, i / 3))
+  ids = cells.map(cell => world.add(:hay, :standing(cell)))
+  for i, bale in bales {
+    world.things[ids[i]].traits.heat = bale.heat
+    if not bale.is_flammable { world.things[ids[i]].traits.volatility = :fireproof }
+  }
+
+  spread(edit world)
+  for i, bale in bales {
+    is_by_a_blaze = cells[i].with_neighbors()
+      .any(near => cells.find(near) is some(other) and bales[other].heat == :blazing)
+    catches = bale.is_flammable and (bale.heat == :hot or is_by_a_blaze)
+    burns = bale.is_flammable and bale.heat == :blazing
+    expect world.traits(ids[i]).heat == if catches { :blazing } else { bale.heat }
+    expect (world.things[ids[i]].health < Kind.hay.health) == burns
+  }
 }
