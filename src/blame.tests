@@ -169,7 +169,7 @@ test "a swap isn't blamed for what a monster was going to do anyway" {
   expect_no_needless_blame(each(7274599, 2162727, -1559, 3054, 3903))
 }
 
-test "a swap that only brings a blast to bear, or makes a monster or a fire quicker, is named" {
+test "a swap that only brings a blast to bear, or makes a monster quicker, is named" {
   expect_first_differences_lead_back(each(6, 1060, 1725))
 }
 

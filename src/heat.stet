@@ -14,27 +14,23 @@ pub type Source = itself | nearby(Id) | touch(Id) | blast
 
 fn is_active(thing: Traits) -> Bool { thing.heat is :freezing | :hot | :blazing }
 
-// Lets each hot or freezing thing act on its surroundings and then on itself. Anything else that
-// catches fire now only spreads it next turn, so a fire moves a cell at a time.
+// Lets each hot or freezing thing act on its surroundings and then on itself. Whatever catches fire
+// now only spreads it next turn, so a fire moves a cell at a time.
 pub fn spread(edit world: World) {
   claim follows_from(world, old world)
 
-  active = world
-    .ids_where(thing => is_active(thing.traits))
-    .map(id => (id, world.traits(id).heat, journal.latest(blame.changes_to(world, id, is_active))))
-  for (id, heat, activated_by) in active {
-    hastened_by = if world.traits(id).heat == heat { none } else { activated_by }
-    if laws.heat_nearby(world.traits(id).heat) is not none and world.cell(id) is some(center) {
+  active = world.ids_where(thing => is_active(thing.traits)).map(id => (id, world.traits(id).heat))
+  for (id, heat) in active {
+    if world.traits(id).heat != heat { continue }
+    if laws.heat_nearby(heat) is not none and world.cell(id) is some(center) {
       for cell in center.with_neighbors() {
         for other in world.things_at(cell) {
-          if other != id and not world.is_gone(id) {
-            expose(edit world, other, :nearby(id), hastened_by)
-          }
+          if other != id and not world.is_gone(id) { expose(edit world, other, :nearby(id), none) }
         }
       }
     }
 
-    expose(edit world, id, :itself, hastened_by)
+    expose(edit world, id, :itself, none)
   }
 }
 
