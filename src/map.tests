@@ -1,5 +1,9 @@
 import extra/tui { Run }
-import ./scenes { go, scene }
+import ./kinds { Kind }
+import ./scenes { at, go, scene, the }
+import ./sketch
+import ./traits { Heat }
+import ./world { Chase }
 
 // Returns the two characters that show a cell of the first row.
 fn shown(game: Play, x: Int) -> List<Run> {
@@ -14,4 +18,44 @@ test "an imp or a wraith that has noticed me is marked as a goblin is" {
   go(edit other, ".")
   (expected, found) = (shown(goblin, 2)[0].style, shown(other, 2)[0].style)
   expect (found.underline, found.background) == (true, expected.background)
+}
+
+type Mood = inert | unaware | alert
+
+// Puts a thing two cells from me, behind a gate or else a wall, and returns how it's shown.
+fn look_of(kind: Kind, heat: Heat, mood: Mood, is_in_sight: Bool, is_wet: Bool) -> List<Run> {
+  var world = sketch.world_from("@{if is_in_sight { "H" } else { "#" }}{kind.glyph}")
+  id = world.things_at(at(2))[0]
+  world.things[id].traits.heat = heat
+  world.things[id].traits.mind = if mood == :inert { :mindless } else { :hunting }
+  if mood == :alert {
+    world.things[id].chase = Box.of(Chase { goal: at(0), seen_at: 0, motives: [] })
+  }
+
+  if is_wet {
+    world.tiles[at(2).index()].wet_by = world.log("it rains", :plain, [])
+  }
+
+  me = the(world, :explorer)
+  shown(Play.new(world, me, 0), 2)
+}
+
+test "nothing that the legend tells apart ever looks the same" {
+  kind = each(Kind.all)
+  is_ground = kind.shape == :flat
+  moods: List<Mood> = if is_ground { [:inert] } else { Mood.all.list() }
+  var looks = List<List<Run>>()
+  for is_in_sight in [true, false] {
+    if is_ground {
+      looks.push(look_of(kind, :mild, :inert, is_in_sight, is_wet: true))
+    }
+
+    for heat in [Heat.mild, :blazing, :freezing] {
+      for mood in moods {
+        looks.push(look_of(kind, heat, mood, is_in_sight, is_wet: false))
+      }
+    }
+  }
+
+  expect looks.filter(look => looks.count(other => other == look) > 1) == []
 }
