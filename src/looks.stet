@@ -1,12 +1,22 @@
 // How each cell of the map looks. Colors are numbers in the terminal's palette of 256.
-import extra/tui { Style }
+import extra/tui { Color, Style }
 import ./grid { Cell }
 import ./kinds { Kind }
 import ./play { Play }
+import ./traits { Heat }
 import ./world { Flash, Id, World }
 
 // `glyph` goes in the middle of the cell, with `mark` after it, and `filler` covers the rest.
-pub data Look { glyph: Char, mark: Char? = none, filler: Char = ' ', style: Style }
+// `badge` is a background for the glyph alone, so that the rest can show something else.
+pub data Look {
+  glyph: Char,
+  mark: Char? = none,
+  filler: Char = ' ',
+  style: Style,
+  badge: Color? = none,
+}
+
+const crimson: Color = :numbered(125)
 
 pub table color_of(kind: Kind) -> u8 {
   :explorer                                   => 231
@@ -32,8 +42,17 @@ table backdrop(kind: Kind) -> (u8, u8) {
   :ice_wall or :ice_sheet => (31, 23)
   :door or :bridge        => (94, 58)
   :gate                   => (60, 237)
-  :stairs                 => (22, 22)
+  :stairs                 => (28, 22)
   else                    => (235, 233)
+}
+
+// Returns the color and the background that take the place of a thing's own.
+table heat_colors(heat: Heat, is_lit: Bool) -> (u8, u8)? {
+  :blazing  | true  => (227, 160)
+  :blazing  | false => (178, 88)
+  :freezing | true  => (231, 33)
+  :freezing | false => (153, 25)
+  _         | _     => none
 }
 
 table flash_color(flash: Flash) -> u8 {
@@ -60,10 +79,8 @@ pub fn look(game: Play, cell: Cell, is_lit: Bool) -> Look {
 
   top = game.world.things_at(cell).first() else return seen
   if has_changed(game.world, top) and seen.mark is none { seen.mark = '\'' }
-  match game.world.traits(top).heat {
-    :blazing => seen.style = paint(227, 160, bold: true)
-    :freezing => seen.style = paint(231, 33, bold: true)
-    :cold | :mild | :hot => {}
+  if heat_colors(game.world.traits(top).heat, is_lit) is some((color, background)) {
+    seen.style = Style { ..paint(color, background, bold: is_lit), underline: seen.style.underline }
   }
 
   if game.world.things_at(cell).has(game.you) {
@@ -90,16 +107,19 @@ fn terrain(world: World, cell: Cell, is_lit: Bool) -> Look {
   }
 
   kind = world.things[ground].kind
-  if kind != :flagstone { return solid(kind, is_lit) }
   if tile.wet_by is not none {
-    return Look { glyph: '~', style: paint(if is_lit { 117 } else { 67 }, 24) }
+    // Any other ground keeps its glyph, so that a puddle can't hide a bridge or the stairs.
+    glyph = if kind == :flagstone { '~' } else { kind.glyph }
+    return Look { glyph, style: paint(if is_lit { 117 } else { 67 }, 24) }
   }
+
+  if kind != :flagstone { return solid(kind, is_lit) }
 
   // The glow shows where it's hot enough to be hurt.
   is_glowing = cell.with_neighbors()
     .any(near => world.things_at(near).any(id => world.traits(id).heat == :blazing))
   if is_glowing {
-    Look { glyph: '.', style: paint(166, 52) }
+    Look { glyph: '.', style: paint(if is_lit { 166 } else { 130 }, 52) }
   } else {
     Look { ..solid(kind, is_lit), filler: ' ' }
   }
@@ -130,7 +150,11 @@ fn body(world: World, id: Id, under: Style, is_lit: Bool) -> Look {
   }
 
   if is_hostile { seen.style.underline = true }
-  if is_hostile and thing.chase is not none { seen.style.background = :numbered(125) }
+  if is_hostile and thing.chase is not none {
+    seen.style = Style { ..seen.style, background: crimson, dim: not is_lit }
+    seen.badge = crimson
+  }
+
   if thing.holding is some(load) { seen.mark = world.things[load].kind.glyph }
   seen
 }

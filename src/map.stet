@@ -29,10 +29,10 @@ pub fn draw(game: Play, pointer: Pointer, size: (Int, Int)) -> Frame {
   for cell in grid.all_cells {
     is_lit = sight.can_see(game.world, eye else focus, cell)
     var look = looks.look(game, cell, is_lit)
-    if pointer.path.has(cell) { look.style.background = :numbered(97) }
+    if pointer.path.has(cell) { (look.style.background, look.badge) = (:numbered(97), none) }
     if pointer.cursor == cell {
       look.style = Style { color: :black, background: :numbered(213), bold: true }
-      look.mark = '<'
+      (look.mark, look.badge) = ('<', none)
     }
 
     (left, top) = (across.start(cell.x), down.start(cell.y))
@@ -56,7 +56,11 @@ fn draw_cell(edit frame: Frame, look: Look, left: Int, top: Int, width: Int, hei
   }
 
   (x, y) = (left + (width - 1) / 2, top + (height - 1) / 2)
-  frame.put(x, y, "{look.glyph}", look.style)
+  frame.put(x, y, "{look.glyph}", Style {
+    ..look.style,
+    background: look.badge else look.style.background,
+  })
+
   if look.mark is some(mark) {
     frame.put(x + 1, y, "{mark}", Style { ..look.style, underline: false })
   }
