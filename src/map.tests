@@ -59,3 +59,17 @@ test "nothing that the legend tells apart ever looks the same" {
 
   expect looks.filter(look => looks.count(other => other == look) > 1) == []
 }
+
+// Returns the characters that a terminal with 16 colors would draw in their background's color.
+fn lost_in_16_colors(runs: [Run]) -> List<Text> {
+  var pane = tui.Pane.new(2 * grid.columns, 1, 0)
+  _ = pane.push(tui.format_runs(runs, :ansi16).bytes)
+  pane.frame(0)
+    .runs()[0]
+    .filter(run => not run.text.is_blank() and run.style.color == run.style.background)
+    .map(run => run.text)
+}
+
+test "walls, floors and chasms that are out of sight still show in a terminal with 16 colors" {
+  expect lost_in_16_colors(shown(scene(each("@##", "@#.", "@#:")), 2)) == []
+}
