@@ -73,3 +73,19 @@ fn lost_in_16_colors(runs: [Run]) -> List<Text> {
 test "walls, floors and chasms that are out of sight still show in a terminal with 16 colors" {
   expect lost_in_16_colors(shown(scene(each("@##", "@#.", "@#:")), 2)) == []
 }
+
+test "nothing on the map is lost in a terminal with 16 colors" {
+  (kind, is_in_sight) = (each(Kind.all), each(true, false))
+  for heat in Heat.all {
+    for mood in Mood.all {
+      for is_wet in [false, true] {
+        expect lost_in_16_colors(look_of(kind, heat, mood, is_in_sight, is_wet)) == []
+      }
+    }
+  }
+}
+
+test "nor is what has no thing in it" {
+  (screen, place) = (each("H", "#"), each(":", "~", ".&"))
+  expect lost_in_16_colors(shown(scene("@{screen}{place}"), 2)) == []
+}
