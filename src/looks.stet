@@ -18,6 +18,9 @@ pub data Look {
 
 const crimson: Color = :numbered(125)
 
+// A terminal with 16 colors shows any darker gray as black.
+const darkest_gray: u8 = 238
+
 pub table color_of(kind: Kind) -> u8 {
   :explorer                                   => 231
   :rat or :driftwood or :door or :bridge      => 179
@@ -32,7 +35,7 @@ pub table color_of(kind: Kind) -> u8 {
   :balloon                                    => 218
   :hay or :sunstone or :stairs                => 227
   :urn                                        => 173
-  :wall                                       => 243
+  :wall                                       => 248
   :flagstone                                  => 242
 }
 
@@ -96,7 +99,11 @@ fn terrain(world: World, cell: Cell, is_lit: Bool) -> Look {
   tile = world.tiles[cell.index()]
   ground = tile.ground else {
     if tile.depths == :chasm {
-      return Look { glyph: ':', filler: ':', style: paint(if is_lit { 54 } else { 235 }, 16) }
+      return Look {
+        glyph: ':',
+        filler: ':',
+        style: paint(if is_lit { 54 } else { darkest_gray }, 16),
+      }
     }
 
     return Look {
@@ -127,7 +134,7 @@ fn terrain(world: World, cell: Cell, is_lit: Bool) -> Look {
 
 fn solid(kind: Kind, is_lit: Bool) -> Look {
   (lit, unlit) = backdrop(kind)
-  dim_color: u8 = if kind is :wall | :flagstone { 237 } else { color_of(kind) }
+  dim_color: u8 = if kind is :wall | :flagstone { darkest_gray } else { color_of(kind) }
   style = if is_lit { paint(color_of(kind), lit) } else { paint(dim_color, unlit) }
   Look { glyph: kind.glyph, filler: kind.glyph, style }
 }
