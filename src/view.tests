@@ -235,3 +235,7 @@ test "the whole screen comes back as it was left" (
     expect on_return(player) == player.frame().runs()
   }
 }
+
+test "in a short terminal, the card doesn't cover the cursor" {
+  expect Player.new(Descent.new(1), (80, 20)).press("ikkk").contains("<")
+}
