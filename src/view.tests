@@ -239,3 +239,18 @@ test "the whole screen comes back as it was left" (
 test "in a short terminal, the card doesn't cover the cursor" {
   expect Player.new(Descent.new(1), (80, 20)).press("ikkk").contains("<")
 }
+
+type Columns = Int where 20 <= it <= 130
+type Rows = Int where 6 <= it <= 50
+type Column = Int where 0 <= it < grid.columns
+type Row = Int where 0 <= it < grid.rows
+
+test "the cursor can be seen wherever it is, in a terminal of any size" (
+  size: (Columns, Rows),
+  x: Column,
+  y: Row,
+) {
+  var player = Player.new(Descent.new(1), size)
+  player.app.mode = :aiming(Aim { purpose: :inspect, cell: Cell { x, y } })
+  expect player.screen().contains("<")
+}
