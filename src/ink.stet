@@ -40,13 +40,13 @@ pub data Card { title: Text, lines: List<Line> }
 
 pub type Side = top | middle | bottom
 
-// Draws a card in a box, over whatever is there. Long lines are wrapped, and if they still don't
-// fit, the last row is an ellipsis.
-pub fn put_card(edit frame: Frame, card: Card, side: Side) {
+// Draws a card in a box that's no larger than `size`. Long lines are wrapped, and if they still
+// don't fit, the last row is an ellipsis.
+pub fn boxed(card: Card, size: (Int, Int)) -> Frame {
   widest = card.lines.map(line => line.sum(part => part.text.char_count())).max() else 0
-  width = min(max(widest, card.title.char_count() + 2), frame.columns - 4)
-  space = frame.rows - 2
-  if width < 1 or space < 1 { return }
+  width = min(max(widest, card.title.char_count() + 2), size.0 - 4)
+  space = size.1 - 2
+  if width < 1 or space < 1 { return Frame.new((0, 0)) }
 
   var rows = card.lines.flat_map(line => wrap(line, width))
   if rows.size > space {
@@ -54,22 +54,28 @@ pub fn put_card(edit frame: Frame, card: Card, side: Side) {
     rows.push([run("…", faint)])
   }
 
-  left = (frame.columns - width - 4) / 2
-  top = match side {
-    :top => 0
-    :middle => (space - rows.size) / 2
-    :bottom => space - rows.size
-  }
-
-  frame.put(left, top, "╭{"─".repeat(width + 2)}╮", faint)
-  frame.put(left + 2, top, " {card.title} ", strong)
+  var box = Frame.new((width + 4, rows.size + 2))
+  box.put(0, 0, "╭{"─".repeat(width + 2)}╮", faint)
+  box.put(2, 0, " {card.title} ", strong)
   for i, edit row in rows {
     tui.trim_row_end(edit row)
-    frame.put(left, top + 1 + i, "│{" ".repeat(width + 2)}│", faint)
-    frame.put_row(left + 2, top + 1 + i, row)
+    box.put(0, 1 + i, "│{" ".repeat(width + 2)}│", faint)
+    box.put_row(2, 1 + i, row)
   }
 
-  frame.put(left, top + 1 + rows.size, "╰{"─".repeat(width + 2)}╯", faint)
+  box.put(0, 1 + rows.size, "╰{"─".repeat(width + 2)}╯", faint)
+  box
+}
+
+// Lays a box over whatever is there. It has to fit.
+pub fn put_box(edit frame: Frame, box: Frame, side: Side) {
+  top = match side {
+    :top => 0
+    :middle => (frame.rows - box.rows) / 2
+    :bottom => frame.rows - box.rows
+  }
+
+  frame.put_frame((frame.columns - box.columns) / 2, top, box)
 }
 
 // An empty line still takes a row.

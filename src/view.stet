@@ -53,7 +53,11 @@ fn draw(edit frame: Frame, state: App) {
     draw_scene(edit frame, state.descent, scene_for(state, frame.columns))
   }
 
-  if state.mode is :helping(page) { ink.put_card(edit frame, help.card(page), :middle) }
+  if state.mode is :helping(page) {
+    box = ink.boxed(help.card(page), (frame.columns, frame.rows))
+    ink.put_box(edit frame, box, :middle)
+  }
+
   footer = if state.notice.is_empty() { key_help(state) } else { [run(state.notice, ink.warning)] }
   frame.put_row(0, frame.rows - 1, footer)
 
@@ -144,13 +148,25 @@ fn draw_scene(edit frame: Frame, descent: Descent, scene: Scene) {
   log_rows = max(min(spare, 3 + spare / 5), 2)
   map_rows = max(frame.rows - 2 - log_rows, 0)
   frame.put_row(0, 0, status(descent, scene.game))
-
-  var picture = map.draw(scene.game, scene.pointer, (frame.columns, map_rows))
-  if scene.card is some((contents, side)) { ink.put_card(edit picture, contents, side) }
-  frame.put_frame(0, 1, picture)
+  frame.put_frame(0, 1, map_with_card(scene, frame.columns, map_rows))
 
   log = recent(scene.game.world.journal, scene.first_fresh, frame.columns, log_rows)
   ink.put_lines(edit frame, 0, 1 + map_rows, log)
+}
+
+// A card at the top or bottom lies over the half of the map that's away from what it's about. Where
+// it would reach further, the map makes way, and scrolls in the rows that are left.
+fn map_with_card(scene: Scene, columns: Size, rows: Size) -> Frame {
+  (card, side) = scene.card else return map.draw(scene.game, scene.pointer, (columns, rows))
+  box = ink.boxed(card, (columns, if side == :middle { rows } else { rows - 1 }))
+  half = if rows < grid.rows { 0 } else { rows * (grid.rows / 2) / grid.rows }
+  given_up = if side == :middle or box.rows <= half { 0 } else { box.rows }
+
+  var picture = Frame.new((columns, rows))
+  visible = map.draw(scene.game, scene.pointer, (columns, rows - given_up))
+  picture.put_frame(0, if side == :top { given_up } else { 0 }, visible)
+  ink.put_box(edit picture, box, side)
+  picture
 }
 
 fn status(descent: Descent, game: Play) -> Line {
