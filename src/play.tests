@@ -122,3 +122,8 @@ test "a throw needs something in hand and a place in sight" {
   expect game.act(:throw(at(1))) fails :at_yourself
   expect game.act(:throw(each(at(3), at(-1), at(Int.max_value())))) fails :out_of_sight
 }
+
+test "a keg that's against a wall isn't called too heavy" {
+  expect scene("@k#").refusal(:step(:east)) is some(reason)
+    and not reason.message.contains("too heavy")
+}
