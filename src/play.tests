@@ -1,4 +1,5 @@
 import ./scenes { at, cast, go, row, scene, the, why_gone }
+import ./traits { Weight }
 
 test "trade brittleness between a bottle and an iron golem, then throw a rock" {
   var game = scene("!@*...G")
@@ -126,4 +127,22 @@ test "a throw needs something in hand and a place in sight" {
 test "a keg that's against a wall isn't called too heavy" {
   expect scene("@k#").refusal(:step(:east)) is some(reason)
     and not reason.message.contains("too heavy")
+}
+
+test "a thing is called too heavy just if I couldn't move it with room to spare" {
+  (mine, its) = (each(Weight.all), each(Weight.all))
+  games = ["@0.", "@0#"].map(lane => {
+    drawn = scene(lane)
+    var world = drawn.world
+    world.things[drawn.you].traits.weight = mine
+    world.things[the(world, :boulder)].traits.weight = its
+    Play.new(world, drawn.you, 0)
+  })
+
+  is_too_heavy = games[0].refusal(:step(:east)) is not none
+  for game in games {
+    if game.refusal(:step(:east)) is some(reason) {
+      expect reason.message.contains("too heavy") == is_too_heavy
+    }
+  }
 }
