@@ -21,6 +21,7 @@ pub table Refusal | message: Str {
   held_fast       | "This body is held fast. It can only wait or cast."
   edge            | "The world ends there."
   futile          | "It's too heavy for you to move, and too strong for you to break."
+  no_room         | "There's no room to push it, and it's too strong for you to break."
   empty_handed    | "You have nothing to throw. Walk into something light to pick it up."
   out_of_sight    | "That isn't in sight."
   at_yourself     | "Choose somewhere else to throw it."
@@ -82,7 +83,9 @@ pub fn Play.refusal(self, action: Action) -> Refusal? {
     :step(direction) => {
       from = @world.standing_cell(@you) else return :held_fast
       move = bodies.move_into(@world, @you, from.step(direction), direction) else return :edge
-      if bodies.is_futile(@world, @you, move) { :futile } else { none }
+      :strike(other) = move else return none
+      if not bodies.is_futile(@world, @you, move) { return none }
+      if laws.can_push(@world.traits(@you), @world.traits(other)) { :no_room } else { :futile }
     }
     :throw(target) => {
       if @refusal_to_throw() is some(reason) { return reason }
