@@ -254,3 +254,9 @@ test "the cursor can be seen wherever it is, in a terminal of any size" (
   player.app.mode = :aiming(Aim { purpose: :inspect, cell: Cell { x, y } })
   expect player.screen().contains("<")
 }
+
+test "after a death, the cursor still finds what's in sight" {
+  var player = dead_player()
+  first = player.press("i")
+  expect player.press("\t") != first and not player.screen().contains("out of sight")
+}
