@@ -1,4 +1,5 @@
 import extra/tui { Run }
+import ./crowds
 import ./kinds { Kind }
 import ./scenes { at, go, scene, the }
 import ./sketch
@@ -88,4 +89,18 @@ test "nothing on the map is lost in a terminal with 16 colors" {
 test "nor is what has no thing in it" {
   (screen, place) = (each("H", "#"), each(":", "~", ".&"))
   expect lost_in_16_colors(shown(scene("@{screen}{place}"), 2)) == []
+}
+
+test "dead or alive, I see what's beside me, and the cursor doesn't change what I see" (seed: Int) {
+  var last: Play? = none
+  crowds.play_at_random(seed, (_, _, after) => { last = after })
+  game = last else return
+  for cell in game.world.last_cell(game.you).with_neighbors() {
+    expect game.world.things_at(cell).all(id => game.is_in_sight(Int(id)))
+  }
+
+  // The cursor is below the room, and only the room's rows are compared.
+  size = (2 * grid.columns, grid.rows)
+  pointing = draw(game, Pointer { cursor: at(0, crowds.side) }, size).runs()
+  expect pointing[..crowds.side] == draw(game, Pointer {}, size).runs()[..crowds.side]
 }
