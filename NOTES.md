@@ -28,7 +28,8 @@ The help pages and the inspect cards give the laws themselves. Besides those:
 - A floor's castings are what the scout's plan uses, plus three on the first floor, two down to the
   fourth and one below that. The scout gives up on a way that takes it below 8 of its 20 health.
 - The whole floor is shown and can be inspected, but the spell and throws only reach what's in sight.
-  Sight has no range, and only an opaque wall, door or gate blocks it.
+  Sight has no range, and only an opaque wall, door or gate blocks it. After a death, I see from
+  where I died.
 - A wall, door or gate is hurt, moved, swept along and quenched like anything else. While it stands,
   it keeps water out of its cell, and shelters what's behind it from floods and blasts.
 - Ground is hurt and heated like anything else, but it's fixed, so nothing moves it.

@@ -22,12 +22,12 @@ pub data Pointer { cursor: Cell? = none, path: List<Cell> = [] }
 
 pub fn draw(game: Play, pointer: Pointer, size: (Int, Int)) -> Frame {
   var frame = Frame.new(size)
-  eye = game.world.cell(game.you)
-  focus = pointer.cursor else game.world.last_cell(game.you)
+  eye = game.world.last_cell(game.you)
+  focus = pointer.cursor else eye
   across = Axis.new(grid.columns, 2, frame.columns, focus.x)
   down = Axis.new(grid.rows, 1, frame.rows, focus.y)
   for cell in grid.all_cells {
-    is_lit = sight.can_see(game.world, eye else focus, cell)
+    is_lit = sight.can_see(game.world, eye, cell)
     var look = looks.look(game, cell, is_lit)
     if pointer.path.has(cell) { (look.style.background, look.badge) = (:numbered(97), none) }
     if pointer.cursor == cell {

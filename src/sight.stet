@@ -73,8 +73,10 @@ pub fn view_causes(world: World, from: Cell, to: Cell) -> List<EntryId?> {
   found
 }
 
+// A viewer that's been destroyed sees from where that happened, so the player can look over a
+// death.
 pub fn can_see_thing(world: World, viewer: Id, id: Id) -> Bool {
-  world.cell(viewer) is some(from) and world.cell(id) is some(to) and can_see(world, from, to)
+  world.cell(id) is some(to) and can_see(world, world.last_cell(viewer), to)
 }
 
 // Returns the path of a throw, which goes around what's in the way if it can.
