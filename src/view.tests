@@ -260,3 +260,14 @@ test "after a death, the cursor still finds what's in sight" {
   first = player.press("i")
   expect player.press("\t") != first and not player.screen().contains("out of sight")
 }
+
+test "the card of a freezing thing promises no more than the laws give" {
+  var game = scenes.scene("A@..=T")
+  scenes.cast(edit game, :heat, :crystal, :bridge)
+  scenes.go(edit game, "..")
+  expect scenes.row(game.world, 6) == "A@.T=."  // the bridge has borne the troll
+
+  card = cards.under_cursor(game, Aim { purpose: :inspect, cell: scenes.at(4) })
+  screen = ink.boxed(card, (80, 24))
+  expect screen.text().contains("a step more brittle to blows") and screen.rows == 8
+}
