@@ -21,7 +21,7 @@ table weight_means(weight: Weight) -> Str {
 }
 
 table heat_means(heat: Heat) -> Str {
-  :freezing      => "freezes water beside it; a step more brittle"
+  :freezing      => "freezes water beside it; a step more brittle to blows"
   :cold or :mild => "harmless"
   :hot           => "heats itself and whatever it strikes"
   :blazing       => "heats itself and everything beside it"
