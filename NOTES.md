@@ -7,7 +7,13 @@
 - "The same physical rules" is read as: the same things happen to a wall as to anything with its
   properties. Being a wall still decides what it shelters, and that can't be swapped.
 - The spec doesn't say how far back a cause goes. Here a chain names what set things going, and not
-  what failed to stop them (see below).
+  what failed to stop them (see below). So if I melt the ice wall between me and a keg and then set
+  the keg off, my wounds don't lead back to the melting. If I give a chasing wraith weight, so that it
+  goes around a chasm and melts beside a brazier, its end doesn't lead back to that swap. Should they?
+- A save that's refused can only be replaced by a new game, from the first floor. Should the game offer
+  to start that floor over, when the dungeon's number and the depth can still be read?
+- With no room to drop it, a load that I can't lift crushes me whatever either of us is made of. That
+  goes for a feather, if I've become weightless, and for a tough holder. Should it be a blow instead?
 
 ## Rules that must always hold
 1. Every floor has a way through, using only what's lying there and the castings that it gives me.
@@ -35,6 +41,11 @@ The help pages and the inspect cards give the laws themselves. Besides those:
 - Ground is hurt and heated like anything else, but it's fixed, so nothing moves it.
 - I hold one thing at a time. Picking up another leaves the first where I stood. A load that becomes
   too heavy is dropped beside me, or crushes me if there's no room.
+- Whatever has a mind is struck when it's walked into, however light it is.
+- Ground that gives way and a holder who's crushed count as broken, so they explode if they're
+  explosive. What falls or sinks doesn't.
+- Whatever catches fire from a blaze beside it, or from its own heat, only burns and spreads it from
+  the next turn. Otherwise, things that act in the same turn do so in a fixed order that isn't shown.
 - A throw at a neighbor strikes it without leaving my hand.
 - A step that would make me fall asks first. Nothing else that's fatal does.
 - A monster spends a turn noticing me, from up to seven cells away, and gives up ten turns after it
