@@ -5,6 +5,7 @@ import ./grid { Cell }
 import ./play { Action, Play }
 import ./scenes { at, cast, go, log_of, scene, the, why, why_gone }
 import ./traits { Traits }
+import ./words
 import ./world { Place }
 
 const rooms_per_seed = 8
@@ -91,8 +92,20 @@ fn Fork.is_alike(self) -> Bool {
     and @real.world.turn == @without.world.turn <= @before.world.turn + 1
 }
 
-// A few seeds in 100,000 fail through no fault of the log: either of two changes would have been
-// enough, or two monsters of one name have traded lines.
+// Returns whether a line is about a thing that got its heat by the swap, and has caught fire since.
+// Either change may then have been enough, and the log names the earlier (see NOTES.md).
+fn Fork.has_a_second_cause(self, entry: EntryId) -> Bool {
+  log = @real.world.journal.entries
+  log[@swap].text.starts_with("You swap heat") and @real.world.things.any(thing => {
+    name = words.name(thing)
+    thing.kind is :statue | :sunstone
+      and log[entry].text.lower_ascii().contains(name.lower_ascii())
+      and log[@swap..entry].any(earlier => earlier.text.contains("ignites {name}"))
+  })
+}
+
+// A few seeds in 100,000 fail through no fault of the log: either of two other changes would have
+// been enough, or two monsters of one name have traded lines.
 test "a swap is never blamed while everything would have happened without it" (seed: Int) {
   set_time_limit(120s)
   expect_no_needless_blame(seed)
@@ -107,8 +120,9 @@ fn expect_no_needless_blame(seed: Int) {
       // A line doesn't say how far a thing was knocked, and a second move in the same turn can hide
       // the difference. So that has a test of its own.
       log = fork.real.world.journal
-      blamed =
-        log.effects(fork.swap).filter(entry => not log.entries[entry].text.contains("knocked back"))
+      blamed = log.effects(fork.swap)
+        .filter(entry => not log.entries[entry].text.contains("knocked back"))
+        .filter(entry => not fork.has_a_second_cause(entry))
       expect blamed.map(entry => why(fork.real.world, entry)) == []
     })
   }
@@ -167,6 +181,10 @@ test "the first thing that goes differently after a swap leads back to it" (seed
 
 test "a swap isn't blamed for what a monster was going to do anyway" {
   expect_no_needless_blame(each(7274599, 2162727, -1559, 3054, 3903))
+}
+
+test "a thing that's made hot, catches fire and is quenched may name either change" {
+  expect_no_needless_blame(234881025)
 }
 
 test "a swap that only brings a blast to bear, or makes a monster quicker, is named" {
