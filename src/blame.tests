@@ -191,6 +191,10 @@ test "a swap that only brings a blast to bear, or makes a monster quicker, is na
   expect_first_differences_lead_back(each(6, 1060, 1725))
 }
 
+test "a swap that lets a monster out of a flood's way is named by what's swept into its place" {
+  expect_first_differences_lead_back(-26124)
+}
+
 fn expect_first_differences_lead_back(seed: Int) {
   var rng = random.new(seed)
   for _ in 0..rooms_per_seed {

@@ -91,3 +91,14 @@ test "frost turns a puddle to ice" {
   go(edit game, "......")
   expect game.world.body_at(at(5, 1)) == the(game.world, :ice_lump)
 }
+
+test "a sweep leads back to what cleared its way after the flood began" {
+  var game = scene("########\n/@%..*u#\n!#######")
+  cast(edit game, :heat, :torch, :ice_wall)
+  under_urn = game.world.ground_at(at(6, 1)) else panic("the urn is on a flagstone")
+  game.act(:swap(:brittleness, Int(the(game.world, :bottle)), Int(under_urn)))
+  go(edit game, "....")
+  sweep =
+    log_of(game.world).find("The flood sweeps the rock (light) along.") else panic("there was none")
+  expect why(game.world, sweep).has(">The clay urn (hefty) falls into the chasm.")
+}
