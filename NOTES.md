@@ -56,8 +56,8 @@ The help pages and the inspect cards give the laws themselves. Besides those:
 - Deaths, restarts and peeks at the way are unlimited, and the ending counts them.
 - A line names a changed property only if the law would have answered differently without that
   change. Where either of two would have been enough, it names the earlier. A blow, a fall, a burn
-  or a flood also names whatever last moved the thing. A swap names the changes that gave it its two
-  values.
+  or a flood also names whatever last moved the thing, and a sweep whatever has cleared its way since
+  the flood began. A swap names the changes that gave it its two values.
 - Walking isn't logged. What a monster does is put down to its noticing me, and to whatever has opened
   its way, quickened it or freed it since. Noticing names whatever opened its view.
 - A chain leaves out a wall that's no longer there to shelter me, a swap that kept a monster from

@@ -90,7 +90,12 @@ fn soak(edit world: World, cell: Cell, inflow: Direction?, cause: EntryId) {
   to = cell.step(inflow else return)
   if laws.is_swept(world.traits(id)) and world.is_vacant(to) {
     clause = "the flood sweeps {words.name_with(world.things[id], :weight)} along"
-    causes = [cause] + blame.changes_to(world, id, laws.is_swept) + blame.presence(world, id)
+    vacated_by = world.tiles[to.index()].vacated_by
+    is_newly_cleared = vacated_by is some(clearing) and clearing > cause
+    causes = [cause]
+      + blame.changes_to(world, id, laws.is_swept)
+      + blame.presence(world, id)
+      + [if is_newly_cleared { vacated_by } else { none }]
     entry = world.log(clause, :plain, causes)
     blows.carry_to(edit world, id, to, entry)
     blows.settle(edit world, id)
