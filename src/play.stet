@@ -46,6 +46,22 @@ pub fn Play.new(take world: World, explorer: Id, castings: Size, prize: Id? = no
 
 // A mind can't outlive its own body, and the stairs only take the two together.
 pub fn Play.outcome(self) -> Outcome {
+  // The player is dead just when their own body, or the one that they've borrowed, has ended.
+  spec own = @world.things[@explorer]
+  spec borrowed = @world.things[@you]
+  claim (result is :dead(_))
+    == (borrowed.history.ended_by is not none or own.history.ended_by is not none)
+
+  // Nobody gets through from off the stairs, or leaves their mind or the prize behind.
+  claim if result == :through {
+    own.place is :standing(cell)
+      and @world.ground_at(cell) is some(ground)
+      and @world.things[ground].kind == :stairs
+  }
+
+  claim if result == :through { @you == @explorer }
+  claim if result == :through and @prize is some(prize) { own.holding == prize }
+
   ended_by = @world.things[@you].history.ended_by else @world.things[@explorer].history.ended_by
   if ended_by is some(entry) { return :dead(entry) }
 

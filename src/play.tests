@@ -106,6 +106,30 @@ test "where there's a prize, the stairs only take an explorer who carries it" {
   expect game.outcome() == :through
 }
 
+test "something else in hand won't do for the prize" {
+  drawn = scene("@!>*")
+  var game = Play.new(drawn.world, drawn.explorer, 0, the(drawn.world, :rock))
+  go(edit game, "ee")
+  expect row(game.world, 4) == "..@*" and game.outcome() == :playing
+}
+
+test "my body waits on the stairs until my mind is back in it" {
+  var game = scene("A@>")
+  cast(edit game, :mind, :explorer, :crystal)
+  go(edit game, "e")
+  expect row(game.world, 3) == ".A@" and game.outcome() == :playing
+  cast(edit game, :mind, :explorer, :crystal)
+  expect game.outcome() == :through
+}
+
+test "I die with my own body, even while I'm in another" {
+  var game = scene("A@:")
+  cast(edit game, :mind, :explorer, :crystal)
+  go(edit game, "e")
+  expect game.outcome() is :dead(entry)
+    and game.world.journal.entries[entry].text == "Your body (stout) falls into the chasm."
+}
+
 test "the spell needs a casting, and two different things in sight that differ" {
   var game = scene("*!@#0", castings: 1)
   expect cast(edit game, :weight, :rock, :boulder) fails :out_of_sight
