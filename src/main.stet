@@ -25,7 +25,7 @@ const time_to_stop = 5s
 const save_interval = 250ms
 
 // Nothing else can write to the save, or remove it.
-claim never uses files except [files.read, SaveFile.open, saving.store]
+claim never uses files except [files.read, io.make_private_folders, io.lock, saving.store]
 claim never uses saving.store except [run]
 
 // `saved` is what the file holds.
