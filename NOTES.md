@@ -48,8 +48,9 @@ The help pages and the inspect cards give the laws themselves. Besides those:
   the next turn. Otherwise, things that act in the same turn do so in a fixed order that isn't shown.
 - A throw at a neighbor strikes it without leaving my hand.
 - A step that would make me fall asks first. Nothing else that's fatal does.
-- A monster spends a turn noticing me, from up to seven cells away, and gives up ten turns after it
-  last saw me. It never walks off an edge, but it trusts any bridge.
+- A monster spends a turn noticing me, from up to seven cells away. Once it has lost sight of me, it
+  gives up after ten turns, or on reaching where it last saw me. It never walks off an edge, but it
+  trusts any bridge.
 - A mind in something that's held, or laid as ground, can't move it. Mine can still wait and cast.
 - The last floor's stairs only take me while I hold the Sunstone. If it or any stairway is lost, the
   floor has to be started over.

@@ -1,3 +1,4 @@
+import ./play { Play }
 import ./scenes { cast, go, log_of, row, scene, the, why_gone }
 
 test "give a boulder's weight to a troll crossing a wooden bridge" {
@@ -75,4 +76,35 @@ test "a wraith that's struck dead doesn't chill its killer afterward" {
   var game = scene("@W")
   go(edit game, "e")
   expect log_of(game.world).last() == "The frost wraith dies."
+}
+
+fn is_after_me(game: Play) -> Bool {
+  game.world.things[the(game.world, :goblin)].chase is not none
+}
+
+test "a hunter notices me from seven cells away, and not from eight" {
+  (lane, is_noticed) = each(("@......g", true), ("@.......g", false))
+  var game = scene(lane)
+  go(edit game, ".")
+  expect is_after_me(game) == is_noticed
+}
+
+test "a hunter looks for me for ten turns, and then gives up" {
+  var game = scene("!@:g")
+  go(edit game, "..")
+  cast(edit game, :clarity, :explorer, :bottle)  // the first turn in which it can't see me
+  go(edit game, ".".repeat(9))
+  expect is_after_me(game)
+  go(edit game, ".")
+  expect not is_after_me(game)
+}
+
+test "a hunter gives up sooner if it reaches the place where it last saw me" {
+  var game = scene("...@...g\n:::!::::")
+  go(edit game, ".")
+  cast(edit game, :clarity, :explorer, :bottle)
+  go(edit game, "ww")
+  expect row(game.world, 8) == ".@..g..." and is_after_me(game)
+  go(edit game, "w.")
+  expect row(game.world, 8) == "@..g...." and not is_after_me(game)
 }
