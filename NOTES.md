@@ -1,22 +1,12 @@
 # Notes
 
 ## Open questions
-- The spec doesn't say what a death costs. Here it's counted, and the player may try the floor again.
-- "Every floor must have a way through" is read as: from the moment of arrival. A player can still
-  waste castings and get stuck, so any floor can be started over.
-- "The same physical rules" is read as: the same things happen to a wall as to anything with its
-  properties. Being a wall still decides what it shelters, and that can't be swapped.
-- The spec doesn't say how far back a cause goes. Here a chain names what set things going, and not
-  what failed to stop them (see below). So if I melt the ice wall between me and a keg and then set
-  the keg off, my wounds don't lead back to the melting. If I give a chasing wraith weight, so that it
-  goes around a chasm and melts beside a brazier, its end doesn't lead back to that swap. Should they?
-- A save that's refused can only be replaced by a new game, from the first floor. Should the game offer
-  to start that floor over, when the dungeon's number and the depth can still be read?
 - With no room to drop it, a load that I can't lift crushes me whatever either of us is made of. That
   goes for a feather, if I've become weightless, and for a tough holder. Should it be a blow instead?
 
 ## Rules that must always hold
-1. Every floor has a way through, using only what's lying there and the castings that it gives me.
+1. Every floor has a way through from the moment that I arrive, using only what's lying there and the
+   castings that it gives me. I can still waste those and get stuck, so any floor can be started over.
 2. A swap trades the one property that I chose between two things that I can see, changes nothing
    else about them, and costs exactly one casting. With no castings left, there's no swap.
 3. Monsters, objects, walls and I obey the same rules. What happens to a thing depends on its
@@ -24,8 +14,8 @@
 4. Nothing is hurt or destroyed without a line in the log, and I can follow any line back, cause by
    cause, to what started it. Above all, I can do that for my own death.
 5. A move that the game refuses costs me nothing.
-6. When I come back to a saved game, it's exactly as I left it, and a save is never thrown away
-   unless I ask.
+6. When I come back to a saved game, it's exactly as I left it. No other game is ever passed off as
+   that one, and a save is never written over unless I ask.
 
 ## Other rules
 The help pages and the inspect cards give the laws themselves. Besides those:
@@ -37,7 +27,8 @@ The help pages and the inspect cards give the laws themselves. Besides those:
   Sight has no range, and only an opaque wall, door or gate blocks it. After a death, I see from
   where I died.
 - A wall, door or gate is hurt, moved, swept along and quenched like anything else. While it stands,
-  it keeps water out of its cell, and shelters what's behind it from floods and blasts.
+  it keeps water out of its cell, and shelters what's behind it from floods and blasts. Being a wall
+  can't be swapped.
 - Ground is hurt and heated like anything else, but it's fixed, so nothing moves it.
 - I hold one thing at a time. Picking up another leaves the first where I stood. A load that becomes
   too heavy is dropped beside me, or crushes me if there's no room.
@@ -54,21 +45,26 @@ The help pages and the inspect cards give the laws themselves. Besides those:
 - A mind in something that's held, or laid as ground, can't move it. Mine can still wait and cast.
 - The last floor's stairs only take me while I hold the Sunstone. If it or any stairway is lost, the
   floor has to be started over.
-- Deaths, restarts and peeks at the way are unlimited, and the ending counts them.
+- A death costs only a count. Deaths, restarts and peeks at the way are unlimited, and the ending
+  counts them.
 - A line names a changed property only if the law would have answered differently without that
   change. Where either of two would have been enough, it names the earlier. A blow, a fall, a burn
   or a flood also names whatever last moved the thing, and a sweep whatever has cleared its way since
   the flood began. A swap names the changes that gave it its two values.
 - Walking isn't logged. What a monster does is put down to its noticing me, and to whatever has opened
   its way, quickened it or freed it since. Noticing names whatever opened its view.
-- A chain leaves out a wall that's no longer there to shelter me, a swap that kept a monster from
-  walking out of danger, and one that only steered a monster that was already on the move. Nor does
-  it say what let me go somewhere or see something, since what I do is my own choice.
+- A chain names what set things going, and not what failed to stop them. So it leaves out a wall
+  that's no longer there to shelter me, a swap that kept a monster from walking out of danger, and one
+  that only steered a monster that was already on the move. Nor does it say what let me go somewhere
+  or see something, since what I do is my own choice.
 - The log covers the current attempt at the current floor.
 - A resumed game opens on the map, with the log as I left it. A cursor, a question or a page that
   was open isn't saved.
-- A save holds the seed and the actions on the current floor. One that no longer leads to the game
-  that I left, because it's damaged or the floors or laws have changed, is refused and left alone. So
-  is one for another dungeon than `--seed` names. Only one copy of the game can use the save at a time.
+- A save holds the seed and the actions on the current floor. If it no longer leads to the game that
+  I left, because it's damaged or the floors or laws have changed, the game opens by naming its dungeon
+  and floor, and offering to start that floor over. `y` does so, with the saved score and no restart
+  counted. Any other key refuses the save, and leaves it alone.
+- A file that can't be read as a save, or that's for another dungeon than `--seed` names, is refused
+  with no question, and left alone. Only one copy of the game can use the save at a time.
 - While the game can't be saved, play goes on, and the top of the screen says so.
 - A save from before there were fingerprints is only checked by where I stand and the log's length.
