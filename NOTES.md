@@ -1,8 +1,7 @@
 # Notes
 
 ## Open questions
-- With no room to drop it, a load that I can't lift crushes me whatever either of us is made of. That
-  goes for a feather, if I've become weightless, and for a tough holder. Should it be a blow instead?
+None.
 
 ## Rules that must always hold
 1. Every floor has a way through from the moment that I arrive, using only what's lying there and the
@@ -10,7 +9,8 @@
 2. A swap trades the one property that I chose between two things that I can see, changes nothing
    else about them, and costs exactly one casting. With no castings left, there's no swap.
 3. Monsters, objects, walls and I obey the same rules. What happens to a thing depends on its
-   properties, and never on what it's called.
+   properties, and never on what it's called. That includes what a load does to its holder, which
+   follows the same law as any blow.
 4. Nothing is hurt or destroyed without a line in the log, and I can follow any line back, cause by
    cause, to what started it. Above all, I can do that for my own death.
 5. A move that the game refuses costs me nothing.
@@ -22,7 +22,8 @@ The help pages and the inspect cards give the laws themselves. Besides those:
 - Nothing but the score is carried down the stairs. I arrive with full health, my own properties,
   empty hands and that floor's castings. Rule 1 depends on this.
 - A floor's castings are what the scout's plan uses, plus three on the first floor, two down to the
-  fourth and one below that. The scout gives up on a way that takes it below 8 of its 20 health.
+  fourth and one below that. The scout gives up on a way that takes it below 8 of its 20 health,
+  or leaves it with a load that it can neither lift nor drop.
 - The whole floor is shown and can be inspected, but the spell and throws only reach what's in sight.
   Sight has no range, and only an opaque wall, door or gate blocks it. After a death, I see from
   where I died.
@@ -30,11 +31,15 @@ The help pages and the inspect cards give the laws themselves. Besides those:
   it keeps water out of its cell, and shelters what's behind it from floods and blasts. Being a wall
   can't be swapped.
 - Ground is hurt and heated like anything else, but it's fixed, so nothing moves it.
-- I hold one thing at a time. Picking up another leaves the first where I stood. A load that becomes
-  too heavy is dropped beside me, or crushes me if there's no room.
+- I hold one thing at a time. Picking up another leaves the first where I stood.
+- A load that becomes too heavy is dropped at once into a free cell beside its holder, even one with no
+  ground. With no room, its holder keeps it, and can do anything but throw it. At the end of each turn
+  it's dropped if there's room by then, and otherwise strikes its holder, with its weight as the force.
+  That blow knocks nothing back, but has its heat and recoil. While I'm massive, a move takes two turns
+  and so two blows. Each blow or drop leads back to the swap that made the load too heavy, and a drop
+  also to whatever has made room since.
 - Whatever has a mind is struck when it's walked into, however light it is.
-- Ground that gives way and a holder who's crushed count as broken, so they explode if they're
-  explosive. What falls or sinks doesn't.
+- Ground that gives way counts as broken, so it explodes if it's explosive. What falls or sinks doesn't.
 - Whatever catches fire from a blaze beside it, or from its own heat, only burns and spreads it from
   the next turn. Otherwise, things that act in the same turn do so in a fixed order that isn't shown.
 - A throw at a neighbor strikes it without leaving my hand.
@@ -67,4 +72,5 @@ The help pages and the inspect cards give the laws themselves. Besides those:
 - A file that can't be read as a save, or that's for another dungeon than `--seed` names, is refused
   with no question, and left alone. Only one copy of the game can use the save at a time.
 - While the game can't be saved, play goes on, and the top of the screen says so.
-- A save from before there were fingerprints is only checked by where I stand and the log's length.
+- A save from before there were fingerprints is only checked by where I stand and the log's length. It's
+  never resumed if a load had no room to drop on its floor, since that used to crush the holder.

@@ -39,8 +39,8 @@ pub fn wound(
   entry
 }
 
-// Breaks a thing outright under a load, however much health it has.
-pub fn crush(edit world: World, id: Id, clause: Str, causes: [EntryId?]) {
+// Breaks ground outright under a load that it can't bear, however much health it has.
+fn crush(edit world: World, id: Id, clause: Str, causes: [EntryId?]) {
   claim follows_from(world, old world)
 
   if laws.explodes_when_broken(world.traits(id)) {

@@ -118,23 +118,44 @@ pub fn throw(edit world: World, id: Id, target: Cell) {
   blows.fly(edit world, load, path, :thrown, entry)
 }
 
-// Drops a load that has become too heavy. If there's nowhere for it to go, it crushes its holder.
+// Returns what a thing holds, if it can't lift that.
+pub fn too_heavy_load(world: World, id: Id) -> Id? {
+  load = try world.things[id].holding
+  if laws.can_lift(world.traits(id), world.traits(load)) { none } else { load }
+}
+
+// Drops a load that has become too heavy. If there's nowhere for it to go, its holder keeps it.
 pub fn check_grip(edit world: World, id: Id) {
   claim follows_from(world, old world)
 
   cell = world.standing_cell(id) else return
-  load = world.things[id].holding else return
-  if laws.can_lift(world.traits(id), world.traits(load)) { return }
-
-  causes = blame.changes_between(world, id, load, laws.can_lift)
-  entry = log_handling(edit world, id, "lose hold of", load, causes)
+  load = too_heavy_load(world, id) else return
   beside =
     Direction.all.map(direction => cell.step(direction)).filter(next => world.is_vacant(next))
-  if (beside.first_where(next => blows.has_footing(world, load, next)) else beside.first())
-      is some(next) {
-    blows.carry_to(edit world, load, next, entry)
-    blows.settle(edit world, load)
-  } else {
-    blows.crush(edit world, id, words.does(world.things[id], "are crushed"), [entry])
+  to = beside.first_where(next => blows.has_footing(world, load, next)) else beside.first() else {
+    world.things[id].history.has_been_pinned = true
+    return
+  }
+
+  // If the load had to wait for room, whatever has made that since is a cause too.
+  swaps = blame.changes_between(world, id, load, laws.can_lift)
+  room_made_by = ([world.tiles[to.index()].vacated_by] + blame.presence(world, id)).filter(
+    cause => (cause else 0) > (journal.latest(swaps) else 0)
+  )
+  entry = log_handling(edit world, id, "lose hold of", load, swaps + room_made_by)
+  blows.carry_to(edit world, load, to, entry)
+  blows.settle(edit world, load)
+}
+
+// Each load that's still too heavy is dropped, or else strikes its holder. The two share a cell, so
+// that blow has no direction, and knocks nothing back.
+pub fn bear_loads(edit world: World) {
+  claim follows_from(world, old world)
+
+  for id in world.ids_where(thing => thing.holding is not none) {
+    check_grip(edit world, id)
+    load = too_heavy_load(world, id) else continue
+    swaps = blame.changes_between(world, id, load, laws.can_lift)
+    blows.strike(edit world, load, id, :by_hand, swaps)
   }
 }

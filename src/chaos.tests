@@ -7,6 +7,7 @@ import ./kinds { Kind }
 import ./laws
 import ./play { Play }
 import ./traits { Property }
+import ./words
 import ./world { Id, World }
 
 fn all_called(kind: Kind, take world: World) -> World {
@@ -58,7 +59,7 @@ test "a death is explained by every wound, if wounds were the cause" (seed: Int)
 }
 
 test "after every turn, things are where they say they are, and none hangs in the air" (seed: Int) {
-  play_at_random(seed, (_, _, after) => {
+  play_at_random(seed, (before, _, after) => {
     now = after.world
     expect now.things.count(thing => thing.traits.mind == :yours) == 1
     expect now.traits(after.you).mind == :yours
@@ -66,8 +67,11 @@ test "after every turn, things are where they say they are, and none hangs in th
     for id in now.ids_where(_ => true) {
       cell = now.cell(id) else panic("it's held by something that's gone")
       expect now.things_at(cell).has(id) and now.things[id].health > 0
-      if now.things[id].place is :held(holder) {
+      if now.things[id].place is :held(holder) and now.turn > before.world.turn {
+        blow = "{words.does_with(now.things[id], :weight, "hit")} {words.name(now.things[holder])}"
+        news = now.journal.entries[before.world.journal.entries.size..]
         expect laws.can_lift(now.traits(holder), now.traits(id))
+          or news.any(entry => entry.text.lower_ascii().starts_with(blow.lower_ascii()))
       }
 
       if now.body_at(cell) != id { continue }

@@ -155,7 +155,12 @@ pub fn Descent.restore(saved: Saved) -> Descent? {
 
   game.tally = saved.tally
   var reached = game.saved()
-  if saved.fingerprint is none { reached.fingerprint = none }
+  if saved.fingerprint is none {
+    // Such a save is from when a load with no room to drop crushed its holder.
+    if game.play.world.things.any(thing => thing.history.has_been_pinned) { return none }
+    reached.fingerprint = none
+  }
+
   if reached == saved { game } else { none }
 }
 

@@ -139,3 +139,20 @@ test "real saves are accepted, from before there were fingerprints and since" {
   expect Descent.restore(json.decode<Saved>(text)) is some(game)
     and game.play.world.traits(game.play.you).weight == :hefty
 }
+
+// I carry a brittle wall into its own niche, and make it massive again. That used to crush me, in
+// as many lines of the log as it now takes to hurt me.
+test "a save without a fingerprint isn't accepted if a load had no room to drop" {
+  text = `{"seed":1,"depth":1,"actions":[{"step":"east"},{"step":"north"},{"step":"north"},`
+    + `{"step":"north"},{"swap":["weight",596,1075]},{"swap":["brittleness",596,1078]},`
+    + `{"step":"north"},{"swap":["weight",596,518]}],`
+    + `"tally":{"actions":8,"castings":3,"deaths":1,"restarts":0,"peeks":0},`
+    + `"position":{"x":15,"y":10},"logged":7}`
+  crushed = json.decode<Saved>(text)
+  expect Descent.restore(crushed) is none
+
+  var game = Descent.new(1)
+  for action in crushed.actions { game.act(action) }
+  expect (game.saved().position, game.saved().logged) == (crushed.position, crushed.logged)
+  expect game.play.outcome() == :playing and Descent.restore(game.saved()) == game
+}

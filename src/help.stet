@@ -47,6 +47,8 @@ const keys = """
 const laws = """
   Weights run weightless, light, hefty, stout, heavy, massive: 0 to 5.
   A body pushes what's lighter, and lifts what's two steps lighter.
+  A load that gets too heavy is dropped. With no room, it can't be thrown, and
+  it strikes whoever holds it at the end of each turn, knocking nothing back.
 
   A blow's force is its dealer's weight, plus 2 if it was thrown. Brittleness
   decides the harm. A force 2 above a thing's weight also knocks it back.

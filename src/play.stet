@@ -23,6 +23,7 @@ pub table Refusal | message: Str {
   futile          | "It's too heavy for you to move, and too strong for you to break."
   no_room         | "There's no room to push it, and it's too strong for you to break."
   empty_handed    | "You have nothing to throw. Walk into something light to pick it up."
+  too_heavy       | "What you're holding is too heavy for you to lift, so you can't throw it."
   out_of_sight    | "That isn't in sight."
   at_yourself     | "Choose somewhere else to throw it."
   no_castings     | "You have no castings left. R starts the floor over."
@@ -85,7 +86,8 @@ pub fn Play.would_fall(self, direction: Direction) -> Bool {
 
 pub fn Play.refusal_to_throw(self) -> Refusal? {
   if @world.standing_cell(@you) is none { return :held_fast }
-  if @world.things[@you].holding is none { :empty_handed } else { none }
+  if @world.things[@you].holding is none { return :empty_handed }
+  if bodies.too_heavy_load(@world, @you) is not none { :too_heavy } else { none }
 }
 
 pub fn Play.refusal_to_cast(self) -> Refusal? {
@@ -191,5 +193,6 @@ fn pass_turn(edit world: World, you: Id) {
   minds.take_turns(edit world, you)
   heat.spread(edit world)
   water.flow(edit world)
+  bodies.bear_loads(edit world)
   world.turn += 1
 }

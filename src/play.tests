@@ -46,27 +46,22 @@ test "picking up a second thing leaves the first behind, and a keg is pushed" {
   expect row(game.world, 6) == ".*..@:"
 }
 
-test "a load that turns heavy is dropped, or crushes a holder who is walled in" {
+test "a load that turns heavy is dropped at once" {
   var game = scene("@*0")
   go(edit game, "e")
   cast(edit game, :weight, :rock, :boulder)
   expect row(game.world, 3) == "*@0"
-
-  game = scene("@*0\n.#.")
-  go(edit game, "e")
-  game = Play.new(walled_in(game.world), game.you, 1)
-  cast(edit game, :weight, :rock, :boulder)
-  expect why_gone(game.world, :explorer)[..2]
-    == ["You are crushed.", ">You lose hold of the rock (massive)."]
 }
 
-test "a holder who is explosive blows up on being crushed" {
+test "a holder who is explosive blows up when its load breaks it" {
   var game = scene("@*0\nk#.")
   go(edit game, "e")
   game = Play.new(walled_in(game.world), game.you, 2)
   cast(edit game, :volatility, :explorer, :keg)
   cast(edit game, :weight, :rock, :boulder)
-  expect why_gone(game.world, :explorer)[..2] == ["You (explosive) explode.", ">You are crushed."]
+  go(edit game, "...")
+  expect why_gone(game.world, :explorer)[..2]
+    == ["You (explosive) explode.", ">The rock (massive) hits you (soft) for 5."]
 }
 
 fn walled_in(take world: World) -> World {

@@ -46,6 +46,9 @@ pub fn follow(take game: Play, plan: [Task]) -> List<Action>? {
 
       game.act(action) catch _ { return none }
       actions.push(action)
+
+      // Being pinned used to be fatal. To go on now would keep floors that no dungeon has had.
+      if game.world.things[game.you].history.has_been_pinned { return none }
       if next is :last(_) { break }
     }
   }

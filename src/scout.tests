@@ -38,3 +38,14 @@ test "a way isn't accepted if it stops short, is refused or ends in death" {
   expect not is_way_through(scene("@.>"), [:throw(at(1)), east, east])
   expect not is_way_through(scene("@:>"), [east, east])
 }
+
+test "the scout gives up if it's pinned under a load, even one that does no harm" {
+  drawn = scene("...#\n.>u@Ho\n...#")
+  float: Task = :swap(:weight, drawn.you, the(drawn.world, :balloon))
+  plan: List<Task> = [float, float, :go(at(1, 1))]
+  expect follow(drawn, plan) is not none
+
+  var world = drawn.world
+  _ = world.add(:feather, :held(drawn.you))
+  expect follow(Play.new(world, drawn.you, drawn.castings), plan) is none
+}

@@ -40,6 +40,7 @@ pub data History {
   changes: List<Change> = [],      // the oldest first
   moved_by: List<EntryId?> = [],   // what brought it to where it is, or made it there
   distracted_by: EntryId? = none,  // a swap of minds that ended its chase
+  has_been_pinned: Bool = false,   // by a load that it could neither lift nor drop
   wounds: List<EntryId> = [],
   ended_by: EntryId? = none,
   ended_at: Cell? = none,
@@ -146,20 +147,16 @@ pub fn World.origin(self, id: Id, property: Property) -> EntryId? {
   @things[id].history.changes.last_where(change => change.property == property)?.entry
 }
 
-// Only the latest change from each value is kept, so the list stays short even for a thing that's
-// lit and quenched on every turn.
-pub fn World.record(edit self, id: Id, change: Change) {
-  property = change.property
-  edit changes = @things[id].history.changes
-  changes.retain(
-    earlier => earlier.property != property
-      or earlier.before.word(property) != change.before.word(property)
-  )
-  changes.push(change)
-}
+pub fn World.record(edit self, id: Id, change: Change) { @things[id].history.changes.push(change) }
 
+// Only the latest change from each heat is kept, so the list stays short even for a thing that's
+// lit and quenched on every turn.
 pub fn World.set_heat(edit self, id: Id, heat: Heat, entry: EntryId) {
-  @record(id, Change { entry, property: :heat, before: @traits(id) })
+  before = @traits(id)
+  @things[id].history.changes.retain(
+    earlier => earlier.property != :heat or earlier.before.heat != before.heat
+  )
+  @record(id, Change { entry, property: :heat, before })
   @things[id].traits.heat = heat
 }
 
