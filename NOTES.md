@@ -68,7 +68,8 @@ The help pages and the inspect cards give the laws themselves. Besides those:
 - A save holds the seed and the actions on the current floor. If it no longer leads to the game that
   I left, because it's damaged or the floors or laws have changed, the game opens by naming its dungeon
   and floor, and offering to start that floor over. `y` does so, with the saved score and no restart
-  counted. Any other key refuses the save, and leaves it alone.
+  counted. Any other key refuses the save and leaves it alone, and so does having no terminal. Ctrl-C
+  and Ctrl-Z interrupt and suspend there, as they do in play.
 - A file that can't be read as a save, or that's for another dungeon than `--seed` names, is refused
   with no question, and left alone. Only one copy of the game can use the save at a time.
 - While the game can't be saved, play goes on, and the top of the screen says so.

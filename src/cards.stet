@@ -132,6 +132,19 @@ pub table question(request: Request) -> Str {
   :show_way      => "Watch one way through this floor? You'll come back to where you are."
 }
 
+pub fn stale_save(fresh: Descent) -> Card {
+  Card {
+    title: "Your save can't be resumed",
+    lines: [
+      [run("It's for dungeon {fresh.seed}, floor {fresh.depth}.", ink.warning)],
+      [run("It's damaged, or from another version of the game.")],
+      [],
+      [run("Press y to start that floor over, and keep your score.")],
+      [run("Any other key quits, and leaves the save as it is.")],
+    ],
+  }
+}
+
 pub fn ending(game: Descent) -> Card {
   tally = game.tally
   Card {

@@ -58,6 +58,7 @@ spec fn logged_before_last(start: Play, actions: [Action]) -> Int {
 // they arrive just as the scout did, and its way through is open to them.
 pub fn Descent.arrive(seed: Int, depth: Depth, tally: Tally) -> Descent {
   claim result.seed == seed and result.depth == depth and result.actions.is_empty()
+  claim result.tally == tally
   claim scout.is_way_through(result.play, result.floor.way)
 
   floor = floors.generate(seed, depth)

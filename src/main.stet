@@ -8,7 +8,7 @@ import terminal
 import extra/term_ui as ui
 import ./app { App }
 import ./descent { Descent, Saved }
-import ./saving { SaveFile, Unusable }
+import ./saving { Found, SaveFile, Unusable }
 import ./view
 
 // A turn-based dungeon where your only spell trades properties between things.
@@ -27,26 +27,60 @@ const save_interval = 250ms
 // Nothing else can write to the save, or remove it.
 claim never uses files except [files.read, io.make_private_folders, io.lock, saving.store]
 claim never uses saving.store except [run]
+claim never uses saving.store except [State.save]
 
-// `saved` is what the file holds.
-data State { app: App, saved: Saved? }
+// `saved` is the game that the file holds. A game that's on offer would replace a stale save, so
+// it's neither played nor saved until the player has accepted it.
+data State { app: App, saved: Saved? = none, is_on_offer: Bool = false }
+
+// Either --new was given, or any save that's there could be read, and is for the right dungeon.
+spec fn may_replace_save(options: Options) -> Bool {
+  options.new
+    or (last saving.load returned found and match found {
+      :nothing => true
+      :game(game) => options.seed is none or options.seed == game.seed
+      :stale(saved) => options.seed is none or options.seed == saved.seed
+    })
+}
 
 fn begin(options: Options, path: Path) -> State {
-  if not options.new and saving.load(path) is some(game) {
-    if options.seed is some(seed) and seed != game.seed {
-      fail Unusable { message: "a game in dungeon {game.seed} is saved. --new replaces it" }
-    }
+  claim if succeeds { may_replace_save(options) }
 
-    return State { app: App.new(game), saved: game.saved() }
+  // Just a stale save leads to an offer, which is of its own floor's start, with its score.
+  claim if succeeds { result.is_on_offer == saving.load returned :stale(_) }
+  claim if succeeds and last saving.load returned :stale(saved) {
+    game = result.app.descent
+    (game.seed, game.depth, game.tally) == (saved.seed, saved.depth, saved.tally)
+      and game.actions.is_empty()
   }
 
-  game = Descent.new(options.seed else Random.below(descent.fresh_seeds))
-  State { app: App { ..App.new(game), mode: :helping(:welcome) }, saved: none }
+  match if options.new { Found.nothing } else { saving.load(path) } {
+    :nothing => {
+      game = Descent.new(options.seed else Random.below(descent.fresh_seeds))
+      State { app: App { ..App.new(game), mode: :helping(:welcome) } }
+    }
+    :game(game) => {
+      if options.seed is some(seed) and seed != game.seed {
+        fail Unusable { message: "a game in dungeon {game.seed} is saved. --new replaces it" }
+      }
+
+      State { app: App.new(game), saved: game.saved() }
+    }
+    :stale(saved) => {
+      if options.seed is some(seed) and seed != saved.seed { fail saving.damaged(path) }
+      State {
+        app: App.new(Descent.arrive(saved.seed, saved.depth, saved.tally)),
+        is_on_offer: true,
+      }
+    }
+  }
 }
 
 fn State.has_changes(self) -> Bool { @saved != @app.descent.saved() }
 
 fn State.save(edit self, path: Path) {
+  proved require not @is_on_offer
+
   current = @app.descent.saved()
   saving.store(path, current)
   (@saved, @app.is_save_failing) = (current, false)
@@ -55,6 +89,8 @@ fn State.save(edit self, path: Path) {
 // After a failure the player is told why, play goes on under a warning, and the save is tried
 // again.
 fn autosave(edit state: State, path: Path) {
+  proved require not state.is_on_offer
+
   if state.has_changes() and ui.every("save", save_interval) {
     state.save(path) catch e {
       if not state.app.is_save_failing { state.app.notice = "Saving failed: {e}" }
@@ -63,29 +99,41 @@ fn autosave(edit state: State, path: Path) {
   }
 }
 
-fn run(options: Options) -> ui.Ending {
-  // A save that can't be read or replayed, or is for another dungeon, is only replaced by --new.
-  claim before saving.store(_, _) {
-    options.new
-      or (last saving.load returned found
-        and (found is not some(_) or options.seed is none or found?.seed == options.seed))
+fn show(edit state: State, path: Path) {
+  // An offer stays open until the player says yes.
+  claim state.is_on_offer == (old state.is_on_offer and not view.offer returned true)
+
+  if state.is_on_offer {
+    state.is_on_offer = not view.offer(state.app.descent)
+  } else {
+    view.show(edit state.app)
+    autosave(edit state, path)
   }
+}
+
+fn run(options: Options) -> ui.Ending {
+  claim before saving.store(_, _) { may_replace_save(options) }
 
   file = SaveFile.open()
   var state = begin(options, file.path)
   screen_options = ui.Options { uses_mouse: false, uses_alt: false }
   (ending, received) = terminal.full_screen(time_to_stop, screen => with ScreenIo = screen.io() {
     ui.run(edit state, screen_options, (edit draft, edit provider) => with ui.View = edit provider {
-      view.show(edit draft.app)
-      autosave(edit draft, file.path)
+      show(edit draft, file.path)
     })
   }) catch e {
+    if state.is_on_offer { fail saving.damaged(file.path) }
     fail Unusable { message: "can't use the terminal: {e}" }
   }
 
   // If a signal stopped the program, it exits by that signal once main has returned.
   if received is some(signal) { Signals.exit_with_signal(signal) }
-  if state.has_changes() { state.save(file.path) }
+  if state.is_on_offer {
+    if ending == :quit { fail saving.damaged(file.path) }
+  } else if state.has_changes() {
+    state.save(file.path)
+  }
+
   ending
 }
 

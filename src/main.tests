@@ -1,10 +1,13 @@
 // These tests run the real main on a simulated machine. Time is simulated, so waiting takes no
 // time.
+import json
 import extra/tui
 import server/scenarios {
   HostProcess, becomes_true, power_loss, read_file, run_command, set_disk_fault, start_command,
   wait, write_file,
 }
+import ./descent { Tally }
+import ./player { Player }
 
 const home: List<Str> = ["XDG_STATE_HOME=state"]
 const save_path = "state/swapper/save.json"
@@ -167,5 +170,111 @@ test "the screen says so whenever the save is behind the game, and only then" (
       is_behind = not (read_file(save_path) else "").contains(`"actions":` + "{moves},")
       expect screen(game).contains("Not saved") == is_behind
     }
+  })
+}
+
+// Twelve moves into floor 7 of dungeon 42, with the last move taken out of the list.
+fn stale_save() -> Saved {
+  tally = Tally { actions: 700, castings: 31, deaths: 2, restarts: 3, peeks: 4 }
+  var game = Descent.arrive(42, 7, tally)
+  for action in game.floor.way[..12].list() {
+    game.act(action) catch _ { panic("the way was refused") }
+  }
+
+  Saved { ..game.saved(), actions: game.actions[..11].list() }
+}
+
+const question = "It's for dungeon 42, floor 7."
+const refusal = "swapper: \"{save_path}\" is damaged, or from another version. --new replaces it"
+
+test "y starts a stale save's floor over with its score, and that then resumes" with scenarios {
+  scenarios.run(main, autostart: false, settings: home, () => {
+    stale = stale_save()
+    write_file(save_path, json.encode(stale))
+    game = start(each("", "--seed 42"), question)
+    expect screen(game).contains("can't be resumed")
+      and screen(game).contains("Start floor 7 over?")
+
+    fresh = Descent.arrive(42, 7, stale.tally)
+    floor_start = Player.new(fresh).screen()
+    if each(false, true) {
+      game.type_text("yq")
+    } else {
+      press(game, "y", "7/8 The Warrens")
+      expect screen(game) == floor_start
+      expect becomes_true(2s, () => read_file(save_path) == json.encode(fresh.saved()))
+      game.type_text("q")
+    }
+
+    expect game.wait_for_exit(2s) == 0 and read_file(save_path) == json.encode(fresh.saved())
+    expect screen(start("", "Castings")) == floor_start
+  })
+}
+
+test "any other key refuses a stale save, and leaves it as it was" with scenarios {
+  set_time_limit(120s)
+  scenarios.run(main, autostart: false, settings: home, () => {
+    text = json.encode(stale_save())
+    write_file(save_path, text)
+    game = start("", question)
+    wait(1s)
+
+    // The last four are Ctrl-Y, Alt-Y, an arrow and a y that comes too late.
+    game.type_text(each("n", "q", "Y", " ", "\r", "\x1b", "\x19", "\x1by", "\x1b[A", "ny"))
+    expect game.wait_for_exit(2s) == 1 and game.terminal_output().contains(refusal)
+    expect read_file(save_path) == text
+  })
+}
+
+test "a stale save is left as it was, however the question is cut short" with scenarios {
+  scenarios.run(main, autostart: false, settings: home, () => {
+    text = json.encode(stale_save())
+    write_file(save_path, text)
+    game = start("", question)
+    wait(1s)
+    match each(0..3) {
+      0 => {
+        game.type_text("\x03")
+        expect game.wait_for_exit(2s) == 130
+      }
+      1 => {
+        game.signal(each(:term, :hup))
+        expect game.wait_for_exit(2s) is not none
+      }
+      else => power_loss()
+    }
+
+    expect read_file(save_path) == text
+  })
+}
+
+test "there's no question for another dungeon, or a file that isn't a save" with scenarios {
+  scenarios.run(main, autostart: false, settings: home, () => {
+    whole = json.encode(stale_save())
+    (arguments, text) = each(
+      ("--seed 5", whole),
+      ("", Text(whole[..whole.size / 2])),
+      ("", whole.replace(`"depth":7`, `"depth":9`)),
+    )
+
+    write_file(save_path, text)
+    game = start_command(arguments, has_terminal: true)
+    expect game.wait_for_exit(2s) == 1 and game.terminal_output().trim() == refusal
+    expect read_file(save_path) == text
+  })
+}
+
+test "a stale save is refused if there's no terminal to ask on, and --new asks nothing"
+    with scenarios {
+  scenarios.run(main, autostart: false, settings: home, () => {
+    text = json.encode(stale_save())
+    write_file(save_path, text)
+    result = run_command("")
+    expect result.exit_code == 1
+      and result.stderr.trim() == refusal
+      and read_file(save_path) == text
+
+    _ = start("--new --seed 2", "You know one spell")
+    expect becomes_true(2s, () => read_file(save_path) is some(now) and now.contains(`"seed":2`))
   })
 }

@@ -20,18 +20,20 @@ pub fn SaveFile.open() -> SaveFile {
   SaveFile { path: "{folder}/save.json", lock }
 }
 
-// Returns none if nothing has been saved.
-pub fn load(path: Path) -> Descent? {
+// A stale save can be read, but no longer leads to the game that was left.
+pub type Found = nothing | game(Descent) | stale(Saved)
+
+pub fn load(path: Path) -> Found {
   // A file that's there but can't be used is never taken for no save at all.
-  claim if succeeds and result is none { io.read failed io.Error { reason: :missing, .. } }
+  claim if succeeds and result is :nothing { io.read failed io.Error { reason: :missing, .. } }
 
-  bytes = io.read(path) catch io.Error { reason: :missing, .. } { return none }
-  damaged = Unusable {
-    message: "{path.display()} is damaged, or from another version. --new replaces it",
-  }
+  bytes = io.read(path) catch io.Error { reason: :missing, .. } { return :nothing }
+  saved = json.decode<Saved>(bytes) catch _ { fail damaged(path) }
+  if Descent.restore(saved) is some(game) { :game(game) } else { :stale(saved) }
+}
 
-  saved = json.decode<Saved>(bytes) catch _ { fail damaged }
-  Descent.restore(saved) else fail damaged
+pub fn damaged(path: Path) -> Unusable {
+  Unusable { message: "{path.display()} is damaged, or from another version. --new replaces it" }
 }
 
 pub fn store(path: Path, saved: Saved) { io.save(path, json.encode(saved)) }

@@ -11,5 +11,5 @@ test "a power cut while saving leaves the old game or the new one"
   store("save.json", later.saved()) catch _ {}
   Disk.restart(each(0..4))
   loaded = load("save.json")
-  expect loaded == earlier or loaded == later
+  expect loaded == :game(earlier) or loaded == :game(later)
 }

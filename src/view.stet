@@ -38,6 +38,34 @@ pub fn show(edit state: App) {
   ui.canvas((edit frame) => draw(edit frame, state))
 }
 
+// Asks whether to play `fresh` in place of a save that can't be resumed. Returns true once the
+// player says yes, and quits at any other key. Ctrl-C and Ctrl-Z work as they always do.
+pub fn offer(fresh: Descent) -> Bool {
+  var is_accepted = false
+  ui.intercept_keys(event => {
+    :key(key, mods) = event else return false
+    if mods == :ctrl and key is :char('c') | :char('z') { return false }
+    is_accepted = key == :char('y') and mods == :plain
+    if not is_accepted { ui.quit() }
+    true
+  })
+
+  ui.canvas((edit frame) => {
+    ink.put_box(
+      edit frame,
+      ink.boxed(cards.stale_save(fresh), (frame.columns, frame.rows - 1)),
+      :middle,
+    )
+    frame.put_row(
+      0,
+      frame.rows - 1,
+      [run("Start floor {fresh.depth} over?  ", ink.magic)] + ink.key_help("y/n"),
+    )
+  })
+
+  is_accepted
+}
+
 // What to draw on the main screen.
 data Scene {
   game: read Play,
