@@ -4,8 +4,7 @@ import ./crowds { any_action, crowded_room, divided_room }
 import ./grid { Cell }
 import ./play { Action, Play }
 import ./scenes { at, cast, go, log_of, scene, the, why, why_gone }
-import ./traits { Traits }
-import ./words
+import ./traits { Heat, Traits }
 import ./world { Place }
 
 const rooms_per_seed = 8
@@ -35,9 +34,35 @@ fn stray_chain(game: Play, entry: EntryId, start: EntryId) -> List<Text>? {
   ["After: {log.entries[start].text}"] + why(game.world, entry)
 }
 
-// One game in which a swap was cast, and another in which the player waited instead. `before` is
-// the first of them, as it was before the latest action.
-data Fork { swap: EntryId, before: Play, real: Play, without: Play }
+// One game in which a swap was cast, and another in which the player waited instead. Both went on
+// from `start` by the same `moves`. `before` is the first of them, as it was before the latest
+// action.
+data Fork {
+  start: Play,
+  casting: Action,
+  moves: List<Action> = [],
+  swap: EntryId,
+  before: Play,
+  real: Play,
+  without: Play,
+}
+
+fn Fork.new(start: Play, casting: Action) -> Fork {
+  swap = start.world.journal.entries.size
+  var fork = Fork { start, casting, swap, before: start, real: start, without: start }
+  fork.real.act(casting) catch _ { panic("it was refused") }
+  fork.without.act(:wait) catch _ { panic("waiting was refused") }
+  fork
+}
+
+// Takes an action in both games, unless either would refuse it.
+fn Fork.act(edit self, action: Action) {
+  if @real.refusal(action) is not none or @without.refusal(action) is not none { return }
+  @moves.push(action)
+  @before = @real
+  @real.act(action) catch _ { panic("it was refused") }
+  @without.act(action) catch _ { panic("it was refused") }
+}
 
 // Gives two things names that nothing else has, so that the log can't mistake them for others.
 fn singled_out(game: Play, a: Int, b: Int) -> Play {
@@ -62,24 +87,11 @@ fn compare_swaps(edit rng: Rng, check: fn(Fork)) {
     :swap(_, a, b) = action else continue
     if game.you != earlier.you { continue }
 
-    start = singled_out(earlier, a, b)
-    var fork = Fork {
-      swap: start.world.journal.entries.size,
-      before: start,
-      real: start,
-      without: start,
-    }
-
-    fork.real.act(action) catch _ { panic("it was refused") }
-    fork.without.act(:wait) catch _ { panic("waiting was refused") }
+    var fork = Fork.new(singled_out(earlier, a, b), action)
     for _ in 0..8 {
       check(fork)
       if not fork.is_alike() or fork.real.outcome() != :playing { break }
-      next: Action = if rng.chance(0.2) { :wait } else { crowds.any_move(edit rng) }
-      if fork.real.refusal(next) is not none or fork.without.refusal(next) is not none { continue }
-      fork.before = fork.real
-      fork.real.act(next) catch _ { panic("it was refused") }
-      fork.without.act(next) catch _ { panic("it was refused") }
+      fork.act(if rng.chance(0.2) { :wait } else { crowds.any_move(edit rng) })
     }
   }
 }
@@ -92,16 +104,35 @@ fn Fork.is_alike(self) -> Bool {
     and @real.world.turn == @without.world.turn <= @before.world.turn + 1
 }
 
-// Returns whether a line is about a thing that got its heat by the swap, and has caught fire since.
-// Either change may then have been enough, and the log names the earlier (see NOTES.md).
-fn Fork.has_a_second_cause(self, entry: EntryId) -> Bool {
-  log = @real.world.journal.entries
-  log[@swap].text.starts_with("You swap heat") and @real.world.things.any(thing => {
-    name = words.name(thing)
-    thing.kind is :statue | :sunstone
-      and log[entry].text.lower_ascii().contains(name.lower_ascii())
-      and log[@swap..entry].any(earlier => earlier.text.contains("ignites {name}"))
+// A swap of heat and catching fire may each have been enough for a line, and then the log names the
+// earlier (see NOTES.md). The game without the swap has shown that the fire was enough. This
+// returns whether the swap was too: with no fire, the line has to come with the swap, and not
+// without it.
+fn Fork.is_enough_without_the_fire(self, entry: EntryId) -> Bool {
+  :swap(:heat, a, b) = @casting else return false
+  line = events(@real, entry)[0]
+  [a, b].any(thing => {
+    if @start.world.things[thing].traits.volatility != :flammable { return false }
+    var world = @start.world
+    world.things[thing].traits.volatility = :fireproof
+    var unlit = Fork.new(Play.new(world, @start.you, @start.castings), @casting)
+    for move in @moves { unlit.act(move) }
+    events(unlit.real, @swap).count(event => event == line)
+      > events(unlit.without, @swap).count(event => event == line)
   })
+}
+
+// Returns the chain of each line that names the swap, though all has gone just as it would without.
+fn Fork.needless_blame(self) -> List<List<Text>> {
+  if not @is_alike() { return [] }
+
+  // A line doesn't say how far a thing was knocked, and a second move in the same turn can hide the
+  // difference. So that has a test of its own.
+  log = @real.world.journal
+  log.effects(@swap)
+    .filter(entry => not log.entries[entry].text.contains("knocked back"))
+    .filter(entry => not @is_enough_without_the_fire(entry))
+    .map(entry => why(@real.world, entry))
 }
 
 // A few seeds in 100,000 fail through no fault of the log: either of two other changes would have
@@ -114,17 +145,7 @@ test "a swap is never blamed while everything would have happened without it" (s
 fn expect_no_needless_blame(seed: Int) {
   var rng = random.new(seed)
   for _ in 0..rooms_per_seed {
-    compare_swaps(edit rng, fork => {
-      if not fork.is_alike() { return }
-
-      // A line doesn't say how far a thing was knocked, and a second move in the same turn can hide
-      // the difference. So that has a test of its own.
-      log = fork.real.world.journal
-      blamed = log.effects(fork.swap)
-        .filter(entry => not log.entries[entry].text.contains("knocked back"))
-        .filter(entry => not fork.has_a_second_cause(entry))
-      expect blamed.map(entry => why(fork.real.world, entry)) == []
-    })
+    compare_swaps(edit rng, fork => { expect fork.needless_blame() == [] })
   }
 }
 
@@ -185,6 +206,92 @@ test "a swap isn't blamed for what a monster was going to do anyway" {
 
 test "a thing that's made hot, catches fire and is quenched may name either change" {
   expect_no_needless_blame(234881025)
+}
+
+test "a bale that I set alight burns because of my throw, and not because I'd chilled it" {
+  var game = scene(",@/.\"")
+  go(edit game, "e")
+  cast(edit game, :heat, :hay, :ice_lump)
+  game.act(:throw(at(4)))
+  burn = log_of(game.world).find("The hay bale (flammable) burns for 3.") else panic("it didn't")
+  expect why(game.world, burn) == [
+    "The hay bale (flammable) burns for 3.",
+    ">The torch (hot) ignites the hay bale (flammable).",
+    ">>The torch (light) hits the hay bale (soft) for 3.",
+    ">>>You throw the torch (light).",
+  ]
+}
+
+// Ways for a hay bale to catch fire, and what follows. In `moves`, t throws my torch at the bale, e
+// strikes it and a dot waits.
+table Kindling  | lane: Str   | moves: Str | is_wet: Bool {
+  by_my_torch   | "*.@.\""    | "t.."      | false
+  by_a_brazier  | "*.@.\"&"   | ".."       | false
+  by_a_blast    | "*.@H\"k&"  | ".."       | false
+  and_spreads   | "*.@.\"-;k" | "t.."      | false
+  and_is_struck | "*..@\"#"   | "tte"      | false
+  and_is_doused | "*.@.\"&"   | ".."       | true
+}
+
+// Begins with a swap of heat between the bale and a rock.
+fn kindle(kindling: Kindling, had: Heat, given: Heat, check: fn(Fork)) {
+  drawn = scene(kindling.lane)
+  var world = drawn.world
+  (bale, rock) = (the(world, :hay), the(world, :rock))
+  (world.things[bale].traits.heat, world.things[rock].traits.heat) = (had, given)
+  world.things[bale].health = 30
+  _ = world.add(:torch, :held(drawn.you))
+  if kindling.is_wet {
+    world.tiles[at(4).index()].wet_by = world.log("it rains", :plain, [])
+  }
+
+  var fork = Fork.new(Play.new(world, drawn.you, 1), :swap(:heat, Int(bale), Int(rock)))
+  check(fork)
+  for move in kindling.moves.chars {
+    fork.act(match move {
+      't' => :throw(at(4))
+      'e' => :step(:east)
+      else => :wait
+    })
+
+    check(fork)
+  }
+}
+
+test "a swap isn't blamed for what a fire did, whichever heats it traded" {
+  kindling = each(Kindling.all)
+  var has_burned_alike = false
+  for had in Heat.all {
+    for given in Heat.all.filter(given => given != had) {
+      kindle(kindling, had, given, fork => {
+        expect fork.needless_blame() == []
+        has_burned = log_of(fork.real.world).any(line => line.contains("burns for"))
+        if has_burned and fork.is_alike() { has_burned_alike = true }
+      })
+    }
+  }
+
+  expect has_burned_alike
+}
+
+test "a swap of heat is named beside a fire if either would have been enough" {
+  (kindling, had, given, line) = each(
+    (Kindling.and_is_doused, Heat.mild, Heat.hot, "The water quenches the hay bale (blazing)."),
+    (
+      Kindling.and_is_struck,
+      Heat.freezing,
+      Heat.mild,
+      "You (stout) hit the hay bale (soft) for 3.",
+    ),
+  )
+  var is_excused = false
+  kindle(kindling, had, given, fork => {
+    entry = log_of(fork.real.world).find(line) else return
+    expect fork.real.world.journal.entries[entry].causes.has(fork.swap)
+    is_excused = fork.is_enough_without_the_fire(entry)
+  })
+
+  expect is_excused
 }
 
 test "a swap that only brings a blast to bear, or makes a monster quicker, is named" {
