@@ -47,7 +47,7 @@ pub fn follow(take game: Play, plan: [Task]) -> List<Action>? {
       game.act(action) catch _ { return none }
       actions.push(action)
 
-      // Being pinned used to be fatal. To go on now would keep floors that no dungeon has had.
+      // Saves depend on which floors are kept, and none is kept if it pins the scout under a load.
       if game.world.things[game.you].history.has_been_pinned { return none }
       if next is :last(_) { break }
     }
