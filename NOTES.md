@@ -15,7 +15,14 @@ None.
    cause, to what started it. Above all, I can do that for my own death.
 5. A move that the game refuses costs me nothing.
 6. When I come back to a saved game, it's exactly as I left it. No other game is ever passed off as
-   that one, and a save is never written over unless I ask.
+   that one, and a save is never written over unless I ask. I can take back and put back just what I
+   could before.
+7. After a take-back, the game is exactly as it was before those moves, and goes on as if I'd never
+   made them. Only the score and the moves to put back differ.
+8. Putting back all that I took back gives exactly the game that I had, with only the take-backs added
+   to the score.
+9. No mix of taking back, putting back and quitting lowers a count in the score, or gives me a game
+   that plain moves from the floor's start couldn't reach.
 
 ## Other rules
 The help pages and the inspect cards give the laws themselves. Besides those:
@@ -48,10 +55,21 @@ The help pages and the inspect cards give the laws themselves. Besides those:
   gives up after ten turns, or on reaching where it last saw me. It never walks off an edge, but it
   trusts any bridge.
 - A mind in something that's held, or laid as ground, can't move it. Mine can still wait and cast.
-- The last floor's stairs only take me while I hold the Sunstone. If it or any stairway is lost, the
-  floor has to be started over.
-- A death costs only a count. Deaths, restarts and peeks at the way are unlimited, and the ending
-  counts them.
+- The last floor's stairs only take me while I hold the Sunstone. If it or any stairway is lost, I
+  have to take that back or start the floor over.
+- A death costs only a count. Deaths, restarts, take-backs and peeks at the way are unlimited, and the
+  ending counts them.
+- A move is a step, wait, throw or swap that the game accepted, with all that followed in its turn or
+  turns. I can take moves back as far as the start of this attempt at the floor, but not up the stairs,
+  and not once I've won.
+- Each press of `u` that takes something back counts one take-back, however far it goes. The moves,
+  castings and deaths that I took back stay counted, and putting a move back counts nothing. Starting
+  over after I've taken back a death counts as a restart, since I'm alive.
+- A new move forgets the moves to put back, even if it's the same move, and so does starting the floor
+  over. Nothing else does. A step that falls doesn't ask again when it's put back.
+- With nothing to take back or put back, the key says why and changes nothing. In the log, a refused
+  `u` leaves the log open, and `U` does nothing. While a cursor, a question, a help page or the way is
+  showing, both are like any other key that has no use there.
 - A line names a changed property only if the law would have answered differently without that
   change. Where either of two would have been enough, it names the earlier. A blow, a fall, a burn
   or a flood also names whatever last moved the thing, and a sweep whatever has cleared its way since
@@ -65,13 +83,16 @@ The help pages and the inspect cards give the laws themselves. Besides those:
 - The log covers the current attempt at the current floor.
 - A resumed game opens on the map, with the log as I left it. A cursor, a question or a page that
   was open isn't saved.
-- A save holds the seed and the actions on the current floor. If it no longer leads to the game that
-  I left, because it's damaged or the floors or laws have changed, the game opens by naming its dungeon
-  and floor, and offering to start that floor over. `y` does so, with the saved score and no restart
-  counted. Any other key refuses the save and leaves it alone, and so does having no terminal. Ctrl-C
-  and Ctrl-Z interrupt and suspend there, as they do in play.
+- A save holds the seed, the moves on the current floor and the moves to put back. If either list no
+  longer leads where it did, because it's damaged or the floors or laws have changed, the game opens by
+  naming its dungeon and floor, and offering to start that floor over. `y` does so, with the saved score
+  and no restart counted. Any other key refuses the save and leaves it alone, and so does having no
+  terminal. Ctrl-C and Ctrl-Z interrupt and suspend there, as they do in play.
 - A file that can't be read as a save, or that's for another dungeon than `--seed` names, is refused
-  with no question, and left alone. Only one copy of the game can use the save at a time.
+  with no question, and left alone. But if it's still JSON, and only the moves to put back can't be
+  read, I get the question. Only one copy of the game can use the save at a time.
+- A save from before take-backs resumes with none counted, and its moves can be taken back. It's only
+  checked by where they lead. A later one also gets the question if other moves would lead there too.
 - While the game can't be saved, play goes on, and the top of the screen says so.
 - A save from before there were fingerprints is only checked by where I stand and the log's length. It's
   never resumed if a load had no room to drop on its floor, since that used to crush the holder.
