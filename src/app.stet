@@ -68,6 +68,7 @@ fn App.explore(edit self, key: Key) {
   if direction_of(key) is some(direction) { return @step(direction) }
   match key {
     :char('.') | :char(' ') => @act(:wait)
+    :char('u') => @take_back(1)
     :char('i') => @start_aiming(:inspect)
     :char('t') if outcome == :playing => @start_aiming(:throw)
     :char('c') if outcome == :playing => @start_aiming(:first_thing)
@@ -237,4 +238,13 @@ fn App.act(edit self, action: Action) {
   if @descent.depth != depth {
     @notice = "You come down the stairs whole, empty-handed and wholly yourself."
   }
+}
+
+fn App.take_back(edit self, count: Size) {
+  @descent.take_back(count) catch limit {
+    @notice = limit.message
+    return
+  }
+
+  @notice = "Took back {count.with_noun("move", "moves")}."
 }

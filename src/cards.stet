@@ -162,7 +162,7 @@ pub fn ending(game: Descent) -> Card {
       ],
       [
         run(
-          "{tally.deaths.with_noun("death", "deaths")}, {tally.restarts.with_noun("restart", "restarts")} and {tally.peeks.with_noun("peek", "peeks")} at the way"
+          "{tally.take_backs.with_noun("take-back", "take-backs")}, {tally.deaths.with_noun("death", "deaths")}, {tally.restarts.with_noun("restart", "restarts")} and {tally.peeks.with_noun("peek", "peeks")} at the way"
         ),
       ],
     ],

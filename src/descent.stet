@@ -9,13 +9,21 @@ import ./scout
 // A new game picks one of this many seeds, so that it's short enough to pass on.
 pub const fresh_seeds = 1_000_000
 
-// These count every attempt at a floor, and not just the one that got through.
+// These count every attempt at a floor, and not just the one that got through. What's taken back
+// stays counted.
 pub data Tally {
   actions: Size = 0,
   castings: Size = 0,
   deaths: Size = 0,
   restarts: Size = 0,
   peeks: Size = 0,
+  take_backs: Size = 0,
+}
+
+// Why nothing can be taken back.
+pub table Limit | message: Str {
+  won           | "You've won, so nothing can be taken back."
+  at_start      | "There's no move to take back on this floor."
 }
 
 pub type Descent {
@@ -24,8 +32,8 @@ pub type Descent {
   pub readonly floor: Floor,
   pub readonly play: Play,
   pub readonly actions: List<Action> = [],  // those that led from the floor's start to `play`
-  pub readonly first_fresh: Size = 0,       // the first log entry of the latest of those
   pub readonly tally: Tally,
+  log_sizes: List<Size> = [],  // how long the log was before each action
 }
   // The floor is the one for this seed and depth, and it has a way through.
   claim identical(@floor, floors.generate(@seed, @depth))
@@ -36,7 +44,7 @@ pub type Descent {
 
   // All else follows from the actions, which is why a save needs no more than those.
   claim identical(replayed(@floor.start, @actions), @play)
-  claim @first_fresh == logged_before_last(@floor.start, @actions)
+  claim @log_sizes == sizes_of_log(@floor.start, @actions)
 
 fn after(take game: Play, action: Action) -> Play? {
   game.act(action) catch _ { return none }
@@ -48,10 +56,10 @@ spec fn replayed(start: Play, actions: [Action]) -> Play? {
   after(try replayed(start, actions[..actions.size - 1]), last)
 }
 
-spec fn logged_before_last(start: Play, actions: [Action]) -> Int {
-  if actions.size == 0 { return 0 }
-  game = replayed(start, actions[..actions.size - 1]) else return 0
-  game.world.journal.entries.size
+spec fn sizes_of_log(start: Play, actions: [Action]) -> [Int] {
+  if actions.size == 0 { return [] }
+  earlier = actions[..actions.size - 1]
+  sizes_of_log(start, earlier) + [replayed(start, earlier)?.world.journal.entries.size else 0]
 }
 
 // Nothing but the tally is carried from one floor to the next. So whatever the player did above,
@@ -68,6 +76,9 @@ pub fn Descent.arrive(seed: Int, depth: Depth, tally: Tally) -> Descent {
 pub fn Descent.new(seed: Int) -> Descent { Descent.arrive(seed, 1, Tally {}) }
 
 pub fn Descent.is_won(self) -> Bool { @depth == floors.last_depth and @play.outcome() == :through }
+
+// Returns the first log entry of the latest action.
+pub fn Descent.first_fresh(self) -> Size { @log_sizes.last() else 0 }
 
 pub fn Descent.act(edit self, action: Action) {
   claim fails == ((old @play).refusal(action) is not none)
@@ -87,7 +98,7 @@ pub fn Descent.act(edit self, action: Action) {
 
   logged = @play.world.journal.entries.size
   @play.act(action)
-  @first_fresh = logged
+  @log_sizes.push(logged)
   @actions.push(action)
   @tally.actions += 1
   if action is :swap(_, _, _) { @tally.castings += 1 }
@@ -107,14 +118,35 @@ pub fn Descent.restart_floor(edit self) {
   if @play.outcome() == :playing { @tally.restarts += 1 }
   @play = @floor.start
   @actions.clear()
-  @first_fresh = 0
+  @log_sizes.clear()
+}
+
+// Takes back the latest `count` actions.
+pub fn Descent.take_back(edit self, count: Size) {
+  require count > 0
+
+  if @is_won() { fail Limit.won }
+  if count > @actions.size { fail Limit.at_start }
+  @rewind(@actions.size - count)
+  @tally.take_backs += 1
+}
+
+// Goes back to the game as it was after the first `kept` actions.
+fn Descent.rewind(edit self, kept: Size) {
+  @actions.truncate(kept)
+  @log_sizes.truncate(kept)
+  @play = @floor.start
+  for action in @actions {
+    @play.act(action) catch _ { panic("it was accepted the first time") }
+  }
 }
 
 pub fn Descent.count_peek(edit self) { @tally.peeks += 1 }
 
 // A game is saved as the actions taken on its current floor, and restored by taking them again. So
-// a save can't describe anything that the laws don't allow. The last three fields say where they
-// should lead, which catches damage, and a save from a version whose floors or laws were different.
+// a save can't describe anything that the laws don't allow. The last four fields say what they
+// were and where they should lead, which catches damage, and a save from a version whose floors or
+// laws were different.
 pub data Saved {
   seed: Int,
   depth: Depth,
@@ -122,13 +154,14 @@ pub data Saved {
   tally: Tally,
   position: Cell,
   logged: Size,
-  fingerprint: u32? = none,  // the earliest saves have none
+  fingerprint: u32? = none,        // the earliest saves have none
+  moves_fingerprint: u32? = none,  // saves from before take-backs have none
 }
 
 pub Saved is Json { is_saved = true }
 
 pub fn Descent.saved(self) -> Saved {
-  Tally { actions, castings, deaths, restarts, peeks } = @tally
+  Tally { actions, castings, deaths, restarts, peeks, take_backs } = @tally
   Saved {
     seed: @seed,
     depth: @depth,
@@ -137,6 +170,7 @@ pub fn Descent.saved(self) -> Saved {
     position: @play.world.last_cell(@play.you),
     logged: @play.world.journal.entries.size,
     fingerprint: fingerprint.of(@play, [@seed, @depth, actions, castings, deaths, restarts, peeks]),
+    moves_fingerprint: fingerprint.of_moves(@actions, [take_backs]),
   }
 }
 
@@ -160,6 +194,11 @@ pub fn Descent.restore(saved: Saved) -> Descent? {
     // Such a save is from when a load with no room to drop crushed its holder.
     if game.play.world.things.any(thing => thing.history.has_been_pinned) { return none }
     reached.fingerprint = none
+  }
+
+  if saved.moves_fingerprint is none {
+    if saved.tally.take_backs > 0 { return none }
+    reached.moves_fingerprint = none
   }
 
   if reached == saved { game } else { none }

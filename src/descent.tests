@@ -49,7 +49,8 @@ test "a saved game comes back exactly, however it was played" (
 }
 
 test "a save whose actions are refused, or lead somewhere else, isn't accepted" {
-  saved = Descent.new(1).saved()
+  var saved = Descent.new(1).saved()
+  if each(false, true) { saved.moves_fingerprint = none }
   expect Descent.restore(Saved { ..saved, actions: [:swap(:mind, 0, 99_999)] }) is none
   expect Descent.restore(Saved { ..saved, actions: [:step(:north)] }) is none
   expect Descent.restore(Saved { ..saved, logged: 1 }) is none
@@ -80,7 +81,7 @@ test "the floors that saves depend on haven't changed" {
 test "a save in which a swap has come to name another thing isn't accepted" {
   var game = Descent.new(1)
   game.act(:swap(:weight, 1057, 1077))  // me and a hay bale
-  expect Descent.restore(Saved { ..game.saved(), actions: [:swap(:weight, 1057, 1076)] }) is none
+  expect Descent.restore(with_another_outcome(game.saved(), :swap(:weight, 1057, 1076))) is none
 }
 
 // Returns the save with one of its digits changed, or none if that can't be read at all.
@@ -92,9 +93,14 @@ fn with_a_wrong_digit(saved: Saved, edit rng: Rng) -> Saved? {
 }
 
 // Returns the save with its last action replaced. That's what a change to the laws looks like: the
-// actions no longer lead where they did.
+// actions no longer lead where they did. Their own fingerprint is left out, as it wouldn't show
+// that.
 fn with_another_outcome(saved: Saved, action: Action) -> Saved {
-  Saved { ..saved, actions: saved.actions[..saved.actions.size - 1].list() + [action] }
+  Saved {
+    ..saved,
+    actions: saved.actions[..saved.actions.size - 1].list() + [action],
+    moves_fingerprint: none,
+  }
 }
 
 fn expect_the_same_game(restored: Descent, game: Descent) {
@@ -155,4 +161,23 @@ test "a save without a fingerprint isn't accepted if a load had no room to drop"
   for action in crushed.actions { game.act(action) }
   expect (game.saved().position, game.saved().logged) == (crushed.position, crushed.logged)
   expect game.play.outcome() == :playing and Descent.restore(game.saved()) == game
+}
+
+test "a save isn't accepted with other moves that lead to the same game" {
+  var game = Descent.new(42), other = Descent.new(42)
+  for direction in [Direction.east, :west] { game.act(:step(direction)) }
+  for direction in [Direction.west, :east] { other.act(:step(direction)) }
+  expect other.saved().fingerprint == game.saved().fingerprint
+  expect Descent.restore(Saved { ..game.saved(), actions: other.actions }) is none
+}
+
+test "a save isn't accepted if its count of take-backs has changed" {
+  var game = Descent.new(42)
+  game.act(:wait)
+  game.take_back(1)
+  expect Descent.restore(game.saved()) == game
+
+  tally = Tally { ..game.tally, take_backs: each(0, 2) }
+  expect Descent.restore(Saved { ..game.saved(), tally }) is none
+  expect Descent.restore(Saved { ..game.saved(), moves_fingerprint: none }) is none
 }

@@ -2,7 +2,7 @@
 // Saves depend on these numbers, so the log's words and causes are left out, and are free to
 // change.
 import xxh
-import ./play { Play }
+import ./play { Action, Play }
 import ./world { Place, Thing }
 
 // `counts` has whatever else the number should cover.
@@ -16,6 +16,22 @@ pub fn of(game: Play, counts: [Int]) -> u32 {
   }
 
   for flood in game.world.floods { put(edit bytes, [flood.source.index(), flood.volume]) }
+  xxh.xxh32(bytes)
+}
+
+// Different moves can lead to the same game, but they differ when they're taken back.
+pub fn of_moves(moves: [Action], counts: [Int]) -> u32 {
+  var bytes = List<u8>()
+  put(edit bytes, counts)
+  for move in moves {
+    match move {
+      :wait => put(edit bytes, [0])
+      :step(direction) => put(edit bytes, [1, Int(direction)])
+      :throw(target) => put(edit bytes, [2, target.x, target.y])
+      :swap(property, a, b) => put(edit bytes, [3, Int(property), a, b])
+    }
+  }
+
   xxh.xxh32(bytes)
 }
 

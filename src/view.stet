@@ -97,7 +97,7 @@ fn draw(edit frame: Frame, state: App) {
 
 fn scene_for(state: App, columns: Size) -> Scene {
   game = state.descent.play
-  bare = Scene { game, first_fresh: state.descent.first_fresh }
+  bare = Scene { game, first_fresh: state.descent.first_fresh() }
   match state.mode {
     :exploring => Scene { ..bare, card: verdict(state.descent, columns) }
     :aiming(cursor) => Scene {

@@ -1,0 +1,95 @@
+// Taking moves back, at the keyboard. The numbered cases are the owner's.
+import ./descent { Tally }
+import ./floors
+import ./kinds { Kind }
+import ./player { Player }
+import ./scenes { log_of, the }
+import ./traits { Property }
+
+const took_one = "Took back 1 move."
+const none_to_take = "There's no move to take back on this floor."
+const has_won = "You've won, so nothing can be taken back."
+
+// Returns the bottom line after these keys.
+fn Player.footer(edit self, keys: Str) -> Text {
+  Text(@press(keys).lines().last() else panic("the screen is empty"))
+}
+
+fn Player.swap(edit self, property: Property, a: Kind, b: Kind) {
+  start = @app.descent.floor.start.world
+  _ = @perform(:swap(property, Int(the(start, a)), Int(the(start, b))))
+}
+
+// Presses a key that has to be refused with this reason, and change nothing.
+fn Player.expect_refusal(edit self, key: Str, reason: Str) {
+  before = @app.descent
+  expect @footer(key) == reason
+  expect @app.descent == before
+}
+
+test "case 1: a flood is taken back" {
+  var player = Player.new(Descent.new(42))
+  start = player.screen()
+  _ = player.perform(:swap(:heat, 1061, 1058))  // the brazier and the middle ice wall
+  _ = player.press("...")
+  flooded = player.app.descent.play
+  expect flooded.world.tiles.any(tile => tile.wet_by is not none)
+
+  for _ in 0..4 { expect player.footer("u") == took_one }
+  expect player.app.descent.play == player.app.descent.floor.start
+  expect player.press("\x1b") == start and start.contains("Castings 6")
+  player.expect_refusal("u", none_to_take)
+  expect player.app.descent.tally == Tally { actions: 4, castings: 1, take_backs: 4 }
+}
+
+fn burnt_player() -> Player {
+  var player = Player.new(Descent.new(42))
+  _ = player.press("hh")
+  player.swap(:heat, :explorer, :brazier)
+  expect player.press("....").contains("You are dead")
+  player
+}
+
+test "case 2: a death is taken back" {
+  var player = burnt_player()
+  alive = player.press("u")
+  expect alive.contains("Health 4  Castings 5  blazing") and not alive.contains("You are dead")
+  expect player.app.descent.tally == Tally { actions: 7, castings: 1, deaths: 1, take_backs: 1 }
+}
+
+test "case 5: a move that took two turns is taken back whole" {
+  var player = Player.new(Descent.new(42))
+  player.swap(:weight, :explorer, :golem)
+  _ = player.press(".")
+  expect player.app.descent.play.world.turn == 4
+  expect player.press("u").contains("Castings 5  massive")
+  expect player.app.descent.play.world.turn == 2
+  expect player.press("u").contains("Castings 6")
+  expect player.app.descent.play.world.traits(player.app.descent.play.you).weight == :stout
+}
+
+test "case 7: neither the stairs nor a win can be taken back, and the ending counts the rest" {
+  var player = Player.new(Descent.new(42))
+  _ = player.press("..uu")
+  for depth in 1..=floors.last_depth {
+    expect player.app.descent.depth == depth
+    player.expect_refusal("u", none_to_take)
+    for action in copy player.app.descent.floor.way { player.skip(action) }
+  }
+
+  player.expect_refusal("u", has_won)
+  expect player.screen().contains("2 take-backs, 0 deaths, 0 restarts and 0 peeks at the way")
+}
+
+test "a take-back doesn't reach into an earlier attempt" {
+  var player = Player.new(Descent.new(42))
+  expect player.footer("..Ry.u") == took_one
+  player.expect_refusal("u", none_to_take)
+}
+
+test "with a cursor, a question, a help page or the way, u is like any key that has no use" {
+  opening = each("i", "c", "c@\r", "c@\r@/\r", "R", "N", "W", "?", "Wy")
+  var player = Player.new(Descent.new(42)), other = Player.new(Descent.new(42))
+  expect player.press("h{opening}") == other.press("h{opening}")
+  expect player.press("u") == other.press("z") and player.app == other.app
+}
