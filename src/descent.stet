@@ -9,6 +9,10 @@ import ./scout
 // A new game picks one of this many seeds, so that it's short enough to pass on.
 pub const fresh_seeds = 1_000_000
 
+// A take-back replays fewer actions than this. A copy of the game after every one would take too
+// much memory.
+const checkpoint_interval = 256
+
 // These count every attempt at a floor, and not just the one that got through. What's taken back
 // stays counted.
 pub data Tally {
@@ -33,7 +37,8 @@ pub type Descent {
   pub readonly play: Play,
   pub readonly actions: List<Action> = [],  // those that led from the floor's start to `play`
   pub readonly tally: Tally,
-  log_sizes: List<Size> = [],  // how long the log was before each action
+  log_sizes: List<Size> = [],            // how long the log was before each action
+  checkpoints: List<Frozen<Play>> = [],  // the game after each `checkpoint_interval` actions
 }
   // The floor is the one for this seed and depth, and it has a way through.
   claim identical(@floor, floors.generate(@seed, @depth))
@@ -45,6 +50,10 @@ pub type Descent {
   // All else follows from the actions, which is why a save needs no more than those.
   claim identical(replayed(@floor.start, @actions), @play)
   claim @log_sizes == sizes_of_log(@floor.start, @actions)
+  claim @checkpoints.size == @actions.size / checkpoint_interval
+  claim every at, checkpoint in @checkpoints {
+    identical(replayed(@floor.start, @actions[..(at + 1) * checkpoint_interval]), checkpoint.value)
+  }
 
 fn after(take game: Play, action: Action) -> Play? {
   game.act(action) catch _ { return none }
@@ -100,6 +109,7 @@ pub fn Descent.act(edit self, action: Action) {
   @play.act(action)
   @log_sizes.push(logged)
   @actions.push(action)
+  if @actions.size % checkpoint_interval == 0 { @checkpoints.push(Frozen.of(@play)) }
   @tally.actions += 1
   if action is :swap(_, _, _) { @tally.castings += 1 }
   match @play.outcome() {
@@ -119,6 +129,7 @@ pub fn Descent.restart_floor(edit self) {
   @play = @floor.start
   @actions.clear()
   @log_sizes.clear()
+  @checkpoints.clear()
 }
 
 // Takes back the latest `count` actions.
@@ -135,8 +146,9 @@ pub fn Descent.take_back(edit self, count: Size) {
 fn Descent.rewind(edit self, kept: Size) {
   @actions.truncate(kept)
   @log_sizes.truncate(kept)
-  @play = @floor.start
-  for action in @actions {
+  @checkpoints.truncate(kept / checkpoint_interval)
+  @play = @checkpoints.last()?.value else @floor.start
+  for action in @actions[@checkpoints.size * checkpoint_interval..] {
     @play.act(action) catch _ { panic("it was accepted the first time") }
   }
 }

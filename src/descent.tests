@@ -181,3 +181,34 @@ test "a save isn't accepted if its count of take-backs has changed" {
   expect Descent.restore(Saved { ..game.saved(), tally }) is none
   expect Descent.restore(Saved { ..game.saved(), moves_fingerprint: none }) is none
 }
+
+// Returns a game in which a flood is let loose just before the first checkpoint.
+fn long_game(moves: Size) -> Descent {
+  var game = Descent.new(42)
+  for done in 0..moves {
+    game.act(if done == checkpoint_interval - 2 { :swap(:heat, 1061, 1058) } else { :wait })
+  }
+
+  game
+}
+
+test "a take-back is exact on either side of a checkpoint" {
+  kept = each(0, checkpoint_interval - 1, checkpoint_interval, checkpoint_interval + 1)
+  var game = long_game(2 * checkpoint_interval), plain = long_game(kept)
+  game.take_back(game.actions.size - kept)
+  expect game.play == plain.play and game.first_fresh() == plain.first_fresh()
+
+  // The checkpoints of the moves that were taken back mustn't turn up again.
+  for _ in 0..2 * checkpoint_interval { game.act(:wait) }
+  for _ in 0..2 * checkpoint_interval - 1 { plain.act(:wait) }
+  game.take_back(1)
+  expect game.play == plain.play
+}
+
+test "an earlier attempt's checkpoints are forgotten" {
+  var game = long_game(checkpoint_interval)
+  game.restart_floor()
+  for _ in 0..=checkpoint_interval { game.act(:wait) }
+  game.take_back(1)
+  expect game.play.world.turn == checkpoint_interval and game.play.castings == 6
+}
