@@ -69,6 +69,7 @@ fn App.explore(edit self, key: Key) {
   match key {
     :char('.') | :char(' ') => @act(:wait)
     :char('u') => @take_back(1)
+    :char('U') => @put_back()
     :char('i') => @start_aiming(:inspect)
     :char('t') if outcome == :playing => @start_aiming(:throw)
     :char('c') if outcome == :playing => @start_aiming(:first_thing)
@@ -247,4 +248,13 @@ fn App.take_back(edit self, count: Size) {
   }
 
   @notice = "Took back {count.with_noun("move", "moves")}."
+}
+
+fn App.put_back(edit self) {
+  @descent.put_back() catch limit {
+    @notice = limit.message
+    return
+  }
+
+  @notice = "Put back 1 move."
 }

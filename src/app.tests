@@ -1,13 +1,15 @@
-// Taking moves back, at the keyboard. The numbered cases are the owner's.
+// Taking moves back and putting them back, at the keyboard. The numbered cases are the owner's.
 import ./descent { Tally }
 import ./floors
 import ./kinds { Kind }
 import ./player { Player }
-import ./scenes { log_of, the }
+import ./scenes { march_to_death, the }
 import ./traits { Property }
 
 const took_one = "Took back 1 move."
 const none_to_take = "There's no move to take back on this floor."
+const put_one = "Put back 1 move."
+const none_to_put = "There's no move to put back."
 const has_won = "You've won, so nothing can be taken back."
 
 // Returns the bottom line after these keys.
@@ -27,7 +29,7 @@ fn Player.expect_refusal(edit self, key: Str, reason: Str) {
   expect @app.descent == before
 }
 
-test "case 1: a flood is taken back" {
+test "case 1: a flood is taken back, and put back" {
   var player = Player.new(Descent.new(42))
   start = player.screen()
   _ = player.perform(:swap(:heat, 1061, 1058))  // the brazier and the middle ice wall
@@ -39,6 +41,10 @@ test "case 1: a flood is taken back" {
   expect player.app.descent.play == player.app.descent.floor.start
   expect player.press("\x1b") == start and start.contains("Castings 6")
   player.expect_refusal("u", none_to_take)
+
+  for _ in 0..4 { expect player.footer("U") == put_one }
+  expect player.app.descent.play == flooded and player.screen().contains("Castings 5")
+  player.expect_refusal("U", none_to_put)
   expect player.app.descent.tally == Tally { actions: 4, castings: 1, take_backs: 4 }
 }
 
@@ -50,11 +56,37 @@ fn burnt_player() -> Player {
   player
 }
 
-test "case 2: a death is taken back" {
+test "case 2: a death is taken back and put back, and counts once" {
   var player = burnt_player()
+  dead = player.frame().runs()
   alive = player.press("u")
   expect alive.contains("Health 4  Castings 5  blazing") and not alive.contains("You are dead")
+  expect player.footer("U") == put_one
+  _ = player.press("\x1b")
+  expect player.frame().runs() == dead
   expect player.app.descent.tally == Tally { actions: 7, castings: 1, deaths: 1, take_backs: 1 }
+}
+
+test "case 4: the moves to put back outlast a refused move, and anything else that isn't a move" {
+  var player = Player.new(Descent.new(42))
+  _ = player.press("l.")
+  waited = player.app.descent.play
+  expect player.footer("ul").contains("too heavy for you to move")
+  _ = player.press(each("", "ii", "m", "Wyz", "?z", "Rn", "cq"))
+  expect player.footer("U") == put_one and player.app.descent.play == waited
+}
+
+test "case 4: a new move, even the same one, forgets them, and so does starting over" {
+  var player = Player.new(Descent.new(42))
+  _ = player.press("l.u" + each("h", ".", "Ry", "uRy"))
+  player.expect_refusal("U", none_to_put)
+}
+
+test "a step that falls doesn't ask again when it's put back" {
+  var player = Player.new(Descent.new(1))
+  for action in march_to_death(player.app.descent.floor) { player.skip(action) }
+  expect not player.press("u").contains("You are dead")
+  expect player.press("U").contains("You are dead") and player.app.descent.tally.deaths == 1
 }
 
 test "case 5: a move that took two turns is taken back whole" {
@@ -74,10 +106,12 @@ test "case 7: neither the stairs nor a win can be taken back, and the ending cou
   for depth in 1..=floors.last_depth {
     expect player.app.descent.depth == depth
     player.expect_refusal("u", none_to_take)
+    if depth > 1 { player.expect_refusal("U", none_to_put) }
     for action in copy player.app.descent.floor.way { player.skip(action) }
   }
 
   player.expect_refusal("u", has_won)
+  player.expect_refusal("U", none_to_put)
   expect player.screen().contains("2 take-backs, 0 deaths, 0 restarts and 0 peeks at the way")
 }
 
@@ -87,9 +121,9 @@ test "a take-back doesn't reach into an earlier attempt" {
   player.expect_refusal("u", none_to_take)
 }
 
-test "with a cursor, a question, a help page or the way, u is like any key that has no use" {
+test "with a cursor, a question, a help page or the way, u and U are like any unused key" {
   opening = each("i", "c", "c@\r", "c@\r@/\r", "R", "N", "W", "?", "Wy")
   var player = Player.new(Descent.new(42)), other = Player.new(Descent.new(42))
-  expect player.press("h{opening}") == other.press("h{opening}")
-  expect player.press("u") == other.press("z") and player.app == other.app
+  expect player.press("hhu{opening}") == other.press("hhu{opening}")
+  expect player.press(each("u", "U")) == other.press("z") and player.app == other.app
 }

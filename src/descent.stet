@@ -24,10 +24,11 @@ pub data Tally {
   take_backs: Size = 0,
 }
 
-// Why nothing can be taken back.
+// Why nothing can be taken back, or put back.
 pub table Limit | message: Str {
   won           | "You've won, so nothing can be taken back."
   at_start      | "There's no move to take back on this floor."
+  at_end        | "There's no move to put back."
 }
 
 pub type Descent {
@@ -36,7 +37,9 @@ pub type Descent {
   pub readonly floor: Floor,
   pub readonly play: Play,
   pub readonly actions: List<Action> = [],  // those that led from the floor's start to `play`
+  pub readonly undone: List<Action> = [],   // those that can be put back, with the next one first
   pub readonly tally: Tally,
+  furthest: Frozen<Play>? = none,        // where those lead, if there are any
   log_sizes: List<Size> = [],            // how long the log was before each action
   checkpoints: List<Frozen<Play>> = [],  // the game after each `checkpoint_interval` actions
 }
@@ -105,11 +108,7 @@ pub fn Descent.act(edit self, action: Action) {
     }
   }
 
-  logged = @play.world.journal.entries.size
-  @play.act(action)
-  @log_sizes.push(logged)
-  @actions.push(action)
-  if @actions.size % checkpoint_interval == 0 { @checkpoints.push(Frozen.of(@play)) }
+  @advance(action, undone: [])
   @tally.actions += 1
   if action is :swap(_, _, _) { @tally.castings += 1 }
   match @play.outcome() {
@@ -117,6 +116,17 @@ pub fn Descent.act(edit self, action: Action) {
     :dead(_) => @tally.deaths += 1
     :through => if @depth < floors.last_depth { self = Descent.arrive(@seed, @depth + 1, @tally) }
   }
+}
+
+// Takes an action without counting it. `undone` is what can be put back afterward.
+fn Descent.advance(edit self, action: Action, take undone: List<Action>) {
+  logged = @play.world.journal.entries.size
+  @play.act(action)
+  @log_sizes.push(logged)
+  @actions.push(action)
+  if @actions.size % checkpoint_interval == 0 { @checkpoints.push(Frozen.of(@play)) }
+  if undone.is_empty() { @furthest = none }
+  @undone = undone
 }
 
 // Puts the floor back as it was on arrival. After a death, that has been counted already.
@@ -130,6 +140,8 @@ pub fn Descent.restart_floor(edit self) {
   @actions.clear()
   @log_sizes.clear()
   @checkpoints.clear()
+  @undone.clear()
+  @furthest = none
 }
 
 // Takes back the latest `count` actions.
@@ -144,13 +156,21 @@ pub fn Descent.take_back(edit self, count: Size) {
 
 // Goes back to the game as it was after the first `kept` actions.
 fn Descent.rewind(edit self, kept: Size) {
-  @actions.truncate(kept)
+  if kept == @actions.size { return }
+  if @undone.is_empty() { @furthest = Frozen.of(@play) }
+  @undone = @actions.split_off(kept) + @undone
   @log_sizes.truncate(kept)
   @checkpoints.truncate(kept / checkpoint_interval)
   @play = @checkpoints.last()?.value else @floor.start
   for action in @actions[@checkpoints.size * checkpoint_interval..] {
     @play.act(action) catch _ { panic("it was accepted the first time") }
   }
+}
+
+// Takes the next action that was taken back. It has been counted already, and so has any death.
+pub fn Descent.put_back(edit self) {
+  action = @undone.first() else fail Limit.at_end
+  @advance(action, @undone[1..].list()) catch _ { panic("it was accepted the first time") }
 }
 
 pub fn Descent.count_peek(edit self) { @tally.peeks += 1 }
@@ -163,6 +183,7 @@ pub data Saved {
   seed: Int,
   depth: Depth,
   actions: List<Action>,
+  undone: List<Action> = [],
   tally: Tally,
   position: Cell,
   logged: Size,
@@ -174,15 +195,21 @@ pub Saved is Json { is_saved = true }
 
 pub fn Descent.saved(self) -> Saved {
   Tally { actions, castings, deaths, restarts, peeks, take_backs } = @tally
+  furthest = if @furthest is some(game) { fingerprint.of(game.value, []) } else { 0 }
   Saved {
     seed: @seed,
     depth: @depth,
     actions: @actions,
+    undone: @undone,
     tally: @tally,
     position: @play.world.last_cell(@play.you),
     logged: @play.world.journal.entries.size,
     fingerprint: fingerprint.of(@play, [@seed, @depth, actions, castings, deaths, restarts, peeks]),
-    moves_fingerprint: fingerprint.of_moves(@actions, [take_backs]),
+    moves_fingerprint: fingerprint.of_moves(@actions + @undone, [
+      take_backs,
+      @undone.size,
+      furthest,
+    ]),
   }
 }
 
@@ -192,14 +219,18 @@ pub fn Descent.restore(saved: Saved) -> Descent? {
     game.seed == saved.seed
       and game.depth == saved.depth
       and game.actions == saved.actions
+      and game.undone == saved.undone
       and game.tally == saved.tally
   }
 
   var game = Descent.arrive(saved.seed, saved.depth, Tally {})
-  for action in saved.actions {
+  for action in saved.actions + saved.undone {
     game.act(action) catch _ { return none }
   }
 
+  // The stairs can't have been taken back.
+  if game.depth != saved.depth or (game.is_won() and not saved.undone.is_empty()) { return none }
+  game.rewind(saved.actions.size)
   game.tally = saved.tally
   var reached = game.saved()
   if saved.fingerprint is none {
@@ -209,7 +240,7 @@ pub fn Descent.restore(saved: Saved) -> Descent? {
   }
 
   if saved.moves_fingerprint is none {
-    if saved.tally.take_backs > 0 { return none }
+    if saved.tally.take_backs > 0 or not saved.undone.is_empty() { return none }
     reached.moves_fingerprint = none
   }
 

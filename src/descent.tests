@@ -192,11 +192,16 @@ fn long_game(moves: Size) -> Descent {
   game
 }
 
-test "a take-back is exact on either side of a checkpoint" {
+test "taking back and putting back are exact on either side of a checkpoint" {
   kept = each(0, checkpoint_interval - 1, checkpoint_interval, checkpoint_interval + 1)
   var game = long_game(2 * checkpoint_interval), plain = long_game(kept)
   game.take_back(game.actions.size - kept)
   expect game.play == plain.play and game.first_fresh() == plain.first_fresh()
+
+  var again = copy game
+  while not again.undone.is_empty() { again.put_back() }
+  expect Descent { ..again, tally: Tally {} }
+    == Descent { ..long_game(2 * checkpoint_interval), tally: Tally {} }
 
   // The checkpoints of the moves that were taken back mustn't turn up again.
   for _ in 0..2 * checkpoint_interval { game.act(:wait) }
@@ -211,4 +216,51 @@ test "an earlier attempt's checkpoints are forgotten" {
   for _ in 0..=checkpoint_interval { game.act(:wait) }
   game.take_back(1)
   expect game.play.world.turn == checkpoint_interval and game.play.castings == 6
+}
+
+// Returns a game with a step taken, and three moves to put back.
+fn rewound_game() -> Descent {
+  var game = Descent.new(42)
+  for action in [Action.step(:west), :swap(:heat, 1061, 1058), :step(:east), :step(:west)] {
+    game.act(action)
+  }
+
+  game.take_back(3)
+  game
+}
+
+test "a save isn't accepted if its moves to put back have changed, even to ones that end alike" {
+  game = rewound_game()
+  expect Descent.restore(json.decode<Saved>(json.encode(game.saved()))) == game
+
+  melt = game.undone[0]
+  undone: List<Action> = each(
+    [],
+    [melt, :step(:east)],
+    [melt, :step(:east), :step(:west), :wait],
+    [melt, :step(:west), :step(:east)],
+    [:swap(:heat, 1061, 99_999), :step(:east), :step(:west)],
+  )
+
+  expect Descent.restore(Saved { ..game.saved(), undone }) is none
+}
+
+// That's what a change to the laws looks like.
+test "a save isn't accepted if its moves to put back no longer lead where they did" {
+  var game = rewound_game()
+  game.furthest = Frozen.of(game.floor.start)
+  expect Descent.restore(game.saved()) is none
+}
+
+test "a save from before take-backs can't have moves to put back" {
+  saved = Saved { ..Descent.new(42).saved(), moves_fingerprint: none }
+  expect Descent.restore(saved) is not none
+  expect Descent.restore(Saved { ..saved, undone: [:wait] }) is none
+}
+
+test "a save isn't accepted if its moves would go down the stairs" {
+  game = Descent.arrive(42, each(1, floors.last_depth), Tally { take_backs: 1 })
+  (way, kept) = (game.floor.way, each(0, 5))
+  saved = Saved { ..game.saved(), actions: way[..kept].list(), undone: way[kept..].list() }
+  expect Descent.restore(saved) is none
 }
