@@ -215,6 +215,7 @@ fn App.read_log(edit self, take place: Reader, key: Key) {
     :page_down => place.scroll(log, page_size)
     :enter | :right | :char('l') => place = Reader.explaining(place.entry(log))
     :left | :char('h') => place.widen(log)
+    :char('u') => return @take_back(@descent.actions_since(place.entry(log)))
     :escape | :char('q') | :char('m') => {
       @mode = :exploring
       return
@@ -247,6 +248,7 @@ fn App.take_back(edit self, count: Size) {
     return
   }
 
+  @mode = :exploring
   @notice = "Took back {count.with_noun("move", "moves")}."
 }
 

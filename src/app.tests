@@ -1,9 +1,11 @@
 // Taking moves back and putting them back, at the keyboard. The numbered cases are the owner's.
+import json
 import ./descent { Tally }
+import ./grid { Cell }
 import ./floors
 import ./kinds { Kind }
 import ./player { Player }
-import ./scenes { march_to_death, the }
+import ./scenes { march_to_death, the, why_gone }
 import ./traits { Property }
 
 const took_one = "Took back 1 move."
@@ -67,6 +69,54 @@ test "case 2: a death is taken back and put back, and counts once" {
   expect player.app.descent.tally == Tally { actions: 7, castings: 1, deaths: 1, take_backs: 1 }
 }
 
+// Quits, and starts again.
+fn Player.resumed(self) -> Player {
+  saved = json.decode<descent.Saved>(json.encode(@app.descent.saved()))
+  Player.new(Descent.restore(saved) else panic("the save was refused"))
+}
+
+test "case 3: a death is followed to its cause, and that's taken back" {
+  var player = burnt_player()
+  dead = player.app.descent.play
+  row = why_gone(dead.world, :explorer).find_where(line => line.contains("You swap heat"))
+    else panic("the swap isn't in the chain")
+  expect player.press("\r{"j".repeat(row)}").contains("Why it happened")
+  expect player.footer("u") == "Took back 5 moves."
+  expect player.screen().contains("Health 20  Castings 6")
+  game = player.app.descent.play
+  expect game.world.last_cell(game.you) == Cell { x: 35, y: 14 }  // I started at 37, 14.
+  expect game.world.journal.entries.is_empty() and player.app.descent.tally.take_backs == 1
+
+  player = player.resumed()
+  expect player.press("U").contains("Health 16  Castings 5")
+  expect player.press("UUUU").contains("You are dead") and player.app.descent.play == dead
+  expect player.app.descent.tally == Tally { actions: 7, castings: 1, deaths: 1, take_backs: 1 }
+}
+
+test "u on any line of the log goes back to just before the move that wrote it" {
+  var player = Player.new(Descent.new(42)), before_line = List<Play>()
+  for action in player.app.descent.floor.way[..40].list() {
+    before = player.app.descent.play
+    player.skip(action)
+    before_line.grow_to(player.app.descent.play.world.journal.entries.size, before)
+  }
+
+  expect before_line.size > 5
+  for line, before in before_line {
+    var reader = Player.new(player.app.descent)
+    _ = reader.press("m{"k".repeat(before_line.size - 1 - line)}u")
+    expect reader.app.mode is :exploring and reader.app.descent.play == before
+  }
+}
+
+test "U does nothing in the log" {
+  var player = burnt_player()
+  _ = player.press("um")
+  before = player.app
+  _ = player.press("U")
+  expect player.app == before
+}
+
 test "case 4: the moves to put back outlast a refused move, and anything else that isn't a move" {
   var player = Player.new(Descent.new(42))
   _ = player.press("l.")
@@ -112,7 +162,10 @@ test "case 7: neither the stairs nor a win can be taken back, and the ending cou
 
   player.expect_refusal("u", has_won)
   player.expect_refusal("U", none_to_put)
-  expect player.screen().contains("2 take-backs, 0 deaths, 0 restarts and 0 peeks at the way")
+  _ = player.press("m")
+  player.expect_refusal("u", has_won)
+  expect player.screen().contains("The log of this floor")
+  expect player.press("m").contains("2 take-backs, 0 deaths, 0 restarts and 0 peeks at the way")
 }
 
 test "a take-back doesn't reach into an earlier attempt" {

@@ -3,6 +3,7 @@ import json { Json }
 import ./fingerprint
 import ./floors { Depth, Floor }
 import ./grid { Cell }
+import ./journal { EntryId }
 import ./play { Action, Play }
 import ./scout
 
@@ -91,6 +92,13 @@ pub fn Descent.is_won(self) -> Bool { @depth == floors.last_depth and @play.outc
 
 // Returns the first log entry of the latest action.
 pub fn Descent.first_fresh(self) -> Size { @log_sizes.last() else 0 }
+
+// Counts the action that wrote a line of the log, and those that came after it.
+pub fn Descent.actions_since(self, entry: EntryId) -> Size {
+  writer =
+    @log_sizes.find_last_where(size => size <= entry) else panic("a floor starts with an empty log")
+  @actions.size - writer
+}
 
 pub fn Descent.act(edit self, action: Action) {
   claim fails == ((old @play).refusal(action) is not none)
