@@ -264,3 +264,12 @@ test "a save isn't accepted if its moves would go down the stairs" {
   saved = Saved { ..game.saved(), actions: way[..kept].list(), undone: way[kept..].list() }
   expect Descent.restore(saved) is none
 }
+
+// If this fails, a change to a fingerprint has made players' saves unusable.
+test "a real save with moves to put back is accepted" {
+  text = `{"seed":42,"depth":1,"actions":[{"step":"west"}],`
+    + `"undone":[{"swap":["heat",1061,1058]},{"step":"east"},{"step":"west"}],`
+    + `"tally":{"actions":4,"castings":1,"deaths":0,"restarts":0,"peeks":0,"take_backs":1},`
+    + `"position":{"x":36,"y":14},"logged":0,"fingerprint":3002552106,"moves_fingerprint":358217251}`
+  expect Descent.restore(json.decode<Saved>(text)) == rewound_game()
+}

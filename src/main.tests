@@ -255,6 +255,8 @@ test "there's no question for another dungeon, or a file that isn't a save" with
       ("--seed 5", whole),
       ("", Text(whole[..whole.size / 2])),
       ("", whole.replace(`"depth":7`, `"depth":9`)),
+      ("", whole.replace("west", "wist")),
+      ("", whole.replace(`"depth":7`, `"depth":7,"depth":7`)),
     )
 
     write_file(save_path, text)
@@ -276,5 +278,64 @@ test "a stale save is refused if there's no terminal to ask on, and --new asks n
 
     _ = start("--new --seed 2", "You know one spell")
     expect becomes_true(2s, () => read_file(save_path) is some(now) and now.contains(`"seed":2`))
+  })
+}
+
+// The version before take-backs wrote this, twelve moves into floor 7 of dungeon 42.
+fn earlier_save() -> Text {
+  `{"seed":42,"depth":7,"actions":[{"swap":["weight",1059,1058]},{"step":"south"}`
+    + `,{"step":"west"}`.repeat(10)
+    + `],"tally":{"actions":712,"castings":32,"deaths":2,"restarts":3,"peeks":4},`
+    + `"position":{"x":11,"y":15},"logged":4,"fingerprint":673666041}`
+}
+
+fn quit(game: HostProcess) -> Text {
+  game.type_text("q")
+  expect game.wait_for_exit(2s) == 0
+  read_file(save_path) else panic("there's no save")
+}
+
+test "case 8: an earlier save's moves can be taken back, and damage to them gets the question"
+    with scenarios {
+  scenarios.run(main, autostart: false, settings: home, () => {
+    write_file(save_path, earlier_save())
+    first = start("", "7/8 The Warrens")
+    press(first, "u".repeat(13), "no move to take back")
+    press(first, "z", "arrows move")
+    expect screen(first) == Player.new(Descent.arrive(42, 7, Tally {})).screen()
+
+    // A move is removed or can't be read, or the same happens to the whole list.
+    (was, now) = each(
+      (`{"step":"south"},`, ""),
+      (`,{"step":"west"}]`, "]"),
+      ("south", "sooth"),
+      (`"undone":[`, `"undone":7,"other":[`),
+      (`"undone"`, `"undine"`),
+    )
+
+    write_file(save_path, quit(first).replace(was, now))
+    second = start("", question)
+    press(second, "yU", "no move to put back")
+    expect json.decode<Saved>(quit(second)).tally
+      == Tally { actions: 712, castings: 32, deaths: 2, restarts: 3, peeks: 4, take_backs: 12 }
+  })
+}
+
+test "taking back and putting back are saved as I play" with scenarios {
+  scenarios.run(main, autostart: false, settings: home, () => {
+    first = start_and_cast()
+    wait(1s)
+    press(first, "uu", "Castings 6")
+    wait(1s)
+    press(first, "U", "Castings 5")
+    wait(1s)
+    power_loss()
+
+    second = start("", "Castings 5")
+    press(second, "U", "Put back 1 move.")
+    press(second, "U", "no move to put back")
+    press(second, "uu", "Castings 6")
+    expect json.decode<Saved>(quit(second)).tally
+      == Tally { actions: 2, castings: 1, take_backs: 4 }
   })
 }

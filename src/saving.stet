@@ -28,8 +28,18 @@ pub fn load(path: Path) -> Found {
   claim if succeeds and result is :nothing { io.read failed io.Error { reason: :missing, .. } }
 
   bytes = io.read(path) catch io.Error { reason: :missing, .. } { return :nothing }
-  saved = json.decode<Saved>(bytes) catch _ { fail damaged(path) }
+  saved = json.decode<Saved>(bytes) catch _ {
+    return :stale(without_undone(bytes) catch _ { fail damaged(path) })
+  }
+
   if Descent.restore(saved) is some(game) { :game(game) } else { :stale(saved) }
+}
+
+// The floor and the score can still be used if only the moves to put back can't be read.
+fn without_undone(bytes: [u8]) -> Saved {
+  var tree = json.parse(bytes).tree()
+  _ = tree.remove("undone")
+  tree.root().decode<Saved>()
 }
 
 pub fn damaged(path: Path) -> Unusable {
