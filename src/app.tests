@@ -162,7 +162,7 @@ test "case 7: neither the stairs nor a win can be taken back, and the ending cou
 
   player.expect_refusal("u", has_won)
   player.expect_refusal("U", none_to_put)
-  _ = player.press("m")
+  expect not player.footer("m").contains("undo")
   player.expect_refusal("u", has_won)
   expect player.screen().contains("The log of this floor")
   expect player.press("m").contains("2 take-backs, 0 deaths, 0 restarts and 0 peeks at the way")
@@ -179,4 +179,23 @@ test "with a cursor, a question, a help page or the way, u and U are like any un
   var player = Player.new(Descent.new(42)), other = Player.new(Descent.new(42))
   expect player.press("hhu{opening}") == other.press("hhu{opening}")
   expect player.press(each("u", "U")) == other.press("z") and player.app == other.app
+}
+
+test "the line of keys offers u after a death and in the log, and fits 80 columns" {
+  var player = burnt_player()
+  expect player.footer("")
+    == "u undo  Enter causes  i inspect  R try again  W watch a way  N new game  q quit"
+  expect player.footer(each("m", "\r"))
+    == "↑↓ select  Enter why?  ← whole log  u undo from this move on  Esc close"
+}
+
+test "the help gives both keys, and having no castings left mentions u" {
+  var player = Player.new(Descent.new(42))
+  for _ in 0..6 { player.skip(:swap(:brittleness, 1058, 1062)) }  // an ice wall and the golem
+  expect player.footer("c")
+    == "You have no castings left. u takes back a move, and R starts the floor over."
+
+  keys = player.press("? ")
+  expect keys.contains("u                 Take back")
+    and keys.contains("U                 Put back")
 }

@@ -34,6 +34,9 @@ const keys = """
   t                 Throw what you're holding.
   i                 Inspect anything on the floor. It takes no time.
   m                 Read the log. Enter on any line shows why it happened.
+  u                 Take back a move, even one that killed you. In the log,
+                    go back to before the move that wrote the selected line.
+  U                 Put back a move that you took back.
 
   With the cursor:  Tab jumps to the next thing, and the arrows go anywhere.
                     / reaches what's held or underfoot, and @ is you.

@@ -26,7 +26,7 @@ pub table Refusal | message: Str {
   too_heavy       | "What you're holding is too heavy for you to lift, so you can't throw it."
   out_of_sight    | "That isn't in sight."
   at_yourself     | "Choose somewhere else to throw it."
-  no_castings     | "You have no castings left. R starts the floor over."
+  no_castings     | "You have no castings left. u takes back a move, and R starts the floor over."
   same_thing      | "The spell needs two different things."
   no_difference   | "They're already alike in that."
 }

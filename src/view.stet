@@ -130,10 +130,12 @@ fn verdict(descent: Descent, columns: Size) -> (Card, Side)? {
 
 fn key_help(state: App) -> Line {
   pointing = "Tab next, arrows move, / under, @ you"
+  browsing = "↑↓ select, Enter why?, ← whole log"
   (prompt, keys) = match state.mode {
     :exploring => match state.descent.play.outcome() {
       :playing => ("", "arrows move, . wait, c cast, t throw, i inspect, m log, ? help, q quit")
-      :dead(_) => ("", "Enter causes, i inspect, R try again, W watch a way, N new game, q quit")
+      :dead(_) =>
+        ("", "u undo, Enter causes, i inspect, R try again, W watch a way, N new game, q quit")
       :through => ("", "N new game, m log, q quit")
     }
     :aiming(cursor) => match cursor.purpose {
@@ -143,7 +145,8 @@ fn key_help(state: App) -> Line {
       :second_thing(_) => ("With what?  ", "{pointing}, Enter choose, Esc cancel")
     }
     :choosing_property(_, _) => ("Press a property's letter  ", "Esc cancel")
-    :reading(_) => ("", "↑↓ select, Enter why?, ← whole log, Esc close")
+    :reading(_) if state.descent.is_won() => ("", "{browsing}, Esc close")
+    :reading(_) => ("", "{browsing}, u undo from this move on, Esc close")
     :confirming(request) => ("{cards.question(request)}  ", "y/n")
     :helping(_) => ("", "Enter play, Space next page")
     :watching(_) => ("Watching one way through  ", "Esc back to your game")
