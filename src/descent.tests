@@ -123,6 +123,15 @@ test "a save that's been altered is refused, or else still gives the game that w
   way = game.floor.way
   for action in way[..1 + rng.below(way.size - 1)].list() { game.act(action) }
 
+  if rng.chance(0.5) and game.actions.size > 1 {
+    var rewound = copy game
+    rewound.take_back(1 + rng.below(game.actions.size))
+    if with_a_wrong_digit(rewound.saved(), edit rng) is some(other)
+        and Descent.restore(other) is some(restored) {
+      expect restored == rewound
+    }
+  }
+
   saved = game.saved()
   altered = [
     with_a_wrong_digit(saved, edit rng),

@@ -181,7 +181,7 @@ test "random keys never break the game, and Esc always gets back to it" (
 ) {
   keys = [
     "h", "j", "k", "l", "c", "c", "t", "i", "m", "\r", "\r", "\t", "/", "@", "w", "b", "v", "y",
-    "?", "R", "W", ".",
+    "?", "R", "W", ".", "u", "U",
   ]
   var player =
     Player.new(Descent.arrive(seed, 5, descent.Tally {}), (20 + seed % 80, 4 + seed % 30))
@@ -208,7 +208,7 @@ test "old lines of the log don't come back as news" {
   expect on_return(player) == player.frame().runs()
 }
 
-type Stray = step(Direction) | wait | restart | peek
+type Stray = step(Direction) | wait | restart | peek | take_back | put_back
 
 test "the whole screen comes back as it was left" (
   seed: Int,
@@ -226,6 +226,8 @@ test "the whole screen comes back as it was left" (
       :wait => player.perform(:wait)
       :restart => player.press("R")
       :peek => player.press("W")
+      :take_back => player.press("u")
+      :put_back => player.press("U")
     }
 
     if player.app.mode is :confirming(_) { _ = player.press("y") }
