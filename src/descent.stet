@@ -53,10 +53,17 @@ pub type Descent {
 
   // All else follows from the actions, which is why a save needs no more than those.
   claim identical(replayed(@floor.start, @actions), @play)
-  claim @log_sizes == sizes_of_log(@floor.start, @actions)
+  claim @log_sizes.size == @actions.size
+  claim every at, size in @log_sizes { logged_after(@floor.start, @actions[..at]) == size }
   claim @checkpoints.size == @actions.size / checkpoint_interval
   claim every at, checkpoint in @checkpoints {
     identical(replayed(@floor.start, @actions[..(at + 1) * checkpoint_interval]), checkpoint.value)
+  }
+
+  // The actions that can be put back are all allowed, and lead to the game that was left.
+  claim (@furthest is none) == @undone.is_empty()
+  claim if @furthest is some(game) {
+    identical(replayed(@floor.start, @actions + @undone), game.value)
   }
 
 fn after(take game: Play, action: Action) -> Play? {
@@ -69,17 +76,31 @@ spec fn replayed(start: Play, actions: [Action]) -> Play? {
   after(try replayed(start, actions[..actions.size - 1]), last)
 }
 
-spec fn sizes_of_log(start: Play, actions: [Action]) -> [Int] {
-  if actions.size == 0 { return [] }
-  earlier = actions[..actions.size - 1]
-  sizes_of_log(start, earlier) + [replayed(start, earlier)?.world.journal.entries.size else 0]
+spec fn logged_after(start: Play, actions: [Action]) -> Int {
+  replayed(start, actions)?.world.journal.entries.size else 0
+}
+
+// The game as it will be once everything has been put back.
+spec fn all_put_back(game: Descent) -> Play { game.furthest?.value else game.play }
+
+spec fn is_same_floor(now: Descent, was: Descent) -> Bool {
+  now.seed == was.seed and now.depth == was.depth and identical(now.floor, was.floor)
+}
+
+spec fn has_lost_no_count(now: Tally, was: Tally) -> Bool {
+  now.actions >= was.actions
+    and now.castings >= was.castings
+    and now.deaths >= was.deaths
+    and now.restarts >= was.restarts
+    and now.peeks >= was.peeks
+    and now.take_backs >= was.take_backs
 }
 
 // Nothing but the tally is carried from one floor to the next. So whatever the player did above,
 // they arrive just as the scout did, and its way through is open to them.
 pub fn Descent.arrive(seed: Int, depth: Depth, tally: Tally) -> Descent {
   claim result.seed == seed and result.depth == depth and result.actions.is_empty()
-  claim result.tally == tally
+  claim result.tally == tally and result.undone.is_empty()
   claim scout.is_way_through(result.play, result.floor.way)
 
   floor = floors.generate(seed, depth)
@@ -95,6 +116,13 @@ pub fn Descent.first_fresh(self) -> Size { @log_sizes.last() else 0 }
 
 // Counts the action that wrote a line of the log, and those that came after it.
 pub fn Descent.actions_since(self, entry: EntryId) -> Size {
+  // Taking back that many leaves the line out of the log, and taking back fewer doesn't.
+  claim 0 < result <= @actions.size
+  claim logged_after(@floor.start, @actions[..@actions.size - result]) <= entry
+  claim every kept in @actions.size - result + 1..@actions.size {
+    logged_after(@floor.start, @actions[..kept]) > entry
+  }
+
   writer =
     @log_sizes.find_last_where(size => size <= entry) else panic("a floor starts with an empty log")
   @actions.size - writer
@@ -116,6 +144,9 @@ pub fn Descent.act(edit self, action: Action) {
     }
   }
 
+  claim if succeeds { @undone.is_empty() }
+  claim has_lost_no_count(@tally, old @tally)
+
   @advance(action, undone: [])
   @tally.actions += 1
   if action is :swap(_, _, _) { @tally.castings += 1 }
@@ -128,6 +159,8 @@ pub fn Descent.act(edit self, action: Action) {
 
 // Takes an action without counting it. `undone` is what can be put back afterward.
 fn Descent.advance(edit self, action: Action, take undone: List<Action>) {
+  proved require undone.is_empty() or @undone == [action] + undone
+
   logged = @play.world.journal.entries.size
   @play.act(action)
   @log_sizes.push(logged)
@@ -140,7 +173,8 @@ fn Descent.advance(edit self, action: Action, take undone: List<Action>) {
 // Puts the floor back as it was on arrival. After a death, that has been counted already.
 pub fn Descent.restart_floor(edit self) {
   claim @seed == old @seed and @depth == old @depth and identical(@floor, old @floor)
-  claim identical(@play, @floor.start) and @actions.is_empty()
+  claim identical(@play, @floor.start) and @actions.is_empty() and @undone.is_empty()
+  claim has_lost_no_count(@tally, old @tally)
   claim scout.is_way_through(@play, @floor.way)
 
   if @play.outcome() == :playing { @tally.restarts += 1 }
@@ -155,6 +189,19 @@ pub fn Descent.restart_floor(edit self) {
 // Takes back the latest `count` actions.
 pub fn Descent.take_back(edit self, count: Size) {
   require count > 0
+  claim fails == ((old self).is_won() or count > (old @actions).size)
+  claim if fails { identical(self, old self) }
+
+  // The game is what the earlier actions alone lead to, and the others are the next to be put back.
+  spec kept = (old @actions).size - count
+  claim if succeeds {
+    @actions == (old @actions)[..kept] and @undone == (old @actions)[kept..] + old @undone
+  }
+
+  claim is_same_floor(self, old self) and identical(all_put_back(self), all_put_back(old self))
+  claim if succeeds {
+    @tally == Tally { ..old @tally, take_backs: old @tally.take_backs + 1 }
+  }
 
   if @is_won() { fail Limit.won }
   if count > @actions.size { fail Limit.at_start }
@@ -164,6 +211,11 @@ pub fn Descent.take_back(edit self, count: Size) {
 
 // Goes back to the game as it was after the first `kept` actions.
 fn Descent.rewind(edit self, kept: Size) {
+  require kept <= @actions.size
+  claim @actions == (old @actions)[..kept] and @undone == (old @actions)[kept..] + old @undone
+  claim is_same_floor(self, old self) and identical(all_put_back(self), all_put_back(old self))
+  claim @tally == old @tally
+
   if kept == @actions.size { return }
   if @undone.is_empty() { @furthest = Frozen.of(@play) }
   @undone = @actions.split_off(kept) + @undone
@@ -177,11 +229,25 @@ fn Descent.rewind(edit self, kept: Size) {
 
 // Takes the next action that was taken back. It has been counted already, and so has any death.
 pub fn Descent.put_back(edit self) {
+  claim fails == (old @undone).is_empty()
+  claim if fails { identical(self, old self) }
+  claim if succeeds {
+    @actions == old @actions + [(old @undone)[0]] and @undone == (old @undone)[1..]
+  }
+
+  claim is_same_floor(self, old self) and identical(all_put_back(self), all_put_back(old self))
+  claim @tally == old @tally
+
   action = @undone.first() else fail Limit.at_end
   @advance(action, @undone[1..].list()) catch _ { panic("it was accepted the first time") }
 }
 
-pub fn Descent.count_peek(edit self) { @tally.peeks += 1 }
+pub fn Descent.count_peek(edit self) {
+  claim identical(self, Descent { ..old self, tally: @tally })
+  claim has_lost_no_count(@tally, old @tally)
+
+  @tally.peeks += 1
+}
 
 // A game is saved as the actions taken on its current floor, and restored by taking them again. So
 // a save can't describe anything that the laws don't allow. The last four fields say what they
@@ -258,4 +324,10 @@ pub fn Descent.restore(saved: Saved) -> Descent? {
 // A game is never restored as anything but exactly what it was.
 pub proof fn comes_back_exactly(game: Descent) {
   claim if Descent.restore(game.saved()) is some(restored) { identical(restored, game) }
+}
+
+// Actions that were taken back leave no trace in the game, or in which lines of the log are news.
+pub proof fn only_kept_actions_matter(a: Descent, b: Descent) {
+  require a.seed == b.seed and a.depth == b.depth and a.actions == b.actions
+  claim identical(a, Descent { ..b, undone: a.undone, furthest: a.furthest, tally: a.tally })
 }
