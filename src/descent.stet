@@ -112,7 +112,16 @@ pub fn Descent.new(seed: Int) -> Descent { Descent.arrive(seed, 1, Tally {}) }
 pub fn Descent.is_won(self) -> Bool { @depth == floors.last_depth and @play.outcome() == :through }
 
 // Returns the first log entry of the latest action.
-pub fn Descent.first_fresh(self) -> Size { @log_sizes.last() else 0 }
+pub fn Descent.first_fresh(self) -> Size {
+  claim result
+    == if @actions.is_empty() {
+      0
+    } else {
+      logged_after(@floor.start, @actions[..@actions.size - 1])
+    }
+
+  @log_sizes.last() else 0
+}
 
 // Counts the action that wrote a line of the log, and those that came after it.
 pub fn Descent.actions_since(self, entry: EntryId) -> Size {
