@@ -40,7 +40,7 @@ pub type Descent {
   pub readonly actions: List<Action> = [],  // those that led from the floor's start to `play`
   pub readonly undone: List<Action> = [],   // those that can be put back, with the next one first
   pub readonly tally: Tally,
-  furthest: Frozen<Play>? = none,        // where those lead, if there are any
+  furthest: Frozen<Play>? = none,        // where `undone` leads, unless it's empty
   log_sizes: List<Size> = [],            // how long the log was before each action
   checkpoints: List<Frozen<Play>> = [],  // the game after each `checkpoint_interval` actions
 }
