@@ -1,7 +1,9 @@
 # Notes
 
 ## Open questions
-None.
+- What should happen if the thing that I bring would leave the next floor with no way through? The
+  ticket says that it always comes, and that the floor stays the same, but rule 1 outranks it. So if the
+  scout finds no way with it, it stays behind, and the bottom line says why.
 
 ## Rules that must always hold
 1. Every floor has a way through from the moment that I arrive, using only what's lying there and the
@@ -23,11 +25,20 @@ None.
    to the score.
 9. No mix of taking back, putting back and quitting lowers a count in the score, or gives me a game
    that plain moves from the floor's start couldn't reach.
+10. A thing that arrives with me has exactly the properties and health that it had on the stairs, and
+    there's only ever one of it.
+11. A dungeon's number gives the same floors whatever I bring: the same rooms, things, monsters and
+    castings.
 
 ## Other rules
 The help pages and the inspect cards give the laws themselves. Besides those:
-- Nothing but the score is carried down the stairs. I arrive with full health, my own properties,
-  empty hands and that floor's castings. Rule 1 depends on this.
+- Only the score and what I'm holding are carried down the stairs. I arrive with full health, my own
+  properties and that floor's castings. The thing is still marked as changed, on the map and for each
+  property on its card.
+- A thing that's too heavy for my own weight is still in my hands when I arrive. I can't throw it, and
+  it's dropped in my first turn, unless that move is a swap that lets me lift it.
+- The way that `W` shows starts as I arrived, with what I brought. It may begin by getting rid of that,
+  or by spending a spare casting to make it harmless, and may take the scout below 8 health.
 - A floor's castings are what the scout's plan uses, plus three on the first floor, two down to the
   fourth and one below that. The scout gives up on a way that takes it below 8 of its 20 health,
   or leaves it with a load that it can neither lift nor drop.
@@ -80,14 +91,16 @@ The help pages and the inspect cards give the laws themselves. Besides those:
   that's no longer there to shelter me, a swap that kept a monster from walking out of danger, and one
   that only steered a monster that was already on the move. Nor does it say what let me go somewhere
   or see something, since what I do is my own choice.
-- The log covers the current attempt at the current floor.
+- The log covers the current attempt at the current floor. So a chain takes what I brought as it
+  arrived, like anything that was lying there, and names nothing that happened upstairs.
 - A resumed game opens on the map, with the log as I left it. A cursor, a question or a page that
   was open isn't saved.
-- A save holds the seed, the moves on the current floor and the moves to put back. If either list no
-  longer leads where it did, because it's damaged or the floors or laws have changed, the game opens by
-  naming its dungeon and floor, and offering to start that floor over. `y` does so, with the saved score
-  and no restart counted. Any other key refuses the save and leaves it alone, and so does having no
-  terminal. Ctrl-C and Ctrl-Z interrupt and suspend there, as they do in play.
+- A save holds the seed, what I held on the stairs, the moves on the current floor and the moves to put
+  back. If those no longer lead where they did, because they're damaged or the floors or laws have
+  changed, the game opens by naming its dungeon and floor, and offering to start that floor over. `y`
+  does so, with empty hands, the saved score and no restart counted. Any other key refuses the save and
+  leaves it alone, and so does having no terminal. Ctrl-C and Ctrl-Z interrupt and suspend there, as
+  they do in play.
 - A file that can't be read as a save, or that's for another dungeon than `--seed` names, is refused
   with no question, and left alone. But if it's still JSON, and only the moves to put back can't be
   read, I get the question. Only one copy of the game can use the save at a time.
