@@ -171,7 +171,7 @@ pub fn ending(game: Descent) -> Card {
 
 // A value that the thing didn't start with stands out.
 fn value(game: Play, id: Id, property: Property, width: Size) -> Run {
-  style = if game.world.origin(id, property) is none { ink.strong } else { ink.magic }
+  style = if game.world.has_changed(id, property) { ink.magic } else { ink.strong }
   run(game.world.traits(id).word(property).pad_end(width), style)
 }
 

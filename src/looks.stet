@@ -93,7 +93,10 @@ pub fn look(game: Play, cell: Cell, is_lit: Bool) -> Look {
   seen
 }
 
-pub fn has_changed(world: World, id: Id) -> Bool { not world.things[id].history.changes.is_empty() }
+pub fn has_changed(world: World, id: Id) -> Bool {
+  history = world.things[id].history
+  not history.changes.is_empty() or not history.changed_upstairs.is_empty()
+}
 
 fn terrain(world: World, cell: Cell, is_lit: Bool) -> Look {
   tile = world.tiles[cell.index()]

@@ -44,6 +44,7 @@ pub data History {
   wounds: List<EntryId> = [],
   ended_by: EntryId? = none,
   ended_at: Cell? = none,
+  changed_upstairs: List<Property> = [],  // on earlier floors, so no entry here is their cause
 }
 
 // An entry that changed one property of a thing, and what the thing was like before it.
@@ -142,9 +143,14 @@ pub fn World.log(edit self, clause: Str, tone: Tone, causes: [EntryId?]) -> Entr
   @journal.add(@turn, words.sentence(clause), tone, causes)
 }
 
-// Returns the entry that gave a thing its value of a property, or none if it has always had it.
+// Returns the entry that gave a thing its value of a property, or none if it began the floor so.
 pub fn World.origin(self, id: Id, property: Property) -> EntryId? {
   @things[id].history.changes.last_where(change => change.property == property)?.entry
+}
+
+// Returns whether a property of a thing has ever been changed, on this floor or above it.
+pub fn World.has_changed(self, id: Id, property: Property) -> Bool {
+  @origin(id, property) is not none or @things[id].history.changed_upstairs.has(property)
 }
 
 pub fn World.record(edit self, id: Id, change: Change) { @things[id].history.changes.push(change) }
