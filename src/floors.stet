@@ -2,6 +2,7 @@
 import random { Rng }
 import ./kinds { Kind }
 import ./layout { Room }
+import ./luggage { Luggage }
 import ./play { Action, Play }
 import ./puzzles { Puzzle }
 import ./scout { Task }
@@ -12,8 +13,8 @@ pub const last_depth = 8
 
 pub type Depth = Int where 1 <= it <= last_depth
 
-// `way` is one series of actions that gets through, from `start`.
-pub data Floor { start: Play, way: List<Action> }
+// `way` is one series of actions that gets through, from `start`. The scout found it by `plan`.
+pub data Floor { start: Play, plan: List<Task>, way: List<Action> }
 
 // A floor's castings are those that its plan uses, and `spare_castings` more.
 pub data Design { title: Text, puzzles: Size, spare_castings: Size, monsters: List<Kind> }
@@ -67,6 +68,26 @@ pub fn generate(seed: Int, depth: Depth) -> Floor {
   }
 }
 
+// Returns a floor as it's found by someone who held `luggage` on the stairs. That only stays behind
+// if no way through can be found with it.
+pub fn enter(seed: Int, depth: Depth, luggage: Luggage?) -> Floor {
+  claim scout.is_way_through(result.start, result.way)
+
+  bare = generate(seed, depth)
+  load = luggage else return bare
+  bare.laden_with(load) else bare
+}
+
+// Even a rock can spoil the way that was found without it, by lying where it has been put down.
+pub fn Floor.laden_with(self, load: Luggage) -> Floor? {
+  claim if result is some(floor) { scout.is_way_through(floor.start, floor.way) }
+
+  start = load.unpack(@start)
+  if scout.is_way_through(start, @way) { return Floor { ..self, start } }
+  way = try scout.follow_laden(start, @plan)
+  if scout.is_way_through(start, way) { Floor { ..self, start, way } } else { none }
+}
+
 fn attempt(edit rng: Rng, depth: Depth, chosen: [Puzzle]) -> Floor? {
   rooms = layout.plan_rooms(edit rng)
   var site = Site { world: layout.carve(rooms), rng: random.new(rng.next()) }
@@ -89,7 +110,7 @@ fn attempt(edit rng: Rng, depth: Depth, chosen: [Puzzle]) -> Floor? {
   swaps = plan.count(task => task is :swap(_, _, _) | :swap_from_afar(_, _, _))
   start = Play.new(site.world, explorer, swaps + design(depth).spare_castings, prize)
   if not is_calm(start) { return none }
-  Floor { start, way: try scout.follow(start, plan) }
+  Floor { start, plan, way: try scout.follow(start, plan) }
 }
 
 fn build_puzzles(edit site: Site, rooms: [Room], chosen: [Puzzle], explorer: Id) -> List<Task> {

@@ -1,3 +1,5 @@
+import ./traits { Traits }
+
 // Returns whether the stairs can be reached by just walking, past anything that isn't massive.
 fn can_stroll(game: Play) -> Bool {
   start = game.world.cell(game.you) else panic("the explorer is on the floor")
@@ -33,4 +35,69 @@ test "each puzzle can usually be solved by its plan, which casts the spell" {
   }
 
   expect solved >= 20
+}
+
+fn untouched(kind: Kind) -> Luggage { Luggage { kind, traits: kind.traits(), health: kind.health } }
+
+// A damaged save can name any thing at all, so this isn't limited to those that can be held.
+test "whatever I bring, the floor is the same and has a way through" (
+  seed: Int,
+  depth: Depth,
+  load: Luggage,
+) {
+  set_time_limit(120s)
+  (bare, floor) = (generate(seed, depth).start, enter(seed, depth, load))
+  expect scout.is_way_through(floor.start, floor.way)
+
+  var world = floor.start.world
+  if world.things[bare.explorer].holding is some(id) {
+    expect luggage.pack(floor.start) is some(held)
+      and Luggage { ..held, changed: load.changed } == load
+    world.remove(id)
+    _ = world.things.pop()
+  }
+
+  expect Play.new(world, floor.start.explorer, floor.start.castings, floor.start.prize) == bare
+}
+
+test "every kind of thing can be brought to every floor" {
+  bare = generate(42, each(2..=last_depth))
+  for kind in Kind.all.filter(kind => kind.shape != :flat and kind != :explorer) {
+    expect bare.laden_with(untouched(kind)) is some(floor)
+      and luggage.pack(floor.start) == untouched(kind)
+  }
+}
+
+test "the way stays as it is if it still works, and otherwise the scout finds another" {
+  var spoiled = 0
+  for seed in 0..30 {
+    bare = generate(seed, 5)
+    floor = bare.laden_with(untouched(:rock)) else panic("the rock stayed behind")
+    expect (floor.way == bare.way) == scout.is_way_through(floor.start, bare.way)
+    if floor.way != bare.way { spoiled += 1 }
+  }
+
+  expect spoiled > 0
+}
+
+test "a thing comes even if it takes a move or two before the plan works" {
+  (one, two) = (enter(592, 5, untouched(:flask)), enter(969, 6, untouched(:rock)))
+  expect luggage.pack(one.start) == untouched(:flask) and one.way is [:wait, :swap(_, _, _), ..]
+  expect luggage.pack(two.start) == untouched(:rock) and two.way is [:wait, :throw(_), ..]
+}
+
+test "a blazing thing comes, though it would kill me if I held on to it" {
+  ember = Luggage { ..untouched(:rock), traits: Traits { ..Kind.rock.traits(), heat: :blazing } }
+  floor = enter(42, 3, ember)
+  expect luggage.pack(floor.start) == ember and floor.way[0] is :throw(_)
+  expect not scout.is_way_through(floor.start, generate(42, 3).way)
+}
+
+test "a thing stays behind if no way can be found with it" {
+  fiend = Luggage {
+    ..untouched(:brazier),
+    traits: Traits { ..Kind.brazier.traits(), mind: :hunting },
+  }
+
+  expect enter(749, 8, fiend) == generate(749, 8)
 }

@@ -25,12 +25,12 @@ type Next = done | last(Action) | then(Action)
 const max_actions_per_task = 60
 
 // A way that's only just survivable would be too much to ask of a player.
-const min_health = 8
+const fair_health = 8
 
 const safe_distance = laws.blast_radius + 2
 
 // Returns the actions that carry out the plan, or none if it doesn't lead through the floor.
-pub fn follow(take game: Play, plan: [Task]) -> List<Action>? {
+pub fn follow(take game: Play, plan: [Task], min_health: Size = fair_health) -> List<Action>? {
   var actions = List<Action>()
   for task in plan {
     deadline = actions.size + max_actions_per_task
@@ -54,6 +54,56 @@ pub fn follow(take game: Play, plan: [Task]) -> List<Action>? {
   }
 
   if game.outcome() == :through { actions } else { none }
+}
+
+// The same, for an explorer who starts out holding something, and may need a move or two to deal
+// with that first. With no way the player would lose the thing, so any that's survivable will do.
+pub fn follow_laden(start: Play, plan: [Task]) -> List<Action>? {
+  if follow_after(start, [], plan) is some(way) { return way }
+
+  here = start.world.last_cell(start.you)
+  farthest_first = grid.all_cells
+    .filter(cell => sight.can_see(start.world, here, cell))
+    .sorted_by(cell => -here.distance(cell))
+  moves = remedies(start, farthest_first)
+  for move in moves {
+    if follow_after(start, [move], plan) is some(way) { return way }
+  }
+
+  // Trying every pair would take minutes.
+  for first in remedies(start, farthest_first[..1]) {
+    for second in moves {
+      if follow_after(start, [first, second], plan) is some(way) { return way }
+    }
+  }
+
+  none
+}
+
+fn follow_after(start: Play, opening: [Action], plan: [Task]) -> List<Action>? {
+  var game = copy start
+  for action in opening {
+    game.act(action) catch _ { return none }
+  }
+
+  opening + (try follow(game, plan, min_health: 1))
+}
+
+// Returns the moves that may stop a load from doing harm: letting it drop, here or a step away,
+// throwing it to one of the cells, or giving what's dangerous about it to something there. A wait
+// and a throw take two turns, which leaves slow monsters in step with the plan.
+fn remedies(game: Play, cells: [Cell]) -> List<Action> {
+  load = game.world.things[game.you].holding else panic("the explorer holds something")
+  var moves: List<Action> = [:wait]
+  for direction in Direction.all { moves.push(:step(direction)) }
+  for cell in cells { moves.push(:throw(cell)) }
+  for other in cells.filter_map(cell => game.world.things_at(cell).first()) {
+    for property in [Property.mind, :heat, :weight] {
+      moves.push(:swap(property, Int(load), Int(other)))
+    }
+  }
+
+  moves
 }
 
 fn next_for(game: Play, task: Task) -> Next {
