@@ -237,9 +237,17 @@ fn App.act(edit self, action: Action) {
   }
 
   @mode = :exploring
-  if @descent.depth != depth {
-    @notice = "You come down the stairs whole, empty-handed and wholly yourself."
+  if @descent.depth != depth { @notice = arrival_notice(@descent) }
+}
+
+fn arrival_notice(game: Descent) -> Text {
+  load =
+    game.carried else return "You come down the stairs whole, empty-handed and wholly yourself."
+  if game.play.world.things[game.play.you].holding is none {
+    return "The {load.kind.title} stays behind, since no way through was found with it."
   }
+
+  "You come down the stairs whole and wholly yourself, holding the {load.kind.title}."
 }
 
 fn App.take_back(edit self, count: Size) {

@@ -1,5 +1,4 @@
 // Taking moves back and putting them back, at the keyboard. The numbered cases are the owner's.
-import json
 import ./descent { Tally }
 import ./grid { Cell }
 import ./floors
@@ -7,17 +6,13 @@ import ./kinds { Kind }
 import ./player { Player }
 import ./scenes { march_to_death, the, why_gone }
 import ./traits { Property }
+import ./luggage
 
 const took_one = "Took back 1 move."
 const none_to_take = "There's no move to take back on this floor."
 const put_one = "Put back 1 move."
 const none_to_put = "There's no move to put back."
 const has_won = "You've won, so nothing can be taken back."
-
-// Returns the bottom line after these keys.
-fn Player.footer(edit self, keys: Str) -> Text {
-  Text(@press(keys).lines().last() else panic("the screen is empty"))
-}
 
 fn Player.swap(edit self, property: Property, a: Kind, b: Kind) {
   start = @app.descent.floor.start.world
@@ -67,12 +62,6 @@ test "case 2: a death is taken back and put back, and counts once" {
   _ = player.press("\x1b")
   expect player.frame().runs() == dead
   expect player.app.descent.tally == Tally { actions: 7, castings: 1, deaths: 1, take_backs: 1 }
-}
-
-// Quits, and starts again.
-fn Player.resumed(self) -> Player {
-  saved = json.decode<descent.Saved>(json.encode(@app.descent.saved()))
-  Player.new(Descent.restore(saved) else panic("the save was refused"))
 }
 
 test "case 3: a death is followed to its cause, and that's taken back" {
@@ -198,4 +187,13 @@ test "the help gives both keys, and having no castings left mentions u" {
   keys = player.press("? ")
   expect keys.contains("u                 Take back")
     and keys.contains("U                 Put back")
+}
+
+test "the bottom line says why a thing has stayed behind, and that game resumes" {
+  fiend = traits.Traits { ..Kind.brazier.traits(), mind: :hunting }
+  game =
+    Descent.arrive(749, 8, Tally {}, luggage.Luggage { kind: :crystal, traits: fiend, health: 12 })
+  expect arrival_notice(game)
+    == "The frost crystal stays behind, since no way through was found with it."
+  expect Player.new(game).resumed().app.descent == game
 }

@@ -4,6 +4,7 @@ import ./fingerprint
 import ./floors { Depth, Floor }
 import ./grid { Cell }
 import ./journal { EntryId }
+import ./luggage { Luggage }
 import ./play { Action, Play }
 import ./scout
 
@@ -35,6 +36,7 @@ pub table Limit | message: Str {
 pub type Descent {
   pub readonly seed: Int,
   pub readonly depth: Depth,
+  pub readonly carried: Luggage?,  // what was held on the stairs down to this floor
   pub readonly floor: Floor,
   pub readonly play: Play,
   pub readonly actions: List<Action> = [],  // those that led from the floor's start to `play`
@@ -44,8 +46,8 @@ pub type Descent {
   log_sizes: List<Size> = [],            // how long the log was before each action
   checkpoints: List<Frozen<Play>> = [],  // the game after each `checkpoint_interval` actions
 }
-  // The floor is the one for this seed and depth, and it has a way through.
-  claim identical(@floor, floors.generate(@seed, @depth))
+  // The floor is the one for this seed and depth, with what was carried, and has a way through.
+  claim identical(@floor, floors.enter(@seed, @depth, @carried))
   claim scout.is_way_through(@floor.start, @floor.way)
 
   // Until the player has acted, the game is that floor's start, with all of its castings.
@@ -84,7 +86,10 @@ spec fn logged_after(start: Play, actions: [Action]) -> Int {
 spec fn all_put_back(game: Descent) -> Play { game.furthest?.value else game.play }
 
 spec fn is_same_floor(now: Descent, was: Descent) -> Bool {
-  now.seed == was.seed and now.depth == was.depth and identical(now.floor, was.floor)
+  now.seed == was.seed
+    and now.depth == was.depth
+    and now.carried == was.carried
+    and identical(now.floor, was.floor)
 }
 
 spec fn has_lost_no_count(now: Tally, was: Tally) -> Bool {
@@ -96,15 +101,15 @@ spec fn has_lost_no_count(now: Tally, was: Tally) -> Bool {
     and now.take_backs >= was.take_backs
 }
 
-// Nothing but the tally is carried from one floor to the next. So whatever the player did above,
-// they arrive just as the scout did, and its way through is open to them.
-pub fn Descent.arrive(seed: Int, depth: Depth, tally: Tally) -> Descent {
+// Nothing but the tally and one thing is carried from one floor to the next. So whatever the player
+// did above, they arrive just as the scout did, and its way through is open to them.
+pub fn Descent.arrive(seed: Int, depth: Depth, tally: Tally, carried: Luggage? = none) -> Descent {
   claim result.seed == seed and result.depth == depth and result.actions.is_empty()
-  claim result.tally == tally and result.undone.is_empty()
+  claim result.tally == tally and result.carried == carried and result.undone.is_empty()
   claim scout.is_way_through(result.play, result.floor.way)
 
-  floor = floors.generate(seed, depth)
-  Descent { seed, depth, floor, play: floor.start, tally }
+  floor = floors.enter(seed, depth, carried)
+  Descent { seed, depth, carried, floor, play: floor.start, tally }
 }
 
 pub fn Descent.new(seed: Int) -> Descent { Descent.arrive(seed, 1, Tally {}) }
@@ -145,7 +150,7 @@ pub fn Descent.act(edit self, action: Action) {
   claim @seed == old @seed
   claim if succeeds {
     if @depth == old @depth {
-      identical(@floor, old @floor) and @actions == old @actions + [action]
+      is_same_floor(self, old self) and @actions == old @actions + [action]
     } else {
       @depth == old @depth + 1
         and identical(@play, @floor.start)
@@ -162,7 +167,9 @@ pub fn Descent.act(edit self, action: Action) {
   match @play.outcome() {
     :playing => {}
     :dead(_) => @tally.deaths += 1
-    :through => if @depth < floors.last_depth { self = Descent.arrive(@seed, @depth + 1, @tally) }
+    :through => if @depth < floors.last_depth {
+      self = Descent.arrive(@seed, @depth + 1, @tally, luggage.pack(@play))
+    }
   }
 }
 
@@ -181,7 +188,7 @@ fn Descent.advance(edit self, action: Action, take undone: List<Action>) {
 
 // Puts the floor back as it was on arrival. After a death, that has been counted already.
 pub fn Descent.restart_floor(edit self) {
-  claim @seed == old @seed and @depth == old @depth and identical(@floor, old @floor)
+  claim is_same_floor(self, old self)
   claim identical(@play, @floor.start) and @actions.is_empty() and @undone.is_empty()
   claim has_lost_no_count(@tally, old @tally)
   claim scout.is_way_through(@play, @floor.way)
@@ -258,13 +265,13 @@ pub fn Descent.count_peek(edit self) {
   @tally.peeks += 1
 }
 
-// A game is saved as the actions taken on its current floor, and restored by taking them again. So
-// a save can't describe anything that the laws don't allow. The last four fields say what they
-// were and where they should lead, which catches damage, and a save from a version whose floors or
-// laws were different.
+// A game is saved as what was carried to its current floor and the actions taken there, and
+// restored by taking them again. The last four fields say what those were and where they should
+// lead, which catches damage, and a save from a version whose floors or laws were different.
 pub data Saved {
   seed: Int,
   depth: Depth,
+  carried: Luggage? = none,
   actions: List<Action>,
   undone: List<Action> = [],
   tally: Tally,
@@ -282,13 +289,14 @@ pub fn Descent.saved(self) -> Saved {
   Saved {
     seed: @seed,
     depth: @depth,
+    carried: @carried,
     actions: @actions,
     undone: @undone,
     tally: @tally,
     position: @play.world.last_cell(@play.you),
     logged: @play.world.journal.entries.size,
     fingerprint: fingerprint.of(@play, [@seed, @depth, actions, castings, deaths, restarts, peeks]),
-    moves_fingerprint: fingerprint.of_moves(@actions + @undone, [
+    moves_fingerprint: fingerprint.of_moves(@carried, @actions + @undone, [
       take_backs,
       @undone.size,
       furthest,
@@ -301,12 +309,13 @@ pub fn Descent.restore(saved: Saved) -> Descent? {
   claim if result is some(game) {
     game.seed == saved.seed
       and game.depth == saved.depth
+      and game.carried == saved.carried
       and game.actions == saved.actions
       and game.undone == saved.undone
       and game.tally == saved.tally
   }
 
-  var game = Descent.arrive(saved.seed, saved.depth, Tally {})
+  var game = Descent.arrive(saved.seed, saved.depth, Tally {}, saved.carried)
   for action in saved.actions + saved.undone {
     game.act(action) catch _ { return none }
   }
@@ -324,6 +333,7 @@ pub fn Descent.restore(saved: Saved) -> Descent? {
 
   if saved.moves_fingerprint is none {
     if saved.tally.take_backs > 0 or not saved.undone.is_empty() { return none }
+    if saved.carried is not none { return none }
     reached.moves_fingerprint = none
   }
 
@@ -337,6 +347,9 @@ pub proof fn comes_back_exactly(game: Descent) {
 
 // Actions that were taken back leave no trace in the game, or in which lines of the log are news.
 pub proof fn only_kept_actions_matter(a: Descent, b: Descent) {
-  require a.seed == b.seed and a.depth == b.depth and a.actions == b.actions
+  require a.seed == b.seed
+    and a.depth == b.depth
+    and a.carried == b.carried
+    and a.actions == b.actions
   claim identical(a, Descent { ..b, undone: a.undone, furthest: a.furthest, tally: a.tally })
 }

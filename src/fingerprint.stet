@@ -2,7 +2,10 @@
 // Saves depend on these numbers, so the log's words and causes are left out, and are free to
 // change.
 import xxh
+import ./kinds { Kind }
+import ./luggage { Luggage }
 import ./play { Action, Play }
+import ./traits { Traits }
 import ./world { Place, Thing }
 
 // `counts` has whatever else the number should cover.
@@ -19,10 +22,16 @@ pub fn of(game: Play, counts: [Int]) -> u32 {
   xxh.xxh32(bytes)
 }
 
-// Different moves can lead to the same game, but they differ when they're taken back.
-pub fn of_moves(moves: [Action], counts: [Int]) -> u32 {
+// Different moves can lead to the same game, but they differ when they're taken back. So can
+// different things that were carried, which leave no trace of their health once they're destroyed.
+pub fn of_moves(carried: Luggage?, moves: [Action], counts: [Int]) -> u32 {
   var bytes = List<u8>()
   put(edit bytes, counts)
+  if carried is some(load) {
+    put_nature(edit bytes, load.kind, load.health, load.traits)
+    put(edit bytes, load.changed.map(property => Int(property)))
+  }
+
   for move in moves {
     match move {
       :wait => put(edit bytes, [0])
@@ -35,11 +44,14 @@ pub fn of_moves(moves: [Action], counts: [Int]) -> u32 {
   xxh.xxh32(bytes)
 }
 
-fn put_thing(edit bytes: List<u8>, thing: Thing) {
-  traits = thing.traits
-  put(edit bytes, [Int(thing.kind.glyph), thing.health])
+fn put_nature(edit bytes: List<u8>, kind: Kind, health: Size, traits: Traits) {
+  put(edit bytes, [Int(kind.glyph), health])
   put(edit bytes, [Int(traits.weight), Int(traits.heat), Int(traits.brittleness)])
   put(edit bytes, [Int(traits.volatility), Int(traits.clarity), Int(traits.mind)])
+}
+
+fn put_thing(edit bytes: List<u8>, thing: Thing) {
+  put_nature(edit bytes, thing.kind, thing.health, thing.traits)
   put(edit bytes, numbered(thing.place))
   if thing.chase is some(chase) { put(edit bytes, [chase.goal.index(), chase.seen_at]) }
 }

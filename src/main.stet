@@ -46,12 +46,14 @@ spec fn may_replace_save(options: Options) -> Bool {
 fn begin(options: Options, path: Path) -> State {
   claim if succeeds { may_replace_save(options) }
 
-  // Just a stale save leads to an offer, which is of its own floor's start, with its score.
+  // Just a stale save leads to an offer, which is of its own floor's start, with its score and
+  // nothing carried.
   claim if succeeds { result.is_on_offer == saving.load returned :stale(_) }
   claim if succeeds and last saving.load returned :stale(saved) {
     game = result.app.descent
     (game.seed, game.depth, game.tally) == (saved.seed, saved.depth, saved.tally)
       and game.actions.is_empty()
+      and game.carried is none
   }
 
   match if options.new { Found.nothing } else { saving.load(path) } {

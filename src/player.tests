@@ -1,4 +1,5 @@
 // Someone at the keyboard, for tests of the screens.
+import json
 import extra/term_ui as ui
 import extra/tui { Frame }
 import ./app { App }
@@ -24,6 +25,17 @@ pub fn Player.screen(edit self) -> Text { @frame().text() }
 pub fn Player.press(edit self, keys: Str) -> Text {
   @session.send_keys(keys, uses_alt: false)
   @screen()
+}
+
+// Returns the bottom line after these keys.
+pub fn Player.footer(edit self, keys: Str) -> Text {
+  Text(@press(keys).lines().last() else panic("the screen is empty"))
+}
+
+// Quits, and starts again.
+pub fn Player.resumed(self) -> Player {
+  saved = json.decode<descent.Saved>(json.encode(@app.descent.saved()))
+  Player.new(Descent.restore(saved) else panic("the save was refused"))
 }
 
 // Presses the keys for an action, one at a time, as a person would.

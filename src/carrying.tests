@@ -1,0 +1,108 @@
+// Taking a thing down the stairs, at the keyboard. The numbered cases are the owner's.
+import ./descent { Descent, Tally }
+import ./floors { Depth }
+import ./grid { Cell }
+import ./kinds { Kind }
+import ./looks
+import ./player { Player }
+import ./traits { Traits }
+import ./world { Id, Thing, World }
+
+// Arrives on a floor of dungeon 42 empty-handed, and follows its way down the stairs.
+fn cross(depth: Depth) -> Player {
+  var player = Player.new(Descent.arrive(42, depth, Tally {}))
+  player.follow_way()
+  player
+}
+
+fn Player.follow_way(edit self) {
+  way = @app.descent.floor.way
+  for action in way[..way.size - 1] { @skip(action) }
+  _ = @perform(way[way.size - 1])
+}
+
+fn Player.top_line(edit self) -> Text { Text(@screen().lines()[0]) }
+
+fn Player.world(self) -> read World { @app.descent.play.world }
+
+fn Player.held(self) -> Id? { @world().things[@app.descent.play.you].holding }
+
+fn Player.load(self) -> Thing { @world().things[@held() else panic("my hands are empty")] }
+
+fn Player.cell(self) -> Cell { @world().last_cell(@app.descent.play.you) }
+
+test "case 1: with empty hands, the floor and the bottom line are as they were" {
+  var player = cross(1)
+  expect player.app.descent.play == floors.generate(42, 2).start and player.held() is none
+  expect player.footer("") == "You come down the stairs whole, empty-handed and wholly yourself."
+}
+
+test "case 2: the rock comes with me, and my wounds don't" {
+  var player = cross(2)
+  expect player.top_line() == "3/8 The Cisterns  Health 20  Castings 7  holding the rock"
+  expect player.footer("")
+    == "You come down the stairs whole and wholly yourself, holding the rock."
+}
+
+test "case 3: I can throw it, and take that back" {
+  var player = cross(2)
+  (rock, target) = (player.held(), player.cell().step(:north, 2))
+  _ = player.perform(:throw(target))
+  expect rock is not none and player.world().body_at(target) == rock and player.held() is none
+  _ = player.press("u")
+  expect player.held() == rock and player.world().is_vacant(target)
+  expect player.footer("u") == "There's no move to take back on this floor."
+}
+
+test "case 4: after I quit, starting over or taking back every move gives me the rock again" {
+  var player = cross(2)
+  (arrival, brought) = (player.app.descent.play, player.held())
+  _ = player.press("llllll")
+  found = player.held()
+  expect found != brought and player.load().kind == :rock
+  expect player.world().body_at(player.cell().step(:west)) == brought
+
+  var back = player.resumed()
+  expect back.frame().runs() == player.frame().runs()
+  _ = back.press(each("Ry", "uuuuuu"))
+  expect back.app.descent.play == arrival and back.load().kind == :rock
+  expect back.world().body_at(back.cell().step(:east, 6)) == found
+  expect back.cell().ray(:east, 5).all(cell => back.world().is_vacant(cell))
+}
+
+test "case 5: a light boulder stays light, and can be swapped with" {
+  var player = cross(4)
+  light = Traits { ..Kind.boulder.traits(), weight: :light }
+  boulder = player.held() else panic("my hands are empty")
+  expect player.load().traits == light and looks.has_changed(player.world(), boulder)
+  expect player.top_line().ends_with("Castings 6  holding the boulder")
+  expect player.press("i@/").contains("the boulder, health 30")
+  _ = player.press("i")
+
+  start = player.app.descent.floor.start.world
+  here = player.cell()
+  bottle = start
+    .ids_where(thing => thing.kind == :bottle)
+    .sorted_by(id => here.distance(start.last_cell(id)))[0]
+  _ = player.perform(:swap(:clarity, Int(boulder), Int(bottle)))
+  expect player.load().traits == Traits { ..light, clarity: :clear }
+  expect player.world().traits(bottle).clarity == :opaque
+  expect player.top_line().ends_with("Castings 5  holding the boulder")
+
+  _ = player.press("Ry")
+  expect player.load().traits == light
+  expect player.top_line().ends_with("Castings 6  holding the boulder")
+}
+
+test "W shows a way from where I arrived, with what I brought" {
+  var player = cross(each(2, 4))
+  expect player.press("Wy").lines()[0].contains("holding the")
+  for _ in copy player.app.descent.floor.way { player.app.show_next() }
+  expect player.app.mode is :watching(showing) and showing.play.outcome() == :through
+}
+
+test "a new game starts empty-handed" {
+  var player = cross(2)
+  _ = player.press("Ny")
+  expect player.app.descent.depth == 1 and player.held() is none
+}
