@@ -94,6 +94,14 @@ test "case 5: a light boulder stays light, and can be swapped with" {
   expect player.top_line().ends_with("Castings 6  holding the boulder")
 }
 
+test "I can take the boulder down again, and it's still marked" {
+  var player = cross(4)
+  first = player.load()
+  player.follow_way()
+  expect player.app.descent.depth == 6 and player.footer("").ends_with("holding the boulder.")
+  expect Thing { ..player.load(), place: first.place } == first
+}
+
 test "W shows a way from where I arrived, with what I brought" {
   var player = cross(each(2, 4))
   expect player.press("Wy").lines()[0].contains("holding the")

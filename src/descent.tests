@@ -2,6 +2,7 @@ import random { Rng }
 import ./crowds { any_action }
 import ./grid { Direction }
 import ./scenes { march_to_death }
+import ./kinds
 
 test "following each floor's way wins the game, whatever was tried before a restart" (
   seed: Int,
@@ -281,4 +282,73 @@ test "a real save with moves to put back is accepted" {
     + `"tally":{"actions":4,"castings":1,"deaths":0,"restarts":0,"peeks":0,"take_backs":1},`
     + `"position":{"x":36,"y":14},"logged":0,"fingerprint":3002552106,"moves_fingerprint":358217251}`
   expect Descent.restore(json.decode<Saved>(text)) == rewound_game()
+}
+
+// One wait into floor 5 of dungeon 42, with a light boulder from floor 4.
+fn laden_save() -> Text {
+  `{"seed":42,"depth":5,"carried":{"kind":"boulder","traits":{"weight":"light","heat":"mild",`
+    + `"brittleness":"tough","volatility":"fireproof","clarity":"opaque","mind":"mindless"},`
+    + `"health":30,"changed":["weight"]},"actions":["wait"],"undone":[],`
+    + `"tally":{"actions":115,"castings":4,"deaths":0,"restarts":0,"peeks":0,"take_backs":0},`
+    + `"position":{"x":6,"y":2},"logged":0,"fingerprint":960732238,"moves_fingerprint":149506849}`
+}
+
+// If this fails, a change to a fingerprint has made players' saves unusable.
+test "a real save with a thing that was carried is accepted" {
+  expect Descent.restore(json.decode<Saved>(laden_save())) is some(game)
+    and luggage.pack(game.play)?.kind == :boulder
+}
+
+test "a save isn't accepted if the thing that was carried has changed" {
+  (was, now) = each(
+    ("boulder", "statue"),
+    ("boulder", "explorer"),
+    ("light", "hefty"),
+    ("mindless", "yours"),
+    (`"health":30`, `"health":0`),
+    (`["weight"]`, "[]"),
+    (`["weight"]`, `["heat"]`),
+    ("carried", "curried"),
+    (`,"moves_fingerprint":149506849`, ""),
+  )
+
+  expect Descent.restore(json.decode<Saved>(laden_save().replace(was, now))) is none
+}
+
+test "that's so even if the thing has since been destroyed, and the game is the same" {
+  bottle = Luggage { kind: :bottle, traits: kinds.Kind.bottle.traits(), health: 1 }
+  var game = Descent.arrive(42, 3, Tally {}, bottle)
+  var other = Descent.arrive(42, 3, Tally {}, Luggage { ..bottle, health: 2 })
+  start = game.floor.start
+  wall = start.world.last_cell(start.you)
+      .ray(:north, 9)
+      .first_where(cell => not start.world.is_vacant(cell))
+    else panic("the room has walls")
+  game.act(:throw(wall))
+  other.act(:throw(wall))
+  expect other.saved().fingerprint == game.saved().fingerprint
+  expect Descent.restore(Saved { ..game.saved(), carried: other.carried }) is none
+}
+
+test "all the way down, I arrive with just what I held on the stairs, and that can be resumed" (
+  seed: Int,
+) {
+  set_time_limit(120s)
+  var game = Descent.new(seed)
+  for depth in 2..=floors.last_depth {
+    var upstairs = copy game.play
+    for action in copy game.floor.way {
+      game.act(action)
+      upstairs.act(action)
+    }
+
+    bare = floors.generate(seed, depth).start.world
+    extras = game.play.world.things[bare.things.size..]
+    held = upstairs.world.things.filter(thing => thing.place == :held(upstairs.explorer))
+    expect extras.map(thing => (thing.kind, thing.traits, thing.health))
+      == held.map(thing => (thing.kind, thing.traits, thing.health))
+    expect extras.all(thing => thing.place == :held(game.play.you))
+  }
+
+  expect Descent.restore(json.decode<Saved>(json.encode(game.saved()))) == game
 }

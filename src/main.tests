@@ -339,3 +339,40 @@ test "taking back and putting back are saved as I play" with scenarios {
       == Tally { actions: 2, castings: 1, take_backs: 4 }
   })
 }
+
+// The version before anything was carried wrote this, three waits after crossing floor 2.
+test "carrying, case 6: an earlier save resumes empty-handed, and stays so" with scenarios {
+  scenarios.run(main, autostart: false, settings: home, () => {
+    text = `{"seed":42,"depth":3,"actions":["wait","wait","wait"],"undone":[],`
+      + `"tally":{"actions":101,"castings":3,"deaths":0,"restarts":0,"peeks":0,"take_backs":0},`
+      + `"position":{"x":17,"y":14},"logged":0,"fingerprint":3078364354,`
+      + `"moves_fingerprint":3108409767}`
+    write_file(save_path, text)
+    game = start("", "3/8 The Cisterns")
+    press(game, "t", "nothing to throw")
+    press(game, "Ry", "arrows move")
+    press(game, "t", "nothing to throw")
+    expect json.decode<Saved>(quit(game)).tally.restarts == 1
+  })
+}
+
+test "carrying, case 7: the rock is saved, but the floor that's offered is empty-handed"
+    with scenarios {
+  scenarios.run(main, autostart: false, settings: home, () => {
+    var crossed = Descent.arrive(42, 2, Tally {})
+    for action in copy crossed.floor.way {
+      crossed.act(action) catch _ { panic("the way was refused") }
+    }
+
+    write_file(save_path, json.encode(crossed.saved()))
+    first = start("", "holding the rock")
+    first.type_text("ll")
+    text = quit(first)
+    expect quit(start("", "holding the rock")) == text
+
+    write_file(save_path, text.replace(`{"step":"east"},`, ""))
+    second = start("", "Start floor 3 over?")
+    press(second, "yt", "nothing to throw")
+    expect json.decode<Saved>(quit(second)).carried is none
+  })
+}

@@ -5,6 +5,8 @@ import random { Rng }
 import ./descent { Descent, Saved, Tally }
 import ./floors { Depth }
 import ./grid { Direction }
+import ./kinds { Kind }
+import ./luggage { Luggage }
 import ./play { Action, Play }
 import ./traits
 
@@ -59,9 +61,11 @@ fn any_action(game: Play, edit rng: Rng) -> Action {
 test "any mix of moves, take-backs, put-backs and quitting agrees with the model" (
   seed: Int,
   depth: Depth,
+  brought: Kind?,
 ) {
   set_time_limit(120s)
-  var game = Descent.arrive(seed, depth, Tally {}), rng = random.new(seed)
+  carried = brought.map(kind => Luggage { kind, traits: kind.traits(), health: kind.health })
+  var game = Descent.arrive(seed, depth, Tally {}, carried), rng = random.new(seed)
   var model = Model { now: game.play }
 
   // No floor's stairs are as near as this.
