@@ -114,3 +114,7 @@ test "a new game starts empty-handed" {
   _ = player.press("Ny")
   expect player.app.descent.depth == 1 and player.held() is none
 }
+
+test "the help mentions it" {
+  expect Player.new(Descent.new(42)).press("?").contains("holding comes down the stairs with you")
+}

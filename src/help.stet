@@ -25,6 +25,7 @@ const welcome = """
 
   Each floor gives you a few castings, and can be crossed with those and
   with what's lying there. Press i to inspect things, and c to cast.
+  What you're holding comes down the stairs with you, just as it is.
   """
 
 const keys = """
