@@ -3,7 +3,9 @@
 ## Open questions
 - What should happen if the thing that I bring would leave the next floor with no way through? The
   ticket says that it always comes, and that the floor stays the same, but rule 1 outranks it. So if the
-  scout finds no way with it, it stays behind, and the bottom line says why.
+  scout finds no way with it, it stays behind, and the bottom line says why. The scout doesn't try
+  everything, so a way may exist even then. In 75,000 trials that happened to 16 things, each of them too
+  heavy to lift, hot or blazing, and with a mind.
 
 ## Rules that must always hold
 1. Every floor has a way through from the moment that I arrive, using only what's lying there and the

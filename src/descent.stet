@@ -158,6 +158,11 @@ pub fn Descent.act(edit self, action: Action) {
     }
   }
 
+  // What's carried is what was held once the action was over.
+  claim if succeeds and @depth != old @depth {
+    after(old @play, action) is some(on_stairs) and @carried == luggage.pack(on_stairs)
+  }
+
   claim if succeeds { @undone.is_empty() }
   claim has_lost_no_count(@tally, old @tally)
 

@@ -2,12 +2,40 @@
 import ./kinds { Kind }
 import ./play { Play }
 import ./traits { Property, Traits }
+import ./world { Thing, World }
 
 // The rest of a thing's history stays behind, since it names lines of the old floor's log.
 pub data Luggage { kind: Kind, traits: Traits, health: Size, changed: List<Property> = [] }
 
+pub spec fn Luggage.describes(self, thing: Thing) -> Bool {
+  thing.kind == @kind and thing.traits == @traits and thing.health == @health
+}
+
+// `laden` has just one thing more than `bare`, which is this, in the explorer's hands.
+pub spec fn Luggage.is_all_that_differs(self, laden: Play, bare: Play) -> Bool {
+  (things, added) = (laden.world.things, bare.world.things.size)
+  things.size == added + 1
+    and @describes(things[added])
+    and things[added].place == :held(bare.explorer)
+    and laden.world.things[bare.explorer].holding is some(held)
+    and Int(held) == added
+    and (laden.explorer, laden.you) == (bare.explorer, bare.explorer)
+    and (laden.castings, laden.prize) == (bare.castings, bare.prize)
+    and identical(laden.world, World { ..bare.world, things })
+    and every at, was in bare.world.things {
+      identical(
+        things[at],
+        if at == Int(bare.explorer) { Thing { ..was, holding: held } } else { was },
+      )
+    }
+}
+
 // Returns what the explorer is holding.
 pub fn pack(game: Play) -> Luggage? {
+  spec held = game.world.things[game.explorer].holding
+  claim (result is none) == (held is none)
+  claim if result is some(load) and held is some(thing) { load.describes(game.world.things[thing]) }
+
   id = try game.world.things[game.explorer].holding
   thing = game.world.things[id]
   changed = Property.all.filter(property => game.world.has_changed(id, property))
@@ -17,6 +45,8 @@ pub fn pack(game: Play) -> Luggage? {
 // Returns a floor's start with this in the explorer's hands. It comes after the floor's own things,
 // so they keep their ids.
 pub fn Luggage.unpack(self, start: Play) -> Play {
+  claim @is_all_that_differs(result, start)
+
   var world = start.world
   id = world.add(@kind, :held(start.explorer))
   world.things[id].traits = @traits
