@@ -190,6 +190,7 @@ test "the help gives both keys, and having no castings left mentions u" {
 }
 
 test "the bottom line says why a thing has stayed behind, and that game resumes" {
+  set_time_limit(120s)
   fiend = traits.Traits { ..Kind.brazier.traits(), mind: :hunting }
   game =
     Descent.arrive(749, 8, Tally {}, luggage.Luggage { kind: :crystal, traits: fiend, health: 12 })

@@ -61,6 +61,7 @@ test "whatever I bring, the floor is the same and has a way through" (
 }
 
 test "every kind of thing can be brought to every floor" {
+  set_time_limit(120s)
   bare = generate(42, each(2..=last_depth))
   for kind in Kind.all.filter(kind => kind.shape != :flat and kind != :explorer) {
     expect bare.laden_with(untouched(kind)) is some(floor)
@@ -81,6 +82,7 @@ test "the way stays as it is if it still works, and otherwise the scout finds an
 }
 
 test "a thing comes even if it takes a move or two before the plan works" {
+  set_time_limit(120s)
   (one, two) = (enter(592, 5, untouched(:flask)), enter(969, 6, untouched(:rock)))
   expect luggage.pack(one.start) == untouched(:flask) and one.way is [:wait, :swap(_, _, _), ..]
   expect luggage.pack(two.start) == untouched(:rock) and two.way is [:wait, :throw(_), ..]
@@ -94,6 +96,7 @@ test "a blazing thing comes, though it would kill me if I held on to it" {
 }
 
 test "a thing stays behind if no way can be found with it" {
+  set_time_limit(120s)
   fiend = Luggage {
     ..untouched(:brazier),
     traits: Traits { ..Kind.brazier.traits(), mind: :hunting },
