@@ -1,5 +1,72 @@
 # Reviews
 
+## 2027-01-06, at 3f84963
+A second look, mainly at what the log's chains leave out. Two bugs, both there. The bug in saving, from the
+review below, is still open.
+
+To open floor F of dungeon D, put this in `save.json` with those numbers, run `tmp/main` and press `y`:
+`{"seed":D,"depth":F,"actions":[],"tally":{},"position":{"x":0,"y":0},"logged":0}`
+
+### Bug: the chain behind my death leaves out the swap that let the killer reach me
+**Input.** On floor 3 of dungeon 568:
+1. Type `lllllllllj`. I'm beside a boulder that blocks the doorway, and a goblin beyond it notices me.
+2. Type `c@lc@hhjcb`, which swaps brittleness between the boulder and the wax candle.
+3. Press `.` until I'm dead. The goblin walks up, breaks the soft boulder, comes through and kills me.
+4. Press Enter for the chain.
+
+**The right answer.** The chain leads back to the swap. Without step 2, I still have 20 health after 100
+waits. SPEC.md and rule 4 promise that I can follow my death back to what started it, and NOTES.md puts
+what a monster does down to "whatever has opened its way". It excuses a swap "that only steered a monster
+that was already on the move", but this one opened the only way. With ten waits before step 2, the game
+does name the swap.
+
+**What it did.** The whole chain was "You die", the goblin's ten blows at me, and "The goblin (hunting)
+notices you". It had neither the swap, nor the blows at the boulder, nor its breaking.
+
+The same happens when another monster is what's in the way. On floor 2 of dungeon 917, type `kkkkkllkk`,
+and then `cjjjjjjjhjccb` to make the rat fragile, and wait. The rat shatters, and the goblin behind it
+kills me. The chain names the rat's noticing me, but not the swap or the shattering. Without the swap,
+I'm unhurt after 100 waits.
+
+### Bug, minor: a fire that a blast starts doesn't name what put the thing there
+**Input.** On floor 4 of dungeon 921, type
+`chhhhhhhhjckhkhkchkkkkkhkkkkclljljclllklklkcwkkkkklthhhhhhhhhhktjchhhhhhhhhhhhkccm...`. I throw the
+driftwood, and later an oil flask explodes near where it landed. Then type `mkkkkk` and Enter, for the
+chain behind "The blast ignites the driftwood (flammable)".
+
+**The right answer.** It has "You throw the driftwood (light)". NOTES.md says that "a blow, a fall, a burn
+or a flood also names whatever last moved the thing".
+
+**What it did.** It left the throw out, though "The blast hits the driftwood", two lines before, names it.
+
+### For the owner to decide
+NOTES.md names the first two as gaps.
+- **A swap that kept my killer alive isn't in the chain.** On floor 4 of dungeon 730, type `kkhhhhhhhhhhh`
+  and wait. The skeleton shatters by its own blows, and I have 14 health. If I type `cclklkcb` before
+  waiting, which makes it sturdy, it kills me, and the chain has only its blows and its noticing me.
+- **Nor is a swap that lets a hunter see me again.** On floor 2 of dungeon 217, `kkkkkhkkkcklkchhjccjj`
+  makes me clear, and the rat doesn't find me in 100 waits. If I go on with `cckklklklkcc.` instead, which
+  makes me opaque, it hits me, and the chain has only its first noticing me.
+- **If the save's folder is removed during play, the game doesn't make it again.** It does warn that
+  saving has failed, but `q` then quits with no question, exits with 1, and the game is lost.
+
+### What was tried
+Through a caller that isn't committed:
+- Random swaps and throws on about 5,500 generated floors, each followed by waiting, and played beside the
+  same game without it. I looked for deaths and lines that only came with it and didn't lead back to it.
+  That found 164 such deaths, of which I read about 25. Every case above was then seen in the built program.
+
+In the built program, with no bug:
+- Keys typed in one burst after `q`, Ctrl-C or an answer to the offer of a floor. Pasted text, function
+  keys, and bytes that aren't UTF-8.
+- SIGTERM, SIGHUP, SIGINT and SIGQUIT just after a move, which lost nothing. SIGKILL with a key held down,
+  which lost the last 3 of 150 moves.
+- All 2,328 flips of one bit in a save that had a swap and a move to put back, with no terminal. The file
+  was always left alone. Those that weren't called damaged only changed the name of `fingerprint` or of a
+  count that was 0.
+- Odd values of `TERM`, `LANG`, `HOME` and `XDG_STATE_HOME`, a terminal of 0 by 0, and a `save.json` that's
+  a folder or a link inside its folder. With a named pipe there, the game waits and shows nothing.
+
 ## 2027-01-06, at 73e17b0
 One bug, in saving. None found in the laws, the floors, taking back or carrying a thing down.
 
