@@ -1,12 +1,14 @@
 // These tests run the real main on a simulated machine. Time is simulated, so waiting takes no
 // time.
+import io
 import json
 import extra/tui
 import server/scenarios {
-  HostProcess, becomes_true, power_loss, read_file, run_command, set_disk_fault, start_command,
-  wait, write_file,
+  HostProcess, becomes_true, main_host, power_loss, read_file, remove_file, run_command,
+  set_disk_fault, start_command, wait, write_file,
 }
 import ./descent { Tally }
+import ./floors { Depth }
 import ./player { Player }
 
 const home: List<Str> = ["XDG_STATE_HOME=state"]
@@ -374,5 +376,99 @@ test "carrying, case 7: the rock is saved, but the floor that's offered is empty
     second = start("", "Start floor 3 over?")
     press(second, "yt", "nothing to throw")
     expect json.decode<Saved>(quit(second)).carried is none
+  })
+}
+
+// Returns the save of a game that's this many waits into a floor.
+fn waited(seed: Int, depth: Depth, waits: Size) -> Text {
+  var game = Descent.arrive(seed, depth, Tally {})
+  for _ in 0..waits {
+    game.act(:wait) catch _ { panic("waiting was refused") }
+  }
+
+  json.encode(game.saved())
+}
+
+// Presses the keys, and gives the game time to save.
+fn play(game: HostProcess, keys: Str) {
+  game.type_text(keys)
+  wait(1s)
+}
+
+fn one_wait_into_floor_2() -> HostProcess {
+  write_file(save_path, waited(42, 2, 0))
+  game = start("", "2/8 The Stores")
+  play(game, ".")
+  game
+}
+
+fn remove_folder() {
+  main_host().run_function(() => io.remove_tree("state/swapper") catch e { panic("{e}") })
+}
+
+fn bottom_line(game: HostProcess) -> Text { Text(screen(game).lines()[23]) }
+
+const replace_it = "Replace it with this game?"
+const not_saved = "your game wasn't saved"
+
+test "losing saves, case 1: a save that's moved over mine is left alone, unless I say y"
+    with scenarios {
+  scenarios.run(main, autostart: false, settings: home, () => {
+    (game, backup) = (one_wait_into_floor_2(), waited(42, 8, 0))
+    write_file(save_path, backup)
+    play(game, ".")
+    expect read_file(save_path) == backup
+    expect screen(game).lines()[0].contains("Not saved")
+    expect bottom_line(game).contains("Another save")
+
+    press(game, "q", replace_it)
+    play(game, "\x1b")
+    expect not screen(game).contains(replace_it) and game.exit_code() is none
+    match each(0..4) {
+      0 => {
+        game.type_text("qy")
+        expect game.wait_for_exit(2s) == 0 and read_file(save_path) == waited(42, 2, 2)
+        return
+      }
+      1 => {
+        game.type_text("qn")
+        expect game.wait_for_exit(2s) == 1
+      }
+      2 => {
+        game.type_text(each("\x03", "q\x03"))
+        expect game.wait_for_exit(2s) == 130
+      }
+      else => {
+        game.signal(:term)
+        expect game.wait_for_exit(2s) is not none
+      }
+    }
+
+    expect read_file(save_path) == backup and game.terminal_output().contains(not_saved)
+  })
+}
+
+test "losing saves, case 2: a game that's begun after the folder was removed is kept"
+    with scenarios {
+  scenarios.run(main, autostart: false, settings: home, () => {
+    first = start("--seed 42", "You know one spell")
+    play(first, "\r.")
+    remove_folder()
+    second = start("--seed 7", "You know one spell")
+    play(second, "\r...")
+    expect quit(second) == waited(7, 1, 3)
+
+    first.type_text(".qn")
+    expect first.wait_for_exit(2s) == 1 and read_file(save_path) == waited(7, 1, 3)
+  })
+}
+
+test "losing saves, case 3: a save or a folder that's been removed is made again" with scenarios {
+  scenarios.run(main, autostart: false, settings: home, () => {
+    game = one_wait_into_floor_2()
+    if each(false, true) { remove_file(save_path) } else { remove_folder() }
+    more = each(0, 1)
+    play(game, ".".repeat(more))
+    expect quit(game) == waited(42, 2, 1 + more)
   })
 }
