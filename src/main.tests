@@ -472,3 +472,86 @@ test "losing saves, case 3: a save or a folder that's been removed is made again
     expect quit(game) == waited(42, 2, 1 + more)
   })
 }
+
+type Beginning = fresh | resumed | replacing | offered
+type Meddling = move | backup | junk | earlier_self | no_save | no_folder | nearly_quit
+type Meddlings = List<Meddling> where it.size <= 6
+type Leaving = yes | no | interrupt | signal
+
+// Each way leaves me at the start of dungeon 42.
+fn begin_by(beginning: Beginning) -> HostProcess {
+  match beginning {
+    :fresh => {}
+    :resumed => write_file(save_path, waited(42, 1, 0))
+    :replacing => write_file(save_path, "shopping list")
+    :offered => write_file(save_path, waited(42, 1, 0).replace(`"logged":0`, `"logged":1`))
+  }
+
+  game = start_command(
+    if beginning == :replacing { "--seed 42 --new" } else { "--seed 42" },
+    has_terminal: true,
+  )
+  wait(1s)
+  play(game, if beginning == :offered { "y" } else { "\r" })
+  game
+}
+
+test "whatever is done to the save during play, no game is lost unless I ask or am told" (
+  beginning: Beginning,
+  meddlings: Meddlings,
+  leaving: Leaving,
+) with scenarios {
+  set_time_limit(120s)
+  scenarios.run(main, autostart: false, settings: home, () => {
+    game = begin_by(beginning)
+    var waits = 0, theirs: Text? = none
+    for meddling in meddlings {
+      match meddling {
+        :move => {
+          play(game, ".")
+          waits += 1
+          expect read_file(save_path) == (theirs else waited(42, 1, waits))
+          expect screen(game).contains("Not saved") == (theirs is not none)
+          expect bottom_line(game).contains("Another save") == (theirs is not none)
+        }
+        :backup | :junk | :earlier_self => {
+          if meddling == :earlier_self and waits == 0 { continue }
+          text = match meddling {
+            :backup => waited(7, 1, 0)
+            :earlier_self => waited(42, 1, 0)
+            else => ""
+          }
+
+          write_file(save_path, text)
+          theirs = text
+        }
+        :no_save | :no_folder => {
+          if meddling == :no_save { remove_file(save_path) } else { remove_folder() }
+          theirs = none
+        }
+        :nearly_quit => if theirs is not none {
+          press(game, "q", replace_it)
+          play(game, "Y")
+        }
+      }
+
+      wait(1s)
+      expect game.exit_code() is none and (theirs is none or read_file(save_path) == theirs)
+    }
+
+    match leaving {
+      :yes => game.type_text("qy")
+      :no => game.type_text("qn")
+      :interrupt => game.type_text("\x03")
+      :signal => game.signal(:hup)
+    }
+
+    exit_code = game.wait_for_exit(2s) else panic("it's still running")
+    is_lost = theirs is not none and leaving != :yes
+    expect read_file(save_path) == if is_lost { theirs } else { waited(42, 1, waits) }
+    expect game.terminal_output().contains(not_saved) == is_lost
+    if leaving is :yes | :no {
+      expect exit_code == if is_lost { 1 } else { 0 }
+    }
+  })
+}
