@@ -19,8 +19,8 @@
    cause, to what started it. Above all, I can do that for my own death.
 5. A move that the game refuses costs me nothing.
 6. When I come back to a saved game, it's exactly as I left it. No other game is ever passed off as
-   that one, and a save is never written over unless I ask. I can take back and put back just what I
-   could before.
+   that one, and a save is never written over unless I ask. Quitting never loses my game without
+   telling me. I can take back and put back just what I could before.
 7. After a take-back, the game is exactly as it was before those moves, and goes on as if I'd never
    made them. Only the score and the moves to put back differ.
 8. Putting back all that I took back gives exactly the game that I had, with only the take-backs added
@@ -108,6 +108,11 @@ The help pages and the inspect cards give the laws themselves. Besides those:
   read, I get the question. Only one copy of the game can use the save at a time.
 - A save from before take-backs resumes with none counted, and its moves can be taken back. It's only
   checked by where they lead. A later one also gets the question if other moves would lead there too.
-- While the game can't be saved, play goes on, and the top of the screen says so.
+- While the game can't be saved, play goes on, and the top of the screen says so. If that's because
+  another save is there, the bottom line says so in place of the keys, and saving resumes once it's gone.
+- A save is the game's own if it has the same bytes. So an earlier copy of this very game counts as another
+  save, and `--new` only replaces what was there as it started. `y` replaces whatever is there by then.
+- With another save there, Ctrl-C and signals ask nothing. They leave it alone, say that my game wasn't
+  saved, and exit as they always do.
 - A save from before there were fingerprints is only checked by where I stand and the log's length. It's
   never resumed if a load had no room to drop on its floor, since that used to crush the holder.

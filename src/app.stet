@@ -19,7 +19,16 @@ pub type Mode =
   | helping(Page)
 
 // What's only done once the player has said yes.
-pub type Request = risky_step(Direction) | restart | new_game | show_way
+pub type Request = risky_step(Direction) | restart | new_game | show_way | replace_save
+
+// The game isn't being saved if that's failing, or if another save has displaced its own.
+pub type Saving = working | failing | displaced
+
+pub const displaced_notice =
+  "Another save is in this game's place, so it's left alone. q can replace it."
+
+// How the player has asked to leave. The last two answer the question about another save.
+pub type Leaving = quitting | replacing | not_replacing
 
 // The floor's way through being played on a copy of it. `done` counts its actions so far.
 pub data Showing { play: Play, done: Size = 0, first_fresh: Size = 0 }
@@ -33,8 +42,8 @@ pub data App {
   descent: Descent,
   mode: Mode = :exploring,
   notice: Text = "",  // shown until the next key
-  is_save_failing: Bool = false,
-  has_quit: Bool = false,
+  saving: Saving = :working,
+  leaving: Leaving? = none,
 }
 
 pub fn App.new(take descent: Descent) -> App { App { descent } }
@@ -47,6 +56,17 @@ table direction_of(key: Key) -> Direction? {
   else                 => none
 }
 
+// Says why the game can't be saved, unless that's been said.
+pub fn App.warn(edit self, trouble: Saving, reason: Str) {
+  if @saving != trouble { @notice = reason }
+  @saving = trouble
+}
+
+pub fn App.ask_to_replace(edit self) {
+  @notice.clear()
+  (@mode, @saving, @leaving) = (:confirming(:replace_save), :displaced, none)
+}
+
 pub fn App.press(edit self, key: Key, has_shift: Bool) {
   @notice.clear()
   match @mode {
@@ -57,6 +77,7 @@ pub fn App.press(edit self, key: Key, has_shift: Bool) {
     :confirming(request) => {
       @mode = :exploring
       if key == :char('y') { @grant(request) }
+      if key == :char('n') and request == :replace_save { @leaving = :not_replacing }
     }
     :watching(_) => @mode = :exploring
     :helping(page) => @turn_page(page, key)
@@ -80,7 +101,7 @@ fn App.explore(edit self, key: Key) {
     :char('R') if outcome == :playing => @mode = :confirming(:restart)
     :char('W') if outcome != :through => @mode = :confirming(:show_way)
     :char('N') => @mode = :confirming(:new_game)
-    :char('q') => @has_quit = true
+    :char('q') => @leaving = :quitting
     else => {}
   }
 }
@@ -103,6 +124,7 @@ fn App.grant(edit self, request: Request) {
       @descent.count_peek()
       @mode = :watching(Showing { play: @descent.floor.start })
     }
+    :replace_save => @leaving = :replacing
   }
 }
 

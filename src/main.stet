@@ -8,7 +8,7 @@ import terminal
 import extra/term_ui as ui
 import ./app { App }
 import ./descent { Descent, Saved }
-import ./saving { Found, SaveFile, Unusable }
+import ./saving { Displaced, Found, SaveFile, Unusable }
 import ./view
 
 // A turn-based dungeon where your only spell trades properties between things.
@@ -24,54 +24,68 @@ const time_to_stop = 5s
 
 const save_interval = 250ms
 
+const interrupted: u8 = 130  // as a shell reports Ctrl-C
+
 // Nothing else can write to the save, or remove it.
-claim never uses files except [files.read, io.make_private_folders, io.lock, saving.store]
-claim never uses saving.store except [run]
-claim never uses saving.store except [State.save]
+claim never uses files except [
+  files.read,
+  io.make_private_folders,
+  io.lock,
+  SaveFile.store,
+  SaveFile.overwrite,
+]
+
+claim never uses SaveFile.store except [run]
+claim never uses SaveFile.store except [State.save]
+claim never uses SaveFile.overwrite except [run]
+claim never uses SaveFile.overwrite except [State.save_last]
 
 // `saved` is the game that the file holds. A game that's on offer would replace a stale save, so
 // it's neither played nor saved until the player has accepted it.
-data State { app: App, saved: Saved? = none, is_on_offer: Bool = false }
+data State { app: App, file: SaveFile, saved: Saved? = none, is_on_offer: Bool = false }
 
 // Either --new was given, or any save that's there could be read, and is for the right dungeon.
 spec fn may_replace_save(options: Options) -> Bool {
   options.new
-    or (last saving.load returned found and match found {
+    or (last SaveFile.load returned found and match found {
       :nothing => true
       :game(game) => options.seed is none or options.seed == game.seed
       :stale(saved) => options.seed is none or options.seed == saved.seed
     })
 }
 
-fn begin(options: Options, path: Path) -> State {
+fn begin(options: Options) -> State {
   claim if succeeds { may_replace_save(options) }
 
   // Just a stale save leads to an offer, which is of its own floor's start, with its score and
   // nothing carried.
-  claim if succeeds { result.is_on_offer == saving.load returned :stale(_) }
-  claim if succeeds and last saving.load returned :stale(saved) {
+  claim if succeeds { result.is_on_offer == SaveFile.load returned :stale(_) }
+  claim if succeeds and last SaveFile.load returned :stale(saved) {
     game = result.app.descent
     (game.seed, game.depth, game.tally) == (saved.seed, saved.depth, saved.tally)
       and game.actions.is_empty()
       and game.carried is none
   }
 
-  match if options.new { Found.nothing } else { saving.load(path) } {
+  var file = SaveFile.open()
+  if options.new { file.take_over() }
+  match if options.new { Found.nothing } else { file.load() } {
     :nothing => {
       game = Descent.new(options.seed else Random.below(descent.fresh_seeds))
-      State { app: App { ..App.new(game), mode: :helping(:welcome) } }
+      State { app: App { ..App.new(game), mode: :helping(:welcome) }, file }
     }
     :game(game) => {
       if options.seed is some(seed) and seed != game.seed {
         fail Unusable { message: "a game in dungeon {game.seed} is saved. --new replaces it" }
       }
 
-      State { app: App.new(game), saved: game.saved() }
+      State { app: App.new(game), file, saved: game.saved() }
     }
     :stale(saved) => {
-      if options.seed is some(seed) and seed != saved.seed { fail saving.damaged(path) }
+      if options.seed is some(seed) and seed != saved.seed { fail saving.damaged(file.path) }
       State {
         app: App.new(Descent.arrive(saved.seed, saved.depth, saved.tally)),
+        file,
         is_on_offer: true,
       }
     }
@@ -80,28 +94,52 @@ fn begin(options: Options, path: Path) -> State {
 
 fn State.has_changes(self) -> Bool { @saved != @app.descent.saved() }
 
-fn State.save(edit self, path: Path) {
+fn State.save(edit self) {
   proved require not @is_on_offer
 
   current = @app.descent.saved()
-  saving.store(path, current)
-  (@saved, @app.is_save_failing) = (current, false)
+  @file.store(current)
+  (@saved, @app.saving) = (current, :working)
+}
+
+// The file is looked at even if the game hasn't changed, since it may have gone.
+fn State.save_last(edit self) {
+  proved require not @is_on_offer
+  claim before SaveFile.overwrite(_, _) { (old @app).leaving == :replacing }
+
+  if @app.leaving == :replacing {
+    @file.overwrite(@app.descent.saved())
+  } else if @has_changes() or not @file.is_intact() {
+    @save()
+  }
 }
 
 // After a failure the player is told why, play goes on under a warning, and the save is tried
 // again.
-fn autosave(edit state: State, path: Path) {
+fn autosave(edit state: State) {
   proved require not state.is_on_offer
 
   if state.has_changes() and ui.every("save", save_interval) {
-    state.save(path) catch e {
-      if not state.app.is_save_failing { state.app.notice = "Saving failed: {e}" }
-      state.app.is_save_failing = true
+    state.save() catch e {
+      match e {
+        Displaced(_) => state.app.warn(:displaced, app.displaced_notice)
+        io.Error(problem) => state.app.warn(:failing, "Saving failed: {problem}")
+      }
     }
   }
 }
 
-fn show(edit state: State, path: Path) {
+// Quits if the player wants to, unless there's another save to ask about first.
+fn leave(edit state: State) {
+  if state.app.leaving == :quitting and state.file.is_displaced() {
+    state.saved = none
+    state.app.ask_to_replace()
+  }
+
+  if state.app.leaving is not none { ui.quit() }
+}
+
+fn show(edit state: State) {
   // An offer stays open until the player says yes.
   claim state.is_on_offer == (old state.is_on_offer and not view.offer returned true)
 
@@ -109,47 +147,47 @@ fn show(edit state: State, path: Path) {
     state.is_on_offer = not view.offer(state.app.descent)
   } else {
     view.show(edit state.app)
-    autosave(edit state, path)
+    autosave(edit state)
+    leave(edit state)
   }
 }
 
-fn run(options: Options) -> ui.Ending {
-  claim before saving.store(_, _) { may_replace_save(options) }
+// Returns the exit code.
+fn run(options: Options) -> u8 {
+  claim before SaveFile.store(_, _) { may_replace_save(options) }
+  claim before SaveFile.overwrite(_, _) { may_replace_save(options) }
 
-  file = SaveFile.open()
-  var state = begin(options, file.path)
+  var state = begin(options)
   screen_options = ui.Options { uses_mouse: false, uses_alt: false }
   (ending, received) = terminal.full_screen(time_to_stop, screen => with ScreenIo = screen.io() {
     ui.run(edit state, screen_options, (edit draft, edit provider) => with ui.View = edit provider {
-      show(edit draft, file.path)
+      show(edit draft)
     })
   }) catch e {
-    if state.is_on_offer { fail saving.damaged(file.path) }
+    if state.is_on_offer { fail saving.damaged(state.file.path) }
     fail Unusable { message: "can't use the terminal: {e}" }
   }
 
   // If a signal stopped the program, it exits by that signal once main has returned.
   if received is some(signal) { Signals.exit_with_signal(signal) }
   if state.is_on_offer {
-    if ending == :quit { fail saving.damaged(file.path) }
-  } else if state.has_changes() {
-    state.save(file.path)
+    if ending == :quit { fail saving.damaged(state.file.path) }
+  } else {
+    state.save_last() catch Displaced(_) {
+      message: LogLine = "swapper: your game wasn't saved, since another save is in its place"
+      return io.report(if ending == :quit { 1 } else { interrupted }, message)
+    }
   }
 
-  ending
+  if ending == :quit { 0 } else { interrupted }
 }
 
 fn main() -> u8 {
   options = cli.read<Options>("swapper") catch e { return cli.report(e) }
-  ending = run(options) catch e {
-    return match e {
+  run(options) catch e {
+    match e {
       Unusable(problem) => io.report(1, "swapper: {problem.message}")
       else => io.report(1, "swapper: can't use the save file: {e}")
     }
-  }
-
-  match ending {
-    :quit => 0
-    :interrupted => 130  // as a shell reports Ctrl-C
   }
 }

@@ -2,6 +2,7 @@
 // time.
 import io
 import json
+import sim
 import extra/tui
 import server/scenarios {
   HostProcess, becomes_true, main_host, power_loss, read_file, remove_file, run_command,
@@ -10,6 +11,7 @@ import server/scenarios {
 import ./descent { Tally }
 import ./floors { Depth }
 import ./player { Player }
+import ./scenes { march_to_death }
 
 const home: List<Str> = ["XDG_STATE_HOME=state"]
 const save_path = "state/swapper/save.json"
@@ -553,5 +555,83 @@ test "whatever is done to the save during play, no game is lost unless I ask or 
     if leaving is :yes | :no {
       expect exit_code == if is_lost { 1 } else { 0 }
     }
+  })
+}
+
+test "a second copy is kept out of a folder that has been made again" with scenarios {
+  scenarios.run(main, autostart: false, settings: home, () => {
+    first = one_wait_into_floor_2()
+    remove_folder()
+    play(first, ".")
+    second = start_command("--new", has_terminal: true)
+    expect second.wait_for_exit(2s) == 1 and screen(second).contains("already running")
+  })
+}
+
+test "two copies that are both running only replace each other's save after a y" with scenarios {
+  scenarios.run(main, autostart: false, settings: home, () => {
+    first = one_wait_into_floor_2()
+    remove_folder()
+    second = start("--seed 7", "You know one spell")
+    play(second, "\r")
+    for waits in 1..=3 {
+      first.type_text(".")
+      play(second, ".")
+      expect read_file(save_path) == waited(7, 1, waits)
+    }
+
+    first.type_text("qy")
+    expect first.wait_for_exit(2s) == 0
+    second.type_text("qn")
+    expect second.wait_for_exit(2s) == 1 and read_file(save_path) == waited(42, 2, 4)
+  })
+}
+
+test "any key but y or n returns to play, even in a game that's over" with scenarios {
+  set_time_limit(120s)
+  scenarios.run(main, autostart: false, settings: home, () => {
+    var dead = Descent.new(1)
+    for action in march_to_death(dead.floor) {
+      dead.act(action) catch _ { panic("it was refused") }
+    }
+
+    write_file(save_path, json.encode(dead.saved()))
+    game = start("", "You are dead")
+    write_file(save_path, "shopping list")
+    press(game, "q", replace_it)
+    expect bottom_line(game).ends_with("y/n")
+
+    // The last two are Ctrl-Y and an arrow.
+    press(game, each("q", "N", "u", "\r", "\x19", "\x1b[A"), "R try again")
+    expect screen(game).contains("Not saved") and screen(game).contains("You are dead")
+
+    remove_file(save_path)
+    expect becomes_true(2s, () => read_file(save_path) == json.encode(dead.saved()))
+  })
+}
+
+test "a save that arrives while the game is saving is kept, except at the last instant"
+    with scenarios {
+  set_time_limit(120s)
+  scenarios.run(main, autostart: false, settings: home, () => {
+    game = one_wait_into_floor_2()
+    var lost_at = List<Int>(), tried = 0
+    for operation in 1..=60 {
+      remove_file(save_path)
+      play(game, ".")
+      (_, arrival) = sim.pause_at_file_operation(
+        operation,
+        1m,
+        () => play(game, "."),
+        _ => write_file(save_path, "backup"),
+      )
+      if arrival is none { break }
+      wait(1s)
+      tried += 1
+      if read_file(save_path) != "backup" { lost_at.push(operation) }
+    }
+
+    // That instant is the five operations from the library's last look to its rename.
+    expect 20 < tried < 60 and (lost_at.last() else 0) - (lost_at.first() else 0) < 5
   })
 }

@@ -23,9 +23,14 @@ const not_saved = " Not saved "
 pub fn show(edit state: App) {
   ui.intercept_keys(event => {
     :key(key, mods) = event else return false
-    if mods is not :plain | :shift { return false }
-    state.press(key, mods.has_shift)
-    if state.has_quit { ui.quit() }
+    if mods is :plain | :shift {
+      state.press(key, mods.has_shift)
+    } else if state.mode is :confirming(:replace_save) and not is_job_control(key, mods) {
+      state.press(:escape, false)
+    } else {
+      return false
+    }
+
     true
   })
 
@@ -38,13 +43,17 @@ pub fn show(edit state: App) {
   ui.canvas((edit frame) => draw(edit frame, state))
 }
 
+fn is_job_control(key: tui.Key, mods: tui.Mods) -> Bool {
+  mods == :ctrl and key is :char('c') | :char('z')
+}
+
 // Asks whether to play `fresh` in place of a save that can't be resumed. Returns true once the
 // player says yes, and quits at any other key. Ctrl-C and Ctrl-Z work as they always do.
 pub fn offer(fresh: Descent) -> Bool {
   var is_accepted = false
   ui.intercept_keys(event => {
     :key(key, mods) = event else return false
-    if mods == :ctrl and key is :char('c') | :char('z') { return false }
+    if is_job_control(key, mods) { return false }
     is_accepted = key == :char('y') and mods == :plain
     if not is_accepted { ui.quit() }
     true
@@ -90,7 +99,7 @@ fn draw(edit frame: Frame, state: App) {
   frame.put_row(0, frame.rows - 1, footer)
 
   // This goes over everything else, since all that's done from now on could be lost.
-  if state.is_save_failing {
+  if state.saving != :working {
     frame.put(max(frame.columns - not_saved.size, 0), 0, not_saved, ink.alarm)
   }
 }
@@ -133,6 +142,7 @@ fn key_help(state: App) -> Line {
   browsing = "↑↓ select, Enter why?, ← whole log"
   (prompt, keys) = match state.mode {
     :exploring => match state.descent.play.outcome() {
+      :playing if state.saving == :displaced => return [run(app.displaced_notice, ink.warning)]
       :playing => ("", "arrows move, . wait, c cast, t throw, i inspect, m log, ? help, q quit")
       :dead(_) =>
         ("", "u undo, Enter causes, i inspect, R try again, W watch a way, N new game, q quit")

@@ -1,7 +1,7 @@
 // Types into the built program, PROGRAM, on a terminal of its own, and checks what it draws.
 //
-// It only starts, casts, quits, resumes and times take-backs. Whole screens are tested with a
-// ui.Session.
+// It only starts, casts, quits, resumes, meddles with the save and times take-backs. Whole screens
+// are tested with a ui.Session.
 import exec
 import io
 import net
@@ -75,9 +75,27 @@ fn time_take_backs(terminal: net.Conn, edit screen: tui.Pane) {
   terminal.add("q")
 }
 
+// Quits after the save's folder has been removed.
+fn lose_the_folder(terminal: net.Conn, edit screen: tui.Pane) {
+  wait_for(terminal, edit screen, "Castings 5  massive")
+  io.remove_tree("state")
+  terminal.add("q")
+}
+
+fn replace_another_save(terminal: net.Conn, edit screen: tui.Pane) {
+  wait_for(terminal, edit screen, "Castings 5  massive")
+  io.save("state/swapper/save.json", start_of_dungeon_42)
+  terminal.add(".")
+  wait_for(terminal, edit screen, "Not saved")
+  if io.read_text("state/swapper/save.json") != start_of_dungeon_42 { panic("it was replaced") }
+  terminal.add("qy")
+}
+
 fn main() {
   // The explorer takes the floor's weight, and still has it in a second run.
   play([("You know one spell", "\r"), ("Castings 6", "c@\r@/\rw"), ("Castings 5  massive", "q")])
+  session(lose_the_folder)
+  session(replace_another_save)
   play([("Castings 5  massive", "q")])
 
   io.save("state/swapper/save.json", start_of_dungeon_42)
