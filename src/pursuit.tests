@@ -1,7 +1,13 @@
 // What let a monster get to me. The numbered cases are the owner's.
+import random { Rng }
 import ./descent { Descent, Tally }
+import ./kinds { Kind }
+import ./play { Action, Play }
 import ./player { Player }
-import ./scenes { why_gone }
+import ./scenes { at, why, why_gone }
+import ./sketch
+import ./traits { Property }
+import ./words
 
 test "chains, case 4: my death leads back to the swap that let the killer in" {
   (seed, depth, keys, waits, opening) = each(
@@ -15,4 +21,88 @@ test "chains, case 4: my death leads back to the swap that let the killer in" {
   story = why_gone(player.app.descent.play.world, :explorer)
   expect story.any(line => line.ends_with(opening))
   expect story.any(line => line.contains("You swap brittleness"))
+}
+
+// A hunter is on its way to me, and I'm about to do something to what's between us.
+data Approach { game: Play, hunter: Id, action: Action }
+
+// I stand at the west end of a hall, which may have a fence with one gap. Something stands in that
+// gap, or where it would be. The things across the chasm are only there to swap with.
+fn any_approach(edit rng: Rng) -> Approach? {
+  row = if rng.chance(0.75) { "....H...\n" } else { "........\n" }
+  var world = sketch.world_from(row.repeat(5) + "::::::::\n::::::::\n!:`:&:k:\n:;:A:o:0")
+  donors = world.ids_where(thing => thing.shape == :loose)
+  gap = at(4, rng.between(1, 3))
+  if world.body_at(gap) is some(gate) { world.remove(gate) }
+
+  obstacles = [Kind.boulder, :golem, :keg, :hay, :urn, :crystal, :rock, :flask, :rat]
+  obstacle = world.add(obstacles[rng.below(obstacles.size)], :standing(gap))
+  hunter =
+    world.add([Kind.goblin, :troll][rng.below(2)], :standing(at(rng.between(6, 7), rng.below(5))))
+  me = world.add(:explorer, :standing(at(0, rng.between(1, 3))))
+  world.things[me].health = 1000
+  _ = world.add([Kind.rock, :torch, :flask][rng.below(3)], :held(me))
+
+  var game = Play.new(world, me, 1)
+  for _ in 0..rng.below(7) {
+    game.act(:wait) catch _ { return none }
+  }
+
+  action: Action = if rng.chance(0.3) {
+    :throw(game.world.last_cell(obstacle))
+  } else {
+    :swap(Property.all[rng.below(4)], Int(obstacle), Int(donors[rng.below(donors.size)]))
+  }
+
+  if game.refusal(action) is none { Approach { game, hunter, action } } else { none }
+}
+
+// Takes an action and waits. Returns the game, and the first blow that the hunter then dealt me.
+fn Approach.play_out(self, action: Action) -> (Play, EntryId?) {
+  var game = copy @game
+  attack = words.sentence(words.does_with(game.world.things[@hunter], :weight, "hit you"))
+  for turn in 0..40 {
+    logged = game.world.journal.entries.size
+    game.act(if turn == 0 { action } else { :wait }) catch _ { break }
+    news = game.world.journal.entries[logged..]
+    if news.find_where(entry => entry.text.starts_with(attack.trim_suffix("."))) is some(blow) {
+      return (game, logged + blow)
+    }
+  }
+
+  (game, none)
+}
+
+// Returns the chain behind a blow, if it leaves out an action without which the hunter never gets
+// to me, or names one without which the blow comes just as soon.
+fn wrong_chain(approach: Approach) -> List<Text>? {
+  (real, some(blow)) = approach.play_out(approach.action) else return none
+  (without, usual_blow) = approach.play_out(:wait)
+
+  // A chain needn't name what only kept the hunter alive (see NOTES.md).
+  if without.world.is_gone(approach.hunter) { return none }
+  deed = approach.game.world.journal.entries.size
+  is_named = real.world.journal.explain(blow).any(link => link.entry == deed)
+  is_wrong = if usual_blow is none {
+    not is_named
+  } else {
+    is_named and real.world.turn == without.world.turn
+  }
+
+  if is_wrong {
+    ["After: {real.world.journal.entries[deed].text}"] + why(real.world, blow)
+  } else {
+    none
+  }
+}
+
+test "what I do to a thing in a hunter's way is named if it lets it through, and not if it's no help" (
+  seed: Int,
+) {
+  set_time_limit(120s)
+  var rng = random.new(seed)
+  for _ in 0..20 {
+    approach = any_approach(edit rng) else continue
+    expect wrong_chain(approach) == none
+  }
 }
