@@ -60,6 +60,7 @@ pub fn destroy(edit world: World, id: Id, clause: Str, causes: [EntryId?]) -> En
   entry = world.log(clause, :ruin, causes + [blame.borrowing(world, id)])
   place = world.things[id].place
   world.things[id].history.ended_at = world.cell(id)
+  world.note_clearing(id, entry)
   world.move(id, :gone, [entry])
   world.things[id].history.ended_by = entry
   match place {
@@ -80,6 +81,7 @@ pub fn destroy(edit world: World, id: Id, clause: Str, causes: [EntryId?]) -> En
 
 // Moves a thing that isn't moving by its own will. The caller settles it once it has come to rest.
 pub fn carry_to(edit world: World, id: Id, cell: Cell, cause: EntryId) {
+  world.note_clearing(id, cause)
   world.move(id, :standing(cell), [cause])
 }
 

@@ -49,6 +49,19 @@ pub fn move_causes(world: World, id: Id, to: Cell, direction: Direction) -> List
   changes + blame.presence(world, other)
 }
 
+// Returns the changes without which a body couldn't lift or push what's in its way.
+pub fn shove_causes(world: World, id: Id, to: Cell, direction: Direction) -> List<EntryId?> {
+  (:lift(other) | :push(other)) =
+    (move_into(world, id, to, direction) else return []) else return []
+  blame.changes_between(
+    world,
+    id,
+    other,
+    (mover, obstacle) => move_against(world, mover, obstacle, other, to.step(direction))
+      is :strike(_),
+  )
+}
+
 // `motives` are the entries that made a monster do this, or that put the player in this body.
 pub fn step(edit world: World, id: Id, direction: Direction, motives: [EntryId?]) {
   claim follows_from(world, old world)
@@ -64,6 +77,7 @@ pub fn step(edit world: World, id: Id, direction: Direction, motives: [EntryId?]
       entry = log_handling(edit world, id, "pick up", load, causes)
       dropped = world.things[id].holding
       if dropped is some(old_load) { world.remove(old_load) }
+      world.note_clearing(load, entry)
       world.move(load, :held(id), [entry])
       world.move(id, :standing(to), motives)
       if dropped is some(old_load) {

@@ -30,7 +30,7 @@ fn look_of(kind: Kind, heat: Heat, mood: Mood, is_in_sight: Bool, is_wet: Bool) 
   world.things[id].traits.heat = heat
   world.things[id].traits.mind = if mood == :inert { :mindless } else { :hunting }
   if mood == :alert {
-    world.things[id].chase = Box.of(Chase { goal: at(0), seen_at: 0, motives: [] })
+    world.things[id].chase = Box.of(Chase { goal: at(0), began_at: 0, seen_at: 0, motives: [] })
   }
 
   if is_wet {

@@ -3,6 +3,7 @@ import ./blows
 import ./bodies
 import ./grid { Cell, Direction }
 import ./laws
+import ./openings
 import ./pursuit
 import ./sight
 import ./traits { Traits }
@@ -10,7 +11,7 @@ import ./words
 import ./world { Chase, Id, World, follows_from }
 
 // How many turns a hunter keeps looking after it has lost sight of the player.
-const patience = 10
+pub const patience = 10
 
 pub fn take_turns(edit world: World, you: Id) {
   claim follows_from(world, old world)
@@ -27,34 +28,56 @@ fn take_turn(edit world: World, id: Id, you: Id) {
 
   from = world.standing_cell(id) else return
   prey = world.cell(you) else return
-  range = laws.notice_range(world.traits(id), world.traits(you))
-  sees_you = from.distance(prey) <= range and sight.can_see(world, from, prey)
-  var chase = world.things[id].chase?.value else {
-    if sees_you { notice(edit world, id, you) }
+  earlier = world.things[id].chase?.value else {
+    if sees(world, id, you, from, prey) { notice(edit world, id, you) }
     return
   }
 
-  if sees_you { chase = Chase { ..chase, goal: prey, seen_at: world.turn } }
-  has_lost_you = chase.goal == from or world.turn - chase.seen_at > patience
-  route = plan_route(world, world.traits(id), from, chase.goal)
-  direction = choose_step(world, id, from, route, prey)
+  intent = pursue(world, id, you, from, prey, earlier)
+  (route, direction) = (intent.route, intent.direction)
+  var chase = intent.chase
   for cause in pursuit.causes(world, id, you, route, direction, chase) {
     chase.motives.push_unique(cause)
   }
 
+  if direction is not none and route[0] != prey {
+    openings.weigh(world, id, you, route, edit chase)
+  }
+
   chase.stall = if direction is none { pursuit.stall(world, id, chase.goal, route) } else { none }
   motives = chase.motives
-  world.things[id].chase = if has_lost_you { none } else { Box.of(chase) }
+  world.things[id].chase = if intent.has_lost_you { none } else { Box.of(chase) }
   if direction is some(way) { bodies.step(edit world, id, way, motives) }
 }
 
-fn notice(edit world: World, id: Id, you: Id) {
+pub fn sees(world: World, id: Id, you: Id, from: Cell, prey: Cell) -> Bool {
+  range = laws.notice_range(world.traits(id), world.traits(you))
+  from.distance(prey) <= range and sight.can_see(world, from, prey)
+}
+
+// What a monster that's after the player does this turn. `direction` is its step, if it takes one.
+pub data Intent { chase: Chase, has_lost_you: Bool, route: List<Cell>, direction: Direction? }
+
+pub fn pursue(world: World, id: Id, you: Id, from: Cell, prey: Cell, take chase: Chase) -> Intent {
+  if sees(world, id, you, from, prey) { (chase.goal, chase.seen_at) = (prey, world.turn) }
+  has_lost_you = chase.goal == from or world.turn - chase.seen_at > patience
+  route = plan_route(world, world.traits(id), from, chase.goal)
+  Intent { chase, has_lost_you, route, direction: choose_step(world, id, from, route, prey) }
+}
+
+pub fn notice(edit world: World, id: Id, you: Id) {
   clause = words.does_with(world.things[id], :mind, "notice you")
   distracted_by = world.things[id].history.distracted_by.take()
   causes =
     [distracted_by] + pursuit.sighting_causes(world, id, you) + pursuit.pace_causes(world, id)
   motive = world.log(clause, :plain, causes)
-  chase = Chase { goal: world.last_cell(you), seen_at: world.turn, motives: [motive] }
+  chase = Chase {
+    goal: world.last_cell(you),
+    began_at: world.turn,
+    seen_at: world.turn,
+    motives: [motive],
+  }
+
   world.things[id].chase = Box.of(chase)
 }
 

@@ -45,6 +45,9 @@ pub fn Play.new(take world: World, explorer: Id, castings: Size, prize: Id? = no
   Play { world, explorer, you: explorer, castings, prize }
 }
 
+// Makes the game quicker to play, at the cost of some of its log's causes.
+pub fn Play.rehearse(edit self) { @world.is_rehearsal = true }
+
 // A mind can't outlive its own body, and the stairs only take the two together.
 pub fn Play.outcome(self) -> Outcome {
   // The player is dead just when their own body, or the one that they've borrowed, has ended.

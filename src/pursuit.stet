@@ -56,10 +56,11 @@ pub fn causes(
 ) -> List<EntryId?> {
   var found = List<EntryId?>()
   if direction is not none { found = pace_causes(world, id) }
-  if direction is not none and world.body_at(route[0]) != you {
+  if direction is some(way) and world.body_at(route[0]) != you {
     tile = world.tiles[route[0].index()]
     found.append([tile.breached_by] + paving_causes(world, id, route[0]))
     found.append(blame.changes_to(world, id, thing => tile.is_footing_for(thing)))
+    found.append(bodies.shove_causes(world, id, route[0], way))
   }
 
   last_turn = chase.stall else return found

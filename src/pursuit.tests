@@ -4,7 +4,7 @@ import ./descent { Descent, Tally }
 import ./kinds { Kind }
 import ./play { Action, Play }
 import ./player { Player }
-import ./scenes { at, why, why_gone }
+import ./scenes { at, cast, go, log_of, scene, the, why, why_gone }
 import ./sketch
 import ./traits { Property }
 import ./words
@@ -24,7 +24,7 @@ test "chains, case 4: my death leads back to the swap that let the killer in" {
 }
 
 // A hunter is on its way to me, and I'm about to do something to what's between us.
-data Approach { game: Play, hunter: Id, action: Action }
+data Approach { game: Play, hunter: Id, obstacle: Id, action: Action }
 
 // I stand at the west end of a hall, which may have a fence with one gap. Something stands in that
 // gap, or where it would be. The things across the chasm are only there to swap with.
@@ -54,7 +54,7 @@ fn any_approach(edit rng: Rng) -> Approach? {
     :swap(Property.all[rng.below(4)], Int(obstacle), Int(donors[rng.below(donors.size)]))
   }
 
-  if game.refusal(action) is none { Approach { game, hunter, action } } else { none }
+  if game.refusal(action) is none { Approach { game, hunter, obstacle, action } } else { none }
 }
 
 // Takes an action and waits. Returns the game, and the first blow that the hunter then dealt me.
@@ -79,14 +79,19 @@ fn wrong_chain(approach: Approach) -> List<Text>? {
   (real, some(blow)) = approach.play_out(approach.action) else return none
   (without, usual_blow) = approach.play_out(:wait)
 
-  // A chain needn't name what only kept the hunter alive (see NOTES.md).
-  if without.world.is_gone(approach.hunter) { return none }
   deed = approach.game.world.journal.entries.size
   is_named = real.world.journal.explain(blow).any(link => link.entry == deed)
+  (hunter, obstacle) = (approach.hunter, approach.obstacle)
   is_wrong = if usual_blow is none {
-    not is_named
+    // A chain needn't name what only kept the hunter alive, or let it overtake a rat.
+    is_overtaken = real.world.traits(obstacle).mind == :hunting and not real.world.is_gone(obstacle)
+    not is_named and not without.world.is_gone(hunter) and not is_overtaken
   } else {
-    is_named and real.world.turn == without.world.turn
+    // What's broken names all of its wounds, and a hunter names a blast that threw it, even if
+    // those saved no time.
+    is_excused =
+      without.world.is_gone(obstacle) or not real.world.things[hunter].history.wounds.is_empty()
+    is_named and real.world.turn == without.world.turn and not is_excused
   }
 
   if is_wrong {
@@ -105,4 +110,68 @@ test "what I do to a thing in a hunter's way is named if it lets it through, and
     approach = any_approach(edit rng) else continue
     expect wrong_chain(approach) == none
   }
+}
+
+// Waits for the goblin to reach me, and returns the lines that its first blow leads back to.
+fn behind_the_blow(take game: Play) -> List<Text> {
+  blow = "The goblin (hefty) hits you (soft) for 2."
+  for _ in 0..30 {
+    if log_of(game.world).find(blow) is some(entry) {
+      return why(game.world, entry)[1..].map(line => Text(line.trim_chars(">")))
+    }
+
+    go(edit game, ".")
+  }
+
+  panic("it never came")
+}
+
+const noticing = "The goblin (hunting) notices you."
+
+test "a thing that's destroyed isn't named if the hunter would have gone around it" {
+  (beside, is_named) = each(("........", false), ("..:.....", true))
+  var game = scene("@.\"....g\n{beside}\n::::::::\n&")
+  go(edit game, ".")
+  cast(edit game, :heat, :brazier, :hay)
+  expect (behind_the_blow(game) != [noticing]) == is_named
+}
+
+test "it is named if the way around is so long that the hunter would have given up" {
+  var game = scene("&:@.;.g\n##.###.\n" + ":#.###.\n".repeat(6) + ":#.....")
+  go(edit game, ".")
+  cast(edit game, :heat, :brazier, :candle)
+  expect behind_the_blow(game).any(line => line.starts_with("You swap heat"))
+}
+
+test "of two gaps that would each have done, the earlier is named" {
+  var game = scene("...\"......\n...:......\n@..A.....g\n::::::::::\n&::::!:::")
+  cast(edit game, :heat, :brazier, :hay)
+  cast(edit game, :brittleness, :bottle, :crystal)
+  go(edit game, "eeew")
+
+  story = behind_the_blow(game)
+  expect log_of(game.world).has("The frost crystal shatters.")
+  expect story.has("The hay bale burns up.") and not story.has("The frost crystal shatters.")
+}
+
+test "a way that I cleared before the hunter noticed me is named too" {
+  var game = scene("&:@.;......g")
+  cast(edit game, :heat, :brazier, :candle)
+  go(edit game, ".".repeat(20) + "e")
+  expect log_of(game.world).find(noticing) is none
+  go(edit game, "ew")
+  expect behind_the_blow(game).has("Being blazing melts the wax candle (meltable).")
+}
+
+test "a rat that loses its mind, and so lets a hunter go around it, is named" {
+  var game = scene("@....rg\n.......\n:::::::\nS")
+  go(edit game, "..")
+  cast(edit game, :mind, :rat, :statue)
+  expect behind_the_blow(game).any(line => line.starts_with("You swap mind"))
+}
+
+test "a rat that I killed long before the chase isn't named" {
+  var game = scene(".@r.......g")
+  go(edit game, ".e" + ".".repeat(20) + "eeww")
+  expect log_of(game.world).has("The rat dies.") and behind_the_blow(game) == [noticing]
 }

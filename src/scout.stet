@@ -31,6 +31,7 @@ const safe_distance = laws.blast_radius + 2
 
 // Returns the actions that carry out the plan, or none if it doesn't lead through the floor.
 pub fn follow(take game: Play, plan: [Task], min_health: Size = fair_health) -> List<Action>? {
+  game.rehearse()
   var actions = List<Action>()
   for task in plan {
     deadline = actions.size + max_actions_per_task

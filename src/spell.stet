@@ -46,6 +46,7 @@ pub fn cast(edit world: World, property: Property, a: Id, b: Id) {
     world.flashes[world.last_cell(id)] = :spell
     world.record(id, Change { entry, property, before: world.traits(id) })
     if property == :mind {
+      world.note_clearing(id, entry)
       world.things[id].history.distracted_by = world.things[id].chase.take().map(_ => entry)
     }
   }

@@ -27,8 +27,15 @@ pub data Thing {
 }
 
 // Where and when a monster last saw the player. `motives` has the entry in which it first did, and
-// those that have opened its way since.
-pub data Chase { goal: Cell, seen_at: Size, motives: List<EntryId?>, stall: Stall? = none }
+// those that have opened its way since. `weighed` has the clearings that have been considered.
+pub data Chase {
+  goal: Cell,
+  began_at: Size,
+  seen_at: Size,
+  motives: List<EntryId?>,
+  weighed: List<EntryId> = [],
+  stall: Stall? = none,
+}
 
 // A turn in which a monster could do nothing: how long the log was, the way that it wanted to go,
 // and what stood in the next cell and beyond it, if anything was in its way.
@@ -78,6 +85,10 @@ pub fn Tile.is_footing_for(self, thing: Traits) -> Bool {
     or (@depths == :pool and laws.floats_in_water(thing))
 }
 
+// An entry that took a thing out of a cell, or gave it a mind to leave with, and what the thing was
+// like until then.
+pub data Clearing { entry: EntryId, thing: Id, cell: Cell, traits: Traits }
+
 // Water that has yet to spread. `volume` is how many more cells it can cover.
 pub data Flood { source: Cell, volume: Size, cause: EntryId }
 
@@ -89,9 +100,11 @@ pub data World {
   things: List<Thing>,
   tiles: List<Tile>,
   floods: List<Flood> = [],
+  clearings: List<Clearing> = [],  // the oldest first
   flashes: Map<Cell, Flash> = Map(),
   journal: Journal,
   turn: Size = 0,
+  is_rehearsal: Bool = false,  // nobody will read this log, so clearings aren't worth weighing
 }
 
 // All that the laws may do to a world, short of the spell.
@@ -235,6 +248,18 @@ pub fn World.window_cause(self, cell: Cell) -> EntryId? {
   if @things[body].shape != :block { return unveiled_by }
   if @traits(body).clarity == :opaque { return none }
   journal.latest([@origin(body, :clarity), unveiled_by])
+}
+
+// Notes that a thing is about to be out of the way. One that's only flying past was never in it.
+pub fn World.note_clearing(edit self, id: Id, entry: EntryId) {
+  if @is_rehearsal { return }
+  cell = @standing_cell(id) else return
+  traits = @traits(id)
+  has_just_come = journal.latest(@things[id].history.moved_by) is some(move)
+    and @journal.entries[move].turn == @turn
+  if traits.mind == :hunting or (traits.mind != :yours and not has_just_come) {
+    @clearings.push(Clearing { entry, thing: id, cell, traits })
+  }
 }
 
 // Moves a thing that's in play, and records why.

@@ -1,0 +1,140 @@
+// Finds what has cleared a monster's way, by putting things back and seeing how far it would get.
+// That's all done on copies, so nothing here decides what happens.
+import ./bodies
+import ./grid { Cell }
+import ./journal { EntryId }
+import ./laws
+import ./minds
+import ./world { Chase, Clearing, Id, World }
+
+// Even a slow monster has had a turn after this many.
+const turns_to_react = 2
+
+// Adds to a monster's motives the clearings that it needs, now that it's taking `route`. Each is
+// only weighed once, since from further on it may seem needed just because the monster went that
+// way.
+pub fn weigh(world: World, id: Id, you: Id, route: [Cell], edit chase: Chase) {
+  news = world.clearings
+    .filter(clearing => could_block(world, clearing, route, chase) and clearing.thing != id)
+    .filter(clearing => world.things[clearing.thing].shape != :block)  // A breach is always named.
+    .map(clearing => clearing.entry)
+    .filter(entry => not chase.weighed.has(entry))
+  if news.is_empty() { return }
+
+  for entry in needed(stage(world, id, news), id, you, chase) { chase.motives.push_unique(entry) }
+  for entry in news { chase.weighed.push_unique(entry) }
+}
+
+fn is_recent(world: World, entry: EntryId) -> Bool {
+  world.journal.entries[entry].turn >= world.turn - turns_to_react
+}
+
+// A hunter that has only just gone could have cut in ahead. One that was after the player long
+// before this chase could be anywhere by now.
+fn could_block(world: World, clearing: Clearing, way: [Cell], chase: Chase) -> Bool {
+  if clearing.traits.mind != :hunting { return way.has(clearing.cell) }
+  is_long_gone = world.things[clearing.thing].chase is not none
+    and world.journal.entries[clearing.entry].turn < chase.began_at - minds.patience
+  is_recent(world, clearing.entry) or (way.has(clearing.cell) and not is_long_gone)
+}
+
+// Returns the world without the other hunters, who are likely to move on. It also lacks what landed
+// in bringing the `news` about, such as the rock that has just killed a rat.
+fn stage(take world: World, id: Id, news: [EntryId]) -> World {
+  deeds = news
+    .flat_map(entry => world.journal.explain(entry))
+    .map(link => link.entry)
+    .filter(entry => is_recent(world, entry))
+  for other in world.ids_where(thing => thing.place is :standing(_)) {
+    mind = world.traits(other).mind
+    has_landed = deeds.any(deed => world.things[other].history.moved_by.has(deed))
+    if other != id and (mind == :hunting or (mind == :mindless and has_landed)) {
+      world.remove(other)
+    }
+  }
+
+  world
+}
+
+// Returns the clearings without which a monster wouldn't get as far. Like `blame.changes_between`,
+// it supposes them undone one by one, the latest first.
+fn needed(take world: World, id: Id, you: Id, chase: Chase) -> List<EntryId> {
+  clearings = world.clearings.filter(
+    clearing => clearing.thing != id and not chase.weighed.has(clearing.entry)
+  )
+  var usual = trail(world, id, you), found = List<EntryId>()
+  for _, clearing in reverse clearings {
+    if world.body_at(clearing.cell) is some(other) and other != clearing.thing { continue }
+    if could_block(world, clearing, usual, chase) {
+      other_way = trail(put_back(world, clearing), id, you)
+      if other_way.last() != usual.last() {
+        found.push(clearing.entry)
+        continue
+      }
+
+      usual = other_way
+    } else if clearing.traits.mind == :hunting {
+      continue
+    }
+
+    world = put_back(world, clearing)
+  }
+
+  found
+}
+
+// It goes back as heavy as it has ever been, since being made light may be why it could be moved.
+fn put_back(take world: World, clearing: Clearing) -> World {
+  world.put(clearing.thing, :standing(clearing.cell))
+  edit thing = world.things[clearing.thing]
+  thing.traits = clearing.traits
+  for change in thing.history.changes {
+    if change.before.weight.rank > thing.traits.weight.rank {
+      thing.traits.weight = change.before.weight
+    }
+  }
+
+  world
+}
+
+// Lets the hunters move, with the player standing still, until none can without a blow. Returns the
+// cells that one of them went through, and last the player's, if it has come within reach.
+fn trail(take world: World, id: Id, you: Id) -> List<Cell> {
+  hunters = world.ids_where(thing => thing.traits.mind == :hunting)
+  var cells: List<Cell> = [world.last_cell(id)]
+  var moved_at = world.turn
+
+  // Shoving things about could send a hunter in circles.
+  for _ in 0..grid.all_cells.size {
+    for hunter in hunters {
+      (to, is_blow) = advance(edit world, hunter, you) else continue
+      if hunter == id and is_blow and to == world.last_cell(you) { return cells + [to] }
+      if is_blow { continue }
+      if hunter == id { cells.push(to) }
+      moved_at = world.turn
+    }
+
+    world.turn += 1
+    if world.turn - moved_at > turns_to_react { break }
+  }
+
+  cells
+}
+
+// Takes a hunter's turn, but deals no blow and spends no time on noticing. Returns the cell that it
+// went for, and whether that would have been a blow.
+fn advance(edit world: World, id: Id, you: Id) -> (Cell, Bool)? {
+  if laws.is_resting(world.traits(id), world.turn) { return none }
+  (from, prey) = (try world.standing_cell(id), try world.cell(you))
+  if world.things[id].chase is none and minds.sees(world, id, you, from, prey) {
+    minds.notice(edit world, id, you)
+  }
+
+  intent = minds.pursue(world, id, you, from, prey, (try world.things[id].chase).value)
+  world.things[id].chase = if intent.has_lost_you { none } else { Box.of(intent.chase) }
+  direction = try intent.direction
+  to = from.step(direction)
+  is_blow = bodies.move_into(world, id, to, direction) is some(:strike(_))
+  if not is_blow { bodies.step(edit world, id, direction, []) }
+  (to, is_blow)
+}
