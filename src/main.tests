@@ -506,7 +506,7 @@ test "whatever is done to the save during play, no game is lost unless I ask or 
   set_time_limit(120s)
   scenarios.run(main, autostart: false, settings: home, () => {
     game = begin_by(beginning)
-    var waits = 0, theirs: Text? = none
+    var waits = 0, mine = waited(42, 1, 0), theirs: Text? = none
     for meddling in meddlings {
       match meddling {
         :move => {
@@ -517,7 +517,6 @@ test "whatever is done to the save during play, no game is lost unless I ask or 
           expect bottom_line(game).contains("Another save") == (theirs is not none)
         }
         :backup | :junk | :earlier_self => {
-          if meddling == :earlier_self and waits == 0 { continue }
           text = match meddling {
             :backup => waited(7, 1, 0)
             :earlier_self => waited(42, 1, 0)
@@ -525,7 +524,7 @@ test "whatever is done to the save during play, no game is lost unless I ask or 
           }
 
           write_file(save_path, text)
-          theirs = text
+          theirs = if text == mine { none } else { text }
         }
         :no_save | :no_folder => {
           if meddling == :no_save { remove_file(save_path) } else { remove_folder() }
@@ -539,6 +538,7 @@ test "whatever is done to the save during play, no game is lost unless I ask or 
 
       wait(1s)
       expect game.exit_code() is none and (theirs is none or read_file(save_path) == theirs)
+      if theirs is none and read_file(save_path) is some(saved) { mine = saved }
     }
 
     match leaving {
