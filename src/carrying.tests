@@ -5,6 +5,7 @@ import ./grid { Cell }
 import ./kinds { Kind }
 import ./looks
 import ./player { Player }
+import ./scenes { log_of, why }
 import ./traits { Traits }
 import ./world { Id, Thing, World }
 
@@ -117,4 +118,38 @@ test "a new game starts empty-handed" {
 
 test "the help mentions it" {
   expect Player.new(Descent.new(42)).press("?").contains("holding comes down the stairs with you")
+}
+
+// Returns the lines of the log about what happened upstairs that a line leads back to.
+fn Player.upstairs_behind(self, entry: Size) -> List<Text> {
+  why(@world(), entry)
+    .filter(line => line.contains("upstairs"))
+    .map(line => Text(line.trim_chars(">")))
+}
+
+test "chains, case 5: my death leads back to the boulder that I made blazing upstairs" {
+  var player = Player.new(Descent.arrive(4, 7, Tally {}))
+  way = player.app.descent.floor.way
+  for action in way[..way.size - 1] { player.skip(action) }
+  boulder = player.held() else panic("my hands are empty")
+  imp = player.world().body_at(player.cell().step(:north, 6)) else panic("there's no imp")
+  _ = player.perform(:swap(:heat, Int(boulder), Int(imp)))
+  expect not player.press("h.........").contains("You are dead")
+  expect player.press(".").contains("You are dead") and player.app.descent.depth == 8
+
+  if each(false, true) { player = player.resumed() }
+  if each(false, true) { _ = player.press("R..........") }
+  :dead(death) = player.app.descent.play.outcome() else panic("I'm alive")
+  scorches = player.world().things[player.app.descent.play.you].history.wounds
+  expect scorches.size == 10
+  for entry in scorches + [death] {
+    expect player.upstairs_behind(entry)
+      == ["The boulder's heat was changed upstairs, from mild to blazing."]
+  }
+}
+
+test "chains, case 6: nothing is said to have been changed about a rock that wasn't" {
+  var player = cross(2)
+  _ = player.perform(:throw(player.cell().step(:north, 2)))
+  expect log_of(player.world()) == ["You throw the rock (light)."]
 }
