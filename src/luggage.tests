@@ -1,7 +1,13 @@
+import random
 import ./aim { Aim }
+import ./blame
 import ./cards
+import ./crowds
+import ./journal { EntryId }
+import ./laws
 import ./looks
 import ./scenes { at, cast, go, log_of, row, scene, the, why }
+import ./traits { Brittleness, Heat }
 import ./ink
 
 // Returns a new scene, with what the explorer was holding in the old one.
@@ -72,4 +78,112 @@ test "a thing with a mind keeps it, and hunts me once I let go" {
   below.act(:throw(at(3)))
   go(edit below, "..")
   expect row(below.world, 4) == "@*.."
+}
+
+fn is_about(line: Str, property: Property) -> Bool {
+  line.contains("{property.name} was changed upstairs")
+}
+
+// Returns each line about this floor, without the properties in its brackets.
+fn happenings(game: Play) -> List<(Int, Text)> {
+  lines = log_of(game.world)
+  List
+    .filled_by(
+      lines.size,
+      entry => (entry, lines[entry].split('(').map(part => part.cut(')').1 else part).join("")),
+    )
+    .filter(((_, line)) => not line.contains("upstairs"))
+}
+
+// Plays a room with a thing whose property was changed upstairs, beside the same room with the
+// thing as it was made. Returns the chain of a line that names the change while the two go alike,
+// or of the first line that it adds or alters, if that fails to name it.
+fn wrong_chain(seed: Int, property: Property, given: Traits) -> List<Text>? {
+  var rng = random.new(seed), donor = given
+  kinds = Kind.all.filter(
+    kind => kind.shape != :flat
+      and kind.traits().mind == :mindless
+      and kind.traits().weight == :light
+  )
+  kind = kinds[rng.below(kinds.size)]
+  plain = Luggage { kind, traits: kind.traits(), health: kind.health, changed: [property] }
+  var altered = copy plain
+  traits.trade(property, edit altered.traits, edit donor)
+
+  // Nothing else moves by itself, or could be steered.
+  var world = crowds.crowded_room(edit rng).world
+  for id in world.ids_where(thing => thing.traits.mind is :guarding | :hunting) { world.remove(id) }
+  room = Play.new(world, the(world, :explorer), 0)
+  var real = altered.unpack(room), twin = plain.unpack(room)
+  for _ in 0..10 {
+    action = crowds.any_move(edit rng)
+    if real.refusal(action) is not none or twin.refusal(action) is not none { continue }
+    real.act(action) catch _ { panic("it was refused") }
+    twin.act(action) catch _ { panic("it was refused") }
+
+    (lines, usual) = (happenings(real), happenings(twin).map(((_, line)) => line))
+    for i, (entry, line) in lines {
+      chain = why(real.world, entry)
+      is_named = chain.any(cause => is_about(cause, property))
+      if usual.get(i) == line {
+        // A line doesn't say how far a thing was knocked.
+        if is_named {
+          return if line.contains("knocked back") { none } else { chain }
+        }
+      } else {
+        is_other_harm =
+          usual.get(i) is some(other) and other.cut_text(" for ").0 == line.cut_text(" for ").0
+        is_added = usual.all(
+          other => lines.count(((_, own)) => own == other) >= usual.count(twice => twice == other)
+        )
+        return if (is_other_harm or is_added) and not is_named { chain } else { none }
+      }
+    }
+
+    if usual.size != lines.size { break }
+  }
+
+  none
+}
+
+test "a change from upstairs is named by the first line that it makes different, and by none before" (
+  seed: Int,
+  given: Traits,
+) {
+  set_time_limit(120s)
+  for property in Property.all {
+    if property != :mind or given.mind != :yours {
+      expect wrong_chain(seed, property, given) == none
+    }
+  }
+}
+
+test "of several changes from upstairs, each is named if the original would have fared otherwise" {
+  kind = each(Kind.rock, :bottle, :driftwood, :wraith, :crystal)
+  made = kind.traits()
+  for brittleness in Brittleness.all {
+    for heat in Heat.all {
+      now = Traits { ..made, brittleness, heat }
+      world = Luggage { kind, traits: now, health: 30, changed: [:heat, :brittleness] }.unpack(
+        scene("@")
+      ).world
+      for force in 1..=7 {
+        harm = laws.damage(now, force, 30)
+        named = blame
+          .changes_to(world, the(world, kind), thing => laws.damage(thing, force, 30))
+          .filter_map(entry => entry)
+          .map(entry => log_of(world)[entry])
+        for (property, undone) in [
+          (Property.heat, Traits { ..now, heat: made.heat }),
+          (Property.brittleness, Traits { ..now, brittleness: made.brittleness }),
+        ] {
+          if laws.damage(undone, force, 30) != harm {
+            expect named.any(line => is_about(line, property))
+          } else if laws.damage(made, force, 30) == harm {
+            expect not named.any(line => is_about(line, property))
+          }
+        }
+      }
+    }
+  }
 }
