@@ -16,7 +16,8 @@
    properties, and never on what it's called. That includes what a load does to its holder, which
    follows the same law as any blow.
 4. Nothing is hurt or destroyed without a line in the log, and I can follow any line back, cause by
-   cause, to what started it. Above all, I can do that for my own death.
+   cause, to what started it. Above all, I can do that for my own death. A chain names a change only
+   if it mattered.
 5. A move that the game refuses costs me nothing.
 6. When I come back to a saved game, it's exactly as I left it. No other game is ever passed off as
    that one, and a save is never written over unless I ask. Quitting never loses my game without
@@ -100,8 +101,10 @@ The help pages and the inspect cards give the laws themselves. Besides those:
   steered a monster that was already on the move. It needn't name a swap that only kept my killer alive,
   or let a monster that was still hunting me see me again. Nor does it say what let me go somewhere or
   see something, since what I do is my own choice.
-- The log covers the current attempt at the current floor. So a chain takes what I brought as it
-  arrived, like anything that was lying there, and names nothing that happened upstairs.
+- The log covers the current attempt at the current floor. It opens with a line for each property of what
+  I brought that isn't as the thing was made, which says that it was changed upstairs. A chain names that
+  line if the original value would have given another answer, and goes no further back. `u` on it is
+  refused.
 - A resumed game opens on the map, with the log as I left it. A cursor, a question or a page that
   was open isn't saved.
 - A save holds the seed, what I held on the stairs, the moves on the current floor and the moves to put

@@ -237,7 +237,10 @@ fn App.read_log(edit self, take place: Reader, key: Key) {
     :page_down => place.scroll(log, page_size)
     :enter | :right | :char('l') => place = Reader.explaining(place.entry(log))
     :left | :char('h') => place.widen(log)
-    :char('u') => return @take_back(@descent.actions_since(place.entry(log)))
+    :char('u') => {
+      if @descent.actions_since(place.entry(log)) is some(count) { return @take_back(count) }
+      @notice = "That happened upstairs, and the stairs can't be taken back."
+    }
     :escape | :char('q') | :char('m') => {
       @mode = :exploring
       return

@@ -2,36 +2,40 @@
 // happens.
 import ./journal { EntryId }
 import ./traits { Property, Traits }
-import ./world { Id, World }
+import ./world { Change, Id, World }
 
 // Returns the changes to two things' properties without which a law would answer differently.
 //
 // It supposes them undone one by one, the latest first. So where either of two changes would have
-// been enough, it names the earlier.
+// been enough, it names the earlier. A change from upstairs is also tried by itself, since undoing
+// another may hide what it does.
 pub fn changes_between<R: Equal>(
   world: World,
   a: Id,
   b: Id,
   law: fn(Traits, Traits) -> R,
 ) -> List<EntryId?> {
-  var supposed = [world.traits(a), world.traits(b)]
+  actual = [world.traits(a), world.traits(b)]
+  var supposed = actual
   var found = List<EntryId?>(), needed = List<(Id, Property)>()
   var entries = (world.things[a].history.changes + world.things[b].history.changes)
     .map(change => change.entry)
     .sorted()
   entries.dedup()
   for _, entry in reverse entries {
-    var undone = supposed, touched = List<(Id, Property)>()
+    var undone = supposed, alone = copy actual, touched = List<(Id, Property)>()
     for i, id in [a, b] {
       change =
         world.things[id].history.changes.first_where(change => change.entry == entry) else continue
       if needed.has((id, change.property)) { continue }
-      var earlier = change.before
-      traits.trade(change.property, edit undone[i], edit earlier)
+      undone[i] = undo(undone[i], change)
+      if change.is_from_upstairs { alone[i] = undo(alone[i], change) }
       touched.push((id, change.property))
     }
 
-    if law(undone[0], undone[1]) == law(supposed[0], supposed[1]) {
+    answer = law(actual[0], actual[1])
+    if law(undone[0], undone[1]) == answer
+        and (alone == actual or law(alone[0], alone[1]) == answer) {
       supposed = undone
     } else {
       found.push(entry)
@@ -40,6 +44,12 @@ pub fn changes_between<R: Equal>(
   }
 
   found
+}
+
+fn undo(take thing: Traits, change: Change) -> Traits {
+  var earlier = change.before
+  traits.trade(change.property, edit thing, edit earlier)
+  thing
 }
 
 // The same, for a law that reads one thing.

@@ -153,3 +153,16 @@ test "chains, case 6: nothing is said to have been changed about a rock that was
   _ = player.perform(:throw(player.cell().step(:north, 2)))
   expect log_of(player.world()) == ["You throw the rock (light)."]
 }
+
+test "u on a line about upstairs is refused, and works on the next line" {
+  var player = cross(4)
+  _ = player.press(each("", ".."))
+  before = player.app.descent
+  expect player.footer("mu") == "That happened upstairs, and the stairs can't be taken back."
+  expect player.app.descent == before and player.screen().contains("from massive to light")
+
+  _ = player.press("m")
+  _ = player.perform(:throw(player.cell().step(:south)))
+  _ = player.press("m{"k".repeat(9)}ju")
+  expect player.app.descent.play == before.play
+}

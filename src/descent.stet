@@ -128,18 +128,24 @@ pub fn Descent.first_fresh(self) -> Size {
   @log_sizes.last() else 0
 }
 
-// Counts the action that wrote a line of the log, and those that came after it.
-pub fn Descent.actions_since(self, entry: EntryId) -> Size {
+// Counts the action that wrote a line of the log, and those that came after it. Returns none for a
+// line that was there on arrival.
+pub fn Descent.actions_since(self, entry: EntryId) -> Size? {
   // Taking back that many leaves the line out of the log, and taking back fewer doesn't.
-  claim 0 < result <= @actions.size
-  claim logged_after(@floor.start, @actions[..@actions.size - result]) <= entry
-  claim every kept in @actions.size - result + 1..@actions.size {
+  claim if result is some(count) {
+    0 < count <= @actions.size
+      and logged_after(@floor.start, @actions[..@actions.size - count]) <= entry
+  }
+
+  claim every kept in (if result is some(count) {
+    @actions.size - count + 1
+  } else {
+    0
+  })..@actions.size {
     logged_after(@floor.start, @actions[..kept]) > entry
   }
 
-  writer =
-    @log_sizes.find_last_where(size => size <= entry) else panic("a floor starts with an empty log")
-  @actions.size - writer
+  @actions.size - try @log_sizes.find_last_where(size => size <= entry)
 }
 
 pub fn Descent.act(edit self, action: Action) {
@@ -281,7 +287,7 @@ pub data Saved {
   undone: List<Action> = [],
   tally: Tally,
   position: Cell,
-  logged: Size,
+  logged: Size,                    // the lines that the actions added to the log
   fingerprint: u32? = none,        // the earliest saves have none
   moves_fingerprint: u32? = none,  // saves from before take-backs have none
 }
@@ -299,7 +305,7 @@ pub fn Descent.saved(self) -> Saved {
     undone: @undone,
     tally: @tally,
     position: @play.world.last_cell(@play.you),
-    logged: @play.world.journal.entries.size,
+    logged: @play.world.journal.entries.size - @floor.start.world.journal.entries.size,
     fingerprint: fingerprint.of(@play, [@seed, @depth, actions, castings, deaths, restarts, peeks]),
     moves_fingerprint: fingerprint.of_moves(@carried, @actions + @undone, [
       take_backs,

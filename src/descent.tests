@@ -352,3 +352,15 @@ test "all the way down, I arrive with just what I held on the stairs, and that c
 
   expect Descent.restore(json.decode<Saved>(json.encode(game.saved()))) == game
 }
+
+// The version whose log said nothing of upstairs wrote this, after two scorches from the boulder.
+test "a real save with a changed thing is accepted, though its log now has more lines" {
+  text = `{"seed":4,"depth":8,"carried":{"kind":"boulder","traits":{"weight":"light",`
+    + `"heat":"blazing","brittleness":"tough","volatility":"fireproof","clarity":"opaque",`
+    + `"mind":"mindless"},"health":30,"changed":["weight","heat"]},"actions":["wait","wait"],`
+    + `"undone":["wait"],"tally":{"actions":101,"castings":6,"deaths":0,"restarts":0,"peeks":0,`
+    + `"take_backs":1},"position":{"x":34,"y":2},"logged":2,"fingerprint":1965885535,`
+    + `"moves_fingerprint":2244989749}`
+  expect Descent.restore(json.decode<Saved>(text)) is some(game)
+    and game.play.world.journal.entries.size == 4
+}

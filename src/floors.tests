@@ -55,6 +55,8 @@ test "whatever I bring, the floor is the same and has a way through" (
       and Luggage { ..held, changed: load.changed } == load
     world.remove(id)
     _ = world.things.pop()
+    expect world.journal.entries.all(entry => entry.text.contains("was changed upstairs"))
+    world.journal = bare.world.journal
   }
 
   expect Play.new(world, floor.start.explorer, floor.start.castings, floor.start.prize) == bare

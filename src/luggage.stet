@@ -2,7 +2,7 @@
 import ./kinds { Kind }
 import ./play { Play }
 import ./traits { Property, Traits }
-import ./world { Thing, World }
+import ./world { Change, Thing, World }
 
 // The rest of a thing's history stays behind, since it names lines of the old floor's log.
 pub data Luggage { kind: Kind, traits: Traits, health: Size, changed: List<Property> = [] }
@@ -11,9 +11,11 @@ pub spec fn Luggage.describes(self, thing: Thing) -> Bool {
   thing.kind == @kind and thing.traits == @traits and thing.health == @health
 }
 
-// `laden` has just one thing more than `bare`, which is this, in the explorer's hands.
+// `laden` has just one thing more than `bare`, which is this, in the explorer's hands. Its log
+// has at most a line more for each property.
 pub spec fn Luggage.is_all_that_differs(self, laden: Play, bare: Play) -> Bool {
   (things, added) = (laden.world.things, bare.world.things.size)
+  logged = bare.world.journal.entries.size
   things.size == added + 1
     and @describes(things[added])
     and things[added].place == :held(bare.explorer)
@@ -21,7 +23,8 @@ pub spec fn Luggage.is_all_that_differs(self, laden: Play, bare: Play) -> Bool {
     and Int(held) == added
     and (laden.explorer, laden.you) == (bare.explorer, bare.explorer)
     and (laden.castings, laden.prize) == (bare.castings, bare.prize)
-    and identical(laden.world, World { ..bare.world, things })
+    and identical(laden.world, World { ..bare.world, things, journal: laden.world.journal })
+    and logged <= laden.world.journal.entries.size <= logged + Property.all.size
     and every at, was in bare.world.things {
       identical(
         things[at],
@@ -43,7 +46,8 @@ pub fn pack(game: Play) -> Luggage? {
 }
 
 // Returns a floor's start with this in the explorer's hands. It comes after the floor's own things,
-// so they keep their ids.
+// so they keep their ids. Each property that isn't as the thing was made gets a line in the log,
+// for chains to lead back to.
 pub fn Luggage.unpack(self, start: Play) -> Play {
   claim @is_all_that_differs(result, start)
 
@@ -52,5 +56,14 @@ pub fn Luggage.unpack(self, start: Play) -> Play {
   world.things[id].traits = @traits
   world.things[id].health = @health
   world.things[id].history.changed_upstairs = @changed
+  made = @kind.traits()
+  for property in Property.all {
+    (was, now) = (made.word(property), @traits.word(property))
+    if was == now or not @changed.has(property) { continue }
+    clause = "the {@kind.title}'s {property.name} was changed upstairs, from {was} to {now}"
+    entry = world.log(clause, :spell, [])
+    world.record(id, Change { entry, property, before: made, is_from_upstairs: true })
+  }
+
   Play.new(world, start.explorer, start.castings, start.prize)
 }

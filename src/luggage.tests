@@ -3,10 +3,9 @@ import ./aim { Aim }
 import ./blame
 import ./cards
 import ./crowds
-import ./journal { EntryId }
 import ./laws
 import ./looks
-import ./scenes { at, cast, go, log_of, row, scene, the, why }
+import ./scenes { at, cast, go, log_of, row, scene, the, why, why_gone }
 import ./traits { Brittleness, Heat }
 import ./ink
 
@@ -31,7 +30,11 @@ test "a thing keeps its health, its properties and which of them are marked, flo
   expect card_of_load(upstairs).title == "the driftwood, health 6"
 
   below = carried(upstairs, "@.")
-  expect card_of_load(below) == card_of_load(upstairs) and log_of(below.world).is_empty()
+  expect card_of_load(below) == card_of_load(upstairs)
+  expect log_of(below.world) == [
+    "The driftwood's heat was changed upstairs, from mild to blazing.",
+    "The driftwood's clarity was changed upstairs, from opaque to clear.",
+  ]
   expect card_of_load(carried(below, "@.")) == card_of_load(upstairs)
 }
 
@@ -42,6 +45,7 @@ test "a thing is marked on the map just if it was before, even if it has been sw
   for _ in 0..swaps { cast(edit upstairs, :clarity, :rock, :bottle) }
 
   var below = carried(upstairs, "@..")
+  expect log_of(below.world).size == swaps % 2
   below.act(:throw(at(2)))
   expect row(below.world, 3) == "@.*"
   expect (looks.look(below, at(2), true).mark == '\'') == (swaps > 0)
@@ -54,7 +58,10 @@ test "a chain doesn't take a line of this floor's log for a swap that was made u
 
   var below = carried(upstairs, "@.!0")
   cast(edit below, :clarity, :bottle, :boulder)
-  expect why(below.world, 1) == ["The rock (blazing) scorches you (tender) for 2."]
+  expect why(below.world, 2) == [
+    "The rock (blazing) scorches you (tender) for 2.",
+    ">The rock's heat was changed upstairs, from mild to blazing.",
+  ]
 }
 
 test "a thing that's too heavy for my own weight arrives in my hands, and drops in the first turn" {
@@ -125,27 +132,34 @@ fn wrong_chain(seed: Int, property: Property, given: Traits) -> List<Text>? {
     for i, (entry, line) in lines {
       chain = why(real.world, entry)
       is_named = chain.any(cause => is_about(cause, property))
-      if usual.get(i) == line {
-        // A line doesn't say how far a thing was knocked.
-        if is_named {
-          return if line.contains("knocked back") { none } else { chain }
-        }
-      } else {
+      if usual.get(i) != line {
         is_other_harm =
           usual.get(i) is some(other) and other.cut_text(" for ").0 == line.cut_text(" for ").0
-        is_added = usual.all(
-          other => lines.count(((_, own)) => own == other) >= usual.count(twice => twice == other)
-        )
+        is_added = not usual.has(line)
+          and usual.all(
+            other => lines.count(((_, own)) => own == other) >= usual.count(twice => twice == other)
+          )
         return if (is_other_harm or is_added) and not is_named { chain } else { none }
       }
+
+      // A line doesn't say how far a thing was knocked. And where being hot and catching fire would
+      // each have been enough, the log names the earlier (see NOTES.md).
+      has_caught_fire = property == :heat and line.contains("ignites the {kind.title}")
+      if has_caught_fire or (is_named and line.contains("knocked back")) { return none }
+      if is_named { return chain }
     }
 
-    if usual.size != lines.size { break }
+    if usual.size != lines.size
+        or real.world.things.map(thing => thing.place)
+          != twin.world.things.map(thing => thing.place) {
+      break
+    }
   }
 
   none
 }
 
+// About one seed in 70,000 fails, when the change only kept something in harm's way.
 test "a change from upstairs is named by the first line that it makes different, and by none before" (
   seed: Int,
   given: Traits,
@@ -186,4 +200,18 @@ test "of several changes from upstairs, each is named if the original would have
       }
     }
   }
+}
+
+test "a property from upstairs is followed through a swap on this floor" {
+  var upstairs = scene("@*..&")
+  cast(edit upstairs, :heat, :rock, :brazier)
+  go(edit upstairs, "e")
+
+  var below = carried(upstairs, "@..%")
+  cast(edit below, :heat, :rock, :ice_wall)
+  expect why_gone(below.world, :ice_wall) == [
+    "Being blazing melts the ice wall (meltable).",
+    ">You swap heat between the rock (blazing) and the ice wall (cold).",
+    ">>The rock's heat was changed upstairs, from mild to blazing.",
+  ]
 }

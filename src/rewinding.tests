@@ -64,7 +64,13 @@ test "any mix of moves, take-backs, put-backs and quitting agrees with the model
   brought: Kind?,
 ) {
   set_time_limit(120s)
-  carried = brought.map(kind => Luggage { kind, traits: kind.traits(), health: kind.health })
+  carried = brought.map(kind => Luggage {
+    kind,
+    traits: traits.Traits { ..kind.traits(), clarity: :clear },
+    health: kind.health,
+    changed: [:clarity],
+  })
+
   var game = Descent.arrive(seed, depth, Tally {}, carried), rng = random.new(seed)
   var model = Model { now: game.play }
 
@@ -88,8 +94,13 @@ test "any mix of moves, take-backs, put-backs and quitting agrees with the model
       }
       27 | 28 => if lines > 0 {
         line = rng.below(lines)
-        game.take_back(game.actions_since(line))
-        model.take_back(line)
+        count = game.actions_since(line)
+        expect (count is none)
+          == (line < (model.past.first() else model.now).world.journal.entries.size)
+        if count is some(moves) {
+          game.take_back(moves)
+          model.take_back(line)
+        }
       }
       29..=37 => {
         game.put_back() catch _ {}

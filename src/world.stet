@@ -51,11 +51,16 @@ pub data History {
   wounds: List<EntryId> = [],
   ended_by: EntryId? = none,
   ended_at: Cell? = none,
-  changed_upstairs: List<Property> = [],  // on earlier floors, so no entry here is their cause
+  changed_upstairs: List<Property> = [],  // on earlier floors, even if it was changed back
 }
 
 // An entry that changed one property of a thing, and what the thing was like before it.
-pub data Change { entry: EntryId, property: Property, before: Traits }
+pub data Change {
+  entry: EntryId,
+  property: Property,
+  before: Traits,
+  is_from_upstairs: Bool = false,
+}
 
 // What lies under a cell's ground, and is open where there is none.
 pub type Depths = chasm | pool
@@ -156,7 +161,7 @@ pub fn World.log(edit self, clause: Str, tone: Tone, causes: [EntryId?]) -> Entr
   @journal.add(@turn, words.sentence(clause), tone, causes)
 }
 
-// Returns the entry that gave a thing its value of a property, or none if it began the floor so.
+// Returns the entry that gave a thing its value of a property, or none if it was made so.
 pub fn World.origin(self, id: Id, property: Property) -> EntryId? {
   @things[id].history.changes.last_where(change => change.property == property)?.entry
 }
