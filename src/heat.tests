@@ -1,6 +1,8 @@
+import ./descent { Descent, Tally }
 import ./kinds { Kind }
 import ./play { Play }
-import ./scenes { at, cast, go, log_of, row, scene, the, why_gone }
+import ./player { Player }
+import ./scenes { at, cast, go, log_of, row, scene, the, why, why_gone }
 import ./sketch
 
 test "a brazier's heat melts an ice wall and the ice beside it" {
@@ -124,5 +126,17 @@ test "a thing catches fire just if it's hot or was beside a blaze, and burns fro
     burns = bale.is_flammable and bale.heat == :blazing
     expect world.traits(ids[i]).heat == if catches { :blazing } else { bale.heat }
     expect (world.things[ids[i]].health < Kind.hay.health) == burns
+  }
+}
+
+test "chains, case 8: a fire that a blast starts leads back to my throw" {
+  var player = Player.new(Descent.arrive(921, 4, Tally {}))
+  _ = player.press(
+    "chhhhhhhhjckhkhkchkkkkkhkkkkclljljclllklklkcwkkkkklthhhhhhhhhhktjchhhhhhhhhhhhkccm..."
+  )
+  world = player.app.descent.play.world
+  fire = log_of(world).find("The blast ignites the driftwood (flammable).") else panic("it didn't")
+  for cause in ["You throw the driftwood (light).", "The oil flask (explosive) explodes."] {
+    expect why(world, fire).any(line => line.ends_with(cause))
   }
 }
