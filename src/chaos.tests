@@ -3,6 +3,7 @@ import random
 import ./blows
 import ./crowds { crowded_room, play_at_random, turns }
 import ./grid
+import ./heat
 import ./kinds { Kind }
 import ./laws
 import ./play { Play }
@@ -107,4 +108,28 @@ test "what's explosive never ends quietly, unless it falls or sinks" (seed: Int)
       expect line.contains("explode") or line.ends_with("chasm.") or line.ends_with("pool.")
     }
   }
+}
+
+test "all that a blast does to a thing leads back to what put it there" (seed: Int) {
+  var rng = random.new(seed)
+  var world = mined(crowded_room(edit rng), edit rng).world
+  ids = world.ids_where(_ => true)
+  for id in ids {
+    delivery = world.log("it's put there", :plain, [])
+    world.things[id].history.moved_by = [delivery]
+  }
+
+  heat.explode(edit world, ids[rng.below(ids.size)], [])
+  var unexplained = List<Text>()
+  for delivery, id in ids {
+    history = world.things[id].history
+    fires = history.changes.map(change => change.entry)
+    for harm in history.wounds + fires + [history.ended_by].filter_map(end => end) {
+      if not world.journal.explain(harm).any(link => link.entry == delivery) {
+        unexplained.push(world.journal.entries[harm].text)
+      }
+    }
+  }
+
+  expect unexplained == []
 }
