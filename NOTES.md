@@ -85,9 +85,9 @@ The help pages and the inspect cards give the laws themselves. Besides those:
   `u` leaves the log open, and `U` does nothing. While a cursor, a question, a help page or the way is
   showing, both are like any other key that has no use there.
 - A line names a changed property only if the law would have answered differently without that
-  change. Where either of two would have been enough, it names the earlier. A blow, a fall, a burn
-  or a flood also names whatever last moved the thing, and a sweep whatever has cleared its way since
-  the flood began. A swap names the changes that gave it its two values.
+  change. Where either of two would have been enough, it names the earlier. A blow, a fall, a flood,
+  or a burn or fire from a blast or another thing also names whatever last moved the thing, and a sweep
+  whatever has cleared its way since the flood began. A swap names the changes that gave it its two values.
 - Walking isn't logged. What a monster does is put down to its noticing me, and to whatever has opened
   its way, quickened it or freed it since. Noticing names whatever opened its view.
 - If a thing in a hunter's way is destroyed, moved or loses or gains a mind, all that the hunter does

@@ -54,7 +54,7 @@ pub fn expose(edit world: World, id: Id, source: Source, contact: EntryId?) {
 
   var causes =
     [contact] + blame.changes_between(world, giver, id, (a, b) => reaction_to(source, a, b))
-  if giver != id {
+  if source != :itself {
     causes.append(blame.presence(world, giver) + blame.presence(world, id))
   }
 
