@@ -83,17 +83,9 @@ fn needed(take world: World, id: Id, you: Id, chase: Chase) -> List<EntryId> {
   found
 }
 
-// It goes back as heavy as it has ever been, since being made light may be why it could be moved.
 fn put_back(take world: World, clearing: Clearing) -> World {
   world.put(clearing.thing, :standing(clearing.cell))
-  edit thing = world.things[clearing.thing]
-  thing.traits = clearing.traits
-  for change in thing.history.changes {
-    if change.before.weight.rank > thing.traits.weight.rank {
-      thing.traits.weight = change.before.weight
-    }
-  }
-
+  world.things[clearing.thing].traits = clearing.traits
   world
 }
 

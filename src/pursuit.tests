@@ -175,3 +175,19 @@ test "a rat that I killed long before the chase isn't named" {
   go(edit game, ".e" + ".".repeat(20) + "eeww")
   expect log_of(game.world).has("The rat dies.") and behind_the_blow(game) == [noticing]
 }
+
+// A troll could lift the light boulder, but not the massive one.
+test "a boulder that I pick up is only named if it stood in the way while it was too heavy" {
+  was_in_the_way = each(true, false)
+  var game = scene(if was_in_the_way { "`:..@0.......T" } else { "`:.0@........T" })
+  cast(edit game, :weight, :feather, :boulder)
+  if not was_in_the_way {
+    go(edit game, "w")
+    game.act(:throw(at(5)))
+    go(edit game, "e")
+  }
+
+  go(edit game, "eeww.......")
+  blow = log_of(game.world).find("The troll (heavy) hits you (soft) for 4.") else panic("none came")
+  expect why(game.world, blow).any(line => line.contains("You pick up")) == was_in_the_way
+}

@@ -91,7 +91,8 @@ pub fn Tile.is_footing_for(self, thing: Traits) -> Bool {
 }
 
 // An entry that took a thing out of a cell, or gave it a mind to leave with, and what the thing was
-// like until then.
+// like until then. That's at its heaviest while it stood there, since being made light may be why
+// it could be moved.
 pub data Clearing { entry: EntryId, thing: Id, cell: Cell, traits: Traits }
 
 // Water that has yet to spread. `volume` is how many more cells it can cover.
@@ -259,12 +260,19 @@ pub fn World.window_cause(self, cell: Cell) -> EntryId? {
 pub fn World.note_clearing(edit self, id: Id, entry: EntryId) {
   if @is_rehearsal { return }
   cell = @standing_cell(id) else return
-  traits = @traits(id)
-  has_just_come = journal.latest(@things[id].history.moved_by) is some(move)
-    and @journal.entries[move].turn == @turn
-  if traits.mind == :hunting or (traits.mind != :yours and not has_just_come) {
-    @clearings.push(Clearing { entry, thing: id, cell, traits })
+  var traits = @traits(id)
+  came_by = journal.latest(@things[id].history.moved_by)
+  has_just_come = came_by is some(move) and @journal.entries[move].turn == @turn
+  if traits.mind == :yours or (has_just_come and traits.mind != :hunting) { return }
+
+  for change in @things[id].history.changes {
+    is_since = came_by is none or change.entry > (came_by else 0)
+    if is_since and change.before.weight.rank > traits.weight.rank {
+      traits.weight = change.before.weight
+    }
   }
+
+  @clearings.push(Clearing { entry, thing: id, cell, traits })
 }
 
 // Moves a thing that's in play, and records why.
