@@ -166,3 +166,16 @@ test "u on a line about upstairs is refused, and works on the next line" {
   _ = player.press("m{"k".repeat(9)}ju")
   expect player.app.descent.play == before.play
 }
+
+test "a fair way, case 7: W's way keeps 8 health with what I've brought" {
+  (seed, depth, kind) = each((188, 6, Kind.boulder), (137, 7, Kind.driftwood))
+  var player = Player.new(Descent.arrive(seed, depth, Tally {}))
+  player.follow_way()
+  expect player.load().kind == kind
+  _ = player.press("Wy")
+  for _ in copy player.app.descent.floor.way {
+    player.app.show_next()
+    :watching(showing) = player.app.mode else panic("the way isn't showing")
+    expect showing.play.world.things[showing.play.you].health >= 8
+  }
+}
