@@ -1,4 +1,5 @@
-import ./traits { Traits }
+import ./grid { Direction }
+import ./traits { Heat, Traits }
 
 // Returns whether the stairs can be reached by just walking, past anything that isn't massive.
 fn can_stroll(game: Play) -> Bool {
@@ -105,4 +106,45 @@ test "a thing stays behind if no way can be found with it" {
   }
 
   expect enter(749, 8, fiend) == generate(749, 8)
+}
+
+// Returns the least health that the explorer has at any point of a way.
+fn least_health(take game: Play, way: [Action]) -> Size {
+  var least = game.world.things[game.explorer].health
+  for action in way {
+    game.act(action) catch _ { panic("the way was refused") }
+    least = min(least, game.world.things[game.explorer].health)
+  }
+
+  least
+}
+
+// Returns a way that keeps 8 health, if one comes of a first move near at hand and then the plan.
+fn plain_fair_way(floor: Floor) -> List<Action>? {
+  here = floor.start.world.last_cell(floor.start.you)
+  var moves: List<Action> = [:wait]
+  for direction in Direction.all {
+    moves.append([:step(direction), :throw(here.step(direction, 3))])
+  }
+
+  for move in moves {
+    var game = copy floor.start
+    game.act(move) catch _ { continue }
+    way = [move] + (scout.follow(game, floor.plan) else continue)
+    if least_health(floor.start, way) >= 8 { return way }
+  }
+
+  none
+}
+
+test "whatever I bring, the way only goes below 8 health if no plain one keeps that" (
+  seed: Int,
+  depth: Depth,
+  kind: Kind,
+  heat: Heat,
+) {
+  set_time_limit(120s)
+  traits = Traits { ..kind.traits(), weight: :light, heat, mind: :mindless }
+  floor = enter(seed, depth, Luggage { ..untouched(kind), traits })
+  if least_health(floor.start, floor.way) < 8 { expect plain_fair_way(floor) == none }
 }
