@@ -41,10 +41,12 @@ The help pages and the inspect cards give the laws themselves. Besides those:
 - A thing that's too heavy for my own weight is still in my hands when I arrive. I can't throw it, and
   it's dropped in my first turn, unless that move is a swap that lets me lift it.
 - The way that `W` shows starts as I arrived, with what I brought. It may begin by getting rid of that,
-  or by spending a spare casting to make it harmless, and may take the scout below 8 health.
+  or by spending a spare casting to make it harmless. It keeps 8 health, unless the scout has looked for
+  such a way and found none.
 - A floor's castings are what the scout's plan uses, plus three on the first floor, two down to the
   fourth and one below that. The scout gives up on a way that takes it below 8 of its 20 health,
-  or leaves it with a load that it can neither lift nor drop.
+  or leaves it with a load that it can neither lift nor drop. But an empty-handed way is kept even if its
+  very last move costs more, by a blast that throws the scout onto the stairs, since floors may not change.
 - The whole floor is shown and can be inspected, but the spell and throws only reach what's in sight.
   Sight has no range, and only an opaque wall, door or gate blocks it. After a death, I see from
   where I died.

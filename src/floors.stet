@@ -89,8 +89,7 @@ pub fn Floor.laden_with(self, load: Luggage) -> Floor? {
   claim if result is some(floor) { load.is_all_that_differs(floor.start, @start) }
 
   start = load.unpack(@start)
-  if scout.is_way_through(start, @way) { return Floor { ..self, start } }
-  way = try scout.follow_laden(start, @plan)
+  way = try scout.follow_laden(start, @plan, @way)
   if scout.is_way_through(start, way) { Floor { ..self, start, way } } else { none }
 }
 

@@ -87,7 +87,7 @@ test "the way stays as it is if it still works, and otherwise the scout finds an
 test "a thing comes even if it takes a move or two before the plan works" {
   set_time_limit(120s)
   (one, two) = (enter(592, 5, untouched(:flask)), enter(969, 6, untouched(:rock)))
-  expect luggage.pack(one.start) == untouched(:flask) and one.way is [:wait, :swap(_, _, _), ..]
+  expect luggage.pack(one.start) == untouched(:flask) and one.way is [:wait, :throw(_), ..]
   expect luggage.pack(two.start) == untouched(:rock) and two.way is [:wait, :throw(_), ..]
 }
 
@@ -146,5 +146,16 @@ test "whatever I bring, the way only goes below 8 health if no plain one keeps t
   set_time_limit(120s)
   traits = Traits { ..kind.traits(), weight: :light, heat, mind: :mindless }
   floor = enter(seed, depth, Luggage { ..untouched(kind), traits })
-  if least_health(floor.start, floor.way) < 8 { expect plain_fair_way(floor) == none }
+  expect least_health(floor.start, floor.way) >= 8 or plain_fair_way(floor) == none
+}
+
+test "a thing still comes if the only way that's found is barely survivable" {
+  set_time_limit(120s)
+  bomb = Luggage {
+    ..untouched(:hay),
+    traits: Traits { ..Kind.keg.traits(), weight: :stout, heat: :hot },
+  }
+
+  floor = enter(260, 8, bomb)
+  expect luggage.pack(floor.start) == bomb and 0 < least_health(floor.start, floor.way) < 8
 }

@@ -1,5 +1,6 @@
 // Plays a floor by following a plan, to find the exact actions that get through it. The scout has
 // only the player's actions, and may well fail.
+import parallel
 import ./blows
 import ./grid { Cell, Direction }
 import ./laws
@@ -58,36 +59,62 @@ pub fn follow(take game: Play, plan: [Task], min_health: Size = fair_health) -> 
 }
 
 // The same, for an explorer who starts out holding something, and may need a move or two to deal
-// with that first. With no way the player would lose the thing, so any that's survivable will do.
-pub fn follow_laden(start: Play, plan: [Task]) -> List<Action>? {
-  if follow_after(start, [], plan) is some(way) { return way }
+// with that first. `usual` is the way for one who doesn't. With no way the player would lose the
+// thing, so if none is fair, any that's survivable will do.
+pub fn follow_laden(start: Play, plan: [Task], usual: [Action]) -> List<Action>? {
+  search(start, plan, usual, fair_health) else search(start, plan, usual, min_health: 1)
+}
 
+fn search(start: Play, plan: [Task], usual: [Action], min_health: Size) -> List<Action>? {
+  if keeps_health(start, usual, min_health) { return usual.list() }
+  if follow_after(start, [], plan, min_health) is some(way) { return way }
+
+  // There are thousands, and the player is waiting on the stairs.
+  candidates = openings(start)
+  first = try parallel.find_where(
+    candidates,
+    opening => follow_after(start, opening, plan, min_health) is not none,
+  )
+  follow_after(start, candidates[first], plan, min_health)
+}
+
+// Returns whether a way gets through with this much health left. Health never comes back.
+fn keeps_health(take game: Play, way: [Action], min_health: Size) -> Bool {
+  game.rehearse()
+  for action in way {
+    game.act(action) catch _ { return false }
+  }
+
+  game.outcome() == :through and game.world.things[game.you].health >= min_health
+}
+
+// Returns what to try before the plan, the shortest first.
+fn openings(start: Play) -> List<List<Action>> {
   here = start.world.last_cell(start.you)
   farthest_first = grid.all_cells
     .filter(cell => sight.can_see(start.world, here, cell))
     .sorted_by(cell => -here.distance(cell))
   moves = remedies(start, farthest_first)
-  for move in moves {
-    if follow_after(start, [move], plan) is some(way) { return way }
-  }
+  var found = List<List<Action>>()
+  for move in moves { found.push([move]) }
 
   // Trying every pair would take minutes.
   for first in remedies(start, farthest_first[..1]) {
-    for second in moves {
-      if follow_after(start, [first, second], plan) is some(way) { return way }
-    }
+    for second in moves { found.push([first, second]) }
   }
 
-  none
+  found
 }
 
-fn follow_after(start: Play, opening: [Action], plan: [Task]) -> List<Action>? {
+fn follow_after(start: Play, opening: [Action], plan: [Task], min_health: Size) -> List<Action>? {
   var game = copy start
   for action in opening {
     game.act(action) catch _ { return none }
   }
 
-  opening + (try follow(game, plan, min_health: 1))
+  // `follow` doesn't look after its last action, in which a blast may throw it onto the stairs.
+  way = opening + (try follow(game, plan, min_health))
+  if keeps_health(start, way, min_health) { way } else { none }
 }
 
 // Returns the moves that may stop a load from doing harm: letting it drop, here or a step away,
