@@ -1,11 +1,7 @@
 # Notes
 
 ## Open questions
-- What should happen if the thing that I bring would leave the next floor with no way through? The
-  ticket says that it always comes, and that the floor stays the same, but rule 1 outranks it. So if the
-  scout finds no way with it, it stays behind, and the bottom line says why. The scout doesn't try
-  everything, so a way may exist even then. In 75,000 trials that happened to 16 things, each of them too
-  heavy to lift, hot or blazing, and with a mind.
+None.
 
 ## Rules that must always hold
 1. Every floor has a way through from the moment that I arrive, using only what's lying there and the
@@ -38,6 +34,8 @@ The help pages and the inspect cards give the laws themselves. Besides those:
 - Only the score and what I'm holding are carried down the stairs. I arrive with full health, my own
   properties and that floor's castings. The thing is still marked as changed, on the map and for each
   property on its card.
+- If the scout finds no way through with the thing that I bring, it stays behind, and the bottom line says
+  why. The scout doesn't try everything, so a way may exist even then.
 - A thing that's too heavy for my own weight is still in my hands when I arrive. I can't throw it, and
   it's dropped in my first turn, unless that move is a swap that lets me lift it.
 - The way that `W` shows starts as I arrived, with what I brought. It may begin by getting rid of that,

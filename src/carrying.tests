@@ -117,7 +117,9 @@ test "a new game starts empty-handed" {
 }
 
 test "the help mentions it" {
-  expect Player.new(Descent.new(42)).press("?").contains("holding comes down the stairs with you")
+  page = Player.new(Descent.new(42)).press("?")
+  expect page.contains("holding comes down the stairs with you")
+  expect page.contains("Then it stays behind.")
 }
 
 // Returns the lines of the log about what happened upstairs that a line leads back to.

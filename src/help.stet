@@ -25,7 +25,8 @@ const welcome = """
 
   Each floor gives you a few castings, and can be crossed with those and
   with what's lying there. Press i to inspect things, and c to cast.
-  What you're holding comes down the stairs with you, just as it is.
+  What you're holding comes down the stairs with you, just as it is, unless
+  no way through the next floor can be found with it. Then it stays behind.
   """
 
 const keys = """
