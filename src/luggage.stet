@@ -57,7 +57,9 @@ pub fn Luggage.unpack(self, start: Play) -> Play {
   world.things[id].health = @health
   world.things[id].history.changed_upstairs = @changed
   made = @kind.traits()
-  for property in Property.all {
+  for done, property in Property.all {
+    invariant world.journal.entries.size <= start.world.journal.entries.size + done
+
     (was, now) = (made.word(property), @traits.word(property))
     if was == now or not @changed.has(property) { continue }
     clause = "the {@kind.title}'s {property.name} was changed upstairs, from {was} to {now}"
