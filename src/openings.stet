@@ -60,7 +60,9 @@ fn stage(take world: World, id: Id, news: [EntryId]) -> World {
 // it supposes them undone one by one, the latest first.
 fn needed(take world: World, id: Id, you: Id, chase: Chase) -> List<EntryId> {
   clearings = world.clearings.filter(
-    clearing => clearing.thing != id and not chase.weighed.has(clearing.entry)
+    clearing => clearing.thing != id
+      and clearing.thing != you
+      and not chase.weighed.has(clearing.entry)
   )
   var usual = trail(world, id, you), found = List<EntryId>()
   for _, clearing in reverse clearings {
