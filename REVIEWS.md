@@ -1,4 +1,6 @@
 # Reviews
+These are as they were written. The three bugs have since been fixed, and so has losing the game when its
+save or folder is removed.
 
 ## 2027-01-06, at 3f84963
 A second look, mainly at what the log's chains leave out. Two bugs, both there. The bug in saving, from the
