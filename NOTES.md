@@ -90,12 +90,12 @@ The help pages and the inspect cards give the laws themselves. Besides those:
   whatever has cleared its way since the flood began. A swap names the changes that gave it its two values.
 - Walking isn't logged. What a monster does is put down to its noticing me, and to whatever has opened
   its way, quickened it or freed it since. Noticing names whatever opened its view.
-- If a thing in a hunter's way is destroyed, moved or loses or gains a mind, all that the hunter does
-  from then on names that, whether it was walking, stuck or yet to notice me. A change that lets it lift
-  or push the thing is named too. But neither is if it would have reached me with the thing back in its
-  place, by going around or shoving it aside, supposing that I stood still and nothing else happened. A
-  wall, door or gate whose place it walks through is always named. A hunter that was after me, and went
-  more than ten turns before this one's chase began, never is.
+- If a thing in a hunter's way is destroyed, moved, or loses or gains a mind, all that the hunter does
+  from then on names that, whether it was walking, stuck or yet to notice me. It doesn't if it would have
+  reached me with the thing back in its place, by going around or shoving it aside, supposing that I
+  stood still and nothing else happened. Nor does it name another hunter that was after me, and went more
+  than ten turns before this chase began. It always names the end of a wall, door or gate whose place it
+  walks through, and a change that lets it lift or push what's in its way.
 - A chain names what set things going, and not what failed to stop them. So it leaves out a wall that's
   no longer there to shelter me, a swap that kept a monster from walking out of danger, and one that only
   steered a monster that was already on the move. It needn't name a swap that only kept my killer alive,
