@@ -635,3 +635,15 @@ test "a save that arrives while the game is saving is kept, except at the last i
     expect 20 < tried < 60 and (lost_at.last() else 0) - (lost_at.first() else 0) < 5
   })
 }
+
+test "README.md's first swap goes as it says" with scenarios {
+  scenarios.run(main, autostart: false, settings: home, () => {
+    game = start("--new --seed 42", "You know one spell")
+    press(game, "\rc\r@jjl\rhm", "The log of this floor")
+    expect screen(game).lines()[1..4].map(line => Text(line.trim())) == [
+      "1 You swap heat between the ice wall (cold) and the brazier (blazing).",
+      "1 The ice wall (blazing) melts the ice wall (meltable).",
+      "1 The meltwater spreads, enough for 25 cells.",
+    ]
+  })
+}
