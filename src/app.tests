@@ -198,3 +198,15 @@ test "the bottom line says why a thing has stayed behind, and that game resumes"
     == "The frost crystal stays behind, since no way through was found with it."
   expect Player.new(game).resumed().app.descent == game
 }
+
+test "a death's card can run out of room, and u goes back from a line that I've paged to" {
+  var player = Player.new(Descent.arrive(568, 3, Tally {}))
+  screen =
+    player.press("lllllllllj" + "c@lc@hhjcb" + ".".repeat(30)).lines().map(line => Text(line))
+  last_row = screen.find_where(line => line.contains("Press Enter for the rest."))
+  expect last_row is some(row) and screen[row + 1].contains("╰")
+
+  (page_up, page_down) = ("\x1b[5~", "\x1b[6~")
+  expect player.footer("m{page_up}{page_up}{page_down}u") == "Took back 10 moves."
+  expect player.screen().contains("Health 20")
+}

@@ -159,3 +159,34 @@ test "a thing still comes if the only way that's found is barely survivable" {
   floor = enter(260, 8, bomb)
   expect luggage.pack(floor.start) == bomb and 0 < least_health(floor.start, floor.way) < 8
 }
+
+test "a way can begin by giving away the mind of what I bring" {
+  set_time_limit(120s)
+  torch = Luggage {
+    ..untouched(:torch),
+    traits: Traits { ..Kind.torch.traits(), mind: :hunting },
+    changed: [:mind],
+  }
+
+  floor = enter(284, 6, torch)
+  things = floor.start.world.things
+  expect luggage.pack(floor.start) == torch
+  expect floor.way[0] is :swap(:mind, a, b)
+    and things[a].place == :held(floor.start.you)
+    and things[b].kind == :wall
+  expect floor.way.size == 111 and least_health(floor.start, floor.way) == 9
+}
+
+test "an empty-handed way may go below 8 health in its very last move" {
+  floor = generate(2305, 5)
+  expect floor.way.size == 113 and least_health(floor.start, floor.way[..112]) == 12
+
+  var game = copy floor.start
+  for action in floor.way[..112] { game.act(action) }
+  logged = game.world.journal.entries.size
+  game.act(floor.way[112])
+  news = game.world.journal.entries[logged..].map(entry => entry.text)
+  expect news.has("The oil flask (explosive) explodes.")
+    and news.has("You (stout) are knocked back.")
+  expect game.outcome() == :through and game.world.things[game.you].health == 4
+}

@@ -647,3 +647,63 @@ test "README.md's first swap goes as it says" with scenarios {
     ]
   })
 }
+
+test "a new game leaves another save alone, just as the game before it would" with scenarios {
+  scenarios.run(main, autostart: false, settings: home, () => {
+    (game, backup) = (one_wait_into_floor_2(), waited(42, 8, 0))
+    write_file(save_path, backup)
+    play(game, "Ny")
+    top_line = Text(screen(game).lines()[0])
+    expect top_line.starts_with("1/8") and top_line.contains("Not saved")
+    press(game, "q", replace_it)
+    game.type_text("n")
+    expect game.wait_for_exit(2s) == 1 and read_file(save_path) == backup
+  })
+}
+
+test "without XDG_STATE_HOME, the game saves under HOME" with scenarios {
+  scenarios.run(main, autostart: false, settings: ["HOME=me"], () => {
+    game = start("--seed 42", "You know one spell")
+    game.type_text("\rq")
+    expect game.wait_for_exit(2s) == 0
+    expect read_file("me/.local/state/swapper/save.json") == waited(42, 1, 0)
+  })
+}
+
+test "with nowhere to save, it says what to set" with scenarios {
+  scenarios.run(main, autostart: false, () => {
+    result = run_command("")
+    expect result.exit_code == 1
+    expect result.stderr
+      == "swapper: set HOME or XDG_STATE_HOME, so that there's somewhere to save\n"
+  })
+}
+
+test "--seed for another dungeon says which one is saved" with scenarios {
+  scenarios.run(main, autostart: false, settings: home, () => {
+    write_file(save_path, waited(42, 1, 0))
+    result = run_command("--seed 7")
+    expect result.exit_code == 1
+    expect result.stderr == "swapper: a game in dungeon 42 is saved. --new replaces it\n"
+  })
+}
+
+test "the bottom line gives a reason for not saving until the next key, whatever is showing"
+    with scenarios {
+  scenarios.run(main, autostart: false, settings: home, () => {
+    game = one_wait_into_floor_2()
+    is_full = each(false, true)
+    if is_full { set_disk_fault(:full) } else { write_file(save_path, "shopping list") }
+    reason = if is_full { "Saving failed" } else { "Another save" }
+    play(game, ".i")
+    expect bottom_line(game).starts_with(reason)
+    play(game, "h")
+    expect bottom_line(game).starts_with("Inspect")
+
+    // Only another save goes on taking the place of the keys. A new game is told afresh.
+    play(game, "i")
+    expect bottom_line(game).starts_with(if is_full { "arrows move" } else { reason })
+    play(game, "Nyi")
+    expect bottom_line(game).starts_with(reason)
+  })
+}

@@ -273,3 +273,32 @@ test "the card of a freezing thing promises no more than the laws give" {
   screen = ink.boxed(card, (80, 24))
   expect screen.text().contains("a step more brittle to blows") and screen.rows == 8
 }
+
+test "with my mind in the ground, I can wait but can't step or throw" {
+  var player = Player.new(Descent.new(42))
+  expect player.press("c@\r@/\rm").lines()[0].contains("Health 12  Castings 5  in the flagstone")
+  for key in ["h", "t"] {
+    expect player.footer(key) == "This body is held fast. It can only wait or cast."
+  }
+
+  expect player.press("i@").contains("─ you, in the flagstone, health 12 ─")
+  _ = player.press("\r ")
+  expect player.app.descent.tally == descent.Tally { actions: 2, castings: 1 }
+}
+
+test "a chasm can be inspected, but has nothing to swap with" {
+  var player = Player.new(Descent.new(42))
+  to_chasm = "@" + "h".repeat(13) + "k".repeat(13)
+  card = player.press("i{to_chasm}")
+  expect card.contains("─ a chasm ─")
+    and card.contains("Anything with weight falls in, and is lost.")
+  expect player.footer("\rc{to_chasm}\r") == "There's nothing there to swap with."
+  expect player.app.descent == Descent.new(42)
+}
+
+test "the pages of help go round in both directions" {
+  var player = Player.new(Descent.new(42))
+  first = player.press("?")
+  expect first.contains("(1/4)") and player.press("h").contains("The map (4/4)")
+  expect player.press(" ") == first
+}
