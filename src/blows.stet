@@ -1,6 +1,7 @@
 // Blows, flight, falls and destruction. Any of these can set off the others, so a thing may be gone
 // after any call.
 import ./blame
+import ./departures
 import ./grid { Cell, Direction }
 import ./heat
 import ./journal { EntryId }
@@ -60,8 +61,7 @@ pub fn destroy(edit world: World, id: Id, clause: Str, causes: [EntryId?]) -> En
   entry = world.log(clause, :ruin, causes + [blame.borrowing(world, id)])
   place = world.things[id].place
   world.things[id].history.ended_at = world.cell(id)
-  world.note_clearing(id, entry)
-  world.move(id, :gone, [entry])
+  departures.force(edit world, id, :gone, entry)
   world.things[id].history.ended_by = entry
   match place {
     :ground(cell) => {
@@ -70,19 +70,13 @@ pub fn destroy(edit world: World, id: Id, clause: Str, causes: [EntryId?]) -> En
       if world.body_at(cell) is some(above) { settle(edit world, above) }
     }
     :standing(cell) => if world.things[id].holding is some(load) {
-      carry_to(edit world, load, cell, entry)
+      departures.force(edit world, load, :standing(cell), entry)
       settle(edit world, load)
     }
     :held(_) | :gone => {}
   }
 
   entry
-}
-
-// Moves a thing that isn't moving by its own will. The caller settles it once it has come to rest.
-pub fn carry_to(edit world: World, id: Id, cell: Cell, cause: EntryId) {
-  world.note_clearing(id, cause)
-  world.move(id, :standing(cell), [cause])
 }
 
 // Returns whether a thing would stay in a cell, supposing that any ground there held.
@@ -228,7 +222,7 @@ pub fn fly(edit world: World, id: Id, path: [Cell], manner: Manner, cause: Entry
       break
     }
 
-    carry_to(edit world, id, cell, cause)
+    departures.force(edit world, id, :standing(cell), cause)
     if not world.flashes.has(cell) { world.flashes[cell] = :flight }
   }
 

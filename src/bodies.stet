@@ -1,6 +1,7 @@
 // What a body can do. The player and the monsters both act through these.
 import ./blame
 import ./blows
+import ./departures
 import ./grid { Cell, Direction }
 import ./journal { EntryId }
 import ./laws
@@ -77,11 +78,10 @@ pub fn step(edit world: World, id: Id, direction: Direction, motives: [EntryId?]
       entry = log_handling(edit world, id, "pick up", load, causes)
       dropped = world.things[id].holding
       if dropped is some(old_load) { world.remove(old_load) }
-      world.note_clearing(load, entry)
-      world.move(load, :held(id), [entry])
-      world.move(id, :standing(to), motives)
+      departures.force(edit world, load, :held(id), entry)
+      departures.walk(edit world, id, to, motives)
       if dropped is some(old_load) {
-        blows.carry_to(edit world, old_load, from, entry)
+        departures.force(edit world, old_load, :standing(from), entry)
         blows.settle(edit world, old_load)
       }
 
@@ -89,7 +89,7 @@ pub fn step(edit world: World, id: Id, direction: Direction, motives: [EntryId?]
     }
     :push(load) => {
       entry = log_handling(edit world, id, "push", load, causes)
-      blows.carry_to(edit world, load, to.step(direction), entry)
+      departures.force(edit world, load, :standing(to.step(direction)), entry)
       walk(edit world, id, to, motives)
       blows.settle(edit world, load)
     }
@@ -100,7 +100,7 @@ pub fn step(edit world: World, id: Id, direction: Direction, motives: [EntryId?]
 fn walk(edit world: World, id: Id, to: Cell, motives: [EntryId?]) {
   claim follows_from(world, old world)
 
-  world.move(id, :standing(to), motives)
+  departures.walk(edit world, id, to, motives)
   if blows.is_supported(world, id, to) { return }
 
   where_to = if world.ground_at(to) is some(ground) {
@@ -157,7 +157,7 @@ pub fn check_grip(edit world: World, id: Id) {
     cause => (cause else 0) > (journal.latest(swaps) else 0)
   )
   entry = log_handling(edit world, id, "lose hold of", load, swaps + room_made_by)
-  blows.carry_to(edit world, load, to, entry)
+  departures.force(edit world, load, :standing(to), entry)
   blows.settle(edit world, load)
 }
 

@@ -3,7 +3,7 @@ import ./blows
 import ./bodies
 import ./grid { Cell, Direction }
 import ./laws
-import ./openings
+import ./clearings
 import ./pursuit
 import ./sight
 import ./traits { Traits }
@@ -41,7 +41,7 @@ fn take_turn(edit world: World, id: Id, you: Id) {
   }
 
   if direction is not none and route[0] != prey {
-    openings.weigh(world, id, you, route, edit chase)
+    clearings.weigh(world, id, you, route, edit chase)
   }
 
   chase.stall = if direction is none { pursuit.stall(world, id, chase.goal, route) } else { none }

@@ -1,6 +1,7 @@
 // The explorer's one spell.
 import ./blows
 import ./bodies
+import ./departures
 import ./traits { Property, Traits, agree_on }
 import ./words
 import ./world { Change, Id, Thing, World, follows_from }
@@ -45,10 +46,7 @@ pub fn cast(edit world: World, property: Property, a: Id, b: Id) {
   for id in [a, b] {
     world.flashes[world.last_cell(id)] = :spell
     world.record(id, Change { entry, property, before: world.traits(id) })
-    if property == :mind {
-      world.note_clearing(id, entry)
-      world.things[id].history.distracted_by = world.things[id].chase.take().map(_ => entry)
-    }
+    if property == :mind { departures.release_mind(edit world, id, entry) }
   }
 
   exchange(edit world.things, property, Int(a), Int(b))

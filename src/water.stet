@@ -1,6 +1,7 @@
 // Floods, and what water does to heat and heat to water.
 import ./blame
 import ./blows
+import ./departures
 import ./grid { Cell, Direction }
 import ./journal { EntryId }
 import ./laws
@@ -97,7 +98,7 @@ fn soak(edit world: World, cell: Cell, inflow: Direction?, cause: EntryId) {
       + blame.presence(world, id)
       + [if is_newly_cleared { vacated_by } else { none }]
     entry = world.log(clause, :plain, causes)
-    blows.carry_to(edit world, id, to, entry)
+    departures.force(edit world, id, :standing(to), entry)
     blows.settle(edit world, id)
   }
 }

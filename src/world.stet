@@ -1,5 +1,7 @@
 // What is where on one floor. Things move only through `put` and `remove`, which keep the tiles and
-// each thing's own place in step.
+// each thing's own place in step. Once play has begun, they're moved by departures.stet, which also
+// records why.
+import ./departures { Clearing }
 import ./grid { Cell }
 import ./journal { EntryId, Journal, Tone }
 import ./kinds { Kind, Shape }
@@ -89,11 +91,6 @@ pub fn Tile.is_footing_for(self, thing: Traits) -> Bool {
     or laws.floats_in_air(thing)
     or (@depths == :pool and laws.floats_in_water(thing))
 }
-
-// An entry that took a thing out of a cell, or gave it a mind to leave with, and what the thing was
-// like until then. That's at its heaviest while it stood there, since being made light may be why
-// it could be moved.
-pub data Clearing { entry: EntryId, thing: Id, cell: Cell, traits: Traits }
 
 // Water that has yet to spread. `volume` is how many more cells it can cover.
 pub data Flood { source: Cell, volume: Size, cause: EntryId }
@@ -254,46 +251,6 @@ pub fn World.window_cause(self, cell: Cell) -> EntryId? {
   if @things[body].shape != :block { return unveiled_by }
   if @traits(body).clarity == :opaque { return none }
   journal.latest([@origin(body, :clarity), unveiled_by])
-}
-
-// Notes that a thing is about to be out of the way. One that's only flying past was never in it.
-pub fn World.note_clearing(edit self, id: Id, entry: EntryId) {
-  if @is_rehearsal { return }
-  cell = @standing_cell(id) else return
-  var traits = @traits(id)
-  came_by = journal.latest(@things[id].history.moved_by)
-  has_just_come = came_by is some(move) and @journal.entries[move].turn == @turn
-  if traits.mind == :yours or (has_just_come and traits.mind != :hunting) { return }
-
-  for change in @things[id].history.changes {
-    is_since = came_by is none or change.entry > (came_by else 0)
-    if is_since and change.before.weight.rank > traits.weight.rank {
-      traits.weight = change.before.weight
-    }
-  }
-
-  @clearings.push(Clearing { entry, thing: id, cell, traits })
-}
-
-// Moves a thing that's in play, and records why.
-pub fn World.move(edit self, id: Id, place: Place, causes: [EntryId?]) {
-  if @standing_cell(id) is some(cell) and place != :standing(cell) {
-    latest = journal.latest(causes)
-
-    // A monster that only passes through doesn't take the credit for clearing the cell.
-    @tiles[cell.index()].vacated_by = journal.latest([latest, @tiles[cell.index()].vacated_by])
-    if @things[id].shape == :block {
-      @tiles[cell.index()].breached_by = latest
-      @tiles[cell.index()].unveiled_by = if @traits(id).clarity == :opaque {
-        latest
-      } else {
-        @window_cause(cell)
-      }
-    }
-  }
-
-  @put(id, place)
-  @things[id].history.moved_by = causes.list()
 }
 
 pub fn World.remove(edit self, id: Id) {

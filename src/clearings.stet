@@ -1,11 +1,12 @@
 // Finds what has cleared a monster's way, by putting things back and seeing how far it would get.
 // That's all done on copies, so nothing here decides what happens.
 import ./bodies
+import ./departures { Clearing }
 import ./grid { Cell }
 import ./journal { EntryId }
 import ./laws
 import ./minds
-import ./world { Chase, Clearing, Id, World }
+import ./world { Chase, Id, World }
 
 // Even a slow monster has had a turn after this many.
 const turns_to_react = 2
