@@ -4,8 +4,7 @@ import ./bodies
 import ./departures { Clearing }
 import ./grid { Cell }
 import ./journal { EntryId }
-import ./laws
-import ./minds
+import ./minds { Intent }
 import ./world { Chase, Id, World }
 
 // Even a slow monster has had a turn after this many.
@@ -15,9 +14,10 @@ const turns_to_react = 2
 // only weighed once, since from further on it may seem needed just because the monster went that
 // way.
 pub fn weigh(world: World, id: Id, you: Id, route: [Cell], edit chase: Chase) {
+  // A block that has gone left a breach, which `pursuit.step_causes` names without weighing it.
   news = world.clearings
     .filter(clearing => could_block(world, clearing, route, chase) and clearing.thing != id)
-    .filter(clearing => world.things[clearing.thing].shape != :block)  // A breach is always named.
+    .filter(clearing => world.things[clearing.thing].shape != :block)
     .map(clearing => clearing.entry)
     .filter(entry => not chase.weighed.has(entry))
   if news.is_empty() { return }
@@ -92,8 +92,9 @@ fn put_back(take world: World, clearing: Clearing) -> World {
   world
 }
 
-// Lets the hunters move, with the player standing still, until none can without a blow. Returns the
-// cells that one of them went through, and last the player's, if it has come within reach.
+// Lets the hunters move, with the player standing still, until none can without a blow. They spend
+// no time on noticing. Returns the cells that one of them went through, and last the player's, if
+// it has come within reach.
 fn trail(take world: World, id: Id, you: Id) -> List<Cell> {
   hunters = world.ids_where(thing => thing.traits.mind == :hunting)
   var cells: List<Cell> = [world.last_cell(id)]
@@ -102,11 +103,20 @@ fn trail(take world: World, id: Id, you: Id) -> List<Cell> {
   // Shoving things about could send a hunter in circles.
   for _ in 0..grid.all_cells.size {
     for hunter in hunters {
-      (to, is_blow) = advance(edit world, hunter, you) else continue
-      if hunter == id and is_blow and to == world.last_cell(you) { return cells + [to] }
-      if is_blow { continue }
-      if hunter == id { cells.push(to) }
-      moved_at = world.turn
+      _ = minds.look_out(edit world, hunter, you)
+      var intent = minds.choose(world, hunter, you) else continue
+      if is_blow(world, hunter, intent) {
+        if hunter == id and intent.route[0] == world.last_cell(you) {
+          return cells + [intent.route[0]]
+        }
+
+        intent.direction = none
+      } else if intent.direction is not none {
+        if hunter == id { cells.push(intent.route[0]) }
+        moved_at = world.turn
+      }
+
+      minds.carry_out(edit world, hunter, intent)
     }
 
     world.turn += 1
@@ -116,20 +126,7 @@ fn trail(take world: World, id: Id, you: Id) -> List<Cell> {
   cells
 }
 
-// Takes a hunter's turn, but deals no blow and spends no time on noticing. Returns the cell that it
-// went for, and whether that would have been a blow.
-fn advance(edit world: World, id: Id, you: Id) -> (Cell, Bool)? {
-  if laws.is_resting(world.traits(id), world.turn) { return none }
-  (from, prey) = (try world.standing_cell(id), try world.cell(you))
-  if world.things[id].chase is none and minds.sees(world, id, you, from, prey) {
-    minds.notice(edit world, id, you)
-  }
-
-  intent = minds.pursue(world, id, you, from, prey, (try world.things[id].chase).value)
-  world.things[id].chase = if intent.has_lost_you { none } else { Box.of(intent.chase) }
-  direction = try intent.direction
-  to = from.step(direction)
-  is_blow = bodies.move_into(world, id, to, direction) is some(:strike(_))
-  if not is_blow { bodies.step(edit world, id, direction, []) }
-  (to, is_blow)
+fn is_blow(world: World, id: Id, intent: Intent) -> Bool {
+  intent.direction is some(direction)
+    and bodies.move_into(world, id, intent.route[0], direction) is some(:strike(_))
 }

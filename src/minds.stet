@@ -3,7 +3,6 @@ import ./blows
 import ./bodies
 import ./grid { Cell, Direction }
 import ./laws
-import ./clearings
 import ./pursuit
 import ./sight
 import ./traits { Traits }
@@ -13,12 +12,14 @@ import ./world { Chase, Id, World, follows_from }
 // How many turns a hunter keeps looking after it has lost sight of the player.
 pub const patience = 10
 
+// What a monster that's after the player does this turn. `direction` is its step, if it takes one.
+pub data Intent { chase: Chase, has_lost_you: Bool, route: List<Cell>, direction: Direction? }
+
 pub fn take_turns(edit world: World, you: Id) {
   claim follows_from(world, old world)
 
   for id in world.ids_where(thing => thing.traits.mind is :guarding | :hunting) {
-    is_resting = laws.is_resting(world.traits(id), world.turn)
-    if not is_resting and not world.is_gone(you) { take_turn(edit world, id, you) }
+    take_turn(edit world, id, you)
   }
 }
 
@@ -26,46 +27,54 @@ pub fn take_turns(edit world: World, you: Id) {
 fn take_turn(edit world: World, id: Id, you: Id) {
   claim follows_from(world, old world)
 
-  from = world.standing_cell(id) else return
-  prey = world.cell(you) else return
-  earlier = world.things[id].chase?.value else {
-    if sees(world, id, you, from, prey) { notice(edit world, id, you) }
-    return
-  }
-
-  intent = pursue(world, id, you, from, prey, earlier)
-  (route, direction) = (intent.route, intent.direction)
-  var chase = intent.chase
-  for cause in pursuit.causes(world, id, you, route, direction, chase) {
-    chase.motives.push_unique(cause)
-  }
-
-  if direction is not none and route[0] != prey {
-    clearings.weigh(world, id, you, route, edit chase)
-  }
-
-  chase.stall = if direction is none { pursuit.stall(world, id, chase.goal, route) } else { none }
-  motives = chase.motives
-  world.things[id].chase = if intent.has_lost_you { none } else { Box.of(chase) }
-  if direction is some(way) { bodies.step(edit world, id, way, motives) }
+  if look_out(edit world, id, you) { return }
+  var intent = choose(world, id, you) else return
+  pursuit.explain(world, id, you, edit intent)
+  carry_out(edit world, id, intent)
 }
 
-pub fn sees(world: World, id: Id, you: Id, from: Cell, prey: Cell) -> Bool {
+// Returns whether a monster notices the player just now.
+pub fn look_out(edit world: World, id: Id, you: Id) -> Bool {
+  claim follows_from(world, old world)
+
+  has_noticed = world.things[id].chase is none and can_act(world, id, you) and sees(world, id, you)
+  if has_noticed { notice(edit world, id, you) }
+  has_noticed
+}
+
+// Returns none if a monster isn't after the player, or has no turn just now.
+pub fn choose(world: World, id: Id, you: Id) -> Intent? {
+  if not can_act(world, id, you) { return none }
+  var chase = (try world.things[id].chase).value
+  (from, prey) = (world.last_cell(id), world.last_cell(you))
+  if sees(world, id, you) { (chase.goal, chase.seen_at) = (prey, world.turn) }
+  has_lost_you = chase.goal == from or world.turn - chase.seen_at > patience
+  route = plan_route(world, world.traits(id), from, chase.goal)
+  direction = choose_step(world, id, from, route, prey)
+  Intent { chase, has_lost_you, route, direction }
+}
+
+pub fn carry_out(edit world: World, id: Id, take intent: Intent) {
+  claim follows_from(world, old world)
+
+  motives = intent.chase.motives
+  world.things[id].chase = if intent.has_lost_you { none } else { Box.of(intent.chase) }
+  if intent.direction is some(direction) { bodies.step(edit world, id, direction, motives) }
+}
+
+fn can_act(world: World, id: Id, you: Id) -> Bool {
+  world.standing_cell(id) is not none
+    and world.cell(you) is not none
+    and not laws.is_resting(world.traits(id), world.turn)
+}
+
+fn sees(world: World, id: Id, you: Id) -> Bool {
+  (from, prey) = (world.last_cell(id), world.last_cell(you))
   range = laws.notice_range(world.traits(id), world.traits(you))
   from.distance(prey) <= range and sight.can_see(world, from, prey)
 }
 
-// What a monster that's after the player does this turn. `direction` is its step, if it takes one.
-pub data Intent { chase: Chase, has_lost_you: Bool, route: List<Cell>, direction: Direction? }
-
-pub fn pursue(world: World, id: Id, you: Id, from: Cell, prey: Cell, take chase: Chase) -> Intent {
-  if sees(world, id, you, from, prey) { (chase.goal, chase.seen_at) = (prey, world.turn) }
-  has_lost_you = chase.goal == from or world.turn - chase.seen_at > patience
-  route = plan_route(world, world.traits(id), from, chase.goal)
-  Intent { chase, has_lost_you, route, direction: choose_step(world, id, from, route, prey) }
-}
-
-pub fn notice(edit world: World, id: Id, you: Id) {
+fn notice(edit world: World, id: Id, you: Id) {
   clause = words.does_with(world.things[id], :mind, "notice you")
   distracted_by = world.things[id].history.distracted_by.take()
   causes =

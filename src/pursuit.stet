@@ -1,13 +1,23 @@
 // Finds the causes of what a monster does. Walking isn't logged, so whatever opens a monster's way
-// becomes a cause of all that it does from then on. Nothing here decides what happens.
+// becomes one of its motives, which all that it does from then on names. Nothing here decides what
+// happens.
+//
+// There are three kinds of such a cause, and each is found from different evidence:
+// - `step_causes`: This very step depends on something, such as a breach in a wall or new ice.
+// - `release_causes`: The monster was stuck, and isn't now. What has changed since is on the tiles.
+// - `clearings.weigh`: Something has gone that would have stopped it. The monster may never have
+//   been stuck, so that can only be told by putting the thing back.
+//
+// More than one may find the same entry, which is then named once.
 import ./blame
 import ./bodies
-import ./grid { Cell, Direction }
+import ./clearings
+import ./grid { Cell }
 import ./journal { EntryId }
 import ./laws
-import ./minds
+import ./minds { Intent }
 import ./sight
-import ./world { Chase, Id, Stall, Tile, World }
+import ./world { Id, Stall, Tile, World }
 
 // Returns what brought the player to a monster's eye.
 pub fn sighting_causes(world: World, id: Id, you: Id) -> List<EntryId?> {
@@ -31,8 +41,27 @@ pub fn pace_causes(world: World, id: Id) -> List<EntryId?> {
   blame.changes_to(world, id, thing => laws.is_resting(thing, world.turn))
 }
 
+// Adds to a monster's motives whatever lets it do what it intends, and notes whether it's stuck.
+pub fn explain(world: World, id: Id, you: Id, edit intent: Intent) {
+  var causes = step_causes(world, id, you, intent)
+  if intent.chase.stall is some(last_turn) {
+    causes.append(release_causes(world, id, you, intent, last_turn))
+  }
+
+  for cause in causes { intent.chase.motives.push_unique(cause) }
+  if intent.direction is none {
+    intent.chase.stall = stall(world, id, intent.chase.goal, intent.route)
+    return
+  }
+
+  intent.chase.stall = none
+  if intent.route[0] != world.last_cell(you) {
+    clearings.weigh(world, id, you, intent.route, edit intent.chase)
+  }
+}
+
 // Notes what a monster that can do nothing is waiting on. A guard has no use for a way.
-pub fn stall(world: World, id: Id, goal: Cell, route: [Cell]) -> Stall {
+fn stall(world: World, id: Id, goal: Cell, route: [Cell]) -> Stall {
   var waiting = Stall { logged: world.journal.entries.size, goal, route: [], ahead: [] }
   if world.traits(id).mind != :hunting { return waiting }
 
@@ -45,26 +74,18 @@ pub fn stall(world: World, id: Id, goal: Cell, route: [Cell]) -> Stall {
   waiting
 }
 
-// Returns what lets a monster follow `route` this turn. `direction` is its step, if it takes one.
-pub fn causes(
-  world: World,
-  id: Id,
-  you: Id,
-  route: [Cell],
-  direction: Direction?,
-  chase: Chase,
-) -> List<EntryId?> {
-  var found = List<EntryId?>()
-  if direction is not none { found = pace_causes(world, id) }
-  if direction is some(way) and world.body_at(route[0]) != you {
-    tile = world.tiles[route[0].index()]
-    found.append([tile.breached_by] + paving_causes(world, id, route[0]))
-    found.append(blame.changes_to(world, id, thing => tile.is_footing_for(thing)))
-    found.append(bodies.shove_causes(world, id, route[0], way))
-  }
+// Returns what lets a monster take its step, if it takes one.
+fn step_causes(world: World, id: Id, you: Id, intent: Intent) -> List<EntryId?> {
+  direction = intent.direction else return []
+  to = intent.route[0]
+  if world.body_at(to) == you { return pace_causes(world, id) }
 
-  last_turn = chase.stall else return found
-  found + release_causes(world, id, you, route, direction, chase.goal, last_turn)
+  tile = world.tiles[to.index()]
+  pace_causes(world, id)
+    + [tile.breached_by]
+    + paving_causes(world, id, to)
+    + blame.changes_to(world, id, thing => tile.is_footing_for(thing))
+    + bodies.shove_causes(world, id, to, direction)
 }
 
 // Returns what has given a monster something new to do since it was stuck.
@@ -72,11 +93,10 @@ fn release_causes(
   world: World,
   id: Id,
   you: Id,
-  route: [Cell],
-  direction: Direction?,
-  goal: Cell,
+  intent: Intent,
   last_turn: Stall,
 ) -> List<EntryId?> {
+  (route, direction, goal) = (intent.route, intent.direction, intent.chase.goal)
   has_turned = world.traits(id).mind == :hunting and route.first() != last_turn.route.first()
   if direction is none and not has_turned { return [] }
 
