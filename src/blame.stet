@@ -4,52 +4,76 @@ import ./journal { EntryId }
 import ./traits { Property, Traits }
 import ./world { Change, Id, World }
 
+// The properties of the two things that a law reads, and what one entry of the log did to each.
+type Pair = [Traits; 2]
+type Changes = [Change?; 2]
+
 // Returns the changes to two things' properties without which a law would answer differently.
 //
 // It supposes them undone one by one, the latest first. So where either of two changes would have
-// been enough, it names the earlier. A change from upstairs is also tried by itself, since undoing
-// another may hide what it does.
+// been enough, it names the earlier.
 pub fn changes_between<R: Equal>(
   world: World,
   a: Id,
   b: Id,
   law: fn(Traits, Traits) -> R,
 ) -> List<EntryId?> {
-  actual = [world.traits(a), world.traits(b)]
+  actual: Pair = [world.traits(a), world.traits(b)]
   var supposed = actual
   var found = List<EntryId?>(), needed = List<(Id, Property)>()
-  var entries = (world.things[a].history.changes + world.things[b].history.changes)
-    .map(change => change.entry)
-    .sorted()
-  entries.dedup()
-  for _, entry in reverse entries {
-    var undone = supposed, alone = copy actual, touched = List<(Id, Property)>()
-    for i, id in [a, b] {
-      change =
-        world.things[id].history.changes.first_where(change => change.entry == entry) else continue
-      if needed.has((id, change.property)) { continue }
-      undone[i] = undo(undone[i], change)
-      if change.is_from_upstairs { alone[i] = undo(alone[i], change) }
-      touched.push((id, change.property))
-    }
-
-    answer = law(actual[0], actual[1])
-    if law(undone[0], undone[1]) == answer
-        and (alone == actual or law(alone[0], alone[1]) == answer) {
-      supposed = undone
-    } else {
+  for _, entry in reverse entries_that_changed(world, a, b) {
+    changes: Changes = [change_by(world, a, entry, needed), change_by(world, b, entry, needed)]
+    undone = undo(supposed, changes)
+    if answers_differ(undone, actual, law) or matters_from_upstairs(actual, changes, law) {
       found.push(entry)
-      needed.append(touched)
+      for i, id in [a, b] {
+        if changes[i] is some(change) { needed.push((id, change.property)) }
+      }
+    } else {
+      supposed = undone
     }
   }
 
   found
 }
 
-fn undo(take thing: Traits, change: Change) -> Traits {
-  var earlier = change.before
-  traits.trade(change.property, edit thing, edit earlier)
-  thing
+// A change from upstairs is also tried by itself, since undoing another may hide what it does.
+fn matters_from_upstairs<R: Equal>(
+  actual: Pair,
+  changes: Changes,
+  law: fn(Traits, Traits) -> R,
+) -> Bool {
+  changes.any(change => change?.is_from_upstairs == true)
+    and answers_differ(undo(actual, changes), actual, law)
+}
+
+fn answers_differ<R: Equal>(one: Pair, other: Pair, law: fn(Traits, Traits) -> R) -> Bool {
+  law(one[0], one[1]) != law(other[0], other[1])
+}
+
+// Returns them in order, once each.
+fn entries_that_changed(world: World, a: Id, b: Id) -> List<EntryId> {
+  var entries = (world.things[a].history.changes + world.things[b].history.changes)
+    .map(change => change.entry)
+    .sorted()
+  entries.dedup()
+  entries
+}
+
+// Returns what an entry did to a thing, unless a later change to that property is `needed`.
+fn change_by(world: World, id: Id, entry: EntryId, needed: [(Id, Property)]) -> Change? {
+  change = try world.things[id].history.changes.first_where(change => change.entry == entry)
+  if needed.has((id, change.property)) { none } else { change }
+}
+
+fn undo(take things: Pair, changes: Changes) -> Pair {
+  for i, candidate in changes {
+    change = candidate else continue
+    var earlier = change.before
+    traits.trade(change.property, edit things[i], edit earlier)
+  }
+
+  things
 }
 
 // The same, for a law that reads one thing.
