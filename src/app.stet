@@ -1,7 +1,7 @@
 // The state of the interface, and what each key does to it.
 import extra/tui { Key }
 import ./aim { Aim, Purpose }
-import ./descent { Descent }
+import ./descent { Descent, Saved }
 import ./grid { Direction }
 import ./help { Page }
 import ./play { Action, Play, Refusal }
@@ -19,16 +19,11 @@ pub type Mode =
   | helping(Page)
 
 // What's only done once the player has said yes.
-pub type Request = risky_step(Direction) | restart | new_game | show_way | replace_save
+pub type Request = risky_step(Direction) | restart | new_game | show_way
 
-// The game isn't being saved if that's failing, or if another save has displaced its own.
-pub type Saving = working | failing | displaced
-
-pub const displaced_notice =
-  "Another save is in this game's place, so it's left alone. q can replace it."
-
-// How the player has asked to leave. The last two answer the question about another save.
-pub type Leaving = quitting | replacing | not_replacing
+// How the latest try at saving went. `done` has what was saved. A game is `displaced` if another
+// save has taken the place of its own.
+pub type Saving = not_yet | done(Saved) | failing | displaced
 
 // The floor's way through being played on a copy of it. `done` counts its actions so far.
 pub data Showing { play: Play, done: Size = 0, first_fresh: Size = 0 }
@@ -42,8 +37,8 @@ pub data App {
   descent: Descent,
   mode: Mode = :exploring,
   notice: Text = "",  // shown until the next key
-  saving: Saving = :working,
-  leaving: Leaving? = none,
+  saving: Saving = :not_yet,
+  is_displacement_news: Bool = false,  // also until the next key
 }
 
 pub fn App.new(take descent: Descent) -> App { App { descent } }
@@ -56,19 +51,31 @@ table direction_of(key: Key) -> Direction? {
   else                 => none
 }
 
+// While this is false, main keeps trying to save.
+pub fn App.is_saved(self) -> Bool { @saving == :done(@descent.saved()) }
+
 // Says why the game can't be saved, unless that's been said.
-pub fn App.warn(edit self, trouble: Saving, reason: Str) {
-  if @saving != trouble { @notice = reason }
-  @saving = trouble
+pub fn App.note_failure(edit self, reason: Str) {
+  if @saving is not :failing {
+    @clear_notice()
+    @notice = reason
+  }
+
+  @saving = :failing
 }
 
-pub fn App.ask_to_replace(edit self) {
-  @notice.clear()
-  (@mode, @saving, @leaving) = (:confirming(:replace_save), :displaced, none)
+pub fn App.note_displacement(edit self) {
+  if @saving is not :displaced { @is_displacement_news = true }
+  @saving = :displaced
 }
+
+pub fn App.clear_notice(edit self) { (@notice, @is_displacement_news) = ("", false) }
+
+// Quitting is up to main, since it depends on the save file.
+pub fn App.is_quit_key(self, key: Key) -> Bool { @mode is :exploring and key == :char('q') }
 
 pub fn App.press(edit self, key: Key, has_shift: Bool) {
-  @notice.clear()
+  @clear_notice()
   match @mode {
     :exploring => @explore(key)
     :aiming(cursor) => @aim(cursor, key, has_shift)
@@ -77,7 +84,6 @@ pub fn App.press(edit self, key: Key, has_shift: Bool) {
     :confirming(request) => {
       @mode = :exploring
       if key == :char('y') { @grant(request) }
-      if key == :char('n') and request == :replace_save { @leaving = :not_replacing }
     }
     :watching(_) => @mode = :exploring
     :helping(page) => @turn_page(page, key)
@@ -101,7 +107,6 @@ fn App.explore(edit self, key: Key) {
     :char('R') if outcome == :playing => @mode = :confirming(:restart)
     :char('W') if outcome != :through => @mode = :confirming(:show_way)
     :char('N') => @mode = :confirming(:new_game)
-    :char('q') => @leaving = :quitting
     else => {}
   }
 }
@@ -124,7 +129,6 @@ fn App.grant(edit self, request: Request) {
       @descent.count_peek()
       @mode = :watching(Showing { play: @descent.floor.start })
     }
-    :replace_save => @leaving = :replacing
   }
 }
 

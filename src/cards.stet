@@ -130,7 +130,6 @@ pub table question(request: Request) -> Str {
   :restart       => "Start this floor over, with everything back as you found it?"
   :new_game      => "Give up this game, and start a new one from the top?"
   :show_way      => "Watch one way through this floor? You'll come back to where you are."
-  :replace_save  => "Another save is there. Replace it with this game? n quits unsaved."
 }
 
 pub fn stale_save(fresh: Descent) -> Card {

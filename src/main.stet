@@ -7,9 +7,9 @@ import screen_io { ScreenIo }
 import terminal
 import extra/term_ui as ui
 import ./app { App }
-import ./descent { Descent, Saved }
+import ./descent { Descent }
 import ./saving { Displaced, Found, SaveFile, Unusable }
-import ./view
+import ./view { Reply }
 
 // A turn-based dungeon where your only spell trades properties between things.
 data Options {
@@ -40,9 +40,13 @@ claim never uses SaveFile.store except [State.save]
 claim never uses SaveFile.overwrite except [run]
 claim never uses SaveFile.overwrite except [State.save_last]
 
-// `saved` is the game that the file holds. A game that's on offer would replace a stale save, so
-// it's neither played nor saved until the player has accepted it.
-data State { app: App, file: SaveFile, saved: Saved? = none, is_on_offer: Bool = false }
+type Stage =
+  | offering  // The game would replace a stale save, so it's neither played nor saved until a yes.
+  | playing
+  | asking     // The player wants to quit, but another save is there.
+  | replacing  // They've said to replace it, which is done on the way out.
+
+data State { app: App, file: SaveFile, stage: Stage = :playing }
 
 // Either --new was given, or any save that's there could be read, and is for the right dungeon.
 spec fn may_replace_save(options: Options) -> Bool {
@@ -59,7 +63,10 @@ fn begin(options: Options) -> State {
 
   // Just a stale save leads to an offer, which is of its own floor's start, with its score and
   // nothing carried.
-  claim if succeeds { result.is_on_offer == SaveFile.load returned :stale(_) }
+  claim if succeeds {
+    (result.stage == :offering) == SaveFile.load returned :stale(_)
+  }
+
   claim if succeeds and last SaveFile.load returned :stale(saved) {
     game = result.app.descent
     (game.seed, game.depth, game.tally) == (saved.seed, saved.depth, saved.tally)
@@ -79,37 +86,35 @@ fn begin(options: Options) -> State {
         fail Unusable { message: "a game in dungeon {game.seed} is saved. --new replaces it" }
       }
 
-      State { app: App.new(game), file, saved: game.saved() }
+      State { app: App { ..App.new(game), saving: :done(game.saved()) }, file }
     }
     :stale(saved) => {
       if options.seed is some(seed) and seed != saved.seed { fail saving.damaged(file.path) }
       State {
         app: App.new(Descent.arrive(saved.seed, saved.depth, saved.tally)),
         file,
-        is_on_offer: true,
+        stage: :offering,
       }
     }
   }
 }
 
-fn State.has_changes(self) -> Bool { @saved != @app.descent.saved() }
-
 fn State.save(edit self) {
-  proved require not @is_on_offer
+  proved require @stage != :offering
 
   current = @app.descent.saved()
   @file.store(current)
-  (@saved, @app.saving) = (current, :working)
+  @app.saving = :done(current)
 }
 
 // The file is looked at even if the game hasn't changed, since it may have gone.
 fn State.save_last(edit self) {
-  proved require not @is_on_offer
-  claim before SaveFile.overwrite(_, _) { (old @app).leaving == :replacing }
+  proved require @stage != :offering
+  claim before SaveFile.overwrite(_, _) { old @stage == :replacing }
 
-  if @app.leaving == :replacing {
+  if @stage == :replacing {
     @file.overwrite(@app.descent.saved())
-  } else if @has_changes() or not @file.is_intact() {
+  } else if not @app.is_saved() or not @file.is_intact() {
     @save()
   }
 }
@@ -117,38 +122,48 @@ fn State.save_last(edit self) {
 // After a failure the player is told why, play goes on under a warning, and the save is tried
 // again.
 fn autosave(edit state: State) {
-  proved require not state.is_on_offer
+  proved require state.stage != :offering
 
-  if state.has_changes() and ui.every("save", save_interval) {
+  if not state.app.is_saved() and ui.every("save", save_interval) {
     state.save() catch e {
       match e {
-        Displaced(_) => state.app.warn(:displaced, app.displaced_notice)
-        io.Error(problem) => state.app.warn(:failing, "Saving failed: {problem}")
+        Displaced(_) => state.app.note_displacement()
+        io.Error(problem) => state.app.note_failure("Saving failed: {problem}")
       }
     }
   }
 }
 
-// Quits if the player wants to, unless there's another save to ask about first.
-fn leave(edit state: State) {
-  if state.app.leaving == :quitting and state.file.is_displaced() {
-    state.saved = none
-    state.app.ask_to_replace()
-  }
+// This is what q does. The game is saved once the screen has closed.
+fn quit_or_ask(edit state: State) {
+  if not state.file.is_displaced() { return ui.quit() }
+  state.app.note_displacement()
+  state.app.clear_notice()  // The question says as much.
+  state.stage = :asking
+}
 
-  if state.app.leaving is not none { ui.quit() }
+fn take_reply(edit state: State, reply: Reply) {
+  state.app.clear_notice()
+  state.stage = if reply == :yes { :replacing } else { :playing }
+  if reply != :neither { ui.quit() }
 }
 
 fn show(edit state: State) {
   // An offer stays open until the player says yes.
-  claim state.is_on_offer == (old state.is_on_offer and not view.offer returned true)
+  claim (state.stage == :offering)
+    == (old state.stage == :offering and not view.offer returned true)
 
-  if state.is_on_offer {
-    state.is_on_offer = not view.offer(state.app.descent)
-  } else {
-    view.show(edit state.app)
-    autosave(edit state)
-    leave(edit state)
+  match state.stage {
+    :offering => if view.offer(state.app.descent) { state.stage = :playing }
+    :playing | :replacing => {
+      wants_to_quit = view.show(edit state.app)
+      autosave(edit state)
+      if wants_to_quit { quit_or_ask(edit state) }
+    }
+    :asking => {
+      if view.ask_to_replace(state.app) is some(reply) { take_reply(edit state, reply) }
+      autosave(edit state)
+    }
   }
 }
 
@@ -164,13 +179,13 @@ fn run(options: Options) -> u8 {
       show(edit draft)
     })
   }) catch e {
-    if state.is_on_offer { fail saving.damaged(state.file.path) }
+    if state.stage == :offering { fail saving.damaged(state.file.path) }
     fail Unusable { message: "can't use the terminal: {e}" }
   }
 
   // If a signal stopped the program, it exits by that signal once main has returned.
   if received is some(signal) { Signals.exit_with_signal(signal) }
-  if state.is_on_offer {
+  if state.stage == :offering {
     if ending == :quit { fail saving.damaged(state.file.path) }
   } else {
     state.save_last() catch Displaced(_) {

@@ -8,7 +8,7 @@ import server/scenarios {
   HostProcess, becomes_true, main_host, power_loss, read_file, remove_file, run_command,
   set_disk_fault, start_command, wait, write_file,
 }
-import ./descent { Tally }
+import ./descent { Saved, Tally }
 import ./floors { Depth }
 import ./player { Player }
 import ./scenes { march_to_death }

@@ -16,7 +16,7 @@ pub fn Player.new(take descent: Descent, size: (Int, Int) = (80, 24)) -> Player 
 }
 
 pub fn Player.frame(edit self) -> Frame {
-  @session.render((edit provider) => with ui.View = edit provider { view.show(edit @app) })
+  @session.render((edit provider) => with ui.View = edit provider { _ = view.show(edit @app) })
 }
 
 pub fn Player.screen(edit self) -> Text { @frame().text() }

@@ -1,6 +1,6 @@
 // What the screen shows: a status line, the map, the end of the log and a line of keys.
 import extra/term_ui as ui
-import extra/tui { Frame }
+import extra/tui { Frame, Key, Mods }
 import ./aim { Aim }
 import ./app { App }
 import ./cards
@@ -19,18 +19,18 @@ import ./traits
 const death_card_rows = 7
 const not_saved = " Not saved "
 
-// This runs again after every key or timer, so the state only changes inside a handler.
-pub fn show(edit state: App) {
+const displaced_notice =
+  "Another save is in this game's place, so it's left alone. q can replace it."
+
+// This runs again after every key or timer, so the state only changes inside a handler. Returns
+// true if the player has asked to quit.
+pub fn show(edit state: App) -> Bool {
+  var wants_to_quit = false
   ui.intercept_keys(event => {
     :key(key, mods) = event else return false
-    if mods is :plain | :shift {
-      state.press(key, mods.has_shift)
-    } else if state.mode is :confirming(:replace_save) and not is_job_control(key, mods) {
-      state.press(:escape, false)
-    } else {
-      return false
-    }
-
+    if mods is not :plain | :shift { return false }
+    wants_to_quit = state.is_quit_key(key)
+    state.press(key, mods.has_shift)
     true
   })
 
@@ -41,23 +41,47 @@ pub fn show(edit state: App) {
   }
 
   ui.canvas((edit frame) => draw(edit frame, state))
+  wants_to_quit
 }
 
-fn is_job_control(key: tui.Key, mods: tui.Mods) -> Bool {
-  mods == :ctrl and key is :char('c') | :char('z')
+// Takes any key as the answer to a question, except that Ctrl-C and Ctrl-Z work as they always do.
+fn take_answer() -> (Key, Mods)? {
+  var answer: (Key, Mods)? = none
+  ui.intercept_keys(event => {
+    :key(key, mods) = event else return false
+    if mods == :ctrl and key is :char('c') | :char('z') { return false }
+    answer = (key, mods)
+    true
+  })
+
+  answer
+}
+
+pub type Reply = yes | no | neither
+
+// Asks whether to replace another save with this game. Returns none until a key is pressed.
+pub fn ask_to_replace(state: App) -> Reply? {
+  answer = take_answer()
+  ui.canvas((edit frame) => {
+    draw_scene(edit frame, state.descent, bare_scene(state.descent))
+    question = yes_or_no("Another save is there. Replace it with this game? n quits unsaved.")
+    frame.put_row(0, frame.rows - 1, notice(state, is_in_play: false) else question)
+    warn_if_not_saved(edit frame, state)
+  })
+
+  match try answer {
+    (:char('y'), :plain | :shift) => :yes
+    (:char('n'), :plain | :shift) => :no
+    else => :neither
+  }
 }
 
 // Asks whether to play `fresh` in place of a save that can't be resumed. Returns true once the
-// player says yes, and quits at any other key. Ctrl-C and Ctrl-Z work as they always do.
+// player says yes, and quits at any other key.
 pub fn offer(fresh: Descent) -> Bool {
-  var is_accepted = false
-  ui.intercept_keys(event => {
-    :key(key, mods) = event else return false
-    if is_job_control(key, mods) { return false }
-    is_accepted = key == :char('y') and mods == :plain
-    if not is_accepted { ui.quit() }
-    true
-  })
+  answer = take_answer()
+  is_accepted = answer is some((:char('y'), :plain))
+  if answer is not none and not is_accepted { ui.quit() }
 
   ui.canvas((edit frame) => {
     ink.put_box(
@@ -65,11 +89,7 @@ pub fn offer(fresh: Descent) -> Bool {
       ink.boxed(cards.stale_save(fresh), (frame.columns, frame.rows - 1)),
       :middle,
     )
-    frame.put_row(
-      0,
-      frame.rows - 1,
-      [run("Start floor {fresh.depth} over?  ", ink.magic)] + ink.key_help("y/n"),
-    )
+    frame.put_row(0, frame.rows - 1, yes_or_no("Start floor {fresh.depth} over?"))
   })
 
   is_accepted
@@ -95,18 +115,33 @@ fn draw(edit frame: Frame, state: App) {
     ink.put_box(edit frame, box, :middle)
   }
 
-  footer = if state.notice.is_empty() { key_help(state) } else { [run(state.notice, ink.warning)] }
-  frame.put_row(0, frame.rows - 1, footer)
+  is_in_play = state.mode is :exploring and state.descent.play.outcome() == :playing
+  frame.put_row(0, frame.rows - 1, notice(state, is_in_play) else key_help(state))
+  warn_if_not_saved(edit frame, state)
+}
 
-  // This goes over everything else, since all that's done from now on could be lost.
-  if state.saving != :working {
+// Returns what the bottom line says in place of the keys. Once it's no longer news, another save
+// only takes the place of the ordinary keys of play.
+fn notice(state: App, is_in_play: Bool) -> Line? {
+  is_reminder_due = state.saving is :displaced and is_in_play and state.notice.is_empty()
+  if state.is_displacement_news or is_reminder_due { return [run(displaced_notice, ink.warning)] }
+  if state.notice.is_empty() { none } else { [run(state.notice, ink.warning)] }
+}
+
+// This goes over everything else, since all that's done from now on could be lost.
+fn warn_if_not_saved(edit frame: Frame, state: App) {
+  if state.saving is :failing | :displaced {
     frame.put(max(frame.columns - not_saved.size, 0), 0, not_saved, ink.alarm)
   }
 }
 
+fn bare_scene(descent: Descent) -> Scene {
+  Scene { game: descent.play, first_fresh: descent.first_fresh() }
+}
+
 fn scene_for(state: App, columns: Size) -> Scene {
   game = state.descent.play
-  bare = Scene { game, first_fresh: state.descent.first_fresh() }
+  bare = bare_scene(state.descent)
   match state.mode {
     :exploring => Scene { ..bare, card: verdict(state.descent, columns) }
     :aiming(cursor) => Scene {
@@ -142,7 +177,6 @@ fn key_help(state: App) -> Line {
   browsing = "↑↓ select, Enter why?, ← whole log"
   (prompt, keys) = match state.mode {
     :exploring => match state.descent.play.outcome() {
-      :playing if state.saving == :displaced => return [run(app.displaced_notice, ink.warning)]
       :playing => ("", "arrows move, . wait, c cast, t throw, i inspect, m log, ? help, q quit")
       :dead(_) =>
         ("", "u undo, Enter causes, i inspect, R try again, W watch a way, N new game, q quit")
@@ -157,13 +191,15 @@ fn key_help(state: App) -> Line {
     :choosing_property(_, _) => ("Press a property's letter  ", "Esc cancel")
     :reading(_) if state.descent.is_won() => ("", "{browsing}, Esc close")
     :reading(_) => ("", "{browsing}, u undo from this move on, Esc close")
-    :confirming(request) => ("{cards.question(request)}  ", "y/n")
+    :confirming(request) => return yes_or_no(cards.question(request))
     :helping(_) => ("", "Enter play, Space next page")
     :watching(_) => ("Watching one way through  ", "Esc back to your game")
   }
 
   [run(prompt, ink.magic)] + ink.key_help(keys)
 }
+
+fn yes_or_no(question: Str) -> Line { [run("{question}  ", ink.magic)] + ink.key_help("y/n") }
 
 fn away_from(cell: Cell) -> Side {
   if cell.y * 2 < grid.rows { :bottom } else { :top }
