@@ -1,11 +1,12 @@
 // The state of the interface, and what each key does to it.
 import extra/tui { Key }
 import ./aim { Aim, Purpose }
-import ./descent { Descent, Saved }
+import ./descent { Descent }
 import ./grid { Direction }
 import ./help { Page }
 import ./play { Action, Play, Refusal }
 import ./reader { Reader }
+import ./saves { Saved }
 import ./traits { Property }
 import ./world { Id }
 
@@ -52,7 +53,7 @@ table direction_of(key: Key) -> Direction? {
 }
 
 // While this is false, main keeps trying to save.
-pub fn App.is_saved(self) -> Bool { @saving == :done(@descent.saved()) }
+pub fn App.is_saved(self) -> Bool { @saving == :done(Saved.new(@descent)) }
 
 // Says why the game can't be saved, unless that's been said.
 pub fn App.note_failure(edit self, reason: Str) {

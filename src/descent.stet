@@ -1,8 +1,5 @@
 // A whole game, from the first floor to the ending.
-import json { Json }
-import ./fingerprint
 import ./floors { Depth, Floor }
-import ./grid { Cell }
 import ./journal { EntryId }
 import ./luggage { Luggage }
 import ./play { Action, Play }
@@ -42,9 +39,9 @@ pub type Descent {
   pub readonly actions: List<Action> = [],  // those that led from the floor's start to `play`
   pub readonly undone: List<Action> = [],   // those that can be put back, with the next one first
   pub readonly tally: Tally,
-  furthest: Frozen<Play>? = none,        // where `undone` leads, unless it's empty
-  log_sizes: List<Size> = [],            // how long the log was before each action
-  checkpoints: List<Frozen<Play>> = [],  // the game after each `checkpoint_interval` actions
+  pub readonly furthest: Frozen<Play>? = none,  // where `undone` leads, unless it's empty
+  log_sizes: List<Size> = [],                   // how long the log was before each action
+  checkpoints: List<Frozen<Play>> = [],         // the game after each `checkpoint_interval` actions
 }
   // The floor is the one for this seed and depth, with what was carried, and has a way through.
   claim identical(@floor, floors.enter(@seed, @depth, @carried))
@@ -276,84 +273,35 @@ pub fn Descent.count_peek(edit self) {
   @tally.peeks += 1
 }
 
-// A game is saved as what was carried to its current floor and the actions taken there, and
-// restored by taking them again. The last four fields say what those were and where they should
-// lead, which catches damage, and a save from a version whose floors or laws were different.
-pub data Saved {
+// Returns the game that these actions lead to from a floor's start, with `undone` to put back and
+// this score. Returns none if the player couldn't have got there.
+pub fn Descent.replay(
   seed: Int,
   depth: Depth,
-  carried: Luggage? = none,
-  actions: List<Action>,
-  undone: List<Action> = [],
   tally: Tally,
-  position: Cell,
-  logged: Size,                    // the lines that the actions added to the log
-  fingerprint: u32? = none,        // the earliest saves have none
-  moves_fingerprint: u32? = none,  // saves from before take-backs have none
-}
-
-pub Saved is Json { is_saved = true }
-
-pub fn Descent.saved(self) -> Saved {
-  Tally { actions, castings, deaths, restarts, peeks, take_backs } = @tally
-  furthest = if @furthest is some(game) { fingerprint.of(game.value, []) } else { 0 }
-  Saved {
-    seed: @seed,
-    depth: @depth,
-    carried: @carried,
-    actions: @actions,
-    undone: @undone,
-    tally: @tally,
-    position: @play.world.last_cell(@play.you),
-    logged: @play.world.journal.entries.size - @floor.start.world.journal.entries.size,
-    fingerprint: fingerprint.of(@play, [@seed, @depth, actions, castings, deaths, restarts, peeks]),
-    moves_fingerprint: fingerprint.of_moves(@carried, @actions + @undone, [
-      take_backs,
-      @undone.size,
-      furthest,
-    ]),
-  }
-}
-
-// Returns none if the actions don't lead where the save says.
-pub fn Descent.restore(saved: Saved) -> Descent? {
+  carried: Luggage?,
+  actions: [Action],
+  undone: [Action],
+) -> Descent? {
   claim if result is some(game) {
-    game.seed == saved.seed
-      and game.depth == saved.depth
-      and game.carried == saved.carried
-      and game.actions == saved.actions
-      and game.undone == saved.undone
-      and game.tally == saved.tally
+    game.seed == seed
+      and game.depth == depth
+      and game.tally == tally
+      and game.carried == carried
+      and game.actions == actions
+      and game.undone == undone
   }
 
-  var game = Descent.arrive(saved.seed, saved.depth, Tally {}, saved.carried)
-  for action in saved.actions + saved.undone {
+  var game = Descent.arrive(seed, depth, Tally {}, carried)
+  for action in actions + undone {
     game.act(action) catch _ { return none }
   }
 
   // The stairs can't have been taken back.
-  if game.depth != saved.depth or (game.is_won() and not saved.undone.is_empty()) { return none }
-  game.rewind(saved.actions.size)
-  game.tally = saved.tally
-  var reached = game.saved()
-  if saved.fingerprint is none {
-    // Such a save is from when a load with no room to drop crushed its holder.
-    if game.play.world.things.any(thing => thing.history.has_been_pinned) { return none }
-    reached.fingerprint = none
-  }
-
-  if saved.moves_fingerprint is none {
-    if saved.tally.take_backs > 0 or not saved.undone.is_empty() { return none }
-    if saved.carried is not none { return none }
-    reached.moves_fingerprint = none
-  }
-
-  if reached == saved { game } else { none }
-}
-
-// A game is never restored as anything but exactly what it was.
-pub proof fn comes_back_exactly(game: Descent) {
-  claim if Descent.restore(game.saved()) is some(restored) { identical(restored, game) }
+  if game.depth != depth or (game.is_won() and not undone.is_empty()) { return none }
+  game.rewind(actions.size)
+  game.tally = tally
+  game
 }
 
 // Actions that were taken back leave no trace in the game, or in which lines of the log are news.

@@ -1,6 +1,8 @@
+import json
 import random { Rng }
 import ./crowds { any_action }
 import ./grid { Direction }
+import ./saves { Saved }
 import ./scenes { march_to_death }
 import ./kinds
 
@@ -46,15 +48,15 @@ test "a saved game comes back exactly, however it was played" (
     game.act(:step(direction)) catch _ {}
   }
 
-  expect Descent.restore(json.decode<Saved>(json.encode(game.saved()))) == game
+  expect json.decode<Saved>(json.encode(Saved.new(game))).restore() == game
 }
 
 test "a save whose actions are refused, or lead somewhere else, isn't accepted" {
-  var saved = Descent.new(1).saved()
+  var saved = Saved.new(Descent.new(1))
   if each(false, true) { saved.moves_fingerprint = none }
-  expect Descent.restore(Saved { ..saved, actions: [:swap(:mind, 0, 99_999)] }) is none
-  expect Descent.restore(Saved { ..saved, actions: [:step(:north)] }) is none
-  expect Descent.restore(Saved { ..saved, logged: 1 }) is none
+  expect Saved { ..saved, actions: [:swap(:mind, 0, 99_999)] }.restore() is none
+  expect Saved { ..saved, actions: [:step(:north)] }.restore() is none
+  expect Saved { ..saved, logged: 1 }.restore() is none
 }
 
 // If this fails, a change to the floors or the laws has made players' saves unusable.
@@ -63,7 +65,7 @@ test "the floors that saves depend on haven't changed" {
   for depth in 1..=floors.last_depth {
     var game = Descent.arrive(1, depth, Tally {})
     for action in game.floor.way[..game.floor.way.size - 1].list() { game.act(action) }
-    saved = game.saved()
+    saved = Saved.new(game)
     endings.push((saved.actions.size, saved.position.index(), saved.logged))
   }
 
@@ -82,7 +84,7 @@ test "the floors that saves depend on haven't changed" {
 test "a save in which a swap has come to name another thing isn't accepted" {
   var game = Descent.new(1)
   game.act(:swap(:weight, 1057, 1077))  // me and a hay bale
-  expect Descent.restore(with_another_outcome(game.saved(), :swap(:weight, 1057, 1076))) is none
+  expect with_another_outcome(Saved.new(game), :swap(:weight, 1057, 1076)).restore() is none
 }
 
 // Returns the save with one of its digits changed, or none if that can't be read at all.
@@ -127,19 +129,19 @@ test "a save that's been altered is refused, or else still gives the game that w
   if rng.chance(0.5) and game.actions.size > 1 {
     var rewound = copy game
     rewound.take_back(1 + rng.below(game.actions.size))
-    if with_a_wrong_digit(rewound.saved(), edit rng) is some(other)
-        and Descent.restore(other) is some(restored) {
+    if with_a_wrong_digit(Saved.new(rewound), edit rng) is some(other)
+        and other.restore() is some(restored) {
       expect restored == rewound
     }
   }
 
-  saved = game.saved()
+  saved = Saved.new(game)
   altered = [
     with_a_wrong_digit(saved, edit rng),
     with_another_outcome(saved, any_action(game.play, edit rng)),
   ]
   for candidate in altered {
-    if candidate is some(other) and Descent.restore(other) is some(restored) {
+    if candidate is some(other) and other.restore() is some(restored) {
       expect_the_same_game(restored, game)
     }
   }
@@ -152,7 +154,7 @@ test "real saves are accepted, from before there were fingerprints and since" {
     + `"tally":{"actions":1,"castings":1,"deaths":0,"restarts":0,"peeks":0},`
     + `"position":{"x":14,"y":14},"logged":1`
     + ending
-  expect Descent.restore(json.decode<Saved>(text)) is some(game)
+  expect json.decode<Saved>(text).restore() is some(game)
     and game.play.world.traits(game.play.you).weight == :hefty
 }
 
@@ -165,31 +167,31 @@ test "a save without a fingerprint isn't accepted if a load had no room to drop"
     + `"tally":{"actions":8,"castings":3,"deaths":1,"restarts":0,"peeks":0},`
     + `"position":{"x":15,"y":10},"logged":7}`
   crushed = json.decode<Saved>(text)
-  expect Descent.restore(crushed) is none
+  expect crushed.restore() is none
 
   var game = Descent.new(1)
   for action in crushed.actions { game.act(action) }
-  expect (game.saved().position, game.saved().logged) == (crushed.position, crushed.logged)
-  expect game.play.outcome() == :playing and Descent.restore(game.saved()) == game
+  expect (Saved.new(game).position, Saved.new(game).logged) == (crushed.position, crushed.logged)
+  expect game.play.outcome() == :playing and Saved.new(game).restore() == game
 }
 
 test "a save isn't accepted with other moves that lead to the same game" {
   var game = Descent.new(42), other = Descent.new(42)
   for direction in [Direction.east, :west] { game.act(:step(direction)) }
   for direction in [Direction.west, :east] { other.act(:step(direction)) }
-  expect other.saved().fingerprint == game.saved().fingerprint
-  expect Descent.restore(Saved { ..game.saved(), actions: other.actions }) is none
+  expect Saved.new(other).fingerprint == Saved.new(game).fingerprint
+  expect Saved { ..Saved.new(game), actions: other.actions }.restore() is none
 }
 
 test "a save isn't accepted if its count of take-backs has changed" {
   var game = Descent.new(42)
   game.act(:wait)
   game.take_back(1)
-  expect Descent.restore(game.saved()) == game
+  expect Saved.new(game).restore() == game
 
   tally = Tally { ..game.tally, take_backs: each(0, 2) }
-  expect Descent.restore(Saved { ..game.saved(), tally }) is none
-  expect Descent.restore(Saved { ..game.saved(), moves_fingerprint: none }) is none
+  expect Saved { ..Saved.new(game), tally }.restore() is none
+  expect Saved { ..Saved.new(game), moves_fingerprint: none }.restore() is none
 }
 
 // Returns a game in which a flood is let loose just before the first checkpoint.
@@ -241,7 +243,7 @@ fn rewound_game() -> Descent {
 
 test "a save isn't accepted if its moves to put back have changed, even to ones that end alike" {
   game = rewound_game()
-  expect Descent.restore(json.decode<Saved>(json.encode(game.saved()))) == game
+  expect json.decode<Saved>(json.encode(Saved.new(game))).restore() == game
 
   melt = game.undone[0]
   undone: List<Action> = each(
@@ -252,27 +254,27 @@ test "a save isn't accepted if its moves to put back have changed, even to ones 
     [:swap(:heat, 1061, 99_999), :step(:east), :step(:west)],
   )
 
-  expect Descent.restore(Saved { ..game.saved(), undone }) is none
+  expect Saved { ..Saved.new(game), undone }.restore() is none
 }
 
 // That's what a change to the laws looks like.
 test "a save isn't accepted if its moves to put back no longer lead where they did" {
   var game = rewound_game()
   game.furthest = Frozen.of(game.floor.start)
-  expect Descent.restore(game.saved()) is none
+  expect Saved.new(game).restore() is none
 }
 
 test "a save from before take-backs can't have moves to put back" {
-  saved = Saved { ..Descent.new(42).saved(), moves_fingerprint: none }
-  expect Descent.restore(saved) is not none
-  expect Descent.restore(Saved { ..saved, undone: [:wait] }) is none
+  saved = Saved { ..Saved.new(Descent.new(42)), moves_fingerprint: none }
+  expect saved.restore() is not none
+  expect Saved { ..saved, undone: [:wait] }.restore() is none
 }
 
 test "a save isn't accepted if its moves would go down the stairs" {
   game = Descent.arrive(42, each(1, floors.last_depth), Tally { take_backs: 1 })
   (way, kept) = (game.floor.way, each(0, 5))
-  saved = Saved { ..game.saved(), actions: way[..kept].list(), undone: way[kept..].list() }
-  expect Descent.restore(saved) is none
+  saved = Saved { ..Saved.new(game), actions: way[..kept].list(), undone: way[kept..].list() }
+  expect saved.restore() is none
 }
 
 // If this fails, a change to a fingerprint has made players' saves unusable.
@@ -281,7 +283,7 @@ test "a real save with moves to put back is accepted" {
     + `"undone":[{"swap":["heat",1061,1058]},{"step":"east"},{"step":"west"}],`
     + `"tally":{"actions":4,"castings":1,"deaths":0,"restarts":0,"peeks":0,"take_backs":1},`
     + `"position":{"x":36,"y":14},"logged":0,"fingerprint":3002552106,"moves_fingerprint":358217251}`
-  expect Descent.restore(json.decode<Saved>(text)) == rewound_game()
+  expect json.decode<Saved>(text).restore() == rewound_game()
 }
 
 // One wait into floor 5 of dungeon 42, with a light boulder from floor 4.
@@ -295,7 +297,7 @@ fn laden_save() -> Text {
 
 // If this fails, a change to a fingerprint has made players' saves unusable.
 test "a real save with a thing that was carried is accepted" {
-  expect Descent.restore(json.decode<Saved>(laden_save())) is some(game)
+  expect json.decode<Saved>(laden_save()).restore() is some(game)
     and luggage.pack(game.play)?.kind == :boulder
 }
 
@@ -312,7 +314,7 @@ test "a save isn't accepted if the thing that was carried has changed" {
     (`,"moves_fingerprint":149506849`, ""),
   )
 
-  expect Descent.restore(json.decode<Saved>(laden_save().replace(was, now))) is none
+  expect json.decode<Saved>(laden_save().replace(was, now)).restore() is none
 }
 
 test "that's so even if the thing has since been destroyed, and the game is the same" {
@@ -326,8 +328,8 @@ test "that's so even if the thing has since been destroyed, and the game is the 
     else panic("the room has walls")
   game.act(:throw(wall))
   other.act(:throw(wall))
-  expect other.saved().fingerprint == game.saved().fingerprint
-  expect Descent.restore(Saved { ..game.saved(), carried: other.carried }) is none
+  expect Saved.new(other).fingerprint == Saved.new(game).fingerprint
+  expect Saved { ..Saved.new(game), carried: other.carried }.restore() is none
 }
 
 test "all the way down, I arrive with just what I held on the stairs, and that can be resumed" (
@@ -350,7 +352,7 @@ test "all the way down, I arrive with just what I held on the stairs, and that c
     expect extras.all(thing => thing.place == :held(game.play.you))
   }
 
-  expect Descent.restore(json.decode<Saved>(json.encode(game.saved()))) == game
+  expect json.decode<Saved>(json.encode(Saved.new(game))).restore() == game
 }
 
 // The version whose log said nothing of upstairs wrote this, after two scorches from the boulder.
@@ -361,6 +363,6 @@ test "a real save with a changed thing is accepted, though its log now has more 
     + `"undone":["wait"],"tally":{"actions":101,"castings":6,"deaths":0,"restarts":0,"peeks":0,`
     + `"take_backs":1},"position":{"x":34,"y":2},"logged":2,"fingerprint":1965885535,`
     + `"moves_fingerprint":2244989749}`
-  expect Descent.restore(json.decode<Saved>(text)) is some(game)
+  expect json.decode<Saved>(text).restore() is some(game)
     and game.play.world.journal.entries.size == 4
 }

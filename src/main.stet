@@ -8,6 +8,7 @@ import terminal
 import extra/term_ui as ui
 import ./app { App }
 import ./descent { Descent }
+import ./saves { Saved }
 import ./saving { Displaced, Found, SaveFile, Unusable }
 import ./view { Reply }
 
@@ -86,7 +87,7 @@ fn begin(options: Options) -> State {
         fail Unusable { message: "a game in dungeon {game.seed} is saved. --new replaces it" }
       }
 
-      State { app: App { ..App.new(game), saving: :done(game.saved()) }, file }
+      State { app: App { ..App.new(game), saving: :done(Saved.new(game)) }, file }
     }
     :stale(saved) => {
       if options.seed is some(seed) and seed != saved.seed { fail saving.damaged(file.path) }
@@ -102,7 +103,7 @@ fn begin(options: Options) -> State {
 fn State.save(edit self) {
   proved require @stage != :offering
 
-  current = @app.descent.saved()
+  current = Saved.new(@app.descent)
   @file.store(current)
   @app.saving = :done(current)
 }
@@ -113,7 +114,7 @@ fn State.save_last(edit self) {
   claim before SaveFile.overwrite(_, _) { old @stage == :replacing }
 
   if @stage == :replacing {
-    @file.overwrite(@app.descent.saved())
+    @file.overwrite(Saved.new(@app.descent))
   } else if not @app.is_saved() or not @file.is_intact() {
     @save()
   }

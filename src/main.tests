@@ -8,7 +8,7 @@ import server/scenarios {
   HostProcess, becomes_true, main_host, power_loss, read_file, remove_file, run_command,
   set_disk_fault, start_command, wait, write_file,
 }
-import ./descent { Saved, Tally }
+import ./descent { Tally }
 import ./floors { Depth }
 import ./player { Player }
 import ./scenes { march_to_death }
@@ -185,7 +185,7 @@ fn stale_save() -> Saved {
     game.act(action) catch _ { panic("the way was refused") }
   }
 
-  Saved { ..game.saved(), actions: game.actions[..11].list() }
+  Saved { ..Saved.new(game), actions: game.actions[..11].list() }
 }
 
 const question = "It's for dungeon 42, floor 7."
@@ -206,11 +206,11 @@ test "y starts a stale save's floor over with its score, and that then resumes" 
     } else {
       press(game, "y", "7/8 The Warrens")
       expect screen(game) == floor_start
-      expect becomes_true(2s, () => read_file(save_path) == json.encode(fresh.saved()))
+      expect becomes_true(2s, () => read_file(save_path) == json.encode(Saved.new(fresh)))
       game.type_text("q")
     }
 
-    expect game.wait_for_exit(2s) == 0 and read_file(save_path) == json.encode(fresh.saved())
+    expect game.wait_for_exit(2s) == 0 and read_file(save_path) == json.encode(Saved.new(fresh))
     expect screen(start("", "Castings")) == floor_start
   })
 }
@@ -368,7 +368,7 @@ test "carrying, case 7: the rock is saved, but the floor that's offered is empty
       crossed.act(action) catch _ { panic("the way was refused") }
     }
 
-    write_file(save_path, json.encode(crossed.saved()))
+    write_file(save_path, json.encode(Saved.new(crossed)))
     first = start("", "holding the rock")
     first.type_text("ll")
     text = quit(first)
@@ -388,7 +388,7 @@ fn waited(seed: Int, depth: Depth, waits: Size) -> Text {
     game.act(:wait) catch _ { panic("waiting was refused") }
   }
 
-  json.encode(game.saved())
+  json.encode(Saved.new(game))
 }
 
 // Presses the keys, and gives the game time to save.
@@ -595,7 +595,7 @@ test "any key but y or n returns to play, even in a game that's over" with scena
       dead.act(action) catch _ { panic("it was refused") }
     }
 
-    write_file(save_path, json.encode(dead.saved()))
+    write_file(save_path, json.encode(Saved.new(dead)))
     game = start("", "You are dead")
     write_file(save_path, "shopping list")
     press(game, "q", replace_it)
@@ -606,7 +606,7 @@ test "any key but y or n returns to play, even in a game that's over" with scena
     expect screen(game).contains("Not saved") and screen(game).contains("You are dead")
 
     remove_file(save_path)
-    expect becomes_true(2s, () => read_file(save_path) == json.encode(dead.saved()))
+    expect becomes_true(2s, () => read_file(save_path) == json.encode(Saved.new(dead)))
   })
 }
 

@@ -6,6 +6,7 @@ import ./app { App }
 import ./descent { Descent }
 import ./grid { Cell }
 import ./play { Action }
+import ./saves { Saved }
 import ./view
 import ./world { Id }
 
@@ -34,8 +35,8 @@ pub fn Player.footer(edit self, keys: Str) -> Text {
 
 // Quits, and starts again.
 pub fn Player.resumed(self) -> Player {
-  saved = json.decode<descent.Saved>(json.encode(@app.descent.saved()))
-  Player.new(Descent.restore(saved) else panic("the save was refused"))
+  saved = json.decode<Saved>(json.encode(Saved.new(@app.descent)))
+  Player.new(saved.restore() else panic("the save was refused"))
 }
 
 // Presses the keys for an action, one at a time, as a person would.

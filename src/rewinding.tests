@@ -2,12 +2,13 @@
 // whole copy of the game from before every move.
 import json
 import random { Rng }
-import ./descent { Descent, Saved, Tally }
+import ./descent { Descent, Tally }
 import ./floors { Depth }
 import ./grid { Direction }
 import ./kinds { Kind }
 import ./luggage { Luggage }
 import ./play { Action, Play }
+import ./saves { Saved }
 import ./traits
 
 // `past` and `future` each have the nearest game last.
@@ -107,8 +108,8 @@ test "any mix of moves, take-backs, put-backs and quitting agrees with the model
         model.put_back()
       }
       38 => {
-        saved = json.decode<Saved>(json.encode(game.saved()))
-        game = Descent.restore(saved) else panic("the save was refused")
+        saved = json.decode<Saved>(json.encode(Saved.new(game)))
+        game = saved.restore() else panic("the save was refused")
       }
       else => {
         game.restart_floor()

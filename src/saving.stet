@@ -3,7 +3,8 @@ import file_changes { Snapshot }
 import io
 import json
 import settings
-import ./descent { Descent, Saved }
+import ./descent { Descent }
+import ./saves { Saved }
 
 pub data Unusable { message: LogLine }
 
@@ -49,7 +50,7 @@ pub fn SaveFile.load(edit self) -> Found {
     return :stale(without_undone(bytes) catch _ { fail damaged(@path) })
   }
 
-  if Descent.restore(saved) is some(game) { :game(game) } else { :stale(saved) }
+  if saved.restore() is some(game) { :game(game) } else { :stale(saved) }
 }
 
 // The floor and the score can still be used if only the moves to put back can't be read.

@@ -19,10 +19,10 @@ fn after_waits(count: Size) -> Descent {
 test "a power cut while saving leaves the old game or the new one" {
   (earlier, later) = (after_waits(0), after_waits(1))
   var file = opened()
-  file.store(earlier.saved())
+  file.store(Saved.new(earlier))
 
   Disk.power_loss_after = each(0..12)
-  file.store(later.saved()) catch _ {}
+  file.store(Saved.new(later)) catch _ {}
   Disk.restart(each(0..4))
   loaded = file.load()
   expect loaded == :game(earlier) or loaded == :game(later)
@@ -30,14 +30,14 @@ test "a power cut while saving leaves the old game or the new one" {
 
 test "a save that failed, however far it got, isn't taken for someone else's" {
   var file = opened()
-  file.store(after_waits(0).saved())
+  file.store(Saved.new(after_waits(0)))
   for waits in 1..=2 {
     Fs.failing_changes = [Fs.changes_tried + each(0..8)]
-    file.store(after_waits(waits).saved()) catch io.Error(_) {}
+    file.store(Saved.new(after_waits(waits))) catch io.Error(_) {}
   }
 
   Fs.failing_changes = []
-  file.store(after_waits(3).saved())
+  file.store(Saved.new(after_waits(3)))
   expect file.load() == :game(after_waits(3))
 }
 
@@ -50,5 +50,5 @@ test "a folder, or a file that can't be read, is left alone like any other save"
     Fs.read.answer_next(:failed(:denied))
   }
 
-  expect file.store(after_waits(0).saved()) fails Displaced {}
+  expect file.store(Saved.new(after_waits(0))) fails Displaced {}
 }

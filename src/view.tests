@@ -3,6 +3,7 @@ import random
 import ./grid { Direction }
 import ./play { Action }
 import ./player { Player }
+import ./saves { Saved }
 import ./scenes { march_to_death }
 
 test "the map fills a terminal of any size" {
@@ -192,7 +193,7 @@ test "random keys never break the game, and Esc always gets back to it" (
 
 // Returns what someone sees who quits now and comes back, with its colors.
 fn on_return(player: Player) -> List<Line> {
-  game = Descent.restore(player.app.descent.saved()) else panic("the save was refused")
+  game = Saved.new(player.app.descent).restore() else panic("the save was refused")
   Player.new(game).frame().runs()
 }
 
