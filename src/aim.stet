@@ -55,11 +55,11 @@ fn Aim.candidates(self, game: Play) -> List<Id> {
 }
 
 // The order in which the cursor visits things.
-type Interest = obstacle | loose | carried | underfoot
+type Interest = obstacle | loose | with_you | underfoot
 
 fn interest_of(game: Play, id: Id) -> Interest {
   thing = game.world.things[id]
   if thing.shape == :flat { return :underfoot }
-  if game.world.cell(id) == game.world.cell(game.you) { return :carried }
+  if game.world.cell(id) == game.world.cell(game.you) { return :with_you }
   if thing.shape == :block or thing.traits.mind != :mindless { :obstacle } else { :loose }
 }

@@ -271,13 +271,13 @@ fn App.act(edit self, action: Action) {
 }
 
 fn arrival_notice(game: Descent) -> Text {
-  load =
-    game.carried else return "You come down the stairs whole, empty-handed and wholly yourself."
+  luggage =
+    game.luggage else return "You come down the stairs whole, empty-handed and wholly yourself."
   if game.play.world.things[game.play.you].holding is none {
-    return "The {load.kind.title} stays behind, since no way through was found with it."
+    return "The {luggage.kind.title} stays behind, since no way through was found with it."
   }
 
-  "You come down the stairs whole and wholly yourself, holding the {load.kind.title}."
+  "You come down the stairs whole and wholly yourself, holding the {luggage.kind.title}."
 }
 
 fn App.take_back(edit self, count: Size) {

@@ -57,11 +57,11 @@ test "case 3: I can throw it, and take that back" {
 
 test "case 4: after I quit, starting over or taking back every move gives me the rock again" {
   var player = cross(2)
-  (arrival, brought) = (player.app.descent.play, player.held())
+  (arrival, luggage) = (player.app.descent.play, player.held())
   _ = player.press("llllll")
   found = player.held()
-  expect found != brought and player.load().kind == :rock
-  expect player.world().body_at(player.cell().step(:west)) == brought
+  expect found != luggage and player.load().kind == :rock
+  expect player.world().body_at(player.cell().step(:west)) == luggage
 
   var back = player.resumed()
   expect back.frame().runs() == player.frame().runs()

@@ -33,7 +33,7 @@ pub table Limit | message: Str {
 pub type Descent {
   pub readonly seed: Int,
   pub readonly depth: Depth,
-  pub readonly carried: Luggage?,  // what was held on the stairs down to this floor
+  pub readonly luggage: Luggage?,  // what was held on the stairs down to this floor
   pub readonly floor: Floor,
   pub readonly play: Play,
   pub readonly actions: List<Action> = [],  // those that led from the floor's start to `play`
@@ -43,8 +43,8 @@ pub type Descent {
   log_sizes: List<Size> = [],                   // how long the log was before each action
   checkpoints: List<Frozen<Play>> = [],         // the game after each `checkpoint_interval` actions
 }
-  // The floor is the one for this seed and depth, with what was carried, and has a way through.
-  claim identical(@floor, floors.enter(@seed, @depth, @carried))
+  // The floor is the one for this seed and depth, with that luggage, and has a way through.
+  claim identical(@floor, floors.enter(@seed, @depth, @luggage))
   claim scout.is_way_through(@floor.start, @floor.way)
 
   // Until the player has acted, the game is that floor's start, with all of its castings.
@@ -85,7 +85,7 @@ spec fn all_put_back(game: Descent) -> Play { game.furthest?.value else game.pla
 spec fn is_same_floor(now: Descent, was: Descent) -> Bool {
   now.seed == was.seed
     and now.depth == was.depth
-    and now.carried == was.carried
+    and now.luggage == was.luggage
     and identical(now.floor, was.floor)
 }
 
@@ -98,15 +98,15 @@ spec fn has_lost_no_count(now: Tally, was: Tally) -> Bool {
     and now.take_backs >= was.take_backs
 }
 
-// Nothing but the tally and one thing is carried from one floor to the next. So whatever the player
+// Nothing but the tally and the luggage goes from one floor to the next. So whatever the player
 // did above, they arrive just as the scout did, and its way through is open to them.
-pub fn Descent.arrive(seed: Int, depth: Depth, tally: Tally, carried: Luggage? = none) -> Descent {
+pub fn Descent.arrive(seed: Int, depth: Depth, tally: Tally, luggage: Luggage? = none) -> Descent {
   claim result.seed == seed and result.depth == depth and result.actions.is_empty()
-  claim result.tally == tally and result.carried == carried and result.undone.is_empty()
+  claim result.tally == tally and result.luggage == luggage and result.undone.is_empty()
   claim scout.is_way_through(result.play, result.floor.way)
 
-  floor = floors.enter(seed, depth, carried)
-  Descent { seed, depth, carried, floor, play: floor.start, tally }
+  floor = floors.enter(seed, depth, luggage)
+  Descent { seed, depth, luggage, floor, play: floor.start, tally }
 }
 
 pub fn Descent.new(seed: Int) -> Descent { Descent.arrive(seed, 1, Tally {}) }
@@ -161,9 +161,9 @@ pub fn Descent.act(edit self, action: Action) {
     }
   }
 
-  // What's carried is what was held once the action was over.
+  // The luggage is what was held once the action was over.
   claim if succeeds and @depth != old @depth {
-    after(old @play, action) is some(on_stairs) and @carried == luggage.pack(on_stairs)
+    after(old @play, action) is some(on_stairs) and @luggage == luggage.pack(on_stairs)
   }
 
   claim if succeeds { @undone.is_empty() }
@@ -279,7 +279,7 @@ pub fn Descent.replay(
   seed: Int,
   depth: Depth,
   tally: Tally,
-  carried: Luggage?,
+  luggage: Luggage?,
   actions: [Action],
   undone: [Action],
 ) -> Descent? {
@@ -287,12 +287,12 @@ pub fn Descent.replay(
     game.seed == seed
       and game.depth == depth
       and game.tally == tally
-      and game.carried == carried
+      and game.luggage == luggage
       and game.actions == actions
       and game.undone == undone
   }
 
-  var game = Descent.arrive(seed, depth, Tally {}, carried)
+  var game = Descent.arrive(seed, depth, Tally {}, luggage)
   for action in actions + undone {
     game.act(action) catch _ { return none }
   }
@@ -308,7 +308,7 @@ pub fn Descent.replay(
 pub proof fn only_kept_actions_matter(a: Descent, b: Descent) {
   require a.seed == b.seed
     and a.depth == b.depth
-    and a.carried == b.carried
+    and a.luggage == b.luggage
     and a.actions == b.actions
   claim identical(a, Descent { ..b, undone: a.undone, furthest: a.furthest, tally: a.tally })
 }

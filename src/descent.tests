@@ -287,7 +287,7 @@ test "a real save with moves to put back is accepted" {
 }
 
 // One wait into floor 5 of dungeon 42, with a light boulder from floor 4.
-fn laden_save() -> Text {
+fn save_with_luggage() -> Text {
   `{"seed":42,"depth":5,"carried":{"kind":"boulder","traits":{"weight":"light","heat":"mild",`
     + `"brittleness":"tough","volatility":"fireproof","clarity":"opaque","mind":"mindless"},`
     + `"health":30,"changed":["weight"]},"actions":["wait"],"undone":[],`
@@ -297,7 +297,7 @@ fn laden_save() -> Text {
 
 // If this fails, a change to a fingerprint has made players' saves unusable.
 test "a real save with a thing that was carried is accepted" {
-  expect json.decode<Saved>(laden_save()).restore() is some(game)
+  expect json.decode<Saved>(save_with_luggage()).restore() is some(game)
     and luggage.pack(game.play)?.kind == :boulder
 }
 
@@ -314,7 +314,7 @@ test "a save isn't accepted if the thing that was carried has changed" {
     (`,"moves_fingerprint":149506849`, ""),
   )
 
-  expect json.decode<Saved>(laden_save().replace(was, now)).restore() is none
+  expect json.decode<Saved>(save_with_luggage().replace(was, now)).restore() is none
 }
 
 test "that's so even if the thing has since been destroyed, and the game is the same" {
@@ -329,7 +329,7 @@ test "that's so even if the thing has since been destroyed, and the game is the 
   game.act(:throw(wall))
   other.act(:throw(wall))
   expect Saved.new(other).fingerprint == Saved.new(game).fingerprint
-  expect Saved { ..Saved.new(game), carried: other.carried }.restore() is none
+  expect Saved { ..Saved.new(game), luggage: other.luggage }.restore() is none
 }
 
 test "all the way down, I arrive with just what I held on the stairs, and that can be resumed" (

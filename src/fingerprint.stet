@@ -23,13 +23,13 @@ pub fn of(game: Play, counts: [Int]) -> u32 {
 }
 
 // Different moves can lead to the same game, but they differ when they're taken back. So can
-// different things that were carried, which leave no trace of their health once they're destroyed.
-pub fn of_moves(carried: Luggage?, moves: [Action], counts: [Int]) -> u32 {
+// different luggage, which leaves no trace of its health once it's destroyed.
+pub fn of_moves(luggage: Luggage?, moves: [Action], counts: [Int]) -> u32 {
   var bytes = List<u8>()
   put(edit bytes, counts)
-  if carried is some(load) {
-    put_nature(edit bytes, load.kind, load.health, load.traits)
-    put(edit bytes, load.changed.map(property => Int(property)))
+  if luggage is some(thing) {
+    put_nature(edit bytes, thing.kind, thing.health, thing.traits)
+    put(edit bytes, thing.changed.map(property => Int(property)))
   }
 
   for move in moves {

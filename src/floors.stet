@@ -73,23 +73,22 @@ pub fn generate(seed: Int, depth: Depth) -> Floor {
 pub fn enter(seed: Int, depth: Depth, luggage: Luggage?) -> Floor {
   claim scout.is_way_through(result.start, result.way)
 
-  // Whatever is brought, the rest of the floor is the same.
+  // Whatever the luggage, the rest of the floor is the same.
   claim identical(result, generate(seed, depth))
-    or (luggage is some(brought)
-      and brought.is_all_that_differs(result.start, generate(seed, depth).start))
+    or (luggage is some(thing)
+      and thing.is_all_that_differs(result.start, generate(seed, depth).start))
 
   bare = generate(seed, depth)
-  load = luggage else return bare
-  bare.laden_with(load) else bare
+  bare.with_luggage(luggage else return bare) else bare
 }
 
 // Even a rock can spoil the way that was found without it, by lying where it has been put down.
-pub fn Floor.laden_with(self, load: Luggage) -> Floor? {
+pub fn Floor.with_luggage(self, luggage: Luggage) -> Floor? {
   claim if result is some(floor) { scout.is_way_through(floor.start, floor.way) }
-  claim if result is some(floor) { load.is_all_that_differs(floor.start, @start) }
+  claim if result is some(floor) { luggage.is_all_that_differs(floor.start, @start) }
 
-  start = load.unpack(@start)
-  way = try scout.follow_laden(start, @plan, @way)
+  start = luggage.unpack(@start)
+  way = try scout.follow_with_luggage(start, @plan, @way)
   if scout.is_way_through(start, way) { Floor { ..self, start, way } } else { none }
 }
 

@@ -1,4 +1,5 @@
 import ./grid { Direction }
+import ./luggage { pack }
 import ./traits { Heat, Traits }
 
 // Returns whether the stairs can be reached by just walking, past anything that isn't massive.
@@ -44,16 +45,16 @@ fn untouched(kind: Kind) -> Luggage { Luggage { kind, traits: kind.traits(), hea
 test "whatever I bring, the floor is the same and has a way through" (
   seed: Int,
   depth: Depth,
-  load: Luggage,
+  luggage: Luggage,
 ) {
   set_time_limit(120s)
-  (bare, floor) = (generate(seed, depth).start, enter(seed, depth, load))
+  (bare, floor) = (generate(seed, depth).start, enter(seed, depth, luggage))
   expect scout.is_way_through(floor.start, floor.way)
 
   var world = floor.start.world
   if world.things[bare.explorer].holding is some(id) {
-    expect luggage.pack(floor.start) is some(held)
-      and Luggage { ..held, changed: load.changed } == load
+    expect pack(floor.start) is some(held)
+      and Luggage { ..held, changed: luggage.changed } == luggage
     world.remove(id)
     _ = world.things.pop()
     expect world.journal.entries.all(entry => entry.text.contains("was changed upstairs"))
@@ -67,8 +68,8 @@ test "every kind of thing can be brought to every floor" {
   set_time_limit(120s)
   bare = generate(42, each(2..=last_depth))
   for kind in Kind.all.filter(kind => kind.shape != :flat and kind != :explorer) {
-    expect bare.laden_with(untouched(kind)) is some(floor)
-      and luggage.pack(floor.start) == untouched(kind)
+    expect bare.with_luggage(untouched(kind)) is some(floor)
+      and pack(floor.start) == untouched(kind)
   }
 }
 
@@ -76,7 +77,7 @@ test "the way stays as it is if it still works, and otherwise the scout finds an
   var spoiled = 0
   for seed in 0..30 {
     bare = generate(seed, 5)
-    floor = bare.laden_with(untouched(:rock)) else panic("the rock stayed behind")
+    floor = bare.with_luggage(untouched(:rock)) else panic("the rock stayed behind")
     expect (floor.way == bare.way) == scout.is_way_through(floor.start, bare.way)
     if floor.way != bare.way { spoiled += 1 }
   }
@@ -87,14 +88,14 @@ test "the way stays as it is if it still works, and otherwise the scout finds an
 test "a thing comes even if it takes a move or two before the plan works" {
   set_time_limit(120s)
   (one, two) = (enter(592, 5, untouched(:flask)), enter(969, 6, untouched(:rock)))
-  expect luggage.pack(one.start) == untouched(:flask) and one.way is [:wait, :throw(_), ..]
-  expect luggage.pack(two.start) == untouched(:rock) and two.way is [:wait, :throw(_), ..]
+  expect pack(one.start) == untouched(:flask) and one.way is [:wait, :throw(_), ..]
+  expect pack(two.start) == untouched(:rock) and two.way is [:wait, :throw(_), ..]
 }
 
 test "a blazing thing comes, though it would kill me if I held on to it" {
   ember = Luggage { ..untouched(:rock), traits: Traits { ..Kind.rock.traits(), heat: :blazing } }
   floor = enter(42, 3, ember)
-  expect luggage.pack(floor.start) == ember and floor.way[0] is :throw(_)
+  expect pack(floor.start) == ember and floor.way[0] is :throw(_)
   expect not scout.is_way_through(floor.start, generate(42, 3).way)
 }
 
@@ -157,7 +158,7 @@ test "a thing still comes if the only way that's found is barely survivable" {
   }
 
   floor = enter(260, 8, bomb)
-  expect luggage.pack(floor.start) == bomb and 0 < least_health(floor.start, floor.way) < 8
+  expect pack(floor.start) == bomb and 0 < least_health(floor.start, floor.way) < 8
 }
 
 test "a way can begin by giving away the mind of what I bring" {
@@ -170,7 +171,7 @@ test "a way can begin by giving away the mind of what I bring" {
 
   floor = enter(284, 6, torch)
   things = floor.start.world.things
-  expect luggage.pack(floor.start) == torch
+  expect pack(floor.start) == torch
   expect floor.way[0] is :swap(:mind, a, b)
     and things[a].place == :held(floor.start.you)
     and things[b].kind == :wall

@@ -1,4 +1,5 @@
-// A thing on its way from one floor to the next.
+// Luggage is the thing that the explorer holds on the stairs, on its way to the next floor. Once
+// it's unpacked there, it's an ordinary load, like anything else that's held.
 import ./kinds { Kind }
 import ./play { Play }
 import ./traits { Property, Traits }
@@ -11,20 +12,20 @@ pub spec fn Luggage.describes(self, thing: Thing) -> Bool {
   thing.kind == @kind and thing.traits == @traits and thing.health == @health
 }
 
-// `laden` has just one thing more than `bare`, which is this, in the explorer's hands. Its log
+// `arrival` has just one thing more than `bare`, which is this, in the explorer's hands. Its log
 // has at most a line more for each property.
-pub spec fn Luggage.is_all_that_differs(self, laden: Play, bare: Play) -> Bool {
-  (things, added) = (laden.world.things, bare.world.things.size)
+pub spec fn Luggage.is_all_that_differs(self, arrival: Play, bare: Play) -> Bool {
+  (things, added) = (arrival.world.things, bare.world.things.size)
   logged = bare.world.journal.entries.size
   things.size == added + 1
     and @describes(things[added])
     and things[added].place == :held(bare.explorer)
-    and laden.world.things[bare.explorer].holding is some(held)
+    and arrival.world.things[bare.explorer].holding is some(held)
     and Int(held) == added
-    and (laden.explorer, laden.you) == (bare.explorer, bare.explorer)
-    and (laden.castings, laden.prize) == (bare.castings, bare.prize)
-    and identical(laden.world, World { ..bare.world, things, journal: laden.world.journal })
-    and logged <= laden.world.journal.entries.size <= logged + Property.all.size
+    and (arrival.explorer, arrival.you) == (bare.explorer, bare.explorer)
+    and (arrival.castings, arrival.prize) == (bare.castings, bare.prize)
+    and identical(arrival.world, World { ..bare.world, things, journal: arrival.world.journal })
+    and logged <= arrival.world.journal.entries.size <= logged + Property.all.size
     and every at, was in bare.world.things {
       identical(
         things[at],
@@ -37,7 +38,9 @@ pub spec fn Luggage.is_all_that_differs(self, laden: Play, bare: Play) -> Bool {
 pub fn pack(game: Play) -> Luggage? {
   spec held = game.world.things[game.explorer].holding
   claim (result is none) == (held is none)
-  claim if result is some(load) and held is some(thing) { load.describes(game.world.things[thing]) }
+  claim if result is some(luggage) and held is some(thing) {
+    luggage.describes(game.world.things[thing])
+  }
 
   id = try game.world.things[game.explorer].holding
   thing = game.world.things[id]

@@ -10,7 +10,7 @@ import ./traits { Brittleness, Heat }
 import ./ink
 
 // Returns a new scene, with what the explorer was holding in the old one.
-fn carried(upstairs: Play, drawing: Str) -> Play {
+fn downstairs(upstairs: Play, drawing: Str) -> Play {
   (pack(upstairs) else panic("the explorer is empty-handed")).unpack(scene(drawing))
 }
 
@@ -29,13 +29,13 @@ test "a thing keeps its health, its properties and which of them are marked, flo
   go(edit upstairs, ".")
   expect card_of_load(upstairs).title == "the driftwood, health 6"
 
-  below = carried(upstairs, "@.")
+  below = downstairs(upstairs, "@.")
   expect card_of_load(below) == card_of_load(upstairs)
   expect log_of(below.world) == [
     "The driftwood's heat was changed upstairs, from mild to blazing.",
     "The driftwood's clarity was changed upstairs, from opaque to clear.",
   ]
-  expect card_of_load(carried(below, "@.")) == card_of_load(upstairs)
+  expect card_of_load(downstairs(below, "@.")) == card_of_load(upstairs)
 }
 
 test "a thing is marked on the map just if it was before, even if it has been swapped back" {
@@ -44,7 +44,7 @@ test "a thing is marked on the map just if it was before, even if it has been sw
   swaps = each(0..3)
   for _ in 0..swaps { cast(edit upstairs, :clarity, :rock, :bottle) }
 
-  var below = carried(upstairs, "@..")
+  var below = downstairs(upstairs, "@..")
   expect log_of(below.world).size == swaps % 2
   below.act(:throw(at(2)))
   expect row(below.world, 3) == "@.*"
@@ -56,7 +56,7 @@ test "a chain doesn't take a line of this floor's log for a swap that was made u
   cast(edit upstairs, :heat, :rock, :brazier)
   go(edit upstairs, "e")
 
-  var below = carried(upstairs, "@.!0")
+  var below = downstairs(upstairs, "@.!0")
   cast(edit below, :clarity, :bottle, :boulder)
   expect why(below.world, 2) == [
     "The rock (blazing) scorches you (tender) for 2.",
@@ -69,7 +69,7 @@ test "a thing that's too heavy for my own weight arrives in my hands, and drops 
   cast(edit upstairs, :weight, :explorer, :boulder)
   go(edit upstairs, "e")
 
-  var below = carried(upstairs, "@..")
+  var below = downstairs(upstairs, "@..")
   expect pack(below) == pack(upstairs) and below.act(:throw(at(2))) fails :too_heavy
   go(edit below, ".")
   expect row(below.world, 3) == "@k."
@@ -81,7 +81,7 @@ test "a thing with a mind keeps it, and hunts me once I let go" {
   go(edit upstairs, "e")
   cast(edit upstairs, :mind, :rock, :rat)
 
-  var below = carried(upstairs, "@...")
+  var below = downstairs(upstairs, "@...")
   below.act(:throw(at(3)))
   go(edit below, "..")
   expect row(below.world, 4) == "@*.."
@@ -207,7 +207,7 @@ test "a property from upstairs is followed through a swap on this floor" {
   cast(edit upstairs, :heat, :rock, :brazier)
   go(edit upstairs, "e")
 
-  var below = carried(upstairs, "@..%")
+  var below = downstairs(upstairs, "@..%")
   cast(edit below, :heat, :rock, :ice_wall)
   expect why_gone(below.world, :ice_wall) == [
     "Being blazing melts the ice wall (meltable).",

@@ -63,7 +63,7 @@ fn begin(options: Options) -> State {
   claim if succeeds { may_replace_save(options) }
 
   // Just a stale save leads to an offer, which is of its own floor's start, with its score and
-  // nothing carried.
+  // no luggage.
   claim if succeeds {
     (result.stage == :offering) == SaveFile.load returned :stale(_)
   }
@@ -72,7 +72,7 @@ fn begin(options: Options) -> State {
     game = result.app.descent
     (game.seed, game.depth, game.tally) == (saved.seed, saved.depth, saved.tally)
       and game.actions.is_empty()
-      and game.carried is none
+      and game.luggage is none
   }
 
   var file = SaveFile.open()

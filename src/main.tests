@@ -377,7 +377,7 @@ test "carrying, case 7: the rock is saved, but the floor that's offered is empty
     write_file(save_path, text.replace(`{"step":"east"},`, ""))
     second = start("", "Start floor 3 over?")
     press(second, "yt", "nothing to throw")
-    expect json.decode<Saved>(quit(second)).carried is none
+    expect json.decode<Saved>(quit(second)).luggage is none
   })
 }
 

@@ -62,17 +62,17 @@ fn any_action(game: Play, edit rng: Rng) -> Action {
 test "any mix of moves, take-backs, put-backs and quitting agrees with the model" (
   seed: Int,
   depth: Depth,
-  brought: Kind?,
+  held: Kind?,
 ) {
   set_time_limit(120s)
-  carried = brought.map(kind => Luggage {
+  luggage = held.map(kind => Luggage {
     kind,
     traits: traits.Traits { ..kind.traits(), clarity: :clear },
     health: kind.health,
     changed: [:clarity],
   })
 
-  var game = Descent.arrive(seed, depth, Tally {}, carried), rng = random.new(seed)
+  var game = Descent.arrive(seed, depth, Tally {}, luggage), rng = random.new(seed)
   var model = Model { now: game.play }
 
   // No floor's stairs are as near as this.

@@ -7,13 +7,13 @@ import ./grid { Cell }
 import ./luggage { Luggage }
 import ./play { Action }
 
-// A game is saved as what was carried to its current floor and the actions taken there, and
+// A game is saved as the luggage for its current floor and the actions taken there, and
 // restored by taking them again. The last four fields say what those were and where they should
 // lead, which catches damage, and a save from a version whose floors or laws were different.
 pub data Saved {
   seed: Int,
   depth: Depth,
-  carried: Luggage? = none,
+  luggage: Luggage? = none,
   actions: List<Action>,
   undone: List<Action> = [],
   tally: Tally,
@@ -23,7 +23,10 @@ pub data Saved {
   moves_fingerprint: u32? = none,  // saves from before take-backs have none
 }
 
-pub Saved is Json { is_saved = true }
+pub Saved is Json {
+  is_saved = true
+  luggage as "carried"
+}
 
 pub fn Saved.new(game: Descent) -> Saved {
   Tally { actions, castings, deaths, restarts, peeks, take_backs } = game.tally
@@ -31,7 +34,7 @@ pub fn Saved.new(game: Descent) -> Saved {
   Saved {
     seed: game.seed,
     depth: game.depth,
-    carried: game.carried,
+    luggage: game.luggage,
     actions: game.actions,
     undone: game.undone,
     tally: game.tally,
@@ -46,7 +49,7 @@ pub fn Saved.new(game: Descent) -> Saved {
       restarts,
       peeks,
     ]),
-    moves_fingerprint: fingerprint.of_moves(game.carried, game.actions + game.undone, [
+    moves_fingerprint: fingerprint.of_moves(game.luggage, game.actions + game.undone, [
       take_backs,
       game.undone.size,
       furthest,
@@ -59,13 +62,13 @@ pub fn Saved.restore(self) -> Descent? {
   claim if result is some(game) {
     game.seed == @seed
       and game.depth == @depth
-      and game.carried == @carried
+      and game.luggage == @luggage
       and game.actions == @actions
       and game.undone == @undone
       and game.tally == @tally
   }
 
-  game = try Descent.replay(@seed, @depth, @tally, @carried, @actions, @undone)
+  game = try Descent.replay(@seed, @depth, @tally, @luggage, @actions, @undone)
   if @expected_of(game) == self { game } else { none }
 }
 
@@ -80,10 +83,10 @@ fn Saved.expected_of(self, game: Descent) -> Saved? {
     saved.fingerprint = none
   }
 
-  // Before the moves had one, nothing could be taken back, or brought down the stairs.
+  // Before the moves had one, there were no take-backs and no luggage.
   if @moves_fingerprint is none {
     if game.tally.take_backs > 0 or not game.undone.is_empty() { return none }
-    if game.carried is not none { return none }
+    if game.luggage is not none { return none }
     saved.moves_fingerprint = none
   }
 

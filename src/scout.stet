@@ -61,7 +61,7 @@ pub fn follow(take game: Play, plan: [Task], min_health: Size = fair_health) -> 
 // The same, for an explorer who starts out holding something, and may need a move or two to deal
 // with that first. `usual` is the way for one who doesn't. With no way the player would lose the
 // thing, so if none is fair, any that's survivable will do.
-pub fn follow_laden(start: Play, plan: [Task], usual: [Action]) -> List<Action>? {
+pub fn follow_with_luggage(start: Play, plan: [Task], usual: [Action]) -> List<Action>? {
   search(start, plan, usual, fair_health) else search(start, plan, usual, min_health: 1)
 }
 
@@ -121,13 +121,13 @@ fn follow_after(start: Play, opening: [Action], plan: [Task], min_health: Size) 
 // throwing it to one of the cells, or giving what's dangerous about it to something there. A wait
 // and a throw take two turns, which leaves slow monsters in step with the plan.
 fn remedies(game: Play, cells: [Cell]) -> List<Action> {
-  load = game.world.things[game.you].holding else panic("the explorer holds something")
+  luggage = game.world.things[game.you].holding else panic("the explorer holds something")
   var moves: List<Action> = [:wait]
   for direction in Direction.all { moves.push(:step(direction)) }
   for cell in cells { moves.push(:throw(cell)) }
   for other in cells.filter_map(cell => game.world.things_at(cell).first()) {
     for property in [Property.mind, :heat, :weight] {
-      moves.push(:swap(property, Int(load), Int(other)))
+      moves.push(:swap(property, Int(luggage), Int(other)))
     }
   }
 
