@@ -29,28 +29,31 @@ pub fn wound(
   if thing.health == 0 {
     var wounds = List<EntryId?>()
     for _, earlier in reverse thing.history.wounds { wounds.push(earlier) }
-    if laws.explodes_when_broken(thing.traits) {
-      primed_by = blame.changes_to(world, id, laws.explodes_when_broken)
-      heat.explode(edit world, id, wounds + primed_by)
-    } else {
-      _ = destroy(edit world, id, words.does(world.things[id], ending), wounds)
-    }
+    break_up(edit world, id, words.does(thing, ending), wounds)
   }
 
   entry
 }
 
-// Breaks ground outright under a load that it can't bear, however much health it has.
-fn crush(edit world: World, id: Id, clause: Str, causes: [EntryId?]) {
+// Ends a thing that has been broken, by its wounds or by a load. `clause` says how, though what's
+// explosive explodes instead.
+fn break_up(edit world: World, id: Id, clause: Str, causes: [EntryId?]) {
   claim follows_from(world, old world)
 
-  if laws.explodes_when_broken(world.traits(id)) {
-    primed_by = blame.changes_to(world, id, laws.explodes_when_broken)
-    broken_by: EntryId? = world.log(clause, :harm, causes)
-    heat.explode(edit world, id, [broken_by] + primed_by)
-  } else {
+  if not laws.explodes_when_broken(world.traits(id)) {
     _ = destroy(edit world, id, clause, causes)
+    return
   }
+
+  // Ground gives way with health to spare, so there's no wound for the blast to lead back to.
+  is_wounded = world.things[id].health == 0
+  broken_by: List<EntryId?> = if is_wounded {
+    causes.list()
+  } else {
+    [world.log(clause, :harm, causes)]
+  }
+
+  heat.explode(edit world, id, broken_by + blame.changes_to(world, id, laws.explodes_when_broken))
 }
 
 // Takes a thing out of the world. What it held drops, and what stood on it falls.
@@ -109,7 +112,7 @@ pub fn settle(edit world: World, id: Id) {
   if tile.ground is some(ground) {
     gives_way = words.does_with(world.things[ground], :brittleness, "give way")
     clause = "{gives_way} under {words.name_with(world.things[id], :weight)}"
-    crush(edit world, ground, clause, causes)
+    break_up(edit world, ground, clause, causes)
   } else {
     fate = if tile.depths == :pool { "sink in the pool" } else { "fall into the chasm" }
     _ = destroy(edit world, id, words.does_with(world.things[id], :weight, fate), causes)

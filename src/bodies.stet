@@ -52,8 +52,8 @@ pub fn move_causes(world: World, id: Id, to: Cell, direction: Direction) -> List
 
 // Returns the changes without which a body couldn't lift or push what's in its way.
 pub fn shove_causes(world: World, id: Id, to: Cell, direction: Direction) -> List<EntryId?> {
-  (:lift(other) | :push(other)) =
-    (move_into(world, id, to, direction) else return []) else return []
+  move = move_into(world, id, to, direction) else return []
+  (:lift(other) | :push(other)) = move else return []
   blame.changes_between(
     world,
     id,
@@ -151,10 +151,12 @@ pub fn check_grip(edit world: World, id: Id) {
     return
   }
 
-  // If the load had to wait for room, whatever has made that since is a cause too.
+  // If the load had to wait for room, whatever has made that since is a cause too. With no swap to
+  // blame, it was too heavy from the first line of the log.
   swaps = blame.changes_between(world, id, load, laws.can_lift)
+  too_heavy_since = journal.latest(swaps) else journal.first_entry
   room_made_by = ([world.tiles[to.index()].vacated_by] + blame.presence(world, id)).filter(
-    cause => (cause else 0) > (journal.latest(swaps) else 0)
+    cause => journal.is_later(cause, too_heavy_since)
   )
   entry = log_handling(edit world, id, "lose hold of", load, swaps + room_made_by)
   departures.force(edit world, load, :standing(to), entry)

@@ -73,8 +73,7 @@ pub fn divided_room(edit rng: Rng) -> Play {
   things = Kind.all
     .filter(kind => kind.shape != :flat and kind.traits().mind == :mindless)
     .map(kind => kind.glyph)
-  monsters =
-    Kind.all.filter(kind => kind.traits().mind is :guarding | :hunting).map(kind => kind.glyph)
+  monsters = Kind.all.filter(kind => kind.traits().is_monster()).map(kind => kind.glyph)
   barriers: List<Text> = ["~", ":", "#", "H", "%", "+", "~~~:#H%+0A", "#H%+0Sk"]
   barrier = barriers[rng.below(barriers.size)].char_list()
   density = 0.1 + 0.3 * rng.float()

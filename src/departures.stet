@@ -77,7 +77,7 @@ fn at_its_heaviest(world: World, id: Id) -> Traits {
   var traits = world.traits(id)
   came_by = journal.latest(world.things[id].history.moved_by)
   for change in world.things[id].history.changes {
-    is_since = came_by is none or change.entry > (came_by else 0)
+    is_since = journal.is_later(change.entry, came_by)
     if is_since and change.before.weight.rank > traits.weight.rank {
       traits.weight = change.before.weight
     }

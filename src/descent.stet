@@ -130,16 +130,17 @@ pub fn Descent.first_fresh(self) -> Size {
 pub fn Descent.actions_since(self, entry: EntryId) -> Size? {
   // Taking back that many leaves the line out of the log, and taking back fewer doesn't.
   claim if result is some(count) {
+    kept = @actions.size - count
     0 < count <= @actions.size
-      and logged_after(@floor.start, @actions[..@actions.size - count]) <= entry
+      and logged_after(@floor.start, @actions[..kept]) <= entry
+      and every more in kept + 1..@actions.size {
+        logged_after(@floor.start, @actions[..more]) > entry
+      }
   }
 
-  claim every kept in (if result is some(count) {
-    @actions.size - count + 1
-  } else {
-    0
-  })..@actions.size {
-    logged_after(@floor.start, @actions[..kept]) > entry
+  // Otherwise, no number of them does.
+  claim if result is none {
+    every kept in 0..@actions.size { logged_after(@floor.start, @actions[..kept]) > entry }
   }
 
   @actions.size - try @log_sizes.find_last_where(size => size <= entry)

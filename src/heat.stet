@@ -12,7 +12,8 @@ import ./world { Id, World, follows_from }
 
 pub type Source = itself | nearby(Id) | touch(Id) | blast
 
-fn is_active(thing: Traits) -> Bool { thing.heat is :freezing | :hot | :blazing }
+// Returns whether a thing is hot or cold enough to act on anything.
+pub fn is_active(thing: Traits) -> Bool { thing.heat is :freezing | :hot | :blazing }
 
 // Lets each hot or freezing thing act on its surroundings and then on itself. Whatever catches fire
 // now only spreads it next turn, so a fire moves a cell at a time.

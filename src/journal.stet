@@ -3,6 +3,8 @@
 // An entry's position in the log.
 pub type EntryId = Size
 
+pub const first_entry: EntryId = 0
+
 pub type Tone = plain | spell | harm | ruin
 
 pub data Entry { turn: Size, text: Text, tone: Tone, causes: List<EntryId> }
@@ -17,6 +19,13 @@ pub type Journal { pub readonly entries: List<Entry> = [] }
 pub data Link { entry: EntryId, depth: Size }
 
 pub fn latest(entries: [EntryId?]) -> EntryId? { entries.filter_map(entry => entry).max() }
+
+// Returns whether one entry came after another. None counts as earlier than any entry.
+pub fn is_later(entry: EntryId?, than: EntryId?) -> Bool {
+  one = entry else return false
+  other = than else return true
+  one > other
+}
 
 pub fn Journal.new() -> Journal { Journal {} }
 

@@ -22,3 +22,8 @@ test "an explanation has every cause of every entry in it, once" (choices: List<
   expect listed[0] == last and Set.of(listed).size == listed.size
   expect listed.all(entry => log.entries[entry].causes.all(cause => listed.has(cause)))
 }
+
+test "any entry is later than none, and nothing is later than itself" {
+  expect is_later(1, 0) and not is_later(0, 1) and not is_later(1, 1)
+  expect is_later(0, none) and not is_later(none, 0) and not is_later(none, none)
+}

@@ -144,7 +144,7 @@ fn solid(kind: Kind, is_lit: Bool) -> Look {
 
 fn body(world: World, id: Id, under: Style, is_lit: Bool) -> Look {
   thing = world.things[id]
-  is_hostile = thing.traits.mind is :guarding | :hunting
+  is_monster = thing.traits.is_monster()
   var seen = if thing.shape == :block {
     solid(thing.kind, is_lit)
   } else {
@@ -159,8 +159,8 @@ fn body(world: World, id: Id, under: Style, is_lit: Bool) -> Look {
     }
   }
 
-  if is_hostile { seen.style.underline = true }
-  if is_hostile and thing.chase is not none {
+  if is_monster { seen.style.underline = true }
+  if is_monster and thing.chase is not none {
     seen.style = Style { ..seen.style, background: crimson, dim: not is_lit }
     seen.badge = crimson
   }

@@ -119,7 +119,7 @@ fn wrong_chain(seed: Int, property: Property, given: Traits) -> List<Text>? {
 
   // Nothing else moves by itself, or could be steered.
   var world = crowds.crowded_room(edit rng).world
-  for id in world.ids_where(thing => thing.traits.mind is :guarding | :hunting) { world.remove(id) }
+  for id in world.ids_where(thing => thing.traits.is_monster()) { world.remove(id) }
   room = Play.new(world, the(world, :explorer), 0)
   var real = altered.unpack(room), twin = plain.unpack(room)
   for _ in 0..10 {

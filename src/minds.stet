@@ -18,9 +18,7 @@ pub data Intent { chase: Chase, has_lost_you: Bool, route: List<Cell>, direction
 pub fn take_turns(edit world: World, you: Id) {
   claim follows_from(world, old world)
 
-  for id in world.ids_where(thing => thing.traits.mind is :guarding | :hunting) {
-    take_turn(edit world, id, you)
-  }
+  for id in world.ids_where(thing => thing.traits.is_monster()) { take_turn(edit world, id, you) }
 }
 
 // Noticing takes a whole turn, so the player is always warned before the first blow.

@@ -26,7 +26,7 @@ pub fn sighting_causes(world: World, id: Id, you: Id) -> List<EntryId?> {
     world,
     id,
     you,
-    (watcher, prey) => watcher.mind is :guarding | :hunting
+    (watcher, prey) => watcher.is_monster()
       and prey.mind == :yours
       and from.distance(to) <= laws.notice_range(watcher, prey),
   )
@@ -103,7 +103,7 @@ fn release_causes(
   var changes = List<EntryId?>()
   if direction is some(way) and world.body_at(route[0]) is some(other) {
     changes = bodies.move_causes(world, id, route[0], way)
-      + blame.changes_to(world, other, thing => thing.mind is :guarding | :hunting)
+      + blame.changes_to(world, other, thing => thing.is_monster())
   }
 
   if goal != last_turn.goal and (has_turned or route.size == 1) {

@@ -211,15 +211,13 @@ fn is_safe(game: Play, cell: Cell) -> Bool {
   not Direction.all.any(
     direction => game.world.body_at(cell.step(direction)) is some(id)
       and (game.world.traits(id).heat == :blazing
-        or (is_monster(game, id) and not can_beat(game, id)))
+        or (game.world.traits(id).is_monster() and not can_beat(game, id)))
   )
 }
 
-fn is_monster(game: Play, id: Id) -> Bool { game.world.traits(id).mind is :guarding | :hunting }
-
 fn can_beat(game: Play, id: Id) -> Bool {
   (you, other) = (game.world.traits(game.you), game.world.traits(id))
-  if is_monster(game, id) and other.weight.rank > you.weight.rank { return false }
+  if other.is_monster() and other.weight.rank > you.weight.rank { return false }
   laws.damage(other, laws.force_by_hand(you), game.world.things[id].health) > 0
 }
 
@@ -228,7 +226,7 @@ fn self_defense(game: Play) -> Action? {
   :step(
     try Direction.all.first_where(
       direction => game.world.body_at(here.step(direction)) is some(id)
-        and is_monster(game, id)
+        and game.world.traits(id).is_monster()
         and can_beat(game, id)
     )
   )

@@ -33,6 +33,8 @@ pub data Traits {
   mind: Mind,
 }
 
+pub fn Traits.is_monster(self) -> Bool { @mind is :guarding | :hunting }
+
 // Returns the word for one property's value, such as "massive".
 pub fn Traits.word(self, property: Property) -> Str {
   match property {

@@ -3,6 +3,7 @@ import ./blame
 import ./blows
 import ./departures
 import ./grid { Cell, Direction }
+import ./heat
 import ./journal { EntryId }
 import ./laws
 import ./sight
@@ -36,7 +37,7 @@ pub fn flow(edit world: World) {
     }
   }
 
-  for id in world.ids_where(thing => thing.traits.heat is :freezing | :hot | :blazing) {
+  for id in world.ids_where(thing => heat.is_active(thing.traits)) {
     if world.traits(id).heat == :freezing {
       freeze_around(edit world, id)
     } else {
@@ -92,7 +93,7 @@ fn soak(edit world: World, cell: Cell, inflow: Direction?, cause: EntryId) {
   if laws.is_swept(world.traits(id)) and world.is_vacant(to) {
     clause = "the flood sweeps {words.name_with(world.things[id], :weight)} along"
     vacated_by = world.tiles[to.index()].vacated_by
-    is_newly_cleared = vacated_by is some(clearing) and clearing > cause
+    is_newly_cleared = journal.is_later(vacated_by, cause)
     causes = [cause]
       + blame.changes_to(world, id, laws.is_swept)
       + blame.presence(world, id)
@@ -133,7 +134,7 @@ fn freeze_around(edit world: World, id: Id) {
 
     freezes = words.does_with(world.things[id], :heat, "freeze")
     clause = if is_pool { "{freezes} the pool" } else { "{freezes} a puddle into a lump" }
-    is_uncovered = not is_pool and (tile.vacated_by else 0) > (tile.wet_by else 0)
+    is_uncovered = not is_pool and journal.is_later(tile.vacated_by, tile.wet_by)
     causes = blame.changes_to(world, id, thing => thing.heat == :freezing)
       + blame.presence(world, id)
       + [tile.watered_by(), if is_uncovered { tile.vacated_by } else { none }]
