@@ -1,6 +1,5 @@
 // The cursor with which the player inspects, throws and chooses things for the spell.
 import ./grid { Cell, Direction }
-import ./looks
 import ./play { Play }
 import ./world { Id }
 
@@ -45,10 +44,7 @@ fn Aim.candidates(self, game: Play) -> List<Id> {
   here = game.world.last_cell(game.you)
   game.world
     .ids_where(_ => true)
-    .filter(
-      id => game.world.things[id].kind is not :wall | :flagstone
-        or looks.has_changed(game.world, id)
-    )
+    .filter(id => game.world.things[id].kind is not :wall | :flagstone or game.world.is_marked(id))
     .filter(id => game.is_in_sight(Int(id)) and @purpose != :second_thing(id))
     .filter(id => @purpose != :throw or game.world.cell(id) != here)
     .sorted_by(id => (Int(interest_of(game, id)), here.distance(game.world.last_cell(id))))

@@ -54,7 +54,7 @@ fn answers_differ<R: Equal>(one: Pair, other: Pair, law: fn(Traits, Traits) -> R
 // Returns them in order, once each.
 fn entries_that_changed(world: World, a: Id, b: Id) -> List<EntryId> {
   var entries = (world.things[a].history.changes + world.things[b].history.changes)
-    .map(change => change.entry)
+    .filter_map(change => change.entry)
     .sorted()
   entries.dedup()
   entries

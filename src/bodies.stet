@@ -147,7 +147,7 @@ pub fn check_grip(edit world: World, id: Id) {
   beside =
     Direction.all.map(direction => cell.step(direction)).filter(next => world.is_vacant(next))
   to = beside.first_where(next => blows.has_footing(world, load, next)) else beside.first() else {
-    world.things[id].history.has_been_pinned = true
+    world.pinned.push_unique(id)
     return
   }
 

@@ -3,7 +3,6 @@ import ./descent { Descent, Tally }
 import ./floors { Depth }
 import ./grid { Cell }
 import ./kinds { Kind }
-import ./looks
 import ./player { Player }
 import ./scenes { log_of, why }
 import ./traits { Traits }
@@ -75,7 +74,7 @@ test "case 5: a light boulder stays light, and can be swapped with" {
   var player = cross(4)
   light = Traits { ..Kind.boulder.traits(), weight: :light }
   boulder = player.held() else panic("my hands are empty")
-  expect player.load().traits == light and looks.has_changed(player.world(), boulder)
+  expect player.load().traits == light and player.world().is_marked(boulder)
   expect player.top_line().ends_with("Castings 6  holding the boulder")
   expect player.press("i@/").contains("the boulder, health 30")
   _ = player.press("i")

@@ -123,7 +123,7 @@ test "all that a blast does to a thing leads back to what put it there" (seed: I
   var unexplained = List<Text>()
   for delivery, id in ids {
     history = world.things[id].history
-    fires = history.changes.map(change => change.entry)
+    fires = history.changes.filter_map(change => change.entry)
     for harm in history.wounds + fires + [history.ended_by].filter_map(end => end) {
       if not world.journal.explain(harm).any(link => link.entry == delivery) {
         unexplained.push(world.journal.entries[harm].text)

@@ -81,7 +81,7 @@ pub fn look(game: Play, cell: Cell, is_lit: Bool) -> Look {
   }
 
   top = game.world.things_at(cell).first() else return seen
-  if has_changed(game.world, top) and seen.mark is none { seen.mark = '\'' }
+  if game.world.is_marked(top) and seen.mark is none { seen.mark = '\'' }
   if heat_colors(game.world.traits(top).heat, is_lit) is some((color, background)) {
     seen.style = Style { ..paint(color, background, bold: is_lit), underline: seen.style.underline }
   }
@@ -91,11 +91,6 @@ pub fn look(game: Play, cell: Cell, is_lit: Bool) -> Look {
   }
 
   seen
-}
-
-pub fn has_changed(world: World, id: Id) -> Bool {
-  history = world.things[id].history
-  not history.changes.is_empty() or not history.changed_upstairs.is_empty()
 }
 
 fn terrain(world: World, cell: Cell, is_lit: Bool) -> Look {

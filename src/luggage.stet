@@ -1,5 +1,6 @@
 // Luggage is the thing that the explorer holds on the stairs, on its way to the next floor. Once
 // it's unpacked there, it's an ordinary load, like anything else that's held.
+import ./journal { EntryId }
 import ./kinds { Kind }
 import ./play { Play }
 import ./traits { Property, Traits }
@@ -58,15 +59,14 @@ pub fn Luggage.unpack(self, start: Play) -> Play {
   id = world.add(@kind, :held(start.explorer))
   world.things[id].traits = @traits
   world.things[id].health = @health
-  world.things[id].history.changed_upstairs = @changed
   made = @kind.traits()
   for done, property in Property.all {
     invariant world.journal.entries.size <= start.world.journal.entries.size + done
 
+    if not @changed.has(property) { continue }
     (was, now) = (made.word(property), @traits.word(property))
-    if was == now or not @changed.has(property) { continue }
     clause = "the {@kind.title}'s {property.name} was changed upstairs, from {was} to {now}"
-    entry = world.log(clause, :spell, [])
+    entry: EntryId? = if was == now { none } else { world.log(clause, :spell, []) }
     world.record(id, Change { entry, property, before: made, is_from_upstairs: true })
   }
 

@@ -79,7 +79,7 @@ fn Saved.expected_of(self, game: Descent) -> Saved? {
 
   // Before there were fingerprints, a load with no room to drop crushed its holder.
   if @fingerprint is none {
-    if game.play.world.things.any(thing => thing.history.has_been_pinned) { return none }
+    if not game.play.world.pinned.is_empty() { return none }
     saved.fingerprint = none
   }
 

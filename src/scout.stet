@@ -50,7 +50,7 @@ pub fn follow(take game: Play, plan: [Task], min_health: Size = fair_health) -> 
       actions.push(action)
 
       // Saves depend on which floors are kept, and none is kept if it pins the scout under a load.
-      if game.world.things[game.you].history.has_been_pinned { return none }
+      if game.world.pinned.has(game.you) { return none }
       if next is :last(_) { break }
     }
   }

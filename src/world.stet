@@ -49,16 +49,16 @@ pub data History {
   changes: List<Change> = [],      // the oldest first
   moved_by: List<EntryId?> = [],   // what brought it to where it is, or made it there
   distracted_by: EntryId? = none,  // a swap of minds that ended its chase
-  has_been_pinned: Bool = false,   // by a load that it could neither lift nor drop
   wounds: List<EntryId> = [],
   ended_by: EntryId? = none,
   ended_at: Cell? = none,
-  changed_upstairs: List<Property> = [],  // on earlier floors, even if it was changed back
 }
 
-// An entry that changed one property of a thing, and what the thing was like before it.
+// A change to one property of a thing, and what the thing was like before it. Only one from
+// upstairs can lack an entry, if it was changed back there. That still marks the thing, but causes
+// nothing.
 pub data Change {
-  entry: EntryId,
+  entry: EntryId?,
   property: Property,
   before: Traits,
   is_from_upstairs: Bool = false,
@@ -98,12 +98,14 @@ pub data Flood { source: Cell, volume: Size, cause: EntryId }
 // A trace that the latest action left on a cell. It's only for show.
 pub type Flash = flight | blast | spell
 
-// A thing stays in `things` after it's gone, so that its id never comes to mean something else.
+// A thing stays in `things` after it's gone, so that its id never comes to mean something else. No
+// law reads `pinned`, which is for the scout and for checking the oldest saves.
 pub data World {
   things: List<Thing>,
   tiles: List<Tile>,
   floods: List<Flood> = [],
   clearings: List<Clearing> = [],  // the oldest first
+  pinned: List<Id> = [],  // whatever has ever had a load that it could neither lift nor drop
   flashes: Map<Cell, Flash> = Map(),
   journal: Journal,
   turn: Size = 0,
@@ -166,8 +168,11 @@ pub fn World.origin(self, id: Id, property: Property) -> EntryId? {
 
 // Returns whether a property of a thing has ever been changed, on this floor or above it.
 pub fn World.has_changed(self, id: Id, property: Property) -> Bool {
-  @origin(id, property) is not none or @things[id].history.changed_upstairs.has(property)
+  @things[id].history.changes.any(change => change.property == property)
 }
+
+// Returns whether any of them has.
+pub fn World.is_marked(self, id: Id) -> Bool { not @things[id].history.changes.is_empty() }
 
 pub fn World.record(edit self, id: Id, change: Change) { @things[id].history.changes.push(change) }
 
