@@ -1,5 +1,6 @@
 // Makes floors. A floor is furnished at random, and is only kept if the scout gets through it.
 import random { Rng }
+import ./detours
 import ./kinds { Kind }
 import ./layout { Room }
 import ./luggage { Luggage }
@@ -88,7 +89,7 @@ pub fn Floor.with_luggage(self, luggage: Luggage) -> Floor? {
   claim if result is some(floor) { luggage.is_all_that_differs(floor.start, @start) }
 
   start = luggage.unpack(@start)
-  way = try scout.follow_with_luggage(start, @plan, @way)
+  way = try detours.find(start, @plan, @way)
   if scout.is_way_through(start, way) { Floor { ..self, start, way } } else { none }
 }
 

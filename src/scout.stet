@@ -1,6 +1,5 @@
 // Plays a floor by following a plan, to find the exact actions that get through it. The scout has
 // only the player's actions, and may well fail.
-import parallel
 import ./blows
 import ./grid { Cell, Direction }
 import ./laws
@@ -25,20 +24,35 @@ type Next = done | last(Action) | then(Action)
 
 const max_actions_per_task = 60
 
-// A way that's only just survivable would be too much to ask of a player.
-const fair_health = 8
-
 const safe_distance = laws.blast_radius + 2
 
-// Returns the actions that carry out the plan, or none if it doesn't lead through the floor.
-pub fn follow(take game: Play, plan: [Task], min_health: Size = fair_health) -> List<Action>? {
+// How much health a way has to keep. One that's only just survivable would be too much to ask of a
+// player. Floors are chosen by `fair_until_the_stairs`, which lets a blast throw the scout onto
+// them, and saves depend on which floors are chosen.
+pub table Standard      | min_health: Size | excuses_last_move: Bool {
+  fair                  | 8                | false
+  fair_until_the_stairs | 8                | true
+  survivable            | 1                | false
+}
+
+// Returns the actions that get through the floor by making the `opening` moves and then carrying
+// out the plan, or none if those don't.
+pub fn follow(
+  take game: Play,
+  plan: [Task],
+  standard: Standard = :fair_until_the_stairs,
+  opening: [Action] = [],
+) -> List<Action>? {
   game.rehearse()
-  var actions = List<Action>()
+  for action in opening {
+    if not try_action(edit game, action, standard) { return none }
+  }
+
+  var actions = opening.list()
   for task in plan {
     deadline = actions.size + max_actions_per_task
     while game.outcome() == :playing {
-      is_badly_hurt = game.world.things[game.you].health < min_health
-      if is_badly_hurt or actions.size == deadline { return none }
+      if actions.size == deadline { return none }
       next = next_for(game, task)
       action = match next {
         :done => break
@@ -46,7 +60,7 @@ pub fn follow(take game: Play, plan: [Task], min_health: Size = fair_health) -> 
         :then(action) => self_defense(game) else action
       }
 
-      game.act(action) catch _ { return none }
+      if not try_action(edit game, action, standard) { return none }
       actions.push(action)
 
       // Saves depend on which floors are kept, and none is kept if it pins the scout under a load.
@@ -58,80 +72,11 @@ pub fn follow(take game: Play, plan: [Task], min_health: Size = fair_health) -> 
   if game.outcome() == :through { actions } else { none }
 }
 
-// The same, for an explorer who starts out holding something, and may need a move or two to deal
-// with that first. `usual` is the way for one who doesn't. With no way the player would lose the
-// thing, so if none is fair, any that's survivable will do.
-pub fn follow_with_luggage(start: Play, plan: [Task], usual: [Action]) -> List<Action>? {
-  search(start, plan, usual, fair_health) else search(start, plan, usual, min_health: 1)
-}
-
-fn search(start: Play, plan: [Task], usual: [Action], min_health: Size) -> List<Action>? {
-  if keeps_health(start, usual, min_health) { return usual.list() }
-  if follow_after(start, [], plan, min_health) is some(way) { return way }
-
-  // There are thousands, and the player is waiting on the stairs.
-  candidates = openings(start)
-  first = try parallel.find_where(
-    candidates,
-    opening => follow_after(start, opening, plan, min_health) is not none,
-  )
-  follow_after(start, candidates[first], plan, min_health)
-}
-
-// Returns whether a way gets through with this much health left. Health never comes back.
-fn keeps_health(take game: Play, way: [Action], min_health: Size) -> Bool {
-  game.rehearse()
-  for action in way {
-    game.act(action) catch _ { return false }
-  }
-
-  game.outcome() == :through and game.world.things[game.you].health >= min_health
-}
-
-// Returns what to try before the plan, the shortest first.
-fn openings(start: Play) -> List<List<Action>> {
-  here = start.world.last_cell(start.you)
-  farthest_first = grid.all_cells
-    .filter(cell => sight.can_see(start.world, here, cell))
-    .sorted_by(cell => -here.distance(cell))
-  moves = remedies(start, farthest_first)
-  var found = List<List<Action>>()
-  for move in moves { found.push([move]) }
-
-  // Trying every pair would take minutes.
-  for first in remedies(start, farthest_first[..1]) {
-    for second in moves { found.push([first, second]) }
-  }
-
-  found
-}
-
-fn follow_after(start: Play, opening: [Action], plan: [Task], min_health: Size) -> List<Action>? {
-  var game = copy start
-  for action in opening {
-    game.act(action) catch _ { return none }
-  }
-
-  // `follow` doesn't look after its last action, in which a blast may throw it onto the stairs.
-  way = opening + (try follow(game, plan, min_health))
-  if keeps_health(start, way, min_health) { way } else { none }
-}
-
-// Returns the moves that may stop a load from doing harm: letting it drop, here or a step away,
-// throwing it to one of the cells, or giving what's dangerous about it to something there. A wait
-// and a throw take two turns, which leaves slow monsters in step with the plan.
-fn remedies(game: Play, cells: [Cell]) -> List<Action> {
-  luggage = game.world.things[game.you].holding else panic("the explorer holds something")
-  var moves: List<Action> = [:wait]
-  for direction in Direction.all { moves.push(:step(direction)) }
-  for cell in cells { moves.push(:throw(cell)) }
-  for other in cells.filter_map(cell => game.world.things_at(cell).first()) {
-    for property in [Property.mind, :heat, :weight] {
-      moves.push(:swap(property, Int(luggage), Int(other)))
-    }
-  }
-
-  moves
+// Returns false if the action is refused, or leaves the explorer with too little health.
+fn try_action(edit game: Play, action: Action, standard: Standard) -> Bool {
+  game.act(action) catch _ { return false }
+  game.world.things[game.explorer].health >= standard.min_health
+    or (standard.excuses_last_move and game.outcome() == :through)
 }
 
 fn next_for(game: Play, task: Task) -> Next {
