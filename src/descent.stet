@@ -294,7 +294,11 @@ pub fn Descent.replay(
   }
 
   var game = Descent.arrive(seed, depth, Tally {}, luggage)
-  for action in actions + undone {
+  all = actions + undone
+  for done, action in all {
+    invariant game.seed == seed and game.depth >= depth and game.undone.is_empty()
+    invariant if game.depth == depth { game.luggage == luggage and game.actions == all[..done] }
+
     game.act(action) catch _ { return none }
   }
 
