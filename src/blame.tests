@@ -3,16 +3,14 @@ import random { Rng }
 import ./crowds { any_action, crowded_room, divided_room }
 import ./grid { Cell }
 import ./play { Action, Play }
-import ./scenes { at, cast, go, log_of, scene, the, why, why_gone }
+import ./scenes {
+  altered, at, bare, cast, go, holding, leads_back, log_of, scene, swap_of, the, why, why_after,
+  why_gone, with_added,
+}
 import ./traits { Heat, Traits }
 import ./world { Place }
 
 const rooms_per_seed = 8
-
-// Returns a line without the properties in its brackets, which leaves what happened.
-fn bare(line: Str) -> Text {
-  line.split('(').map(part => part.cut(')').1 else part).join("")
-}
 
 fn events(game: Play, first: EntryId) -> List<(Size, Text)> {
   game.world.journal.entries[first..].map(entry => (entry.turn, bare(entry.text)))
@@ -29,9 +27,7 @@ fn plans(game: Play) -> List<(Cell, List<Cell>?)?> {
 
 // Returns the explanation of a line, if it fails to lead back to `start`.
 fn stray_chain(game: Play, entry: EntryId, start: EntryId) -> List<Text>? {
-  log = game.world.journal
-  if log.explain(entry).any(link => link.entry == start) { return none }
-  ["After: {log.entries[start].text}"] + why(game.world, entry)
+  if leads_back(game.world, entry, start) { none } else { why_after(game.world, entry, start) }
 }
 
 // One game in which a swap was cast, and another in which the player waited instead. Both went on
@@ -66,13 +62,13 @@ fn Fork.act(edit self, action: Action) {
 
 // Gives two things names that nothing else has, so that the log can't mistake them for others.
 fn singled_out(game: Play, a: Int, b: Int) -> Play {
-  var world = copy game.world
-  for edit thing in world.things {
-    if thing.kind is :statue | :sunstone { thing.kind = :boulder }
-  }
+  altered(game, (edit world) => {
+    for edit thing in world.things {
+      if thing.kind is :statue | :sunstone { thing.kind = :boulder }
+    }
 
-  (world.things[a].kind, world.things[b].kind) = (:statue, :sunstone)
-  Play.new(world, game.you, game.castings)
+    (world.things[a].kind, world.things[b].kind) = (:statue, :sunstone)
+  })
 }
 
 // Plays at random. After each swap, the next actions are tried both with it and without it. `check`
@@ -113,9 +109,9 @@ fn Fork.is_enough_without_the_fire(self, entry: EntryId) -> Bool {
   line = events(@real, entry)[0]
   [a, b].any(thing => {
     if @start.world.things[thing].traits.volatility != :flammable { return false }
-    var world = @start.world
-    world.things[thing].traits.volatility = :fireproof
-    var unlit = Fork.new(Play.new(world, @start.you, @start.castings), @casting)
+    fireproofed =
+      altered(@start, (edit world) => { world.things[thing].traits.volatility = :fireproof })
+    var unlit = Fork.new(fireproofed, @casting)
     for move in @moves { unlit.act(move) }
     events(unlit.real, @swap).count(event => event == line)
       > events(unlit.without, @swap).count(event => event == line)
@@ -235,17 +231,16 @@ table Kindling  | lane: Str   | moves: Str | is_wet: Bool {
 
 // Begins with a swap of heat between the bale and a rock.
 fn kindle(kindling: Kindling, had: Heat, given: Heat, check: fn(Fork)) {
-  drawn = scene(kindling.lane)
-  var world = drawn.world
-  (bale, rock) = (the(world, :hay), the(world, :rock))
-  (world.things[bale].traits.heat, world.things[rock].traits.heat) = (had, given)
-  world.things[bale].health = 30
-  _ = world.add(:torch, :held(drawn.you))
-  if kindling.is_wet {
-    world.tiles[at(4).index()].wet_by = world.log("it rains", :plain, [])
-  }
+  start = altered(holding(scene(kindling.lane, castings: 1), :torch), (edit world) => {
+    (bale, rock) = (the(world, :hay), the(world, :rock))
+    (world.things[bale].traits.heat, world.things[rock].traits.heat) = (had, given)
+    world.things[bale].health = 30
+    if kindling.is_wet {
+      world.tiles[at(4).index()].wet_by = world.log("it rains", :plain, [])
+    }
+  })
 
-  var fork = Fork.new(Play.new(world, drawn.you, 1), :swap(:heat, Int(bale), Int(rock)))
+  var fork = Fork.new(start, swap_of(start, :heat, :hay, :rock))
   check(fork)
   for move in kindling.moves.chars {
     fork.act(match move {
@@ -330,10 +325,10 @@ test "a swap is blamed for a knock only if it changed how far that went" {
 }
 
 test "my blow isn't blamed on the mind of a thing that I'd have struck anyway" {
-  var game = scene("G..@S")
-  var drawn = game.world
-  drawn.things[the(drawn, :statue)].traits.brittleness = :soft
-  game = Play.new(drawn, game.you, 1)
+  var game = altered(scene("G..@S"), (edit world) => {
+    world.things[the(world, :statue)].traits.brittleness = :soft
+  })
+
   cast(edit game, :mind, :golem, :statue)
   go(edit game, "e")
   blow = log_of(game.world).find_where(line => line.starts_with("You (stout) hit"))
@@ -443,10 +438,7 @@ test "what I do in a borrowed body leads back to borrowing it" {
 }
 
 test "a troll that sinks through new ice leads back to the swap that froze it" {
-  var game = scene("A.@.~.T\n::::~::")
-  var drawn = game.world
-  _ = drawn.add(:driftwood, :standing(at(4, 1)))
-  game = Play.new(drawn, game.you, 1)
+  var game = with_added(scene("A.@.~.T\n::::~::"), :driftwood, :standing(at(4, 1)))
   go(edit game, "...")
   cast(edit game, :heat, :crystal, :driftwood)
   go(edit game, ".")
@@ -497,10 +489,7 @@ test "a window isn't blamed if the monster would have seen me anyway" {
 }
 
 test "a goblin that crosses my ice to hit me leads back to the swap" {
-  var game = scene("A*.@~.g\n::::~::")
-  var drawn = game.world
-  _ = drawn.add(:driftwood, :standing(at(4, 1)))
-  game = Play.new(drawn, game.you, 1)
+  var game = with_added(scene("A*.@~.g\n::::~::"), :driftwood, :standing(at(4, 1)))
   go(edit game, "...")
   cast(edit game, :heat, :crystal, :driftwood)
   go(edit game, "..")

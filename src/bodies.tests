@@ -2,18 +2,15 @@
 import random
 import ./kinds { Kind }
 import ./play { Play }
-import ./scenes { at, cast, go, log_of, row, scene, the, why, why_gone }
+import ./scenes {
+  altered, at, cast, go, holding, leads_back, log_of, row, scene, the, why, why_gone,
+}
 import ./sketch
 import ./traits { Brittleness, Heat, Weight }
 
 // I hold the load and am shut in, with a boulder and a balloon in sight through a gate. `west` is
 // the two cells on that side of me.
-fn shut_in(load: Kind, west: Str = "##", castings: Size = 3) -> Play {
-  drawn = scene("..#\n{west}@H0o\n..#")
-  var world = drawn.world
-  _ = world.add(load, :held(drawn.you))
-  Play.new(world, drawn.you, castings)
-}
+fn shut_in(load: Kind, west: Str = "##") -> Play { holding(scene("..#\n{west}@H0o\n..#"), load) }
 
 fn health(game: Play) -> Size { game.world.things[game.you].health }
 
@@ -169,13 +166,13 @@ test "a load's blow carries its heat, and sets it off if it's explosive and brea
 // me.
 test "each blow and drop of a load leads back to the swap that made it too heavy" (seed: Int) {
   var rng = random.new(seed)
-  var world = sketch.world_from(".#\nS@H0oo`u!\n.#")
-  me = the(world, :explorer)
-  load = world.add(:rock, :held(me))
-  world.things[me].traits.brittleness = :tough
-  others = world.ids_where(thing => thing.kind is :boulder | :balloon | :feather | :urn)
+  var game = altered(holding(scene(".#\nS@H0oo`u!\n.#", castings: 100), :rock), (edit world) => {
+    world.things[the(world, :explorer)].traits.brittleness = :tough
+  })
 
-  var game = Play.new(world, me, 100), too_heavy_by: EntryId? = none
+  (me, load) = (game.you, the(game.world, :rock))
+  others = game.world.ids_where(thing => thing.kind is :boulder | :balloon | :feather | :urn)
+  var too_heavy_by: EntryId? = none
   for _ in 0..30 {
     swap = game.world.journal.entries.size
     (mine, other) = (if rng.chance(0.5) { me } else { load }, others[rng.below(others.size)])
@@ -185,18 +182,14 @@ test "each blow and drop of a load leads back to the swap that made it too heavy
     expect game.outcome() == :playing and held(game) == :rock
     expect (game.world.journal.entries.size == swap + 1) == can_lift
     cause = too_heavy_by else continue
-    expect leads_back(game, game.world.journal.entries.size - 1, cause)
+    expect leads_back(game.world, game.world.journal.entries.size - 1, cause)
 
     var freed = copy game
     opening = freed.world.journal.entries.size
     under_statue = freed.world.ground_at(at(0, 1)) else panic("it stands on a flagstone")
-    freed.act(:swap(:brittleness, Int(the(world, :bottle)), Int(under_statue)))
+    freed.act(:swap(:brittleness, Int(the(freed.world, :bottle)), Int(under_statue)))
     drop = log_of(freed.world).find_where(line => line.starts_with("You lose hold"))
       else panic("it wasn't dropped")
-    expect leads_back(freed, drop, cause) and leads_back(freed, drop, opening)
+    expect leads_back(freed.world, drop, cause) and leads_back(freed.world, drop, opening)
   }
-}
-
-fn leads_back(game: Play, entry: EntryId, cause: EntryId) -> Bool {
-  game.world.journal.explain(entry).any(link => link.entry == cause)
 }

@@ -7,6 +7,7 @@ import ./heat
 import ./kinds { Kind }
 import ./laws
 import ./play { Play }
+import ./scenes { altered, leads_back }
 import ./traits { Property }
 import ./words
 import ./world { Id, World }
@@ -85,13 +86,13 @@ test "after every turn, things are where they say they are, and none hangs in th
 }
 
 // Makes about a third of the things explosive, since few start out that way and no ground does.
-fn mined(take game: Play, edit rng: random.Rng) -> Play {
-  var world = game.world
-  for edit thing in world.things {
-    if thing.traits.mind != :yours and rng.chance(0.3) { thing.traits.volatility = :explosive }
-  }
-
-  Play.new(world, game.you, game.castings)
+fn mined(game: Play, edit rng: random.Rng) -> Play {
+  altered(
+    game,
+    (edit world) => for edit thing in world.things {
+      if thing.traits.mind != :yours and rng.chance(0.3) { thing.traits.volatility = :explosive }
+    },
+  )
 }
 
 test "what's explosive never ends quietly, unless it falls or sinks" (seed: Int) {
@@ -125,7 +126,7 @@ test "all that a blast does to a thing leads back to what put it there" (seed: I
     history = world.things[id].history
     fires = history.changes.filter_map(change => change.entry)
     for harm in history.wounds + fires + [history.ended_by].filter_map(end => end) {
-      if not world.journal.explain(harm).any(link => link.entry == delivery) {
+      if not leads_back(world, harm, delivery) {
         unexplained.push(world.journal.entries[harm].text)
       }
     }

@@ -3,8 +3,7 @@ import random { Rng }
 import ./grid { Direction }
 import ./kinds { Kind }
 import ./play { Action, Play }
-import ./scenes { at, scene, the }
-import ./sketch
+import ./scenes { altered, at, holding, scene }
 import ./traits { Property }
 
 pub const side = 7
@@ -96,9 +95,7 @@ pub fn divided_room(edit rng: Rng) -> Play {
     drawing.add("\n")
   }
 
-  var world = sketch.world_from(drawing)
-  me = the(world, :explorer)
-  world.things[me].health = 100
-  _ = world.add([Kind.rock, :torch, :flask, :bottle][rng.below(4)], :held(me))
-  Play.new(world, me, turns)
+  room =
+    holding(scene(drawing, castings: turns), [Kind.rock, :torch, :flask, :bottle][rng.below(4)])
+  altered(room, (edit world) => { world.things[room.you].health = 100 })
 }

@@ -1,8 +1,7 @@
 import ./descent { Descent, Tally }
 import ./kinds { Kind }
-import ./play { Play }
 import ./player { Player }
-import ./scenes { at, cast, go, log_of, row, scene, the, why, why_gone }
+import ./scenes { altered, at, cast, go, log_of, row, scene, the, why, why_gone }
 import ./sketch
 
 test "a brazier's heat melts an ice wall and the ice beside it" {
@@ -94,13 +93,13 @@ test "a death in a borrowed body is traced to the swap of minds" {
 }
 
 test "fire crosses freezing hay a cell a turn, eastward as well as westward" {
-  var drawn = scene(each("&\"\"\"..@", "@..\"\"\"&"))
-  var world = drawn.world
-  for edit thing in world.things {
-    if thing.kind == :hay { thing.traits.heat = :freezing }
-  }
+  var game = altered(
+    scene(each("&\"\"\"..@", "@..\"\"\"&")),
+    (edit world) => for edit thing in world.things {
+      if thing.kind == :hay { thing.traits.heat = :freezing }
+    },
+  )
 
-  var game = Play.new(world, drawn.you, 0)
   go(edit game, ".")
   expect log_of(game.world) == ["The brazier (blazing) ignites the hay bale (flammable)."]
 }

@@ -5,7 +5,7 @@ import ./cards
 import ./crowds
 import ./laws
 import ./looks
-import ./scenes { at, cast, go, log_of, row, scene, the, why, why_gone }
+import ./scenes { altered, at, bare, cast, go, log_of, row, scene, the, why, why_gone }
 import ./traits { Brittleness, Heat }
 import ./ink
 
@@ -95,17 +95,14 @@ fn is_about(line: Str, property: Property) -> Bool {
 fn happenings(game: Play) -> List<(Int, Text)> {
   lines = log_of(game.world)
   List
-    .filled_by(
-      lines.size,
-      entry => (entry, lines[entry].split('(').map(part => part.cut(')').1 else part).join("")),
-    )
+    .filled_by(lines.size, entry => (entry, bare(lines[entry])))
     .filter(((_, line)) => not line.contains("upstairs"))
 }
 
 // Plays a room with a thing whose property was changed upstairs, beside the same room with the
 // thing as it was made. Returns the chain of a line that names the change while the two go alike,
 // or of the first line that it adds or alters, if that fails to name it.
-fn wrong_chain(seed: Int, property: Property, given: Traits) -> List<Text>? {
+fn misjudged_change(seed: Int, property: Property, given: Traits) -> List<Text>? {
   var rng = random.new(seed), donor = given
   kinds = Kind.all.filter(
     kind => kind.shape != :flat
@@ -114,14 +111,15 @@ fn wrong_chain(seed: Int, property: Property, given: Traits) -> List<Text>? {
   )
   kind = kinds[rng.below(kinds.size)]
   plain = Luggage { kind, traits: kind.traits(), health: kind.health, changed: [property] }
-  var altered = copy plain
-  traits.trade(property, edit altered.traits, edit donor)
+  var changed = copy plain
+  traits.trade(property, edit changed.traits, edit donor)
 
   // Nothing else moves by itself, or could be steered.
-  var world = crowds.crowded_room(edit rng).world
-  for id in world.ids_where(thing => thing.traits.is_monster()) { world.remove(id) }
-  room = Play.new(world, the(world, :explorer), 0)
-  var real = altered.unpack(room), twin = plain.unpack(room)
+  room = altered(crowds.crowded_room(edit rng), (edit world) => {
+    for id in world.ids_where(thing => thing.traits.is_monster()) { world.remove(id) }
+  })
+
+  var real = changed.unpack(room), twin = plain.unpack(room)
   for _ in 0..10 {
     action = crowds.any_move(edit rng)
     if real.refusal(action) is not none or twin.refusal(action) is not none { continue }
@@ -167,7 +165,7 @@ test "a change from upstairs is named by the first line that it makes different,
   set_time_limit(120s)
   for property in Property.all {
     if property != :mind or given.mind != :yours {
-      expect wrong_chain(seed, property, given) == none
+      expect misjudged_change(seed, property, given) == none
     }
   }
 }

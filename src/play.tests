@@ -1,4 +1,4 @@
-import ./scenes { at, cast, go, row, scene, the, why_gone }
+import ./scenes { altered, at, cast, go, row, scene, the, why_gone, with_added }
 import ./traits { Weight }
 
 test "trade brittleness between a bottle and an iron golem, then throw a rock" {
@@ -56,17 +56,12 @@ test "a load that turns heavy is dropped at once" {
 test "a holder who is explosive blows up when its load breaks it" {
   var game = scene("@*0\nk#.")
   go(edit game, "e")
-  game = Play.new(walled_in(game.world), game.you, 2)
+  game = with_added(game, :wall, :standing(at(0)))
   cast(edit game, :volatility, :explorer, :keg)
   cast(edit game, :weight, :rock, :boulder)
   go(edit game, "...")
   expect why_gone(game.world, :explorer)[..2]
     == ["You (explosive) explode.", ">The rock (massive) hits you (soft) for 5."]
-}
-
-fn walled_in(take world: World) -> World {
-  _ = world.add(:wall, :standing(at(0)))
-  world
 }
 
 test "a borrowed body is slow if it's massive, and can't take the stairs" {
@@ -150,13 +145,10 @@ test "a keg that's against a wall isn't called too heavy" {
 
 test "a thing is called too heavy just if I couldn't move it with room to spare" {
   (mine, its) = (each(Weight.all), each(Weight.all))
-  games = ["@0.", "@0#"].map(lane => {
-    drawn = scene(lane)
-    var world = drawn.world
-    world.things[drawn.you].traits.weight = mine
+  games = ["@0.", "@0#"].map(lane => altered(scene(lane), (edit world) => {
+    world.things[the(world, :explorer)].traits.weight = mine
     world.things[the(world, :boulder)].traits.weight = its
-    Play.new(world, drawn.you, 0)
-  })
+  }))
 
   is_too_heavy = games[0].refusal(:step(:east)) is not none
   for game in games {

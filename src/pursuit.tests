@@ -4,7 +4,7 @@ import ./descent { Descent, Tally }
 import ./kinds { Kind }
 import ./play { Action, Play }
 import ./player { Player }
-import ./scenes { at, cast, go, log_of, scene, the, why, why_gone }
+import ./scenes { at, cast, go, leads_back, log_of, scene, the, why, why_after, why_gone }
 import ./sketch
 import ./traits { Property }
 import ./words
@@ -75,12 +75,12 @@ fn Approach.play_out(self, action: Action) -> (Play, EntryId?) {
 
 // Returns the chain behind a blow, if it leaves out an action without which the hunter never gets
 // to me, or names one without which the blow comes just as soon.
-fn wrong_chain(approach: Approach) -> List<Text>? {
+fn misjudged_deed(approach: Approach) -> List<Text>? {
   (real, some(blow)) = approach.play_out(approach.action) else return none
   (without, usual_blow) = approach.play_out(:wait)
 
   deed = approach.game.world.journal.entries.size
-  is_named = real.world.journal.explain(blow).any(link => link.entry == deed)
+  is_named = leads_back(real.world, blow, deed)
   (hunter, obstacle) = (approach.hunter, approach.obstacle)
   is_wrong = if usual_blow is none {
     // A chain needn't name what only kept the hunter alive, or let it overtake a rat.
@@ -94,11 +94,7 @@ fn wrong_chain(approach: Approach) -> List<Text>? {
     is_named and real.world.turn == without.world.turn and not is_excused
   }
 
-  if is_wrong {
-    ["After: {real.world.journal.entries[deed].text}"] + why(real.world, blow)
-  } else {
-    none
-  }
+  if is_wrong { why_after(real.world, blow, deed) } else { none }
 }
 
 test "what I do to a thing in a hunter's way is named if it lets it through, and not if it's no help" (
@@ -108,7 +104,7 @@ test "what I do to a thing in a hunter's way is named if it lets it through, and
   var rng = random.new(seed)
   for _ in 0..20 {
     approach = any_approach(edit rng) else continue
-    expect wrong_chain(approach) == none
+    expect misjudged_deed(approach) == none
   }
 }
 

@@ -44,7 +44,7 @@ fn Model.restart(edit self) {
 }
 
 // Swaps among what's in sight, often with the player, so that there are deaths and borrowed bodies.
-fn any_action(game: Play, edit rng: Rng) -> Action {
+fn any_action_in_sight(game: Play, edit rng: Rng) -> Action {
   seen = game.world
     .ids_where(thing => thing.kind is not :wall | :flagstone)
     .map(id => Int(id))
@@ -85,7 +85,7 @@ test "any mix of moves, take-backs, put-backs and quitting agrees with the model
     lines = model.now.world.journal.entries.size
     match rng.below(40) {
       0..=18 => {
-        action = any_action(model.now, edit rng)
+        action = any_action_in_sight(model.now, edit rng)
         game.act(action) catch _ {}
         model.move(action)
       }

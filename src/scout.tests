@@ -1,4 +1,4 @@
-import ./scenes { at, scene, the }
+import ./scenes { at, holding, scene, the }
 
 const guarded = "########\n@.*...G>\n!......#"
 
@@ -44,8 +44,5 @@ test "the scout gives up if it's pinned under a load, even one that does no harm
   float: Task = :swap(:weight, drawn.you, the(drawn.world, :balloon))
   plan: List<Task> = [float, float, :go(at(1, 1))]
   expect follow(drawn, plan) is not none
-
-  var world = drawn.world
-  _ = world.add(:feather, :held(drawn.you))
-  expect follow(Play.new(world, drawn.you, drawn.castings), plan) is none
+  expect follow(holding(drawn, :feather), plan) is none
 }

@@ -1,5 +1,4 @@
-import ./play
-import ./scenes { at, cast, go, log_of, row, scene, the, why, why_gone }
+import ./scenes { at, cast, go, log_of, row, scene, the, why, why_gone, with_added }
 
 fn puddles(world: World) -> Int { world.tiles.count(tile => tile.wet_by is not none) }
 
@@ -64,10 +63,7 @@ test "a flood puts out a burning gate, which still holds it back" {
 }
 
 test "a freezing log makes a bridge of ice, which a flame takes away" {
-  var game = scene("A.@~~~.&")
-  var drawn = game.world
-  _ = drawn.add(:driftwood, :standing(at(4)))
-  game = play.Play.new(drawn, game.you, 2)
+  var game = with_added(scene("A.@~~~.&"), :driftwood, :standing(at(4)))
   cast(edit game, :heat, :crystal, :driftwood)
   expect row(game.world, 8) == "A.@_-_.&"
   go(edit game, "e")
