@@ -1,11 +1,12 @@
 // Taking moves back and putting them back, at the keyboard. The numbered cases are the owner's.
 import ./descent { Tally }
+import ./games { arrival, march_to_death, resumed }
 import ./grid { Cell }
 import ./floors
 import ./kinds { Kind }
 import ./player { Player }
-import ./scenes { march_to_death, the, why_gone }
-import ./traits { Property }
+import ./scenes { swap_of, why_gone }
+import ./traits
 import ./luggage
 
 const took_one = "Took back 1 move."
@@ -13,11 +14,6 @@ const none_to_take = "There's no move to take back on this floor."
 const put_one = "Put back 1 move."
 const none_to_put = "There's no move to put back."
 const has_won = "You've won, so nothing can be taken back."
-
-fn Player.swap(edit self, property: Property, a: Kind, b: Kind) {
-  start = @app.descent.floor.start.world
-  _ = @perform(:swap(property, Int(the(start, a)), Int(the(start, b))))
-}
 
 // Presses a key that has to be refused with this reason, and change nothing.
 fn Player.expect_refusal(edit self, key: Str, reason: Str) {
@@ -29,7 +25,7 @@ fn Player.expect_refusal(edit self, key: Str, reason: Str) {
 test "case 1: a flood is taken back, and put back" {
   var player = Player.new(Descent.new(42))
   start = player.screen()
-  _ = player.perform(:swap(:heat, 1061, 1058))  // the brazier and the middle ice wall
+  player.swap(:heat, :brazier, :ice_wall)
   _ = player.press("...")
   flooded = player.app.descent.play
   expect flooded.world.tiles.any(tile => tile.wet_by is not none)
@@ -86,7 +82,7 @@ test "u on any line of the log goes back to just before the move that wrote it" 
   var player = Player.new(Descent.new(42)), before_line = List<Play>()
   for action in player.app.descent.floor.way[..40].list() {
     before = player.app.descent.play
-    player.skip(action)
+    player.skip([action])
     before_line.grow_to(player.app.descent.play.world.journal.entries.size, before)
   }
 
@@ -123,7 +119,7 @@ test "case 4: a new move, even the same one, forgets them, and so does starting 
 
 test "a step that falls doesn't ask again when it's put back" {
   var player = Player.new(Descent.new(1))
-  for action in march_to_death(player.app.descent.floor) { player.skip(action) }
+  player.skip(march_to_death(player.app.descent.floor))
   expect not player.press("u").contains("You are dead")
   expect player.press("U").contains("You are dead") and player.app.descent.tally.deaths == 1
 }
@@ -146,7 +142,7 @@ test "case 7: neither the stairs nor a win can be taken back, and the ending cou
     expect player.app.descent.depth == depth
     player.expect_refusal("u", none_to_take)
     if depth > 1 { player.expect_refusal("U", none_to_put) }
-    for action in copy player.app.descent.floor.way { player.skip(action) }
+    player.skip(player.app.descent.floor.way)
   }
 
   player.expect_refusal("u", has_won)
@@ -180,7 +176,7 @@ test "the line of keys offers u after a death and in the log, and fits 80 column
 
 test "the help gives both keys, and having no castings left mentions u" {
   var player = Player.new(Descent.new(42))
-  for _ in 0..6 { player.skip(:swap(:brittleness, 1058, 1062)) }  // an ice wall and the golem
+  player.skip(List.filled(6, swap_of(player.app.descent.play, :brittleness, :ice_wall, :golem)))
   expect player.footer("c")
     == "You have no castings left. u takes back a move, and R starts the floor over."
 
@@ -196,11 +192,11 @@ test "the bottom line says why a thing has stayed behind, and that game resumes"
     Descent.arrive(749, 8, Tally {}, luggage.Luggage { kind: :crystal, traits: fiend, health: 12 })
   expect arrival_notice(game)
     == "The frost crystal stays behind, since no way through was found with it."
-  expect Player.new(game).resumed().app.descent == game
+  expect resumed(game) == game
 }
 
 test "a death's card can run out of room, and u goes back from a line that I've paged to" {
-  var player = Player.new(Descent.arrive(568, 3, Tally {}))
+  var player = Player.new(arrival(568, 3))
   screen =
     player.press("lllllllllj" + "c@lc@hhjcb" + ".".repeat(30)).lines().map(line => Text(line))
   last_row = screen.find_where(line => line.contains("Press Enter for the rest."))

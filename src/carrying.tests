@@ -1,6 +1,7 @@
 // Taking a thing down the stairs, at the keyboard. The numbered cases are the owner's.
 import ./descent { Descent, Tally }
 import ./floors { Depth }
+import ./games { arrival, before_the_stairs }
 import ./grid { Cell }
 import ./kinds { Kind }
 import ./player { Player }
@@ -10,14 +11,14 @@ import ./world { Id, Thing, World }
 
 // Arrives on a floor of dungeon 42 empty-handed, and follows its way down the stairs.
 fn cross(depth: Depth) -> Player {
-  var player = Player.new(Descent.arrive(42, depth, Tally {}))
+  var player = Player.new(arrival(42, depth))
   player.follow_way()
   player
 }
 
 fn Player.follow_way(edit self) {
   way = @app.descent.floor.way
-  for action in way[..way.size - 1] { @skip(action) }
+  @skip(way[..way.size - 1])
   _ = @perform(way[way.size - 1])
 }
 
@@ -56,7 +57,7 @@ test "case 3: I can throw it, and take that back" {
 
 test "case 4: after I quit, starting over or taking back every move gives me the rock again" {
   var player = cross(2)
-  (arrival, luggage) = (player.app.descent.play, player.held())
+  (start, luggage) = (player.app.descent.play, player.held())
   _ = player.press("llllll")
   found = player.held()
   expect found != luggage and player.load().kind == :rock
@@ -65,7 +66,7 @@ test "case 4: after I quit, starting over or taking back every move gives me the
   var back = player.resumed()
   expect back.frame().runs() == player.frame().runs()
   _ = back.press(each("Ry", "uuuuuu"))
-  expect back.app.descent.play == arrival and back.load().kind == :rock
+  expect back.app.descent.play == start and back.load().kind == :rock
   expect back.world().body_at(back.cell().step(:east, 6)) == found
   expect back.cell().ray(:east, 5).all(cell => back.world().is_vacant(cell))
 }
@@ -129,9 +130,7 @@ fn Player.upstairs_behind(self, entry: Size) -> List<Text> {
 }
 
 test "chains, case 5: my death leads back to the boulder that I made blazing upstairs" {
-  var player = Player.new(Descent.arrive(4, 7, Tally {}))
-  way = player.app.descent.floor.way
-  for action in way[..way.size - 1] { player.skip(action) }
+  var player = Player.new(before_the_stairs(arrival(4, 7)))
   boulder = player.held() else panic("my hands are empty")
   imp = player.world().body_at(player.cell().step(:north, 6)) else panic("there's no imp")
   _ = player.perform(:swap(:heat, Int(boulder), Int(imp)))
@@ -170,7 +169,7 @@ test "u on a line about upstairs is refused, and works on the next line" {
 
 test "a fair way, case 7: W's way keeps 8 health with what I've brought" {
   (seed, depth, kind) = each((188, 6, Kind.boulder), (137, 7, Kind.driftwood))
-  var player = Player.new(Descent.arrive(seed, depth, Tally {}))
+  var player = Player.new(arrival(seed, depth))
   player.follow_way()
   expect player.load().kind == kind
   _ = player.press("Wy")

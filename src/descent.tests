@@ -1,10 +1,14 @@
 import json
 import random { Rng }
 import ./crowds { any_action }
+import ./games {
+  along_the_way, arrival, before_the_stairs, crossed, march_to_death, played, played_out, restored,
+  resumed, waits,
+}
 import ./grid { Direction }
 import ./saves { Saved }
-import ./scenes { march_to_death }
 import ./kinds
+import ./scenes { swap_of, the }
 
 test "following each floor's way wins the game, whatever was tried before a restart" (
   seed: Int,
@@ -19,7 +23,7 @@ test "following each floor's way wins the game, whatever was tried before a rest
     }
 
     game.restart_floor()
-    for action in copy game.floor.way { game.act(action) }
+    game = crossed(game)
   }
 
   expect game.is_won() and game.tally.restarts + game.tally.deaths == floors.last_depth
@@ -29,7 +33,7 @@ test "following each floor's way wins the game, whatever was tried before a rest
 
 test "a death is counted once, and the floor can be tried again" {
   var game = Descent.new(1)
-  for action in march_to_death(game.floor) { game.act(action) }
+  game = played(game, march_to_death(game.floor))
   expect game.play.outcome() is :dead(_) and game.act(:wait) fails :over
   game.restart_floor()
   expect game.play == game.floor.start
@@ -42,19 +46,20 @@ test "a saved game comes back exactly, however it was played" (
   progress: u8,
   fumbles: [Direction; 8],
 ) {
-  var game = Descent.arrive(seed, depth, Tally { deaths: 2 })
-  for action in game.floor.way.first_items(progress).list() { game.act(action) }
+  var game = along_the_way(Descent.arrive(seed, depth, Tally { deaths: 2 }), progress)
   for direction in fumbles {
     game.act(:step(direction)) catch _ {}
   }
 
-  expect json.decode<Saved>(json.encode(Saved.new(game))).restore() == game
+  expect resumed(game) == game
 }
+
+const no_such_thing = 99_999
 
 test "a save whose actions are refused, or lead somewhere else, isn't accepted" {
   var saved = Saved.new(Descent.new(1))
   if each(false, true) { saved.moves_fingerprint = none }
-  expect Saved { ..saved, actions: [:swap(:mind, 0, 99_999)] }.restore() is none
+  expect Saved { ..saved, actions: [:swap(:mind, 0, no_such_thing)] }.restore() is none
   expect Saved { ..saved, actions: [:step(:north)] }.restore() is none
   expect Saved { ..saved, logged: 1 }.restore() is none
 }
@@ -63,9 +68,7 @@ test "a save whose actions are refused, or lead somewhere else, isn't accepted" 
 test "the floors that saves depend on haven't changed" {
   var endings = List<(Int, Int, Int)>()
   for depth in 1..=floors.last_depth {
-    var game = Descent.arrive(1, depth, Tally {})
-    for action in game.floor.way[..game.floor.way.size - 1].list() { game.act(action) }
-    saved = Saved.new(game)
+    saved = Saved.new(before_the_stairs(arrival(1, depth)))
     endings.push((saved.actions.size, saved.position.index(), saved.logged))
   }
 
@@ -83,8 +86,11 @@ test "the floors that saves depend on haven't changed" {
 
 test "a save in which a swap has come to name another thing isn't accepted" {
   var game = Descent.new(1)
-  game.act(:swap(:weight, 1057, 1077))  // me and a hay bale
-  expect with_another_outcome(Saved.new(game), :swap(:weight, 1057, 1076)).restore() is none
+  candle = game.play.world.ids_where(thing => thing.kind == :candle)[1]
+  other: Action = :swap(:weight, Int(game.play.you), Int(candle))
+  expect game.play.refusal(other) is none
+  game.act(swap_of(game.play, :weight, :explorer, :hay))
+  expect with_another_outcome(Saved.new(game), other).restore() is none
 }
 
 // Returns the save with one of its digits changed, or none if that can't be read at all.
@@ -106,9 +112,9 @@ fn with_another_outcome(saved: Saved, action: Action) -> Saved {
   }
 }
 
-fn expect_the_same_game(restored: Descent, game: Descent) {
-  expect (restored.seed, restored.depth, restored.tally) == (game.seed, game.depth, game.tally)
-  (found, left) = (restored.play, game.play)
+fn expect_the_same_game(back: Descent, game: Descent) {
+  expect (back.seed, back.depth, back.tally) == (game.seed, game.depth, game.tally)
+  (found, left) = (back.play, game.play)
   expect (found.castings, found.world.turn) == (left.castings, left.world.turn)
   expect found.world.things.size == left.world.things.size
   for at, was in left.world.things {
@@ -123,15 +129,14 @@ test "a save that's been altered is refused, or else still gives the game that w
 ) {
   set_time_limit(120s)
   var game = Descent.arrive(seed, depth, Tally { deaths: 2 }), rng = random.new(seed)
-  way = game.floor.way
-  for action in way[..1 + rng.below(way.size - 1)].list() { game.act(action) }
+  game = along_the_way(game, 1 + rng.below(game.floor.way.size - 1))
 
   if rng.chance(0.5) and game.actions.size > 1 {
     var rewound = copy game
     rewound.take_back(1 + rng.below(game.actions.size))
     if with_a_wrong_digit(Saved.new(rewound), edit rng) is some(other)
-        and other.restore() is some(restored) {
-      expect restored == rewound
+        and other.restore() is some(back) {
+      expect back == rewound
     }
   }
 
@@ -141,8 +146,8 @@ test "a save that's been altered is refused, or else still gives the game that w
     with_another_outcome(saved, any_action(game.play, edit rng)),
   ]
   for candidate in altered {
-    if candidate is some(other) and other.restore() is some(restored) {
-      expect_the_same_game(restored, game)
+    if candidate is some(other) and other.restore() is some(back) {
+      expect_the_same_game(back, game)
     }
   }
 }
@@ -154,8 +159,7 @@ test "real saves are accepted, from before there were fingerprints and since" {
     + `"tally":{"actions":1,"castings":1,"deaths":0,"restarts":0,"peeks":0},`
     + `"position":{"x":14,"y":14},"logged":1`
     + ending
-  expect json.decode<Saved>(text).restore() is some(game)
-    and game.play.world.traits(game.play.you).weight == :hefty
+  expect restored(text) is some(game) and game.play.world.traits(game.play.you).weight == :hefty
 }
 
 // I carry a brittle wall into its own niche, and make it massive again. That used to crush me, in
@@ -169,16 +173,14 @@ test "a save without a fingerprint isn't accepted if a load had no room to drop"
   crushed = json.decode<Saved>(text)
   expect crushed.restore() is none
 
-  var game = Descent.new(1)
-  for action in crushed.actions { game.act(action) }
+  game = played(Descent.new(1), crushed.actions)
   expect (Saved.new(game).position, Saved.new(game).logged) == (crushed.position, crushed.logged)
   expect game.play.outcome() == :playing and Saved.new(game).restore() == game
 }
 
 test "a save isn't accepted with other moves that lead to the same game" {
-  var game = Descent.new(42), other = Descent.new(42)
-  for direction in [Direction.east, :west] { game.act(:step(direction)) }
-  for direction in [Direction.west, :east] { other.act(:step(direction)) }
+  game = played(Descent.new(42), [:step(:east), :step(:west)])
+  other = played(Descent.new(42), [:step(:west), :step(:east)])
   expect Saved.new(other).fingerprint == Saved.new(game).fingerprint
   expect Saved { ..Saved.new(game), actions: other.actions }.restore() is none
 }
@@ -194,38 +196,37 @@ test "a save isn't accepted if its count of take-backs has changed" {
   expect Saved { ..Saved.new(game), moves_fingerprint: none }.restore() is none
 }
 
-// Returns a game in which a flood is let loose just before the first checkpoint.
-fn long_game(moves: Size) -> Descent {
-  var game = Descent.new(42)
-  for done in 0..moves {
-    game.act(if done == checkpoint_interval - 2 { :swap(:heat, 1061, 1058) } else { :wait })
-  }
-
-  game
+// Makes this many moves. All are waits, but for a flood that's let loose just before the first
+// checkpoint.
+fn flooded_game(count: Size) -> Descent {
+  game = Descent.new(42)
+  var moves = waits(2 * checkpoint_interval)
+  moves[checkpoint_interval - 2] = swap_of(game.play, :heat, :brazier, :ice_wall)
+  played(game, moves[..count])
 }
 
 test "taking back and putting back are exact on either side of a checkpoint" {
   kept = each(0, checkpoint_interval - 1, checkpoint_interval, checkpoint_interval + 1)
-  var game = long_game(2 * checkpoint_interval), plain = long_game(kept)
+  var game = flooded_game(2 * checkpoint_interval), plain = flooded_game(kept)
   game.take_back(game.actions.size - kept)
   expect game.play == plain.play and game.first_fresh() == plain.first_fresh()
 
   var again = copy game
   while not again.undone.is_empty() { again.put_back() }
   expect Descent { ..again, tally: Tally {} }
-    == Descent { ..long_game(2 * checkpoint_interval), tally: Tally {} }
+    == Descent { ..flooded_game(2 * checkpoint_interval), tally: Tally {} }
 
   // The checkpoints of the moves that were taken back mustn't turn up again.
-  for _ in 0..2 * checkpoint_interval { game.act(:wait) }
-  for _ in 0..2 * checkpoint_interval - 1 { plain.act(:wait) }
+  game = played(game, waits(2 * checkpoint_interval))
+  plain = played(plain, waits(2 * checkpoint_interval - 1))
   game.take_back(1)
   expect game.play == plain.play
 }
 
 test "an earlier attempt's checkpoints are forgotten" {
-  var game = long_game(checkpoint_interval)
+  var game = flooded_game(checkpoint_interval)
   game.restart_floor()
-  for _ in 0..=checkpoint_interval { game.act(:wait) }
+  game = played(game, waits(checkpoint_interval + 1))
   game.take_back(1)
   expect game.play.world.turn == checkpoint_interval and game.play.castings == 6
 }
@@ -233,17 +234,15 @@ test "an earlier attempt's checkpoints are forgotten" {
 // Returns a game with a step taken, and three moves to put back.
 fn rewound_game() -> Descent {
   var game = Descent.new(42)
-  for action in [Action.step(:west), :swap(:heat, 1061, 1058), :step(:east), :step(:west)] {
-    game.act(action)
-  }
-
+  melt = swap_of(game.play, :heat, :brazier, :ice_wall)
+  game = played(game, [:step(:west), melt, :step(:east), :step(:west)])
   game.take_back(3)
   game
 }
 
 test "a save isn't accepted if its moves to put back have changed, even to ones that end alike" {
   game = rewound_game()
-  expect json.decode<Saved>(json.encode(Saved.new(game))).restore() == game
+  expect resumed(game) == game
 
   melt = game.undone[0]
   undone: List<Action> = each(
@@ -251,7 +250,7 @@ test "a save isn't accepted if its moves to put back have changed, even to ones 
     [melt, :step(:east)],
     [melt, :step(:east), :step(:west), :wait],
     [melt, :step(:west), :step(:east)],
-    [:swap(:heat, 1061, 99_999), :step(:east), :step(:west)],
+    [:swap(:heat, Int(the(game.play.world, :brazier)), no_such_thing), :step(:east), :step(:west)],
   )
 
   expect Saved { ..Saved.new(game), undone }.restore() is none
@@ -283,7 +282,7 @@ test "a real save with moves to put back is accepted" {
     + `"undone":[{"swap":["heat",1061,1058]},{"step":"east"},{"step":"west"}],`
     + `"tally":{"actions":4,"castings":1,"deaths":0,"restarts":0,"peeks":0,"take_backs":1},`
     + `"position":{"x":36,"y":14},"logged":0,"fingerprint":3002552106,"moves_fingerprint":358217251}`
-  expect json.decode<Saved>(text).restore() == rewound_game()
+  expect restored(text) == rewound_game()
 }
 
 // One wait into floor 5 of dungeon 42, with a light boulder from floor 4.
@@ -297,8 +296,7 @@ fn save_with_luggage() -> Text {
 
 // If this fails, a change to a fingerprint has made players' saves unusable.
 test "a real save with a thing that was carried is accepted" {
-  expect json.decode<Saved>(save_with_luggage()).restore() is some(game)
-    and luggage.pack(game.play)?.kind == :boulder
+  expect restored(save_with_luggage()) is some(game) and luggage.pack(game.play)?.kind == :boulder
 }
 
 test "a save isn't accepted if the thing that was carried has changed" {
@@ -314,7 +312,7 @@ test "a save isn't accepted if the thing that was carried has changed" {
     (`,"moves_fingerprint":149506849`, ""),
   )
 
-  expect json.decode<Saved>(save_with_luggage().replace(was, now)).restore() is none
+  expect restored(save_with_luggage().replace(was, now)) is none
 }
 
 test "that's so even if the thing has since been destroyed, and the game is the same" {
@@ -338,12 +336,8 @@ test "all the way down, I arrive with just what I held on the stairs, and that c
   set_time_limit(120s)
   var game = Descent.new(seed)
   for depth in 2..=floors.last_depth {
-    var upstairs = copy game.play
-    for action in copy game.floor.way {
-      game.act(action)
-      upstairs.act(action)
-    }
-
+    upstairs = played_out(game.play, game.floor.way)
+    game = crossed(game)
     bare = floors.generate(seed, depth).start.world
     extras = game.play.world.things[bare.things.size..]
     held = upstairs.world.things.filter(thing => thing.place == :held(upstairs.explorer))
@@ -352,7 +346,7 @@ test "all the way down, I arrive with just what I held on the stairs, and that c
     expect extras.all(thing => thing.place == :held(game.play.you))
   }
 
-  expect json.decode<Saved>(json.encode(Saved.new(game))).restore() == game
+  expect resumed(game) == game
 }
 
 // The version whose log said nothing of upstairs wrote this, after two scorches from the boulder.
@@ -363,6 +357,5 @@ test "a real save with a changed thing is accepted, though its log now has more 
     + `"undone":["wait"],"tally":{"actions":101,"castings":6,"deaths":0,"restarts":0,"peeks":0,`
     + `"take_backs":1},"position":{"x":34,"y":2},"logged":2,"fingerprint":1965885535,`
     + `"moves_fingerprint":2244989749}`
-  expect json.decode<Saved>(text).restore() is some(game)
-    and game.play.world.journal.entries.size == 4
+  expect restored(text) is some(game) and game.play.world.journal.entries.size == 4
 }

@@ -1,3 +1,4 @@
+import ./games { played_out }
 import ./grid { Direction }
 import ./luggage { pack }
 import ./traits { Heat, Traits }
@@ -14,8 +15,7 @@ fn can_stroll(game: Play) -> Bool {
 
 test "every floor has a way through, and it isn't a stroll" (seed: Int, depth: Depth) {
   floor = generate(seed, depth)
-  var game = copy floor.start
-  for action in floor.way { game.act(action) }
+  game = played_out(floor.start, floor.way)
   expect game.outcome() == :through and game.castings >= design(depth).spare_castings
   expect not can_stroll(floor.start)
 }
@@ -182,8 +182,7 @@ test "an empty-handed way may go below 8 health in its very last move" {
   floor = generate(2305, 5)
   expect floor.way.size == 113 and least_health(floor.start, floor.way[..112]) == 12
 
-  var game = copy floor.start
-  for action in floor.way[..112] { game.act(action) }
+  var game = played_out(floor.start, floor.way[..112])
   logged = game.world.journal.entries.size
   game.act(floor.way[112])
   news = game.world.journal.entries[logged..].map(entry => entry.text)

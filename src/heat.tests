@@ -1,4 +1,4 @@
-import ./descent { Descent, Tally }
+import ./games { arrival }
 import ./kinds { Kind }
 import ./player { Player }
 import ./scenes { altered, at, cast, go, log_of, row, scene, the, why, why_gone }
@@ -129,7 +129,7 @@ test "a thing catches fire just if it's hot or was beside a blaze, and burns fro
 }
 
 test "chains, case 8: a fire that a blast starts leads back to my throw" {
-  var player = Player.new(Descent.arrive(921, 4, Tally {}))
+  var player = Player.new(arrival(921, 4))
   _ = player.press(
     "chhhhhhhhjckhkhkchkkkkkhkkkkclljljclllklklkcwkkkkklthhhhhhhhhhktjchhhhhhhhhhhhkccm..."
   )

@@ -9,9 +9,8 @@ import server/scenarios {
   set_disk_fault, start_command, wait, write_file,
 }
 import ./descent { Tally }
-import ./floors { Depth }
+import ./games { along_the_way, arrival, crossed, march_to_death, played, save_of, waited }
 import ./player { Player }
-import ./scenes { march_to_death }
 
 const home: List<Str> = ["XDG_STATE_HOME=state"]
 const save_path = "state/swapper/save.json"
@@ -27,7 +26,7 @@ fn frame(game: HostProcess) -> tui.Frame {
 
 fn screen(game: HostProcess) -> Text { frame(game).text() }
 
-// Types the keys, and waits for the screen to show the text.
+// Types the keys, and moves for the screen to show the text.
 fn press(game: HostProcess, keys: Str, expected: Str) {
   game.type_text(keys)
   expect becomes_true(2s, () => screen(game).contains(expected))
@@ -180,11 +179,7 @@ test "the screen says so whenever the save is behind the game, and only then" (
 // Twelve moves into floor 7 of dungeon 42, with the last move taken out of the list.
 fn stale_save() -> Saved {
   tally = Tally { actions: 700, castings: 31, deaths: 2, restarts: 3, peeks: 4 }
-  var game = Descent.arrive(42, 7, tally)
-  for action in game.floor.way[..12].list() {
-    game.act(action) catch _ { panic("the way was refused") }
-  }
-
+  game = along_the_way(Descent.arrive(42, 7, tally), 12)
   Saved { ..Saved.new(game), actions: game.actions[..11].list() }
 }
 
@@ -206,11 +201,11 @@ test "y starts a stale save's floor over with its score, and that then resumes" 
     } else {
       press(game, "y", "7/8 The Warrens")
       expect screen(game) == floor_start
-      expect becomes_true(2s, () => read_file(save_path) == json.encode(Saved.new(fresh)))
+      expect becomes_true(2s, () => read_file(save_path) == save_of(fresh))
       game.type_text("q")
     }
 
-    expect game.wait_for_exit(2s) == 0 and read_file(save_path) == json.encode(Saved.new(fresh))
+    expect game.wait_for_exit(2s) == 0 and read_file(save_path) == save_of(fresh)
     expect screen(start("", "Castings")) == floor_start
   })
 }
@@ -306,7 +301,7 @@ test "case 8: an earlier save's moves can be taken back, and damage to them gets
     first = start("", "7/8 The Warrens")
     press(first, "u".repeat(13), "no move to take back")
     press(first, "z", "arrows move")
-    expect screen(first) == Player.new(Descent.arrive(42, 7, Tally {})).screen()
+    expect screen(first) == Player.new(arrival(42, 7)).screen()
 
     // A move is removed or can't be read, or the same happens to the whole list.
     (was, now) = each(
@@ -363,12 +358,7 @@ test "carrying, case 6: an earlier save resumes empty-handed, and stays so" with
 test "carrying, case 7: the rock is saved, but the floor that's offered is empty-handed"
     with scenarios {
   scenarios.run(main, autostart: false, settings: home, () => {
-    var crossed = Descent.arrive(42, 2, Tally {})
-    for action in copy crossed.floor.way {
-      crossed.act(action) catch _ { panic("the way was refused") }
-    }
-
-    write_file(save_path, json.encode(Saved.new(crossed)))
+    write_file(save_path, save_of(crossed(arrival(42, 2))))
     first = start("", "holding the rock")
     first.type_text("ll")
     text = quit(first)
@@ -381,16 +371,6 @@ test "carrying, case 7: the rock is saved, but the floor that's offered is empty
   })
 }
 
-// Returns the save of a game that's this many waits into a floor.
-fn waited(seed: Int, depth: Depth, waits: Size) -> Text {
-  var game = Descent.arrive(seed, depth, Tally {})
-  for _ in 0..waits {
-    game.act(:wait) catch _ { panic("waiting was refused") }
-  }
-
-  json.encode(Saved.new(game))
-}
-
 // Presses the keys, and gives the game time to save.
 fn play(game: HostProcess, keys: Str) {
   game.type_text(keys)
@@ -398,7 +378,7 @@ fn play(game: HostProcess, keys: Str) {
 }
 
 fn one_wait_into_floor_2() -> HostProcess {
-  write_file(save_path, waited(42, 2, 0))
+  write_file(save_path, save_of(waited(42, 2, 0)))
   game = start("", "2/8 The Stores")
   play(game, ".")
   game
@@ -416,7 +396,7 @@ const not_saved = "your game wasn't saved"
 test "losing saves, case 1: a save that's moved over mine is left alone, unless I say y"
     with scenarios {
   scenarios.run(main, autostart: false, settings: home, () => {
-    (game, backup) = (one_wait_into_floor_2(), waited(42, 8, 0))
+    (game, backup) = (one_wait_into_floor_2(), save_of(waited(42, 8, 0)))
     write_file(save_path, backup)
     play(game, ".")
     expect read_file(save_path) == backup
@@ -429,7 +409,7 @@ test "losing saves, case 1: a save that's moved over mine is left alone, unless 
     match each(0..4) {
       0 => {
         game.type_text("qy")
-        expect game.wait_for_exit(2s) == 0 and read_file(save_path) == waited(42, 2, 2)
+        expect game.wait_for_exit(2s) == 0 and read_file(save_path) == save_of(waited(42, 2, 2))
         return
       }
       1 => {
@@ -458,10 +438,10 @@ test "losing saves, case 2: a game that's begun after the folder was removed is 
     remove_folder()
     second = start("--seed 7", "You know one spell")
     play(second, "\r...")
-    expect quit(second) == waited(7, 1, 3)
+    expect quit(second) == save_of(waited(7, 1, 3))
 
     first.type_text(".qn")
-    expect first.wait_for_exit(2s) == 1 and read_file(save_path) == waited(7, 1, 3)
+    expect first.wait_for_exit(2s) == 1 and read_file(save_path) == save_of(waited(7, 1, 3))
   })
 }
 
@@ -471,7 +451,7 @@ test "losing saves, case 3: a save or a folder that's been removed is made again
     if each(false, true) { remove_file(save_path) } else { remove_folder() }
     more = each(0, 1)
     play(game, ".".repeat(more))
-    expect quit(game) == waited(42, 2, 1 + more)
+    expect quit(game) == save_of(waited(42, 2, 1 + more))
   })
 }
 
@@ -484,9 +464,9 @@ type Leaving = yes | no | interrupt | signal
 fn begin_by(beginning: Beginning) -> HostProcess {
   match beginning {
     :fresh => {}
-    :resumed => write_file(save_path, waited(42, 1, 0))
+    :resumed => write_file(save_path, save_of(waited(42, 1, 0)))
     :replacing => write_file(save_path, "shopping list")
-    :offered => write_file(save_path, waited(42, 1, 0).replace(`"logged":0`, `"logged":1`))
+    :offered => write_file(save_path, save_of(waited(42, 1, 0)).replace(`"logged":0`, `"logged":1`))
   }
 
   game = start_command(
@@ -506,20 +486,20 @@ test "whatever is done to the save during play, no game is lost unless I ask or 
   set_time_limit(120s)
   scenarios.run(main, autostart: false, settings: home, () => {
     game = begin_by(beginning)
-    var waits = 0, mine = waited(42, 1, 0), theirs: Text? = none
+    var moves = 0, mine = save_of(waited(42, 1, 0)), theirs: Text? = none
     for meddling in meddlings {
       match meddling {
         :move => {
           play(game, ".")
-          waits += 1
-          expect read_file(save_path) == (theirs else waited(42, 1, waits))
+          moves += 1
+          expect read_file(save_path) == (theirs else save_of(waited(42, 1, moves)))
           expect screen(game).contains("Not saved") == (theirs is not none)
           expect bottom_line(game).contains("Another save") == (theirs is not none)
         }
         :backup | :junk | :earlier_self => {
           text = match meddling {
-            :backup => waited(7, 1, 0)
-            :earlier_self => waited(42, 1, 0)
+            :backup => save_of(waited(7, 1, 0))
+            :earlier_self => save_of(waited(42, 1, 0))
             else => ""
           }
 
@@ -550,7 +530,7 @@ test "whatever is done to the save during play, no game is lost unless I ask or 
 
     exit_code = game.wait_for_exit(2s) else panic("it's still running")
     is_lost = theirs is not none and leaving != :yes
-    expect read_file(save_path) == if is_lost { theirs } else { waited(42, 1, waits) }
+    expect read_file(save_path) == if is_lost { theirs } else { save_of(waited(42, 1, moves)) }
     expect game.terminal_output().contains(not_saved) == is_lost
     if leaving is :yes | :no {
       expect exit_code == if is_lost { 1 } else { 0 }
@@ -574,28 +554,24 @@ test "two copies that are both running only replace each other's save after a y"
     remove_folder()
     second = start("--seed 7", "You know one spell")
     play(second, "\r")
-    for waits in 1..=3 {
+    for moves in 1..=3 {
       first.type_text(".")
       play(second, ".")
-      expect read_file(save_path) == waited(7, 1, waits)
+      expect read_file(save_path) == save_of(waited(7, 1, moves))
     }
 
     first.type_text("qy")
     expect first.wait_for_exit(2s) == 0
     second.type_text("qn")
-    expect second.wait_for_exit(2s) == 1 and read_file(save_path) == waited(42, 2, 4)
+    expect second.wait_for_exit(2s) == 1 and read_file(save_path) == save_of(waited(42, 2, 4))
   })
 }
 
 test "any key but y or n returns to play, even in a game that's over" with scenarios {
   set_time_limit(120s)
   scenarios.run(main, autostart: false, settings: home, () => {
-    var dead = Descent.new(1)
-    for action in march_to_death(dead.floor) {
-      dead.act(action) catch _ { panic("it was refused") }
-    }
-
-    write_file(save_path, json.encode(Saved.new(dead)))
+    dead = played(Descent.new(1), march_to_death(Descent.new(1).floor))
+    write_file(save_path, save_of(dead))
     game = start("", "You are dead")
     write_file(save_path, "shopping list")
     press(game, "q", replace_it)
@@ -606,7 +582,7 @@ test "any key but y or n returns to play, even in a game that's over" with scena
     expect screen(game).contains("Not saved") and screen(game).contains("You are dead")
 
     remove_file(save_path)
-    expect becomes_true(2s, () => read_file(save_path) == json.encode(Saved.new(dead)))
+    expect becomes_true(2s, () => read_file(save_path) == save_of(dead))
   })
 }
 
@@ -619,13 +595,13 @@ test "a save that arrives while the game is saving is kept, except at the last i
     for operation in 1..=60 {
       remove_file(save_path)
       play(game, ".")
-      (_, arrival) = sim.pause_at_file_operation(
+      (_, interruption) = sim.pause_at_file_operation(
         operation,
         1m,
         () => play(game, "."),
         _ => write_file(save_path, "backup"),
       )
-      if arrival is none { break }
+      if interruption is none { break }
       wait(1s)
       tried += 1
       if read_file(save_path) != "backup" { lost_at.push(operation) }
@@ -650,7 +626,7 @@ test "README.md's first swap goes as it says" with scenarios {
 
 test "a new game leaves another save alone, just as the game before it would" with scenarios {
   scenarios.run(main, autostart: false, settings: home, () => {
-    (game, backup) = (one_wait_into_floor_2(), waited(42, 8, 0))
+    (game, backup) = (one_wait_into_floor_2(), save_of(waited(42, 8, 0)))
     write_file(save_path, backup)
     play(game, "Ny")
     top_line = Text(screen(game).lines()[0])
@@ -666,7 +642,7 @@ test "without XDG_STATE_HOME, the game saves under HOME" with scenarios {
     game = start("--seed 42", "You know one spell")
     game.type_text("\rq")
     expect game.wait_for_exit(2s) == 0
-    expect read_file("me/.local/state/swapper/save.json") == waited(42, 1, 0)
+    expect read_file("me/.local/state/swapper/save.json") == save_of(waited(42, 1, 0))
   })
 }
 
@@ -681,7 +657,7 @@ test "with nowhere to save, it says what to set" with scenarios {
 
 test "--seed for another dungeon says which one is saved" with scenarios {
   scenarios.run(main, autostart: false, settings: home, () => {
-    write_file(save_path, waited(42, 1, 0))
+    write_file(save_path, save_of(waited(42, 1, 0)))
     result = run_command("--seed 7")
     expect result.exit_code == 1
     expect result.stderr == "swapper: a game in dungeon 42 is saved. --new replaces it\n"

@@ -1,12 +1,14 @@
 // Someone at the keyboard, for tests of the screens.
-import json
 import extra/term_ui as ui
 import extra/tui { Frame }
 import ./app { App }
 import ./descent { Descent }
+import ./games
 import ./grid { Cell }
+import ./kinds { Kind }
 import ./play { Action }
-import ./saves { Saved }
+import ./scenes { swap_of }
+import ./traits { Property }
 import ./view
 import ./world { Id }
 
@@ -34,10 +36,7 @@ pub fn Player.footer(edit self, keys: Str) -> Text {
 }
 
 // Quits, and starts again.
-pub fn Player.resumed(self) -> Player {
-  saved = json.decode<Saved>(json.encode(Saved.new(@app.descent)))
-  Player.new(saved.restore() else panic("the save was refused"))
-}
+pub fn Player.resumed(self) -> Player { Player.new(games.resumed(@app.descent)) }
 
 // Presses the keys for an action, one at a time, as a person would.
 pub fn Player.perform(edit self, action: Action) -> Text {
@@ -57,9 +56,17 @@ pub fn Player.perform(edit self, action: Action) -> Text {
   }
 }
 
-// Takes an action without its keys, which is much quicker.
-pub fn Player.skip(edit self, action: Action) {
-  @app.descent.act(action) catch e { panic("it was refused: {e.name}") }
+pub fn Player.perform_all(edit self, actions: [Action]) {
+  for action in actions { _ = @perform(action) }
+}
+
+pub fn Player.swap(edit self, property: Property, a: Kind, b: Kind) {
+  _ = @perform(swap_of(@app.descent.play, property, a, b))
+}
+
+// Takes actions without their keys, which is much quicker.
+pub fn Player.skip(edit self, actions: [Action]) {
+  @app.descent = games.played(@app.descent, actions)
 }
 
 fn Player.move_cursor(edit self, target: Cell) {

@@ -1,6 +1,6 @@
 // What let a monster get to me. The numbered cases are the owner's.
 import random { Rng }
-import ./descent { Descent, Tally }
+import ./games { arrival }
 import ./kinds { Kind }
 import ./play { Action, Play }
 import ./player { Player }
@@ -10,12 +10,12 @@ import ./traits { Property }
 import ./words
 
 test "chains, case 4: my death leads back to the swap that let the killer in" {
-  (seed, depth, keys, waits, opening) = each(
+  (seed, depth, keys, turns, opening) = each(
     (568, 3, "llllllllljc@lc@hhjcb", 30, "The boulder breaks apart."),
     (917, 2, "kkkkkllkkcjjjjjjjhjccb", 13, "The rat shatters."),
   )
-  var player = Player.new(Descent.arrive(seed, depth, Tally {}))
-  expect not player.press(keys + ".".repeat(waits - 1)).contains("You are dead")
+  var player = Player.new(arrival(seed, depth))
+  expect not player.press(keys + ".".repeat(turns - 1)).contains("You are dead")
   expect player.press(".").contains("You are dead")
 
   story = why_gone(player.app.descent.play.world, :explorer)

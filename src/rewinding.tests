@@ -1,14 +1,13 @@
 // Random mixes of playing, taking back, putting back and quitting, against a model that keeps a
 // whole copy of the game from before every move.
-import json
 import random { Rng }
 import ./descent { Descent, Tally }
 import ./floors { Depth }
+import ./games { resumed }
 import ./grid { Direction }
 import ./kinds { Kind }
 import ./luggage { Luggage }
 import ./play { Action, Play }
-import ./saves { Saved }
 import ./traits
 
 // `past` and `future` each have the nearest game last.
@@ -107,10 +106,7 @@ test "any mix of moves, take-backs, put-backs and quitting agrees with the model
         game.put_back() catch _ {}
         model.put_back()
       }
-      38 => {
-        saved = json.decode<Saved>(json.encode(Saved.new(game)))
-        game = saved.restore() else panic("the save was refused")
-      }
+      38 => game = resumed(game)
       else => {
         game.restart_floor()
         model.restart()

@@ -1,4 +1,5 @@
 import system { FakeDisk }
+import ./games { waited }
 
 with Fs, Disk, FileInfo, FileControl = FakeDisk.new()
 
@@ -7,17 +8,8 @@ fn opened() -> SaveFile {
   SaveFile { folder: "swapper", path: "swapper/save.json" }
 }
 
-fn after_waits(count: Size) -> Descent {
-  var game = Descent.new(1)
-  for _ in 0..count {
-    game.act(:wait) catch _ { panic("waiting was refused") }
-  }
-
-  game
-}
-
 test "a power cut while saving leaves the old game or the new one" {
-  (earlier, later) = (after_waits(0), after_waits(1))
+  (earlier, later) = (waited(1, 1, 0), waited(1, 1, 1))
   var file = opened()
   file.store(Saved.new(earlier))
 
@@ -30,15 +22,15 @@ test "a power cut while saving leaves the old game or the new one" {
 
 test "a save that failed, however far it got, isn't taken for someone else's" {
   var file = opened()
-  file.store(Saved.new(after_waits(0)))
-  for waits in 1..=2 {
+  file.store(Saved.new(waited(1, 1, 0)))
+  for moves in 1..=2 {
     Fs.failing_changes = [Fs.changes_tried + each(0..8)]
-    file.store(Saved.new(after_waits(waits))) catch io.Error(_) {}
+    file.store(Saved.new(waited(1, 1, moves))) catch io.Error(_) {}
   }
 
   Fs.failing_changes = []
-  file.store(Saved.new(after_waits(3)))
-  expect file.load() == :game(after_waits(3))
+  file.store(Saved.new(waited(1, 1, 3)))
+  expect file.load() == :game(waited(1, 1, 3))
 }
 
 test "a folder, or a file that can't be read, is left alone like any other save" {
@@ -50,5 +42,5 @@ test "a folder, or a file that can't be read, is left alone like any other save"
     Fs.read.answer_next(:failed(:denied))
   }
 
-  expect file.store(Saved.new(after_waits(0))) fails Displaced {}
+  expect file.store(Saved.new(waited(1, 1, 0))) fails Displaced {}
 }

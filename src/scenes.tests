@@ -1,6 +1,5 @@
 // Helpers for tests that set a scene from a drawing.
-import ./floors { Floor }
-import ./grid { Cell, Direction }
+import ./grid { Cell }
 import ./journal { EntryId }
 import ./kinds { Kind }
 import ./play { Action, Play }
@@ -94,20 +93,4 @@ pub fn go(edit game: Play, steps: Str) {
       else => :wait
     })
   }
-}
-
-// Follows a floor's way until one step would be fatal, and takes that step.
-pub fn march_to_death(floor: Floor) -> List<Action> {
-  var game = copy floor.start
-  for done, action in floor.way {
-    for direction in Direction.all {
-      var tried = copy game
-      tried.act(:step(direction)) catch _ { continue }
-      if tried.outcome() is :dead(_) { return floor.way[..done].list() + [:step(direction)] }
-    }
-
-    game.act(action) catch _ { panic("the way was refused") }
-  }
-
-  panic("the way never passes an edge")
 }

@@ -1,10 +1,10 @@
 // A Session runs the view with no terminal.
 import random
+import ./games { arrival, march_to_death }
 import ./grid { Direction }
 import ./play { Action }
 import ./player { Player }
-import ./saves { Saved }
-import ./scenes { march_to_death }
+import ./scenes
 
 test "the map fills a terminal of any size" {
   (columns, rows) = each((80, 24), (133, 41), (250, 70))
@@ -57,7 +57,7 @@ test "the explorer swaps weight with the floor" {
 
 test "the keys swap the property and the two things that were chosen" {
   property = each(traits.Property.all)
-  var player = Player.new(Descent.arrive(3, 8, descent.Tally {}))
+  var player = Player.new(arrival(3, 8))
   var rng = random.new(Int(property)), tried = 0
   for action in copy player.app.descent.floor.way {
     game = player.app.descent.play
@@ -73,7 +73,7 @@ test "the keys swap the property and the two things that were chosen" {
       tried += 1
     }
 
-    player.skip(action)
+    player.skip([action])
   }
 
   expect tried > 0
@@ -85,13 +85,13 @@ test "there's no aiming a throw with empty hands" {
 
 test "a floor can be played through at the keyboard" {
   var player = Player.new(Descent.new(each(1..3)))
-  for action in copy player.app.descent.floor.way { _ = player.perform(action) }
+  player.perform_all(player.app.descent.floor.way)
   expect player.screen().starts_with("2/8 The Stores  Health 20")
 }
 
 fn dead_player() -> Player {
   var player = Player.new(Descent.new(1))
-  for action in march_to_death(player.app.descent.floor) { _ = player.perform(action) }
+  player.perform_all(march_to_death(player.app.descent.floor))
   expect player.screen().contains("you'd fall. Step there anyway?")
   _ = player.press("y")
   player
@@ -125,7 +125,7 @@ test "the log can be followed from any line back to the spell" {
 test "a held-down key never walks the explorer off an edge" {
   var player = Player.new(Descent.new(1))
   march = march_to_death(player.app.descent.floor)
-  for action in march { _ = player.perform(action) }
+  player.perform_all(march)
   for _ in 0..5 { _ = player.perform(march[march.size - 1]) }
   expect player.app.descent.actions.size == march.size - 1
 }
@@ -160,7 +160,7 @@ test "watching the way plays it to the stairs, and leaves the player's game alon
 
 test "the last floor ends the game" {
   var player = Player.new(Descent.arrive(1, floors.last_depth, descent.Tally { deaths: 1 }))
-  for action in copy player.app.descent.floor.way { _ = player.perform(action) }
+  player.perform_all(player.app.descent.floor.way)
   expect player.screen().contains("You have won, in dungeon 1.")
   expect player.press("lR.ct").contains("1 death, 0 restarts and 0 peeks")
 }
@@ -184,17 +184,10 @@ test "random keys never break the game, and Esc always gets back to it" (
     "h", "j", "k", "l", "c", "c", "t", "i", "m", "\r", "\r", "\t", "/", "@", "w", "b", "v", "y",
     "?", "R", "W", ".", "u", "U",
   ]
-  var player =
-    Player.new(Descent.arrive(seed, 5, descent.Tally {}), (20 + seed % 80, 4 + seed % 30))
+  var player = Player.new(arrival(seed, 5), (20 + seed % 80, 4 + seed % 30))
   for choice in choices.first_items(100) { _ = player.press(keys[choice % keys.size]) }
   _ = player.press("\x1b")
   expect player.app.mode is :exploring
-}
-
-// Returns what someone sees who quits now and comes back, with its colors.
-fn on_return(player: Player) -> List<Line> {
-  game = Saved.new(player.app.descent).restore() else panic("the save was refused")
-  Player.new(game).frame().runs()
 }
 
 test "old lines of the log don't come back as news" {
@@ -204,9 +197,9 @@ test "old lines of the log don't come back as news" {
   }
 
   expect player.screen().contains("The iron golem shatters")
-  expect on_return(player) == player.frame().runs()
+  expect player.resumed().frame().runs() == player.frame().runs()
   expect not player.press("..").contains("and more before this")
-  expect on_return(player) == player.frame().runs()
+  expect player.resumed().frame().runs() == player.frame().runs()
 }
 
 type Stray = step(Direction) | wait | restart | peek | take_back | put_back
@@ -217,10 +210,10 @@ test "the whole screen comes back as it was left" (
   strays: [Stray; 3],
 ) {
   set_time_limit(120s)
-  var player = Player.new(Descent.arrive(seed, depth, descent.Tally {}))
+  var player = Player.new(arrival(seed, depth))
   way = player.app.descent.floor.way
   var rng = random.new(seed)
-  for action in way[..rng.below(way.size)].list() { player.skip(action) }
+  player.skip(way[..rng.below(way.size)])
   for stray in strays {
     _ = match stray {
       :step(direction) => player.perform(:step(direction))
@@ -235,7 +228,7 @@ test "the whole screen comes back as it was left" (
 
     // Like the q that quits, Esc takes away any notice.
     _ = player.press("\x1b")
-    expect on_return(player) == player.frame().runs()
+    expect player.resumed().frame().runs() == player.frame().runs()
   }
 }
 
