@@ -5,6 +5,7 @@ import ./floors { Depth, Floor }
 import ./grid { Direction }
 import ./play { Action, Play }
 import ./saves { Saved }
+import ./scenes { swap_of }
 
 // Returns the start of a floor, with empty hands and no score.
 pub fn arrival(seed: Int, depth: Depth) -> Descent { Descent.arrive(seed, depth, Tally {}) }
@@ -65,4 +66,13 @@ pub fn march_to_death(floor: Floor) -> List<Action> {
   }
 
   panic("the way never passes an edge")
+}
+
+// Returns dungeon 42 with a step taken, and three moves to put back.
+pub fn rewound_game() -> Descent {
+  var game = Descent.new(42)
+  melt = swap_of(game.play, :heat, :brazier, :ice_wall)
+  game = played(game, [:step(:west), melt, :step(:east), :step(:west)])
+  game.take_back(3)
+  game
 }

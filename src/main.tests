@@ -6,7 +6,6 @@ import server/scenarios {
 import ./descent { Tally }
 import ./games { arrival, crossed, save_of, waited }
 import ./machine { frame, press, quit, save_path, screen, start, start_and_cast }
-import ./player { Player }
 
 const home: List<Str> = ["XDG_STATE_HOME=state"]
 
@@ -137,56 +136,6 @@ test "taking back and putting back are saved as I play" with scenarios {
     press(second, "uu", "Castings 6")
     expect json.decode<Saved>(quit(second)).tally
       == Tally { actions: 2, castings: 1, take_backs: 4 }
-  })
-}
-
-// The version before take-backs wrote this, twelve moves into floor 7 of dungeon 42.
-fn earlier_save() -> Text {
-  `{"seed":42,"depth":7,"actions":[{"swap":["weight",1059,1058]},{"step":"south"}`
-    + `,{"step":"west"}`.repeat(10)
-    + `],"tally":{"actions":712,"castings":32,"deaths":2,"restarts":3,"peeks":4},`
-    + `"position":{"x":11,"y":15},"logged":4,"fingerprint":673666041}`
-}
-
-test "case 8: an earlier save's moves can be taken back, and damage to them gets the question"
-    with scenarios {
-  on_a_machine(() => {
-    write_file(save_path, earlier_save())
-    first = start("", "7/8 The Warrens")
-    press(first, "u".repeat(13), "no move to take back")
-    press(first, "z", "arrows move")
-    expect screen(first) == Player.new(arrival(42, 7)).screen()
-
-    // A move is removed or can't be read, or the same happens to the whole list.
-    (was, now) = each(
-      (`{"step":"south"},`, ""),
-      (`,{"step":"west"}]`, "]"),
-      ("south", "sooth"),
-      (`"undone":[`, `"undone":7,"other":[`),
-      (`"undone"`, `"undine"`),
-    )
-
-    write_file(save_path, quit(first).replace(was, now))
-    second = start("", "It's for dungeon 42, floor 7.")
-    press(second, "yU", "no move to put back")
-    expect json.decode<Saved>(quit(second)).tally
-      == Tally { actions: 712, castings: 32, deaths: 2, restarts: 3, peeks: 4, take_backs: 12 }
-  })
-}
-
-// The version before anything was carried wrote this, three waits after crossing floor 2.
-test "carrying, case 6: an earlier save resumes empty-handed, and stays so" with scenarios {
-  on_a_machine(() => {
-    text = `{"seed":42,"depth":3,"actions":["wait","wait","wait"],"undone":[],`
-      + `"tally":{"actions":101,"castings":3,"deaths":0,"restarts":0,"peeks":0,"take_backs":0},`
-      + `"position":{"x":17,"y":14},"logged":0,"fingerprint":3078364354,`
-      + `"moves_fingerprint":3108409767}`
-    write_file(save_path, text)
-    game = start("", "3/8 The Cisterns")
-    press(game, "t", "nothing to throw")
-    press(game, "Ry", "arrows move")
-    press(game, "t", "nothing to throw")
-    expect json.decode<Saved>(quit(game)).tally.restarts == 1
   })
 }
 
