@@ -270,7 +270,7 @@ fn App.act(edit self, action: Action) {
   if @descent.depth != depth { @notice = arrival_notice(@descent) }
 }
 
-fn arrival_notice(game: Descent) -> Text {
+pub fn arrival_notice(game: Descent) -> Text {
   luggage =
     game.luggage else return "You come down the stairs whole, empty-handed and wholly yourself."
   if game.play.world.things[game.play.you].holding is none {

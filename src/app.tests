@@ -3,11 +3,8 @@ import ./descent { Tally }
 import ./games { arrival, march_to_death, resumed }
 import ./grid { Cell }
 import ./floors
-import ./kinds { Kind }
 import ./player { Player }
 import ./scenes { swap_of, why_gone }
-import ./traits
-import ./luggage
 
 const took_one = "Took back 1 move."
 const none_to_take = "There's no move to take back on this floor."
@@ -183,16 +180,6 @@ test "the help gives both keys, and having no castings left mentions u" {
   keys = player.press("? ")
   expect keys.contains("u                 Take back")
     and keys.contains("U                 Put back")
-}
-
-test "the bottom line says why a thing has stayed behind, and that game resumes" {
-  set_time_limit(120s)
-  fiend = traits.Traits { ..Kind.brazier.traits(), mind: :hunting }
-  game =
-    Descent.arrive(749, 8, Tally {}, luggage.Luggage { kind: :crystal, traits: fiend, health: 12 })
-  expect arrival_notice(game)
-    == "The frost crystal stays behind, since no way through was found with it."
-  expect resumed(game) == game
 }
 
 test "a death's card can run out of room, and u goes back from a line that I've paged to" {

@@ -1,8 +1,5 @@
-import ./games { crossed, march_to_death, played, played_out, restored, resumed, waits }
+import ./games { crossed, march_to_death, played, waits }
 import ./grid { Direction }
-import ./kinds
-import ./old_saves { save_with_luggage }
-import ./saves { Saved }
 import ./scenes { swap_of }
 
 test "following each floor's way wins the game, whatever was tried before a restart" (
@@ -75,54 +72,4 @@ test "an earlier attempt's checkpoints are forgotten" {
 pub fn with_another_end(take game: Descent) -> Descent {
   game.furthest = Frozen.of(game.floor.start)
   game
-}
-
-test "a save isn't accepted if the thing that was carried has changed" {
-  (was, now) = each(
-    ("boulder", "statue"),
-    ("boulder", "explorer"),
-    ("light", "hefty"),
-    ("mindless", "yours"),
-    (`"health":30`, `"health":0`),
-    (`["weight"]`, "[]"),
-    (`["weight"]`, `["heat"]`),
-    ("carried", "curried"),
-    (`,"moves_fingerprint":149506849`, ""),
-  )
-
-  expect restored(save_with_luggage().replace(was, now)) is none
-}
-
-test "that's so even if the thing has since been destroyed, and the game is the same" {
-  bottle = Luggage { kind: :bottle, traits: kinds.Kind.bottle.traits(), health: 1 }
-  var game = Descent.arrive(42, 3, Tally {}, bottle)
-  var other = Descent.arrive(42, 3, Tally {}, Luggage { ..bottle, health: 2 })
-  start = game.floor.start
-  wall = start.world.last_cell(start.you)
-      .ray(:north, 9)
-      .first_where(cell => not start.world.is_vacant(cell))
-    else panic("the room has walls")
-  game.act(:throw(wall))
-  other.act(:throw(wall))
-  expect Saved.new(other).fingerprint == Saved.new(game).fingerprint
-  expect Saved { ..Saved.new(game), luggage: other.luggage }.restore() is none
-}
-
-test "all the way down, I arrive with just what I held on the stairs, and that can be resumed" (
-  seed: Int,
-) {
-  set_time_limit(120s)
-  var game = Descent.new(seed)
-  for depth in 2..=floors.last_depth {
-    upstairs = played_out(game.play, game.floor.way)
-    game = crossed(game)
-    bare = floors.generate(seed, depth).start.world
-    extras = game.play.world.things[bare.things.size..]
-    held = upstairs.world.things.filter(thing => thing.place == :held(upstairs.explorer))
-    expect extras.map(thing => (thing.kind, thing.traits, thing.health))
-      == held.map(thing => (thing.kind, thing.traits, thing.health))
-    expect extras.all(thing => thing.place == :held(game.play.you))
-  }
-
-  expect resumed(game) == game
 }

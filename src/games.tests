@@ -76,3 +76,14 @@ pub fn rewound_game() -> Descent {
   game.take_back(3)
   game
 }
+
+// Returns the least health that the explorer has at any point of a way.
+pub fn least_health(take game: Play, way: [Action]) -> Size {
+  var least = game.world.things[game.explorer].health
+  for action in way {
+    game.act(action) catch _ { panic("the way was refused") }
+    least = min(least, game.world.things[game.explorer].health)
+  }
+
+  least
+}

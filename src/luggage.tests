@@ -1,16 +1,27 @@
-import random
+// What comes down the stairs with me, and how that's saved.
+import json
+import server/scenarios { write_file }
 import ./aim { Aim }
-import ./blame
 import ./cards
-import ./crowds
-import ./laws
-import ./looks
-import ./scenes { altered, at, bare, cast, go, log_of, row, scene, the, why, why_gone }
-import ./traits { Brittleness, Heat }
+import ./descent { Descent, Tally }
+import ./floors { Depth }
+import ./games { arrival, crossed, played_out, restored, resumed, save_of }
 import ./ink
+import ./looks
+import ./machine { press, quit, save_path, start }
+import ./main { on_a_machine }
+import ./old_saves { save_with_luggage }
+import ./player { Player, cross }
+import ./saves { Saved }
+import ./scenes { at, cast, go, log_of, row, scene }
+import ./scout
+
+pub fn untouched(kind: Kind) -> Luggage {
+  Luggage { kind, traits: kind.traits(), health: kind.health }
+}
 
 // Returns a new scene, with what the explorer was holding in the old one.
-fn downstairs(upstairs: Play, drawing: Str) -> Play {
+pub fn downstairs(upstairs: Play, drawing: Str) -> Play {
   (pack(upstairs) else panic("the explorer is empty-handed")).unpack(scene(drawing))
 }
 
@@ -20,6 +31,38 @@ fn card_of_load(game: Play) -> ink.Card {
 }
 
 expect pack(scene("@*")) is none
+
+test "with empty hands, I arrive on the floor as it was made" {
+  var player = cross(1)
+  expect player.app.descent.play == floors.generate(42, 2).start and player.held() is none
+  expect player.footer("") == "You come down the stairs whole, empty-handed and wholly yourself."
+}
+
+test "what I hold comes with me, and my wounds don't" {
+  var player = cross(2)
+  expect player.top_line() == "3/8 The Cisterns  Health 20  Castings 7  holding the rock"
+  expect player.footer("")
+    == "You come down the stairs whole and wholly yourself, holding the rock."
+}
+
+test "all the way down, I arrive with just what I held on the stairs, and that can be resumed" (
+  seed: Int,
+) {
+  set_time_limit(120s)
+  var game = Descent.new(seed)
+  for depth in 2..=floors.last_depth {
+    upstairs = played_out(game.play, game.floor.way)
+    game = crossed(game)
+    bare = floors.generate(seed, depth).start.world
+    extras = game.play.world.things[bare.things.size..]
+    held = upstairs.world.things.filter(thing => thing.place == :held(upstairs.explorer))
+    expect extras.map(thing => (thing.kind, thing.traits, thing.health))
+      == held.map(thing => (thing.kind, thing.traits, thing.health))
+    expect extras.all(thing => thing.place == :held(game.play.you))
+  }
+
+  expect resumed(game) == game
+}
 
 test "a thing keeps its health, its properties and which of them are marked, floor after floor" {
   var upstairs = scene("@-!/")
@@ -51,17 +94,36 @@ test "a thing is marked on the map just if it was before, even if it has been sw
   expect (looks.look(below, at(2), true).mark == '\'') == (swaps > 0)
 }
 
-test "a chain doesn't take a line of this floor's log for a swap that was made upstairs" {
-  var upstairs = scene("@*..&")
-  cast(edit upstairs, :heat, :rock, :brazier)
-  go(edit upstairs, "e")
+test "a light boulder stays light, and can be swapped with" {
+  var player = cross(4)
+  light = Traits { ..Kind.boulder.traits(), weight: :light }
+  boulder = player.held() else panic("my hands are empty")
+  expect player.load().traits == light and player.world().is_marked(boulder)
+  expect player.top_line().ends_with("Castings 6  holding the boulder")
+  expect player.press("i@/").contains("the boulder, health 30")
+  _ = player.press("i")
 
-  var below = downstairs(upstairs, "@.!0")
-  cast(edit below, :clarity, :bottle, :boulder)
-  expect why(below.world, 2) == [
-    "The rock (blazing) scorches you (tender) for 2.",
-    ">The rock's heat was changed upstairs, from mild to blazing.",
-  ]
+  start = player.app.descent.floor.start.world
+  here = player.cell()
+  bottle = start
+    .ids_where(thing => thing.kind == :bottle)
+    .sorted_by(id => here.distance(start.last_cell(id)))[0]
+  _ = player.perform(:swap(:clarity, Int(boulder), Int(bottle)))
+  expect player.load().traits == Traits { ..light, clarity: :clear }
+  expect player.world().traits(bottle).clarity == :opaque
+  expect player.top_line().ends_with("Castings 5  holding the boulder")
+
+  _ = player.press("Ry")
+  expect player.load().traits == light
+  expect player.top_line().ends_with("Castings 6  holding the boulder")
+}
+
+test "I can take the boulder down again, and it's still marked" {
+  var player = cross(4)
+  first = player.load()
+  player.follow_way()
+  expect player.app.descent.depth == 6 and player.footer("").ends_with("holding the boulder.")
+  expect Thing { ..player.load(), place: first.place } == first
 }
 
 test "a thing that's too heavy for my own weight arrives in my hands, and drops in the first turn" {
@@ -87,129 +149,110 @@ test "a thing with a mind keeps it, and hunts me once I let go" {
   expect row(below.world, 4) == "@*.."
 }
 
-fn is_about(line: Str, property: Property) -> Bool {
-  line.contains("{property.name} was changed upstairs")
-}
-
-// Returns each line about this floor, without the properties in its brackets.
-fn happenings(game: Play) -> List<(Int, Text)> {
-  lines = log_of(game.world)
-  List
-    .filled_by(lines.size, entry => (entry, bare(lines[entry])))
-    .filter(((_, line)) => not line.contains("upstairs"))
-}
-
-// Plays a room with a thing whose property was changed upstairs, beside the same room with the
-// thing as it was made. Returns the chain of a line that names the change while the two go alike,
-// or of the first line that it adds or alters, if that fails to name it.
-fn misjudged_change(seed: Int, property: Property, given: Traits) -> List<Text>? {
-  var rng = random.new(seed), donor = given
-  kinds = Kind.all.filter(
-    kind => kind.shape != :flat
-      and kind.traits().mind == :mindless
-      and kind.traits().weight == :light
-  )
-  kind = kinds[rng.below(kinds.size)]
-  plain = Luggage { kind, traits: kind.traits(), health: kind.health, changed: [property] }
-  var changed = copy plain
-  traits.trade(property, edit changed.traits, edit donor)
-
-  // Nothing else moves by itself, or could be steered.
-  room = altered(crowds.crowded_room(edit rng), (edit world) => {
-    for id in world.ids_where(thing => thing.traits.is_monster()) { world.remove(id) }
-  })
-
-  var real = changed.unpack(room), twin = plain.unpack(room)
-  for _ in 0..10 {
-    action = crowds.any_move(edit rng)
-    if real.refusal(action) is not none or twin.refusal(action) is not none { continue }
-    real.act(action) catch _ { panic("it was refused") }
-    twin.act(action) catch _ { panic("it was refused") }
-
-    (lines, usual) = (happenings(real), happenings(twin).map(((_, line)) => line))
-    for i, (entry, line) in lines {
-      chain = why(real.world, entry)
-      is_named = chain.any(cause => is_about(cause, property))
-      if usual.get(i) != line {
-        is_other_harm =
-          usual.get(i) is some(other) and other.cut_text(" for ").0 == line.cut_text(" for ").0
-        is_added = not usual.has(line)
-          and usual.all(
-            other => lines.count(((_, own)) => own == other) >= usual.count(twice => twice == other)
-          )
-        return if (is_other_harm or is_added) and not is_named { chain } else { none }
-      }
-
-      // A line doesn't say how far a thing was knocked. And where being hot and catching fire would
-      // each have been enough, the log names the earlier (see NOTES.md).
-      has_caught_fire = property == :heat and line.contains("ignites the {kind.title}")
-      if has_caught_fire or (is_named and line.contains("knocked back")) { return none }
-      if is_named { return chain }
-    }
-
-    if usual.size != lines.size
-        or real.world.things.map(thing => thing.place)
-          != twin.world.things.map(thing => thing.place) {
-      break
-    }
-  }
-
-  none
-}
-
-// About one seed in 70,000 fails, when the change only kept something in harm's way.
-test "a change from upstairs is named by the first line that it makes different, and by none before" (
+// A damaged save can name any thing at all, so this isn't limited to those that can be held.
+test "whatever I bring, the floor is the same and has a way through" (
   seed: Int,
-  given: Traits,
+  depth: Depth,
+  luggage: Luggage,
 ) {
   set_time_limit(120s)
-  for property in Property.all {
-    if property != :mind or given.mind != :yours {
-      expect misjudged_change(seed, property, given) == none
-    }
+  (bare, floor) = (floors.generate(seed, depth).start, floors.enter(seed, depth, luggage))
+  expect scout.is_way_through(floor.start, floor.way)
+
+  var world = floor.start.world
+  if world.things[bare.explorer].holding is some(id) {
+    expect pack(floor.start) is some(held)
+      and Luggage { ..held, changed: luggage.changed } == luggage
+    world.remove(id)
+    _ = world.things.pop()
+    expect world.journal.entries.all(entry => entry.text.contains("was changed upstairs"))
+    world.journal = bare.world.journal
   }
+
+  expect Play.new(world, floor.start.explorer, floor.start.castings, floor.start.prize) == bare
 }
 
-test "of several changes from upstairs, each is named if the original would have fared otherwise" {
-  kind = each(Kind.rock, :bottle, :driftwood, :wraith, :crystal)
-  made = kind.traits()
-  for brittleness in Brittleness.all {
-    for heat in Heat.all {
-      now = Traits { ..made, brittleness, heat }
-      world = Luggage { kind, traits: now, health: 30, changed: [:heat, :brittleness] }.unpack(
-        scene("@")
-      ).world
-      for force in 1..=7 {
-        harm = laws.damage(now, force, 30)
-        named = blame
-          .changes_to(world, the(world, kind), thing => laws.damage(thing, force, 30))
-          .filter_map(entry => entry)
-          .map(entry => log_of(world)[entry])
-        for (property, undone) in [
-          (Property.heat, Traits { ..now, heat: made.heat }),
-          (Property.brittleness, Traits { ..now, brittleness: made.brittleness }),
-        ] {
-          if laws.damage(undone, force, 30) != harm {
-            expect named.any(line => is_about(line, property))
-          } else if laws.damage(made, force, 30) == harm {
-            expect not named.any(line => is_about(line, property))
-          }
-        }
-      }
-    }
-  }
+test "I can throw my luggage, and take that back" {
+  var player = cross(2)
+  (rock, target) = (player.held(), player.cell().step(:north, 2))
+  _ = player.perform(:throw(target))
+  expect rock is not none and player.world().body_at(target) == rock and player.held() is none
+  _ = player.press("u")
+  expect player.held() == rock and player.world().is_vacant(target)
+  expect player.footer("u") == "There's no move to take back on this floor."
 }
 
-test "a property from upstairs is followed through a swap on this floor" {
-  var upstairs = scene("@*..&")
-  cast(edit upstairs, :heat, :rock, :brazier)
-  go(edit upstairs, "e")
+test "after I quit, starting over or taking back every move gives me my luggage again" {
+  var player = cross(2)
+  (start, luggage) = (player.app.descent.play, player.held())
+  _ = player.press("llllll")
+  found = player.held()
+  expect found != luggage and player.load().kind == :rock
+  expect player.world().body_at(player.cell().step(:west)) == luggage
 
-  var below = downstairs(upstairs, "@..%")
-  cast(edit below, :heat, :rock, :ice_wall)
-  expect why_gone(below.world, :ice_wall) == [
-    "Being blazing melts the ice wall (meltable).",
-    ">You swap heat between the rock (blazing) and the ice wall (cold).",
-    ">>The rock's heat was changed upstairs, from mild to blazing.",
-  ]
+  var back = player.resumed()
+  expect back.frame().runs() == player.frame().runs()
+  _ = back.press(each("Ry", "uuuuuu"))
+  expect back.app.descent.play == start and back.load().kind == :rock
+  expect back.world().body_at(back.cell().step(:east, 6)) == found
+  expect back.cell().ray(:east, 5).all(cell => back.world().is_vacant(cell))
+}
+
+test "a new game starts empty-handed" {
+  var player = cross(2)
+  _ = player.press("Ny")
+  expect player.app.descent.depth == 1 and player.held() is none
+}
+
+test "the help says that what I hold comes with me, and that it can stay behind" {
+  page = Player.new(Descent.new(42)).press("?")
+  expect page.contains("holding comes down the stairs with you")
+  expect page.contains("Then it stays behind.")
+}
+
+test "luggage is saved, but a floor that's offered in place of a stale save has none"
+    with scenarios {
+  on_a_machine(() => {
+    write_file(save_path, save_of(crossed(arrival(42, 2))))
+    first = start("", "holding the rock")
+    first.type_text("ll")
+    text = quit(first)
+    expect quit(start("", "holding the rock")) == text
+
+    write_file(save_path, text.replace(`{"step":"east"},`, ""))
+    second = start("", "Start floor 3 over?")
+    press(second, "yt", "nothing to throw")
+    expect json.decode<Saved>(quit(second)).luggage is none
+  })
+}
+
+test "a save isn't accepted if its luggage has changed" {
+  (was, now) = each(
+    ("boulder", "statue"),
+    ("boulder", "explorer"),
+    ("light", "hefty"),
+    ("mindless", "yours"),
+    (`"health":30`, `"health":0`),
+    (`["weight"]`, "[]"),
+    (`["weight"]`, `["heat"]`),
+    ("carried", "curried"),
+    (`,"moves_fingerprint":149506849`, ""),
+  )
+
+  expect restored(save_with_luggage().replace(was, now)) is none
+}
+
+test "a save isn't accepted with other luggage, even if that has been destroyed and the game is the same" {
+  bottle = Luggage { kind: :bottle, traits: Kind.bottle.traits(), health: 1 }
+  var game = Descent.arrive(42, 3, Tally {}, bottle)
+  var other = Descent.arrive(42, 3, Tally {}, Luggage { ..bottle, health: 2 })
+  start = game.floor.start
+  wall = start.world.last_cell(start.you)
+      .ray(:north, 9)
+      .first_where(cell => not start.world.is_vacant(cell))
+    else panic("the room has walls")
+  game.act(:throw(wall))
+  other.act(:throw(wall))
+  expect Saved.new(other).fingerprint == Saved.new(game).fingerprint
+  expect Saved { ..Saved.new(game), luggage: other.luggage }.restore() is none
 }

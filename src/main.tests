@@ -4,7 +4,7 @@ import server/scenarios {
   becomes_true, power_loss, read_file, run_command, start_command, wait, write_file,
 }
 import ./descent { Tally }
-import ./games { arrival, crossed, save_of, waited }
+import ./games { save_of, waited }
 import ./machine { frame, press, quit, save_path, screen, start, start_and_cast }
 
 const home: List<Str> = ["XDG_STATE_HOME=state"]
@@ -136,21 +136,5 @@ test "taking back and putting back are saved as I play" with scenarios {
     press(second, "uu", "Castings 6")
     expect json.decode<Saved>(quit(second)).tally
       == Tally { actions: 2, castings: 1, take_backs: 4 }
-  })
-}
-
-test "carrying, case 7: the rock is saved, but the floor that's offered is empty-handed"
-    with scenarios {
-  on_a_machine(() => {
-    write_file(save_path, save_of(crossed(arrival(42, 2))))
-    first = start("", "holding the rock")
-    first.type_text("ll")
-    text = quit(first)
-    expect quit(start("", "holding the rock")) == text
-
-    write_file(save_path, text.replace(`{"step":"east"},`, ""))
-    second = start("", "Start floor 3 over?")
-    press(second, "yt", "nothing to throw")
-    expect json.decode<Saved>(quit(second)).luggage is none
   })
 }

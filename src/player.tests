@@ -3,6 +3,7 @@ import extra/term_ui as ui
 import extra/tui { Frame }
 import ./app { App }
 import ./descent { Descent }
+import ./floors { Depth }
 import ./games
 import ./grid { Cell }
 import ./kinds { Kind }
@@ -10,7 +11,7 @@ import ./play { Action }
 import ./scenes { swap_of }
 import ./traits { Property }
 import ./view
-import ./world { Id }
+import ./world { Id, Thing, World }
 
 pub data Player { app: App, session: ui.Session }
 
@@ -80,3 +81,26 @@ fn Player.choose(edit self, id: Id) {
   while @app.mode is :aiming(cursor) and cursor.thing(@app.descent.play) != id { _ = @press("/") }
   _ = @press("\r")
 }
+
+// Arrives on a floor of dungeon 42 empty-handed, and follows its way down the stairs.
+pub fn cross(depth: Depth) -> Player {
+  var player = Player.new(games.arrival(42, depth))
+  player.follow_way()
+  player
+}
+
+pub fn Player.follow_way(edit self) {
+  way = @app.descent.floor.way
+  @skip(way[..way.size - 1])
+  _ = @perform(way[way.size - 1])
+}
+
+pub fn Player.top_line(edit self) -> Text { Text(@screen().lines()[0]) }
+
+pub fn Player.world(self) -> read World { @app.descent.play.world }
+
+pub fn Player.held(self) -> Id? { @world().things[@app.descent.play.you].holding }
+
+pub fn Player.load(self) -> Thing { @world().things[@held() else panic("my hands are empty")] }
+
+pub fn Player.cell(self) -> Cell { @world().last_cell(@app.descent.play.you) }
