@@ -128,7 +128,7 @@ test "a thing catches fire just if it's hot or was beside a blaze, and burns fro
   }
 }
 
-test "chains, case 8: a fire that a blast starts leads back to my throw" {
+test "a fire that a blast starts leads back to my throw" {
   var player = Player.new(arrival(921, 4))
   _ = player.press(
     "chhhhhhhhjckhkhkchkkkkkhkkkkclljljclllklklkcwkkkkklthhhhhhhhhhktjchhhhhhhhhhhhkccm..."

@@ -1,4 +1,4 @@
-// What let a monster get to me. The numbered cases are the owner's.
+// What let a monster get to me.
 import random { Rng }
 import ./games { arrival }
 import ./kinds { Kind }
@@ -9,7 +9,7 @@ import ./sketch
 import ./traits { Property }
 import ./words
 
-test "chains, case 4: my death leads back to the swap that let the killer in" {
+test "my death leads back to the swap that let the killer in" {
   (seed, depth, keys, turns, opening) = each(
     (568, 3, "llllllllljc@lc@hhjcb", 30, "The boulder breaks apart."),
     (917, 2, "kkkkkllkkcjjjjjjjhjccb", 13, "The rat shatters."),

@@ -1,5 +1,6 @@
 // The log says what was changed upstairs, and a chain names that just where it mattered.
 import random
+import ./blame
 import ./crowds
 import ./games { arrival, before_the_stairs }
 import ./kinds { Kind }
@@ -9,7 +10,6 @@ import ./play { Play }
 import ./player { Player, cross }
 import ./scenes { altered, bare, cast, go, log_of, scene, the, why, why_gone }
 import ./traits { Brittleness, Heat, Property, Traits }
-import ./blame
 
 // Returns the lines of the log about what happened upstairs that a line leads back to.
 fn Player.upstairs_behind(self, entry: Size) -> List<Text> {

@@ -39,6 +39,16 @@ test "inspecting shows a thing's properties, and what's under it, and takes no t
   expect not player.press("\x1b").contains("weight") and player.app.descent.actions.is_empty()
 }
 
+test "a chasm can be inspected, but has nothing to swap with" {
+  var player = Player.new(Descent.new(42))
+  to_chasm = "@" + "h".repeat(13) + "k".repeat(13)
+  card = player.press("i{to_chasm}")
+  expect card.contains("─ a chasm ─")
+    and card.contains("Anything with weight falls in, and is lost.")
+  expect player.footer("\rc{to_chasm}\r") == "There's nothing there to swap with."
+  expect player.app.descent == Descent.new(42)
+}
+
 test "Tab goes through what's in sight, and Shift-Tab goes back" {
   var player = Player.new(Descent.new(1))
   first = player.press("i")
@@ -53,6 +63,18 @@ test "the explorer swaps weight with the floor" {
   expect player.press("w").contains("Castings 5  massive")
   expect player.screen()
     .contains("You swap weight between you (stout) and the flagstone (massive).")
+}
+
+test "with my mind in the ground, I can wait but can't step or throw" {
+  var player = Player.new(Descent.new(42))
+  expect player.press("c@\r@/\rm").lines()[0].contains("Health 12  Castings 5  in the flagstone")
+  for key in ["h", "t"] {
+    expect player.footer(key) == "This body is held fast. It can only wait or cast."
+  }
+
+  expect player.press("i@").contains("─ you, in the flagstone, health 12 ─")
+  _ = player.press("\r ")
+  expect player.app.descent.tally == descent.Tally { actions: 2, castings: 1 }
 }
 
 test "the keys swap the property and the two things that were chosen" {
@@ -176,6 +198,13 @@ test "every page of help fits the screen without wrapping" {
   expect not player.press("\r").contains(page.title)
 }
 
+test "the pages of help go round in both directions" {
+  var player = Player.new(Descent.new(42))
+  first = player.press("?")
+  expect first.contains("(1/4)") and player.press("h").contains("The map (4/4)")
+  expect player.press(" ") == first
+}
+
 test "random keys never break the game, and Esc always gets back to it" (
   seed: u8,
   choices: List<u8>,
@@ -266,33 +295,4 @@ test "the card of a freezing thing promises no more than the laws give" {
   card = cards.under_cursor(game, Aim { purpose: :inspect, cell: scenes.at(4) })
   screen = ink.boxed(card, (80, 24))
   expect screen.text().contains("a step more brittle to blows") and screen.rows == 8
-}
-
-test "with my mind in the ground, I can wait but can't step or throw" {
-  var player = Player.new(Descent.new(42))
-  expect player.press("c@\r@/\rm").lines()[0].contains("Health 12  Castings 5  in the flagstone")
-  for key in ["h", "t"] {
-    expect player.footer(key) == "This body is held fast. It can only wait or cast."
-  }
-
-  expect player.press("i@").contains("─ you, in the flagstone, health 12 ─")
-  _ = player.press("\r ")
-  expect player.app.descent.tally == descent.Tally { actions: 2, castings: 1 }
-}
-
-test "a chasm can be inspected, but has nothing to swap with" {
-  var player = Player.new(Descent.new(42))
-  to_chasm = "@" + "h".repeat(13) + "k".repeat(13)
-  card = player.press("i{to_chasm}")
-  expect card.contains("─ a chasm ─")
-    and card.contains("Anything with weight falls in, and is lost.")
-  expect player.footer("\rc{to_chasm}\r") == "There's nothing there to swap with."
-  expect player.app.descent == Descent.new(42)
-}
-
-test "the pages of help go round in both directions" {
-  var player = Player.new(Descent.new(42))
-  first = player.press("?")
-  expect first.contains("(1/4)") and player.press("h").contains("The map (4/4)")
-  expect player.press(" ") == first
 }

@@ -52,7 +52,7 @@ fn play(steps: [(Str, Str)]) {
   )
 }
 
-// Case 6: after 5,000 waits, each of twenty presses of u takes under a tenth of a second.
+// After 5,000 waits, each of twenty presses of u takes under a tenth of a second.
 fn time_take_backs(terminal: net.Conn, edit screen: tui.Pane) {
   wait_for(terminal, edit screen, "Castings 6")
   for _ in 0..50 {

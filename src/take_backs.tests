@@ -1,8 +1,9 @@
-// Taking moves back and putting them back, at the keyboard. The numbered cases are the owner's.
-import ./descent { Tally }
-import ./games { arrival, march_to_death, resumed }
-import ./grid { Cell }
+// Taking moves back and putting them back, at the keyboard.
+import ./descent { Descent, Tally }
 import ./floors
+import ./games { arrival, march_to_death }
+import ./grid { Cell }
+import ./play { Play }
 import ./player { Player }
 import ./scenes { swap_of, why_gone }
 
@@ -19,7 +20,15 @@ fn Player.expect_refusal(edit self, key: Str, reason: Str) {
   expect @app.descent == before
 }
 
-test "case 1: a flood is taken back, and put back" {
+fn burnt_player() -> Player {
+  var player = Player.new(Descent.new(42))
+  _ = player.press("hh")
+  player.swap(:heat, :explorer, :brazier)
+  expect player.press("....").contains("You are dead")
+  player
+}
+
+test "a flood is taken back, and put back" {
   var player = Player.new(Descent.new(42))
   start = player.screen()
   player.swap(:heat, :brazier, :ice_wall)
@@ -38,15 +47,7 @@ test "case 1: a flood is taken back, and put back" {
   expect player.app.descent.tally == Tally { actions: 4, castings: 1, take_backs: 4 }
 }
 
-fn burnt_player() -> Player {
-  var player = Player.new(Descent.new(42))
-  _ = player.press("hh")
-  player.swap(:heat, :explorer, :brazier)
-  expect player.press("....").contains("You are dead")
-  player
-}
-
-test "case 2: a death is taken back and put back, and counts once" {
+test "a death is taken back and put back, and counts once" {
   var player = burnt_player()
   dead = player.frame().runs()
   alive = player.press("u")
@@ -57,7 +58,64 @@ test "case 2: a death is taken back and put back, and counts once" {
   expect player.app.descent.tally == Tally { actions: 7, castings: 1, deaths: 1, take_backs: 1 }
 }
 
-test "case 3: a death is followed to its cause, and that's taken back" {
+test "a move that took two turns is taken back whole" {
+  var player = Player.new(Descent.new(42))
+  player.swap(:weight, :explorer, :golem)
+  _ = player.press(".")
+  expect player.app.descent.play.world.turn == 4
+  expect player.press("u").contains("Castings 5  massive")
+  expect player.app.descent.play.world.turn == 2
+  expect player.press("u").contains("Castings 6")
+  expect player.app.descent.play.world.traits(player.app.descent.play.you).weight == :stout
+}
+
+test "a step that falls doesn't ask again when it's put back" {
+  var player = Player.new(Descent.new(1))
+  player.skip(march_to_death(player.app.descent.floor))
+  expect not player.press("u").contains("You are dead")
+  expect player.press("U").contains("You are dead") and player.app.descent.tally.deaths == 1
+}
+
+test "the moves to put back outlast a refused move, and anything else that isn't a move" {
+  var player = Player.new(Descent.new(42))
+  _ = player.press("l.")
+  waited = player.app.descent.play
+  expect player.footer("ul").contains("too heavy for you to move")
+  _ = player.press(each("", "ii", "m", "Wyz", "?z", "Rn", "cq"))
+  expect player.footer("U") == put_one and player.app.descent.play == waited
+}
+
+test "a new move, even the same one, forgets the moves to put back, and so does starting over" {
+  var player = Player.new(Descent.new(42))
+  _ = player.press("l.u" + each("h", ".", "Ry", "uRy"))
+  player.expect_refusal("U", none_to_put)
+}
+
+test "neither the stairs nor a win can be taken back, and the ending counts the rest" {
+  var player = Player.new(Descent.new(42))
+  _ = player.press("..uu")
+  for depth in 1..=floors.last_depth {
+    expect player.app.descent.depth == depth
+    player.expect_refusal("u", none_to_take)
+    if depth > 1 { player.expect_refusal("U", none_to_put) }
+    player.skip(player.app.descent.floor.way)
+  }
+
+  player.expect_refusal("u", has_won)
+  player.expect_refusal("U", none_to_put)
+  expect not player.footer("m").contains("undo")
+  player.expect_refusal("u", has_won)
+  expect player.screen().contains("The log of this floor")
+  expect player.press("m").contains("2 take-backs, 0 deaths, 0 restarts and 0 peeks at the way")
+}
+
+test "a take-back doesn't reach into an earlier attempt" {
+  var player = Player.new(Descent.new(42))
+  expect player.footer("..Ry.u") == took_one
+  player.expect_refusal("u", none_to_take)
+}
+
+test "a death is followed to its cause, and that's taken back" {
   var player = burnt_player()
   dead = player.app.descent.play
   row = why_gone(dead.world, :explorer).find_where(line => line.contains("You swap heat"))
@@ -91,69 +149,24 @@ test "u on any line of the log goes back to just before the move that wrote it" 
   }
 }
 
+test "a death's card can run out of room, and u goes back from a line that I've paged to" {
+  var player = Player.new(arrival(568, 3))
+  screen =
+    player.press("lllllllllj" + "c@lc@hhjcb" + ".".repeat(30)).lines().map(line => Text(line))
+  last_row = screen.find_where(line => line.contains("Press Enter for the rest."))
+  expect last_row is some(row) and screen[row + 1].contains("╰")
+
+  (page_up, page_down) = ("\x1b[5~", "\x1b[6~")
+  expect player.footer("m{page_up}{page_up}{page_down}u") == "Took back 10 moves."
+  expect player.screen().contains("Health 20")
+}
+
 test "U does nothing in the log" {
   var player = burnt_player()
   _ = player.press("um")
   before = player.app
   _ = player.press("U")
   expect player.app == before
-}
-
-test "case 4: the moves to put back outlast a refused move, and anything else that isn't a move" {
-  var player = Player.new(Descent.new(42))
-  _ = player.press("l.")
-  waited = player.app.descent.play
-  expect player.footer("ul").contains("too heavy for you to move")
-  _ = player.press(each("", "ii", "m", "Wyz", "?z", "Rn", "cq"))
-  expect player.footer("U") == put_one and player.app.descent.play == waited
-}
-
-test "case 4: a new move, even the same one, forgets them, and so does starting over" {
-  var player = Player.new(Descent.new(42))
-  _ = player.press("l.u" + each("h", ".", "Ry", "uRy"))
-  player.expect_refusal("U", none_to_put)
-}
-
-test "a step that falls doesn't ask again when it's put back" {
-  var player = Player.new(Descent.new(1))
-  player.skip(march_to_death(player.app.descent.floor))
-  expect not player.press("u").contains("You are dead")
-  expect player.press("U").contains("You are dead") and player.app.descent.tally.deaths == 1
-}
-
-test "case 5: a move that took two turns is taken back whole" {
-  var player = Player.new(Descent.new(42))
-  player.swap(:weight, :explorer, :golem)
-  _ = player.press(".")
-  expect player.app.descent.play.world.turn == 4
-  expect player.press("u").contains("Castings 5  massive")
-  expect player.app.descent.play.world.turn == 2
-  expect player.press("u").contains("Castings 6")
-  expect player.app.descent.play.world.traits(player.app.descent.play.you).weight == :stout
-}
-
-test "case 7: neither the stairs nor a win can be taken back, and the ending counts the rest" {
-  var player = Player.new(Descent.new(42))
-  _ = player.press("..uu")
-  for depth in 1..=floors.last_depth {
-    expect player.app.descent.depth == depth
-    player.expect_refusal("u", none_to_take)
-    if depth > 1 { player.expect_refusal("U", none_to_put) }
-    player.skip(player.app.descent.floor.way)
-  }
-
-  player.expect_refusal("u", has_won)
-  player.expect_refusal("U", none_to_put)
-  expect not player.footer("m").contains("undo")
-  player.expect_refusal("u", has_won)
-  expect player.screen().contains("The log of this floor")
-  expect player.press("m").contains("2 take-backs, 0 deaths, 0 restarts and 0 peeks at the way")
-}
-
-test "a take-back doesn't reach into an earlier attempt" {
-  var player = Player.new(Descent.new(42))
-  expect player.footer("..Ry.u") == took_one
-  player.expect_refusal("u", none_to_take)
 }
 
 test "with a cursor, a question, a help page or the way, u and U are like any unused key" {
@@ -180,16 +193,4 @@ test "the help gives both keys, and having no castings left mentions u" {
   keys = player.press("? ")
   expect keys.contains("u                 Take back")
     and keys.contains("U                 Put back")
-}
-
-test "a death's card can run out of room, and u goes back from a line that I've paged to" {
-  var player = Player.new(arrival(568, 3))
-  screen =
-    player.press("lllllllllj" + "c@lc@hhjcb" + ".".repeat(30)).lines().map(line => Text(line))
-  last_row = screen.find_where(line => line.contains("Press Enter for the rest."))
-  expect last_row is some(row) and screen[row + 1].contains("╰")
-
-  (page_up, page_down) = ("\x1b[5~", "\x1b[6~")
-  expect player.footer("m{page_up}{page_up}{page_down}u") == "Took back 10 moves."
-  expect player.screen().contains("Health 20")
 }
